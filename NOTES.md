@@ -1,0 +1,13 @@
+# Notes
+
+## Open questions
+- **When are two suggestions distinct?** SPEC.md doesn't say. Here they are if neither asks for all that the other does. So "earn 500 more and owe 100 less" and "earn 100 more and owe 500 less" are both offered, and so are two different choices for one field. The other reading, one suggestion for each set of fields, would give more variety but hide real alternatives.
+- **What should a search that runs out of budget return?** Here it returns only the suggestions that it knows to be the cheapest, which may be none. It doesn't fill the list with ones that work but might be needlessly costly.
+
+## Rules that must always hold
+1. If I make a suggestion's changes, the table gives me the outcome that I wanted.
+2. I'm never told to change a fixed field, to move a one-way field the wrong way, or to use a value that the field can't have.
+3. Every change is needed: if I leave one out, the suggestion stops working.
+4. Suggestions come cheapest first, at their true cost, and none asks for all that another does.
+5. Nothing cheaper is kept from me. If I'm told that the search was complete and found nothing, then nothing would have worked.
+6. The search stays within its budget, and tells me if that cut it short.
