@@ -1,0 +1,25 @@
+// Why a table or a question was refused. Each case names the field that's at fault first.
+pub type Problem =
+  | repeated_field(Text)
+  | repeated_label(Text, Text)
+  | no_values(Text)
+  | unknown_field(Text)
+  | bad_value(Text, Text)
+  | wrong_test(Text)
+  | backward_range(Text)
+  | missing_value(Text)
+
+Problem is Shown {
+  fn text(self) -> Text {
+    match self {
+      :repeated_field(field) => "there are two fields named {field}"
+      :repeated_label(field, label) => "{field} lists {label} twice"
+      :no_values(field) => "{field} has no possible values"
+      :unknown_field(field) => "the table has no field named {field}"
+      :bad_value(field, value) => "{field} can't be {value}"
+      :wrong_test(field) => "a test doesn't suit {field}: numbers take ranges, and labels take sets"
+      :backward_range(field) => "a range for {field} ends before it starts"
+      :missing_value(field) => "the input has no value for {field}"
+    }
+  }
+}

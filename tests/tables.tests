@@ -1,0 +1,54 @@
+import whatif { Field, Kind, Row, Table, Test }
+import ./loans { applicant, loan_fields, loans }
+
+test "the first row that matches decides" {
+  expect loans().outcome(applicant(17, 90, 0, "college", "own")) == "decline"
+  expect loans().outcome(applicant(18, 90, 20, "college", "rent")) == "decline"
+  expect loans().outcome(applicant(18, 90, 20, "college", "own")) == "approve"
+  expect loans().outcome(applicant(18, 90, 19, "college", "rent")) == "approve"
+}
+
+test "a range includes both of its ends" {
+  expect loans().outcome(applicant(30, each(35, 49), 0, "college", "rent")) == "approve"
+  expect loans().outcome(applicant(30, 34, 0, "college", "rent")) == "refer"
+}
+
+test "there's no outcome if no row matches, and a row with no tests matches everything" {
+  input = applicant(30, 24, 0, "none", "rent")
+  expect loans().outcome(input) is none
+  expect Table.new(loan_fields(), [Row { outcome: "decline" }]).outcome(input) == "decline"
+}
+
+fn with_kind(kind: Kind) -> Table { Table.new([Field { name: "x", kind }], []) }
+
+test "a malformed field is refused" {
+  expect with_kind(each(Kind.numbers(1, 0), :levels([]), :choices([]))) fails :no_values("x")
+  expect with_kind(:levels(["a", "b", "a"])) fails :repeated_label("x", "a")
+  expect Table.new(loan_fields() + loan_fields(), []) fails :repeated_field("age")
+}
+
+fn with_test(field: Str, test: Test) -> Table {
+  Table.new(loan_fields(), [Row { when: [(field, test)], outcome: "approve" }])
+}
+
+test "a test has to suit its field" {
+  expect with_test("wage", :at_least(1)) fails :unknown_field("wage")
+  expect with_test("degree", :at_least(1)) fails :wrong_test("degree")
+  expect with_test("age", :one_of(["1"])) fails :wrong_test("age")
+  expect with_test("age", :between(2, 1)) fails :backward_range("age")
+  expect with_test("home", :none_of(["boat"])) fails :bad_value("home", "boat")
+  expect with_test("age", :between(-5, 500)) succeeds
+}
+
+test "an input needs a possible value for each field, and nothing else" {
+  expect loans().outcome(applicant(121, 0, 0, "none", "own")) fails :bad_value("age", "121")
+  expect loans().outcome(applicant(30, 0, 0, "none", "boat")) fails :bad_value("home", "boat")
+
+  var input = applicant(30, 0, 0, "none", "own")
+  input["home"] = :number(1)
+  expect loans().outcome(input) fails :bad_value("home", "1")
+  _ = input.swap_remove("home")
+  expect loans().outcome(input) fails :missing_value("home")
+  input["house"] = :label("own")
+  expect loans().outcome(input) fails :unknown_field("house")
+}
