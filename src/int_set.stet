@@ -1,0 +1,119 @@
+// Sets of whole numbers, kept as ranges so that their size doesn't matter. The search uses one type
+// for a row's ranges and its sets of labels.
+
+data Span { low: Int, high: Int } where low <= high
+
+pub type IntSet { spans: List<Span> }
+  claim are_in_order(@spans)
+
+pub fn IntSet.between(low: Int, high: Int) -> IntSet {
+  require low <= high
+  claim every number: Int { result.holds(number) == (low <= number <= high) }
+
+  IntSet { spans: [Span { low, high }] }
+}
+
+pub fn IntSet.of(numbers: [Int]) -> IntSet {
+  claim every number: Int { result.holds(number) == numbers.has(number) }
+
+  ascending = numbers.sorted()
+  var spans = List<Span>()
+  for done, number in ascending {
+    invariant are_in_order(spans)
+    invariant if done == 0 { spans.is_empty() } else { spans.last()?.high == ascending[done - 1] }
+    invariant every member: Int { covers(spans, member) == ascending[..done].has(member) }
+
+    if edit spans.last() is some(last) and i128(number) - 1 <= last.high {
+      last.high = number
+    } else {
+      spans.push(Span { low: number, high: number })
+    }
+  }
+
+  IntSet { spans }
+}
+
+pub fn IntSet.is_empty(self) -> Bool { @spans.is_empty() }
+
+pub fn IntSet.has(self, number: Int) -> Bool {
+  claim result == @holds(number)
+
+  @first_from(number) == number
+}
+
+// Returns the least member that's at least `start`.
+pub fn IntSet.first_from(self, start: Int) -> Int? {
+  claim if result is some(found) { found >= start and @holds(found) }
+  claim every number: Int {
+    if number >= start and @holds(number) { result is some(found) and found <= number }
+  }
+
+  span = try @spans.get(@spans.partition_point(span => span.high < start))
+  max(span.low, start)
+}
+
+// Returns the greatest member that's at most `end`.
+pub fn IntSet.last_until(self, end: Int) -> Int? {
+  claim if result is some(found) { found <= end and @holds(found) }
+  claim every number: Int {
+    if number <= end and @holds(number) { result is some(found) and found >= number }
+  }
+
+  span = try @spans.get(@spans.partition_point(span => span.low <= end) - 1)
+  min(span.high, end)
+}
+
+pub fn IntSet.complement(self) -> IntSet {
+  claim every number: Int { result.holds(number) == not @holds(number) }
+
+  var gaps = List<Span>(), low = Int.min_value()
+  for span in @spans {
+    if low < span.low { gaps.push(Span { low, high: span.low - 1 }) }
+    if span.high == Int.max_value() { return IntSet { spans: gaps } }
+    low = span.high + 1
+  }
+
+  gaps.push(Span { low, high: Int.max_value() })
+  IntSet { spans: gaps }
+}
+
+pub fn IntSet.intersection(self, other: IntSet) -> IntSet {
+  claim every number: Int {
+    result.holds(number) == (@holds(number) and other.holds(number))
+  }
+
+  var common = List<Span>(), mine: Size = 0, theirs: Size = 0
+  while mine < @spans.size and theirs < other.spans.size {
+    invariant are_in_order(common)
+    invariant every span in common {
+      mine == @spans.size
+        or theirs == other.spans.size
+        or span.high < max(@spans[mine].low, other.spans[theirs].low)
+    }
+
+    invariant every number: Int {
+      (@holds(number) and other.holds(number))
+        == (covers(common, number)
+          or (covers(@spans[mine..], number) and covers(other.spans[theirs..], number)))
+    }
+
+    low = max(@spans[mine].low, other.spans[theirs].low)
+    high = min(@spans[mine].high, other.spans[theirs].high)
+    if low <= high { common.push(Span { low, high }) }
+    if @spans[mine].high == high { mine += 1 } else { theirs += 1 }
+  }
+
+  IntSet { spans: common }
+}
+
+pub spec fn IntSet.holds(self, number: Int) -> Bool { covers(@spans, number) }
+
+spec fn covers(spans: [Span], number: Int) -> Bool {
+  any span in spans { span.low <= number <= span.high }
+}
+
+spec fn are_in_order(spans: [Span]) -> Bool {
+  every j in 0..spans.size {
+    every i in 0..j { spans[i].high < spans[j].low }
+  }
+}

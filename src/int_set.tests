@@ -1,0 +1,25 @@
+// With few numbers, two generated sets often touch or overlap.
+type Small = Int where -4 <= it <= 4
+
+test "a set agrees with a list of its members" (members: List<Small>, probe: Small) {
+  set = IntSet.of(members.map(member => Int(member)))
+  expect set.is_empty() == members.is_empty()
+  expect set.has(probe) == members.has(probe)
+  expect set.complement().has(probe) != members.has(probe)
+  expect set.first_from(probe) == members.filter(member => member >= probe).min()
+  expect set.last_until(probe) == members.filter(member => member <= probe).max()
+}
+
+test "an intersection has what both sets have" (left: List<Small>, right: List<Small>) {
+  both = IntSet.of(left.map(n => Int(n))).intersection(IntSet.of(right.map(n => Int(n))))
+  for probe in -5..=5 {
+    expect both.has(probe) == (left.any(n => n == probe) and right.any(n => n == probe))
+  }
+}
+
+test "a set can reach both ends of Int" {
+  (least, most) = (Int.min_value(), Int.max_value())
+  expect IntSet.between(least, most).complement().is_empty()
+  expect IntSet.of([]).complement() == IntSet.between(least, most)
+  expect IntSet.of([most, least, least]).complement() == IntSet.between(least + 1, most - 1)
+}
