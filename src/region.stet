@@ -1,0 +1,83 @@
+// A region is a set of points, where a point has a position for each field. It limits each field
+// separately, as a table's row does.
+
+import ./int_set { IntSet }
+
+// The values are shared, since the pieces of a region keep most of its limits.
+pub data Limit { field: Size, values: Frozen<IntSet> }
+
+// A field that has no limit can have any position.
+pub type Region { pub readonly limits: List<Limit> }
+  claim every j in 0..@limits.size {
+    every i in 0..j { @limits[i].field != @limits[j].field }
+  }
+
+pub fn Region.everything() -> Region {
+  claim every point: List<Int> { result.holds(point) }
+
+  Region { limits: [] }
+}
+
+pub fn Region.has(self, point: [Int]) -> Bool {
+  claim result == @holds(point)
+
+  @limits.all(limit => limit.values.has(point[limit.field]))
+}
+
+// Keeps just the points whose position for this field is one of the values.
+pub fn Region.narrow(edit self, field: Size, take values: Frozen<IntSet>) {
+  claim every point: List<Int> {
+    @holds(point) == ((old self).holds(point) and allows(old values, field, point))
+  }
+
+  match @limits.find_where(limit => limit.field == field) {
+    some(at) => @limits[at].values = Frozen.of(@limits[at].values.intersection(values))
+    none => @limits.push(Limit { field, values })
+  }
+}
+
+// Splits what's left of this region, once the other is taken out, into pieces. Each piece is the
+// points that meet the other's first few limits and break its next one, so no two overlap, and a
+// search never meets a point twice. A piece may be empty.
+pub fn Region.without(self, other: Region) -> List<Region> {
+  claim every point: List<Int> {
+    if other.fits(point) {
+      result.any(piece => piece.holds(point)) == (@holds(point) and not other.holds(point))
+    }
+  }
+
+  var pieces = List<Region>(), rest = copy self
+  for done, limit in other.limits {
+    invariant every point: List<Int> {
+      rest.holds(point) == (@holds(point) and within(other.limits[..done], point))
+    }
+
+    invariant every point: List<Int> {
+      if other.fits(point) {
+        pieces.any(piece => piece.holds(point)) == (@holds(point) and not rest.holds(point))
+      }
+    }
+
+    var piece = copy rest
+    piece.narrow(limit.field, Frozen.of(limit.values.complement()))
+    pieces.push(piece)
+    rest.narrow(limit.field, limit.values)
+  }
+
+  pieces
+}
+
+pub spec fn Region.holds(self, point: [Int]) -> Bool { within(@limits, point) }
+
+// Whether the point has a position for each field that's limited.
+pub spec fn Region.fits(self, point: [Int]) -> Bool {
+  every limit in @limits { limit.field < point.size }
+}
+
+spec fn within(limits: [Limit], point: [Int]) -> Bool {
+  every limit in limits { allows(limit.values, limit.field, point) }
+}
+
+spec fn allows(values: IntSet, field: Size, point: [Int]) -> Bool {
+  field < point.size and values.holds(point[field])
+}
