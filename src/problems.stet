@@ -8,6 +8,7 @@ pub type Problem =
   | wrong_test(Text)
   | backward_range(Text)
   | missing_value(Text)
+  | no_direction(Text)
 
 Problem is Shown {
   fn text(self) -> Text {
@@ -20,6 +21,7 @@ Problem is Shown {
       :wrong_test(field) => "a test doesn't suit {field}: numbers take ranges, and labels take sets"
       :backward_range(field) => "a range for {field} ends before it starts"
       :missing_value(field) => "the input has no value for {field}"
+      :no_direction(field) => "{field} can't be one-way, since its choices have no order"
     }
   }
 }

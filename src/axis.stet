@@ -1,0 +1,83 @@
+// How far each field can move from where the input has it, and what that costs.
+
+import ./fields { Domain }
+import ./int_set { IntSet }
+import ./problems { Problem }
+
+// A change costs `once`, plus `per_step` for each unit or level that it moves. Going from one
+// choice to any other is one step.
+pub data Cost { once: u32 = 0, per_step: u32 = 0 }
+
+pub type Freedom = fixed | any_way(Cost) | only_up(Cost) | only_down(Cost)
+
+// What the search minimizes. Steps break ties, so that a move which costs nothing still counts
+// against a suggestion, and isn't made unless it's needed. One field's cost is under 2^97.
+pub data Effort { cost: i128 = 0, steps: i128 = 0 }
+
+pub Effort is Ordered
+
+pub fn Effort.plus(self, other: Effort) -> Effort {
+  Effort { cost: @cost + other.cost, steps: @steps + other.steps }
+}
+
+// A field is at start, and can be moved to any position from low to high.
+pub data Axis { start: Int, low: Int, high: Int, is_ordered: Bool, cost: Cost }
+  where low <= start <= high
+
+pub fn Axis.new(domain: Domain, start: Int, freedom: Freedom) -> Axis {
+  require domain.low <= start <= domain.high
+
+  is_ordered = domain.kind is not :choices(_)
+  if not is_ordered and freedom is :only_up(_) | :only_down(_) {
+    fail Problem.no_direction(domain.name)
+  }
+
+  (low, high, cost) = match freedom {
+    :fixed => (start, start, Cost {})
+    :any_way(cost) => (domain.low, domain.high, cost)
+    :only_up(cost) => (start, domain.high, cost)
+    :only_down(cost) => (domain.low, start, cost)
+  }
+
+  Axis { start, low, high, is_ordered, cost }
+}
+
+pub fn Axis.can_reach(self, position: Int) -> Bool { @low <= position <= @high }
+
+pub fn Axis.effort(self, position: Int) -> Effort {
+  if position == @start { return Effort {} }
+  steps: i128 = if @is_ordered { @distance(position) } else { 1 }
+  Effort { cost: steps * @cost.per_step + @cost.once, steps }
+}
+
+// Returns the value that takes the least effort to reach, or none if they're all out of reach.
+pub fn Axis.nearest(self, values: IntSet) -> Int? {
+  claim if result is some(best) { @can_reach(best) and values.holds(best) }
+  claim every other: Int {
+    if @can_reach(other) and values.holds(other) {
+      result is some(best) and @effort(best) <= @effort(other)
+    }
+  }
+
+  above = @if_in_reach(values.first_from(@start))
+  down = @if_in_reach(values.last_until(@start)) else return above
+  up = above else return down
+  if @distance(up) <= @distance(down) { up } else { down }
+}
+
+// Returns the positions that ask for all that a move to this one does: itself, and any that are
+// further the same way.
+pub fn Axis.at_or_past(self, position: Int) -> IntSet {
+  require @can_reach(position) and position != @start
+
+  if not @is_ordered { return IntSet.between(position, position) }
+  if position > @start { IntSet.between(position, @high) } else { IntSet.between(@low, position) }
+}
+
+fn Axis.if_in_reach(self, position: Int?) -> Int? {
+  if @can_reach(try position) { position } else { none }
+}
+
+fn Axis.distance(self, position: Int) -> i128 {
+  i128(max(position, @start)) - min(position, @start)
+}
