@@ -64,3 +64,12 @@ pub fn Domain.position(self, value: Value) -> Int {
 
   position else fail Problem.bad_value(@name, "{value}")
 }
+
+pub fn Domain.value_at(self, position: Int) -> Value {
+  require @low <= position <= @high
+
+  match @kind {
+    :numbers(_, _) => :number(position)
+    :levels(labels) | :choices(labels) => :label(labels[position])
+  }
+}

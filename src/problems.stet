@@ -1,4 +1,5 @@
-// Why a table or a question was refused. Each case names the field that's at fault first.
+// Why a table or a question was refused. Each case begins with the field or the outcome that's at
+// fault.
 pub type Problem =
   | repeated_field(Text)
   | repeated_label(Text, Text)
@@ -9,6 +10,8 @@ pub type Problem =
   | backward_range(Text)
   | missing_value(Text)
   | no_direction(Text)
+  | missing_freedom(Text)
+  | unknown_outcome(Text)
 
 Problem is Shown {
   fn text(self) -> Text {
@@ -22,6 +25,8 @@ Problem is Shown {
       :backward_range(field) => "a range for {field} ends before it starts"
       :missing_value(field) => "the input has no value for {field}"
       :no_direction(field) => "{field} can't be one-way, since its choices have no order"
+      :missing_freedom(field) => "the question doesn't say whether {field} may change"
+      :unknown_outcome(outcome) => "no row has the outcome {outcome}"
     }
   }
 }

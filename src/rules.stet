@@ -1,7 +1,9 @@
 // A first-match table, and the outcome that it gives an input.
 
 import ./fields { Domain, Field, Value }
+import ./int_set { IntSet }
 import ./problems { Problem }
+import ./region { Region }
 
 // Ranges are for numbers, and include their ends. Sets are for levels and choices.
 pub type Test =
@@ -21,6 +23,8 @@ pub type Table {
   internal domains: List<Domain>,
   field_indexes: Map<Text, Size>,
   pub readonly rows: List<Row>,
+  // The points that each row matches.
+  internal regions: List<Region>,
 }
 
 // Fails if a field is malformed, or a row's test doesn't suit its field.
@@ -31,12 +35,18 @@ pub fn Table.new(fields: [Field], take rows: List<Row>) -> Table fails Problem {
     field_indexes[field.name] = index
   }
 
-  rules = Table { domains: fields.map(field => Domain.new(field)), field_indexes, rows }
-  for row in rules.rows {
-    for (name, test) in row.when { validate_test(rules.domains[rules.index_of(name)], test) }
-  }
+  domains = fields.map(field => Domain.new(field))
+  regions = rows.map(row => {
+    var region = Region.everything()
+    for (name, test) in row.when {
+      index = field_indexes.get(name) else fail Problem.unknown_field(name)
+      region.narrow(index, Frozen.of(test.passing(domains[index])))
+    }
 
-  rules
+    region
+  })
+
+  Table { domains, field_indexes, rows, regions }
 }
 
 // Returns the outcome of the first row that matches, or none if no row does. Fails unless the input
@@ -59,18 +69,27 @@ internal fn Table.positions(self, input: Input) -> List<Int> {
   })
 }
 
-// A range may reach past its field's limits, since its meaning is still clear. A backward range or
-// an unknown label is refused, since that slip would silently change who the row applies to.
-fn validate_test(domain: Domain, test: Test) {
-  is_set = test is :one_of(_) | :none_of(_)
+// Returns the positions that pass a test. A range may reach past its field's limits, since its
+// meaning is still clear. A backward range or an unknown label is refused, since that slip would
+// silently change who the row applies to.
+fn Test.passing(self, domain: Domain) -> IntSet {
+  is_set = self is :one_of(_) | :none_of(_)
   if is_set == (domain.kind is :numbers(_, _)) { fail Problem.wrong_test(domain.name) }
-  match test {
-    :at_least(_) | :at_most(_) => {}
-    :between(low, high) => if low > high { fail Problem.backward_range(domain.name) }
-    :one_of(labels) | :none_of(labels) => for label in labels { _ = domain.position(:label(label)) }
+  match self {
+    :at_least(low) => IntSet.between(low, Int.max_value())
+    :at_most(high) => IntSet.between(Int.min_value(), high)
+    :between(low, high) if low > high => fail Problem.backward_range(domain.name)
+    :between(low, high) => IntSet.between(low, high)
+    :one_of(labels) => label_positions(domain, labels)
+    :none_of(labels) => label_positions(domain, labels).complement()
   }
 }
 
+fn label_positions(domain: Domain, labels: [Text]) -> IntSet {
+  IntSet.of(labels.map(label => domain.position(:label(label))))
+}
+
+// This reads the rows as they were written, and shares nothing with the search.
 pub fn first_outcome(rows: [Row], input: Input) -> Text? {
   rows.first_where(row => row.matches(input))?.outcome
 }

@@ -1,5 +1,5 @@
 // A small lending table that the other tests share.
-import whatif { Field, Input, Row, Table }
+import whatif { Answer, Cost, Field, Input, Question, Row, Table }
 
 pub fn loan_fields() -> List<Field> {
   [
@@ -32,4 +32,27 @@ pub fn applicant(age: Int, income: Int, debt: Int, degree: Str, home: Str) -> In
     ("degree", :label(degree)),
     ("home", :label(home)),
   ])
+}
+
+pub fn ask_approval(take input: Input) -> Question {
+  Question {
+    input,
+    wanted: "approve",
+    freedoms: Map.of_pairs([
+      ("age", :fixed),
+      ("income", :any_way(Cost { per_step: 3 })),
+      ("debt", :only_down(Cost { per_step: 1 })),
+      ("degree", :only_up(Cost { once: 5, per_step: 10 })),
+      ("home", :any_way(Cost { once: 100 })),
+    ]),
+  }
+}
+
+// Returns a line for the kind of answer, and one for each suggestion.
+pub fn lines(answer: Answer) -> List<Text> {
+  match answer {
+    :already_wanted => ["already wanted"]
+    :complete(found) => ["complete"] + found.map(suggestion => "{suggestion}")
+    :out_of_budget(found) => ["out of budget"] + found.map(suggestion => "{suggestion}")
+  }
 }

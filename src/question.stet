@@ -1,0 +1,33 @@
+// What the caller asks, and the suggestions that they get back.
+
+import ./axis { Freedom }
+import ./fields { Value }
+import ./rules { Input }
+
+// Each field has to be in freedoms, since one that was forgotten and taken as fixed would make a
+// complete search wrongly report that nothing works.
+pub data Question { input: Input, wanted: Text, freedoms: Map<Text, Freedom> }
+
+pub data Change { field: Text, from: Value, to: Value }
+
+// The changes are in the order of the table's fields.
+pub data Suggestion { changes: List<Change>, cost: i128 }
+
+// Returns the input with these changes made.
+pub fn Suggestion.applied_to(self, input: Input) -> Input { with_changes(input, @changes) }
+
+pub fn with_changes(input: Input, changes: [Change]) -> Input {
+  var changed = input
+  for change in changes { changed[change.field] = change.to }
+  changed
+}
+
+pub Change is Shown {
+  fn text(self) -> Text { "{@field} from {@from} to {@to}" }
+}
+
+pub Suggestion is Shown {
+  fn text(self) -> Text {
+    "{@changes.map(change => "{change}").join(", ")} (cost {@cost})"
+  }
+}
