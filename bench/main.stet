@@ -1,0 +1,100 @@
+// Times questions about large and awkward tables, at the default budget.
+import random
+import whatif { Cost, Field, Freedom, Input, Question, Row, Table, Test, suggest }
+
+// Asks how to get "yes" from rows over fields f0, f1 and so on, which all start at 0.
+fn time_numbers(title: Str, field_count: Size, high: Int, rows: [Row]) {
+  var fields = List<Field>(), input = Input(), freedoms = Map<Text, Freedom>()
+  for index in 0..field_count {
+    fields.push(Field { name: "f{index}", kind: :numbers(0, high) })
+    input["f{index}"] = :number(0)
+    freedoms["f{index}"] = :only_up(Cost { per_step: u32(1 + index % 7) })
+  }
+
+  time(title, fields, rows, Question { input, wanted: "yes", freedoms })
+}
+
+fn time(title: Str, fields: [Field], rows: [Row], question: Question) {
+  started = Clock.monotonic()
+  verdict = match suggest(Table.new(fields, rows), question) {
+    :already_wanted => "already wanted"
+    :complete(found) => "complete, {found.size} found"
+    :out_of_budget(found) => "out of budget, {found.size} found"
+  }
+
+  Console.print("{title}: {verdict} in {(Clock.monotonic() - started).ms()} ms")
+}
+
+// Each row has a few random ranges, and one row in ten says yes, apart from the first half.
+fn mixed_rows(edit rng: random.Rng, size: Size) -> List<Row> {
+  var rows = List<Row>()
+  for at in 0..size {
+    var when = List<(Text, Test)>()
+    for _ in 0..6 {
+      bound = 1 + rng.below(99)
+      when.push(
+        ("f{rng.below(30)}", if rng.below(2) == 0 { :at_most(bound) } else { :at_least(bound) })
+      )
+    }
+
+    rows.push(Row { when, outcome: if at >= size / 2 and at % 10 == 0 { "yes" } else { "no" } })
+  }
+
+  rows
+}
+
+// Each row rules out one setting of three switches, which makes a hard logic puzzle.
+fn puzzle_rows(edit rng: random.Rng, switches: Size) -> List<Row> {
+  var rows = List<Row>()
+  for _ in 0..switches * 4 {
+    var when = List<(Text, Test)>()
+    for _ in 0..3 {
+      setting = rng.below(2)
+      when.push(("f{rng.below(switches)}", :between(setting, setting)))
+    }
+
+    rows.push(Row { when, outcome: "no" })
+  }
+
+  rows + [Row { outcome: "yes" }]
+}
+
+fn time_postcodes(size: Size) {
+  codes = List.filled_by(size, index => "p{index}")
+  rows = List.filled_by(size - 5, index => {
+    Row { when: [("postcode", :one_of([codes[index]]))], outcome: "no" }
+  })
+
+  question = Question {
+    input: Map.of_pairs([("postcode", :label("p0"))]),
+    wanted: "yes",
+    freedoms: Map.of_pairs([("postcode", :any_way(Cost { once: 1 }))]),
+  }
+
+  fields = [Field { name: "postcode", kind: :choices(codes) }]
+  time("{size} postcodes", fields, rows + [Row { outcome: "yes" }], question)
+}
+
+fn main() {
+  var rng = random.new(1)
+  for size in [100, 1_000, 10_000] {
+    time_numbers("{size} mixed rows", 30, 100, mixed_rows(edit rng, size))
+  }
+
+  hurdles = List.filled_by(40, index => {
+    Row { when: [("f{2 * index}", :at_most(0)), ("f{2 * index + 1}", :at_most(0))], outcome: "no" }
+  })
+
+  time_numbers("40 separate hurdles", 80, 100, hurdles + [Row { outcome: "yes" }])
+
+  bands = List.filled_by(10_000, band => {
+    Row { when: [("f0", :between(band * 100, band * 100 + 99))], outcome: "no" }
+  })
+
+  time_numbers("10000 bands", 1, 2_000_000, bands + [Row { outcome: "yes" }])
+
+  time_postcodes(10_000)
+  for switches in [30, 200] {
+    time_numbers("a puzzle with {switches} switches", switches, 1, puzzle_rows(edit rng, switches))
+  }
+}
