@@ -77,7 +77,7 @@ fn time_postcodes(size: Size) {
 
 fn main() {
   var rng = random.new(1)
-  for size in [100, 1_000, 10_000] {
+  for size in [100, 1_000, 3_000, 10_000] {
     time_numbers("{size} mixed rows", 30, 100, mixed_rows(edit rng, size))
   }
 

@@ -20,6 +20,10 @@ pub fn Effort.plus(self, other: Effort) -> Effort {
   Effort { cost: @cost + other.cost, steps: @steps + other.steps }
 }
 
+pub fn Effort.minus(self, other: Effort) -> Effort {
+  Effort { cost: @cost - other.cost, steps: @steps - other.steps }
+}
+
 // A field is at start, and can be moved to any position from low to high.
 pub data Axis { start: Int, low: Int, high: Int, is_ordered: Bool, cost: Cost }
   where low <= start <= high

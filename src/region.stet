@@ -24,6 +24,12 @@ pub fn Region.has(self, point: [Int]) -> Bool {
   @limits.all(limit => limit.values.has(point[limit.field]))
 }
 
+// Returns the positions among these that the region allows for a field.
+pub fn Region.allowed(self, field: Size, take values: IntSet) -> IntSet {
+  limit = @limits.first_where(limit => limit.field == field) else return values
+  limit.values.intersection(values)
+}
+
 // Keeps just the points whose position for this field is one of the values.
 pub fn Region.narrow(edit self, field: Size, take values: Frozen<IntSet>) {
   claim every point: List<Int> {

@@ -1,14 +1,15 @@
 // A best-first search for the cheapest points at which a wanted rule is the first to match.
 //
-// A branch is a part of one wanted rule's region. The search takes the branch whose cheapest point
-// is cheapest of all, and tries that point. If an earlier, unwanted rule blocks it, the branch is
-// split into the pieces that avoid that rule. Otherwise it's the next way in.
+// A branch is a part of one wanted rule's region. The search takes the branch that could hold the
+// cheapest way, and tries its cheapest point. If earlier, unwanted rules block that, the branch is
+// split into the pieces that avoid the hardest of them. Otherwise the point is the next way in.
 //
 // From then on, the points that ask for all that it does are avoided, like another unwanted rule.
 // That's also why no way has a needless move: without that move it takes less effort, so it would
 // have been found first, and would have ruled the longer one out.
 
 import ./axis { Axis, Effort }
+import ./obstacles { Obstacle, extra_after_first, is_harder, obstacle }
 import ./region { Region }
 
 pub data Rule { region: Region, is_wanted: Bool }
@@ -19,8 +20,15 @@ pub data Way { moves: List<Move>, effort: Effort }
 
 pub data Found { ways: List<Way>, is_complete: Bool }
 
-// The region has to avoid the first blocker_count blockers, which come before its rule.
-data Branch { region: Region, blocker_count: Size, effort: Effort }
+data Branch {
+  region: Region,
+  // How many of the blockers come before this branch's rule.
+  blocker_count: Size,
+  // What it takes to reach the region's cheapest point.
+  effort: Effort,
+  // No way that's still to be found in the region takes less than this.
+  floor: Effort,
+}
 
 type Search {
   axes: [Axis],
@@ -37,7 +45,7 @@ pub fn find_ways(axes: [Axis], rules: [Rule], count: Int, budget: Int) -> Found 
   var search = Search { axes }
   for rule in rules {
     if rule.is_wanted {
-      search.add_branch(rule.region, search.blockers.size)
+      search.add_branch(rule.region, search.blockers.size, Effort {}, Effort {})
     } else if cheapest_way(axes, rule.region) is not none {
       search.blockers.push(rule.region)
     }
@@ -58,10 +66,21 @@ fn Search.explore(edit self, take branch: Branch) {
   var point = @axes.map(axis => axis.start)
   for move in way.moves { point[move.field] = move.to }
 
-  obstacle = @covered.first_where(region => region.has(point))
-    else @blockers[..branch.blocker_count].first_where(region => region.has(point))
-  pieces = if obstacle is some(avoided) {
-    branch.region.without(avoided)
+  var obstacles = List<Obstacle>()
+  for avoided in [@covered[..], @blockers[..branch.blocker_count]] {
+    for region in avoided {
+      // If there's no way out of one of them, the whole branch is a dead end.
+      if region.has(point) {
+        obstacles.push(obstacle(@axes, branch.region, point, region) else return)
+      }
+    }
+  }
+
+  obstacles.sort_with(is_harder)
+  var remaining = Effort {}
+  pieces = if obstacles.first() is some(hardest) {
+    remaining = extra_after_first(obstacles)
+    branch.region.without(hardest.region)
   } else {
     covered = covered_by(@axes, way)
     @covered.push(covered)
@@ -69,16 +88,34 @@ fn Search.explore(edit self, take branch: Branch) {
     branch.region.without(covered)
   }
 
-  for piece in take pieces { @add_branch(piece, branch.blocker_count) }
+  for piece in take pieces {
+    @add_branch(piece, branch.blocker_count, branch.floor, remaining)
+  }
 }
 
-// Queues a region, unless it's out of reach.
-fn Search.add_branch(edit self, take region: Region, blocker_count: Size) {
+// Queues a region, unless it's out of reach. Any way in it that's still to be found takes at least
+// `floor` in all, and at least `remaining` more than its cheapest point does.
+fn Search.add_branch(
+  edit self,
+  take region: Region,
+  blocker_count: Size,
+  floor: Effort,
+  remaining: Effort,
+) {
   way = cheapest_way(@axes, region) else return
-  @branches.push(Branch { region, blocker_count, effort: way.effort }, comes_first)
+  branch = Branch {
+    region,
+    blocker_count,
+    effort: way.effort,
+    floor: max(floor, way.effort.plus(remaining)),
+  }
+
+  @branches.push(branch, comes_first)
 }
 
-fn comes_first(a: Branch, b: Branch) -> Bool { a.effort < b.effort }
+// Of two branches with the same floor, the one that's further along goes first. Otherwise a table
+// with many equally good choices would have them all tried before any was finished.
+fn comes_first(a: Branch, b: Branch) -> Bool { (a.floor, b.effort) < (b.floor, a.effort) }
 
 // Returns the cheapest way into a region, or none if it's out of reach.
 fn cheapest_way(axes: [Axis], region: Region) -> Way? {

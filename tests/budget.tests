@@ -1,0 +1,35 @@
+// Tables that would use up any budget if every combination of their choices had to be tried.
+import whatif { Cost, Field, Freedom, Input, Question, Row, Table, suggest }
+
+const hurdle_count = 40
+
+// Each hurdle is cleared by turning on either of its two fields, of which b costs more.
+fn hurdles(b_cost: u32, last_rows: [Row]) -> (Table, Question) {
+  var fields: List<Field> = [Field { name: "age", kind: :numbers(0, 120) }]
+  var input: Input = Map.of_pairs([("age", :number(17))]), rows = List<Row>()
+  var freedoms: Map<Text, Freedom> = Map.of_pairs([("age", :fixed)])
+  for index in 0..hurdle_count {
+    for (name, once) in [("a{index}", u32(10)), ("b{index}", b_cost)] {
+      fields.push(Field { name, kind: :numbers(0, 1) })
+      input[name] = :number(0)
+      freedoms[name] = :only_up(Cost { once })
+    }
+
+    rows.push(Row { when: [("a{index}", :at_most(0)), ("b{index}", :at_most(0))], outcome: "no" })
+  }
+
+  (Table.new(fields, rows + last_rows), Question { input, wanted: "yes", freedoms })
+}
+
+test "separate hurdles take a few tries each, even if their choices cost the same" {
+  dearer = each(0, 1)
+  (rules, question) = hurdles(u32(10 + dearer), [Row { outcome: "yes" }])
+  :complete(found) = suggest(rules, question, budget: 200) else panic("out of budget")
+  expect found.map(suggestion => Int(suggestion.cost)) == [400, 400 + dearer, 400 + dearer]
+}
+
+test "a row that can't be avoided ends the search at once, wherever it comes" {
+  too_young = Row { when: [("age", :at_most(17))], outcome: "no" }
+  (rules, question) = hurdles(10, [too_young, Row { outcome: "yes" }])
+  expect suggest(rules, question, budget: 1) == :complete([])
+}
