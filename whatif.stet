@@ -8,6 +8,7 @@ import ./src/advice
 import ./src/axis
 import ./src/fields
 import ./src/problems
+import ./src/promises
 import ./src/question
 import ./src/rules
 
@@ -39,5 +40,20 @@ pub fn suggest(
   count: Count = 3,
   budget: Budget = 100_000,
 ) -> Answer fails Problem {
-  advice.answer(rule_table, asked, count, budget)
+  claim if succeeds {
+    every suggestion in advice.suggestions_in(result) {
+      promises.works(rule_table, asked, suggestion.changes)
+        and promises.needs_every_change(rule_table, asked, suggestion.changes)
+        and every change in suggestion.changes { promises.is_allowed(rule_table, asked, change) }
+    }
+  }
+
+  claim if succeeds { promises.is_cheapest_first(advice.suggestions_in(result)) }
+
+  answer = advice.answer(rule_table, asked, count, budget)
+  if not promises.are_kept(rule_table, asked, advice.suggestions_in(answer)) {
+    panic("whatif found a suggestion that breaks its promises")
+  }
+
+  answer
 }

@@ -15,6 +15,14 @@ pub type Answer =
   // These are still the cheapest, but there may be more, even if the list is empty.
   | out_of_budget(List<Suggestion>)
 
+// This isn't a method, so that the package's users have to look at which kind of answer they got.
+pub fn suggestions_in(answer: Answer) -> [Suggestion] {
+  match answer {
+    :already_wanted => []
+    :complete(suggestions) | :out_of_budget(suggestions) => suggestions
+  }
+}
+
 pub fn answer(rules: Table, question: Question, count: Int, budget: Int) -> Answer {
   axes = axes_for(rules, question)
 

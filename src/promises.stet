@@ -1,0 +1,48 @@
+// What every suggestion has to satisfy. The search isn't proved as a whole, so its answers are
+// checked here, against the rows as they were written, before a caller sees them.
+
+import ./question { Change, Question, Suggestion, with_changes }
+import ./rules { Table, first_outcome }
+
+pub fn are_kept(rules: Table, question: Question, suggestions: [Suggestion]) -> Bool {
+  suggestions.all(suggestion => {
+    works(rules, question, suggestion.changes)
+      and suggestion.changes.all(change => is_allowed(rules, question, change))
+      and needs_every_change(rules, question, suggestion.changes)
+  }) and is_cheapest_first(suggestions)
+}
+
+pub fn works(rules: Table, question: Question, changes: [Change]) -> Bool {
+  first_outcome(rules.rows, with_changes(question.input, changes)) == question.wanted
+}
+
+// A change starts from the input's value, and goes in an allowed direction to a possible one.
+pub fn is_allowed(rules: Table, question: Question, change: Change) -> Bool {
+  if question.input.get(change.field) != change.from { return false }
+  freedom = question.freedoms.get(change.field) else return false
+  (from, to) = {
+    domain = rules.domains[rules.index_of(change.field)]
+    (domain.position(change.from), domain.position(change.to))
+  } catch _ {
+    return false
+  }
+
+  match freedom {
+    :fixed => false
+    :any_way(_) => to != from
+    :only_up(_) => to > from
+    :only_down(_) => to < from
+  }
+}
+
+pub fn needs_every_change(rules: Table, question: Question, changes: [Change]) -> Bool {
+  for left_out in 0..changes.size {
+    if works(rules, question, changes[..left_out] + changes[left_out + 1..]) { return false }
+  }
+
+  true
+}
+
+pub fn is_cheapest_first(suggestions: [Suggestion]) -> Bool {
+  suggestions.map(suggestion => suggestion.cost).is_sorted()
+}
