@@ -48,6 +48,17 @@ pub fn suggest(
     }
   }
 
+  // Nobody who follows a suggestion ends up with a different value in a fixed field.
+  claim if succeeds {
+    every suggestion in advice.suggestions_in(result) {
+      every field: Text {
+        if asked.freedoms.get(field) is some(:fixed) {
+          suggestion.applied_to(asked.input).get(field) == asked.input.get(field)
+        }
+      }
+    }
+  }
+
   claim if succeeds { promises.is_cheapest_first(advice.suggestions_in(result)) }
 
   answer = advice.answer(rule_table, asked, count, budget)

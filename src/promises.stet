@@ -18,6 +18,10 @@ pub fn works(rules: Table, question: Question, changes: [Change]) -> Bool {
 
 // A change starts from the input's value, and goes in an allowed direction to a possible one.
 pub fn is_allowed(rules: Table, question: Question, change: Change) -> Bool {
+  claim if result {
+    question.freedoms.get(change.field) is some(freedom) and freedom is not :fixed
+  }
+
   if question.input.get(change.field) != change.from { return false }
   freedom = question.freedoms.get(change.field) else return false
   (from, to) = {

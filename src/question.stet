@@ -17,6 +17,13 @@ pub data Suggestion { changes: List<Change>, cost: i128 }
 pub fn Suggestion.applied_to(self, input: Input) -> Input { with_changes(input, @changes) }
 
 pub fn with_changes(input: Input, changes: [Change]) -> Input {
+  claim every field: Text {
+    match changes.last_where(change => change.field == field) {
+      some(change) => result.get(field) == change.to
+      none => result.get(field) == input.get(field)
+    }
+  }
+
   var changed = input
   for change in changes { changed[change.field] = change.to }
   changed
