@@ -19,8 +19,6 @@ pub fn IntSet.of(numbers: [Int]) -> IntSet {
   ascending = numbers.sorted()
   var spans = List<Span>()
   for done, number in ascending {
-    invariant are_in_order(spans)
-    invariant if done == 0 { spans.is_empty() } else { spans.last()?.high == ascending[done - 1] }
     invariant every member: Int { covers(spans, member) == ascending[..done].has(member) }
 
     if edit spans.last() is some(last) and i128(number) - 1 <= last.high {
@@ -84,7 +82,6 @@ pub fn IntSet.intersection(self, other: IntSet) -> IntSet {
 
   var common = List<Span>(), mine: Size = 0, theirs: Size = 0
   while mine < @spans.size and theirs < other.spans.size {
-    invariant are_in_order(common)
     invariant every span in common {
       mine == @spans.size
         or theirs == other.spans.size

@@ -58,6 +58,7 @@ pub fn Region.without(self, other: Region) -> List<Region> {
       rest.holds(point) == (@holds(point) and within(other.limits[..done], point))
     }
 
+    // Whatever has been cut from the rest is in a piece.
     invariant every point: List<Int> {
       if other.fits(point) {
         pieces.any(piece => piece.holds(point)) == (@holds(point) and not rest.holds(point))
