@@ -54,11 +54,8 @@ pub fn Domain.new(field: Field) -> Domain {
 // Fails if the field can't have this value.
 pub fn Domain.position(self, value: Value) -> Int {
   position: Int? = match value {
-    :number(number) => if @kind is :numbers(_, _) and @low <= number <= @high {
-      number
-    } else {
-      none
-    }
+    :number(number) if @kind is :numbers(_, _) and @low <= number <= @high => number
+    :number(_) => none
     :label(label) => @label_positions.get(label)
   }
 

@@ -1,4 +1,4 @@
-import whatif { Field, Kind, Row, Table, Test }
+import whatif { Field, Kind, Problem, Row, Table, Test }
 import ./loans { applicant, loan_fields, loans }
 
 test "the first row that matches decides" {
@@ -51,4 +51,9 @@ test "an input needs a possible value for each field, and nothing else" {
   expect loans().outcome(input) fails :missing_value("home")
   input["house"] = :label("own")
   expect loans().outcome(input) fails :unknown_field("house")
+}
+
+test "a problem's message names what's at fault" {
+  expect "{Problem.bad_value("home", "boat")}" == "home can't be boat"
+  expect "{Problem.repeated_label("home", "own")}" == "home lists own twice"
 }
