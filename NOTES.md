@@ -11,3 +11,11 @@
 4. Suggestions come cheapest first, at their true cost, and none asks for all that another does.
 5. Nothing cheaper is kept from me. If I'm told that the search was complete and found nothing, then nothing would have worked.
 6. The search stays within its budget, and tells me if that cut it short.
+
+## Other rules
+- Suggestions that cost the same come with the fewest steps first. Beyond that their order means nothing, but the same question always gets the same answer.
+- Each field needs a freedom. One that's left out is refused, and isn't taken as fixed.
+- A wanted outcome that no row has is refused, and isn't answered with "nothing would work".
+- An input outside its field's limits is refused. A row's range may reach past those limits, but may not run backward.
+- A row may test one field several times, and then all of those tests have to pass.
+- An input that no row matches has no outcome, so it never counts as getting the wanted one.
