@@ -4,118 +4,168 @@ import whatif {
   Change, Cost, Field, Freedom, Question, Row, Suggestion, Table, Test, Value, suggest,
 }
 
-// A point has a digit from 0 to 3 for each field. The first three fields are numbers, then comes a
-// level and then a choice. Labels aren't in alphabetical order, in case that hid a mistake.
-const names: List<Text> = ["x", "y", "z", "level", "choice"]
-const labels: List<Text> = ["d", "b", "a", "c"]
-const level = 3
-const choice = 4
+// Labels aren't in alphabetical order, in case that hid a mistake.
+const labels: List<Text> = ["d", "b", "a", "c", "g", "e", "f", "i", "h"]
+const most_points = 1024
 
-data Case { rows: List<Row>, start: List<Int>, freedoms: List<Freedom> }
+// A point has a digit below `size` for each field. A number is its digit plus the lowest value.
+type Scale = numbers(Int) | levels | choices
+data Column { name: Text, scale: Scale, size: Int }
+data Case { columns: List<Column>, rows: List<Row>, start: List<Int>, freedoms: List<Freedom> }
 
-fn value(field: Int, digit: Int) -> Value {
-  if field < level { :number(digit - 1) } else { :label(labels[digit]) }
+// A suggestion, and the number of steps that it takes.
+data Plan { suggestion: Suggestion, steps: Int }
+
+const five_by_four: List<Column> = [
+  Column { name: "x", scale: :numbers(-1), size: 4 },
+  Column { name: "y", scale: :numbers(-1), size: 4 },
+  Column { name: "z", scale: :numbers(-1), size: 4 },
+  Column { name: "level", scale: :levels, size: 4 },
+  Column { name: "choice", scale: :choices, size: 4 },
+]
+
+// Anything from one long field to ten switches. A field may have just one value, and its numbers
+// may be at either end of Int.
+fn random_columns(edit rng: random.Rng) -> List<Column> {
+  var columns = List<Column>(), points = 1
+  widest = [2, 3, 5, 9][rng.below(4)]
+  for index in 0..1 + rng.below(10) {
+    size = if rng.below(12) == 0 { 1 } else { 2 + rng.below(widest - 1) }
+    if points * size > most_points { break }
+    points *= size
+    scale: Scale = match rng.below(8) {
+      0 | 1 => :levels
+      2 | 3 => :choices
+      4 => :numbers(Int.min_value())
+      5 => :numbers(Int.max_value() - (size - 1))
+      else => :numbers(rng.below(9) - 6)
+    }
+
+    columns.push(Column { name: "f{index * 7 % 10}", scale, size })
+  }
+
+  columns
 }
 
-fn random_test(edit rng: random.Rng, field: Int) -> Test {
-  if field >= level {
+fn Column.field(self) -> Field {
+  Field {
+    name: @name,
+    kind: match @scale {
+      :numbers(low) => :numbers(low, low + (@size - 1))
+      :levels => :levels(labels[..@size])
+      :choices => :choices(labels[..@size])
+    },
+  }
+}
+
+fn Column.value(self, digit: Int) -> Value {
+  if @scale is :numbers(low) { :number(low + digit) } else { :label(labels[digit]) }
+}
+
+// A range may reach past the field's limits, as far as Int has room.
+fn Column.random_test(self, edit rng: random.Rng) -> Test {
+  :numbers(low) = @scale else {
     var some_labels = List<Text>()
-    for _ in 0..rng.below(4) { some_labels.push(labels[rng.below(4)]) }
+    for _ in 0..rng.below(@size) { some_labels.push(labels[rng.below(@size)]) }
     return if rng.below(2) == 0 { :one_of(some_labels) } else { :none_of(some_labels) }
   }
 
-  bound = rng.below(5) - 2
+  bound = rng.below(@size + 1) - 1
   match rng.below(3) {
-    0 => :at_least(bound + 1)
-    1 => :at_most(bound)
-    else => :between(bound, bound + rng.below(3))
+    0 => :at_least(low.saturating_add(bound + 1))
+    1 => :at_most(low.saturating_add(bound))
+    else => :between(low.saturating_add(bound), low.saturating_add(bound + rng.below(3)))
   }
 }
 
-// Early rows mostly refuse, and mostly catch the starting point, so that there's something to
-// avoid.
-fn random_case(edit rng: random.Rng) -> Case {
-  var rows = List<Row>(), start = List<Int>(), freedoms = List<Freedom>()
-  for _ in 0..5 { start.push(rng.below(4)) }
-  size = 1 + rng.below(14)
-  for at in 0..size {
-    is_wanted = rng.below(3 * size) < at
-    var when = List<(Text, Test)>()
-    for _ in 0..1 + rng.below(4) {
-      field = rng.below(5)
-      var test = random_test(edit rng, field)
-      while not is_wanted and not passes(test, start[field]) and rng.below(8) > 0 {
-        test = random_test(edit rng, field)
-      }
-
-      when.push((names[field], test))
-    }
-
-    rows.push(Row { when, outcome: if is_wanted { "yes" } else { "no {rng.below(2)}" } })
-  }
-
-  rows.push(Row {
-    outcome: "yes",
-    when: if rng.below(2) == 0 { [] } else { [("x", :at_least(1))] },
-  })
-
-  for field in 0..5 {
-    cost = Cost { once: u32(rng.below(3) * 2), per_step: u32(rng.below(4)) }
-    freedoms.push(match rng.below(8) {
-      0 => :fixed
-      1 if field != choice => :only_up(cost)
-      2 if field != choice => :only_down(cost)
-      else => :any_way(cost)
-    })
-  }
-
-  Case { rows, start, freedoms }
-}
-
-fn Case.rules(self) -> Table {
-  numbers = names[..level].map(name => Field { name, kind: :numbers(-1, 2) })
-  Table.new(
-    numbers + [
-      Field { name: "level", kind: :levels(labels) },
-      Field { name: "choice", kind: :choices(labels) },
-    ],
-    @rows,
-  )
-}
-
-fn Case.question(self) -> Question {
-  Question {
-    input: Map.of_pairs(List.filled_by(5, field => (names[field], value(field, @start[field])))),
-    wanted: "yes",
-    freedoms: Map.of_pairs(List.filled_by(5, field => (names[field], @freedoms[field]))),
-  }
-}
-
-fn passes(test: Test, digit: Int) -> Bool {
+fn Column.passes(self, test: Test, digit: Int) -> Bool {
+  number = if @scale is :numbers(low) { low + digit } else { 0 }
   match test {
-    :at_least(low) => digit - 1 >= low
-    :at_most(high) => digit - 1 <= high
-    :between(low, high) => low <= digit - 1 <= high
+    :at_least(least) => number >= least
+    :at_most(most) => number <= most
+    :between(least, most) => least <= number <= most
     :one_of(set) => set.has(labels[digit])
     :none_of(set) => not set.has(labels[digit])
   }
 }
 
+// Early rows mostly refuse, and mostly catch the starting point, so that there's something to
+// avoid.
+fn random_case(edit rng: random.Rng, columns: [Column]) -> Case {
+  var rows = List<Row>(), start = List<Int>(), freedoms = List<Freedom>()
+  for column in columns { start.push(rng.below(column.size)) }
+  size = 1 + rng.below(14)
+  for at in 0..size {
+    is_wanted = rng.below(3 * size) < at
+    var when = List<(Text, Test)>()
+    for _ in 0..1 + rng.below(4) {
+      field = rng.below(columns.size)
+      column = columns[field]
+      var test = column.random_test(edit rng)
+      while not is_wanted and not column.passes(test, start[field]) and rng.below(8) > 0 {
+        test = column.random_test(edit rng)
+      }
+
+      when.push((column.name, test))
+    }
+
+    rows.push(Row { when, outcome: if is_wanted { "yes" } else { "no {rng.below(2)}" } })
+  }
+
+  last_test = (columns[0].name, columns[0].random_test(edit rng))
+  rows.push(Row { outcome: "yes", when: if rng.below(2) == 0 { [] } else { [last_test] } })
+
+  // If changes are free then all suggestions tie, and high prices make totals that overflow a u32.
+  unit = match rng.below(8) {
+    0 => 0
+    1 => 1_000_000_000
+    else => 1
+  }
+
+  for column in columns {
+    cost = Cost { once: u32(rng.below(3) * 2 * unit), per_step: u32(rng.below(4) * unit) }
+    freedoms.push(match rng.below(8) {
+      0 => :fixed
+      1 if column.scale != :choices => :only_up(cost)
+      2 if column.scale != :choices => :only_down(cost)
+      else => :any_way(cost)
+    })
+  }
+
+  Case { columns, rows, start, freedoms }
+}
+
+fn Case.rules(self) -> Table { Table.new(@columns.map(column => column.field()), @rows) }
+
+// The question lists its fields in the opposite order to the table.
+fn Case.question(self) -> Question {
+  var question = Question { input: Map(), wanted: "yes", freedoms: Map() }
+  for field, column in reverse @columns {
+    question.input[column.name] = column.value(@start[field])
+    question.freedoms[column.name] = @freedoms[field]
+  }
+
+  question
+}
+
 fn Case.works(self, point: [Int]) -> Bool {
   for row in @rows {
-    if row.when.all(((name, test)) => passes(test, point[names.find(name) else panic("a field")])) {
-      return row.outcome == "yes"
-    }
+    is_match = row.when.all(((name, test)) => {
+      field = @columns.find_where(column => column.name == name) else panic("a field")
+      @columns[field].passes(test, point[field])
+    })
+
+    if is_match { return row.outcome == "yes" }
   }
 
   false
 }
 
 // Returns none if the point isn't allowed.
-fn Case.suggestion(self, point: [Int]) -> Suggestion? {
-  var changes = List<Change>(), total = 0
+fn Case.plan(self, point: [Int]) -> Plan? {
+  var changes = List<Change>(), total = 0, all_steps = 0
   for field, to in point {
-    from = @start[field]
+    (column, from) = (@columns[field], @start[field])
     if to == from { continue }
     cost = match @freedoms[field] {
       :any_way(cost) => cost
@@ -124,43 +174,53 @@ fn Case.suggestion(self, point: [Int]) -> Suggestion? {
       else => return none
     }
 
-    total += Int(cost.once)
-      + Int(cost.per_step) * if field == choice { 1 } else { (to - from).abs() }
-    changes.push(Change { field: names[field], from: value(field, from), to: value(field, to) })
+    steps = if column.scale == :choices { 1 } else { (to - from).abs() }
+    total += Int(cost.once) + Int(cost.per_step) * steps
+    all_steps += steps
+    changes.push(Change { field: column.name, from: column.value(from), to: column.value(to) })
   }
 
-  Suggestion { changes, cost: total }
+  Plan { suggestion: Suggestion { changes, cost: total }, steps: all_steps }
 }
+
+fn Plan.rank(self) -> (i128, Int) { (@suggestion.cost, @steps) }
 
 // Whether someone who went to `far` would have done all that `near` asks.
 fn Case.includes(self, far: [Int], near: [Int]) -> Bool {
   for field, from in @start {
     (step, end) = (near[field], far[field])
-    is_on_the_way = field != choice and (from < step < end or from > step > end)
+    is_on_the_way = @columns[field].scale != :choices and (from < step < end or from > step > end)
     if not (step == from or step == end or is_on_the_way) { return false }
   }
 
   true
 }
 
-// Every allowed suggestion that works and doesn't include another that does, cheapest first.
-fn Case.all_suggestions(self) -> List<Suggestion> {
-  points = List.filled_by(1024, code => List.filled_by(5, field => code / Int(4).pow(field) % 4))
-  working = points.filter(point => @works(point) and @suggestion(point) is not none)
+// Every allowed plan that works and doesn't include another that does, by cost and then by steps.
+fn Case.all_plans(self) -> List<Plan> {
+  var points: List<List<Int>> = [[]]
+  for column in @columns {
+    points = points.flat_map(point => List.filled_by(column.size, digit => point + [digit]))
+  }
+
+  working = points.filter(point => @works(point) and @plan(point) is not none)
   least = working.filter(far => not working.any(near => @includes(far, near) and near != far))
-  least.filter_map(point => @suggestion(point)).sorted_by(suggestion => suggestion.cost)
+  least.filter_map(point => @plan(point)).sorted_by(plan => plan.rank())
 }
 
-// Suggestions that cost the same may come in any order.
-fn begins_with(all: [Suggestion], found: [Suggestion]) -> Bool {
-  found.size <= all.size
-    and found.map(one => one.cost) == all[..found.size].map(one => one.cost)
-    and found.all(one => all.has(one) and found.count(other => other == one) == 1)
+// Suggestions with the same cost and the same number of steps may come in any order.
+fn begins_with(all: [Plan], found: [Suggestion]) -> Bool {
+  for at, one in found {
+    plan = all.first_where(plan => plan.suggestion == one) else return false
+    if found[..at].has(one) or plan.rank() != all[at].rank() { return false }
+  }
+
+  true
 }
 
-fn compare(case: Case) {
-  (rules, question, all) = (case.rules(), case.question(), case.all_suggestions())
-  for count in [1, 3, 1024] {
+fn compare(case: Case, all: [Plan]) {
+  (rules, question) = (case.rules(), case.question())
+  for count in [1, 3, most_points] {
     for budget in [0, 1, 2, 3, 5, 8, 13, 100_000] {
       match suggest(rules, question, count, budget) {
         :already_wanted => expect case.works(case.start)
@@ -180,19 +240,29 @@ fn compare(case: Case) {
 test "the suggestions are the model's cheapest, whatever the budget" (seed: u32) {
   set_time_limit(120s)
   var rng = random.new(seed)
-  compare(random_case(edit rng))
+  for columns in [five_by_four, random_columns(edit rng)] {
+    case = random_case(edit rng, columns)
+    compare(case, case.all_plans())
+  }
 }
 
-test "a fixed run of tables agrees with the model, and includes hard and hopeless ones" {
+test "a fixed run of tables agrees with the model, and includes hard, hopeless and tied ones" {
   set_time_limit(120s)
-  var rng = random.new(1), hard = 0, hopeless = 0
-  for _ in 0..3000 {
-    case = random_case(edit rng)
-    compare(case)
-    all = case.all_suggestions()
-    if all.size >= 4 and all.any(suggestion => suggestion.changes.size >= 3) { hard += 1 }
+  is_any_shape = each(false, true)
+  var rng = random.new(1), hard = 0, hopeless = 0, tied = 0
+
+  // Many of the random shapes are too small to be hard, so it takes more of them.
+  for _ in 0..if is_any_shape { 9000 } else { 3000 } {
+    columns = if is_any_shape { random_columns(edit rng) } else { five_by_four }
+    case = random_case(edit rng, columns)
+    all = case.all_plans()
+    compare(case, all)
+    if all.size >= 4 and all.any(plan => plan.suggestion.changes.size >= 3) { hard += 1 }
     if all.is_empty() { hopeless += 1 }
+    if all.any(a => all.any(b => a.suggestion.cost == b.suggestion.cost and a.steps < b.steps)) {
+      tied += 1
+    }
   }
 
-  expect hard >= 100 and hopeless >= 100
+  expect hard >= 100 and hopeless >= 100 and tied >= 100
 }
