@@ -20,17 +20,24 @@ pub data Row { when: List<(Text, Test)> = [], outcome: Text }
 pub type Input = Map<Text, Value>
 
 pub type Table {
-  internal domains: List<Domain>,
+  internal readonly domains: List<Domain>,
   field_indexes: Map<Text, Size>,
   pub readonly rows: List<Row>,
   // The points that each row matches.
-  internal regions: List<Region>,
+  internal readonly regions: List<Region>,
 }
+  claim every index, domain in @domains { @field_indexes.get(domain.name) == index }
+  claim every name, index in @field_indexes {
+    index < @domains.size and @domains[index].name == name
+  }
 
 // Fails if a field is malformed, or a row's test doesn't suit its field.
 pub fn Table.new(fields: [Field], take rows: List<Row>) -> Table fails Problem {
   var field_indexes = Map<Text, Size>()
   for index, field in fields {
+    invariant every at in 0..index { field_indexes.get(fields[at].name) == at }
+    invariant every name, at in field_indexes { at < index and fields[at].name == name }
+
     if field_indexes.has(field.name) { fail :repeated_field(field.name) }
     field_indexes[field.name] = index
   }
@@ -52,16 +59,27 @@ pub fn Table.new(fields: [Field], take rows: List<Row>) -> Table fails Problem {
 // Returns the outcome of the first row that matches, or none if no row does. Fails unless the input
 // has a possible value for each field, and nothing else.
 pub fn Table.outcome(self, input: Input) -> Text? fails Problem {
+  claim succeeds == @takes(input)
+  claim if succeeds {
+    every outcome: Text { (result == outcome) == gives(@rows, input, outcome) }
+  }
+
   _ = @positions(input)
   first_outcome(@rows, input)
 }
 
 internal fn Table.index_of(self, field: Str) -> Size {
+  claim succeeds == @has_field(field)
+  claim if succeeds { result < @domains.size and @domains[result].name == field }
+
   @field_indexes.get(field) else fail Problem.unknown_field(field)
 }
 
 // Validates an input, and returns the position of each field's value.
 internal fn Table.positions(self, input: Input) -> List<Int> {
+  claim succeeds == @takes(input)
+  claim if succeeds { stands_for(@domains, result, input) }
+
   for name, _ in input { _ = @index_of(name) }
   @domains.map(domain => {
     value = input.get(domain.name) else fail Problem.missing_value(domain.name)
@@ -91,10 +109,14 @@ fn label_positions(domain: Domain, labels: [Text]) -> IntSet {
 
 // This reads the rows as they were written, and shares nothing with the search.
 pub fn first_outcome(rows: [Row], input: Input) -> Text? {
+  claim every outcome: Text { (result == outcome) == gives(rows, input, outcome) }
+
   rows.first_where(row => row.matches(input))?.outcome
 }
 
 fn Row.matches(self, input: Input) -> Bool {
+  claim result == @applies_to(input)
+
   @when.all(((field, test)) => input.get(field) is some(value) and test.accepts(value))
 }
 
@@ -105,5 +127,54 @@ fn Test.accepts(self, value: Value) -> Bool {
     :between(low, high) => value is :number(number) and low <= number <= high
     :one_of(labels) => value is :label(label) and labels.has(label)
     :none_of(labels) => value is :label(label) and not labels.has(label)
+  }
+}
+
+// What a table means: some row with this outcome applies to the input, and no earlier row does.
+pub spec fn gives(rows: [Row], input: Input, outcome: Text) -> Bool {
+  any at in 0..rows.size {
+    rows[at].outcome == outcome
+      and rows[at].applies_to(input)
+      and every earlier in 0..at { not rows[earlier].applies_to(input) }
+  }
+}
+
+pub spec fn Row.applies_to(self, input: Input) -> Bool {
+  every (field, test) in @when { input.get(field) is some(value) and is_passed(test, value) }
+}
+
+spec fn is_passed(test: Test, value: Value) -> Bool {
+  match value {
+    :number(number) => match test {
+      :at_least(low) => low <= number
+      :at_most(high) => number <= high
+      :between(low, high) => low <= number and number <= high
+      :one_of(_) | :none_of(_) => false
+    }
+    :label(label) => match test {
+      :one_of(labels) => any listed in labels { listed == label }
+      :none_of(labels) => every listed in labels { listed != label }
+      :at_least(_) | :at_most(_) | :between(_, _) => false
+    }
+  }
+}
+
+pub spec fn Table.has_field(self, name: Str) -> Bool {
+  any domain in @domains { domain.name == name }
+}
+
+// Whether the input has a possible value for each field, and nothing else.
+pub spec fn Table.takes(self, input: Input) -> Bool {
+  (every name, _ in input { @has_field(name) }) and every domain in @domains {
+    input.get(domain.name) is some(value) and domain.kind.has(value)
+  }
+}
+
+// Whether the point has the position of each of the input's values.
+pub spec fn stands_for(domains: [Domain], point: [Int], input: Input) -> Bool {
+  point.size == domains.size and every field, domain in domains {
+    input.get(domain.name) is some(value)
+      and domain.kind.has(value)
+      and domain.kind.place(value) == point[field]
   }
 }
