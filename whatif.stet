@@ -7,6 +7,7 @@ pub module
 import ./src/advice
 import ./src/axis
 import ./src/fields
+import ./src/meaning
 import ./src/problems
 import ./src/promises
 import ./src/question
@@ -40,11 +41,24 @@ pub fn suggest(
   count: Count = 3,
   budget: Budget = 100_000,
 ) -> Answer fails Problem {
+  claim succeeds == meaning.fits(rule_table, asked)
+  claim if succeeds {
+    (result is :already_wanted) == rules.gives(rule_table.rows, asked.input, asked.wanted)
+  }
+
   claim if succeeds {
     every suggestion in advice.suggestions_in(result) {
       promises.works(rule_table, asked, suggestion.changes)
         and promises.needs_every_change(rule_table, asked, suggestion.changes)
         and every change in suggestion.changes { promises.is_allowed(rule_table, asked, change) }
+    }
+  }
+
+  // Following a suggestion leads to an input that the question allows, and that gets the outcome.
+  claim if succeeds {
+    every suggestion in advice.suggestions_in(result) {
+      meaning.is_possible(rule_table, asked, suggestion.applied_to(asked.input))
+        and rules.gives(rule_table.rows, suggestion.applied_to(asked.input), asked.wanted)
     }
   }
 
@@ -54,6 +68,19 @@ pub fn suggest(
       every field: Text {
         if asked.freedoms.get(field) is some(:fixed) {
           suggestion.applied_to(asked.input).get(field) == asked.input.get(field)
+        }
+      }
+    }
+  }
+
+  // Nor with a lower number in a field that only goes up, or a higher one if it only goes down.
+  claim if succeeds {
+    every suggestion in advice.suggestions_in(result) {
+      every field, freedom in asked.freedoms {
+        if asked.input.get(field) is some(:number(before)) {
+          suggestion.applied_to(asked.input).get(field) is some(:number(after))
+            and (after >= before or freedom is not :only_up(_))
+            and (after <= before or freedom is not :only_down(_))
         }
       }
     }

@@ -1,9 +1,10 @@
 // Puts a question in the search's terms, and what it finds back in the caller's.
 
 import ./axis { Axis }
+import ./meaning { covers_fields, fits }
 import ./problems { Problem }
 import ./question { Change, Question, Suggestion }
-import ./rules { Table, first_outcome }
+import ./rules { Table, first_outcome, gives }
 import ./search { Rule, Way, find_ways }
 
 pub type Answer =
@@ -24,6 +25,11 @@ pub fn suggestions_in(answer: Answer) -> [Suggestion] {
 }
 
 pub fn answer(rules: Table, question: Question, count: Int, budget: Int) -> Answer {
+  claim succeeds == fits(rules, question)
+  claim if succeeds {
+    (result is :already_wanted) == gives(rules.rows, question.input, question.wanted)
+  }
+
   axes = axes_for(rules, question)
 
   // A misspelled outcome would otherwise look like proof that nothing works.
@@ -41,6 +47,8 @@ pub fn answer(rules: Table, question: Question, count: Int, budget: Int) -> Answ
 }
 
 fn axes_for(rules: Table, question: Question) -> List<Axis> {
+  claim succeeds == covers_fields(rules, question)
+
   starts = rules.positions(question.input)
   for name, _ in question.freedoms { _ = rules.index_of(name) }
   List.filled_by(starts.size, index => {

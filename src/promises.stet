@@ -1,8 +1,9 @@
 // What every suggestion has to satisfy. The search isn't proved as a whole, so its answers are
 // checked here, against the rows as they were written, before a caller sees them.
 
+import ./meaning { is_fair }
 import ./question { Change, Question, Suggestion, with_changes }
-import ./rules { Table, first_outcome }
+import ./rules { Table, first_outcome, gives }
 
 pub fn are_kept(rules: Table, question: Question, suggestions: [Suggestion]) -> Bool {
   suggestions.all(suggestion => {
@@ -13,11 +14,14 @@ pub fn are_kept(rules: Table, question: Question, suggestions: [Suggestion]) -> 
 }
 
 pub fn works(rules: Table, question: Question, changes: [Change]) -> Bool {
+  claim result == gives(rules.rows, with_changes(question.input, changes), question.wanted)
+
   first_outcome(rules.rows, with_changes(question.input, changes)) == question.wanted
 }
 
 // A change starts from the input's value, and goes in an allowed direction to a possible one.
 pub fn is_allowed(rules: Table, question: Question, change: Change) -> Bool {
+  claim result == is_fair(rules, question, change)
   claim if result {
     question.freedoms.get(change.field) is some(freedom) and freedom is not :fixed
   }
