@@ -14,6 +14,7 @@ pub type Region { pub readonly limits: List<Limit> }
 
 pub fn Region.everything() -> Region {
   claim every point: List<Int> { result.holds(point) }
+  claim result.limits.is_empty()
 
   Region { limits: [] }
 }
@@ -26,6 +27,10 @@ pub fn Region.has(self, point: [Int]) -> Bool {
 
 // Returns the positions among these that the region allows for a field.
 pub fn Region.allowed(self, field: Size, take values: IntSet) -> IntSet {
+  claim every position: Int {
+    result.holds(position) == (values.holds(position) and @permits(field, position))
+  }
+
   limit = @limits.first_where(limit => limit.field == field) else return values
   limit.values.intersection(values)
 }
@@ -34,6 +39,17 @@ pub fn Region.allowed(self, field: Size, take values: IntSet) -> IntSet {
 pub fn Region.narrow(edit self, field: Size, take values: Frozen<IntSet>) {
   claim every point: List<Int> {
     @holds(point) == ((old self).holds(point) and allows(old values, field, point))
+  }
+
+  claim every other: Size {
+    every position: Int {
+      @permits(other, position)
+        == ((old self).permits(other, position) and (other != field or values.holds(position)))
+    }
+  }
+
+  claim every count: Size {
+    @is_within(count) == ((old self).is_within(count) and field < count)
   }
 
   match @limits.find_where(limit => limit.field == field) {
@@ -47,10 +63,18 @@ pub fn Region.narrow(edit self, field: Size, take values: Frozen<IntSet>) {
 // search never meets a point twice. A piece may be empty.
 pub fn Region.without(self, other: Region) -> List<Region> {
   claim every point: List<Int> {
-    if other.fits(point) {
+    if other.is_within(point.size) {
       result.any(piece => piece.holds(point)) == (@holds(point) and not other.holds(point))
     }
   }
+
+  claim every count: Size {
+    if @is_within(count) and other.is_within(count) {
+      every piece in result { piece.is_within(count) }
+    }
+  }
+
+  claim every piece in result { piece.is_cut_from(self, other) }
 
   var pieces = List<Region>(), rest = copy self
   for done, limit in other.limits {
@@ -60,10 +84,25 @@ pub fn Region.without(self, other: Region) -> List<Region> {
 
     // Whatever has been cut from the rest is in a piece.
     invariant every point: List<Int> {
-      if other.fits(point) {
+      if other.is_within(point.size) {
         pieces.any(piece => piece.holds(point)) == (@holds(point) and not rest.holds(point))
       }
     }
+
+    invariant every count: Size {
+      if @is_within(count) and other.is_within(count) {
+        rest.is_within(count) and every piece in pieces { piece.is_within(count) }
+      }
+    }
+
+    invariant every field: Size {
+      every position: Int {
+        rest.permits(field, position)
+          == (@permits(field, position) and lets(other.limits[..done], field, position))
+      }
+    }
+
+    invariant every piece in pieces { piece.is_cut_from(self, other) }
 
     var piece = copy rest
     piece.narrow(limit.field, Frozen.of(limit.values.complement()))
@@ -76,9 +115,36 @@ pub fn Region.without(self, other: Region) -> List<Region> {
 
 pub spec fn Region.holds(self, point: [Int]) -> Bool { within(@limits, point) }
 
-// Whether the point has a position for each field that's limited.
-pub spec fn Region.fits(self, point: [Int]) -> Bool {
-  every limit in @limits { limit.field < point.size }
+// Whether the region's limits let one field have this position.
+pub spec fn Region.permits(self, field: Int, position: Int) -> Bool {
+  lets(@limits, field, position)
+}
+
+// Whether only the first `count` fields are limited.
+pub spec fn Region.is_within(self, count: Int) -> Bool {
+  every limit in @limits { limit.field < count }
+}
+
+// Whether this is a part of `whole` that, in each field, either has none of the positions that
+// `removed` has, or lost none of them. The search's lower bound relies on that.
+pub spec fn Region.is_cut_from(self, whole: Region, removed: Region) -> Bool {
+  every field: Size {
+    every kept: Int {
+      if @permits(field, kept) {
+        whole.permits(field, kept) and every position: Int {
+          if removed.permits(field, kept)
+              and removed.permits(field, position)
+              and whole.permits(field, position) {
+            @permits(field, position)
+          }
+        }
+      }
+    }
+  }
+}
+
+spec fn lets(limits: [Limit], field: Int, position: Int) -> Bool {
+  every limit in limits { limit.field != field or limit.values.holds(position) }
 }
 
 spec fn within(limits: [Limit], point: [Int]) -> Bool {

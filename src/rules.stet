@@ -1,6 +1,6 @@
 // A first-match table, and the outcome that it gives an input.
 
-import ./fields { Domain, Field, Value }
+import ./fields { Domain, Field, Kind, Value }
 import ./int_set { IntSet }
 import ./problems { Problem }
 import ./region { Region }
@@ -26,13 +26,19 @@ pub type Table {
   // The points that each row matches.
   internal readonly regions: List<Region>,
 }
-  claim every index, domain in @domains { @field_indexes.get(domain.name) == index }
-  claim every name, index in @field_indexes {
-    index < @domains.size and @domains[index].name == name
-  }
+  claim are_indexed(@domains, @field_indexes)
+  claim @regions.size == @rows.size
+  claim every at, region in @regions { is_region_of(@domains, @rows[at].when, region) }
 
 // Fails if a field is malformed, or a row's test doesn't suit its field.
 pub fn Table.new(fields: [Field], take rows: List<Row>) -> Table fails Problem {
+  claim succeeds == is_well_formed(fields, rows)
+  claim if succeeds {
+    result.rows == rows and result.domains.size == fields.size and every index, field in fields {
+      result.domains[index].name == field.name and result.domains[index].kind == field.kind
+    }
+  }
+
   var field_indexes = Map<Text, Size>()
   for index, field in fields {
     invariant every at in 0..index { field_indexes.get(fields[at].name) == at }
@@ -43,17 +49,27 @@ pub fn Table.new(fields: [Field], take rows: List<Row>) -> Table fails Problem {
   }
 
   domains = fields.map(field => Domain.new(field))
-  regions = rows.map(row => {
-    var region = Region.everything()
-    for (name, test) in row.when {
-      index = field_indexes.get(name) else fail Problem.unknown_field(name)
-      region.narrow(index, Frozen.of(test.passing(domains[index])))
-    }
-
-    region
-  })
-
+  regions = rows.map(row => row.region(domains, field_indexes))
   Table { domains, field_indexes, rows, regions }
+}
+
+fn Row.region(self, domains: [Domain], field_indexes: Map<Text, Size>) -> Region {
+  proved require are_indexed(domains, field_indexes)
+  claim succeeds == every (name, test) in @when {
+    any domain in domains { domain.name == name and suits(test, domain.kind) }
+  }
+
+  claim if succeeds { is_region_of(domains, @when, result) }
+
+  var region = Region.everything()
+  for done, (name, test) in @when {
+    invariant is_region_of(domains, @when[..done], region)
+
+    index = field_indexes.get(name) else fail Problem.unknown_field(name)
+    region.narrow(index, Frozen.of(test.passing(domains[index])))
+  }
+
+  region
 }
 
 // Returns the outcome of the first row that matches, or none if no row does. Fails unless the input
@@ -91,6 +107,15 @@ internal fn Table.positions(self, input: Input) -> List<Int> {
 // meaning is still clear. A backward range or an unknown label is refused, since that slip would
 // silently change who the row applies to.
 fn Test.passing(self, domain: Domain) -> IntSet {
+  claim succeeds == suits(self, domain.kind)
+  claim if succeeds {
+    every value: Value {
+      if domain.kind.has(value) {
+        result.holds(domain.kind.place(value)) == is_passed(self, value)
+      }
+    }
+  }
+
   is_set = self is :one_of(_) | :none_of(_)
   if is_set == (domain.kind is :numbers(_, _)) { fail Problem.wrong_test(domain.name) }
   match self {
@@ -139,8 +164,10 @@ pub spec fn gives(rows: [Row], input: Input, outcome: Text) -> Bool {
   }
 }
 
-pub spec fn Row.applies_to(self, input: Input) -> Bool {
-  every (field, test) in @when { input.get(field) is some(value) and is_passed(test, value) }
+pub spec fn Row.applies_to(self, input: Input) -> Bool { are_passed(@when, input) }
+
+spec fn are_passed(tests: [(Text, Test)], input: Input) -> Bool {
+  every (field, test) in tests { input.get(field) is some(value) and is_passed(test, value) }
 }
 
 spec fn is_passed(test: Test, value: Value) -> Bool {
@@ -176,5 +203,41 @@ pub spec fn stands_for(domains: [Domain], point: [Int], input: Input) -> Bool {
     input.get(domain.name) is some(value)
       and domain.kind.has(value)
       and domain.kind.place(value) == point[field]
+  }
+}
+
+// Whether the fields have different names, and each test suits the field that it names.
+pub spec fn is_well_formed(fields: [Field], rows: [Row]) -> Bool {
+  (every index, field in fields {
+    field.kind.is_well_formed() and every earlier in 0..index { fields[earlier].name != field.name }
+  })
+    and every row in rows {
+      every (name, test) in row.when {
+        any field in fields { field.name == name and suits(test, field.kind) }
+      }
+    }
+}
+
+spec fn suits(test: Test, kind: Kind) -> Bool {
+  match test {
+    :at_least(_) | :at_most(_) => kind is :numbers(_, _)
+    :between(low, high) => kind is :numbers(_, _) and low <= high
+    :one_of(labels) | :none_of(labels) => {
+      kind is :levels(known) | :choices(known) and every label in labels { known.has(label) }
+    }
+  }
+}
+
+spec fn are_indexed(domains: [Domain], indexes: Map<Text, Size>) -> Bool {
+  (every index, domain in domains { indexes.get(domain.name) == index })
+    and every name, index in indexes { index < domains.size and domains[index].name == name }
+}
+
+// Whether the region holds the points of just those inputs that pass the tests.
+pub spec fn is_region_of(domains: [Domain], tests: [(Text, Test)], region: Region) -> Bool {
+  region.is_within(domains.size) and every input: Input {
+    every point: List<Int> {
+      if stands_for(domains, point, input) { region.holds(point) == are_passed(tests, input) }
+    }
   }
 }
