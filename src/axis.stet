@@ -16,6 +16,14 @@ pub data Effort { cost: i128 = 0, steps: i128 = 0 }
 
 pub Effort is Ordered
 
+// Proofs treat an effort as one number, in which a unit of cost outweighs any number of steps.
+pub spec fn cost_weight() -> Int { 1 << 128 }
+pub spec fn Effort.weight(self) -> Int { @cost * cost_weight() + @steps }
+
+pub proof fn efforts_compare_by_weight(a: Effort, b: Effort) {
+  claim (a < b) == (a.weight() < b.weight())
+}
+
 pub fn Effort.plus(self, other: Effort) -> Effort {
   Effort { cost: @cost + other.cost, steps: @steps + other.steps }
 }
@@ -49,6 +57,8 @@ pub fn Axis.new(domain: Domain, start: Int, freedom: Freedom) -> Axis {
 pub fn Axis.can_reach(self, position: Int) -> Bool { @low <= position <= @high }
 
 pub fn Axis.effort(self, position: Int) -> Effort {
+  claim result.cost == @price(position) and result.steps == @steps(position)
+
   if position == @start { return Effort {} }
   steps: i128 = if @is_ordered { @distance(position) } else { 1 }
   Effort { cost: steps * @cost.per_step + @cost.once, steps }
@@ -63,6 +73,12 @@ pub fn Axis.nearest(self, values: IntSet) -> Int? {
     }
   }
 
+  claim every other: Int {
+    if @reaches(other) and values.holds(other) {
+      result is some(best) and @weight(best) <= @weight(other)
+    }
+  }
+
   above = @if_in_reach(values.first_from(@start))
   down = @if_in_reach(values.last_until(@start)) else return above
   up = above else return down
@@ -73,6 +89,9 @@ pub fn Axis.nearest(self, values: IntSet) -> Int? {
 // further the same way.
 pub fn Axis.at_or_past(self, position: Int) -> IntSet {
   require @can_reach(position) and position != @start
+  claim every other: Int {
+    if @reaches(other) { result.holds(other) == @includes(other, position) }
+  }
 
   if not @is_ordered { return IntSet.between(position, position) }
   if position > @start { IntSet.between(position, @high) } else { IntSet.between(@low, position) }
@@ -84,4 +103,31 @@ fn Axis.if_in_reach(self, position: Int?) -> Int? {
 
 fn Axis.distance(self, position: Int) -> i128 {
   i128(max(position, @start)) - min(position, @start)
+}
+
+pub spec fn Axis.reaches(self, position: Int) -> Bool { @low <= position <= @high }
+
+pub spec fn Axis.steps(self, position: Int) -> Int {
+  if position == @start {
+    0
+  } else if @is_ordered {
+    max(position - @start, @start - position)
+  } else {
+    1
+  }
+}
+
+pub spec fn Axis.price(self, position: Int) -> Int {
+  claim result >= 0
+
+  if position == @start { 0 } else { @cost.once + @cost.per_step * @steps(position) }
+}
+
+pub spec fn Axis.weight(self, position: Int) -> Int {
+  @price(position) * cost_weight() + @steps(position)
+}
+
+// Whether a move to `far` does all that a move to `near` does.
+pub spec fn Axis.includes(self, far: Int, near: Int) -> Bool {
+  near == @start or near == far or (@is_ordered and (@start < near < far or far < near < @start))
 }

@@ -10,13 +10,14 @@
 
 import ./axis { Axis, Effort }
 import ./obstacles { Obstacle, extra_after_first, is_harder, obstacle }
+import ./points { includes, is_cheapest_in, is_in_reach, price_of, steps_of, weight_of }
 import ./region { Region }
 
 pub data Rule { region: Region, is_wanted: Bool }
 pub data Move { field: Size, to: Int }
 
-// The moves are in the order of their fields.
-pub data Way { moves: List<Move>, effort: Effort }
+// The moves are in the order of their fields, and lead to the point.
+pub data Way { moves: List<Move>, effort: Effort, point: ProofOnly<List<Int>> }
 
 pub data Found { ways: List<Way>, is_complete: Bool }
 
@@ -119,23 +120,89 @@ fn comes_first(a: Branch, b: Branch) -> Bool { (a.floor, b.effort) < (b.floor, a
 
 // Returns the cheapest way into a region, or none if it's out of reach.
 fn cheapest_way(axes: [Axis], region: Region) -> Way? {
+  claim if result is not none { region.is_within(axes.size) }
+  claim match result {
+    some(way) => way.is_true(axes) and is_cheapest_in(axes, region, way.point)
+    none => every point: List<Int> { not (is_in_reach(axes, point) and region.holds(point)) }
+  }
+
   var moves = List<Move>(), effort = Effort {}
-  for limit in region.limits {
+  spec var point = axes.map(axis => axis.start)
+  for done, limit in region.limits {
+    invariant is_in_reach(axes, point) and lead_to(axes, moves, point)
+    invariant effort.cost == price_of(axes, point) and effort.steps == steps_of(axes, point)
+    invariant every j in 0..moves.size {
+      every i in 0..j { moves[i].field != moves[j].field }
+    }
+
+    invariant every field in 0..axes.size {
+      point[field] == axes[field].start or any met in region.limits[..done] { met.field == field }
+    }
+
+    invariant every met in region.limits[..done] {
+      met.field < axes.size and met.values.holds(point[met.field]) and every position: Int {
+        if axes[met.field].reaches(position) and met.values.holds(position) {
+          axes[met.field].weight(point[met.field]) <= axes[met.field].weight(position)
+        }
+      }
+    }
+
     axis = axes[limit.field]
     to = try axis.nearest(limit.values)
     if to != axis.start { moves.push(Move { field: limit.field, to }) }
     effort = effort.plus(axis.effort(to))
+    proof points.one_move(axes, point, limit.field, to)
+    spec point = point.with_item_at(limit.field, to)
   }
 
   moves.sort_by(move => move.field)
-  Way { moves, effort }
+  proof points.weight_is_price_and_steps(axes, point)
+  Way { moves, effort, point: proof_only(point) }
 }
 
 fn covered_by(axes: [Axis], way: Way) -> Region {
+  claim result.is_within(axes.size)
+  claim if way.is_true(axes) {
+    every point: List<Int> {
+      if is_in_reach(axes, point) { result.holds(point) == includes(axes, point, way.point) }
+    }
+  }
+
   var region = Region.everything()
-  for move in way.moves {
+  for done, move in way.moves {
+    invariant region.is_within(axes.size)
+    invariant every point: List<Int> {
+      if is_in_reach(axes, point) {
+        region.holds(point) == every made in way.moves[..done] {
+          made.field < axes.size and axes[made.field].includes(point[made.field], made.to)
+        }
+      }
+    }
+
     region.narrow(move.field, Frozen.of(axes[move.field].at_or_past(move.to)))
   }
 
   region
+}
+
+// Whether the way's moves and effort are the ones that reach its point.
+pub spec fn Way.is_true(self, axes: [Axis]) -> Bool {
+  is_in_reach(axes, @point)
+    and lead_to(axes, @moves, @point)
+    and (every j in 0..@moves.size {
+      every i in 0..j { @moves[i].field < @moves[j].field }
+    })
+    and @effort.cost == price_of(axes, @point)
+    and @effort.weight() == weight_of(axes, @point)
+}
+
+// Whether there's a move for each field in which the point isn't at the start, and for no other.
+spec fn lead_to(axes: [Axis], moves: [Move], point: [Int]) -> Bool {
+  point.size == axes.size
+    and (every move in moves {
+      move.field < axes.size and move.to == point[move.field] and move.to != axes[move.field].start
+    })
+    and every field in 0..axes.size {
+      point[field] == axes[field].start or any move in moves { move.field == field }
+    }
 }
