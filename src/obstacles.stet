@@ -1,8 +1,11 @@
 // Works out the least that it takes to get around the regions that block a point. With that, the
 // search can pass over costly branches without splitting them. It must never be too high, or a
-// cheap way would be found late.
+// cheap way would be found late. The lemma bound_is_low_enough proves that.
 
-import ./axis { Axis, Effort }
+part proofs/obstacles
+
+import ./axis { Axis, Effort, efforts_compare_by_weight }
+import ./points { is_cheapest_in, is_in_reach, weight_of }
 import ./region { Region }
 
 // Leaving the region means moving one of the exit fields, which adds at least least_extra.
@@ -11,11 +14,42 @@ pub data Obstacle { region: read Region, exit_fields: List<Size>, least_extra: E
 // Sizes up a region that holds `point`, which is the cheapest one in `branch`. Returns none if no
 // point of the branch that's in reach is outside it.
 pub fn obstacle(axes: [Axis], branch: Region, point: [Int], region: Region) -> Obstacle? {
+  proved require point.size == axes.size
+  claim match result {
+    some(found) => identical(found.region, region) and found.is_sized_up(axes, branch, point)
+    none => every other: List<Int> {
+      if is_in_reach(axes, other) and branch.holds(other) { region.holds(other) }
+    }
+  }
+
   var exit_fields = List<Size>(), least_extra: Effort? = none
-  for limit in region.limits {
+  for done, limit in region.limits {
+    invariant every met in region.limits[..done] {
+      met.field < axes.size and every exit: Int {
+        if axes[met.field].reaches(exit)
+            and branch.permits(met.field, exit)
+            and not met.values.holds(exit) {
+          exit_fields.has(met.field)
+            and least_extra is some(least)
+            and least.weight()
+              <= axes[met.field].weight(exit) - axes[met.field].weight(point[met.field])
+        }
+      }
+    }
+
     axis = axes[limit.field]
     exit = axis.nearest(branch.allowed(limit.field, limit.values.complement())) else continue
     extra = axis.effort(exit).minus(axis.effort(point[limit.field]))
+    prove extra.weight() == axis.weight(exit) - axis.weight(point[limit.field])
+    prove every other: Int {
+      if axis.reaches(other)
+          and branch.permits(limit.field, other)
+          and not limit.values.holds(other) {
+        axis.weight(exit) <= axis.weight(other)
+      }
+    }
+
+    proof efforts_compare_by_weight(extra, least_extra else extra)
     exit_fields.push(limit.field)
     least_extra = min(extra, least_extra else extra)
   }
@@ -32,12 +66,85 @@ pub fn is_harder(a: Obstacle, b: Obstacle) -> Bool {
 // Returns the least that the other obstacles add once the first has been left. One move may clear
 // two obstacles that share an exit field, so only the earlier of those is counted.
 pub fn extra_after_first(obstacles: [Obstacle]) -> Effort {
+  claim if obstacles.first() is some(first) {
+    every extras: Extras {
+      if extras.pay_for(obstacles) { result.weight() <= extras.apart_from(first) }
+    }
+  }
+
   var used = Set<Size>(), total = Effort {}
   for at, obstacle in obstacles {
+    invariant if at == 0 {
+      used.is_empty() and total.weight() == 0
+    } else {
+      every field in obstacles[0].exit_fields { used.has(field) }
+    }
+
+    invariant at == 0 or every extras: Extras {
+      if extras.pay_for(obstacles) { total.weight() <= extras.spent(used, obstacles[0]) }
+    }
+
     if obstacle.exit_fields.any(field => used.has(field)) { continue }
+    spec before = used
     used.extend(obstacle.exit_fields)
+    prove every extras: Extras {
+      if extras.pay_for(obstacles) {
+        extras.spent(used, obstacles[0])
+          >= if at > 0 {
+            extras.spent(before, obstacles[0]) + obstacle.least_extra.weight()
+          } else {
+            0
+          }
+      }
+    } by {
+      if at > 0 { one_more_exit(extras, before, used, obstacles[0], obstacle) }
+    }
+
     if at > 0 { total = total.plus(obstacle.least_extra) }
   }
 
   total
+}
+
+// Whether each move that stays in the branch and leaves the obstacle's region is of an exit field,
+// and adds at least least_extra to what the point takes.
+pub spec fn Obstacle.is_sized_up(self, axes: [Axis], branch: Region, point: [Int]) -> Bool {
+  @region.is_within(axes.size) and every field in 0..axes.size {
+    every exit: Int {
+      if axes[field].reaches(exit)
+          and branch.permits(field, exit)
+          and not @region.permits(field, exit) {
+        @has_exit(field)
+          and field < point.size
+          and @least_extra.weight() <= axes[field].weight(exit) - axes[field].weight(point[field])
+      }
+    }
+  }
+}
+
+spec fn Obstacle.has_exit(self, field: Int) -> Bool {
+  any exit in @exit_fields { exit == field }
+}
+
+// How much more some point takes than the cheapest one does, in each field.
+pub spec data Extras { by_field: List<Int> }
+
+spec fn Extras.pay_for(self, obstacles: [Obstacle]) -> Bool {
+  (every extra in @by_field { extra >= 0 }) and every obstacle in obstacles { @leave(obstacle) }
+}
+
+spec fn Extras.leave(self, obstacle: Obstacle) -> Bool {
+  any field in 0..@by_field.size {
+    obstacle.has_exit(field) and @by_field[field] >= obstacle.least_extra.weight()
+  }
+}
+
+spec fn Extras.apart_from(self, first: Obstacle) -> Int {
+  range_list(0, @by_field.size)
+    .sum(field => if first.has_exit(field) { 0 } else { @by_field[field] })
+}
+
+spec fn Extras.spent(self, used: Set<Size>, first: Obstacle) -> Int {
+  range_list(0, @by_field.size)
+    .sum(field => if used.has(field) and not first.has_exit(field) { @by_field[field] } else { 0 })
 }

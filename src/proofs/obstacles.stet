@@ -1,0 +1,70 @@
+part of obstacles
+
+// The lower bound is never too high. Take any piece of the branch that avoids the first obstacle,
+// and any point of it that avoids them all. That takes `remaining` more than the piece's cheapest
+// does.
+pub proof fn bound_is_low_enough(
+  axes: [Axis],
+  branch: Region,
+  tried: [Int],
+  obstacles: [Obstacle],
+  remaining: Effort,
+  piece: Region,
+  cheapest: [Int],
+  point: [Int],
+) {
+  require is_cheapest_in(axes, branch, tried), obstacles.size > 0
+  require every obstacle in obstacles {
+    obstacle.region.holds(tried)
+      and obstacle.is_sized_up(axes, branch, tried)
+      and not obstacle.region.holds(point)
+  }
+
+  require every extras: Extras {
+    if extras.pay_for(obstacles) { remaining.weight() <= extras.apart_from(obstacles[0]) }
+  }
+
+  require piece.is_cut_from(branch, obstacles[0].region), is_cheapest_in(axes, piece, cheapest)
+  require is_in_reach(axes, point), piece.holds(point)
+  claim weight_of(axes, cheapest) + remaining.weight() <= weight_of(axes, point)
+
+  extras = Extras {
+    by_field: range_list(0, axes.size)
+      .map(field => axes[field].weight(point[field]) - axes[field].weight(tried[field])),
+  }
+
+  prove every field in 0..axes.size {
+    piece.permits(field, point[field])
+      and branch.permits(field, point[field])
+      and branch.permits(field, tried[field])
+  }
+
+  prove every extra in extras.by_field { extra >= 0 }
+  prove every obstacle in obstacles { extras.leave(obstacle) }
+  prove extras.pay_for(obstacles)
+  prove every field in 0..axes.size {
+    obstacles[0].has_exit(field) or piece.permits(field, tried[field])
+  }
+
+  prove every field in 0..axes.size {
+    axes[field].weight(cheapest[field])
+        + (if obstacles[0].has_exit(field) { 0 } else { extras.by_field[field] })
+      <= axes[field].weight(point[field])
+  }
+
+  prove weight_of(axes, cheapest) + extras.apart_from(obstacles[0]) <= weight_of(axes, point)
+}
+
+proof fn one_more_exit(
+  extras: Extras,
+  before: Set<Size>,
+  used: Set<Size>,
+  first: Obstacle,
+  next: Obstacle,
+) {
+  require every extra in extras.by_field { extra >= 0 }, extras.leave(next)
+  require every field in before { used.has(field) }
+  require every field in first.exit_fields { before.has(field) }
+  require every field in next.exit_fields { used.has(field) and not before.has(field) }
+  claim extras.spent(used, first) >= extras.spent(before, first) + next.least_extra.weight()
+}
