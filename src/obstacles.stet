@@ -14,7 +14,7 @@ pub data Obstacle { region: read Region, exit_fields: List<Size>, least_extra: E
 // Sizes up a region that holds `point`, which is the cheapest one in `branch`. Returns none if no
 // point of the branch that's in reach is outside it.
 pub fn obstacle(axes: [Axis], branch: Region, point: [Int], region: Region) -> Obstacle? {
-  proved require point.size == axes.size
+  proved require is_cheapest_in(axes, branch, point)
   claim match result {
     some(found) => identical(found.region, region) and found.is_sized_up(axes, branch, point)
     none => every other: List<Int> {
@@ -24,6 +24,7 @@ pub fn obstacle(axes: [Axis], branch: Region, point: [Int], region: Region) -> O
 
   var exit_fields = List<Size>(), least_extra: Effort? = none
   for done, limit in region.limits {
+    invariant if least_extra is some(least) { least.weight() >= 0 }
     invariant every met in region.limits[..done] {
       met.field < axes.size and every exit: Int {
         if axes[met.field].reaches(exit)
@@ -66,11 +67,11 @@ pub fn is_harder(a: Obstacle, b: Obstacle) -> Bool {
 // Returns the least that the other obstacles add once the first has been left. One move may clear
 // two obstacles that share an exit field, so only the earlier of those is counted.
 pub fn extra_after_first(obstacles: [Obstacle]) -> Effort {
-  claim if obstacles.first() is some(first) {
-    every extras: Extras {
-      if extras.pay_for(obstacles) { result.weight() <= extras.apart_from(first) }
-    }
+  claim if every obstacle in obstacles { obstacle.least_extra.weight() >= 0 } {
+    result.weight() >= 0
   }
+
+  claim is_bound_for(obstacles, result)
 
   var used = Set<Size>(), total = Effort {}
   for at, obstacle in obstacles {
@@ -109,7 +110,7 @@ pub fn extra_after_first(obstacles: [Obstacle]) -> Effort {
 // Whether each move that stays in the branch and leaves the obstacle's region is of an exit field,
 // and adds at least least_extra to what the point takes.
 pub spec fn Obstacle.is_sized_up(self, axes: [Axis], branch: Region, point: [Int]) -> Bool {
-  @region.is_within(axes.size) and every field in 0..axes.size {
+  @least_extra.weight() >= 0 and @region.is_within(axes.size) and every field in 0..axes.size {
     every exit: Int {
       if axes[field].reaches(exit)
           and branch.permits(field, exit)
@@ -126,8 +127,16 @@ spec fn Obstacle.has_exit(self, field: Int) -> Bool {
   any exit in @exit_fields { exit == field }
 }
 
+// Whether leaving all of the obstacles takes at least this much, outside the first one's exit
+// fields.
+pub spec fn is_bound_for(obstacles: [Obstacle], bound: Effort) -> Bool {
+  obstacles.is_empty() or every extras: Extras {
+    if extras.pay_for(obstacles) { bound.weight() <= extras.apart_from(obstacles[0]) }
+  }
+}
+
 // How much more some point takes than the cheapest one does, in each field.
-pub spec data Extras { by_field: List<Int> }
+spec data Extras { by_field: List<Int> }
 
 spec fn Extras.pay_for(self, obstacles: [Obstacle]) -> Bool {
   (every extra in @by_field { extra >= 0 }) and every obstacle in obstacles { @leave(obstacle) }

@@ -52,6 +52,8 @@ pub proof fn weight_is_price_and_steps(axes: [Axis], point: [Int]) {
 
 pub proof fn cheapest_is_lightest(axes: [Axis], region: Region, cheapest: [Int], point: [Int]) {
   require is_cheapest_in(axes, region, cheapest), is_in_reach(axes, point), region.holds(point)
+
+  about is_cheapest_in(axes, region, cheapest), weight_of(axes, point)
   claim weight_of(axes, cheapest) <= weight_of(axes, point)
 }
 

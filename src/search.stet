@@ -8,8 +8,12 @@
 // That's also why no way has a needless move: without that move it takes less effort, so it would
 // have been found first, and would have ruled the longer one out.
 
+part proofs/search
+
 import ./axis { Axis, Effort }
-import ./obstacles { Obstacle, extra_after_first, is_harder, obstacle }
+import ./obstacles {
+  Obstacle, bound_is_low_enough, extra_after_first, is_bound_for, is_harder, obstacle,
+}
 import ./points { includes, is_cheapest_in, is_in_reach, price_of, steps_of, weight_of }
 import ./region { Region }
 
@@ -40,11 +44,42 @@ type Search {
   branches: Heap<Branch> = Heap(),
   ways: List<Way> = [],
 }
+  claim is_heap(@branches.items(), comes_first)
+  claim every branch in @branches.items() { branch.is_sound(@axes, @blockers, @ways) }
+  claim @covered.size == @ways.size
+  claim every at, region in @covered {
+    every point: List<Int> {
+      if is_in_reach(@axes, point) {
+        region.holds(point) == includes(@axes, point, @ways[at].point)
+      }
+    }
+  }
 
 // Finds up to count ways, cheapest first, and tries at most budget points.
 pub fn find_ways(axes: [Axis], rules: [Rule], count: Int, budget: Int) -> Found {
+  claim are_best(axes, rules, result.ways)
+  claim if count >= 0 { result.ways.size <= count }
+
+  // If it says that it's complete with fewer ways than that, there are no others.
+  claim if result.is_complete and result.ways.size != count {
+    every point: List<Int> {
+      not (is_left(axes, result.ways, point) and wins(rules, point))
+    }
+  }
+
   var search = Search { axes }
-  for rule in rules {
+  for done, rule in rules {
+    invariant search.axes == axes and search.ways.is_empty()
+    invariant every point: List<Int> {
+      if is_in_reach(axes, point) {
+        is_blocked(search.blockers, search.blockers.size, point) == is_refused(rules, done, point)
+      }
+    }
+
+    invariant every point: List<Int> {
+      if is_in_reach(axes, point) { search.is_pending(point) == wins(rules[..done], point) }
+    }
+
     if rule.is_wanted {
       search.add_branch(rule.region, search.blockers.size, Effort {}, Effort {})
     } else if cheapest_way(axes, rule.region) is not none {
@@ -52,9 +87,29 @@ pub fn find_ways(axes: [Axis], rules: [Rule], count: Int, budget: Int) -> Found 
     }
   }
 
+  // The queued branches hold exactly the points that win and are still left to find.
   for _ in 0..budget {
+    invariant search.axes == axes and are_best(axes, rules, search.ways)
+    invariant count < 0 or search.ways.size <= count
+    invariant every point: List<Int> {
+      if is_left(axes, search.ways, point) { search.is_pending(point) == wins(rules, point) }
+    }
+
     if search.ways.size == count { break }
     branch = search.branches.pop(comes_first) else break
+    prove every other in search.branches.items() { branch.floor.weight() <= other.floor.weight() }
+    prove every point: List<Int> {
+      if is_left(axes, search.ways, point) {
+        wins(rules, point) == (search.is_pending(point) or branch.admits(search.blockers, point))
+      }
+    }
+
+    prove every point: List<Int> {
+      if is_left(axes, search.ways, point) and wins(rules, point) {
+        branch.floor.weight() <= weight_of(axes, point)
+      }
+    }
+
     search.explore(branch)
   }
 
@@ -62,34 +117,120 @@ pub fn find_ways(axes: [Axis], rules: [Rule], count: Int, budget: Int) -> Found 
   Found { ways: search.ways, is_complete }
 }
 
+// Tries the branch's cheapest point. Either that's the next way, or nothing is found. All else that
+// was left in the branch is queued again.
 fn Search.explore(edit self, take branch: Branch) {
+  proved require branch.is_sound(@axes, @blockers, @ways)
+  claim @axes == old @axes and identical(@blockers, old @blockers)
+  claim identical(@ways, old @ways)
+    or (@ways.last() is some(way)
+      and identical(@ways, old @ways + [way])
+      and way.is_true(@axes)
+      and is_left(@axes, old @ways, way.point)
+      and branch.admits(@blockers, way.point)
+      and weight_of(@axes, way.point) <= branch.floor.weight())
+  claim every point: List<Int> {
+    if is_left(@axes, @ways, point) {
+      @is_pending(point) == ((old self).is_pending(point) or branch.admits(@blockers, point))
+    }
+  }
+
   way = cheapest_way(@axes, branch.region) else panic("only a branch that's in reach is queued")
-  var point = @axes.map(axis => axis.start)
-  for move in way.moves { point[move.field] = move.to }
+  point = way.positions(@axes)
+  var obstacles = @obstacles_at(point, branch) else return
+  obstacles.sort_with(is_harder)
+  prove every found in obstacles { @is_in_the_way(found, branch, point) }
+  if obstacles.first() is some(hardest) {
+    remaining = extra_after_first(obstacles)
+    pieces = branch.region.without(hardest.region)
+    prove every piece in pieces { @takes_more(piece, branch.blocker_count, remaining) } by {
+      piece_is_bounded(self, branch, point, obstacles, remaining, piece)
+    }
+
+    @add_pieces(branch, pieces, remaining)
+  } else {
+    prove is_left(@axes, @ways, point) and branch.admits(@blockers, point)
+    prove weight_of(@axes, point) <= branch.floor.weight()
+    covered = covered_by(@axes, way)
+    @covered.push(covered)
+    @ways.push(way)
+    @add_pieces(branch, branch.region.without(covered), Effort {})
+  }
+}
+
+// Returns what's in the way of the branch's cheapest point. Returns none if there's no way out of
+// one of those, so that the whole branch is a dead end.
+fn Search.obstacles_at(self, point: [Int], branch: Branch) -> List<Obstacle>? {
+  proved require is_cheapest_in(@axes, branch.region, point)
+  proved require branch.blocker_count <= @blockers.size
+  claim match result {
+    some([]) => is_left(@axes, @ways, point) and branch.admits(@blockers, point)
+    some(obstacles) => every found in obstacles { @is_in_the_way(found, branch, point) }
+    none => every other: List<Int> {
+      not (is_left(@axes, @ways, other) and branch.admits(@blockers, other))
+    }
+  }
 
   var obstacles = List<Obstacle>()
-  for avoided in [@covered[..], @blockers[..branch.blocker_count]] {
-    for region in avoided {
-      // If there's no way out of one of them, the whole branch is a dead end.
+  lists = [@covered[..], @blockers[..branch.blocker_count]]
+  for list_count, avoided in lists {
+    invariant every found in obstacles { @is_in_the_way(found, branch, point) }
+    invariant if obstacles.is_empty() {
+      every list in lists[..list_count] {
+        every passed in list { not passed.holds(point) }
+      }
+    }
+
+    prove every region in avoided { @avoids(region, branch) }
+    for done, region in avoided {
+      invariant every found in obstacles { @is_in_the_way(found, branch, point) }
+      invariant if obstacles.is_empty() {
+        every list in lists[..list_count] {
+          every passed in list { not passed.holds(point) }
+        }
+      }
+
+      invariant if obstacles.is_empty() {
+        every passed in avoided[..done] { not passed.holds(point) }
+      }
+
       if region.has(point) {
-        obstacles.push(obstacle(@axes, branch.region, point, region) else return)
+        obstacles.push(try obstacle(@axes, branch.region, point, region))
       }
     }
   }
 
-  obstacles.sort_with(is_harder)
-  var remaining = Effort {}
-  pieces = if obstacles.first() is some(hardest) {
-    remaining = extra_after_first(obstacles)
-    branch.region.without(hardest.region)
-  } else {
-    covered = covered_by(@axes, way)
-    @covered.push(covered)
-    @ways.push(way)
-    branch.region.without(covered)
+  obstacles
+}
+
+// Queues the pieces in place of the branch that they were cut from.
+fn Search.add_pieces(edit self, branch: Branch, take pieces: List<Region>, remaining: Effort) {
+  proved require branch.is_sound(@axes, @blockers, @ways) and remaining.weight() >= 0
+  proved require every piece in pieces { @takes_more(piece, branch.blocker_count, remaining) }
+  proved require every point: List<Int> {
+    if is_left(@axes, @ways, point) and not is_blocked(@blockers, branch.blocker_count, point) {
+      pieces.any(piece => piece.holds(point)) == branch.region.holds(point)
+    }
   }
 
-  for piece in take pieces {
+  claim @only_queued(old self)
+  claim every point: List<Int> {
+    if is_left(@axes, @ways, point) {
+      @is_pending(point) == ((old self).is_pending(point) or branch.admits(@blockers, point))
+    }
+  }
+
+  for done, piece in take pieces {
+    invariant @only_queued(old self)
+    invariant every point: List<Int> {
+      if is_left(@axes, @ways, point) {
+        @is_pending(point)
+          == ((old self).is_pending(point)
+            or ((old pieces)[..done].any(added => added.holds(point))
+              and not is_blocked(@blockers, branch.blocker_count, point)))
+      }
+    }
+
     @add_branch(piece, branch.blocker_count, branch.floor, remaining)
   }
 }
@@ -103,6 +244,25 @@ fn Search.add_branch(
   floor: Effort,
   remaining: Effort,
 ) {
+  proved require blocker_count <= @blockers.size and remaining.weight() >= 0
+  proved require @takes_more(region, blocker_count, remaining)
+  proved require every point: List<Int> {
+    if is_left(@axes, @ways, point)
+        and region.holds(point)
+        and not is_blocked(@blockers, blocker_count, point) {
+      floor.weight() <= weight_of(@axes, point)
+    }
+  }
+
+  claim @only_queued(old self)
+  claim every point: List<Int> {
+    if is_in_reach(@axes, point) {
+      @is_pending(point)
+        == ((old self).is_pending(point)
+          or (region.holds(point) and not is_blocked(@blockers, blocker_count, point)))
+    }
+  }
+
   way = cheapest_way(@axes, region) else return
   branch = Branch {
     region,
@@ -111,6 +271,8 @@ fn Search.add_branch(
     floor: max(floor, way.effort.plus(remaining)),
   }
 
+  prove branch.floor.weight() == max(floor.weight(), way.effort.weight() + remaining.weight())
+  prove branch.is_sound(@axes, @blockers, @ways)
   @branches.push(branch, comes_first)
 }
 
@@ -160,6 +322,27 @@ fn cheapest_way(axes: [Axis], region: Region) -> Way? {
   Way { moves, effort, point: proof_only(point) }
 }
 
+fn Way.positions(self, axes: [Axis]) -> List<Int> {
+  proved require @is_true(axes)
+  claim result == @point
+
+  var point = axes.map(axis => axis.start)
+  for done, move in @moves {
+    invariant point.size == axes.size and every field in 0..point.size {
+      point[field]
+        == if any made in @moves[..done] { made.field == field } {
+          @point[field]
+        } else {
+          axes[field].start
+        }
+    }
+
+    point[move.field] = move.to
+  }
+
+  point
+}
+
 fn covered_by(axes: [Axis], way: Way) -> Region {
   claim result.is_within(axes.size)
   claim if way.is_true(axes) {
@@ -205,4 +388,36 @@ spec fn lead_to(axes: [Axis], moves: [Move], point: [Int]) -> Bool {
     and every field in 0..axes.size {
       point[field] == axes[field].start or any move in moves { move.field == field }
     }
+}
+
+// Whether each way is a lightest of those that win and don't include an earlier one.
+pub spec fn are_best(axes: [Axis], rules: [Rule], ways: [Way]) -> Bool {
+  every at, way in ways {
+    way.is_true(axes)
+      and wins(rules, way.point)
+      and is_left(axes, ways[..at], way.point)
+      and every point: List<Int> {
+        if is_left(axes, ways[..at], point) and wins(rules, point) {
+          weight_of(axes, way.point) <= weight_of(axes, point)
+        }
+      }
+  }
+}
+
+// Whether a wanted rule holds the point, and no unwanted one does before it.
+pub spec fn wins(rules: [Rule], point: [Int]) -> Bool {
+  any at in 0..rules.size {
+    rules[at].is_wanted and rules[at].region.holds(point) and not is_refused(rules, at, point)
+  }
+}
+
+spec fn is_refused(rules: [Rule], rule_count: Int, point: [Int]) -> Bool {
+  any at in 0..rules.size {
+    at < rule_count and not rules[at].is_wanted and rules[at].region.holds(point)
+  }
+}
+
+// Whether the point is in reach, and doesn't ask for all that one of the ways does.
+pub spec fn is_left(axes: [Axis], ways: [Way], point: [Int]) -> Bool {
+  is_in_reach(axes, point) and every way in ways { not includes(axes, point, way.point) }
 }

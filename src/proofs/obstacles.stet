@@ -20,10 +20,7 @@ pub proof fn bound_is_low_enough(
       and not obstacle.region.holds(point)
   }
 
-  require every extras: Extras {
-    if extras.pay_for(obstacles) { remaining.weight() <= extras.apart_from(obstacles[0]) }
-  }
-
+  require is_bound_for(obstacles, remaining)
   require piece.is_cut_from(branch, obstacles[0].region), is_cheapest_in(axes, piece, cheapest)
   require is_in_reach(axes, point), piece.holds(point)
   claim weight_of(axes, cheapest) + remaining.weight() <= weight_of(axes, point)

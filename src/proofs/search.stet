@@ -1,0 +1,97 @@
+part of search
+
+// Whether one of the first few blockers holds the point.
+spec fn is_blocked(blockers: [Region], blocker_count: Int, point: [Int]) -> Bool {
+  any at in 0..blockers.size { at < blocker_count and blockers[at].holds(point) }
+}
+
+spec fn Branch.admits(self, blockers: [Region], point: [Int]) -> Bool {
+  @region.holds(point) and not is_blocked(blockers, @blocker_count, point)
+}
+
+// Whether the floor is at least what the branch's cheapest point takes, and at most what any way
+// that's left in it does.
+spec fn Branch.is_sound(self, axes: [Axis], blockers: [Region], ways: [Way]) -> Bool {
+  @blocker_count <= blockers.size
+    and (any point: List<Int> {
+      is_in_reach(axes, point)
+        and @region.holds(point)
+        and weight_of(axes, point) <= @floor.weight()
+    })
+    and every point: List<Int> {
+      if is_left(axes, ways, point) and @admits(blockers, point) {
+        @floor.weight() <= weight_of(axes, point)
+      }
+    }
+}
+
+spec fn Search.is_pending(self, point: [Int]) -> Bool {
+  any branch in @branches.items() { branch.admits(@blockers, point) }
+}
+
+// Whether nothing that's left to find in the branch is in the region.
+spec fn Search.avoids(self, region: Region, branch: Branch) -> Bool {
+  every point: List<Int> {
+    if is_left(@axes, @ways, point) and branch.admits(@blockers, point) { not region.holds(point) }
+  }
+}
+
+spec fn Search.is_in_the_way(self, found: Obstacle, branch: Branch, point: [Int]) -> Bool {
+  found.region.holds(point)
+    and found.is_sized_up(@axes, branch.region, point)
+    and @avoids(found.region, branch)
+}
+
+// Whether any way that's left in the region takes `remaining` more than its cheapest point does.
+spec fn Search.takes_more(self, region: Region, blocker_count: Int, remaining: Effort) -> Bool {
+  every point: List<Int> {
+    every cheapest: List<Int> {
+      if is_left(@axes, @ways, point)
+          and region.holds(point)
+          and not is_blocked(@blockers, blocker_count, point)
+          and is_cheapest_in(@axes, region, cheapest) {
+        weight_of(@axes, cheapest) + remaining.weight() <= weight_of(@axes, point)
+      }
+    }
+  }
+}
+
+// Whether nothing but the queue has changed.
+spec fn Search.only_queued(self, before: Search) -> Bool {
+  @axes == before.axes and identical(@blockers, before.blockers) and identical(@ways, before.ways)
+}
+
+// This is bound_is_low_enough, for all the points of a piece at once.
+proof fn piece_is_bounded(
+  search: Search,
+  branch: Branch,
+  tried: [Int],
+  obstacles: [Obstacle],
+  remaining: Effort,
+  piece: Region,
+) {
+  require is_cheapest_in(search.axes, branch.region, tried), obstacles.size > 0
+  require every found in obstacles { search.is_in_the_way(found, branch, tried) }
+  require is_bound_for(obstacles, remaining)
+  require piece.is_cut_from(branch.region, obstacles[0].region)
+  require every point: List<Int> {
+    if is_in_reach(search.axes, point) and piece.holds(point) { branch.region.holds(point) }
+  }
+
+  claim search.takes_more(piece, branch.blocker_count, remaining)
+
+  prove every point: List<Int> {
+    every cheapest: List<Int> {
+      if is_left(search.axes, search.ways, point)
+          and piece.holds(point)
+          and not is_blocked(search.blockers, branch.blocker_count, point)
+          and is_cheapest_in(search.axes, piece, cheapest) {
+        weight_of(search.axes, cheapest) + remaining.weight() <= weight_of(search.axes, point)
+      }
+    }
+  } by {
+    bound_is_low_enough(
+      search.axes, branch.region, tried, obstacles, remaining, piece, cheapest, point,
+    )
+  }
+}
