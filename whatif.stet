@@ -12,6 +12,7 @@ import ./src/problems
 import ./src/promises
 import ./src/question
 import ./src/rules
+import ./src/search
 
 pub type Field = fields.Field
 pub type Kind = fields.Kind
@@ -87,6 +88,11 @@ pub fn suggest(
   }
 
   claim if succeeds { promises.is_cheapest_first(advice.suggestions_in(result)) }
+
+  // It makes no more tries than the budget allows, and only gives up when it has made them all.
+  claim search.Search.explore.calls.size <= budget
+  claim if succeeds and result is :out_of_budget(_) { search.Search.explore.calls.size == budget }
+  claim terminates
 
   answer = advice.answer(rule_table, asked, count, budget)
   if not promises.are_kept(rule_table, asked, advice.suggestions_in(answer)) {

@@ -30,6 +30,11 @@ pub fn answer(rules: Table, question: Question, count: Int, budget: Int) -> Answ
     (result is :already_wanted) == gives(rules.rows, question.input, question.wanted)
   }
 
+  claim search.Search.explore.calls.size <= max(budget, 0)
+  claim if succeeds and result is :out_of_budget(_) {
+    search.Search.explore.calls.size == max(budget, 0)
+  }
+
   axes = axes_for(rules, question)
 
   // A misspelled outcome would otherwise look like proof that nothing works.

@@ -67,6 +67,13 @@ pub fn find_ways(axes: [Axis], rules: [Rule], count: Int, budget: Int) -> Found 
     }
   }
 
+  // It keeps to its budget, and only gives up when that's all spent.
+  claim Search.explore.calls.size <= max(budget, 0)
+  claim Search.obstacles_at.calls.size <= max(budget, 0)
+  claim if not result.is_complete {
+    Search.explore.calls.size == max(budget, 0) and result.ways.size != count
+  }
+
   var search = Search { axes }
   for done, rule in rules {
     invariant search.axes == axes and search.ways.is_empty()
@@ -88,7 +95,8 @@ pub fn find_ways(axes: [Axis], rules: [Rule], count: Int, budget: Int) -> Found 
   }
 
   // The queued branches hold exactly the points that win and are still left to find.
-  for _ in 0..budget {
+  for tries in 0..budget {
+    invariant Search.explore.calls.size == tries and Search.obstacles_at.calls.size <= tries
     invariant search.axes == axes and are_best(axes, rules, search.ways)
     invariant count < 0 or search.ways.size <= count
     invariant every point: List<Int> {
@@ -121,6 +129,7 @@ pub fn find_ways(axes: [Axis], rules: [Rule], count: Int, budget: Int) -> Found 
 // was left in the branch is queued again.
 fn Search.explore(edit self, take branch: Branch) {
   proved require branch.is_sound(@axes, @blockers, @ways)
+  claim Search.obstacles_at.calls.size <= 1
   claim @axes == old @axes and identical(@blockers, old @blockers)
   claim identical(@ways, old @ways)
     or (@ways.last() is some(way)

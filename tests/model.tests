@@ -266,3 +266,38 @@ test "a fixed run of tables agrees with the model, and includes hard, hopeless a
 
   expect hard >= 100 and hopeless >= 100 and tied >= 100
 }
+
+test "one more try finds at most one more suggestion, and changes no earlier one" (seed: u32) {
+  var rng = random.new(seed)
+  case = random_case(edit rng, random_columns(edit rng))
+  (rules, question) = (case.rules(), case.question())
+  unlimited = suggest(rules, question, count: 5, budget: Int.max_value())
+  :complete(all) = unlimited else {
+    expect unlimited == :already_wanted
+    return
+  }
+
+  var budget = 0, known = 0
+  while suggest(rules, question, 5, budget) is :out_of_budget(found) {
+    expect found == all[..found.size] and known <= found.size <= min(known + 1, budget)
+    known = found.size
+    budget += 1
+  }
+
+  expect all.size <= known + 1
+  expect suggest(rules, question, 5, budget) == unlimited
+}
+
+test "the order in which a question lists its fields doesn't change the answer" (seed: u32) {
+  var rng = random.new(seed)
+  case = random_case(edit rng, five_by_four)
+  question = case.question()
+  var shuffled = Question { input: Map(), wanted: "yes", freedoms: Map() }, columns = five_by_four
+  rng.shuffle(edit columns)
+  for column in columns {
+    shuffled.input[column.name] = question.input[column.name]
+    shuffled.freedoms[column.name] = question.freedoms[column.name]
+  }
+
+  expect suggest(case.rules(), shuffled, count: 9) == suggest(case.rules(), question, count: 9)
+}
