@@ -87,6 +87,15 @@ pub fn suggest(
     }
   }
 
+  // A suggestion's stated cost is what the question charges for following it.
+  claim if succeeds {
+    every suggestion in advice.suggestions_in(result) {
+      suggestion.cost == meaning.cost_to(rule_table, asked, suggestion.applied_to(asked.input))
+    }
+  }
+
+  claim if succeeds { advice.suggestions_in(result).size <= count }
+  claim if succeeds and result is :out_of_budget(found) { found.size < count }
   claim if succeeds { promises.is_cheapest_first(advice.suggestions_in(result)) }
 
   // It makes no more tries than the budget allows, and only gives up when it has made them all.

@@ -1,11 +1,18 @@
 // Puts a question in the search's terms, and what it finds back in the caller's.
 
+part proofs/advice
+
 import ./axis { Axis }
-import ./meaning { covers_fields, fits }
+import ./fields { Domain }
+import ./meaning {
+  asks_for_all, cost_to, covers_fields, field_cost, field_steps, fits, is_fair, is_no_harder,
+  is_possible, place_in, steps_to, would_work,
+}
+import ./points { includes, is_in_reach, price_of, steps_of, weight_of }
 import ./problems { Problem }
 import ./question { Change, Question, Suggestion }
-import ./rules { Table, first_outcome, gives }
-import ./search { Rule, Way, find_ways }
+import ./rules { Input, Table, first_outcome, gives, stands_for }
+import ./search { Rule, Way, are_best, find_ways, is_left, wins }
 
 pub type Answer =
   // The input gets the wanted outcome as it is.
@@ -30,6 +37,15 @@ pub fn answer(rules: Table, question: Question, count: Int, budget: Int) -> Answ
     (result is :already_wanted) == gives(rules.rows, question.input, question.wanted)
   }
 
+  claim if succeeds {
+    every suggestion in suggestions_in(result) {
+      would_work(rules, question, suggestion.applied_to(question.input))
+        and suggestion.cost == cost_to(rules, question, suggestion.applied_to(question.input))
+    }
+  }
+
+  claim if succeeds and count >= 0 { suggestions_in(result).size <= count }
+  claim if succeeds and count >= 0 and result is :out_of_budget(found) { found.size < count }
   claim search.Search.explore.calls.size <= max(budget, 0)
   claim if succeeds and result is :out_of_budget(_) {
     search.Search.explore.calls.size == max(budget, 0)
@@ -48,11 +64,27 @@ pub fn answer(rules: Table, question: Question, count: Int, budget: Int) -> Answ
 
   found = find_ways(axes, marked, count, budget)
   suggestions = found.ways.map(way => suggestion_for(rules, axes, way))
+  spec terms = Terms { rules, question, axes, marked }
+  prove terms.are_faithful()
+  prove every at, suggestion in suggestions {
+    stands_for(rules.domains, found.ways[at].point, suggestion.applied_to(question.input))
+  } by {
+    changes_reach_point(terms, found.ways[at], suggestion, suggestion.applied_to(question.input))
+  }
+
+  prove every at, suggestion in suggestions {
+    would_work(rules, question, suggestion.applied_to(question.input))
+      and suggestion.cost == cost_to(rules, question, suggestion.applied_to(question.input))
+  } by {
+    terms_agree(terms, found.ways[at].point, suggestion.applied_to(question.input))
+  }
+
   if found.is_complete { :complete(suggestions) } else { :out_of_budget(suggestions) }
 }
 
 fn axes_for(rules: Table, question: Question) -> List<Axis> {
   claim succeeds == covers_fields(rules, question)
+  claim if succeeds { are_axes_for(rules, question, result) }
 
   starts = rules.positions(question.input)
   for name, _ in question.freedoms { _ = rules.index_of(name) }
@@ -64,6 +96,8 @@ fn axes_for(rules: Table, question: Question) -> List<Axis> {
 }
 
 fn suggestion_for(rules: Table, axes: [Axis], way: Way) -> Suggestion {
+  claim describes(rules, axes, result, way)
+
   changes = way.moves.map(move => {
     domain = rules.domains[move.field]
     from = domain.value_at(axes[move.field].start)

@@ -2,7 +2,7 @@
 // their values. They never run, and mustn't use the code that they judge.
 
 import ./axis { Freedom }
-import ./fields { Kind, Value }
+import ./fields { Domain, Kind, Value }
 import ./question { Change, Question }
 import ./rules { Input, Table, gives }
 
@@ -49,4 +49,55 @@ pub spec fn may_end_at(kind: Kind, freedom: Freedom, from: Value, to: Value) -> 
     :only_up(_) => kind.place(to) >= kind.place(from)
     :only_down(_) => kind.place(to) <= kind.place(from)
   }
+}
+
+// Whether the question allows this input, and the table gives it the wanted outcome.
+pub spec fn would_work(rules: Table, question: Question, other: Input) -> Bool {
+  is_possible(rules, question, other) and gives(rules.rows, other, question.wanted)
+}
+
+// What it costs to change the question's input to this one.
+pub spec fn cost_to(rules: Table, question: Question, other: Input) -> Int {
+  rules.domains.sum(domain => field_cost(domain, question, other))
+}
+
+pub spec fn steps_to(rules: Table, question: Question, other: Input) -> Int {
+  rules.domains.sum(domain => field_steps(domain, question, other))
+}
+
+pub spec fn field_cost(domain: Domain, question: Question, other: Input) -> Int {
+  if other.get(domain.name) == question.input.get(domain.name) { return 0 }
+  match question.freedoms.get(domain.name) {
+    some(:any_way(cost) | :only_up(cost) | :only_down(cost)) => {
+      cost.once + cost.per_step * field_steps(domain, question, other)
+    }
+    some(:fixed) | none => 0
+  }
+}
+
+pub spec fn field_steps(domain: Domain, question: Question, other: Input) -> Int {
+  (from, to) = (place_in(domain, question.input), place_in(domain, other))
+  if domain.kind is :choices(_) and from != to { 1 } else { max(from, to) - min(from, to) }
+}
+
+// Whether `easy` costs less than `hard`, or costs the same and takes no more steps.
+pub spec fn is_no_harder(rules: Table, question: Question, easy: Input, hard: Input) -> Bool {
+  saving = cost_to(rules, question, hard) - cost_to(rules, question, easy)
+  saving > 0 or (saving == 0 and steps_to(rules, question, easy) <= steps_to(rules, question, hard))
+}
+
+// Whether someone who changed the question's input to `far` would have done all that `near` asks.
+pub spec fn asks_for_all(rules: Table, question: Question, far: Input, near: Input) -> Bool {
+  every domain in rules.domains {
+    from = place_in(domain, question.input)
+    stop = place_in(domain, near)
+    end = place_in(domain, far)
+    stop == from
+      or stop == end
+      or (domain.kind is not :choices(_) and min(from, end) < stop < max(from, end))
+  }
+}
+
+pub spec fn place_in(domain: Domain, input: Input) -> Int {
+  if input.get(domain.name) is some(value) { domain.kind.place(value) } else { 0 }
 }
