@@ -94,6 +94,47 @@ pub fn suggest(
     }
   }
 
+  // Nothing works that leaves some of a suggestion's changes out, or makes them smaller.
+  claim if succeeds {
+    every suggestion in advice.suggestions_in(result) {
+      meaning.is_least(rule_table, asked, suggestion.applied_to(asked.input))
+    }
+  }
+
+  // They come by cost and then by steps, and none asks for all that another does.
+  claim if succeeds {
+    every at, later in advice.suggestions_in(result) {
+      every earlier in advice.suggestions_in(result)[..at] {
+        meaning.comes_before(
+          rule_table,
+          asked,
+          earlier.applied_to(asked.input),
+          later.applied_to(asked.input),
+        )
+      }
+    }
+  }
+
+  // Any other input that would work either asks for all that some suggestion does, or is no easier
+  // than any of them. That's only left out if there was no room for it, or no budget.
+  claim if succeeds and result is not :already_wanted {
+    found = advice.suggestions_in(result)
+    every other: Input {
+      if meaning.would_work(rule_table, asked, other) and every suggestion in found {
+        not meaning.asks_for_all(rule_table, asked, other, suggestion.applied_to(asked.input))
+      } {
+        (found.size == count or result is :out_of_budget(_)) and every suggestion in found {
+          meaning.is_no_harder(rule_table, asked, suggestion.applied_to(asked.input), other)
+        }
+      }
+    }
+  }
+
+  // Nobody is told that nothing would work when something would.
+  claim if succeeds and result is :complete([]) {
+    every other: Input { not meaning.would_work(rule_table, asked, other) }
+  }
+
   claim if succeeds { advice.suggestions_in(result).size <= count }
   claim if succeeds and result is :out_of_budget(found) { found.size < count }
   claim if succeeds { promises.is_cheapest_first(advice.suggestions_in(result)) }

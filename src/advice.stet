@@ -5,12 +5,12 @@ part proofs/advice
 import ./axis { Axis }
 import ./fields { Domain }
 import ./meaning {
-  asks_for_all, cost_to, covers_fields, field_cost, field_steps, fits, is_fair, is_no_harder,
-  is_possible, place_in, steps_to, would_work,
+  asks_for_all, cost_to, comes_before, covers_fields, is_least, field_cost, field_steps, fits,
+  is_fair, is_no_harder, is_possible, place_in, steps_to, would_work,
 }
 import ./points { includes, is_in_reach, price_of, steps_of, weight_of }
 import ./problems { Problem }
-import ./question { Change, Question, Suggestion }
+import ./question { Change, Question, Suggestion, lead_to }
 import ./rules { Input, Table, first_outcome, gives, stands_for }
 import ./search { Rule, Way, are_best, find_ways, is_left, wins }
 
@@ -37,11 +37,10 @@ pub fn answer(rules: Table, question: Question, count: Int, budget: Int) -> Answ
     (result is :already_wanted) == gives(rules.rows, question.input, question.wanted)
   }
 
-  claim if succeeds {
-    every suggestion in suggestions_in(result) {
-      would_work(rules, question, suggestion.applied_to(question.input))
-        and suggestion.cost == cost_to(rules, question, suggestion.applied_to(question.input))
-    }
+  claim if succeeds { are_sound(rules, question, suggestions_in(result)) }
+  claim if succeeds and result is not :already_wanted {
+    is_all = result is :complete(found) and found.size != count
+    miss_nothing(rules, question, suggestions_in(result), is_all)
   }
 
   claim if succeeds and count >= 0 { suggestions_in(result).size <= count }
@@ -64,19 +63,15 @@ pub fn answer(rules: Table, question: Question, count: Int, budget: Int) -> Answ
 
   found = find_ways(axes, marked, count, budget)
   suggestions = found.ways.map(way => suggestion_for(rules, axes, way))
-  spec terms = Terms { rules, question, axes, marked }
-  prove terms.are_faithful()
-  prove every at, suggestion in suggestions {
-    stands_for(rules.domains, found.ways[at].point, suggestion.applied_to(question.input))
-  } by {
-    changes_reach_point(terms, found.ways[at], suggestion, suggestion.applied_to(question.input))
-  }
-
-  prove every at, suggestion in suggestions {
-    would_work(rules, question, suggestion.applied_to(question.input))
-      and suggestion.cost == cost_to(rules, question, suggestion.applied_to(question.input))
-  } by {
-    terms_agree(terms, found.ways[at].point, suggestion.applied_to(question.input))
+  proof {
+    terms = Terms { rules, question, axes, marked }
+    suggestions_are_sound(terms, found.ways, suggestions)
+    nothing_is_missed(
+      terms,
+      found.ways,
+      suggestions,
+      found.is_complete and found.ways.size != count,
+    )
   }
 
   if found.is_complete { :complete(suggestions) } else { :out_of_budget(suggestions) }
@@ -105,4 +100,69 @@ fn suggestion_for(rules: Table, axes: [Axis], way: Way) -> Suggestion {
   })
 
   Suggestion { changes, cost: way.effort.cost }
+}
+
+// These two sum up suggest's claims. A proof can't suppose that `applied_to` returns, since a Map
+// may fill up, so they're about any input that a suggestion's changes lead to.
+pub spec fn are_sound(rules: Table, question: Question, suggestions: [Suggestion]) -> Bool {
+  every at, suggestion in suggestions {
+    every reached: Input {
+      if lead_to(question.input, suggestion.changes, reached) {
+        would_work(rules, question, reached)
+          and suggestion.cost == cost_to(rules, question, reached)
+          and is_least(rules, question, reached)
+          and every earlier in 0..at {
+            every first: Input {
+              if lead_to(question.input, suggestions[earlier].changes, first) {
+                comes_before(rules, question, first, reached)
+              }
+            }
+          }
+      }
+    }
+  }
+}
+
+pub spec fn miss_nothing(
+  rules: Table,
+  question: Question,
+  suggestions: [Suggestion],
+  is_all: Bool,
+) -> Bool {
+  every other: Input {
+    if would_work(rules, question, other) {
+      includes_one(rules, question, suggestions, other)
+        or (not is_all and is_no_easier(rules, question, suggestions, other))
+    }
+  }
+}
+
+spec fn includes_one(
+  rules: Table,
+  question: Question,
+  suggestions: [Suggestion],
+  other: Input,
+) -> Bool {
+  any suggestion in suggestions {
+    every reached: Input {
+      if lead_to(question.input, suggestion.changes, reached) {
+        asks_for_all(rules, question, other, reached)
+      }
+    }
+  }
+}
+
+spec fn is_no_easier(
+  rules: Table,
+  question: Question,
+  suggestions: [Suggestion],
+  other: Input,
+) -> Bool {
+  every suggestion in suggestions {
+    every reached: Input {
+      if lead_to(question.input, suggestion.changes, reached) {
+        is_no_harder(rules, question, reached, other)
+      }
+    }
+  }
 }

@@ -101,3 +101,20 @@ pub spec fn asks_for_all(rules: Table, question: Question, far: Input, near: Inp
 pub spec fn place_in(domain: Domain, input: Input) -> Int {
   if input.get(domain.name) is some(value) { domain.kind.place(value) } else { 0 }
 }
+
+// Whether two suggestions are in order, and neither asks for all that the other does.
+pub spec fn comes_before(rules: Table, question: Question, first: Input, second: Input) -> Bool {
+  is_no_harder(rules, question, first, second)
+    and not asks_for_all(rules, question, first, second)
+    and not asks_for_all(rules, question, second, first)
+}
+
+// Whether nothing works that goes only part of the way to this input, by leaving changes out or by
+// making them smaller.
+pub spec fn is_least(rules: Table, question: Question, reached: Input) -> Bool {
+  every other: Input {
+    if would_work(rules, question, other) and asks_for_all(rules, question, reached, other) {
+      every domain in rules.domains { other.get(domain.name) == reached.get(domain.name) }
+    }
+  }
+}

@@ -70,3 +70,16 @@ pub proof fn one_move(axes: [Axis], point: [Int], field: Int, to: Int) {
   claim steps_of(axes, point.with_item_at(field, to))
     == steps_of(axes, point) + axes[field].steps(to)
 }
+
+// Steps only break ties, since a point can't have enough of them to outweigh a unit of cost.
+pub proof fn steps_are_few(axes: [Axis], point: [Int]) {
+  require is_in_reach(axes, point), axes.size <= 1 << 56
+  claim 0 <= steps_of(axes, point) < cost_weight()
+
+  sum_bounds(
+    range_list(0, axes.size),
+    field => axes[field].steps(point.get(field) else 0),
+    0,
+    1 << 64,
+  )
+}

@@ -17,16 +17,21 @@ pub data Suggestion { changes: List<Change>, cost: i128 }
 pub fn Suggestion.applied_to(self, input: Input) -> Input { with_changes(input, @changes) }
 
 pub fn with_changes(input: Input, changes: [Change]) -> Input {
-  claim every field: Text {
-    match changes.last_where(change => change.field == field) {
-      some(change) => result.get(field) == change.to
-      none => result.get(field) == input.get(field)
-    }
-  }
+  claim lead_to(input, changes, result)
 
   var changed = input
   for change in changes { changed[change.field] = change.to }
   changed
+}
+
+// Whether `reached` has the values that the changes name, and the input's in every other field.
+pub spec fn lead_to(input: Input, changes: [Change], reached: Input) -> Bool {
+  every field: Text {
+    match changes.last_where(change => change.field == field) {
+      some(change) => reached.get(field) == change.to
+      none => reached.get(field) == input.get(field)
+    }
+  }
 }
 
 pub Change is Shown {

@@ -61,11 +61,7 @@ pub fn find_ways(axes: [Axis], rules: [Rule], count: Int, budget: Int) -> Found 
   claim if count >= 0 { result.ways.size <= count }
 
   // If it says that it's complete with fewer ways than that, there are no others.
-  claim if result.is_complete and result.ways.size != count {
-    every point: List<Int> {
-      not (is_left(axes, result.ways, point) and wins(rules, point))
-    }
-  }
+  claim if result.is_complete and result.ways.size != count { are_all(axes, rules, result.ways) }
 
   // It keeps to its budget, and only gives up when that's all spent.
   claim Search.explore.calls.size <= max(budget, 0)
@@ -411,6 +407,11 @@ pub spec fn are_best(axes: [Axis], rules: [Rule], ways: [Way]) -> Bool {
         }
       }
   }
+}
+
+// Whether each point that wins includes one of the ways.
+pub spec fn are_all(axes: [Axis], rules: [Rule], ways: [Way]) -> Bool {
+  every point: List<Int> { not (is_left(axes, ways, point) and wins(rules, point)) }
 }
 
 // Whether a wanted rule holds the point, and no unwanted one does before it.

@@ -50,17 +50,124 @@ spec fn describes(rules: Table, axes: [Axis], suggestion: Suggestion, way: Way) 
     }
 }
 
+// Whether the ways are the search's best, and the suggestions are the same ones in a caller's
+// terms.
+spec fn Terms.translate(self, ways: [Way], suggestions: [Suggestion]) -> Bool {
+  @are_faithful()
+    and are_best(@axes, @marked, ways)
+    and suggestions.size == ways.size
+    and every at, suggestion in suggestions { describes(@rules, @axes, suggestion, ways[at]) }
+}
+
+proof fn suggestions_are_sound(terms: Terms, ways: [Way], suggestions: [Suggestion]) {
+  spec rules = terms.rules
+  spec question = terms.question
+
+  require terms.translate(ways, suggestions)
+
+  claim are_sound(rules, question, suggestions)
+
+  changes_reach_points(terms, ways, suggestions)
+  prove every at, way in ways {
+    every reached: Input {
+      if stands_for(rules.domains, way.point, reached) {
+        would_work(rules, question, reached)
+          and way.effort.cost == cost_to(rules, question, reached)
+          and is_least(rules, question, reached)
+      }
+    }
+  } by {
+    terms_agree(terms, way.point, reached)
+    way_is_least(terms, ways, at, reached)
+  }
+
+  prove every j in 0..ways.size {
+    every i in 0..j {
+      every first: Input {
+        every second: Input {
+          if stands_for(rules.domains, ways[i].point, first)
+              and stands_for(rules.domains, ways[j].point, second) {
+            comes_before(rules, question, first, second)
+          }
+        }
+      }
+    }
+  } by {
+    ways_are_in_order(terms, ways, i, j, first, second)
+  }
+}
+
+proof fn nothing_is_missed(terms: Terms, ways: [Way], suggestions: [Suggestion], is_all: Bool) {
+  spec rules = terms.rules
+  spec question = terms.question
+
+  require terms.translate(ways, suggestions)
+  require not is_all or search.are_all(terms.axes, terms.marked, ways)
+
+  claim miss_nothing(rules, question, suggestions, is_all)
+
+  prove every other: Input {
+    if would_work(rules, question, other) {
+      includes_one(rules, question, suggestions, other)
+        or (not is_all and is_no_easier(rules, question, suggestions, other))
+    }
+  } by {
+    other_is_not_missed(terms, ways, suggestions, other)
+  }
+}
+
+// An input that works stands for a point that either includes a way, or is left to find.
+proof fn other_is_not_missed(terms: Terms, ways: [Way], suggestions: [Suggestion], other: Input) {
+  spec rules = terms.rules
+  spec question = terms.question
+  spec axes = terms.axes
+
+  require terms.translate(ways, suggestions), would_work(rules, question, other)
+
+  claim includes_one(rules, question, suggestions, other)
+    or (not search.are_all(axes, terms.marked, ways)
+      and is_no_easier(rules, question, suggestions, other))
+
+  point = point_of(rules, other)
+  point_is_faithful(terms, other)
+  changes_reach_points(terms, ways, suggestions)
+  prove every at, suggestion in suggestions {
+    every reached: Input {
+      if lead_to(question.input, suggestion.changes, reached) {
+        asks_for_all(rules, question, other, reached) == includes(axes, point, ways[at].point)
+          and is_no_harder(rules, question, reached, other)
+            == (weight_of(axes, ways[at].point) <= weight_of(axes, point))
+      }
+    }
+  } by {
+    comparisons_agree(terms, ways[at].point, reached, point, other)
+  }
+
+  if ways.find_where(way => includes(axes, point, way.point)) is some(at) {
+    prove includes_one(rules, question, suggestions[at..=at], other)
+  } else {
+    search.left_is_no_lighter(axes, terms.marked, ways, point)
+  }
+}
+
+proof fn changes_reach_points(terms: Terms, ways: [Way], suggestions: [Suggestion]) {
+  require terms.translate(ways, suggestions)
+  claim every at, suggestion in suggestions {
+    every reached: Input {
+      if lead_to(terms.question.input, suggestion.changes, reached) {
+        stands_for(terms.rules.domains, ways[at].point, reached)
+      }
+    }
+  } by {
+    changes_reach_point(terms, ways[at], suggestion, reached)
+  }
+}
+
 proof fn changes_reach_point(terms: Terms, way: Way, suggestion: Suggestion, reached: Input) {
   require terms.are_faithful(),
     way.is_true(terms.axes),
     describes(terms.rules, terms.axes, suggestion, way)
-  require every field: Text {
-    match suggestion.changes.last_where(change => change.field == field) {
-      some(change) => reached.get(field) == change.to
-      none => reached.get(field) == terms.question.input.get(field)
-    }
-  }
-
+  require lead_to(terms.question.input, suggestion.changes, reached)
   claim stands_for(terms.rules.domains, way.point, reached)
 }
 
@@ -90,5 +197,76 @@ proof fn terms_agree(terms: Terms, point: [Int], input: Input) {
 
   prove every at, rule in terms.marked {
     rule.region.holds(point) == rules.rows[at].applies_to(input)
+  }
+}
+
+spec fn point_of(rules: Table, input: Input) -> [Int] {
+  rules.domains.map(domain => place_in(domain, input))
+}
+
+proof fn point_is_faithful(terms: Terms, input: Input) {
+  spec point = point_of(terms.rules, input)
+
+  require terms.are_faithful(), would_work(terms.rules, terms.question, input)
+
+  claim stands_for(terms.rules.domains, point, input)
+  claim is_in_reach(terms.axes, point) and wins(terms.marked, point)
+
+  terms_agree(terms, point, input)
+}
+
+proof fn comparisons_agree(
+  terms: Terms,
+  near_point: [Int],
+  near: Input,
+  far_point: [Int],
+  far: Input,
+) {
+  spec rules = terms.rules
+  spec axes = terms.axes
+
+  require terms.are_faithful(), is_in_reach(axes, near_point), is_in_reach(axes, far_point)
+  require stands_for(rules.domains, near_point, near), stands_for(rules.domains, far_point, far)
+
+  claim asks_for_all(rules, terms.question, far, near) == includes(axes, far_point, near_point)
+  claim is_no_harder(rules, terms.question, near, far)
+    == (weight_of(axes, near_point) <= weight_of(axes, far_point))
+
+  terms_agree(terms, near_point, near)
+  terms_agree(terms, far_point, far)
+  points.weight_is_price_and_steps(axes, near_point)
+  points.weight_is_price_and_steps(axes, far_point)
+  points.steps_are_few(axes, near_point)
+  points.steps_are_few(axes, far_point)
+}
+
+proof fn ways_are_in_order(terms: Terms, ways: [Way], i: Int, j: Int, first: Input, second: Input) {
+  require terms.are_faithful(), are_best(terms.axes, terms.marked, ways), 0 <= i < j < ways.size
+  require stands_for(terms.rules.domains, ways[i].point, first)
+  require stands_for(terms.rules.domains, ways[j].point, second)
+  claim comes_before(terms.rules, terms.question, first, second)
+
+  search.best_are_in_order(terms.axes, terms.marked, ways, i, j)
+  comparisons_agree(terms, ways[i].point, first, ways[j].point, second)
+  comparisons_agree(terms, ways[j].point, second, ways[i].point, first)
+}
+
+proof fn way_is_least(terms: Terms, ways: [Way], at: Int, reached: Input) {
+  spec rules = terms.rules
+
+  require terms.are_faithful(), are_best(terms.axes, terms.marked, ways), 0 <= at < ways.size
+  require stands_for(rules.domains, ways[at].point, reached)
+
+  claim is_least(rules, terms.question, reached)
+
+  prove every other: Input {
+    if would_work(rules, terms.question, other)
+        and asks_for_all(rules, terms.question, reached, other) {
+      every domain in rules.domains { other.get(domain.name) == reached.get(domain.name) }
+    }
+  } by {
+    point_is_faithful(terms, other)
+    comparisons_agree(terms, point_of(rules, other), other, ways[at].point, reached)
+    search.best_is_least(terms.axes, terms.marked, ways, at, point_of(rules, other))
   }
 }

@@ -95,3 +95,36 @@ proof fn piece_is_bounded(
     )
   }
 }
+
+pub proof fn best_are_in_order(axes: [Axis], rules: [Rule], ways: [Way], i: Int, j: Int) {
+  require are_best(axes, rules, ways), 0 <= i < j < ways.size
+  claim weight_of(axes, ways[i].point) <= weight_of(axes, ways[j].point)
+  claim not includes(axes, ways[j].point, ways[i].point)
+  claim not includes(axes, ways[i].point, ways[j].point)
+
+  prove is_left(axes, ways[..i], ways[j].point)
+
+  if includes(axes, ways[i].point, ways[j].point) {
+    points.more_is_heavier(axes, ways[i].point, ways[j].point)
+  }
+}
+
+// A winning point on the way to a best one would be lighter, and so would have been found first.
+pub proof fn best_is_least(axes: [Axis], rules: [Rule], ways: [Way], at: Int, point: [Int]) {
+  require are_best(axes, rules, ways), 0 <= at < ways.size
+  require is_in_reach(axes, point), wins(rules, point), includes(axes, ways[at].point, point)
+  claim point == ways[at].point
+
+  prove is_left(axes, ways[..at], point)
+
+  points.more_is_heavier(axes, ways[at].point, point)
+}
+
+pub proof fn left_is_no_lighter(axes: [Axis], rules: [Rule], ways: [Way], point: [Int]) {
+  require are_best(axes, rules, ways), is_left(axes, ways, point), wins(rules, point)
+  require axes.size <= 1 << 48
+  claim not are_all(axes, rules, ways)
+  claim every at, way in ways { weight_of(axes, way.point) <= weight_of(axes, point) } by {
+    prove is_left(axes, ways[..at], point)
+  }
+}
