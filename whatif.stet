@@ -55,6 +55,13 @@ pub fn suggest(
     }
   }
 
+  // Each change is a real one that the question allows, and they're in the order of the fields.
+  claim if succeeds {
+    every suggestion in advice.suggestions_in(result) {
+      meaning.are_fair(rule_table, asked, suggestion.changes)
+    }
+  }
+
   // Following a suggestion leads to an input that the question allows, and that gets the outcome.
   claim if succeeds {
     every suggestion in advice.suggestions_in(result) {
@@ -126,6 +133,15 @@ pub fn suggest(
         (found.size == count or result is :out_of_budget(_)) and every suggestion in found {
           meaning.is_no_harder(rule_table, asked, suggestion.applied_to(asked.input), other)
         }
+      }
+    }
+  }
+
+  // Nobody pays more for the first suggestion than they'd have had to for anything else.
+  claim if succeeds and advice.suggestions_in(result).first() is some(first) {
+    every other: Input {
+      if meaning.would_work(rule_table, asked, other) {
+        first.cost <= meaning.cost_to(rule_table, asked, other)
       }
     }
   }

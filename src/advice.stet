@@ -5,8 +5,8 @@ part proofs/advice
 import ./axis { Axis }
 import ./fields { Domain }
 import ./meaning {
-  asks_for_all, cost_to, comes_before, covers_fields, is_least, field_cost, field_steps, fits,
-  is_fair, is_no_harder, is_possible, place_in, steps_to, would_work,
+  are_fair, asks_for_all, cost_to, comes_before, covers_fields, is_least, field_cost, field_steps,
+  fits, is_fair, is_no_harder, is_possible, place_in, steps_to, would_work,
 }
 import ./points { includes, is_in_reach, price_of, steps_of, weight_of }
 import ./problems { Problem }
@@ -25,6 +25,12 @@ pub type Answer =
 
 // This isn't a method, so that the package's users have to look at which kind of answer they got.
 pub fn suggestions_in(answer: Answer) -> [Suggestion] {
+  claim if answer is :complete(found) | :out_of_budget(found) {
+    result == found
+  } else {
+    result.is_empty()
+  }
+
   match answer {
     :already_wanted => []
     :complete(suggestions) | :out_of_budget(suggestions) => suggestions
@@ -38,6 +44,16 @@ pub fn answer(rules: Table, question: Question, count: Int, budget: Int) -> Answ
   }
 
   claim if succeeds { are_sound(rules, question, suggestions_in(result)) }
+  claim if succeeds {
+    every suggestion in suggestions_in(result) { are_fair(rules, question, suggestion.changes) }
+  }
+
+  claim if succeeds and suggestions_in(result).first() is some(first) {
+    every other: Input {
+      if would_work(rules, question, other) { first.cost <= cost_to(rules, question, other) }
+    }
+  }
+
   claim if succeeds and result is not :already_wanted {
     is_all = result is :complete(found) and found.size != count
     miss_nothing(rules, question, suggestions_in(result), is_all)
@@ -66,6 +82,8 @@ pub fn answer(rules: Table, question: Question, count: Int, budget: Int) -> Answ
   proof {
     terms = Terms { rules, question, axes, marked }
     suggestions_are_sound(terms, found.ways, suggestions)
+    changes_are_fair(terms, found.ways, suggestions)
+    first_is_cheapest(terms, found.ways, suggestions)
     nothing_is_missed(
       terms,
       found.ways,

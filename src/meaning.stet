@@ -3,7 +3,7 @@
 
 import ./axis { Freedom }
 import ./fields { Domain, Kind, Value }
-import ./question { Change, Question }
+import ./question { Change, Question, lead_to }
 import ./rules { Input, Table, gives }
 
 // Whether the question has a value and a suitable freedom for each field, and for nothing else, and
@@ -40,6 +40,19 @@ pub spec fn is_fair(rules: Table, question: Question, change: Change) -> Bool {
         and question.freedoms.get(change.field) is some(freedom)
         and may_end_at(domain.kind, freedom, change.from, change.to)
     }
+}
+
+// Whether each change is fair, and they come in the order of the table's fields, with none twice.
+pub spec fn are_fair(rules: Table, question: Question, changes: [Change]) -> Bool {
+  (every change in changes { is_fair(rules, question, change) }) and every j in 0..changes.size {
+    every i in 0..j {
+      field_number(rules, changes[i].field) < field_number(rules, changes[j].field)
+    }
+  }
+}
+
+pub spec fn field_number(rules: Table, name: Text) -> Int {
+  rules.domains.find_where(domain => domain.name == name) else rules.domains.size
 }
 
 pub spec fn may_end_at(kind: Kind, freedom: Freedom, from: Value, to: Value) -> Bool {
@@ -117,4 +130,25 @@ pub spec fn is_least(rules: Table, question: Question, reached: Input) -> Bool {
       every domain in rules.domains { other.get(domain.name) == reached.get(domain.name) }
     }
   }
+}
+
+// SPEC.md's rule follows from these words: with any one change left out, a least suggestion fails.
+pub proof fn least_needs_every_change(
+  rules: Table,
+  question: Question,
+  changes: [Change],
+  reached: Input,
+  left_out: Int,
+  short: Input,
+) {
+  require are_fair(rules, question, changes), lead_to(question.input, changes, reached)
+  require is_possible(rules, question, reached), is_least(rules, question, reached)
+  require 0 <= left_out < changes.size, lead_to(question.input, changes.without(left_out), short)
+  claim not gives(rules.rows, short, question.wanted)
+
+  field = changes[left_out].field
+  prove every at, change in changes { at == left_out or change.field != field }
+  prove short.get(field) == question.input.get(field) and reached.get(field) == changes[left_out].to
+  prove every name: Text { name == field or short.get(name) == reached.get(name) }
+  prove is_possible(rules, question, short) and asks_for_all(rules, question, reached, short)
 }

@@ -44,6 +44,10 @@ pub fn is_allowed(rules: Table, question: Question, change: Change) -> Bool {
 }
 
 pub fn needs_every_change(rules: Table, question: Question, changes: [Change]) -> Bool {
+  claim result == every left_out in 0..changes.size {
+    not gives(rules.rows, with_changes(question.input, changes.without(left_out)), question.wanted)
+  }
+
   for left_out in 0..changes.size {
     if works(rules, question, changes[..left_out] + changes[left_out + 1..]) { return false }
   }
@@ -52,5 +56,9 @@ pub fn needs_every_change(rules: Table, question: Question, changes: [Change]) -
 }
 
 pub fn is_cheapest_first(suggestions: [Suggestion]) -> Bool {
+  claim result == every j in 0..suggestions.size {
+    every i in 0..j { suggestions[i].cost <= suggestions[j].cost }
+  }
+
   suggestions.map(suggestion => suggestion.cost).is_sorted()
 }

@@ -97,6 +97,42 @@ proof fn suggestions_are_sound(terms: Terms, ways: [Way], suggestions: [Suggesti
   }
 }
 
+proof fn changes_are_fair(terms: Terms, ways: [Way], suggestions: [Suggestion]) {
+  require terms.translate(ways, suggestions)
+  claim every suggestion in suggestions {
+    are_fair(terms.rules, terms.question, suggestion.changes)
+  }
+
+  prove every field, domain in terms.rules.domains {
+    meaning.field_number(terms.rules, domain.name) == field
+  }
+
+  prove every suggestion in suggestions {
+    every change in suggestion.changes { is_fair(terms.rules, terms.question, change) }
+  }
+}
+
+proof fn first_is_cheapest(terms: Terms, ways: [Way], suggestions: [Suggestion]) {
+  spec rules = terms.rules
+
+  require terms.translate(ways, suggestions)
+
+  claim every other: Input {
+    if suggestions.size > 0 and would_work(rules, terms.question, other) {
+      suggestions[0].cost <= cost_to(rules, terms.question, other)
+    }
+  } by {
+    point = point_of(rules, other)
+    point_is_faithful(terms, other)
+    terms_agree(terms, point, other)
+    prove weight_of(terms.axes, ways[0].point) <= weight_of(terms.axes, point)
+    points.weight_is_price_and_steps(terms.axes, point)
+    points.weight_is_price_and_steps(terms.axes, ways[0].point)
+    points.steps_are_few(terms.axes, point)
+    points.steps_are_few(terms.axes, ways[0].point)
+  }
+}
+
 proof fn nothing_is_missed(terms: Terms, ways: [Way], suggestions: [Suggestion], is_all: Bool) {
   spec rules = terms.rules
   spec question = terms.question
