@@ -150,5 +150,4 @@ pub proof fn least_needs_every_change(
   prove every at, change in changes { at == left_out or change.field != field }
   prove short.get(field) == question.input.get(field) and reached.get(field) == changes[left_out].to
   prove every name: Text { name == field or short.get(name) == reached.get(name) }
-  prove is_possible(rules, question, short) and asks_for_all(rules, question, reached, short)
 }

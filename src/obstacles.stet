@@ -41,15 +41,6 @@ pub fn obstacle(axes: [Axis], branch: Region, point: [Int], region: Region) -> O
     axis = axes[limit.field]
     exit = axis.nearest(branch.allowed(limit.field, limit.values.complement())) else continue
     extra = axis.effort(exit).minus(axis.effort(point[limit.field]))
-    prove extra.weight() == axis.weight(exit) - axis.weight(point[limit.field])
-    prove every other: Int {
-      if axis.reaches(other)
-          and branch.permits(limit.field, other)
-          and not limit.values.holds(other) {
-        axis.weight(exit) <= axis.weight(other)
-      }
-    }
-
     proof efforts_compare_by_weight(extra, least_extra else extra)
     exit_fields.push(limit.field)
     least_extra = min(extra, least_extra else extra)

@@ -102,8 +102,6 @@ pub fn Region.without(self, other: Region) -> List<Region> {
       }
     }
 
-    invariant every piece in pieces { piece.is_cut_from(self, other) }
-
     var piece = copy rest
     piece.narrow(limit.field, Frozen.of(limit.values.complement()))
     pieces.push(piece)

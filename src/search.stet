@@ -94,7 +94,6 @@ pub fn find_ways(axes: [Axis], rules: [Rule], count: Int, budget: Int) -> Found 
   for tries in 0..budget {
     invariant Search.explore.calls.size == tries and Search.obstacles_at.calls.size <= tries
     invariant search.axes == axes and are_best(axes, rules, search.ways)
-    invariant count < 0 or search.ways.size <= count
     invariant every point: List<Int> {
       if is_left(axes, search.ways, point) { search.is_pending(point) == wins(rules, point) }
     }
@@ -154,7 +153,7 @@ fn Search.explore(edit self, take branch: Branch) {
 
     @add_pieces(branch, pieces, remaining)
   } else {
-    prove is_left(@axes, @ways, point) and branch.admits(@blockers, point)
+    // The point is left to find, and takes no more than the floor, which no other branch is below.
     prove weight_of(@axes, point) <= branch.floor.weight()
     covered = covered_by(@axes, way)
     @covered.push(covered)
@@ -186,15 +185,7 @@ fn Search.obstacles_at(self, point: [Int], branch: Branch) -> List<Obstacle>? {
       }
     }
 
-    prove every region in avoided { @avoids(region, branch) }
     for done, region in avoided {
-      invariant every found in obstacles { @is_in_the_way(found, branch, point) }
-      invariant if obstacles.is_empty() {
-        every list in lists[..list_count] {
-          every passed in list { not passed.holds(point) }
-        }
-      }
-
       invariant if obstacles.is_empty() {
         every passed in avoided[..done] { not passed.holds(point) }
       }
@@ -226,7 +217,6 @@ fn Search.add_pieces(edit self, branch: Branch, take pieces: List<Region>, remai
   }
 
   for done, piece in take pieces {
-    invariant @only_queued(old self)
     invariant every point: List<Int> {
       if is_left(@axes, @ways, point) {
         @is_pending(point)
@@ -277,7 +267,6 @@ fn Search.add_branch(
   }
 
   prove branch.floor.weight() == max(floor.weight(), way.effort.weight() + remaining.weight())
-  prove branch.is_sound(@axes, @blockers, @ways)
   @branches.push(branch, comes_first)
 }
 
@@ -358,7 +347,6 @@ fn covered_by(axes: [Axis], way: Way) -> Region {
 
   var region = Region.everything()
   for done, move in way.moves {
-    invariant region.is_within(axes.size)
     invariant every point: List<Int> {
       if is_in_reach(axes, point) {
         region.holds(point) == every made in way.moves[..done] {

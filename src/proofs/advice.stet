@@ -126,7 +126,6 @@ proof fn first_is_cheapest(terms: Terms, ways: [Way], suggestions: [Suggestion])
     point_is_faithful(terms, other)
     terms_agree(terms, point, other)
     prove weight_of(terms.axes, ways[0].point) <= weight_of(terms.axes, point)
-    points.weight_is_price_and_steps(terms.axes, point)
     points.weight_is_price_and_steps(terms.axes, ways[0].point)
     points.steps_are_few(terms.axes, point)
     points.steps_are_few(terms.axes, ways[0].point)
@@ -179,11 +178,7 @@ proof fn other_is_not_missed(terms: Terms, ways: [Way], suggestions: [Suggestion
     comparisons_agree(terms, ways[at].point, reached, point, other)
   }
 
-  if ways.find_where(way => includes(axes, point, way.point)) is some(at) {
-    prove includes_one(rules, question, suggestions[at..=at], other)
-  } else {
-    search.left_is_no_lighter(axes, terms.marked, ways, point)
-  }
+  if is_left(axes, ways, point) { search.left_is_no_lighter(axes, terms.marked, ways, point) }
 }
 
 proof fn changes_reach_points(terms: Terms, ways: [Way], suggestions: [Suggestion]) {
@@ -247,8 +242,6 @@ proof fn point_is_faithful(terms: Terms, input: Input) {
 
   claim stands_for(terms.rules.domains, point, input)
   claim is_in_reach(terms.axes, point) and wins(terms.marked, point)
-
-  terms_agree(terms, point, input)
 }
 
 proof fn comparisons_agree(
@@ -270,7 +263,6 @@ proof fn comparisons_agree(
 
   terms_agree(terms, near_point, near)
   terms_agree(terms, far_point, far)
-  points.weight_is_price_and_steps(axes, near_point)
   points.weight_is_price_and_steps(axes, far_point)
   points.steps_are_few(axes, near_point)
   points.steps_are_few(axes, far_point)

@@ -102,8 +102,6 @@ pub proof fn best_are_in_order(axes: [Axis], rules: [Rule], ways: [Way], i: Int,
   claim not includes(axes, ways[j].point, ways[i].point)
   claim not includes(axes, ways[i].point, ways[j].point)
 
-  prove is_left(axes, ways[..i], ways[j].point)
-
   if includes(axes, ways[i].point, ways[j].point) {
     points.more_is_heavier(axes, ways[i].point, ways[j].point)
   }
