@@ -14,6 +14,7 @@
 
 ## Other rules
 - Suggestions that cost the same come with the fewest steps first. Beyond that their order means nothing, but the same question always gets the same answer.
+- A search may say that it ran out of budget even though there was nothing more to find.
 - Each field needs a freedom. One that's left out is refused, and isn't taken as fixed.
 - A wanted outcome that no row has is refused, and isn't answered with "nothing would work".
 - An input outside its field's limits is refused. A row's range may reach past those limits, but may not run backward.

@@ -101,16 +101,26 @@ The budget is how many candidate inputs may be tried. Each try reads the table a
 That run needed 160 MB at its peak.
 
 ## What's proved, checked and tested
-**Checked on every call.** Before `suggest` returns, it checks each suggestion against the rows as you wrote them, and would panic if the search had gone wrong. It's proved that no suggestion is returned without passing these checks, and the checks themselves are tested on wrong answers:
-- Applying it gives the wanted outcome.
+The claims are on `suggest` in whatif.stet, and on `Table.new` and `Table.outcome` in src/rules.stet. The words that they use, such as what a change costs, are defined apart from the code, mostly in src/meaning.stet.
+
+**Proved for every table, question, count and budget:**
+- A table's outcome is that of the first row whose tests all pass, and `:already_wanted` is the answer exactly when that's the wanted one.
+- Applying a suggestion gives the wanted outcome. It sets the fields that it names, and no others.
 - Fixed fields keep their values, one-way fields move only their way, and each new value is one that its field can have.
-- It stops working if any one change is left out.
-- The suggestions are in order of their stated costs.
+- A suggestion stops working if any of its changes are left out or made smaller.
+- Its stated cost is its true cost.
+- There are at most `count` suggestions. They come by cost and then by fewest steps, and none asks for all that another does.
+- Nothing cheaper is missed, even if the budget runs out. The first suggestion is as cheap as anything that's allowed and would work. Any other such input either asks for all that some suggestion does, or costs at least as much as each of them.
+- If a `:complete` answer has fewer than `count` suggestions, then whatever would work asks for all that one of them does. So `:complete([])` means that nothing would.
+- `suggest` ends, and makes no more tries than its budget. It only says `:out_of_budget` when it has made them all, and still has fewer than `count` suggestions.
+- A table, input or question is refused exactly when it doesn't fit together.
 
-**Proved for all inputs,** of the parts that the search is built from:
-- Applying a suggestion sets the fields that it names, and no others.
-- Intersecting or complementing sets of values gives exactly the right set.
-- Splitting a set of inputs to avoid a row keeps every input that's outside the row, and none that's inside it.
-- Of the values in a set that a field can reach, the one that's picked is a cheapest, and one is picked if there's any.
+**Where the proofs stop.** They're about calls that return an answer or a `Problem`, so they don't rule out a panic. The budget's proof counts tries, and not time or memory. It doesn't count reading the table before the search, or the check after it. Nor is it proved that any particular budget is enough.
 
-**Only tested,** by comparing thousands of small tables with a model that tries every input: that the costs are right, that suggestions are distinct and can't be made smaller, that nothing cheaper is missed, and that `:complete` and `:already_wanted` are true. Keeping to the budget, and refusing bad tables and questions, are tested by examples.
+**Also checked on every call.** The proofs above don't rely on this. Before `suggest` returns, it checks against the rows as you wrote them that each suggestion works, is allowed, needs each of its changes, and is in order of cost. It would panic if one weren't.
+
+**Only tested:**
+- That `suggest` doesn't panic, and that the default budget is enough for small tables. 12,000 of them, with one to ten fields, are compared with a model that tries every input. The model shares nothing with the claims, so it also tests that they mean what this page says.
+- That the search takes few tries on some awkward tables, and that its lower bound is high enough to help.
+- That a larger budget only adds to an answer, and that the order of a question's fields doesn't change it.
+- Which `Problem` is reported, and how suggestions and problems are printed.

@@ -5,8 +5,8 @@ part proofs/advice
 import ./axis { Axis }
 import ./fields { Domain }
 import ./meaning {
-  are_fair, asks_for_all, cost_to, comes_before, covers_fields, is_least, field_cost, field_steps,
-  fits, is_fair, is_no_harder, is_possible, place_in, steps_to, would_work,
+  are_fair, asks_for_all, comes_before, cost_to, covers_fields, field_cost, field_steps, fits,
+  is_fair, is_least, is_no_harder, is_possible, place_in, steps_to, would_work,
 }
 import ./points { includes, is_in_reach, price_of, steps_of, weight_of }
 import ./problems { Problem }

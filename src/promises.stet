@@ -1,5 +1,5 @@
-// What every suggestion has to satisfy. The search isn't proved as a whole, so its answers are
-// checked here, against the rows as they were written, before a caller sees them.
+// What every suggestion has to satisfy. The search is proved, but as a second defense its answers
+// are also checked here, against the rows as they were written, before a caller sees them.
 
 import ./meaning { is_fair }
 import ./question { Change, Question, Suggestion, with_changes }
