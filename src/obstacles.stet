@@ -14,17 +14,22 @@ pub data Obstacle { region: read Region, exit_fields: List<Size>, least_extra: E
 // Sizes up a region that holds `point`, which is the cheapest one in `branch`. Returns none if no
 // point of the branch that's in reach is outside it.
 pub fn obstacle(axes: [Axis], branch: Region, point: [Int], region: Region) -> Obstacle? {
-  proved require is_cheapest_in(axes, branch, point)
-  claim match result {
-    some(found) => identical(found.region, region) and found.is_sized_up(axes, branch, point)
-    none => every other: List<Int> {
+  // This isn't a `proved require`, since on a pub function each importer would have to prove that.
+  spec is_cheapest = is_cheapest_in(axes, branch, point)
+
+  claim if is_cheapest and result is some(found) {
+    identical(found.region, region) and found.is_sized_up(axes, branch, point)
+  }
+
+  claim if result is none {
+    every other: List<Int> {
       if is_in_reach(axes, other) and branch.holds(other) { region.holds(other) }
     }
   }
 
   var exit_fields = List<Size>(), least_extra: Effort? = none
   for done, limit in region.limits {
-    invariant if least_extra is some(least) { least.weight() >= 0 }
+    invariant if is_cheapest and least_extra is some(least) { least.weight() >= 0 }
     invariant every met in region.limits[..done] {
       met.field < axes.size and every exit: Int {
         if axes[met.field].reaches(exit)
@@ -32,8 +37,9 @@ pub fn obstacle(axes: [Axis], branch: Region, point: [Int], region: Region) -> O
             and not met.values.holds(exit) {
           exit_fields.has(met.field)
             and least_extra is some(least)
-            and least.weight()
-              <= axes[met.field].weight(exit) - axes[met.field].weight(point[met.field])
+            and (not is_cheapest
+              or least.weight()
+                <= axes[met.field].weight(exit) - axes[met.field].weight(point[met.field]))
         }
       }
     }

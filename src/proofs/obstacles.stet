@@ -37,7 +37,18 @@ pub proof fn bound_is_low_enough(
   }
 
   prove every extra in extras.by_field { extra >= 0 }
-  prove every obstacle in obstacles { extras.leave(obstacle) }
+
+  // The point breaks some limit of each obstacle, and that limit's field is an exit.
+  prove every obstacle in obstacles { extras.leave(obstacle) } by {
+    if obstacle.region.limits.first_where(
+      limit => not limit.values.holds(point.get(limit.field) else 0)
+    ) is some(broken) {
+      prove not obstacle.region.permits(broken.field, point[broken.field])
+      prove obstacle.has_exit(broken.field)
+        and extras.by_field[broken.field] >= obstacle.least_extra.weight()
+    }
+  }
+
   prove extras.pay_for(obstacles)
   prove every field in 0..axes.size {
     obstacles[0].has_exit(field) or piece.permits(field, tried[field])
