@@ -36,8 +36,6 @@ pub proof fn bound_is_low_enough(
       and branch.permits(field, tried[field])
   }
 
-  prove every extra in extras.by_field { extra >= 0 }
-
   // The point breaks some limit of each obstacle, and that limit's field is an exit.
   prove every obstacle in obstacles { extras.leave(obstacle) } by {
     if obstacle.region.limits.first_where(
@@ -50,6 +48,8 @@ pub proof fn bound_is_low_enough(
   }
 
   prove extras.pay_for(obstacles)
+
+  // Outside the first obstacle's exits, the piece still has the positions that were tried.
   prove every field in 0..axes.size {
     obstacles[0].has_exit(field) or piece.permits(field, tried[field])
   }
@@ -59,8 +59,6 @@ pub proof fn bound_is_low_enough(
         + (if obstacles[0].has_exit(field) { 0 } else { extras.by_field[field] })
       <= axes[field].weight(point[field])
   }
-
-  prove weight_of(axes, cheapest) + extras.apart_from(obstacles[0]) <= weight_of(axes, point)
 }
 
 proof fn one_more_exit(
