@@ -1,7 +1,7 @@
 // Tables that use up their budget, so that the search's queue gets as long as it can.
 import random
 import tasks
-import whatif { Cost, Field, Question, Row, Table, Test, suggest }
+import whatif { Cost, Field, Question, Row, Table, Test, Value, suggest }
 
 // Each row refuses anyone who has none of its few switches on.
 fn switch_rows(edit rng: random.Rng, switches: Size, width: Size) -> List<Row> {
@@ -19,15 +19,17 @@ fn switch_fields(switches: Size) -> List<Field> {
   List.filled_by(switches, index => Field { name: "f{index}", kind: :numbers(0, 1) })
 }
 
-// Each field starts at its first value, and all changes cost the same.
+// Each field starts at its first value. Switches are cheap, and a change of label is a last resort.
 fn ask(fields: [Field]) -> Question {
   var question = Question { input: Map(), wanted: "yes", freedoms: Map() }
   for field in fields {
-    question.freedoms[field.name] = :any_way(Cost { once: 1 })
-    question.input[field.name] = match field.kind {
-      :numbers(low, _) => :number(low)
-      :levels(labels) | :choices(labels) => :label(labels[0])
+    (start, once): (Value, u32) = match field.kind {
+      :numbers(low, _) => (:number(low), 1)
+      :levels(labels) | :choices(labels) => (:label(labels[0]), 1_000)
     }
+
+    question.input[field.name] = start
+    question.freedoms[field.name] = :any_way(Cost { once })
   }
 
   question
@@ -44,4 +46,27 @@ fn spend_budget(fields: [Field], rows: [Row], budget: Int, memory: Int) {
 test "a thousand tries of a table with wide rows fit in 16 MB" {
   var rng = random.new(1)
   spend_budget(switch_fields(200), switch_rows(edit rng, 200, 50), 1_000, 16 << 20)
+}
+
+// A try may keep one limit for each field, and a short note for each test of the row that it splits
+// on. It mustn't keep their product, or another copy of a list of labels that it didn't shorten.
+test "a try's memory grows with the fields plus a row's tests, and not with a shared list" {
+  set_time_limit(120s)
+  (width, code_count) = (each(5, 15, 45), each(1, 6_000))
+  var rng = random.new(u64(width + code_count))
+  switches = 120 + rng.below(60)
+  codes = List.filled_by(code_count, index => "p{index}")
+  var listed: List<Text> = [codes[0]]
+  for code in codes[1..] {
+    if rng.below(2) == 0 { listed.push(code) }
+  }
+
+  fields = [Field { name: "postcode", kind: :choices(codes) }] + switch_fields(switches)
+  var rows = switch_rows(edit rng, switches, width)
+  for edit row in rows {
+    if row.outcome == "no" { row.when.insert(0, ("postcode", :one_of(listed))) }
+  }
+
+  budget = 400
+  spend_budget(fields, rows, budget, (1 << 20) + budget * (32 * fields.size + 256 * (width + 1)))
 }
