@@ -88,7 +88,7 @@ A suggestion has its `changes`, each with a `field`, `from` and `to`, and its to
 A table, input or question that doesn't fit together fails with a `Problem` that names the fault, such as a misspelled field, label or outcome.
 
 ## The budget
-The budget is how many candidate inputs may be tried. Each try reads the table at most once, and memory grows with the tries, so lower it if you need a quick answer whatever the table. These times are from bench/main.stet, at the default budget:
+The budget is how many candidate inputs may be tried. Each try looks at each row at most once, and memory grows with the tries, so lower it if you need a quick answer whatever the table. These times are from bench/main.stet, at the default budget:
 
 | Table | Answer | Time |
 |-|-|-|
@@ -97,8 +97,9 @@ The budget is how many candidate inputs may be tried. Each try reads the table a
 | 10,000 such rows, whose refusals cover nearly every input | Out of budget | 28 s |
 | 10,000 bands of one field | Complete | 0.8 s |
 | A logic puzzle of 800 rows on 200 fields | Out of budget | 5 s |
+| 300 rows of 20 tests each, on 100 fields | Out of budget | 15 s |
 
-That run needed 160 MB at its peak.
+That run needed 260 MB at its peak, for the last table. A try keeps a few dozen bytes for each field, and about a hundred for each test of one row. If it takes labels out of a long, scattered list, it also keeps what's left of that list. With 5,000 labels that's over 60 KB a try, and so gigabytes at the default budget. If your tables have such lists, or come from people that you don't trust, call `suggest` inside `tasks.isolated` with limits on memory and time.
 
 ## What's proved, checked and tested
 The claims are on `suggest` in whatif.stet, and on `Table.new` and `Table.outcome` in src/rules.stet. The words that they use, such as what a change costs, are defined apart from the code, mostly in src/meaning.stet.
@@ -122,5 +123,6 @@ The claims are on `suggest` in whatif.stet, and on `Table.new` and `Table.outcom
 **Only tested:**
 - That `suggest` doesn't panic, and that the default budget is enough for small tables. 12,000 of them, with one to ten fields, are compared with a model that tries every input. The model shares nothing with the claims, so it also tests that they mean what this page says.
 - That the search takes few tries on some awkward tables, and that its lower bound is high enough to help.
+- How much memory a try keeps, on tables with wide rows and with a long list of labels.
 - That a larger budget only adds to an answer, and that the order of a question's fields doesn't change it.
 - Which `Problem` is reported, and how suggestions and problems are printed.

@@ -59,6 +59,18 @@ fn puzzle_rows(edit rng: random.Rng, switches: Size) -> List<Row> {
   rows + [Row { outcome: "yes" }]
 }
 
+// Each row refuses anyone who has none of its many switches on, so each try queues many branches.
+fn wide_rows(edit rng: random.Rng, switches: Size, width: Size) -> List<Row> {
+  var rows = List<Row>()
+  for _ in 0..switches * 3 {
+    var when = List<(Text, Test)>()
+    for _ in 0..width { when.push(("f{rng.below(switches)}", :at_most(0))) }
+    rows.push(Row { when, outcome: "no" })
+  }
+
+  rows + [Row { outcome: "yes" }]
+}
+
 fn time_postcodes(size: Size) {
   codes = List.filled_by(size, index => "p{index}")
   rows = List.filled_by(size - 5, index => {
@@ -97,4 +109,6 @@ fn main() {
   for switches in [30, 200] {
     time_numbers("a puzzle with {switches} switches", switches, 1, puzzle_rows(edit rng, switches))
   }
+
+  time_numbers("300 rows of 20 tests", 100, 1, wide_rows(edit rng, 100, 20))
 }

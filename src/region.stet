@@ -53,7 +53,11 @@ pub fn Region.narrow(edit self, field: Size, take values: Frozen<IntSet>) {
   }
 
   match @limits.find_where(limit => limit.field == field) {
-    some(at) => @limits[at].values = Frozen.of(@limits[at].values.intersection(values))
+    some(at) => {
+      // A set that loses nothing stays shared, since it may be long.
+      common = @limits[at].values.intersection(values)
+      if common != @limits[at].values.value { @limits[at].values = Frozen.of(common) }
+    }
     none => @limits.push(Limit { field, values })
   }
 }
@@ -75,6 +79,11 @@ pub fn Region.without(self, other: Region) -> List<Region> {
   }
 
   claim every piece in result { piece.is_cut_from(self, other) }
+  claim result.size == other.limits.size and every index, piece in result {
+    every point: List<Int> {
+      piece.holds(point) == (@holds(point) and other.is_first_broken(index, point))
+    }
+  }
 
   var pieces = List<Region>(), rest = copy self
   for done, limit in other.limits {
@@ -102,6 +111,12 @@ pub fn Region.without(self, other: Region) -> List<Region> {
       }
     }
 
+    invariant pieces.size == done and every index, piece in pieces {
+      every point: List<Int> {
+        piece.holds(point) == (@holds(point) and other.is_first_broken(index, point))
+      }
+    }
+
     var piece = copy rest
     piece.narrow(limit.field, Frozen.of(limit.values.complement()))
     pieces.push(piece)
@@ -111,7 +126,35 @@ pub fn Region.without(self, other: Region) -> List<Region> {
   pieces
 }
 
+// Makes just one of the pieces that `without` returns.
+pub fn Region.piece_without(self, other: Region, index: Size) -> Region {
+  claim every point: List<Int> {
+    result.holds(point) == (@holds(point) and other.is_first_broken(index, point))
+  }
+
+  broken = other.limits[index]
+  var piece = copy self
+  for done, met in other.limits[..index] {
+    invariant every point: List<Int> {
+      piece.holds(point) == (@holds(point) and within(other.limits[..done], point))
+    }
+
+    piece.narrow(met.field, met.values)
+  }
+
+  piece.narrow(broken.field, Frozen.of(broken.values.complement()))
+  piece
+}
+
 pub spec fn Region.holds(self, point: [Int]) -> Bool { within(@limits, point) }
+
+// Whether the point breaks the limit with this index, and meets those before it.
+pub spec fn Region.is_first_broken(self, index: Int, point: [Int]) -> Bool {
+  @limits.get(index) is some(broken)
+    and within(@limits[..index], point)
+    and broken.field < point.size
+    and not broken.values.holds(point[broken.field])
+}
 
 // Whether the region's limits let one field have this position.
 pub spec fn Region.permits(self, field: Int, position: Int) -> Bool {

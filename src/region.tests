@@ -24,3 +24,9 @@ test "each point that's left is in just one piece" (kept: Limits, removed: Limit
     expect pieces.count(piece => piece.has(point)) == if is_left { 1 } else { 0 }
   }
 }
+
+test "a piece that's made by itself is the one that a split gives" (kept: Limits, removed: Limits) {
+  for index, piece in region_of(kept).without(region_of(removed)) {
+    expect region_of(kept).piece_without(region_of(removed), index) == piece
+  }
+}

@@ -14,6 +14,7 @@ import ./axis { Axis, Effort }
 import ./obstacles {
   Obstacle, bound_is_low_enough, extra_after_first, is_bound_for, is_harder, obstacle,
 }
+import ./piece { Piece, Split }
 import ./points { includes, is_cheapest_in, is_in_reach, price_of, steps_of, weight_of }
 import ./region { Region }
 
@@ -26,12 +27,12 @@ pub data Way { moves: List<Move>, effort: Effort, point: ProofOnly<List<Int>> }
 pub data Found { ways: List<Way>, is_complete: Bool }
 
 data Branch {
-  region: Region,
+  piece: Piece,
   // How many of the blockers come before this branch's rule.
   blocker_count: Size,
-  // What it takes to reach the region's cheapest point.
+  // What it takes to reach the piece's cheapest point.
   effort: Effort,
-  // No way that's still to be found in the region takes less than this.
+  // No way that's still to be found in the piece takes less than this.
   floor: Effort,
 }
 
@@ -84,7 +85,8 @@ pub fn find_ways(axes: [Axis], rules: [Rule], count: Int, budget: Int) -> Found 
     }
 
     if rule.is_wanted {
-      search.add_branch(rule.region, search.blockers.size, Effort {}, Effort {})
+      whole = Piece.uncut(Frozen.of(rule.region))
+      search.add_branch(whole, rule.region, search.blockers.size, Effort {}, Effort {})
     } else if cheapest_way(axes, rule.region) is not none {
       search.blockers.push(rule.region)
     }
@@ -139,37 +141,39 @@ fn Search.explore(edit self, take branch: Branch) {
     }
   }
 
-  way = cheapest_way(@axes, branch.region) else panic("only a branch that's in reach is queued")
+  region = branch.piece.region()
+  way = cheapest_way(@axes, region) else panic("only a branch that's in reach is queued")
   point = way.positions(@axes)
-  var obstacles = @obstacles_at(point, branch) else return
+  var obstacles = @obstacles_at(point, branch, region) else return
   obstacles.sort_with(is_harder)
-  prove every found in obstacles { @is_in_the_way(found, branch, point) }
+  prove every found in obstacles { @is_in_the_way(found, branch, region, point) }
   if obstacles.first() is some(hardest) {
     remaining = extra_after_first(obstacles)
-    pieces = branch.region.without(hardest.region)
+    pieces = region.without(hardest.region)
     prove every piece in pieces { @takes_more(piece, branch.blocker_count, remaining) } by {
-      piece_is_bounded(self, branch, point, obstacles, remaining, piece)
+      piece_is_bounded(self, branch, region, point, obstacles, remaining, piece)
     }
 
-    @add_pieces(branch, pieces, remaining)
+    @add_pieces(branch, Split { whole: region, removed: hardest.region }, pieces, remaining)
   } else {
     // The point is left to find, and takes no more than the floor, which no other branch is below.
     prove weight_of(@axes, point) <= branch.floor.weight()
     covered = covered_by(@axes, way)
     @covered.push(covered)
     @ways.push(way)
-    @add_pieces(branch, branch.region.without(covered), Effort {})
+    pieces = region.without(covered)
+    @add_pieces(branch, Split { whole: region, removed: covered }, pieces, Effort {})
   }
 }
 
 // Returns what's in the way of the branch's cheapest point. Returns none if there's no way out of
 // one of those, so that the whole branch is a dead end.
-fn Search.obstacles_at(self, point: [Int], branch: Branch) -> List<Obstacle>? {
-  proved require is_cheapest_in(@axes, branch.region, point)
+fn Search.obstacles_at(self, point: [Int], branch: Branch, within: Region) -> List<Obstacle>? {
+  proved require branch.piece.stands_for(within) and is_cheapest_in(@axes, within, point)
   proved require branch.blocker_count <= @blockers.size
   claim match result {
     some([]) => is_left(@axes, @ways, point) and branch.admits(@blockers, point)
-    some(obstacles) => every found in obstacles { @is_in_the_way(found, branch, point) }
+    some(obstacles) => every found in obstacles { @is_in_the_way(found, branch, within, point) }
     none => every other: List<Int> {
       not (is_left(@axes, @ways, other) and branch.admits(@blockers, other))
     }
@@ -178,7 +182,7 @@ fn Search.obstacles_at(self, point: [Int], branch: Branch) -> List<Obstacle>? {
   var obstacles = List<Obstacle>()
   lists = [@covered[..], @blockers[..branch.blocker_count]]
   for list_count, avoided in lists {
-    invariant every found in obstacles { @is_in_the_way(found, branch, point) }
+    invariant every found in obstacles { @is_in_the_way(found, branch, within, point) }
     invariant if obstacles.is_empty() {
       every list in lists[..list_count] {
         every passed in list { not passed.holds(point) }
@@ -190,22 +194,33 @@ fn Search.obstacles_at(self, point: [Int], branch: Branch) -> List<Obstacle>? {
         every passed in avoided[..done] { not passed.holds(point) }
       }
 
-      if region.has(point) {
-        obstacles.push(try obstacle(@axes, branch.region, point, region))
-      }
+      if region.has(point) { obstacles.push(try obstacle(@axes, within, point, region)) }
     }
   }
 
   obstacles
 }
 
-// Queues the pieces in place of the branch that they were cut from.
-fn Search.add_pieces(edit self, branch: Branch, take pieces: List<Region>, remaining: Effort) {
+// Queues a split's pieces in place of the branch that they were cut from.
+fn Search.add_pieces(
+  edit self,
+  branch: Branch,
+  take split: Split,
+  pieces: [Region],
+  remaining: Effort,
+) {
+  proved require every index, piece in pieces {
+    every point: List<Int> {
+      piece.holds(point)
+        == (split.whole.holds(point) and split.removed.is_first_broken(index, point))
+    }
+  }
+
   proved require branch.is_sound(@axes, @blockers, @ways) and remaining.weight() >= 0
   proved require every piece in pieces { @takes_more(piece, branch.blocker_count, remaining) }
   proved require every point: List<Int> {
     if is_left(@axes, @ways, point) and not is_blocked(@blockers, branch.blocker_count, point) {
-      pieces.any(piece => piece.holds(point)) == branch.region.holds(point)
+      pieces.any(piece => piece.holds(point)) == branch.piece.holds(point)
     }
   }
 
@@ -216,29 +231,32 @@ fn Search.add_pieces(edit self, branch: Branch, take pieces: List<Region>, remai
     }
   }
 
-  for done, piece in take pieces {
+  shared_split = Frozen.of(split)
+  for done, piece in pieces {
     invariant every point: List<Int> {
       if is_left(@axes, @ways, point) {
         @is_pending(point)
           == ((old self).is_pending(point)
-            or ((old pieces)[..done].any(added => added.holds(point))
+            or (pieces[..done].any(added => added.holds(point))
               and not is_blocked(@blockers, branch.blocker_count, point)))
       }
     }
 
-    @add_branch(piece, branch.blocker_count, branch.floor, remaining)
+    @add_branch(:cut(shared_split, done), piece, branch.blocker_count, branch.floor, remaining)
   }
 }
 
-// Queues a region, unless it's out of reach. Any way in it that's still to be found takes at least
-// `floor` in all, and at least `remaining` more than its cheapest point does.
+// Queues a piece, unless its region is out of reach. Any way in it that's still to be found takes
+// at least `floor` in all, and at least `remaining` more than its cheapest point does.
 fn Search.add_branch(
   edit self,
-  take region: Region,
+  take piece: Piece,
+  region: Region,
   blocker_count: Size,
   floor: Effort,
   remaining: Effort,
 ) {
+  proved require piece.stands_for(region)
   proved require blocker_count <= @blockers.size and remaining.weight() >= 0
   proved require @takes_more(region, blocker_count, remaining)
   proved require every point: List<Int> {
@@ -260,7 +278,7 @@ fn Search.add_branch(
 
   way = cheapest_way(@axes, region) else return
   branch = Branch {
-    region,
+    piece,
     blocker_count,
     effort: way.effort,
     floor: max(floor, way.effort.plus(remaining)),

@@ -6,7 +6,7 @@ spec fn is_blocked(blockers: [Region], blocker_count: Int, point: [Int]) -> Bool
 }
 
 spec fn Branch.admits(self, blockers: [Region], point: [Int]) -> Bool {
-  @region.holds(point) and not is_blocked(blockers, @blocker_count, point)
+  @piece.holds(point) and not is_blocked(blockers, @blocker_count, point)
 }
 
 // Whether the floor is at least what the branch's cheapest point takes, and at most what any way
@@ -14,9 +14,7 @@ spec fn Branch.admits(self, blockers: [Region], point: [Int]) -> Bool {
 spec fn Branch.is_sound(self, axes: [Axis], blockers: [Region], ways: [Way]) -> Bool {
   @blocker_count <= blockers.size
     and (any point: List<Int> {
-      is_in_reach(axes, point)
-        and @region.holds(point)
-        and weight_of(axes, point) <= @floor.weight()
+      is_in_reach(axes, point) and @piece.holds(point) and weight_of(axes, point) <= @floor.weight()
     })
     and every point: List<Int> {
       if is_left(axes, ways, point) and @admits(blockers, point) {
@@ -36,9 +34,15 @@ spec fn Search.avoids(self, region: Region, branch: Branch) -> Bool {
   }
 }
 
-spec fn Search.is_in_the_way(self, found: Obstacle, branch: Branch, point: [Int]) -> Bool {
+spec fn Search.is_in_the_way(
+  self,
+  found: Obstacle,
+  branch: Branch,
+  region: Region,
+  point: [Int],
+) -> Bool {
   found.region.holds(point)
-    and found.is_sized_up(@axes, branch.region, point)
+    and found.is_sized_up(@axes, region, point)
     and @avoids(found.region, branch)
 }
 
@@ -65,17 +69,20 @@ spec fn Search.only_queued(self, before: Search) -> Bool {
 proof fn piece_is_bounded(
   search: Search,
   branch: Branch,
+  region: Region,
   tried: [Int],
   obstacles: [Obstacle],
   remaining: Effort,
   piece: Region,
 ) {
-  require is_cheapest_in(search.axes, branch.region, tried), obstacles.size > 0
-  require every found in obstacles { search.is_in_the_way(found, branch, tried) }
+  require branch.piece.stands_for(region),
+    is_cheapest_in(search.axes, region, tried),
+    obstacles.size > 0
+  require every found in obstacles { search.is_in_the_way(found, branch, region, tried) }
   require is_bound_for(obstacles, remaining)
-  require piece.is_cut_from(branch.region, obstacles[0].region)
+  require piece.is_cut_from(region, obstacles[0].region)
   require every point: List<Int> {
-    if is_in_reach(search.axes, point) and piece.holds(point) { branch.region.holds(point) }
+    if is_in_reach(search.axes, point) and piece.holds(point) { region.holds(point) }
   }
 
   claim search.takes_more(piece, branch.blocker_count, remaining)
@@ -90,9 +97,7 @@ proof fn piece_is_bounded(
       }
     }
   } by {
-    bound_is_low_enough(
-      search.axes, branch.region, tried, obstacles, remaining, piece, cheapest, point,
-    )
+    bound_is_low_enough(search.axes, region, tried, obstacles, remaining, piece, cheapest, point)
   }
 }
 
