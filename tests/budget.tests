@@ -33,3 +33,27 @@ test "a row that can't be avoided ends the search at once, wherever it comes" {
   (rules, question) = hurdles(10, [too_young, Row { outcome: "yes" }])
   expect suggest(rules, question, budget: 1) == :complete([])
 }
+
+// The same hurdles, but a costly guarantor clears them all. Each row tests that last.
+fn waivable_hurdles() -> (Table, Question) {
+  var fields = List<Field>(), rows = List<Row>()
+  var question = Question { input: Map(), wanted: "yes", freedoms: Map() }
+  names = List.filled_by(hurdle_count, index => ["a{index}", "b{index}", "guarantor"])
+  for row_names in names {
+    rows.push(Row { when: row_names.map(name => (name, :at_most(0))), outcome: "no" })
+    for name in row_names {
+      if question.input.has(name) { continue }
+      fields.push(Field { name, kind: :numbers(0, 1) })
+      question.input[name] = :number(0)
+      question.freedoms[name] = :only_up(Cost { once: if name == "guarantor" { 1000 } else { 10 } })
+    }
+  }
+
+  (Table.new(fields, rows + [Row { outcome: "yes" }]), question)
+}
+
+test "hurdles still take a few tries each if a guarantor would clear them all" {
+  (rules, question) = waivable_hurdles()
+  :complete(found) = suggest(rules, question, budget: 200) else panic("out of budget")
+  expect found.map(suggestion => Int(suggestion.cost)) == [400, 400, 400]
+}
