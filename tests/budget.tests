@@ -1,4 +1,5 @@
 // Tables that would use up any budget if every combination of their choices had to be tried.
+import random
 import whatif { Cost, Field, Freedom, Input, Question, Row, Table, suggest }
 
 const hurdle_count = 40
@@ -34,26 +35,35 @@ test "a row that can't be avoided ends the search at once, wherever it comes" {
   expect suggest(rules, question, budget: 1) == :complete([])
 }
 
-// The same hurdles, but a costly guarantor clears them all. Each row tests that last.
-fn waivable_hurdles() -> (Table, Question) {
+// The same hurdles, but any guarantor clears them all. Each row tests the guarantors after `place`
+// of its own two fields, and the table's fields are in any order.
+fn waivable_hurdles(
+  edit rng: random.Rng,
+  guarantor_costs: [u32],
+  place: Size,
+) -> (Table, Question) {
+  guarantors = List.filled_by(guarantor_costs.size, at => ("guarantor{at}", guarantor_costs[at]))
   var fields = List<Field>(), rows = List<Row>()
   var question = Question { input: Map(), wanted: "yes", freedoms: Map() }
-  names = List.filled_by(hurdle_count, index => ["a{index}", "b{index}", "guarantor"])
-  for row_names in names {
-    rows.push(Row { when: row_names.map(name => (name, :at_most(0))), outcome: "no" })
-    for name in row_names {
-      if question.input.has(name) { continue }
-      fields.push(Field { name, kind: :numbers(0, 1) })
+  for index in 0..hurdle_count {
+    own: List<(Text, u32)> = [("a{index}", 10), ("b{index}", 10)]
+    exits = own[..place] + guarantors + own[place..]
+    rows.push(Row { when: exits.map(((name, _)) => (name, :at_most(0))), outcome: "no" })
+    for (name, once) in exits {
+      if not question.input.has(name) { fields.push(Field { name, kind: :numbers(0, 1) }) }
       question.input[name] = :number(0)
-      question.freedoms[name] = :only_up(Cost { once: if name == "guarantor" { 1000 } else { 10 } })
+      question.freedoms[name] = :only_up(Cost { once })
     }
   }
 
+  rng.shuffle(edit fields)
   (Table.new(fields, rows + [Row { outcome: "yes" }]), question)
 }
 
 test "hurdles still take a few tries each if a guarantor would clear them all" {
-  (rules, question) = waivable_hurdles()
+  var rng = random.new(each(0..4))
+  costs: List<u32> = each([1000], [5], [15, 1000])
+  (rules, question) = waivable_hurdles(edit rng, costs, each(0, 1, 2))
   :complete(found) = suggest(rules, question, budget: 200) else panic("out of budget")
-  expect found.map(suggestion => Int(suggestion.cost)) == [400, 400, 400]
+  expect found.map(suggestion => Int(suggestion.cost)) == [min(Int(costs[0]), 400), 400, 400]
 }

@@ -301,3 +301,14 @@ test "the order in which a question lists its fields doesn't change the answer" 
 
   expect suggest(case.rules(), shuffled, count: 9) == suggest(case.rules(), question, count: 9)
 }
+
+test "the order of a row's tests doesn't change the answer, whatever the budget" (seed: u32) {
+  var rng = random.new(seed)
+  case = random_case(edit rng, five_by_four)
+  var shuffled = copy case
+  for edit row in shuffled.rows { rng.shuffle(edit row.when) }
+  for budget in [1, 2, 3, 5, 8, 13, 100_000] {
+    expect suggest(shuffled.rules(), case.question(), 9, budget)
+      == suggest(case.rules(), case.question(), 9, budget)
+  }
+}
