@@ -124,5 +124,5 @@ The claims are on `suggest` in whatif.stet, and on `Table.new` and `Table.outcom
 - That `suggest` doesn't panic, and that the default budget is enough for small tables. 12,000 of them, with one to ten fields, are compared with a model that tries every input. The model shares nothing with the claims, so it also tests that they mean what this page says.
 - That the search takes few tries on some awkward tables, and that its lower bound is high enough to help.
 - How much memory a try keeps, on tables with wide rows and with a long list of labels.
-- That a larger budget only adds to an answer, and that the order of a question's fields doesn't change it.
+- That a larger budget only adds to an answer, and that neither the order of a question's fields nor that of a row's tests changes it.
 - Which `Problem` is reported, and how suggestions and problems are printed.

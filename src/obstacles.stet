@@ -61,6 +61,18 @@ pub fn is_harder(a: Obstacle, b: Obstacle) -> Bool {
   (a.exit_fields.size == 1, a.least_extra) > (b.exit_fields.size == 1, b.least_extra)
 }
 
+// Counts, for each field, the obstacles that it's an exit from.
+pub fn exit_counts(obstacles: [Obstacle], field_count: Size) -> List<Int> {
+  claim result.size == field_count
+
+  var counts = List.filled(field_count, 0)
+  for obstacle in obstacles {
+    for field in obstacle.exit_fields { counts[field] += 1 }
+  }
+
+  counts
+}
+
 // Returns the least that the other obstacles add once the first has been left. One move may clear
 // two obstacles that share an exit field, so only the earlier of those is counted.
 pub fn extra_after_first(obstacles: [Obstacle]) -> Effort {

@@ -62,6 +62,20 @@ pub fn Region.narrow(edit self, field: Size, take values: Frozen<IntSet>) {
   }
 }
 
+// Returns the same region, with its limits in order of their fields' scores, highest first.
+pub fn Region.ordered_by(self, scores: [Int]) -> Region {
+  claim every point: List<Int> { result.holds(point) == @holds(point) }
+  claim every field: Int {
+    every position: Int { result.permits(field, position) == @permits(field, position) }
+  }
+
+  claim every count: Size { result.is_within(count) == @is_within(count) }
+
+  var limits = @limits
+  limits.sort_with((a, b) => (scores[a.field], b.field) > (scores[b.field], a.field))
+  Region { limits }
+}
+
 // Splits what's left of this region, once the other is taken out, into pieces. Each piece is the
 // points that meet the other's first few limits and break its next one, so no two overlap, and a
 // search never meets a point twice. A piece may be empty.

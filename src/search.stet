@@ -12,7 +12,7 @@ part proofs/search
 
 import ./axis { Axis, Effort }
 import ./obstacles {
-  Obstacle, bound_is_low_enough, extra_after_first, is_bound_for, is_harder, obstacle,
+  Obstacle, bound_is_low_enough, exit_counts, extra_after_first, is_bound_for, is_harder, obstacle,
 }
 import ./piece { Piece, Split }
 import ./points { includes, is_cheapest_in, is_in_reach, price_of, steps_of, weight_of }
@@ -149,12 +149,16 @@ fn Search.explore(edit self, take branch: Branch) {
   prove every found in obstacles { @is_in_the_way(found, branch, region, point) }
   if obstacles.first() is some(hardest) {
     remaining = extra_after_first(obstacles)
-    pieces = region.without(hardest.region)
+
+    // The bound can't add up obstacles that share an exit. So split on such a field first, since
+    // all of the later pieces then have that exit closed.
+    removed = hardest.region.ordered_by(exit_counts(obstacles, @axes.size))
+    pieces = region.without(removed)
     prove every piece in pieces { @takes_more(piece, branch.blocker_count, remaining) } by {
       piece_is_bounded(self, branch, region, point, obstacles, remaining, piece)
     }
 
-    @add_pieces(branch, Split { whole: region, removed: hardest.region }, pieces, remaining)
+    @add_pieces(branch, Split { whole: region, removed }, pieces, remaining)
   } else {
     // The point is left to find, and takes no more than the floor, which no other branch is below.
     prove weight_of(@axes, point) <= branch.floor.weight()
