@@ -125,4 +125,5 @@ The claims are on `suggest` in whatif.stet, and on `Table.new` and `Table.outcom
 - That the search takes few tries on some awkward tables, and that its lower bound is high enough to help.
 - How much memory a try keeps, on tables with wide rows and with a long list of labels.
 - That a larger budget only adds to an answer, and that neither the order of a question's fields nor that of a row's tests changes it.
+- That a new program can add the package and run this page's example, without having to prove the search again.
 - Which `Problem` is reported, and how suggestions and problems are printed.
