@@ -106,7 +106,7 @@ The claims are on `suggest` in whatif.stet, and on `Table.new` and `Table.outcom
 
 **Proved for every table, question, count and budget:**
 - A table's outcome is that of the first row whose tests all pass, and `:already_wanted` is the answer exactly when that's the wanted one.
-- Applying a suggestion gives the wanted outcome. It sets the fields that it names, and no others.
+- Applying a suggestion gives an input that the table accepts, and that gets the wanted outcome. It sets the fields that it names, and no others.
 - Fixed fields keep their values, one-way fields move only their way, and each new value is one that its field can have.
 - A suggestion stops working if any of its changes are left out or made smaller.
 - Its stated cost is its true cost.

@@ -70,6 +70,13 @@ pub fn suggest(
     }
   }
 
+  // Nobody who follows a suggestion has their new input refused.
+  claim if succeeds {
+    every suggestion in advice.suggestions_in(result) {
+      rule_table.takes(suggestion.applied_to(asked.input))
+    }
+  }
+
   // Nobody who follows a suggestion ends up with a different value in a fixed field.
   claim if succeeds {
     every suggestion in advice.suggestions_in(result) {

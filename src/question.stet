@@ -14,7 +14,11 @@ pub data Change { field: Text, from: Value, to: Value }
 pub data Suggestion { changes: List<Change>, cost: i128 }
 
 // Returns the input with these changes made.
-pub fn Suggestion.applied_to(self, input: Input) -> Input { with_changes(input, @changes) }
+pub fn Suggestion.applied_to(self, input: Input) -> Input {
+  claim lead_to(input, @changes, result)
+
+  with_changes(input, @changes)
+}
 
 pub fn with_changes(input: Input, changes: [Change]) -> Input {
   claim lead_to(input, changes, result)
