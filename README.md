@@ -115,13 +115,14 @@ The claims are on `suggest` in whatif.stet, and on `Table.new` and `Table.outcom
 - If a `:complete` answer has fewer than `count` suggestions, then whatever would work asks for all that one of them does. So `:complete([])` means that nothing would.
 - `suggest` ends, and makes no more tries than its budget. It only says `:out_of_budget` when it has made them all, and still has fewer than `count` suggestions.
 - A table, input or question is refused exactly when it doesn't fit together.
+- `Table.new`, `Table.outcome` and `suggest` don't panic, unless a total cost overflows an `i128`.
 
-**Where the proofs stop.** They're about calls that return an answer or a `Problem`, so they don't rule out a panic. The budget's proof counts tries, and not time or memory. It doesn't count reading the table before the search, or the check after it. Nor is it proved that any particular budget is enough.
+**Where the proofs stop.** They suppose that memory doesn't run out, and that Stet's own library does what it says. It would take about a billion fields to overflow a cost, but that figure isn't proved. The budget's proof counts tries, and not time or memory. It doesn't count reading the table before the search, or the check after it. Nor is it proved that any particular budget is enough.
 
-**Also checked on every call.** The proofs above don't rely on this. Before `suggest` returns, it checks against the rows as you wrote them that each suggestion works, is allowed, needs each of its changes, and is in order of cost. It would panic if one weren't.
+**Also checked on every call.** The proofs above don't rely on this, and they show that it always passes. Before `suggest` returns, it checks against the rows as you wrote them that each suggestion works, is allowed, needs each of its changes, and is in order of cost. It would panic if one weren't.
 
 **Only tested:**
-- That `suggest` doesn't panic, and that the default budget is enough for small tables. 12,000 of them, with one to ten fields, are compared with a model that tries every input. The model shares nothing with the claims, so it also tests that they mean what this page says.
+- That the default budget is enough for small tables. 12,000 of them, with up to 15 rows and 1,024 possible inputs, are compared with a model that tries every input. The model shares nothing with the claims, so it also tests that they mean what this page says.
 - That the search takes few tries on some awkward tables, and that its lower bound is high enough to help.
 - How much memory a try keeps, on tables with wide rows and with a long list of labels.
 - That a larger budget only adds to an answer, and that neither the order of a question's fields nor that of a row's tests changes it.

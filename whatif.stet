@@ -167,6 +167,9 @@ pub fn suggest(
   claim if succeeds and result is :out_of_budget(_) { search.Search.explore.calls.size == budget }
   claim terminates
 
+  // The exception is a total cost that overflows, which takes about a billion fields.
+  claim never panics except [axis.Effort.plus]
+
   answer = advice.answer(rule_table, asked, count, budget)
   if not promises.are_kept(rule_table, asked, advice.suggestions_in(answer)) {
     panic("whatif found a suggestion that breaks its promises")

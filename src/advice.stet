@@ -73,10 +73,7 @@ pub fn answer(rules: Table, question: Question, count: Int, budget: Int) -> Answ
   if not rules.rows.any(row => row.outcome == wanted) { fail Problem.unknown_outcome(wanted) }
   if first_outcome(rules.rows, question.input) == wanted { return :already_wanted }
 
-  marked = List.filled_by(rules.rows.size, at => {
-    Rule { region: rules.regions[at], is_wanted: rules.rows[at].outcome == wanted }
-  })
-
+  marked = marked_rules(rules, wanted)
   found = find_ways(axes, marked, count, budget)
   suggestions = found.ways.map(way => suggestion_for(rules, axes, way))
   proof {
@@ -108,7 +105,24 @@ fn axes_for(rules: Table, question: Question) -> List<Axis> {
   })
 }
 
+fn marked_rules(rules: Table, wanted: Text) -> List<Rule> {
+  claim never panics
+  claim result.size == rules.rows.size and every at, rule in result {
+    identical(rule.region, rules.regions[at])
+      and rule.is_wanted == (rules.rows[at].outcome == wanted)
+  }
+
+  List.filled_by(rules.rows.size, at => {
+    Rule { region: rules.regions[at], is_wanted: rules.rows[at].outcome == wanted }
+  })
+}
+
 fn suggestion_for(rules: Table, axes: [Axis], way: Way) -> Suggestion {
+  proved require way.is_true(axes) and axes.size == rules.domains.size
+  proved require every field, domain in rules.domains {
+    domain.low <= axes[field].low and axes[field].high <= domain.high
+  }
+
   claim describes(rules, axes, result, way)
 
   changes = way.moves.map(move => {

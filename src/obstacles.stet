@@ -13,11 +13,9 @@ pub data Obstacle { region: read Region, exit_fields: List<Size>, least_extra: E
 
 // Sizes up a region that holds `point`, which is the cheapest one in `branch`. Returns none if no
 // point of the branch that's in reach is outside it.
-pub fn obstacle(axes: [Axis], branch: Region, point: [Int], region: Region) -> Obstacle? {
-  // This isn't a `proved require`, since on a pub function each importer would have to prove that.
-  spec is_cheapest = is_cheapest_in(axes, branch, point)
-
-  claim if is_cheapest and result is some(found) {
+internal fn obstacle(axes: [Axis], branch: Region, point: [Int], region: Region) -> Obstacle? {
+  proved require is_cheapest_in(axes, branch, point) and region.is_within(axes.size)
+  claim if result is some(found) {
     identical(found.region, region) and found.is_sized_up(axes, branch, point)
   }
 
@@ -29,7 +27,11 @@ pub fn obstacle(axes: [Axis], branch: Region, point: [Int], region: Region) -> O
 
   var exit_fields = List<Size>(), least_extra: Effort? = none
   for done, limit in region.limits {
-    invariant if is_cheapest and least_extra is some(least) { least.weight() >= 0 }
+    invariant are_distinct(exit_fields) and every field in exit_fields {
+      any met in region.limits[..done] { met.field == field }
+    }
+
+    invariant if least_extra is some(least) { least.weight() >= 0 }
     invariant every met in region.limits[..done] {
       met.field < axes.size and every exit: Int {
         if axes[met.field].reaches(exit)
@@ -37,9 +39,8 @@ pub fn obstacle(axes: [Axis], branch: Region, point: [Int], region: Region) -> O
             and not met.values.holds(exit) {
           exit_fields.has(met.field)
             and least_extra is some(least)
-            and (not is_cheapest
-              or least.weight()
-                <= axes[met.field].weight(exit) - axes[met.field].weight(point[met.field]))
+            and least.weight()
+              <= axes[met.field].weight(exit) - axes[met.field].weight(point[met.field])
         }
       }
     }
@@ -62,12 +63,21 @@ pub fn is_harder(a: Obstacle, b: Obstacle) -> Bool {
 }
 
 // Counts, for each field, the obstacles that it's an exit from.
-pub fn exit_counts(obstacles: [Obstacle], field_count: Size) -> List<Int> {
+internal fn exit_counts(obstacles: [Obstacle], field_count: Size) -> List<Int> {
+  proved require every obstacle in obstacles { obstacle.has_exits_within(field_count) }
   claim result.size == field_count
 
   var counts = List.filled(field_count, 0)
-  for obstacle in obstacles {
-    for field in obstacle.exit_fields { counts[field] += 1 }
+  for at, obstacle in obstacles {
+    invariant counts.size == field_count and every count in counts { count <= at }
+
+    for done, field in obstacle.exit_fields {
+      invariant counts.size == field_count and every other, count in counts {
+        count <= at or (count == at + 1 and obstacle.exit_fields[..done].any(exit => exit == other))
+      }
+
+      counts[field] += 1
+    }
   }
 
   counts
@@ -119,16 +129,30 @@ pub fn extra_after_first(obstacles: [Obstacle]) -> Effort {
 // Whether each move that stays in the branch and leaves the obstacle's region is of an exit field,
 // and adds at least least_extra to what the point takes.
 pub spec fn Obstacle.is_sized_up(self, axes: [Axis], branch: Region, point: [Int]) -> Bool {
-  @least_extra.weight() >= 0 and @region.is_within(axes.size) and every field in 0..axes.size {
-    every exit: Int {
-      if axes[field].reaches(exit)
-          and branch.permits(field, exit)
-          and not @region.permits(field, exit) {
-        @has_exit(field)
-          and field < point.size
-          and @least_extra.weight() <= axes[field].weight(exit) - axes[field].weight(point[field])
+  @least_extra.weight() >= 0
+    and @has_exits_within(axes.size)
+    and @region.is_within(axes.size)
+    and every field in 0..axes.size {
+      every exit: Int {
+        if axes[field].reaches(exit)
+            and branch.permits(field, exit)
+            and not @region.permits(field, exit) {
+          @has_exit(field)
+            and field < point.size
+            and @least_extra.weight() <= axes[field].weight(exit) - axes[field].weight(point[field])
+        }
       }
     }
+}
+
+// Whether its exits are among the first `count` fields, with none twice.
+spec fn Obstacle.has_exits_within(self, count: Int) -> Bool {
+  are_distinct(@exit_fields) and every exit in @exit_fields { exit < count }
+}
+
+spec fn are_distinct(fields: [Size]) -> Bool {
+  every j in 0..fields.size {
+    every i in 0..j { fields[i] != fields[j] }
   }
 }
 

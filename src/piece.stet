@@ -12,12 +12,29 @@ pub type Piece =
   // The piece with this index, of those that `Region.without` returns.
   | cut(Frozen<Split>, Size)
 
-pub fn Piece.region(self) -> Region {
+internal fn Piece.region(self) -> Region {
+  proved require @exists()
+  claim every count: Size {
+    if @is_within(count) { result.is_within(count) }
+  }
+
   claim @stands_for(result)
 
   match self {
     :uncut(region) => region.value
     :cut(split, index) => split.whole.piece_without(split.removed, index)
+  }
+}
+
+pub spec fn Piece.exists(self) -> Bool {
+  if self is :cut(split, index) { index < split.removed.limits.size } else { true }
+}
+
+// Whether only the first `count` fields are limited.
+pub spec fn Piece.is_within(self, count: Int) -> Bool {
+  match self {
+    :uncut(region) => region.is_within(count)
+    :cut(split, _) => split.whole.is_within(count) and split.removed.is_within(count)
   }
 }
 

@@ -1,20 +1,38 @@
 // What every suggestion has to satisfy. The search is proved, but as a second defense its answers
 // are also checked here, against the rows as they were written, before a caller sees them.
 
-import ./meaning { is_fair }
-import ./question { Change, Question, Suggestion, with_changes }
-import ./rules { Table, first_outcome, gives }
+import ./advice { are_sound }
+import ./meaning { are_fair, is_fair, is_least, is_possible, least_needs_every_change }
+import ./question { Change, Question, Suggestion, lead_to, with_changes }
+import ./rules { Input, Table, first_outcome, gives }
 
 pub fn are_kept(rules: Table, question: Question, suggestions: [Suggestion]) -> Bool {
-  suggestions.all(suggestion => {
-    works(rules, question, suggestion.changes)
+  // It never turns down what the search is proved to give.
+  claim if are_sound(rules, question, suggestions)
+      and every suggestion in suggestions { are_fair(rules, question, suggestion.changes) } {
+    result
+  }
+
+  for done, suggestion in suggestions {
+    invariant every checked in suggestions[..done] {
+      any reached: Input { lead_to(question.input, checked.changes, reached) }
+    }
+
+    is_kept = works(rules, question, suggestion.changes)
       and suggestion.changes.all(change => is_allowed(rules, question, change))
       and needs_every_change(rules, question, suggestion.changes)
-  }) and is_cheapest_first(suggestions)
+    if not is_kept { return false }
+  }
+
+  is_cheapest_first(suggestions)
 }
 
 pub fn works(rules: Table, question: Question, changes: [Change]) -> Bool {
   claim result == gives(rules.rows, with_changes(question.input, changes), question.wanted)
+  claim any reached: Input {
+    lead_to(question.input, changes, reached)
+      and result == gives(rules.rows, reached, question.wanted)
+  }
 
   first_outcome(rules.rows, with_changes(question.input, changes)) == question.wanted
 }
@@ -48,7 +66,30 @@ pub fn needs_every_change(rules: Table, question: Question, changes: [Change]) -
     not gives(rules.rows, with_changes(question.input, changes.without(left_out)), question.wanted)
   }
 
+  claim every reached: Input {
+    if are_fair(rules, question, changes)
+        and lead_to(question.input, changes, reached)
+        and is_possible(rules, question, reached)
+        and is_least(rules, question, reached) {
+      result
+    }
+  }
+
   for left_out in 0..changes.size {
+    prove every reached: Input {
+      every short: Input {
+        if are_fair(rules, question, changes)
+            and lead_to(question.input, changes, reached)
+            and is_possible(rules, question, reached)
+            and is_least(rules, question, reached)
+            and lead_to(question.input, changes.without(left_out), short) {
+          not gives(rules.rows, short, question.wanted)
+        }
+      }
+    } by {
+      least_needs_every_change(rules, question, changes, reached, left_out, short)
+    }
+
     if works(rules, question, changes[..left_out] + changes[left_out + 1..]) { return false }
   }
 

@@ -19,7 +19,8 @@ pub fn Region.everything() -> Region {
   Region { limits: [] }
 }
 
-pub fn Region.has(self, point: [Int]) -> Bool {
+internal fn Region.has(self, point: [Int]) -> Bool {
+  proved require @is_within(point.size)
   claim result == @holds(point)
 
   @limits.all(limit => limit.values.has(point[limit.field]))
@@ -63,7 +64,8 @@ pub fn Region.narrow(edit self, field: Size, take values: Frozen<IntSet>) {
 }
 
 // Returns the same region, with its limits in order of their fields' scores, highest first.
-pub fn Region.ordered_by(self, scores: [Int]) -> Region {
+internal fn Region.ordered_by(self, scores: [Int]) -> Region {
+  proved require @is_within(scores.size)
   claim every point: List<Int> { result.holds(point) == @holds(point) }
   claim every field: Int {
     every position: Int { result.permits(field, position) == @permits(field, position) }
@@ -141,7 +143,12 @@ pub fn Region.without(self, other: Region) -> List<Region> {
 }
 
 // Makes just one of the pieces that `without` returns.
-pub fn Region.piece_without(self, other: Region, index: Size) -> Region {
+internal fn Region.piece_without(self, other: Region, index: Size) -> Region {
+  proved require index < other.limits.size
+  claim every count: Size {
+    if @is_within(count) and other.is_within(count) { result.is_within(count) }
+  }
+
   claim every point: List<Int> {
     result.holds(point) == (@holds(point) and other.is_first_broken(index, point))
   }
@@ -151,6 +158,10 @@ pub fn Region.piece_without(self, other: Region, index: Size) -> Region {
   for done, met in other.limits[..index] {
     invariant every point: List<Int> {
       piece.holds(point) == (@holds(point) and within(other.limits[..done], point))
+    }
+
+    invariant every count: Size {
+      if @is_within(count) and other.is_within(count) { piece.is_within(count) }
     }
 
     piece.narrow(met.field, met.values)

@@ -39,6 +39,8 @@ pub fn Table.new(fields: [Field], take rows: List<Row>) -> Table fails Problem {
     }
   }
 
+  claim never panics
+
   var field_indexes = Map<Text, Size>()
   for index, field in fields {
     invariant every at in 0..index { field_indexes.get(fields[at].name) == at }
@@ -79,6 +81,8 @@ pub fn Table.outcome(self, input: Input) -> Text? fails Problem {
   claim if succeeds {
     every outcome: Text { (result == outcome) == gives(@rows, input, outcome) }
   }
+
+  claim never panics
 
   _ = @positions(input)
   first_outcome(@rows, input)

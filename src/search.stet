@@ -47,6 +47,8 @@ type Search {
 }
   claim is_heap(@branches.items(), comes_first)
   claim every branch in @branches.items() { branch.is_sound(@axes, @blockers, @ways) }
+  claim every region in @blockers { region.is_within(@axes.size) }
+  claim every region in @covered { region.is_within(@axes.size) }
   claim @covered.size == @ways.size
   claim every at, region in @covered {
     every point: List<Int> {
@@ -57,7 +59,8 @@ type Search {
   }
 
 // Finds up to count ways, cheapest first, and tries at most budget points.
-pub fn find_ways(axes: [Axis], rules: [Rule], count: Int, budget: Int) -> Found {
+internal fn find_ways(axes: [Axis], rules: [Rule], count: Int, budget: Int) -> Found {
+  proved require every rule in rules { rule.region.is_within(axes.size) }
   claim are_best(axes, rules, result.ways)
   claim if count >= 0 { result.ways.size <= count }
 
@@ -213,6 +216,9 @@ fn Search.add_pieces(
   pieces: [Region],
   remaining: Effort,
 ) {
+  proved require split.whole.is_within(@axes.size) and split.removed.is_within(@axes.size)
+  proved require pieces.size == split.removed.limits.size
+  proved require every piece in pieces { piece.is_within(@axes.size) }
   proved require every index, piece in pieces {
     every point: List<Int> {
       piece.holds(point)
@@ -260,7 +266,8 @@ fn Search.add_branch(
   floor: Effort,
   remaining: Effort,
 ) {
-  proved require piece.stands_for(region)
+  proved require piece.exists() and piece.is_within(@axes.size)
+  proved require piece.stands_for(region) and region.is_within(@axes.size)
   proved require blocker_count <= @blockers.size and remaining.weight() >= 0
   proved require @takes_more(region, blocker_count, remaining)
   proved require every point: List<Int> {
@@ -298,7 +305,7 @@ fn comes_first(a: Branch, b: Branch) -> Bool { (a.floor, b.effort) < (b.floor, a
 
 // Returns the cheapest way into a region, or none if it's out of reach.
 fn cheapest_way(axes: [Axis], region: Region) -> Way? {
-  claim if result is not none { region.is_within(axes.size) }
+  proved require region.is_within(axes.size)
   claim match result {
     some(way) => way.is_true(axes) and is_cheapest_in(axes, region, way.point)
     none => every point: List<Int> { not (is_in_reach(axes, point) and region.holds(point)) }
@@ -360,11 +367,10 @@ fn Way.positions(self, axes: [Axis]) -> List<Int> {
 }
 
 fn covered_by(axes: [Axis], way: Way) -> Region {
+  proved require way.is_true(axes)
   claim result.is_within(axes.size)
-  claim if way.is_true(axes) {
-    every point: List<Int> {
-      if is_in_reach(axes, point) { result.holds(point) == includes(axes, point, way.point) }
-    }
+  claim every point: List<Int> {
+    if is_in_reach(axes, point) { result.holds(point) == includes(axes, point, way.point) }
   }
 
   var region = Region.everything()

@@ -13,6 +13,8 @@ spec fn Branch.admits(self, blockers: [Region], point: [Int]) -> Bool {
 // that's left in it does.
 spec fn Branch.is_sound(self, axes: [Axis], blockers: [Region], ways: [Way]) -> Bool {
   @blocker_count <= blockers.size
+    and @piece.exists()
+    and @piece.is_within(axes.size)
     and (any point: List<Int> {
       is_in_reach(axes, point) and @piece.holds(point) and weight_of(axes, point) <= @floor.weight()
     })
