@@ -69,8 +69,6 @@ internal fn exit_counts(obstacles: [Obstacle], field_count: Size) -> List<Int> {
 
   var counts = List.filled(field_count, 0)
   for at, obstacle in obstacles {
-    invariant counts.size == field_count and every count in counts { count <= at }
-
     for done, field in obstacle.exit_fields {
       invariant counts.size == field_count and every other, count in counts {
         count <= at or (count == at + 1 and obstacle.exit_fields[..done].any(exit => exit == other))

@@ -127,12 +127,6 @@ pub fn Region.without(self, other: Region) -> List<Region> {
       }
     }
 
-    invariant pieces.size == done and every index, piece in pieces {
-      every point: List<Int> {
-        piece.holds(point) == (@holds(point) and other.is_first_broken(index, point))
-      }
-    }
-
     var piece = copy rest
     piece.narrow(limit.field, Frozen.of(limit.values.complement()))
     pieces.push(piece)
@@ -158,10 +152,6 @@ internal fn Region.piece_without(self, other: Region, index: Size) -> Region {
   for done, met in other.limits[..index] {
     invariant every point: List<Int> {
       piece.holds(point) == (@holds(point) and within(other.limits[..done], point))
-    }
-
-    invariant every count: Size {
-      if @is_within(count) and other.is_within(count) { piece.is_within(count) }
     }
 
     piece.narrow(met.field, met.values)

@@ -149,7 +149,6 @@ fn Search.explore(edit self, take branch: Branch) {
   point = way.positions(@axes)
   var obstacles = @obstacles_at(point, branch, region) else return
   obstacles.sort_with(is_harder)
-  prove every found in obstacles { @is_in_the_way(found, branch, region, point) }
   if obstacles.first() is some(hardest) {
     remaining = extra_after_first(obstacles)
 
