@@ -2,7 +2,9 @@
 
 ## Open questions
 - **When are two suggestions distinct?** SPEC.md doesn't say. Here they are if neither asks for all that the other does. So "earn 500 more and owe 100 less" and "earn 100 more and owe 500 less" are both offered, and so are two different choices for one field. The other reading, one suggestion for each set of fields, would give more variety but hide real alternatives.
-- **What should a search that runs out of budget return?** Here it returns only the suggestions that it knows to be the cheapest, which may be none. It doesn't fill the list with ones that work but might be needlessly costly.
+- **What should a search that runs out of budget return?** Here it returns only the suggestions that it knows to be the cheapest, which may be none. It doesn't fill the list with ones that work but might be needlessly costly. That can happen on a plain table: 400 refusing bands of one field, followed by 300 wanted rows, use up the default budget and give nothing, since the bands are crossed again for each wanted row.
+- **Should the budget limit time and memory too?** Here it only counts tries. At the default, 600 rows of 50 tests take about 90 s and 530 MB, and rows that each shorten a list of 5,000 scattered labels can take several gigabytes. A budget that charged for the work of each try would bound both, but would change what its number means.
+- **Should a value of the wrong kind have a problem of its own?** Here it's a `:bad_value`, so giving `:label("29")` for an age is reported as "age can't be 29". A new case would be clearer, but would break importers that match on every `Problem`.
 
 ## Rules that must always hold
 1. If I make a suggestion's changes, the table gives me the outcome that I wanted.
