@@ -1,0 +1,85 @@
+// Refusals that are written as many rows, each for one band of a field.
+import random
+import whatif { Cost, Field, Question, Row, Table, Test, suggest }
+import ./loans { lines }
+
+fn labels(prefix: Str, size: Size) -> List<Text> { List.filled_by(size, at => "{prefix}{at}") }
+
+// These rows come first, and then each of 300 products is approved in a row of its own.
+fn rate_card(first_rows: [Row]) -> Table {
+  products = labels("p", 300)
+  fields = [
+    Field { name: "income", kind: :numbers(0, 1_000_000) },
+    Field { name: "product", kind: :choices(products) },
+    Field { name: "home", kind: :choices(["rent", "own"]) },
+    Field { name: "area", kind: :choices(labels("a", 401)) },
+  ]
+
+  approvals = products.map(product => {
+    Row { when: [("product", :one_of([product]))], outcome: "approve" }
+  })
+
+  Table.new(fields, first_rows + approvals)
+}
+
+fn applicant() -> Question {
+  Question {
+    input: Map.of_pairs([
+      ("income", :number(0)),
+      ("product", :label("p0")),
+      ("home", :label("rent")),
+      ("area", :label("a0")),
+    ]),
+    wanted: "approve",
+    freedoms: Map.of_pairs([
+      ("income", :only_up(Cost { per_step: 1 })),
+      ("product", :any_way(Cost { once: 10 })),
+      ("home", :any_way(Cost { once: 50_000 })),
+      ("area", :any_way(Cost { once: 5_000 })),
+    ]),
+  }
+}
+
+fn advice(first_rows: [Row]) -> List<Text> { lines(suggest(rate_card(first_rows), applicant())) }
+
+// Declines incomes below 40,000, a hundred at a time.
+fn income_bands() -> List<Row> {
+  List.filled_by(400, band => {
+    Row { when: [("income", :between(band * 100, band * 100 + 99))], outcome: "decline" }
+  })
+}
+
+test "400 bands before 300 wanted rows get an answer, in whatever order they come" {
+  var bands = income_bands(), rng = random.new(1)
+  match each("lowest first", "highest first", "shuffled") {
+    "highest first" => bands.reverse()
+    "shuffled" => rng.shuffle(edit bands)
+    else => {}
+  }
+
+  expect advice(bands) == ["complete", "income from 0 to 40000 (cost 40000)"]
+}
+
+test "a gap between bands is a way through" {
+  var bands = income_bands()
+  _ = bands.remove(390)
+  expect advice(bands) == ["complete", "income from 0 to 39000 (cost 39000)"]
+}
+
+test "a test that all the bands share is a way around them" {
+  var bands = income_bands()
+  for edit band in bands { band.when.push(("home", :one_of(["rent"]))) }
+  expect advice(bands)
+    == ["complete", "income from 0 to 40000 (cost 40000)", "home from rent to own (cost 50000)"]
+}
+
+test "rows that each decline one area are bands too" {
+  rows = labels("a", 400).map(area => Row { when: [("area", :one_of([area]))], outcome: "decline" })
+  expect advice(rows) == ["complete", "area from a0 to a400 (cost 5000)"]
+}
+
+test "a wanted row among the bands only has to avoid those before it" {
+  var rows = income_bands()
+  rows.insert(200, Row { when: [("income", :between(10_000, 20_049))], outcome: "approve" })
+  expect advice(rows) == ["complete", "income from 0 to 20000 (cost 20000)"]
+}
