@@ -88,14 +88,18 @@ A suggestion has its `changes`, each with a `field`, `from` and `to`, and its to
 A table, input or question that doesn't fit together fails with a `Problem` that names the fault, such as a misspelled field, label or outcome.
 
 ## The budget
-The budget is how many candidate inputs may be tried. Each try looks at each row at most once, and memory grows with the tries, so lower it if you need a quick answer whatever the table. These times are from bench/main.stet, at the default budget:
+The budget is how many candidate inputs may be tried. Each try looks at each row at most once, and memory grows with the tries, so lower it if you need a quick answer whatever the table.
+
+Rows that stand together, give outcomes that aren't wanted, and differ in just one field are bands of one refusal. They take about as many tries as one row that covered them all, in whatever order they come. So keep such rows together.
+
+These times are from bench/main.stet, at the default budget:
 
 | Table | Answer | Time |
 |-|-|-|
 | 1,000 random rows on 30 fields | Complete | 4 ms |
 | 3,000 such rows | Complete | 0.2 s |
 | 10,000 such rows, whose refusals cover nearly every input | Out of budget | 28 s |
-| 10,000 bands of one field | Complete | 0.8 s |
+| 10,000 bands of one field | Complete | 2 ms |
 | A logic puzzle of 800 rows on 200 fields | Out of budget | 5 s |
 | 300 rows of 20 tests each, on 100 fields | Out of budget | 15 s |
 
@@ -124,6 +128,7 @@ The claims are on `suggest` in whatif.stet, and on `Table.new` and `Table.outcom
 **Only tested:**
 - That the default budget is enough for small tables. 12,000 of them, with up to 15 rows and 1,024 possible inputs, are compared with a model that tries every input. The model shares nothing with the claims, so it also tests that they mean what this page says.
 - That the search takes few tries on some awkward tables, and that its lower bound is high enough to help.
+- That splitting a refusing row into bands keeps the advice, and hardly changes the budget that it needs.
 - How much memory a try keeps, on tables with wide rows and with a long list of labels.
 - That a larger budget only adds to an answer, and that neither the order of a question's fields nor that of a row's tests changes it.
 - That a new program can add the package and run this page's example, without having to prove the search again.

@@ -56,6 +56,8 @@ pub fn Axis.new(domain: Domain, start: Int, freedom: Freedom) -> Axis {
 
 pub fn Axis.can_reach(self, position: Int) -> Bool { @low <= position <= @high }
 
+pub fn Axis.reach(self) -> IntSet { IntSet.between(@low, @high) }
+
 pub fn Axis.effort(self, position: Int) -> Effort {
   claim result.cost == @price(position) and result.steps == @steps(position)
 

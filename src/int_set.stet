@@ -16,15 +16,30 @@ pub fn IntSet.between(low: Int, high: Int) -> IntSet {
 pub fn IntSet.of(numbers: [Int]) -> IntSet {
   claim every number: Int { result.holds(number) == numbers.has(number) }
 
-  ascending = numbers.sorted()
-  var spans = List<Span>()
-  for done, number in ascending {
-    invariant every member: Int { covers(spans, member) == ascending[..done].has(member) }
+  IntSet.of_spans(numbers.map(number => Span { low: number, high: number }))
+}
 
-    if edit spans.last() is some(last) and i128(number) - 1 <= last.high {
-      last.high = number
+pub fn IntSet.union_of(sets: [IntSet]) -> IntSet {
+  claim every number: Int {
+    result.holds(number) == any set in sets { set.holds(number) }
+  }
+
+  IntSet.of_spans(sets.flat_map(set => set.spans))
+}
+
+// The spans may come in any order, and may overlap.
+fn IntSet.of_spans(given: [Span]) -> IntSet {
+  claim every number: Int { result.holds(number) == covers(given, number) }
+
+  ascending = given.sorted_by(span => span.low)
+  var spans = List<Span>()
+  for done, span in ascending {
+    invariant every member: Int { covers(spans, member) == covers(ascending[..done], member) }
+
+    if edit spans.last() is some(last) and i128(span.low) - 1 <= last.high {
+      last.high = max(last.high, span.high)
     } else {
-      spans.push(Span { low: number, high: number })
+      spans.push(span)
     }
   }
 

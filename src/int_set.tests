@@ -17,6 +17,14 @@ test "an intersection has what both sets have" (left: List<Small>, right: List<S
   }
 }
 
+test "a union has what any of its sets has, in the one form that `==` compares" (
+  lists: List<List<Small>>,
+) {
+  members = lists.map(list => list.map(n => Int(n)))
+  expect IntSet.union_of(members.map(list => IntSet.of(list)))
+    == IntSet.of(members.flat_map(list => list))
+}
+
 test "a set can reach both ends of Int" {
   (least, most) = (Int.min_value(), Int.max_value())
   expect IntSet.between(least, most).complement().is_empty()

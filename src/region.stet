@@ -63,6 +63,21 @@ pub fn Region.narrow(edit self, field: Size, take values: Frozen<IntSet>) {
   }
 }
 
+// Lets this field have any position.
+pub fn Region.free(edit self, field: Size) {
+  claim every other: Size {
+    every position: Int {
+      @permits(other, position) == (other == field or (old self).permits(other, position))
+    }
+  }
+
+  claim every count: Size {
+    if (old self).is_within(count) { @is_within(count) }
+  }
+
+  @limits.retain(limit => limit.field != field)
+}
+
 // Returns the same region, with its limits in order of their fields' scores, highest first.
 internal fn Region.ordered_by(self, scores: [Int]) -> Region {
   proved require @is_within(scores.size)

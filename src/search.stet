@@ -11,6 +11,7 @@
 part proofs/search
 
 import ./axis { Axis, Effort }
+import ./bands { is_in_any, join_bands }
 import ./obstacles {
   Obstacle, bound_is_low_enough, exit_counts, extra_after_first, is_bound_for, is_harder, obstacle,
 }
@@ -38,7 +39,8 @@ data Branch {
 
 type Search {
   axes: [Axis],
-  // The regions of the unwanted rules, in order.
+  // The regions of the unwanted rules, with their bands joined. Those before a wanted rule are
+  // first.
   blockers: List<Region> = [],
   // For each way that's been found, the points that ask for all that it does.
   covered: List<Region> = [],
@@ -74,12 +76,14 @@ internal fn find_ways(axes: [Axis], rules: [Rule], count: Int, budget: Int) -> F
     Search.explore.calls.size == max(budget, 0) and result.ways.size != count
   }
 
-  var search = Search { axes }
+  // The refusals are the unwanted rules since the last wanted one.
+  var search = Search { axes }, refusals = List<Region>()
   for done, rule in rules {
     invariant search.axes == axes and search.ways.is_empty()
     invariant every point: List<Int> {
       if is_in_reach(axes, point) {
-        is_blocked(search.blockers, search.blockers.size, point) == is_refused(rules, done, point)
+        (is_blocked(search.blockers, search.blockers.size, point) or is_in_any(refusals, point))
+          == is_refused(rules, done, point)
       }
     }
 
@@ -88,10 +92,12 @@ internal fn find_ways(axes: [Axis], rules: [Rule], count: Int, budget: Int) -> F
     }
 
     if rule.is_wanted {
+      search.blockers.append(join_bands(axes, refusals))
+      refusals.clear()
       whole = Piece.uncut(Frozen.of(rule.region))
       search.add_branch(whole, rule.region, search.blockers.size, Effort {}, Effort {})
     } else if cheapest_way(axes, rule.region) is not none {
-      search.blockers.push(rule.region)
+      refusals.push(rule.region)
     }
   }
 

@@ -78,6 +78,20 @@ test "rows that each decline one area are bands too" {
   expect advice(rows) == ["complete", "area from a0 to a400 (cost 5000)"]
 }
 
+test "bands that are each split by a second field take no more tries than one row" {
+  var rows = List<Row>()
+  for at, band in income_bands() {
+    // Here each band's last row also differs from the next band's first in just one field.
+    for home in if at % 2 == 0 { ["rent", "own"] } else { ["own", "rent"] } {
+      rows.push(Row { ..band, when: band.when + [("home", :one_of([home]))] })
+    }
+  }
+
+  one_row: List<Row> = [Row { when: [("income", :at_most(39_999))], outcome: "decline" }]
+  expect lines(suggest(rate_card(each(one_row, rows)), applicant(), budget: 600))
+    == ["complete", "income from 0 to 40000 (cost 40000)"]
+}
+
 test "a wanted row among the bands only has to avoid those before it" {
   var rows = income_bands()
   rows.insert(200, Row { when: [("income", :between(10_000, 20_049))], outcome: "approve" })

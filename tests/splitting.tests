@@ -29,6 +29,9 @@ fn Block.bands(self, edit rng: random.Rng, field: Size, widest: Size) -> List<Bl
     var band = copy self
     high = min(low + rng.below(widest), last)
     band.ranges[field] = (low, min(high + rng.below(2), last))
+
+    // A band that's the whole block leaves nothing to split.
+    if band == self { return [band] }
     bands.push(band)
     if rng.below(10) > 0 { low = high + 1 }
   }
