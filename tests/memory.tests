@@ -1,4 +1,4 @@
-// Tables that use up their budget, so that the search's queue gets as long as it can.
+// Tables on which the search's queue gets long.
 import random
 import tasks
 import whatif { Cost, Field, Question, Row, Table, Test, Value, suggest }
@@ -69,4 +69,32 @@ test "a try's memory grows with the fields plus a row's tests, and not with a sh
 
   budget = 400
   spend_budget(fields, rows, budget, (1 << 20) + budget * (32 * fields.size + 256 * (width + 1)))
+}
+
+test "thirty rows that each list half of 5,000 postcodes fit in 200 MB" {
+  set_time_limit(120s)
+  codes = List.filled_by(5_000, index => "p{index}")
+  var rows = List<Row>()
+  for at in 0..30 {
+    listed = List.filled_by(2_500, half => 2 * half).filter(index => index != 2 * at + 2)
+    var when: List<(Text, Test)> = [("postcode", :one_of(listed.map(index => codes[index])))]
+    for offset in [0, 1, 4] { when.push(("f{(at + offset) % 30}", :at_most(0))) }
+    rows.push(Row { when, outcome: "no" })
+  }
+
+  fields = [Field { name: "postcode", kind: :choices(codes) }] + switch_fields(30)
+  rules = Table.new(fields, rows + [Row { outcome: "yes" }])
+  var question = ask(fields)
+  for field in fields[1..] { question.freedoms[field.name] = :only_up(Cost { once: 1 }) }
+
+  limits = tasks.Limits { memory: 200_000_000 }
+  :complete(found) = tasks.isolated(limits, () => suggest(rules, question)) else {
+    panic("out of budget")
+  }
+
+  expect found.size == 3
+  for suggestion in found {
+    expect suggestion.cost == 12 and suggestion.changes.size == 12
+    expect suggestion.changes.all(change => change.field != "postcode")
+  }
 }
