@@ -1,7 +1,7 @@
 // Tables on which the search's queue gets long.
 import random
 import tasks
-import whatif { Cost, Field, Question, Row, Table, Test, Value, suggest }
+import whatif { Cost, Field, Kind, Question, Row, Table, Test, Value, suggest }
 
 // Each row refuses anyone who has none of its few switches on.
 fn switch_rows(edit rng: random.Rng, switches: Size, width: Size) -> List<Row> {
@@ -19,13 +19,13 @@ fn switch_fields(switches: Size) -> List<Field> {
   List.filled_by(switches, index => Field { name: "f{index}", kind: :numbers(0, 1) })
 }
 
-// Each field starts at its first value. Switches are cheap, and a change of label is a last resort.
-fn ask(fields: [Field]) -> Question {
+// Each field starts at its first value, and changing a number costs 1.
+fn ask(fields: [Field], label_cost: u32) -> Question {
   var question = Question { input: Map(), wanted: "yes", freedoms: Map() }
   for field in fields {
     (start, once): (Value, u32) = match field.kind {
       :numbers(low, _) => (:number(low), 1)
-      :levels(labels) | :choices(labels) => (:label(labels[0]), 1_000)
+      :levels(labels) | :choices(labels) => (:label(labels[0]), label_cost)
     }
 
     question.input[field.name] = start
@@ -35,9 +35,9 @@ fn ask(fields: [Field]) -> Question {
   question
 }
 
-// The test fails if the search goes over this many bytes.
-fn spend_budget(fields: [Field], rows: [Row], budget: Int, memory: Int) {
-  (rules, question) = (Table.new(fields, rows), ask(fields))
+// The test fails if the search goes over this many bytes. By default, a label is a last resort.
+fn spend_budget(fields: [Field], rows: [Row], budget: Int, memory: Int, label_cost: u32 = 1_000) {
+  (rules, question) = (Table.new(fields, rows), ask(fields, label_cost))
   answer =
     tasks.isolated(limits: tasks.Limits { memory }, () => suggest(rules, question, 3, budget))
   expect answer is :out_of_budget(_)
@@ -71,6 +71,58 @@ test "a try's memory grows with the fields plus a row's tests, and not with a sh
   spend_budget(fields, rows, budget, (1 << 20) + budget * (32 * fields.size + 256 * (width + 1)))
 }
 
+// Returns the first code, and about this percentage of the others.
+fn scattered(edit rng: random.Rng, codes: [Text], percent: Int) -> List<Text> {
+  var listed: List<Text> = [codes[0]]
+  for code in codes[1..] {
+    if rng.below(100) < percent { listed.push(code) }
+  }
+
+  listed
+}
+
+// Every row has a list of its own for each of two fields. If labels are cheap to change, the search
+// follows those that a row leaves out, as well as those that it lists.
+test "a try's memory doesn't grow with the lists of labels, whichever labels each row has" {
+  set_time_limit(120s)
+  (percent, label_cost) = each((70, 1_000), (90, 1_000), (95, 1))
+  var rng = random.new(u64(percent))
+  codes = List.filled_by(3_000, index => "p{index}")
+  var fields = switch_fields(30), rows = switch_rows(edit rng, 30, 4)
+  for (name, kind) in [("postcode", Kind.choices(codes)), ("grade", Kind.levels(codes))] {
+    fields.push(Field { name, kind })
+    for edit row in rows {
+      row.when.push((name, :one_of(scattered(edit rng, codes, percent))))
+    }
+  }
+
+  budget = 1_000
+  spend_budget(fields, rows, budget, (1 << 20) + budget * 2_500, u32(label_cost))
+}
+
+// No two neighbors are bands, so each try takes one more row's postcodes out of the wanted row's.
+test "nor does it grow when short lists add up to a long one" {
+  set_time_limit(120s)
+  (extra, percent) = (each(0, 5, 40), each(50, 100))
+  var rng = random.new(u64(extra + percent))
+  codes = List.filled_by(8_000, index => "p{index}")
+  served = scattered(edit rng, codes, percent)
+  var rows = List<Row>()
+  for at, code in served[..1_000] {
+    listed = [code] + List.filled_by(extra, _ => codes[4_000 + rng.below(4_000)])
+    rows.push(Row { when: [("postcode", :one_of(listed)), ("x", :at_most(at))], outcome: "no" })
+  }
+
+  rows.push(Row { when: [("postcode", :one_of(served))], outcome: "yes" })
+  fields = [
+    Field { name: "postcode", kind: :choices(codes) },
+    Field { name: "x", kind: :numbers(0, 1_000) },
+  ]
+
+  budget = 900
+  spend_budget(fields, rows, budget, (1 << 20) + budget * 2_500, 0)
+}
+
 test "thirty rows that each list half of 5,000 postcodes fit in 200 MB" {
   set_time_limit(120s)
   codes = List.filled_by(5_000, index => "p{index}")
@@ -84,7 +136,7 @@ test "thirty rows that each list half of 5,000 postcodes fit in 200 MB" {
 
   fields = [Field { name: "postcode", kind: :choices(codes) }] + switch_fields(30)
   rules = Table.new(fields, rows + [Row { outcome: "yes" }])
-  var question = ask(fields)
+  var question = ask(fields, 1_000)
   for field in fields[1..] { question.freedoms[field.name] = :only_up(Cost { once: 1 }) }
 
   limits = tasks.Limits { memory: 200_000_000 }
