@@ -1,7 +1,6 @@
 # Notes
 
 ## Open questions
-- **Should the budget limit time and memory too?** Here it only counts tries. At the default, 600 rows of 50 tests take about 90 s and 530 MB, and rows that each shorten a list of 5,000 scattered labels can take several gigabytes. A budget that charged for the work of each try would bound both, but would change what its number means.
 - **Should a value of the wrong kind have a problem of its own?** Here it's a `:bad_value`, so giving `:label("29")` for an age is reported as "age can't be 29". A new case would be clearer, but would break importers that match on every `Problem`.
 
 ## Rules that must always hold
@@ -17,6 +16,8 @@
 - Two suggestions are distinct if neither asks for all that the other does. So "earn 500 more and owe 100 less" and "earn 100 more and owe 500 less" are both offered, and so are two different choices for one field.
 - A search that runs out of budget returns only the suggestions that it knows to be the cheapest, which may be none.
 - Suggestions that cost the same come with the fewest steps first. Beyond that their order means nothing, but the same question always gets the same answer.
+- The budget counts tries, and not time or memory, so a hard table can take long.
+- Long, scattered lists of labels mustn't make a search take gigabytes at the default budget, whichever labels each row lists.
 - A search may say that it ran out of budget even though there was nothing more to find.
 - Each field needs a freedom. One that's left out is refused, and isn't taken as fixed.
 - A wanted outcome that no row has is refused, and isn't answered with "nothing would work".

@@ -99,11 +99,14 @@ These times are from bench/main.stet, at the default budget:
 | 1,000 random rows on 30 fields | Complete | 4 ms |
 | 3,000 such rows | Complete | 0.2 s |
 | 10,000 such rows, whose refusals cover nearly every input | Out of budget | 28 s |
-| 10,000 bands of one field | Complete | 2 ms |
+| 10,000 bands of one field | Complete | 4 ms |
+| 30 rows that each list 2,500 of 5,000 postcodes | Complete | 4 s |
 | A logic puzzle of 800 rows on 200 fields | Out of budget | 5 s |
 | 300 rows of 20 tests each, on 100 fields | Out of budget | 15 s |
 
-That run needed 260 MB at its peak, for the last table. A try keeps a few dozen bytes for each field, and about a hundred for each test of one row. If it takes labels out of a long, scattered list, it also keeps what's left of that list. With 5,000 labels that's over 60 KB a try, and so gigabytes at the default budget. If your tables have such lists, or come from people that you don't trust, call `suggest` inside `tasks.isolated` with limits on memory and time.
+That run needed 200 MB at its peak, for the last table. A try keeps a few dozen bytes for each field, and about a hundred for each test of one row. Long, scattered lists of labels add at most about 1 KB a try on average, however long they are and whichever labels each row has, so the table of postcodes takes 40 MB. They still take time to work through.
+
+The budget counts tries, and not time or memory, so a hard table can take long. If your tables come from people that you don't trust, call `suggest` inside `tasks.isolated` with limits on memory and time.
 
 ## What's proved, checked and tested
 The claims are on `suggest` in whatif.stet, and on `Table.new` and `Table.outcome` in src/rules.stet. The words that they use, such as what a change costs, are defined apart from the code, mostly in src/meaning.stet.
@@ -129,7 +132,7 @@ The claims are on `suggest` in whatif.stet, and on `Table.new` and `Table.outcom
 - That the default budget is enough for small tables. 12,000 of them, with up to 15 rows and 1,024 possible inputs, are compared with a model that tries every input. The model shares nothing with the claims, so it also tests that they mean what this page says.
 - That the search takes few tries on some awkward tables, and that its lower bound is high enough to help.
 - That splitting a refusing row into bands keeps the advice, and hardly changes the budget that it needs.
-- How much memory a try keeps, on tables with wide rows and with a long list of labels.
+- How much memory a try keeps, on tables with wide rows and with long lists of labels.
 - That a larger budget only adds to an answer, and that neither the order of a question's fields nor that of a row's tests changes it.
 - That a new program can add the package and run this page's example, without having to prove the search again.
 - Which `Problem` is reported, and how suggestions and problems are printed.

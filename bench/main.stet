@@ -87,6 +87,31 @@ fn time_postcodes(size: Size) {
   time("{size} postcodes", fields, rows + [Row { outcome: "yes" }], question)
 }
 
+// Each row refuses nearly every other postcode, unless one of three switches is on.
+fn time_long_lists() {
+  codes = List.filled_by(5_000, index => "p{index}")
+  var fields: List<Field> = [Field { name: "postcode", kind: :choices(codes) }], rows = List<Row>()
+  var question = Question {
+    input: Map.of_pairs([("postcode", :label("p0"))]),
+    wanted: "yes",
+    freedoms: Map.of_pairs([("postcode", :any_way(Cost { once: 1_000 }))]),
+  }
+
+  for at in 0..30 {
+    fields.push(Field { name: "f{at}", kind: :numbers(0, 1) })
+    question.input["f{at}"] = :number(0)
+    question.freedoms["f{at}"] = :only_up(Cost { once: 1 })
+
+    var listed = List.filled_by(2_500, half => codes[2 * half])
+    _ = listed.remove(at + 1)
+    var when: List<(Text, Test)> = [("postcode", :one_of(listed))]
+    for offset in [0, 1, 4] { when.push(("f{(at + offset) % 30}", :at_most(0))) }
+    rows.push(Row { when, outcome: "no" })
+  }
+
+  time("30 rows of 2500 postcodes", fields, rows + [Row { outcome: "yes" }], question)
+}
+
 fn main() {
   var rng = random.new(1)
   for size in [100, 1_000, 3_000, 10_000] {
@@ -106,6 +131,7 @@ fn main() {
   time_numbers("10000 bands", 1, 2_000_000, bands + [Row { outcome: "yes" }])
 
   time_postcodes(10_000)
+  time_long_lists()
   for switches in [30, 200] {
     time_numbers("a puzzle with {switches} switches", switches, 1, puzzle_rows(edit rng, switches))
   }

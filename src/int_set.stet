@@ -48,6 +48,8 @@ fn IntSet.of_spans(given: [Span]) -> IntSet {
 
 pub fn IntSet.is_empty(self) -> Bool { @spans.is_empty() }
 
+pub fn IntSet.span_count(self) -> Size { @spans.size }
+
 pub fn IntSet.has(self, number: Int) -> Bool {
   claim result == @holds(number)
 
@@ -109,6 +111,14 @@ pub fn IntSet.intersection(self, other: IntSet) -> IntSet {
           or (covers(@spans[mine..], number) and covers(other.spans[theirs..], number)))
     }
 
+    if @spans[mine] == other.spans[theirs] {
+      same = shared_start(@spans[mine..], other.spans[theirs..])
+      common.extend(@spans[mine..mine + same])
+      mine += same
+      theirs += same
+      continue
+    }
+
     low = max(@spans[mine].low, other.spans[theirs].low)
     high = min(@spans[mine].high, other.spans[theirs].high)
     if low <= high { common.push(Span { low, high }) }
@@ -116,6 +126,41 @@ pub fn IntSet.intersection(self, other: IntSet) -> IntSet {
   }
 
   IntSet { spans: common }
+}
+
+// This is several times quicker than an intersection with the complement, if little is left.
+pub fn IntSet.difference(self, other: IntSet) -> IntSet {
+  claim every number: Int {
+    result.holds(number) == (@holds(number) and not other.holds(number))
+  }
+
+  // Every number below `from` has been dealt with.
+  var left = List<Span>(), mine: Size = 0, theirs: Size = 0, from = Int.min_value()
+  while @spans.get(mine) is some(span) {
+    low = max(span.low, from)
+    if other.spans.get(theirs) == span {
+      same = shared_start(@spans[mine..], other.spans[theirs..])
+      mine += same
+      theirs += same
+    } else if other.spans.get(theirs) is some(cut) and cut.low <= span.high {
+      if low < cut.low { left.push(Span { low, high: cut.low - 1 }) }
+      if cut.high < span.high { from = cut.high + 1 } else { mine += 1 }
+      if cut.high <= span.high { theirs += 1 }
+    } else {
+      left.push(Span { low, high: span.high })
+      mine += 1
+    }
+  }
+
+  IntSet { spans: left }
+}
+
+// Counts the spans that both lists begin with. A set only stays long if the sets that narrow it are
+// much like it, so it pays to pass over such stretches at once.
+fn shared_start(a: [Span], b: [Span]) -> Size {
+  var size: Size = 0
+  while size < a.size and size < b.size and a[size] == b[size] { size += 1 }
+  size
 }
 
 pub spec fn IntSet.holds(self, number: Int) -> Bool { covers(@spans, number) }

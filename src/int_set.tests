@@ -10,10 +10,15 @@ test "a set agrees with a list of its members" (members: List<Small>, probe: Sma
   expect set.last_until(probe) == members.filter(member => member <= probe).max()
 }
 
-test "an intersection has what both sets have" (left: List<Small>, right: List<Small>) {
-  both = IntSet.of(left.map(n => Int(n))).intersection(IntSet.of(right.map(n => Int(n))))
+test "an intersection has what both sets have, and a difference what only the first does" (
+  left: List<Small>,
+  right: List<Small>,
+) {
+  (first, second) = (IntSet.of(left.map(n => Int(n))), IntSet.of(right.map(n => Int(n))))
   for probe in -5..=5 {
-    expect both.has(probe) == (left.any(n => n == probe) and right.any(n => n == probe))
+    (in_left, in_right) = (left.any(n => n == probe), right.any(n => n == probe))
+    expect first.intersection(second).has(probe) == (in_left and in_right)
+    expect first.difference(second).has(probe) == (in_left and not in_right)
   }
 }
 
@@ -30,4 +35,6 @@ test "a set can reach both ends of Int" {
   expect IntSet.between(least, most).complement().is_empty()
   expect IntSet.of([]).complement() == IntSet.between(least, most)
   expect IntSet.of([most, least, least]).complement() == IntSet.between(least + 1, most - 1)
+  expect IntSet.between(least, most).difference(IntSet.of([least, most]))
+    == IntSet.between(least + 1, most - 1)
 }

@@ -46,7 +46,7 @@ internal fn obstacle(axes: [Axis], branch: Region, point: [Int], region: Region)
     }
 
     axis = axes[limit.field]
-    exit = axis.nearest(branch.allowed(limit.field, limit.values.complement())) else continue
+    exit = axis.nearest(branch.allowed_outside(limit.field, limit.values)) else continue
     extra = axis.effort(exit).minus(axis.effort(point[limit.field]))
     proof efforts_compare_by_weight(extra, least_extra else extra)
     exit_fields.push(limit.field)

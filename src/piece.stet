@@ -1,13 +1,13 @@
 // The search queues far more regions than it ever tries, so it keeps each one as a note of how to
-// make it. That takes the same room however many limits the region has.
+// make it. That takes the same room however many limits the region has, and however long they are.
 
-import ./region { Region }
+import ./region { Region, common_region }
 
-// One region, with another taken out of it.
-pub data Split { whole: Region, removed: Region }
+// One piece, with a region taken out of it.
+pub data Split { whole: Piece, removed: Region }
 
 pub type Piece =
-  // A region that hasn't been split.
+  // A region that's kept as it is.
   | uncut(Frozen<Region>)
   // The piece with this index, of those that `Region.without` returns.
   | cut(Frozen<Split>, Size)
@@ -20,14 +20,49 @@ internal fn Piece.region(self) -> Region {
 
   claim @stands_for(result)
 
-  match self {
-    :uncut(region) => region.value
-    :cut(split, index) => split.whole.piece_without(split.removed, index)
+  var piece = copy self, parts = List<Region>()
+  loop {
+    match piece {
+      :uncut(region) => return common_region([region.value] + parts)
+      :cut(split, index) => {
+        parts.push(Region.everything().piece_without(split.removed, index))
+        piece = split.whole
+      }
+    }
   }
 }
 
+// A set with up to this many spans is always cheap enough to keep.
+const free_spans = 8
+
+// How many more each split may keep, on average. A span takes 16 bytes.
+const spans_per_split = 32
+
+// Limits the room that splits take for long, scattered sets.
+pub type Allowance { spans: Size }
+
+pub fn Allowance.new() -> Allowance { Allowance { spans: 0 } }
+
+// Returns what a split should keep of the piece that it cuts, given the region that's been made
+// from it. That's the region if there's room, so that the split's own pieces are quick to make.
+// Otherwise it's the note, and they're made from further back.
+pub fn Allowance.keep(edit self, piece: Piece, region: Region) -> Piece {
+  @spans = Size.of(@spans + spans_per_split) else @spans
+  var left = @spans
+  for limit in region.limits {
+    left = Size.of(left - max(limit.values.span_count() - free_spans, 0)) else return piece
+  }
+
+  @spans = left
+  :uncut(Frozen.of(region))
+}
+
 pub spec fn Piece.exists(self) -> Bool {
-  if self is :cut(split, index) { index < split.removed.limits.size } else { true }
+  if self is :cut(split, index) {
+    index < split.removed.limits.size and split.whole.exists()
+  } else {
+    true
+  }
 }
 
 // Whether only the first `count` fields are limited.

@@ -36,6 +36,16 @@ pub fn Region.allowed(self, field: Size, take values: IntSet) -> IntSet {
   limit.values.intersection(values)
 }
 
+// Returns the positions that the region allows for a field, apart from these.
+pub fn Region.allowed_outside(self, field: Size, values: IntSet) -> IntSet {
+  claim every position: Int {
+    result.holds(position) == (not values.holds(position) and @permits(field, position))
+  }
+
+  limit = @limits.first_where(limit => limit.field == field) else return values.complement()
+  limit.values.difference(values)
+}
+
 // Keeps just the points whose position for this field is one of the values.
 pub fn Region.narrow(edit self, field: Size, take values: Frozen<IntSet>) {
   claim every point: List<Int> {
@@ -174,6 +184,18 @@ internal fn Region.piece_without(self, other: Region, index: Size) -> Region {
 
   piece.narrow(broken.field, Frozen.of(broken.values.complement()))
   piece
+}
+
+// Returns the points that all of the regions hold. They're combined in pairs, and then in pairs of
+// pairs, so that a long set isn't copied once for each of many short ones.
+pub fn common_region(take regions: List<Region>) -> Region {
+  var queue = Deque.of(regions)
+  loop {
+    var first = queue.pop_front() else return Region.everything()
+    second = queue.pop_front() else return first
+    for limit in second.limits { first.narrow(limit.field, limit.values) }
+    queue.push_back(first)
+  }
 }
 
 pub spec fn Region.holds(self, point: [Int]) -> Bool { within(@limits, point) }

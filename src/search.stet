@@ -15,7 +15,7 @@ import ./bands { is_in_any, join_bands }
 import ./obstacles {
   Obstacle, bound_is_low_enough, exit_counts, extra_after_first, is_bound_for, is_harder, obstacle,
 }
-import ./piece { Piece, Split }
+import ./piece { Allowance, Piece, Split }
 import ./points { includes, is_cheapest_in, is_in_reach, price_of, steps_of, weight_of }
 import ./region { Region }
 
@@ -46,6 +46,7 @@ type Search {
   covered: List<Region> = [],
   branches: Heap<Branch> = Heap(),
   ways: List<Way> = [],
+  allowance: Allowance = Allowance.new(),
 }
   claim is_heap(@branches.items(), comes_first)
   claim every branch in @branches.items() { branch.is_sound(@axes, @blockers, @ways) }
@@ -166,7 +167,7 @@ fn Search.explore(edit self, take branch: Branch) {
       piece_is_bounded(self, branch, region, point, obstacles, remaining, piece)
     }
 
-    @add_pieces(branch, Split { whole: region, removed }, pieces, remaining)
+    @add_pieces(branch, region, removed, pieces, remaining)
   } else {
     // The point is left to find, and takes no more than the floor, which no other branch is below.
     prove weight_of(@axes, point) <= branch.floor.weight()
@@ -174,7 +175,7 @@ fn Search.explore(edit self, take branch: Branch) {
     @covered.push(covered)
     @ways.push(way)
     pieces = region.without(covered)
-    @add_pieces(branch, Split { whole: region, removed: covered }, pieces, Effort {})
+    @add_pieces(branch, region, covered, pieces, Effort {})
   }
 }
 
@@ -217,17 +218,17 @@ fn Search.obstacles_at(self, point: [Int], branch: Branch, within: Region) -> Li
 fn Search.add_pieces(
   edit self,
   branch: Branch,
-  take split: Split,
+  whole: Region,
+  take removed: Region,
   pieces: [Region],
   remaining: Effort,
 ) {
-  proved require split.whole.is_within(@axes.size) and split.removed.is_within(@axes.size)
-  proved require pieces.size == split.removed.limits.size
+  proved require branch.piece.stands_for(whole) and whole.is_within(@axes.size)
+  proved require removed.is_within(@axes.size) and pieces.size == removed.limits.size
   proved require every piece in pieces { piece.is_within(@axes.size) }
   proved require every index, piece in pieces {
     every point: List<Int> {
-      piece.holds(point)
-        == (split.whole.holds(point) and split.removed.is_first_broken(index, point))
+      piece.holds(point) == (whole.holds(point) and removed.is_first_broken(index, point))
     }
   }
 
@@ -246,7 +247,7 @@ fn Search.add_pieces(
     }
   }
 
-  shared_split = Frozen.of(split)
+  split = Frozen.of(Split { whole: @allowance.keep(branch.piece, whole), removed })
   for done, piece in pieces {
     invariant every point: List<Int> {
       if is_left(@axes, @ways, point) {
@@ -257,7 +258,7 @@ fn Search.add_pieces(
       }
     }
 
-    @add_branch(:cut(shared_split, done), piece, branch.blocker_count, branch.floor, remaining)
+    @add_branch(:cut(split, done), piece, branch.blocker_count, branch.floor, remaining)
   }
 }
 
