@@ -1,4 +1,4 @@
-import whatif { Field, Kind, Problem, Row, Table, Test }
+import whatif { Field, Input, Kind, Problem, Question, Row, Table, Test, Value, suggest }
 import ./loans { applicant, loan_fields, loans }
 
 test "the first row that matches decides" {
@@ -56,4 +56,41 @@ test "an input needs a possible value for each field, and nothing else" {
 test "a problem's message names what's at fault" {
   expect "{Problem.bad_value("home", "boat")}" == "home can't be boat"
   expect "{Problem.repeated_label("home", "own")}" == "home lists own twice"
+}
+
+// Returns why a table's outcome or a question about it is refused, for these values of age and job.
+fn refusal(age: Value, job: Value, is_question: Bool) -> Text {
+  fields = [
+    Field { name: "age", kind: :numbers(0, 120) },
+    Field { name: "job", kind: :levels(["1", "2", "3"]) },
+  ]
+
+  rules = Table.new(fields, [Row { outcome: "yes" }])
+  input: Input = Map.of_pairs([("age", age), ("job", job)])
+  question = Question {
+    input,
+    wanted: "yes",
+    freedoms: Map.of_pairs([("age", :fixed), ("job", :fixed)]),
+  }
+
+  {
+    if is_question { _ = suggest(rules, question) } else { _ = rules.outcome(input) }
+  } catch problem {
+    return "{problem}"
+  }
+
+  "accepted"
+}
+
+test "a value of the wrong kind is refused as that" {
+  is_question = each(false, true)
+  expect refusal(:label("29"), :label("2"), is_question)
+    == `age takes a number, and not the label "29"`
+  expect refusal(:number(29), :number(2), is_question) == "job takes a label, and not the number 2"
+}
+
+test "a value of the right kind that the field doesn't have is refused as that" {
+  is_question = each(false, true)
+  expect refusal(:number(130), :label("2"), is_question) == "age can't be 130"
+  expect refusal(:number(29), :label("7"), is_question) == "job can't be 7"
 }
