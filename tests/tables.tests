@@ -1,4 +1,4 @@
-import whatif { Field, Input, Kind, Problem, Question, Row, Table, Test, Value, suggest }
+import whatif { Field, Freedom, Input, Kind, Problem, Question, Row, Table, Test, Value, suggest }
 import ./loans { applicant, loan_fields, loans }
 
 test "the first row that matches decides" {
@@ -58,39 +58,63 @@ test "a problem's message names what's at fault" {
   expect "{Problem.repeated_label("home", "own")}" == "home lists own twice"
 }
 
-// Returns why a table's outcome or a question about it is refused, for these values of age and job.
-fn refusal(age: Value, job: Value, is_question: Bool) -> Text {
+// Returns why the input is refused, either for a question or for the table's outcome.
+fn refusal(fields: [Field], input: Input, is_question: Bool) -> Text? {
+  rules = Table.new(fields, [Row { outcome: "yes" }])
+  freedoms = Map.of(fields, field => (field.name, Freedom.fixed))
+  {
+    if is_question {
+      _ = suggest(rules, Question { input, wanted: "yes", freedoms })
+    } else {
+      _ = rules.outcome(input)
+    }
+  } catch problem {
+    return "{problem}"
+  }
+
+  none
+}
+
+fn refusal_of(age: Value, job: Value, is_question: Bool) -> Text? {
   fields = [
     Field { name: "age", kind: :numbers(0, 120) },
     Field { name: "job", kind: :levels(["1", "2", "3"]) },
   ]
 
-  rules = Table.new(fields, [Row { outcome: "yes" }])
-  input: Input = Map.of_pairs([("age", age), ("job", job)])
-  question = Question {
-    input,
-    wanted: "yes",
-    freedoms: Map.of_pairs([("age", :fixed), ("job", :fixed)]),
-  }
-
-  {
-    if is_question { _ = suggest(rules, question) } else { _ = rules.outcome(input) }
-  } catch problem {
-    return "{problem}"
-  }
-
-  "accepted"
+  refusal(fields, Map.of_pairs([("age", age), ("job", job)]), is_question)
 }
 
 test "a value of the wrong kind is refused as that" {
   is_question = each(false, true)
-  expect refusal(:label("29"), :label("2"), is_question)
+  expect refusal_of(:label("29"), :label("2"), is_question)
     == `age takes a number, and not the label "29"`
-  expect refusal(:number(29), :number(2), is_question) == "job takes a label, and not the number 2"
+  expect refusal_of(:number(29), :number(2), is_question)
+    == "job takes a label, and not the number 2"
 }
 
 test "a value of the right kind that the field doesn't have is refused as that" {
   is_question = each(false, true)
-  expect refusal(:number(130), :label("2"), is_question) == "age can't be 130"
-  expect refusal(:number(29), :label("7"), is_question) == "job can't be 7"
+  expect refusal_of(:number(130), :label("2"), is_question) == "age can't be 130"
+  expect refusal_of(:number(29), :label("7"), is_question) == "job can't be 7"
+}
+
+type Digit = Int where 0 <= it <= 9
+
+// Each kind of field has the same values here, as they're printed, and each is given both ways.
+test "nobody is told that a field can't be one of its own values" (
+  low: Digit,
+  more: Digit,
+  given: Digit,
+) {
+  labels = List.filled_by(more + 1, at => "{low + at}")
+  kind = each(Kind.numbers(low, low + more), :levels(labels), :choices(labels))
+  value = each(Value.number(given), :label("{given}"))
+  expected: Text? = match (kind, value) {
+    (:numbers(_, _), :label(_)) => "x takes a number, and not the label \"{given}\""
+    (:levels(_) | :choices(_), :number(_)) => "x takes a label, and not the number {given}"
+    else => if low <= given <= low + more { none } else { "x can't be {given}" }
+  }
+
+  input: Input = Map.of_pairs([("x", value)])
+  expect refusal([Field { name: "x", kind }], input, each(false, true)) == expected
 }
