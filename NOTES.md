@@ -1,8 +1,5 @@
 # Notes
 
-## Open questions
-- **Should a value of the wrong kind have a problem of its own?** Here it's a `:bad_value`, so giving `:label("29")` for an age is reported as "age can't be 29". A new case would be clearer, but would break importers that match on every `Problem`.
-
 ## Rules that must always hold
 1. If I make a suggestion's changes, the table gives me the outcome that I wanted.
 2. I'm never told to change a fixed field, to move a one-way field the wrong way, or to use a value that the field can't have.
@@ -22,5 +19,6 @@
 - Each field needs a freedom. One that's left out is refused, and isn't taken as fixed.
 - A wanted outcome that no row has is refused, and isn't answered with "nothing would work".
 - An input outside its field's limits is refused. A row's range may reach past those limits, but may not run backward.
+- A label given for a field of numbers, or a number for a field of levels or choices, has a problem of its own, both in a question and when reading a table's outcome.
 - A row may test one field several times, and then all of those tests have to pass.
 - An input that no row matches has no outcome, so it never counts as getting the wanted one.

@@ -85,7 +85,7 @@ Give every field a value and a freedom: `:fixed`, `:any_way(cost)`, `:only_up(co
 
 A suggestion has its `changes`, each with a `field`, `from` and `to`, and its total `cost`. `suggestion.applied_to(input)` returns the changed input. No suggestion works with a change left out or made smaller, so none asks for all that another does. The values are exact: going further than suggested may run into another row.
 
-A table, input or question that doesn't fit together fails with a `Problem` that names the fault, such as a misspelled field, label or outcome.
+A table, input or question that doesn't fit together fails with a `Problem` that names the fault, such as a misspelled field, label or outcome. A label for a field of numbers, or a number for a field of labels, is `:wrong_kind(field, value)`, even if it reads like one of the field's values.
 
 ## The budget
 The budget is how many candidate inputs may be tried. Each try looks at each row at most once, and memory grows with the tries, so lower it if you need a quick answer whatever the table.

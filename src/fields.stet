@@ -68,8 +68,9 @@ pub fn Domain.position(self, value: Value) -> Int {
   claim succeeds == @kind.has(value)
   claim if succeeds { result == @kind.place(value) and @low <= result <= @high }
 
+  if (value is :number(_)) != (@kind is :numbers(_, _)) { fail Problem.wrong_kind(@name, value) }
   position: Int? = match value {
-    :number(number) if @kind is :numbers(_, _) and @low <= number <= @high => number
+    :number(number) if @low <= number <= @high => number
     :number(_) => none
     :label(label) => @label_positions.get(label)
   }

@@ -1,3 +1,5 @@
+import ./fields { Value }
+
 // Why a table or a question was refused. Each case begins with the field or the outcome that's at
 // fault.
 pub type Problem =
@@ -6,6 +8,8 @@ pub type Problem =
   | no_values(Text)
   | unknown_field(Text)
   | bad_value(Text, Text)
+  // A label was given for a field of numbers, or a number for a field of labels.
+  | wrong_kind(Text, Value)
   | wrong_test(Text)
   | backward_range(Text)
   | missing_value(Text)
@@ -21,6 +25,8 @@ Problem is Shown {
       :no_values(field) => "{field} has no possible values"
       :unknown_field(field) => "the table has no field named {field}"
       :bad_value(field, value) => "{field} can't be {value}"
+      :wrong_kind(field, :label(label)) => "{field} takes a number, and not the label \"{label}\""
+      :wrong_kind(field, :number(number)) => "{field} takes a label, and not the number {number}"
       :wrong_test(field) => "a test doesn't suit {field}: numbers take ranges, and labels take sets"
       :backward_range(field) => "a range for {field} ends before it starts"
       :missing_value(field) => "the input has no value for {field}"

@@ -46,7 +46,7 @@ test "an input needs a possible value for each field, and nothing else" {
 
   var input = applicant(30, 0, 0, "none", "own")
   input["home"] = :number(1)
-  expect loans().outcome(input) fails :bad_value("home", "1")
+  expect loans().outcome(input) fails :wrong_kind("home", :number(1))
   _ = input.swap_remove("home")
   expect loans().outcome(input) fails :missing_value("home")
   input["house"] = :label("own")
