@@ -56,7 +56,11 @@ pub fn Axis.new(domain: Domain, start: Int, freedom: Freedom) -> Axis {
 
 pub fn Axis.can_reach(self, position: Int) -> Bool { @low <= position <= @high }
 
-pub fn Axis.reach(self) -> IntSet { IntSet.between(@low, @high) }
+pub fn Axis.reach(self) -> IntSet {
+  claim every position: Int { result.holds(position) == @reaches(position) }
+
+  IntSet.between(@low, @high)
+}
 
 pub fn Axis.effort(self, position: Int) -> Effort {
   claim result.cost == @price(position) and result.steps == @steps(position)

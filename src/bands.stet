@@ -5,7 +5,7 @@
 import ./axis { Axis }
 import ./int_set { IntSet }
 import ./points { is_in_reach }
-import ./region { Region }
+import ./region { Region, holds_by_field }
 
 // Each pass undoes one level of bands within bands. A contrived table could take a pass for each of
 // its rows, and stopping early only leaves the search more to do.
@@ -24,8 +24,26 @@ internal fn join_bands(axes: [Axis], regions: [Region]) -> List<Region> {
 
   var current = copy regions, overlaps = List<Region>()
   for _ in 0..most_passes {
+    invariant every region in current + overlaps { region.is_within(axes.size) }
+    invariant every point: List<Int> {
+      if is_in_reach(axes, point) {
+        is_in_any(current, point) == is_in_any(regions, point)
+          and (is_in_any(regions, point) or not is_in_any(overlaps, point))
+      }
+    }
+
     var joined = List<Region>(), start: Size = 0
     while start < current.size {
+      decreases current.size - start
+      invariant start <= current.size
+      invariant every region in joined + overlaps { region.is_within(axes.size) }
+      invariant every point: List<Int> {
+        if is_in_reach(axes, point) {
+          is_in_any(joined, point) == is_in_any(current[..start], point)
+            and (is_in_any(regions, point) or not is_in_any(overlaps, point))
+        }
+      }
+
       var run = first_run(axes, current[start..])
 
       // The last run may have ended with the first band of another field, so try sharing that one.
@@ -61,36 +79,97 @@ fn first_run(axes: [Axis], regions: [Region]) -> Run {
     }
   }
 
-  var region = regions[0], size: Size = 1, banded: Size? = none
+  first = regions[0]
+  var size: Size = 1, banded: Size? = none
   while regions.get(size) is some(next) {
-    candidate = banded else differing_field(axes, region, next, apart_from: none)
-    if differing_field(axes, region, next, apart_from: candidate) is not none { break }
+    invariant 1 <= size <= regions.size and if banded is some(field) { field < axes.size }
+    invariant every band in regions[..size] { are_alike(axes, first, band, banded) }
+
+    candidate = banded else differing_field(axes, first, next, apart_from: none)
+    if differing_field(axes, first, next, apart_from: candidate) is not none { break }
     banded = candidate
     size += 1
   }
 
-  if banded is some(field) {
-    bands = regions[..size].map(band => band.allowed(field, axes[field].reach()))
-    region.free(field)
-    region.narrow(field, Frozen.of(IntSet.union_of(bands)))
-  }
-
-  Run { region, size }
+  field = banded else return Run { region: first, size }
+  Run { region: union_in(axes, regions[..size], field), size }
 }
 
-// Finds a field in which two regions allow different positions. Only those in reach count, so it
-// doesn't matter how a row spells its tests.
-fn differing_field(axes: [Axis], a: Region, b: Region, apart_from: Size?) -> Size? {
-  proved require a.is_within(axes.size) and b.is_within(axes.size)
+// Returns one region in place of bands that differ only in this field.
+fn union_in(axes: [Axis], bands: [Region], field: Size) -> Region {
+  proved require bands.size > 0 and field < axes.size
+  proved require every band in bands {
+    band.is_within(axes.size) and are_alike(axes, bands[0], band, field)
+  }
 
-  for limits in [a.limits[..], b.limits[..]] {
-    for limit in limits {
-      (field, reach) = (limit.field, axes[limit.field].reach())
-      if field != apart_from and a.allowed(field, reach) != b.allowed(field, reach) { return field }
+  claim result.is_within(axes.size)
+  claim every point: List<Int> {
+    if is_in_reach(axes, point) { result.holds(point) == is_in_any(bands, point) }
+  }
+
+  reach = axes[field].reach()
+  values = Frozen.of(IntSet.union_of(bands.map(band => band.allowed(field, reach))))
+  prove every position: Int {
+    if axes[field].reaches(position) {
+      values.holds(position) == any band in bands { band.permits(field, position) }
     }
   }
 
+  var region = bands[0]
+  region.free(field)
+  region.narrow(field, copy values)
+  prove every point: List<Int> {
+    if is_in_reach(axes, point) { region.holds(point) == is_in_any(bands, point) }
+  } by {
+    // The bands and the result agree about the point's other fields.
+    spec has_others = every other in 0..point.size {
+      other == field or bands[0].permits(other, point[other])
+    }
+
+    prove region.holds(point) == (has_others and values.holds(point[field])) by {
+      holds_by_field(region, point)
+    }
+
+    prove every band in bands {
+      band.holds(point) == (has_others and band.permits(field, point[field]))
+    } by {
+      holds_by_field(band, point)
+    }
+  }
+
+  region
+}
+
+// Finds a field in which two regions may allow different positions.
+fn differing_field(axes: [Axis], a: Region, b: Region, apart_from: Size?) -> Size? {
+  proved require a.is_within(axes.size) and b.is_within(axes.size)
+  claim if result is some(field) { field < axes.size } else { are_alike(axes, a, b, apart_from) }
+
+  fields = a.limits.map(limit => limit.field) + b.limits.map(limit => limit.field)
+  for done, field in fields {
+    invariant every passed in fields[..done] {
+      passed < axes.size and (passed == apart_from or agree_in(axes, a, b, passed))
+    }
+
+    // Only the positions in reach count, so it doesn't matter how a row spells its tests.
+    reach = axes[field].reach()
+    if field != apart_from and a.allowed(field, reach) != b.allowed(field, reach) { return field }
+  }
+
   none
+}
+
+// Whether the regions allow the same positions in reach, for every field but one.
+spec fn are_alike(axes: [Axis], a: Region, b: Region, apart_from: Size?) -> Bool {
+  every field in 0..axes.size { field == apart_from or agree_in(axes, a, b, field) }
+}
+
+spec fn agree_in(axes: [Axis], a: Region, b: Region, field: Int) -> Bool {
+  every position: Int {
+    if axes.get(field) is some(axis) and axis.reaches(position) {
+      a.permits(field, position) == b.permits(field, position)
+    }
+  }
 }
 
 pub spec fn is_in_any(regions: [Region], point: [Int]) -> Bool {

@@ -35,6 +35,9 @@ fn IntSet.of_spans(given: [Span]) -> IntSet {
   var spans = List<Span>()
   for done, span in ascending {
     invariant every member: Int { covers(spans, member) == covers(ascending[..done], member) }
+    invariant if spans.last() is some(last) {
+      every later in ascending[done..] { last.low <= later.low }
+    }
 
     if edit spans.last() is some(last) and i128(span.low) - 1 <= last.high {
       last.high = max(last.high, span.high)
@@ -137,6 +140,21 @@ pub fn IntSet.difference(self, other: IntSet) -> IntSet {
   // Every number below `from` has been dealt with.
   var left = List<Span>(), mine: Size = 0, theirs: Size = 0, from = Int.min_value()
   while @spans.get(mine) is some(span) {
+    decreases @spans.size - mine + other.spans.size - theirs
+    invariant mine <= @spans.size and theirs <= other.spans.size
+    invariant every next in @spans[mine..] {
+      from <= next.high and every kept in left { kept.high < max(next.low, from) }
+    }
+
+    invariant every cut in other.spans[theirs..] { from <= cut.low }
+    invariant every number: Int {
+      (@holds(number) and not other.holds(number))
+        == (covers(left, number)
+          or (number >= from
+            and covers(@spans[mine..], number)
+            and not covers(other.spans[theirs..], number)))
+    }
+
     low = max(span.low, from)
     if other.spans.get(theirs) == span {
       same = shared_start(@spans[mine..], other.spans[theirs..])
@@ -158,6 +176,9 @@ pub fn IntSet.difference(self, other: IntSet) -> IntSet {
 // Counts the spans that both lists begin with. A set only stays long if the sets that narrow it are
 // much like it, so it pays to pass over such stretches at once.
 fn shared_start(a: [Span], b: [Span]) -> Size {
+  claim result <= a.size and result <= b.size and every at in 0..result { a[at] == b[at] }
+  claim result == a.size or result == b.size or a[result] != b[result]
+
   var size: Size = 0
   while size < a.size and size < b.size and a[size] == b[size] { size += 1 }
   size

@@ -22,6 +22,18 @@ internal fn Piece.region(self) -> Region {
 
   var piece = copy self, parts = List<Region>()
   loop {
+    decreases piece.depth()
+    invariant piece.exists()
+    invariant every count: Size {
+      if @is_within(count) {
+        piece.is_within(count) and every part in parts { part.is_within(count) }
+      }
+    }
+
+    invariant every point: List<Int> {
+      @holds(point) == (piece.holds(point) and every part in parts { part.holds(point) })
+    }
+
     match piece {
       :uncut(region) => return common_region([region.value] + parts)
       :cut(split, index) => {
@@ -63,6 +75,12 @@ pub spec fn Piece.exists(self) -> Bool {
   } else {
     true
   }
+}
+
+spec fn Piece.depth(self) -> Int {
+  claim result >= 0
+
+  if self is :cut(split, _) { split.whole.depth() + 1 } else { 0 }
 }
 
 // Whether only the first `count` fields are limited.

@@ -73,6 +73,24 @@ pub fn Region.narrow(edit self, field: Size, take values: Frozen<IntSet>) {
   }
 }
 
+fn Region.intersect(edit self, other: Region) {
+  claim every point: List<Int> {
+    @holds(point) == ((old self).holds(point) and other.holds(point))
+  }
+
+  claim every count: Size {
+    if (old self).is_within(count) and other.is_within(count) { @is_within(count) }
+  }
+
+  for done, limit in other.limits {
+    invariant every point: List<Int> {
+      @holds(point) == ((old self).holds(point) and within(other.limits[..done], point))
+    }
+
+    @narrow(limit.field, limit.values)
+  }
+}
+
 // Lets this field have any position.
 pub fn Region.free(edit self, field: Size) {
   claim every other: Size {
@@ -189,13 +207,38 @@ internal fn Region.piece_without(self, other: Region, index: Size) -> Region {
 // Returns the points that all of the regions hold. They're combined in pairs, and then in pairs of
 // pairs, so that a long set isn't copied once for each of many short ones.
 pub fn common_region(take regions: List<Region>) -> Region {
+  claim every point: List<Int> {
+    result.holds(point) == every region in old regions { region.holds(point) }
+  }
+
+  claim every count: Size {
+    if every region in old regions { region.is_within(count) } { result.is_within(count) }
+  }
+
   var queue = Deque.of(regions)
   loop {
+    decreases queue.size
+    invariant every point: List<Int> {
+      queue.all(region => region.holds(point))
+        == every region in old regions { region.holds(point) }
+    }
+
+    invariant every count: Size {
+      if every region in old regions { region.is_within(count) } {
+        queue.all(region => region.is_within(count))
+      }
+    }
+
     var first = queue.pop_front() else return Region.everything()
     second = queue.pop_front() else return first
-    for limit in second.limits { first.narrow(limit.field, limit.values) }
+    first.intersect(second)
     queue.push_back(first)
   }
+}
+
+pub proof fn holds_by_field(region: Region, point: [Int]) {
+  require region.is_within(point.size)
+  claim region.holds(point) == every field in 0..point.size { region.permits(field, point[field]) }
 }
 
 pub spec fn Region.holds(self, point: [Int]) -> Bool { within(@limits, point) }
