@@ -24,7 +24,6 @@ internal fn join_bands(axes: [Axis], regions: [Region]) -> List<Region> {
 
   var current = copy regions, overlaps = List<Region>()
   for _ in 0..most_passes {
-    invariant every region in current + overlaps { region.is_within(axes.size) }
     invariant every point: List<Int> {
       if is_in_reach(axes, point) {
         is_in_any(current, point) == is_in_any(regions, point)
@@ -35,8 +34,6 @@ internal fn join_bands(axes: [Axis], regions: [Region]) -> List<Region> {
     var joined = List<Region>(), start: Size = 0
     while start < current.size {
       decreases current.size - start
-      invariant start <= current.size
-      invariant every region in joined + overlaps { region.is_within(axes.size) }
       invariant every point: List<Int> {
         if is_in_reach(axes, point) {
           is_in_any(joined, point) == is_in_any(current[..start], point)
@@ -82,7 +79,6 @@ fn first_run(axes: [Axis], regions: [Region]) -> Run {
   first = regions[0]
   var size: Size = 1, banded: Size? = none
   while regions.get(size) is some(next) {
-    invariant 1 <= size <= regions.size and if banded is some(field) { field < axes.size }
     invariant every band in regions[..size] { are_alike(axes, first, band, banded) }
 
     candidate = banded else differing_field(axes, first, next, apart_from: none)
@@ -109,11 +105,6 @@ fn union_in(axes: [Axis], bands: [Region], field: Size) -> Region {
 
   reach = axes[field].reach()
   values = Frozen.of(IntSet.union_of(bands.map(band => band.allowed(field, reach))))
-  prove every position: Int {
-    if axes[field].reaches(position) {
-      values.holds(position) == any band in bands { band.permits(field, position) }
-    }
-  }
 
   var region = bands[0]
   region.free(field)

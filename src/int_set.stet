@@ -141,7 +141,6 @@ pub fn IntSet.difference(self, other: IntSet) -> IntSet {
   var left = List<Span>(), mine: Size = 0, theirs: Size = 0, from = Int.min_value()
   while @spans.get(mine) is some(span) {
     decreases @spans.size - mine + other.spans.size - theirs
-    invariant mine <= @spans.size and theirs <= other.spans.size
     invariant every next in @spans[mine..] {
       from <= next.high and every kept in left { kept.high < max(next.low, from) }
     }

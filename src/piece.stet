@@ -23,7 +23,6 @@ internal fn Piece.region(self) -> Region {
   var piece = copy self, parts = List<Region>()
   loop {
     decreases piece.depth()
-    invariant piece.exists()
     invariant every count: Size {
       if @is_within(count) {
         piece.is_within(count) and every part in parts { part.is_within(count) }

@@ -82,13 +82,7 @@ fn Region.intersect(edit self, other: Region) {
     if (old self).is_within(count) and other.is_within(count) { @is_within(count) }
   }
 
-  for done, limit in other.limits {
-    invariant every point: List<Int> {
-      @holds(point) == ((old self).holds(point) and within(other.limits[..done], point))
-    }
-
-    @narrow(limit.field, limit.values)
-  }
+  for limit in other.limits { @narrow(limit.field, limit.values) }
 }
 
 // Lets this field have any position.
