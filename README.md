@@ -88,7 +88,7 @@ A suggestion has its `changes`, each with a `field`, `from` and `to`, and its to
 A table, input or question that doesn't fit together fails with a `Problem` that names the fault, such as a misspelled field, label or outcome. A label for a field of numbers, or a number for a field of labels, is `:wrong_kind(field, value)`, even if it reads like one of the field's values.
 
 ## The budget
-The budget is how many candidate inputs may be tried. Each try looks at each row at most once, and memory grows with the tries, so lower it if you need a quick answer whatever the table.
+The budget is how many candidate inputs may be tried. A try's time grows with the size of the table, and memory grows with the tries, so lower it if you need a quick answer whatever the table.
 
 Rows that stand together, give outcomes that aren't wanted, and differ in just one field are bands of one refusal. They take about as many tries as one row that covered them all, in whatever order they come. So keep such rows together.
 
@@ -124,7 +124,7 @@ The claims are on `suggest` in whatif.stet, and on `Table.new` and `Table.outcom
 - A table, input or question is refused exactly when it doesn't fit together.
 - `Table.new`, `Table.outcome` and `suggest` don't panic, unless a total cost overflows an `i128`.
 
-**Where the proofs stop.** They suppose that memory doesn't run out, and that Stet's own library does what it says. It would take about a billion fields to overflow a cost, but that figure isn't proved. The budget's proof counts tries, and not time or memory. It doesn't count reading the table before the search, or the check after it. Nor is it proved that any particular budget is enough.
+**Where the proofs stop.** They suppose that memory doesn't run out, and that Stet's own library does what it says. It would take about a billion fields to overflow a cost, but that figure isn't proved. The budget's proof counts tries, and not time or memory. It doesn't count reading the table and joining its bands before the search, or the check after it. Nor is it proved that any particular budget is enough.
 
 **Also checked on every call.** The proofs above don't rely on this, and they show that it always passes. Before `suggest` returns, it checks against the rows as you wrote them that each suggestion works, is allowed, needs each of its changes, and is in order of cost. It would panic if one weren't.
 

@@ -105,7 +105,6 @@ fn union_in(axes: [Axis], bands: [Region], field: Size) -> Region {
 
   reach = axes[field].reach()
   values = Frozen.of(IntSet.union_of(bands.map(band => band.allowed(field, reach))))
-
   var region = bands[0]
   region.free(field)
   region.narrow(field, copy values)

@@ -58,6 +58,7 @@ pub fn Allowance.new() -> Allowance { Allowance { spans: 0 } }
 // from it. That's the region if there's room, so that the split's own pieces are quick to make.
 // Otherwise it's the note, and they're made from further back.
 pub fn Allowance.keep(edit self, piece: Piece, region: Region) -> Piece {
+  // An allowance that fills a Size is already more than any memory.
   @spans = Size.of(@spans + spans_per_split) else @spans
   var left = @spans
   for limit in region.limits {

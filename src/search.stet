@@ -39,8 +39,7 @@ data Branch {
 
 type Search {
   axes: [Axis],
-  // The regions of the unwanted rules, with their bands joined. Those before a wanted rule are
-  // first.
+  // The regions of the unwanted rules, in order, with the bands between two wanted rules joined.
   blockers: List<Region> = [],
   // For each way that's been found, the points that ask for all that it does.
   covered: List<Region> = [],
