@@ -5,14 +5,18 @@
 2. I'm never told to change a fixed field, to move a one-way field the wrong way, or to use a value that the field can't have.
 3. Every change is needed: if I leave one out, the suggestion stops working.
 4. Suggestions come cheapest first, at their true cost, and none asks for all that another does.
-5. Nothing cheaper is kept from me. If I'm told that the search was complete and found nothing, then nothing would have worked.
-6. The search stays within its budget, and tells me if that cut it short.
+5. Nothing cheaper is kept from me. With different ways, any cheaper way that I'm not shown makes all the moves of a suggestion that I am shown, and costs at least as much as that one. If I'm told that the search was complete and found nothing, then nothing would have worked.
+6. A search, for suggestions or for rooms, stays within its budget, and tells me if that cut it short.
 7. Splitting one refusing row into bands never changes what I'm advised, ties apart, and hardly changes the budget that I need.
+8. Whatever I pick from each room, all at once, is allowed and gets the wanted outcome, even if the budget ran out.
 
 ## Other rules
-- Two suggestions are distinct if neither asks for all that the other does. So "earn 500 more and owe 100 less" and "earn 100 more and owe 500 less" are both offered, and so are two different choices for one field.
+- Without the option for different ways, two suggestions are distinct if neither asks for all that the other does. So "earn 500 more and owe 100 less" and "earn 100 more and owe 500 less" are both offered, and so are two different choices for one field.
+- With different ways, each suggestion is the cheapest that doesn't make all the moves of any one earlier suggestion. A move is raising a field, lowering it, or switching it to another choice, however far and to whichever choice.
+- Near copies that are skipped don't use up the budget one by one, whether they come from one row or from many.
 - A search that runs out of budget returns only the suggestions that it knows to be the cheapest, which may be none.
 - Suggestions that cost the same come with the fewest steps first. Beyond that their order means nothing, but the same question always gets the same answer.
+- It's fine that joining bands costs a few tables some extra tries.
 - The budget counts tries, and not time or memory, so a hard table can take long.
 - Long, scattered lists of labels mustn't make a search take gigabytes at the default budget, whichever labels each row lists.
 - A search may say that it ran out of budget even though there was nothing more to find.
@@ -22,3 +26,8 @@
 - A label given for a field of numbers, or a number for a field of levels or choices, has a problem of its own, both in a question and when reading a table's outcome.
 - A row may test one field several times, and then all of those tests have to pass.
 - An input that no row matches has no outcome, so it never counts as getting the wanted one.
+- The room of a number or a level is the unbroken run from the suggested value onward, in the direction of the move. That of a choice is every choice that would work, apart from the present one.
+- Rooms are settled in the order of the table's fields. Each is as large as it can be, with the earlier changes anywhere in their rooms and the later ones at their suggested values.
+- Finding rooms has its own budget, and a long run doesn't take a try for each value. If it runs out, no room is larger than it would have been in full.
+- Rooms are refused for a suggestion that doesn't get the wanted outcome, or that has a change which the question doesn't allow. That includes one that doesn't start from the input's value, one that changes nothing, and a second change to one field.
+- A suggestion that's made by hand may list its changes in any order, and may have more than it needs. Its stated cost is ignored.
