@@ -36,11 +36,15 @@ pub type Budget = Int where it >= 0
 
 // Finds up to `count` suggestions, cheapest first. The budget is the number of candidate inputs
 // that may be tried against the table. Fails if the question doesn't fit the table.
+//
+// With `different_ways`, no suggestion makes all the moves of an earlier one. A move is raising a
+// field, lowering it or switching it to another choice, however far and to whichever choice.
 pub fn suggest(
   rule_table: Table,
   asked: Question,
   count: Count = 3,
   budget: Budget = 100_000,
+  different_ways: Bool = false,
 ) -> Answer fails Problem {
   claim succeeds == meaning.fits(rule_table, asked)
   claim if succeeds {
@@ -170,7 +174,7 @@ pub fn suggest(
   // The exception is a total cost that overflows, which takes about a billion fields.
   claim never panics except [axis.Effort.plus]
 
-  answer = advice.answer(rule_table, asked, count, budget)
+  answer = advice.answer(rule_table, asked, count, budget, different_ways)
   if not promises.are_kept(rule_table, asked, advice.suggestions_in(answer)) {
     panic("whatif found a suggestion that breaks its promises")
   }

@@ -37,7 +37,7 @@ pub fn suggestions_in(answer: Answer) -> [Suggestion] {
   }
 }
 
-pub fn answer(rules: Table, question: Question, count: Int, budget: Int) -> Answer {
+pub fn answer(rules: Table, question: Question, count: Int, budget: Int, by_moves: Bool) -> Answer {
   claim succeeds == fits(rules, question)
   claim if succeeds {
     (result is :already_wanted) == gives(rules.rows, question.input, question.wanted)
@@ -74,7 +74,7 @@ pub fn answer(rules: Table, question: Question, count: Int, budget: Int) -> Answ
   if first_outcome(rules.rows, question.input) == wanted { return :already_wanted }
 
   marked = marked_rules(rules, wanted)
-  found = find_ways(axes, marked, count, budget)
+  found = find_ways(axes, marked, count, budget, by_moves)
   suggestions = found.ways.map(way => suggestion_for(rules, axes, way))
   proof {
     terms = Terms { rules, question, axes, marked }

@@ -103,6 +103,19 @@ pub fn Axis.at_or_past(self, position: Int) -> IntSet {
   if position > @start { IntSet.between(position, @high) } else { IntSet.between(@low, position) }
 }
 
+// Returns the positions that are reached by the same kind of move as this one: raising the field,
+// lowering it, or switching it to any other choice.
+pub fn Axis.same_move(self, position: Int) -> IntSet {
+  require @can_reach(position) and position != @start
+
+  if not @is_ordered { return IntSet.between(@start, @start).complement() }
+  if position > @start {
+    IntSet.between(@start + 1, @high)
+  } else {
+    IntSet.between(@low, @start - 1)
+  }
+}
+
 fn Axis.if_in_reach(self, position: Int?) -> Int? {
   if @can_reach(try position) { position } else { none }
 }

@@ -7,6 +7,9 @@
 // From then on, the points that ask for all that it does are avoided, like another unwanted rule.
 // That's also why no way has a needless move: without that move it takes less effort, so it would
 // have been found first, and would have ruled the longer one out.
+//
+// For different ways, the ways are told apart by their moves alone. Then the points that are
+// avoided are those that make all of a way's moves, however far they go.
 
 part proofs/search
 
@@ -39,9 +42,10 @@ data Branch {
 
 type Search {
   axes: [Axis],
+  by_moves: Bool,
   // The regions of the unwanted rules, in order, with the bands between two wanted rules joined.
   blockers: List<Region> = [],
-  // For each way that's been found, the points that ask for all that it does.
+  // For each way that's been found, the points that would only repeat it.
   covered: List<Region> = [],
   branches: Heap<Branch> = Heap(),
   ways: List<Way> = [],
@@ -61,7 +65,13 @@ type Search {
   }
 
 // Finds up to count ways, cheapest first, and tries at most budget points.
-internal fn find_ways(axes: [Axis], rules: [Rule], count: Int, budget: Int) -> Found {
+internal fn find_ways(
+  axes: [Axis],
+  rules: [Rule],
+  count: Int,
+  budget: Int,
+  by_moves: Bool = false,
+) -> Found {
   proved require every rule in rules { rule.region.is_within(axes.size) }
   claim are_best(axes, rules, result.ways)
   claim if count >= 0 { result.ways.size <= count }
@@ -77,7 +87,7 @@ internal fn find_ways(axes: [Axis], rules: [Rule], count: Int, budget: Int) -> F
   }
 
   // The refusals are the unwanted rules since the last wanted one.
-  var search = Search { axes }, refusals = List<Region>()
+  var search = Search { axes, by_moves }, refusals = List<Region>()
   for done, rule in rules {
     invariant search.axes == axes and search.ways.is_empty()
     invariant every point: List<Int> {
@@ -170,7 +180,7 @@ fn Search.explore(edit self, take branch: Branch) {
   } else {
     // The point is left to find, and takes no more than the floor, which no other branch is below.
     prove weight_of(@axes, point) <= branch.floor.weight()
-    covered = covered_by(@axes, way)
+    covered = covered_by(@axes, way, @by_moves)
     @covered.push(covered)
     @ways.push(way)
     pieces = region.without(covered)
@@ -371,7 +381,7 @@ fn Way.positions(self, axes: [Axis]) -> List<Int> {
   point
 }
 
-fn covered_by(axes: [Axis], way: Way) -> Region {
+fn covered_by(axes: [Axis], way: Way, by_moves: Bool) -> Region {
   proved require way.is_true(axes)
   claim result.is_within(axes.size)
   claim every point: List<Int> {
@@ -388,7 +398,9 @@ fn covered_by(axes: [Axis], way: Way) -> Region {
       }
     }
 
-    region.narrow(move.field, Frozen.of(axes[move.field].at_or_past(move.to)))
+    axis = axes[move.field]
+    repeats = if by_moves { axis.same_move(move.to) } else { axis.at_or_past(move.to) }
+    region.narrow(move.field, Frozen.of(repeats))
   }
 
   region

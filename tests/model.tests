@@ -196,14 +196,19 @@ fn Case.includes(self, far: [Int], near: [Int]) -> Bool {
   true
 }
 
-// Every allowed plan that works and doesn't include another that does, by cost and then by steps.
-fn Case.all_plans(self) -> List<Plan> {
+// Every allowed point that works.
+fn Case.working(self) -> List<List<Int>> {
   var points: List<List<Int>> = [[]]
   for column in @columns {
     points = points.flat_map(point => List.filled_by(column.size, digit => point + [digit]))
   }
 
-  working = points.filter(point => @works(point) and @plan(point) is not none)
+  points.filter(point => @works(point) and @plan(point) is not none)
+}
+
+// Every allowed plan that works and doesn't include another that does, by cost and then by steps.
+fn Case.all_plans(self) -> List<Plan> {
+  working = @working()
   least = working.filter(far => not working.any(near => @includes(far, near) and near != far))
   least.filter_map(point => @plan(point)).sorted_by(plan => plan.rank())
 }
@@ -265,6 +270,74 @@ test "a fixed run of tables agrees with the model, and includes hard, hopeless a
   }
 
   expect hard >= 100 and hopeless >= 100 and tied >= 100
+}
+
+// Names each move: a field, and whether it's raised, lowered or switched.
+fn Case.moves(self, point: [Int]) -> Set<Text> {
+  var moves = Set<Text>()
+  for field, column in @columns {
+    if point[field] == @start[field] { continue }
+    direction = if point[field] > @start[field] { "raise" } else { "lower" }
+    moves.add("{if column.scale == :choices { "switch" } else { direction }} {column.name}")
+  }
+
+  moves
+}
+
+// Each way has to be a cheapest of what's left, which is then all that doesn't make its moves. A
+// tie may go either way and change what follows, so the model goes along with the package's pick.
+fn compare_ways(case: Case) {
+  (rules, question) = (case.rules(), case.question())
+  all = case.working()
+    .map(point => (case.plan(point) else panic("it's allowed"), case.moves(point)))
+    .sorted_by(((plan, _)) => plan.rank())
+  for count in [1, 3, most_points] {
+    for budget in [0, 1, 2, 3, 5, 8, 13, 100_000] {
+      answer = suggest(rules, question, count, budget, different_ways: true)
+      expect (answer == :already_wanted) == case.works(case.start)
+      :complete(found) | :out_of_budget(found) = answer else continue
+      var left = copy all
+      for way in found {
+        (plan, moves) = left.first_where(((plan, _)) => plan.suggestion == way) else panic("{way}")
+        expect plan.rank() == left[0].0.rank()
+        left = left.filter(((_, others)) => not others.has_all(moves))
+      }
+
+      if answer is :complete(_) {
+        expect found.size == count or (found.size < count and left.is_empty())
+      } else {
+        expect budget < 100_000 and found.size < count and found.size <= budget
+      }
+
+      if count == 1 and answer is :complete([_]) {
+        expect answer == suggest(rules, question, count, budget)
+      }
+    }
+  }
+}
+
+test "the different ways are the model's, whatever the budget" (seed: u32) {
+  set_time_limit(120s)
+  var rng = random.new(seed)
+  for columns in [five_by_four, random_columns(edit rng)] {
+    compare_ways(random_case(edit rng, columns))
+  }
+}
+
+test "a fixed run of tables has the model's different ways, and includes many near copies" {
+  set_time_limit(120s)
+  is_any_shape = each(false, true)
+  var rng = random.new(2), with_copies = 0
+  for _ in 0..if is_any_shape { 4000 } else { 1500 } {
+    case = random_case(edit rng, if is_any_shape { random_columns(edit rng) } else { five_by_four })
+    compare_ways(case)
+    (rules, question) = (case.rules(), case.question())
+    if suggest(rules, question, different_ways: true) != suggest(rules, question) {
+      with_copies += 1
+    }
+  }
+
+  expect with_copies >= 100
 }
 
 test "one more try finds at most one more suggestion, and changes no earlier one" (seed: u32) {
