@@ -64,6 +64,10 @@ type Search {
     }
   }
 
+// Skipping a near copy isn't a try. But it can leave several branches in place of one, so it has to
+// be limited too: each rule and each try pays for this many skips.
+const skips_per_try = 16
+
 // Finds up to count ways, cheapest first, and tries at most budget points.
 internal fn find_ways(
   axes: [Axis],
@@ -111,6 +115,8 @@ internal fn find_ways(
     }
   }
 
+  var skips_left = i128(rules.size) * skips_per_try
+
   // The queued branches hold exactly the points that win and are still left to find.
   for tries in 0..budget {
     invariant Search.explore.calls.size == tries and Search.obstacles_at.calls.size <= tries
@@ -135,6 +141,10 @@ internal fn find_ways(
     }
 
     search.explore(branch)
+    if by_moves and search.ways.size != count {
+      skips_left += skips_per_try
+      while skips_left > 0 and search.skip_near_copy() { skips_left -= 1 }
+    }
   }
 
   is_complete = search.ways.size == count or search.branches.is_empty()
@@ -186,6 +196,33 @@ fn Search.explore(edit self, take branch: Branch) {
     pieces = region.without(covered)
     @add_pieces(branch, region, covered, pieces, Effort {})
   }
+}
+
+// Cuts one way's near copies out of the next branch, if its cheapest point is one of them or is
+// just a move away, and returns whether it did. Otherwise a staircase of rows would take a try for
+// each.
+fn Search.skip_near_copy(edit self) -> Bool {
+  if @covered.is_empty() { return false }
+  branch = copy (@branches.peek() else return false)
+  region = branch.piece.region()
+  way = cheapest_way(@axes, region) else panic("only a branch that's in reach is queued")
+  point = way.positions(@axes)
+  at = @covered.find_where(covered => covered.has(point))
+    else @covered.find_where(covered => is_a_move_away(@axes, region, point, covered))
+    else return false
+  covered = copy @covered[at]
+  _ = @branches.pop(comes_first)
+  @add_pieces(branch, region, covered, region.without(covered), Effort {})
+  true
+}
+
+// Whether moving just one field, within the branch, would take the point into the target.
+fn is_a_move_away(axes: [Axis], branch: Region, point: [Int], target: Region) -> Bool {
+  proved require target.is_within(axes.size) and point.size == axes.size
+
+  [unmet] =
+    target.limits.filter(limit => not limit.values.has(point[limit.field])) else return false
+  axes[unmet.field].nearest(branch.allowed(unmet.field, unmet.values)) is not none
 }
 
 // Returns what's in the way of the branch's cheapest point. Returns none if there's no way out of

@@ -1,6 +1,9 @@
 // The option for different ways.
-import whatif { Question, Table, suggest }
-import ./cases { area_and_job, fewer_moves, million_copies, staircase, term }
+import whatif { Cost, Question, Table, suggest }
+import ./cases {
+  Column, approve, area_and_job, case_of, choice, decline, fewer_moves, million_copies, rising,
+  staircase, term,
+}
 import ./loans { lines }
 
 fn ways(case: (Table, Question), count: Int = 3, budget: Int = 100_000) -> List<Text> {
@@ -51,4 +54,38 @@ test "nearly a million near copies don't use up the budget" {
   expect first.changes.map(change => change.field) == ["area", "product", "branch"]
   expect first.cost == 30
   expect "{second}" == "guarantor from no to yes (cost 500)"
+}
+
+test "near copies that each have a row of their own take no tries" {
+  expect ways(staircase(step: each(500, 5)), count: 10, budget: 3) == ways(staircase())
+}
+
+test "nor do they if each row can be reached by raising a level or by lowering it" {
+  levels = ["job", "grade"].map(name => Column {
+    name,
+    kind: :levels(["low", "middle", "high"]),
+    start: :label("middle"),
+    freedom: :any_way(Cost { once: 1 }),
+  })
+
+  rows = List.filled_by(1_000, at => {
+    approve([("job", :none_of(["middle"])), ("grade", :none_of(["middle"])), ("x", :at_least(at))])
+  })
+
+  expect ways(case_of(levels + [rising("x", 1_000)], rows), count: 10, budget: 4).sorted() == [
+    "complete",
+    "job from middle to high, grade from middle to high (cost 2)",
+    "job from middle to high, grade from middle to low (cost 2)",
+    "job from middle to low, grade from middle to high (cost 2)",
+    "job from middle to low, grade from middle to low (cost 2)",
+  ]
+}
+
+test "nor do they if a staircase of refusals has one at each corner" {
+  price = u32(each(1, 3, 1_000))
+  rows =
+    List.filled_by(1_000, at => decline([("x", :at_most(at)), ("y", :at_most(1_999 - 2 * at))]))
+  y = Column { ..rising("y", 9_000), freedom: :only_up(Cost { per_step: price }) }
+  expect ways(case_of([rising("x", 9_000), y], rows + [approve([])]), budget: 20)
+    == ["complete", "x from 0 to 1000 (cost 1000)", "y from 0 to 2000 (cost {2_000 * price})"]
 }
