@@ -116,6 +116,14 @@ pub fn Axis.same_move(self, position: Int) -> IntSet {
   }
 }
 
+// Returns the positions that could stand in for a move to this one: itself and any that are further
+// the same way, or any choice but the present one.
+pub fn Axis.onward(self, position: Int) -> IntSet {
+  require @can_reach(position) and position != @start
+
+  if @is_ordered { @at_or_past(position) } else { @same_move(position).intersection(@reach()) }
+}
+
 fn Axis.if_in_reach(self, position: Int?) -> Int? {
   if @can_reach(try position) { position } else { none }
 }

@@ -26,6 +26,13 @@ internal fn Region.has(self, point: [Int]) -> Bool {
   @limits.all(limit => limit.values.has(point[limit.field]))
 }
 
+// Whether the point meets the limits on all the other fields.
+internal fn Region.has_apart_from(self, field: Size, point: [Int]) -> Bool {
+  proved require @is_within(point.size)
+
+  @limits.all(limit => limit.field == field or limit.values.has(point[limit.field]))
+}
+
 // Returns the positions among these that the region allows for a field.
 pub fn Region.allowed(self, field: Size, take values: IntSet) -> IntSet {
   claim every position: Int {

@@ -356,7 +356,7 @@ fn Search.add_branch(
 fn comes_first(a: Branch, b: Branch) -> Bool { (a.floor, b.effort) < (b.floor, a.effort) }
 
 // Returns the cheapest way into a region, or none if it's out of reach.
-fn cheapest_way(axes: [Axis], region: Region) -> Way? {
+internal fn cheapest_way(axes: [Axis], region: Region) -> Way? {
   proved require region.is_within(axes.size)
   claim match result {
     some(way) => way.is_true(axes) and is_cheapest_in(axes, region, way.point)
@@ -397,7 +397,7 @@ fn cheapest_way(axes: [Axis], region: Region) -> Way? {
   Way { moves, effort, point: proof_only(point) }
 }
 
-fn Way.positions(self, axes: [Axis]) -> List<Int> {
+internal fn Way.positions(self, axes: [Axis]) -> List<Int> {
   proved require @is_true(axes)
   claim result == @point
 
