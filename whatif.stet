@@ -1,16 +1,19 @@
 // Finds the cheapest changes to an input that would make a rule table give a wanted outcome.
 //
-// Build a Table with `Table.new`, and ask it a Question with `suggest`.
+// Build a Table with `Table.new`, and ask it a Question with `suggest`. To learn which other values
+// would do for a suggestion, ask for its `rooms`.
 
 pub module
 
 import ./src/advice
 import ./src/axis
 import ./src/fields
+import ./src/leeway
 import ./src/meaning
 import ./src/problems
 import ./src/promises
 import ./src/question
+import ./src/room
 import ./src/rules
 import ./src/search
 
@@ -30,6 +33,10 @@ pub type Answer = advice.Answer
 pub type Suggestion = question.Suggestion
 pub type Change = question.Change
 pub type Problem = problems.Problem
+
+pub type Rooms = room.Rooms
+pub type Room = room.Room
+pub type Extent = room.Extent
 
 pub type Count = Int where it >= 1
 pub type Budget = Int where it >= 0
@@ -180,4 +187,19 @@ pub fn suggest(
   }
 
   answer
+}
+
+// Finds the room of each change: the values that would do in place of the suggested one. Any pick
+// from each room, all at once, gets the wanted outcome. Rooms are settled in the order of the
+// table's fields, so an earlier one may leave less for a later one.
+//
+// Fails if the question doesn't fit the table or doesn't allow the suggestion's changes, or if
+// those don't get the wanted outcome.
+pub fn rooms(
+  rule_table: Table,
+  asked: Question,
+  suggestion: Suggestion,
+  budget: Budget = 100_000,
+) -> Rooms fails Problem {
+  leeway.find_rooms(rule_table, asked, suggestion.changes, budget)
 }

@@ -5,8 +5,8 @@ part proofs/advice
 import ./axis { Axis }
 import ./fields { Domain }
 import ./meaning {
-  are_fair, asks_for_all, comes_before, cost_to, covers_fields, field_cost, field_steps, fits,
-  is_fair, is_least, is_no_harder, is_possible, place_in, steps_to, would_work,
+  are_fair, asks_for_all, comes_before, cost_to, field_cost, field_steps, fits, is_fair, is_least,
+  is_no_harder, is_possible, place_in, steps_to, would_work,
 }
 import ./points { includes, is_in_reach, price_of, steps_of, weight_of }
 import ./problems { Problem }
@@ -67,13 +67,9 @@ pub fn answer(rules: Table, question: Question, count: Int, budget: Int, by_move
   }
 
   axes = axes_for(rules, question)
+  if first_outcome(rules.rows, question.input) == question.wanted { return :already_wanted }
 
-  // A misspelled outcome would otherwise look like proof that nothing works.
-  wanted = question.wanted
-  if not rules.rows.any(row => row.outcome == wanted) { fail Problem.unknown_outcome(wanted) }
-  if first_outcome(rules.rows, question.input) == wanted { return :already_wanted }
-
-  marked = marked_rules(rules, wanted)
+  marked = marked_rules(rules, question.wanted)
   found = find_ways(axes, marked, count, budget, by_moves)
   suggestions = found.ways.map(way => suggestion_for(rules, axes, way))
   proof {
@@ -92,20 +88,26 @@ pub fn answer(rules: Table, question: Question, count: Int, budget: Int, by_move
   if found.is_complete { :complete(suggestions) } else { :out_of_budget(suggestions) }
 }
 
-fn axes_for(rules: Table, question: Question) -> List<Axis> {
-  claim succeeds == covers_fields(rules, question)
+// Fails if the question doesn't fit the table.
+pub fn axes_for(rules: Table, question: Question) -> List<Axis> {
+  claim succeeds == fits(rules, question)
   claim if succeeds { are_axes_for(rules, question, result) }
 
   starts = rules.positions(question.input)
   for name, _ in question.freedoms { _ = rules.index_of(name) }
-  List.filled_by(starts.size, index => {
+  axes = List.filled_by(starts.size, index => {
     domain = rules.domains[index]
     freedom = question.freedoms.get(domain.name) else fail Problem.missing_freedom(domain.name)
     Axis.new(domain, starts[index], freedom)
   })
+
+  // A misspelled outcome would otherwise look like proof that nothing works.
+  wanted = question.wanted
+  if not rules.rows.any(row => row.outcome == wanted) { fail Problem.unknown_outcome(wanted) }
+  axes
 }
 
-fn marked_rules(rules: Table, wanted: Text) -> List<Rule> {
+pub fn marked_rules(rules: Table, wanted: Text) -> List<Rule> {
   claim never panics
   claim result.size == rules.rows.size and every at, rule in result {
     identical(rule.region, rules.regions[at])

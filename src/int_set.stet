@@ -53,6 +53,9 @@ pub fn IntSet.is_empty(self) -> Bool { @spans.is_empty() }
 
 pub fn IntSet.span_count(self) -> Size { @spans.size }
 
+// Returns the least member and the greatest.
+pub fn IntSet.ends(self) -> (Int, Int)? { ((try @spans.first()).low, (try @spans.last()).high) }
+
 pub fn IntSet.has(self, number: Int) -> Bool {
   claim result == @holds(number)
 

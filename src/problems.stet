@@ -1,7 +1,7 @@
 import ./fields { Value }
 
-// Why a table or a question was refused. Each case begins with the field or the outcome that's at
-// fault.
+// Why a table, a question or a suggestion was refused. Each case begins with the field or the
+// outcome that's at fault.
 pub type Problem =
   | repeated_field(Text)
   | repeated_label(Text, Text)
@@ -16,6 +16,9 @@ pub type Problem =
   | no_direction(Text)
   | missing_freedom(Text)
   | unknown_outcome(Text)
+  // These two are for a suggestion whose rooms were asked for.
+  | change_not_allowed(Text)
+  | outcome_not_reached(Text)
 
 Problem is Shown {
   fn text(self) -> Text {
@@ -33,6 +36,8 @@ Problem is Shown {
       :no_direction(field) => "{field} can't be one-way, since its choices have no order"
       :missing_freedom(field) => "the question doesn't say whether {field} may change"
       :unknown_outcome(outcome) => "no row has the outcome {outcome}"
+      :change_not_allowed(field) => "the question doesn't allow the suggestion's change to {field}"
+      :outcome_not_reached(outcome) => "the suggestion doesn't get the outcome {outcome}"
     }
   }
 }

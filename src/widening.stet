@@ -63,12 +63,10 @@ internal fn widen(axes: [Axis], rules: [Rule], target: [Int], budget: Int) -> Wi
 }
 
 fn Widening.new(field: Size, moved: Axis, target: [Int], rooms: [IntSet]) -> Widening {
-  axes = List.filled_by(rooms.size, at => Axis {
-    start: target[at],
-    low: rooms[at].first_from(Int.min_value()) else panic("a room holds the target"),
-    high: rooms[at].last_until(Int.max_value()) else panic("a room holds the target"),
-    is_ordered: true,
-    cost: Cost { per_step: if at == field { 1 } else { 0 } },
+  axes = List.filled_by(rooms.size, at => {
+    (low, high) = rooms[at].ends() else panic("a room holds the target")
+    cost = Cost { per_step: if at == field { 1 } else { 0 } }
+    Axis { start: target[at], low, high, is_ordered: true, cost }
   })
 
   var box = Region.everything()

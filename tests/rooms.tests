@@ -1,0 +1,153 @@
+import whatif {
+  Change, Extent, Problem, Question, Room, Rooms, Row, Suggestion, Table, rooms, suggest,
+}
+import ./cases {
+  approve, area_and_job, case_of, decline, labels, million_copies, refer, rising, staircase, term,
+}
+
+// Returns a line for the kind of answer, and one for each room.
+fn lines(answer: Rooms) -> List<Text> {
+  match answer {
+    :complete(found) => ["complete"] + found.map(room => "{room}")
+    :out_of_budget(found) => ["out of budget"] + found.map(room => "{room}")
+  }
+}
+
+fn ways(case: (Table, Question)) -> List<Suggestion> {
+  :complete(found) = suggest(case.0, case.1, different_ways: true) else panic("the budget is ample")
+  found
+}
+
+// Returns a line for each way, with its rooms.
+fn all_rooms(case: (Table, Question)) -> List<Text> {
+  ways(case).map(way => {
+    :complete(found) = rooms(case.0, case.1, way) else panic("the budget is ample")
+    found.map(room => "{room}").join("; ")
+  })
+}
+
+// Raises each of these fields from 0.
+fn raise(targets: [(Text, Int)]) -> Suggestion {
+  changes = targets.map(((field, to)) => Change { field, from: :number(0), to: :number(to) })
+  Suggestion { changes, cost: 0 }
+}
+
+test "each way up a staircase has its room" {
+  expect all_rooms(staircase())
+    == ["debt: 16000 down to 0", "guarantor: yes", "income: 55000 up to 500000"]
+}
+
+test "a room ends at the field's limit, or just before the first value that wouldn't work" {
+  expect all_rooms(term()) == ["term: 29 down to 12", "term: 48 up to 60"]
+}
+
+test "a choice's room is every choice that would work, and a level's is a run" {
+  expect all_rooms(area_and_job()) == ["area: a2, a4 or a5", "job: casual up to permanent"]
+}
+
+test "three rooms hold nearly a million near copies" {
+  (rules, question) = million_copies()
+  values = Extent.choices(labels("c", 100)[1..].map(label => :label(label)))
+  expect rooms(rules, question, ways((rules, question))[0])
+    == :complete(["area", "product", "branch"].map(field => Room { field, values }))
+}
+
+fn meeting(order: [Text], least_x: Int = 3) -> (Table, Question) {
+  case_of(order.map(name => rising(name, 10)), [
+    refer([("x", :at_least(8)), ("y", :at_least(6))]),
+    approve([("x", :at_least(least_x)), ("y", :at_least(4))]),
+  ])
+}
+
+test "rooms that meet are settled in the order of the table's fields" {
+  expect ways(meeting(["x", "y"])).map(way => way.changes) == [raise([("x", 3), ("y", 4)]).changes]
+  expect all_rooms(meeting(["x", "y"])) == ["x: 3 up to 10; y: 4 up to 5"]
+  expect all_rooms(meeting(["y", "x"])) == ["y: 4 up to 10; x: 3 up to 7"]
+}
+
+test "a room may cross many rows" {
+  var rows = List.filled_by(400, at => {
+    approve([("income", :between(40_000 + 100 * at, 40_099 + 100 * at))])
+  })
+
+  rows.push(decline([("income", :between(50_000, 60_000))]))
+  expect all_rooms(case_of([rising("income", 1_000_000_000_000)], rows))
+    == ["income: 40000 up to 79999"]
+}
+
+test "a room that's cut short says so, and none is larger than in full" {
+  (rules, question) = meeting(["x", "y"])
+  answer = rooms(rules, question, raise([("x", 3), ("y", 4)]), budget: each(0..10))
+  :complete([x, y]) | :out_of_budget([x, y]) = answer else panic("there are two changes")
+  :up(:number(3), :number(most_x)) = x.values else panic("{x}")
+  :up(:number(4), :number(most_y)) = y.values else panic("{y}")
+  expect 3 <= most_x <= 10 and 4 <= most_y <= 5
+  expect answer is :out_of_budget(_) or (most_x, most_y) == (10, 5)
+}
+
+test "with no budget, the rooms are the suggested values" {
+  (rules, question) = meeting(["x", "y"])
+  expect lines(rooms(rules, question, raise([("x", 3), ("y", 4)]), budget: 0))
+    == ["out of budget", "x: 3", "y: 4"]
+}
+
+test "a stale suggestion is refused" {
+  (rules, question) = meeting(["x", "y"])
+  stale = raise([("x", 3), ("y", 4)])
+  expect rooms(meeting(["x", "y"], least_x: 4).0, question, stale) fails :outcome_not_reached(
+    "approve"
+  )
+
+  var changed = copy question
+  changed.freedoms["y"] = :fixed
+  expect rooms(rules, changed, stale) fails :change_not_allowed("y")
+
+  changed = question
+  changed.input["x"] = :number(1)
+  expect rooms(rules, changed, stale) fails :change_not_allowed("x")
+}
+
+test "a change has to be a real one, to a value that its field can have, and its field's only one" {
+  (rules, question) = meeting(["x", "y"])
+  (field, to) = each(("x", 0), ("x", 11), ("x", -1), ("y", 4), ("y", 5), ("z", 3))
+  expect rooms(rules, question, raise([("y", 4), (field, to)])) fails :change_not_allowed(field)
+
+  label = Change { field: "x", from: :number(0), to: :label("3") }
+  expect rooms(rules, question, Suggestion { changes: [label], cost: 0 }) fails :change_not_allowed(
+    "x"
+  )
+}
+
+test "a suggestion made by hand may go further than it needs to, and be in any order" {
+  (rules, question) = meeting(["x", "y"])
+  expect lines(rooms(rules, question, raise([("y", 7), ("x", 5)])))
+    == ["complete", "x: 5 up to 7", "y: 7 up to 10"]
+}
+
+test "a suggestion with no changes has no rooms, if the input already has the outcome" {
+  var (rules, question) = term()
+  expect rooms(rules, question, raise([])) fails :outcome_not_reached("approve")
+  question.wanted = "decline"
+  expect rooms(rules, question, raise([]), budget: 0) == :complete([])
+}
+
+test "a question that doesn't fit is refused as that, whatever the suggestion" {
+  (rules, good) = meeting(["x", "y"])
+  way = raise([(each("x", "z"), 3), ("y", 4)])
+  expect rooms(rules, Question { ..good, wanted: "aprove" }, way) fails :unknown_outcome("aprove")
+  expect rooms(rules, Question { ..good, input: Map() }, way) fails :missing_value("x")
+  expect rooms(rules, Question { ..good, freedoms: Map() }, way) fails :missing_freedom("x")
+}
+
+test "rooms and their problems are printed for people to read" {
+  expect "{Room { field: "area", values: :choices([:label("a2"), :label("a4")]) }}"
+    == "area: a2 or a4"
+
+  only = whatif.Value.label("low")
+  values = each(Extent.up(only, only), :down(only, only), :choices([only]))
+  expect "{Room { field: "risk", values }}" == "risk: low"
+  expect "{Problem.change_not_allowed("x")}"
+    == "the question doesn't allow the suggestion's change to x"
+  expect "{Problem.outcome_not_reached("approve")}"
+    == "the suggestion doesn't get the outcome approve"
+}
