@@ -1,7 +1,8 @@
 // Compares the package with a model that tries every input of a small table.
 import random
 import whatif {
-  Change, Cost, Field, Freedom, Question, Row, Suggestion, Table, Test, Value, suggest,
+  Change, Cost, Extent, Field, Freedom, Question, Room, Row, Suggestion, Table, Test, Value, rooms,
+  suggest,
 }
 
 // Labels aren't in alphabetical order, in case that hid a mistake.
@@ -196,14 +197,23 @@ fn Case.includes(self, far: [Int], near: [Int]) -> Bool {
   true
 }
 
-// Every allowed point that works.
-fn Case.working(self) -> List<List<Int>> {
+// Every way to pick one digit from each list.
+fn combinations(lists: [List<Int>]) -> List<List<Int>> {
   var points: List<List<Int>> = [[]]
-  for column in @columns {
-    points = points.flat_map(point => List.filled_by(column.size, digit => point + [digit]))
+  for digits in lists {
+    points = points.flat_map(point => digits.map(digit => point + [digit]))
   }
 
-  points.filter(point => @works(point) and @plan(point) is not none)
+  points
+}
+
+fn Column.digits(self) -> List<Int> { List.filled_by(@size, digit => digit) }
+
+fn Case.points(self) -> List<List<Int>> { combinations(@columns.map(column => column.digits())) }
+
+// Every allowed point that works.
+fn Case.working(self) -> List<List<Int>> {
+  @points().filter(point => @works(point) and @plan(point) is not none)
 }
 
 // Every allowed plan that works and doesn't include another that does, by cost and then by steps.
@@ -384,4 +394,137 @@ test "the order of a row's tests doesn't change the answer, whatever the budget"
     expect suggest(shuffled.rules(), case.question(), 9, budget)
       == suggest(case.rules(), case.question(), 9, budget)
   }
+}
+
+// The digits in each field's room, found by trying every combination. A run is listed from the
+// suggested digit onward.
+fn Case.full_rooms(self, point: [Int]) -> List<List<Int>> {
+  var picks = point.map(digit => List.filled(1, digit))
+  for field, column in @columns {
+    (from, to) = (@start[field], point[field])
+    if to == from { continue }
+    is_choice = column.scale == :choices
+    candidates = if is_choice {
+      column.digits().filter(digit => digit != from)
+    } else if to > from {
+      column.digits().filter(digit => digit >= to)
+    } else {
+      column.digits().filter(digit => digit <= to).reversed()
+    }
+
+    var room = List<Int>()
+    for digit in candidates {
+      picks[field] = [digit]
+      if combinations(picks).all(pick => @works(pick)) {
+        room.push(digit)
+      } else if not is_choice {
+        break
+      }
+    }
+
+    picks[field] = room
+  }
+
+  picks
+}
+
+fn Case.rooms_of(self, point: [Int], picks: [List<Int>]) -> List<Room> {
+  var found = List<Room>()
+  for field, column in @columns {
+    if point[field] == @start[field] { continue }
+    all = picks[field].map(digit => column.value(digit))
+    values: Extent = if column.scale == :choices {
+      :choices(all)
+    } else if point[field] > @start[field] {
+      :up(all[0], all[all.size - 1])
+    } else {
+      :down(all[0], all[all.size - 1])
+    }
+
+    found.push(Room { field: column.name, values })
+  }
+
+  found
+}
+
+// Wanted rows are mixed in among the others, and may leave gaps, so that rooms have to cross them.
+fn mixed_case(edit rng: random.Rng, columns: [Column]) -> Case {
+  var case = random_case(edit rng, columns)
+  for edit row in case.rows {
+    if rng.below(2) == 0 { row.outcome = "yes" }
+  }
+
+  case
+}
+
+// Returns whether an earlier room left less for a later one.
+fn compare_rooms(case: Case, point: [Int]) -> Bool {
+  (rules, question) = (case.rules(), case.question())
+  var changes = List<Change>()
+  for field, column in reverse case.columns {
+    (from, to) = (column.value(case.start[field]), column.value(point[field]))
+    if from != to { changes.push(Change { field: column.name, from, to }) }
+  }
+
+  suggestion = Suggestion { changes, cost: 0 }
+  if case.plan(point) is none {
+    expect rooms(rules, question, suggestion) fails :change_not_allowed(_)
+    return false
+  } else if not case.works(point) {
+    expect rooms(rules, question, suggestion) fails :outcome_not_reached("yes")
+    return false
+  }
+
+  picks = case.full_rooms(point)
+  full = case.rooms_of(point, picks)
+  least = case.rooms_of(point, point.map(digit => List.filled(1, digit)))
+  expect rooms(rules, question, suggestion) == :complete(full)
+  for budget in [0, 1, 2, 3, 5, 8, 13] {
+    match rooms(rules, question, suggestion, budget) {
+      :complete(found) => expect found == full
+      :out_of_budget(found) => {
+        expect found.size == full.size
+        for at, room in found { expect room == full[at] or room == least[at] }
+      }
+    }
+  }
+
+  for field, room in picks {
+    var alone = copy case
+    alone.start = point
+    alone.start[field] = case.start[field]
+    if alone.full_rooms(point)[field] != room { return true }
+  }
+
+  false
+}
+
+// Tries any point at all, which is often refused, and a few that work. Counts those whose rooms
+// meet.
+fn compare_some_rooms(edit rng: random.Rng, columns: [Column]) -> Int {
+  case = mixed_case(edit rng, columns)
+  var working = case.working()
+  rng.shuffle(edit working)
+  _ = compare_rooms(case, rng.choice(case.points()) else panic("there's a point"))
+  working.first_items(3).count(point => compare_rooms(case, point))
+}
+
+test "the rooms are the model's, or else the budget ran out" (seed: u32) {
+  set_time_limit(120s)
+  var rng = random.new(seed)
+  for columns in [five_by_four, random_columns(edit rng)] {
+    _ = compare_some_rooms(edit rng, columns)
+  }
+}
+
+test "a fixed run of tables has the model's rooms, and includes many that meet" {
+  set_time_limit(120s)
+  is_any_shape = each(false, true)
+  var rng = random.new(3), meeting = 0
+  for _ in 0..if is_any_shape { 9000 } else { 4000 } {
+    columns = if is_any_shape { random_columns(edit rng) } else { five_by_four }
+    meeting += compare_some_rooms(edit rng, columns)
+  }
+
+  expect meeting >= 100
 }
