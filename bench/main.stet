@@ -1,6 +1,8 @@
 // Times questions about large and awkward tables, at the default budget.
 import random
-import whatif { Cost, Field, Freedom, Input, Question, Row, Table, Test, suggest }
+import whatif {
+  Cost, Field, Freedom, Input, Question, Row, Suggestion, Table, Test, rooms, suggest,
+}
 
 // Asks how to get "yes" from rows over fields f0, f1 and so on, which all start at 0.
 fn time_numbers(title: Str, field_count: Size, high: Int, rows: [Row]) {
@@ -15,14 +17,31 @@ fn time_numbers(title: Str, field_count: Size, high: Int, rows: [Row]) {
 }
 
 fn time(title: Str, fields: [Field], rows: [Row], question: Question) {
-  started = Clock.monotonic()
-  verdict = match suggest(Table.new(fields, rows), question) {
-    :already_wanted => "already wanted"
-    :complete(found) => "complete, {found.size} found"
-    :out_of_budget(found) => "out of budget, {found.size} found"
-  }
+  for different_ways in [false, true] {
+    started = Clock.monotonic()
+    rules = Table.new(fields, copy rows)
+    (verdict, found): (Text, List<Suggestion>) = match suggest(
+      rules,
+      question,
+      different_ways: different_ways,
+    ) {
+      :already_wanted => ("already wanted", [])
+      :complete(found) => ("complete", found)
+      :out_of_budget(found) => ("out of budget", found)
+    }
 
-  Console.print("{title}: {verdict} in {(Clock.monotonic() - started).ms()} ms")
+    name = if different_ways { "  different ways" } else { title }
+    Console.print(
+      "{name}: {verdict}, {found.size} found in {(Clock.monotonic() - started).ms()} ms"
+    )
+    if different_ways and not found.is_empty() { time_rooms(rules, question, found) }
+  }
+}
+
+fn time_rooms(rules: Table, question: Question, found: [Suggestion]) {
+  started = Clock.monotonic()
+  complete = found.count(suggestion => rooms(rules, question, suggestion) is :complete(_))
+  Console.print("  their rooms: {complete} complete in {(Clock.monotonic() - started).ms()} ms")
 }
 
 // Each row has a few random ranges, and one row in ten says yes, apart from the first half.
@@ -129,6 +148,12 @@ fn main() {
   })
 
   time_numbers("10000 bands", 1, 2_000_000, bands + [Row { outcome: "yes" }])
+
+  stairs = List.filled_by(200_000, step => {
+    Row { when: [("f0", :at_least(step)), ("f1", :at_least(199_999 - step))], outcome: "yes" }
+  })
+
+  time_numbers("200000 stairs", 2, 2_000_000, stairs)
 
   time_postcodes(10_000)
   time_long_lists()

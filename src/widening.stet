@@ -124,7 +124,7 @@ fn Widening.settle(edit self, budget: Int) -> Int? {
   var tries = 0
   while @doubts.pop(is_nearer) is some(doubt) {
     whole = doubt.piece.region()
-    region = common_region([@box, whole])
+    region = common_region([copy @box, whole])
     way = cheapest_way(@axes, region) else continue
     if tries == budget { return none }
     tries += 1

@@ -1,7 +1,9 @@
 // Tables on which the search's queue gets long.
 import random
 import tasks
-import whatif { Cost, Field, Kind, Question, Row, Table, Test, Value, suggest }
+import whatif {
+  Change, Cost, Field, Kind, Question, Row, Suggestion, Table, Test, Value, rooms, suggest,
+}
 
 // Each row refuses anyone who has none of its few switches on.
 fn switch_rows(edit rng: random.Rng, switches: Size, width: Size) -> List<Row> {
@@ -149,4 +151,42 @@ test "thirty rows that each list half of 5,000 postcodes fit in 200 MB" {
     expect suggestion.cost == 12 and suggestion.changes.size == 12
     expect suggestion.changes.all(change => change.field != "postcode")
   }
+}
+
+// Every other postcode is served. Each try takes one more of those out of what's left in doubt.
+test "a try for a room doesn't keep a long list either" {
+  set_time_limit(120s)
+  codes = List.filled_by(8_000, index => "p{index}")
+  served = List.filled_by(4_000, half => codes[2 * half + 1])
+  var rows = List<Row>()
+  for at, code in served[..2_000] {
+    rows.push(Row {
+      when: [("postcode", :one_of([code])), ("x", :at_most(at + 1))],
+      outcome: "yes",
+    })
+
+    rows.push(Row {
+      when: [("postcode", :one_of([code])), ("x", :at_least(at + 2))],
+      outcome: "yes",
+    })
+  }
+
+  var rng = random.new(1)
+  rng.shuffle(edit rows)
+  rows.push(Row { when: [("postcode", :one_of(served))], outcome: "no" })
+  fields = [
+    Field { name: "x", kind: :numbers(0, 3_000) },
+    Field { name: "postcode", kind: :choices(codes) },
+  ]
+
+  changes: List<Change> = [
+    Change { field: "x", from: :number(0), to: :number(1) },
+    Change { field: "postcode", from: :label("p0"), to: :label("p1") },
+  ]
+
+  (rules, question, budget) = (Table.new(fields, rows), ask(fields, 1), 2_000)
+  limits = tasks.Limits { memory: (2 << 20) + budget * 2_500 }
+  answer =
+    tasks.isolated(limits, () => rooms(rules, question, Suggestion { changes, cost: 0 }, budget))
+  expect answer is :out_of_budget(_)
 }

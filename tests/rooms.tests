@@ -1,8 +1,10 @@
+import random
 import whatif {
   Change, Extent, Problem, Question, Room, Rooms, Row, Suggestion, Table, rooms, suggest,
 }
 import ./cases {
-  approve, area_and_job, case_of, decline, labels, million_copies, refer, rising, staircase, term,
+  approve, area_and_job, case_of, choice, decline, labels, million_copies, refer, rising, staircase,
+  term,
 }
 
 // Returns a line for the kind of answer, and one for each room.
@@ -150,4 +152,47 @@ test "rooms and their problems are printed for people to read" {
     == "the question doesn't allow the suggestion's change to x"
   expect "{Problem.outcome_not_reached("approve")}"
     == "the suggestion doesn't get the outcome approve"
+}
+
+test "a long run takes few tries, even if each of its values has a row" {
+  var rows = List.filled_by(20_000, at => approve([("x", :between(at + 1, at + 1))]))
+  var rng = random.new(1)
+  if each(false, true) { rng.shuffle(edit rows) }
+  (rules, question) = case_of([rising("x", 1_000_000)], rows)
+  expect lines(rooms(rules, question, raise([("x", 1)]), budget: 2))
+    == ["complete", "x: 1 up to 20000"]
+}
+
+test "so does a long list of choices, whether one row refuses them or each has its own" {
+  codes = labels("p", 20_000)
+  odd = List.filled_by(10_000, at => codes[2 * at + 1])
+  even = List.filled_by(10_000, at => codes[2 * at])
+  lists: List<List<Text>> = if each(false, true) { [even] } else { even.map(code => [code]) }
+  rows = lists.map(listed => decline([("postcode", :one_of(listed))])) + [approve([])]
+  (rules, question) = case_of([choice("postcode", codes, 1)], rows)
+  values = Extent.choices(odd.map(code => :label(code)))
+  expect rooms(rules, question, ways((rules, question))[0], budget: 2)
+    == :complete([Room { field: "postcode", values }])
+}
+
+test "wanted rows aren't told apart if nothing after them refuses" {
+  names = labels("f", 40)
+  var rows = List.filled_by(20, at => {
+    approve([(names[2 * at], :at_most(5)), (names[2 * at + 1], :at_most(5))])
+  })
+
+  rows.push(approve([]))
+  (rules, question) = case_of(names.map(name => rising(name, 10)), rows)
+  expect lines(rooms(rules, question, raise(names.map(name => (name, 1))), budget: 40))
+    == ["complete"] + names.map(name => "{name}: 1 up to 10")
+}
+
+test "refusals past the end of a run take no tries" {
+  rows = List.filled_by(1_000, at => {
+    decline([("x", :at_least(at + 1)), ("y", :at_least(2_000 - at))])
+  })
+
+  (rules, question) = case_of([rising("x", 9_000), rising("y", 9_000)], rows + [approve([])])
+  expect lines(rooms(rules, question, raise([("x", 1), ("y", 1)]), budget: 3))
+    == ["complete", "x: 1 up to 9000", "y: 1 up to 1000"]
 }

@@ -1,6 +1,6 @@
 // Compares a table with the same one after a refusing row has been split into bands.
 import random
-import whatif { Cost, Field, Question, Row, Table, Test, Value, suggest }
+import whatif { Cost, Field, Question, Row, Table, Test, Value, rooms, suggest }
 
 // Each field has this many values. The first two are numbers, and the others are labels.
 const size = 60
@@ -96,9 +96,9 @@ fn all_advice(rules: Table, question: Question) -> Set<Text>? {
   Set.of(found.map(suggestion => "{suggestion}"))
 }
 
-fn tries_needed(rules: Table, question: Question) -> Int {
+fn tries_needed(rules: Table, question: Question, different_ways: Bool) -> Int {
   var budget = 0
-  while suggest(rules, question, budget: budget) is :out_of_budget(_) { budget += 1 }
+  while suggest(rules, question, 3, budget, different_ways) is :out_of_budget(_) { budget += 1 }
   budget
 }
 
@@ -121,11 +121,23 @@ fn compare_after_split(seed: u32) {
   question = random_question(edit rng)
   expect all_advice(split, question) == all_advice(whole, question)
 
-  needed = tries_needed(whole, question)
-  expect suggest(split, question, budget: needed + needed / 4 + 2) is not :out_of_budget(_)
+  for different_ways in [false, true] {
+    budget = a_little_over(tries_needed(whole, question, different_ways))
+    expect suggest(split, question, 3, budget, different_ways) is not :out_of_budget(_)
+  }
+
+  :complete(found) = suggest(whole, question) else return
+  for suggestion in found {
+    var needed = 0
+    while rooms(whole, question, suggestion, needed) is :out_of_budget(_) { needed += 1 }
+    expect rooms(split, question, suggestion, a_little_over(needed))
+      == rooms(whole, question, suggestion)
+  }
 }
 
-test "splitting a refusal into bands keeps the advice, and about the budget that it needs" (
+fn a_little_over(tries: Int) -> Int { tries + tries / 4 + 2 }
+
+test "splitting a refusal into bands keeps the advice and its rooms, and about their budgets" (
   seed: u32,
 ) {
   set_time_limit(120s)
