@@ -146,7 +146,12 @@ fn Widening.examine(edit self, doubt: Doubt, whole: Region, region: Region, poin
 
   obstacles.sort_with(is_harder)
   if obstacles.first() is some(hardest) {
-    removed = hardest.region.ordered_by(exit_counts(obstacles, @axes.size))
+    removed = if hardest.exit_fields == [@field] {
+      @cleared_across(region, point, doubt.approval_count)
+    } else {
+      hardest.region.ordered_by(exit_counts(obstacles, @axes.size))
+    }
+
     pieces = region.without(removed)
     split = Frozen.of(Split { whole: @allowance.keep(doubt.piece, whole), removed })
     for index, piece in pieces { @add_doubt(:cut(split, index), piece, doubt.approval_count) }
@@ -155,6 +160,26 @@ fn Widening.examine(edit self, doubt: Doubt, whole: Region, region: Region, poin
     @box.narrow(@field, Frozen.of(lost.complement()))
     @doubts.push(doubt, is_nearer)
   }
+}
+
+// Returns the field's positions at which one approval or another holds all of the region. Cutting
+// those out together saves each doubt from crossing a long run of approvals one by one.
+fn Widening.cleared_across(self, region: Region, point: [Int], approval_count: Size) -> Region {
+  reach = @axes[@field].reach()
+  var cleared = List<IntSet>()
+  for approval in @approvals[..approval_count] {
+    if not approval.has_apart_from(@field, point) { continue }
+    spans_region = approval.limits.all(limit => {
+      limit.field == @field
+        or @axes[limit.field].nearest(region.allowed_outside(limit.field, limit.values)) is none
+    })
+
+    if spans_region { cleared.push(approval.allowed(@field, reach)) }
+  }
+
+  var across = Region.everything()
+  across.narrow(@field, Frozen.of(IntSet.union_of(cleared)))
+  across
 }
 
 // Returns positions that the room can't have, given a point of the region that loses. A run ends

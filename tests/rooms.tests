@@ -163,7 +163,19 @@ test "a long run takes few tries, even if each of its values has a row" {
     == ["complete", "x: 1 up to 20000"]
 }
 
-test "so does a long list of choices, whether one row refuses them or each has its own" {
+test "a refusal crosses all the wanted rows that hide it in one try" {
+  var rows = List<Row>()
+  for at in 1..=500 {
+    rows.push(approve([("x", :between(100 * at, 100 * at + 99))]))
+    rows.push(decline([("x", :at_most(100 * at))]))
+  }
+
+  (rules, question) = case_of([rising("x", 1_000_000)], rows)
+  expect lines(rooms(rules, question, raise([("x", 100)]), budget: 502))
+    == ["complete", "x: 100 up to 50099"]
+}
+
+test "a long list of choices takes few tries, whether one row refuses them or each has its own" {
   codes = labels("p", 20_000)
   odd = List.filled_by(10_000, at => codes[2 * at + 1])
   even = List.filled_by(10_000, at => codes[2 * at])
