@@ -142,11 +142,41 @@ pub fn suggest(
 
   // Any other input that would work either asks for all that some suggestion does, or is no easier
   // than any of them. That's only left out if there was no room for it, or no budget.
-  claim if succeeds and result is not :already_wanted {
+  claim if succeeds and not different_ways and result is not :already_wanted {
     found = advice.suggestions_in(result)
     every other: Input {
       if meaning.would_work(rule_table, asked, other) and every suggestion in found {
         not meaning.asks_for_all(rule_table, asked, other, suggestion.applied_to(asked.input))
+      } {
+        (found.size == count or result is :out_of_budget(_)) and every suggestion in found {
+          meaning.is_no_harder(rule_table, asked, suggestion.applied_to(asked.input), other)
+        }
+      }
+    }
+  }
+
+  // With different ways, none makes all the moves of an earlier one.
+  claim if succeeds and different_ways {
+    every at, later in advice.suggestions_in(result) {
+      every earlier in advice.suggestions_in(result)[..at] {
+        not meaning.makes_all_moves(
+          rule_table,
+          asked,
+          later.applied_to(asked.input),
+          earlier.applied_to(asked.input),
+        )
+      }
+    }
+  }
+
+  // Any other input that would work either makes all the moves of a suggestion that's no harder, or
+  // is no easier than any of them. Again, that's only left out for lack of room or budget.
+  claim if succeeds and different_ways and result is not :already_wanted {
+    found = advice.suggestions_in(result)
+    every other: Input {
+      if meaning.would_work(rule_table, asked, other) and every suggestion in found {
+        not (meaning.makes_all_moves(rule_table, asked, other, suggestion.applied_to(asked.input))
+          and meaning.is_no_harder(rule_table, asked, suggestion.applied_to(asked.input), other))
       } {
         (found.size == count or result is :out_of_budget(_)) and every suggestion in found {
           meaning.is_no_harder(rule_table, asked, suggestion.applied_to(asked.input), other)
@@ -182,6 +212,14 @@ pub fn suggest(
   claim never panics except [axis.Effort.plus]
 
   answer = advice.answer(rule_table, asked, count, budget, different_ways)
+  prove every suggestion in advice.suggestions_in(answer) {
+    every reached: Input {
+      if question.lead_to(asked.input, suggestion.changes, reached) { rule_table.takes(reached) }
+    }
+  } by {
+    meaning.changed_input_is_taken(rule_table, asked, suggestion.changes, reached)
+  }
+
   if not promises.are_kept(rule_table, asked, advice.suggestions_in(answer)) {
     panic("whatif found a suggestion that breaks its promises")
   }

@@ -6,9 +6,9 @@ import ./axis { Axis }
 import ./fields { Domain }
 import ./meaning {
   are_fair, asks_for_all, comes_before, cost_to, field_cost, field_steps, fits, is_fair, is_least,
-  is_no_harder, is_possible, place_in, steps_to, would_work,
+  is_no_harder, is_possible, makes_all_moves, place_in, steps_to, would_work,
 }
-import ./points { includes, is_in_reach, price_of, steps_of, weight_of }
+import ./points { includes, is_in_reach, price_of, repeats, steps_of, weight_of }
 import ./problems { Problem }
 import ./question { Change, Question, Suggestion, lead_to }
 import ./rules { Input, Table, first_outcome, gives, stands_for }
@@ -56,8 +56,10 @@ pub fn answer(rules: Table, question: Question, count: Int, budget: Int, by_move
 
   claim if succeeds and result is not :already_wanted {
     is_all = result is :complete(found) and found.size != count
-    miss_nothing(rules, question, suggestions_in(result), is_all)
+    miss_nothing(rules, question, by_moves, suggestions_in(result), is_all)
   }
+
+  claim if succeeds and by_moves { are_different(rules, question, suggestions_in(result)) }
 
   claim if succeeds and count >= 0 { suggestions_in(result).size <= count }
   claim if succeeds and count >= 0 and result is :out_of_budget(found) { found.size < count }
@@ -73,8 +75,9 @@ pub fn answer(rules: Table, question: Question, count: Int, budget: Int, by_move
   found = find_ways(axes, marked, count, budget, by_moves)
   suggestions = found.ways.map(way => suggestion_for(rules, axes, way))
   proof {
-    terms = Terms { rules, question, axes, marked }
+    terms = Terms { rules, question, by_moves, axes, marked }
     suggestions_are_sound(terms, found.ways, suggestions)
+    suggestions_are_different(terms, found.ways, suggestions)
     changes_are_fair(terms, found.ways, suggestions)
     first_is_cheapest(terms, found.ways, suggestions)
     nothing_is_missed(
@@ -136,7 +139,7 @@ fn suggestion_for(rules: Table, axes: [Axis], way: Way) -> Suggestion {
   Suggestion { changes, cost: way.effort.cost }
 }
 
-// These two sum up suggest's claims. A proof can't suppose that `applied_to` returns, since a Map
+// These three sum up suggest's claims. A proof can't suppose that `applied_to` returns, since a Map
 // may fill up, so they're about any input that a suggestion's changes lead to.
 pub spec fn are_sound(rules: Table, question: Question, suggestions: [Suggestion]) -> Bool {
   every at, suggestion in suggestions {
@@ -157,32 +160,64 @@ pub spec fn are_sound(rules: Table, question: Question, suggestions: [Suggestion
   }
 }
 
+pub spec fn are_different(rules: Table, question: Question, suggestions: [Suggestion]) -> Bool {
+  every j in 0..suggestions.size {
+    every i in 0..j {
+      every first: Input {
+        every second: Input {
+          if lead_to(question.input, suggestions[i].changes, first)
+              and lead_to(question.input, suggestions[j].changes, second) {
+            not makes_all_moves(rules, question, second, first)
+          }
+        }
+      }
+    }
+  }
+}
+
 pub spec fn miss_nothing(
   rules: Table,
   question: Question,
+  by_moves: Bool,
   suggestions: [Suggestion],
   is_all: Bool,
 ) -> Bool {
   every other: Input {
     if would_work(rules, question, other) {
-      includes_one(rules, question, suggestions, other)
+      repeats_one(rules, question, by_moves, suggestions, other)
         or (not is_all and is_no_easier(rules, question, suggestions, other))
     }
   }
 }
 
-spec fn includes_one(
+spec fn repeats_one(
   rules: Table,
   question: Question,
+  by_moves: Bool,
   suggestions: [Suggestion],
   other: Input,
 ) -> Bool {
   any suggestion in suggestions {
     every reached: Input {
       if lead_to(question.input, suggestion.changes, reached) {
-        asks_for_all(rules, question, other, reached)
+        is_repeat(rules, question, by_moves, other, reached)
+          and is_no_harder(rules, question, reached, other)
       }
     }
+  }
+}
+
+spec fn is_repeat(
+  rules: Table,
+  question: Question,
+  by_moves: Bool,
+  far: Input,
+  near: Input,
+) -> Bool {
+  if by_moves {
+    makes_all_moves(rules, question, far, near)
+  } else {
+    asks_for_all(rules, question, far, near)
   }
 }
 

@@ -107,6 +107,9 @@ pub fn Axis.at_or_past(self, position: Int) -> IntSet {
 // lowering it, or switching it to any other choice.
 pub fn Axis.same_move(self, position: Int) -> IntSet {
   require @can_reach(position) and position != @start
+  claim every other: Int {
+    if @reaches(other) { result.holds(other) == @moves_like(other, position) }
+  }
 
   if not @is_ordered { return IntSet.between(@start, @start).complement() }
   if position > @start {
@@ -157,4 +160,13 @@ pub spec fn Axis.weight(self, position: Int) -> Int {
 // Whether a move to `far` does all that a move to `near` does.
 pub spec fn Axis.includes(self, far: Int, near: Int) -> Bool {
   near == @start or near == far or (@is_ordered and (@start < near < far or far < near < @start))
+}
+
+// Whether going to `far` makes the move that going to `near` does, however far each goes.
+pub spec fn Axis.moves_like(self, far: Int, near: Int) -> Bool {
+  near == @start or (far != @start and (not @is_ordered or (far > @start) == (near > @start)))
+}
+
+pub spec fn Axis.repeats(self, by_moves: Bool, far: Int, near: Int) -> Bool {
+  if by_moves { @moves_like(far, near) } else { @includes(far, near) }
 }

@@ -111,6 +111,20 @@ pub spec fn asks_for_all(rules: Table, question: Question, far: Input, near: Inp
   }
 }
 
+// Whether `other` raises, lowers or switches each field that `shown` does, by any amount and to any
+// choice.
+pub spec fn makes_all_moves(rules: Table, question: Question, other: Input, shown: Input) -> Bool {
+  every domain in rules.domains {
+    from = place_in(domain, question.input)
+    (advised, made) = (place_in(domain, shown), place_in(domain, other))
+    if domain.kind is :choices(_) {
+      advised == from or made != from
+    } else {
+      (advised <= from or made > from) and (advised >= from or made < from)
+    }
+  }
+}
+
 pub spec fn place_in(domain: Domain, input: Input) -> Int {
   if input.get(domain.name) is some(value) { domain.kind.place(value) } else { 0 }
 }
@@ -150,4 +164,17 @@ pub proof fn least_needs_every_change(
   prove every at, change in changes { at == left_out or change.field != field }
   prove short.get(field) == question.input.get(field) and reached.get(field) == changes[left_out].to
   prove every name: Text { name == field or short.get(name) == reached.get(name) }
+}
+
+// Fair changes name no field that the table lacks, so the table takes the input that they lead to.
+pub proof fn changed_input_is_taken(
+  rules: Table,
+  question: Question,
+  changes: [Change],
+  reached: Input,
+) {
+  require rules.takes(question.input), lead_to(question.input, changes, reached)
+  require every change in changes { is_fair(rules, question, change) }
+  require is_possible(rules, question, reached)
+  claim rules.takes(reached)
 }

@@ -28,6 +28,14 @@ pub spec fn includes(axes: [Axis], far: [Int], near: [Int]) -> Bool {
     and every field in 0..axes.size { axes[field].includes(far[field], near[field]) }
 }
 
+// Whether `far` isn't worth offering after `near`. That's if it includes it, or with by_moves, if
+// it just makes all of its moves.
+pub spec fn repeats(axes: [Axis], by_moves: Bool, far: [Int], near: [Int]) -> Bool {
+  far.size == axes.size
+    and near.size == axes.size
+    and every field in 0..axes.size { axes[field].repeats(by_moves, far[field], near[field]) }
+}
+
 // Whether the point is in the region, and none of its positions could be swapped for a cheaper one.
 pub spec fn is_cheapest_in(axes: [Axis], region: Region, point: [Int]) -> Bool {
   is_in_reach(axes, point) and region.holds(point) and every field in 0..axes.size {

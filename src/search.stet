@@ -19,7 +19,7 @@ import ./obstacles {
   Obstacle, bound_is_low_enough, exit_counts, extra_after_first, is_bound_for, is_harder, obstacle,
 }
 import ./piece { Allowance, Piece, Split }
-import ./points { includes, is_cheapest_in, is_in_reach, price_of, steps_of, weight_of }
+import ./points { includes, is_cheapest_in, is_in_reach, price_of, repeats, steps_of, weight_of }
 import ./region { Region }
 
 pub data Rule { region: Region, is_wanted: Bool }
@@ -52,14 +52,14 @@ type Search {
   allowance: Allowance = Allowance.new(),
 }
   claim is_heap(@branches.items(), comes_first)
-  claim every branch in @branches.items() { branch.is_sound(@axes, @blockers, @ways) }
+  claim every branch in @branches.items() { branch.is_sound(@axes, @by_moves, @blockers, @ways) }
   claim every region in @blockers { region.is_within(@axes.size) }
   claim every region in @covered { region.is_within(@axes.size) }
   claim @covered.size == @ways.size
   claim every at, region in @covered {
     every point: List<Int> {
       if is_in_reach(@axes, point) {
-        region.holds(point) == includes(@axes, point, @ways[at].point)
+        region.holds(point) == repeats(@axes, @by_moves, point, @ways[at].point)
       }
     }
   }
@@ -77,11 +77,13 @@ internal fn find_ways(
   by_moves: Bool = false,
 ) -> Found {
   proved require every rule in rules { rule.region.is_within(axes.size) }
-  claim are_best(axes, rules, result.ways)
+  claim are_best(axes, by_moves, rules, result.ways)
   claim if count >= 0 { result.ways.size <= count }
 
   // If it says that it's complete with fewer ways than that, there are no others.
-  claim if result.is_complete and result.ways.size != count { are_all(axes, rules, result.ways) }
+  claim if result.is_complete and result.ways.size != count {
+    are_all(axes, by_moves, rules, result.ways)
+  }
 
   // It keeps to its budget, and only gives up when that's all spent.
   claim Search.explore.calls.size <= max(budget, 0)
@@ -93,7 +95,7 @@ internal fn find_ways(
   // The refusals are the unwanted rules since the last wanted one.
   var search = Search { axes, by_moves }, refusals = List<Region>()
   for done, rule in rules {
-    invariant search.axes == axes and search.ways.is_empty()
+    invariant search.axes == axes and search.by_moves == by_moves and search.ways.is_empty()
     invariant every point: List<Int> {
       if is_in_reach(axes, point) {
         (is_blocked(search.blockers, search.blockers.size, point) or is_in_any(refusals, point))
@@ -119,23 +121,27 @@ internal fn find_ways(
 
   // The queued branches hold exactly the points that win and are still left to find.
   for tries in 0..budget {
+    invariant 0 <= skips_left <= (rules.size + tries) * skips_per_try
     invariant Search.explore.calls.size == tries and Search.obstacles_at.calls.size <= tries
-    invariant search.axes == axes and are_best(axes, rules, search.ways)
+    invariant search.axes == axes and search.by_moves == by_moves
+    invariant are_best(axes, by_moves, rules, search.ways)
     invariant every point: List<Int> {
-      if is_left(axes, search.ways, point) { search.is_pending(point) == wins(rules, point) }
+      if is_left(axes, by_moves, search.ways, point) {
+        search.is_pending(point) == wins(rules, point)
+      }
     }
 
     if search.ways.size == count { break }
     branch = search.branches.pop(comes_first) else break
     prove every other in search.branches.items() { branch.floor.weight() <= other.floor.weight() }
     prove every point: List<Int> {
-      if is_left(axes, search.ways, point) {
+      if is_left(axes, by_moves, search.ways, point) {
         wins(rules, point) == (search.is_pending(point) or branch.admits(search.blockers, point))
       }
     }
 
     prove every point: List<Int> {
-      if is_left(axes, search.ways, point) and wins(rules, point) {
+      if is_left(axes, by_moves, search.ways, point) and wins(rules, point) {
         branch.floor.weight() <= weight_of(axes, point)
       }
     }
@@ -143,7 +149,7 @@ internal fn find_ways(
     search.explore(branch)
     if by_moves and search.ways.size != count {
       skips_left += skips_per_try
-      while skips_left > 0 and search.skip_near_copy() { skips_left -= 1 }
+      skips_left = search.skip_near_copies(skips_left)
     }
   }
 
@@ -154,18 +160,18 @@ internal fn find_ways(
 // Tries the branch's cheapest point. Either that's the next way, or nothing is found. All else that
 // was left in the branch is queued again.
 fn Search.explore(edit self, take branch: Branch) {
-  proved require branch.is_sound(@axes, @blockers, @ways)
+  proved require branch.is_sound(@axes, @by_moves, @blockers, @ways)
   claim Search.obstacles_at.calls.size <= 1
-  claim @axes == old @axes and identical(@blockers, old @blockers)
+  claim @axes == old @axes and @by_moves == old @by_moves and identical(@blockers, old @blockers)
   claim identical(@ways, old @ways)
     or (@ways.last() is some(way)
       and identical(@ways, old @ways + [way])
       and way.is_true(@axes)
-      and is_left(@axes, old @ways, way.point)
+      and is_left(@axes, @by_moves, old @ways, way.point)
       and branch.admits(@blockers, way.point)
       and weight_of(@axes, way.point) <= branch.floor.weight())
   claim every point: List<Int> {
-    if is_left(@axes, @ways, point) {
+    if is_left(@axes, @by_moves, @ways, point) {
       @is_pending(point) == ((old self).is_pending(point) or branch.admits(@blockers, point))
     }
   }
@@ -198,10 +204,30 @@ fn Search.explore(edit self, take branch: Branch) {
   }
 }
 
+// Skips until the next branch is worth a try, or it has no skips left. Returns how many it has
+// left.
+fn Search.skip_near_copies(edit self, skips: i128) -> i128 {
+  proved require skips >= 0
+  claim 0 <= result <= skips and @has_same_left(old self)
+
+  var left = skips
+  while left > 0 {
+    decreases left
+    invariant 0 <= left <= skips and @has_same_left(old self)
+
+    if not @skip_near_copy() { break }
+    left -= 1
+  }
+
+  left
+}
+
 // Cuts one way's near copies out of the next branch, if its cheapest point is one of them or is
 // just a move away, and returns whether it did. Otherwise a staircase of rows would take a try for
 // each.
 fn Search.skip_near_copy(edit self) -> Bool {
+  claim @has_same_left(old self)
+
   if @covered.is_empty() { return false }
   branch = copy (@branches.peek() else return false)
   region = branch.piece.region()
@@ -231,10 +257,10 @@ fn Search.obstacles_at(self, point: [Int], branch: Branch, within: Region) -> Li
   proved require branch.piece.stands_for(within) and is_cheapest_in(@axes, within, point)
   proved require branch.blocker_count <= @blockers.size
   claim match result {
-    some([]) => is_left(@axes, @ways, point) and branch.admits(@blockers, point)
+    some([]) => is_left(@axes, @by_moves, @ways, point) and branch.admits(@blockers, point)
     some(obstacles) => every found in obstacles { @is_in_the_way(found, branch, within, point) }
     none => every other: List<Int> {
-      not (is_left(@axes, @ways, other) and branch.admits(@blockers, other))
+      not (is_left(@axes, @by_moves, @ways, other) and branch.admits(@blockers, other))
     }
   }
 
@@ -278,17 +304,18 @@ fn Search.add_pieces(
     }
   }
 
-  proved require branch.is_sound(@axes, @blockers, @ways) and remaining.weight() >= 0
+  proved require branch.is_sound(@axes, @by_moves, @blockers, @ways) and remaining.weight() >= 0
   proved require every piece in pieces { @takes_more(piece, branch.blocker_count, remaining) }
   proved require every point: List<Int> {
-    if is_left(@axes, @ways, point) and not is_blocked(@blockers, branch.blocker_count, point) {
+    if is_left(@axes, @by_moves, @ways, point)
+        and not is_blocked(@blockers, branch.blocker_count, point) {
       pieces.any(piece => piece.holds(point)) == branch.piece.holds(point)
     }
   }
 
   claim @only_queued(old self)
   claim every point: List<Int> {
-    if is_left(@axes, @ways, point) {
+    if is_left(@axes, @by_moves, @ways, point) {
       @is_pending(point) == ((old self).is_pending(point) or branch.admits(@blockers, point))
     }
   }
@@ -296,7 +323,7 @@ fn Search.add_pieces(
   split = Frozen.of(Split { whole: @allowance.keep(branch.piece, whole), removed })
   for done, piece in pieces {
     invariant every point: List<Int> {
-      if is_left(@axes, @ways, point) {
+      if is_left(@axes, @by_moves, @ways, point) {
         @is_pending(point)
           == ((old self).is_pending(point)
             or (pieces[..done].any(added => added.holds(point))
@@ -323,7 +350,7 @@ fn Search.add_branch(
   proved require blocker_count <= @blockers.size and remaining.weight() >= 0
   proved require @takes_more(region, blocker_count, remaining)
   proved require every point: List<Int> {
-    if is_left(@axes, @ways, point)
+    if is_left(@axes, @by_moves, @ways, point)
         and region.holds(point)
         and not is_blocked(@blockers, blocker_count, point) {
       floor.weight() <= weight_of(@axes, point)
@@ -422,7 +449,9 @@ fn covered_by(axes: [Axis], way: Way, by_moves: Bool) -> Region {
   proved require way.is_true(axes)
   claim result.is_within(axes.size)
   claim every point: List<Int> {
-    if is_in_reach(axes, point) { result.holds(point) == includes(axes, point, way.point) }
+    if is_in_reach(axes, point) {
+      result.holds(point) == repeats(axes, by_moves, point, way.point)
+    }
   }
 
   var region = Region.everything()
@@ -430,14 +459,14 @@ fn covered_by(axes: [Axis], way: Way, by_moves: Bool) -> Region {
     invariant every point: List<Int> {
       if is_in_reach(axes, point) {
         region.holds(point) == every made in way.moves[..done] {
-          made.field < axes.size and axes[made.field].includes(point[made.field], made.to)
+          made.field < axes.size and axes[made.field].repeats(by_moves, point[made.field], made.to)
         }
       }
     }
 
     axis = axes[move.field]
-    repeats = if by_moves { axis.same_move(move.to) } else { axis.at_or_past(move.to) }
-    region.narrow(move.field, Frozen.of(repeats))
+    repeating = if by_moves { axis.same_move(move.to) } else { axis.at_or_past(move.to) }
+    region.narrow(move.field, Frozen.of(repeating))
   }
 
   region
@@ -465,23 +494,25 @@ spec fn lead_to(axes: [Axis], moves: [Move], point: [Int]) -> Bool {
     }
 }
 
-// Whether each way is a lightest of those that win and don't include an earlier one.
-pub spec fn are_best(axes: [Axis], rules: [Rule], ways: [Way]) -> Bool {
+// Whether each way is a lightest of those that win and don't repeat an earlier one.
+pub spec fn are_best(axes: [Axis], by_moves: Bool, rules: [Rule], ways: [Way]) -> Bool {
   every at, way in ways {
     way.is_true(axes)
       and wins(rules, way.point)
-      and is_left(axes, ways[..at], way.point)
+      and is_left(axes, by_moves, ways[..at], way.point)
       and every point: List<Int> {
-        if is_left(axes, ways[..at], point) and wins(rules, point) {
+        if is_left(axes, by_moves, ways[..at], point) and wins(rules, point) {
           weight_of(axes, way.point) <= weight_of(axes, point)
         }
       }
   }
 }
 
-// Whether each point that wins includes one of the ways.
-pub spec fn are_all(axes: [Axis], rules: [Rule], ways: [Way]) -> Bool {
-  every point: List<Int> { not (is_left(axes, ways, point) and wins(rules, point)) }
+// Whether each point that wins repeats one of the ways.
+pub spec fn are_all(axes: [Axis], by_moves: Bool, rules: [Rule], ways: [Way]) -> Bool {
+  every point: List<Int> {
+    not (is_left(axes, by_moves, ways, point) and wins(rules, point))
+  }
 }
 
 // Whether a wanted rule holds the point, and no unwanted one does before it.
@@ -497,7 +528,7 @@ spec fn is_refused(rules: [Rule], rule_count: Int, point: [Int]) -> Bool {
   }
 }
 
-// Whether the point is in reach, and doesn't ask for all that one of the ways does.
-pub spec fn is_left(axes: [Axis], ways: [Way], point: [Int]) -> Bool {
-  is_in_reach(axes, point) and every way in ways { not includes(axes, point, way.point) }
+// Whether the point is in reach, and doesn't repeat one of the ways.
+pub spec fn is_left(axes: [Axis], by_moves: Bool, ways: [Way], point: [Int]) -> Bool {
+  is_in_reach(axes, point) and every way in ways { not repeats(axes, by_moves, point, way.point) }
 }

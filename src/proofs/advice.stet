@@ -1,7 +1,13 @@
 part of advice
 
 // A question, beside the same question in the search's terms.
-spec data Terms { rules: Table, question: Question, axes: List<Axis>, marked: List<Rule> }
+spec data Terms {
+  rules: Table,
+  question: Question,
+  by_moves: Bool,
+  axes: List<Axis>,
+  marked: List<Rule>,
+}
 
 spec fn Terms.are_faithful(self) -> Bool {
   are_axes_for(@rules, @question, @axes)
@@ -54,7 +60,7 @@ spec fn describes(rules: Table, axes: [Axis], suggestion: Suggestion, way: Way) 
 // terms.
 spec fn Terms.translate(self, ways: [Way], suggestions: [Suggestion]) -> Bool {
   @are_faithful()
-    and are_best(@axes, @marked, ways)
+    and are_best(@axes, @by_moves, @marked, ways)
     and suggestions.size == ways.size
     and every at, suggestion in suggestions { describes(@rules, @axes, suggestion, ways[at]) }
 }
@@ -94,6 +100,31 @@ proof fn suggestions_are_sound(terms: Terms, ways: [Way], suggestions: [Suggesti
     }
   } by {
     ways_are_in_order(terms, ways, i, j, first, second)
+  }
+}
+
+proof fn suggestions_are_different(terms: Terms, ways: [Way], suggestions: [Suggestion]) {
+  spec rules = terms.rules
+
+  require terms.translate(ways, suggestions)
+
+  claim if terms.by_moves { are_different(rules, terms.question, suggestions) }
+
+  changes_reach_points(terms, ways, suggestions)
+  prove every j in 0..ways.size {
+    every i in 0..j {
+      every first: Input {
+        every second: Input {
+          if stands_for(rules.domains, ways[i].point, first)
+              and stands_for(rules.domains, ways[j].point, second) {
+            not is_repeat(rules, terms.question, terms.by_moves, second, first)
+          }
+        }
+      }
+    }
+  } by {
+    search.best_are_in_order(terms.axes, terms.by_moves, terms.marked, ways, i, j)
+    repeats_agree(terms, ways[i].point, first, ways[j].point, second)
   }
 }
 
@@ -137,13 +168,13 @@ proof fn nothing_is_missed(terms: Terms, ways: [Way], suggestions: [Suggestion],
   spec question = terms.question
 
   require terms.translate(ways, suggestions)
-  require not is_all or search.are_all(terms.axes, terms.marked, ways)
+  require not is_all or search.are_all(terms.axes, terms.by_moves, terms.marked, ways)
 
-  claim miss_nothing(rules, question, suggestions, is_all)
+  claim miss_nothing(rules, question, terms.by_moves, suggestions, is_all)
 
   prove every other: Input {
     if would_work(rules, question, other) {
-      includes_one(rules, question, suggestions, other)
+      repeats_one(rules, question, terms.by_moves, suggestions, other)
         or (not is_all and is_no_easier(rules, question, suggestions, other))
     }
   } by {
@@ -151,7 +182,7 @@ proof fn nothing_is_missed(terms: Terms, ways: [Way], suggestions: [Suggestion],
   }
 }
 
-// An input that works stands for a point that either includes a way, or is left to find.
+// An input that works stands for a point that either repeats a way, or is left to find.
 proof fn other_is_not_missed(terms: Terms, ways: [Way], suggestions: [Suggestion], other: Input) {
   spec rules = terms.rules
   spec question = terms.question
@@ -159,8 +190,8 @@ proof fn other_is_not_missed(terms: Terms, ways: [Way], suggestions: [Suggestion
 
   require terms.translate(ways, suggestions), would_work(rules, question, other)
 
-  claim includes_one(rules, question, suggestions, other)
-    or (not search.are_all(axes, terms.marked, ways)
+  claim repeats_one(rules, question, terms.by_moves, suggestions, other)
+    or (not search.are_all(axes, terms.by_moves, terms.marked, ways)
       and is_no_easier(rules, question, suggestions, other))
 
   point = point_of(rules, other)
@@ -169,16 +200,22 @@ proof fn other_is_not_missed(terms: Terms, ways: [Way], suggestions: [Suggestion
   prove every at, suggestion in suggestions {
     every reached: Input {
       if lead_to(question.input, suggestion.changes, reached) {
-        asks_for_all(rules, question, other, reached) == includes(axes, point, ways[at].point)
+        is_repeat(rules, question, terms.by_moves, other, reached)
+            == repeats(axes, terms.by_moves, point, ways[at].point)
           and is_no_harder(rules, question, reached, other)
             == (weight_of(axes, ways[at].point) <= weight_of(axes, point))
       }
     }
   } by {
     comparisons_agree(terms, ways[at].point, reached, point, other)
+    repeats_agree(terms, ways[at].point, reached, point, other)
   }
 
-  if is_left(axes, ways, point) { search.left_is_no_lighter(axes, terms.marked, ways, point) }
+  if is_left(axes, terms.by_moves, ways, point) {
+    search.left_is_no_lighter(axes, terms.by_moves, terms.marked, ways, point)
+  } else {
+    search.repeat_is_no_lighter(axes, terms.by_moves, terms.marked, ways, point)
+  }
 }
 
 proof fn changes_reach_points(terms: Terms, ways: [Way], suggestions: [Suggestion]) {
@@ -268,13 +305,23 @@ proof fn comparisons_agree(
   points.steps_are_few(axes, far_point)
 }
 
+proof fn repeats_agree(terms: Terms, near_point: [Int], near: Input, far_point: [Int], far: Input) {
+  require terms.are_faithful()
+  require stands_for(terms.rules.domains, near_point, near),
+    stands_for(terms.rules.domains, far_point, far)
+  claim is_repeat(terms.rules, terms.question, terms.by_moves, far, near)
+    == repeats(terms.axes, terms.by_moves, far_point, near_point)
+}
+
 proof fn ways_are_in_order(terms: Terms, ways: [Way], i: Int, j: Int, first: Input, second: Input) {
-  require terms.are_faithful(), are_best(terms.axes, terms.marked, ways), 0 <= i < j < ways.size
+  require terms.are_faithful(),
+    are_best(terms.axes, terms.by_moves, terms.marked, ways),
+    0 <= i < j < ways.size
   require stands_for(terms.rules.domains, ways[i].point, first)
   require stands_for(terms.rules.domains, ways[j].point, second)
   claim comes_before(terms.rules, terms.question, first, second)
 
-  search.best_are_in_order(terms.axes, terms.marked, ways, i, j)
+  search.best_are_in_order(terms.axes, terms.by_moves, terms.marked, ways, i, j)
   comparisons_agree(terms, ways[i].point, first, ways[j].point, second)
   comparisons_agree(terms, ways[j].point, second, ways[i].point, first)
 }
@@ -282,7 +329,9 @@ proof fn ways_are_in_order(terms: Terms, ways: [Way], i: Int, j: Int, first: Inp
 proof fn way_is_least(terms: Terms, ways: [Way], at: Int, reached: Input) {
   spec rules = terms.rules
 
-  require terms.are_faithful(), are_best(terms.axes, terms.marked, ways), 0 <= at < ways.size
+  require terms.are_faithful(),
+    are_best(terms.axes, terms.by_moves, terms.marked, ways),
+    0 <= at < ways.size
   require stands_for(rules.domains, ways[at].point, reached)
 
   claim is_least(rules, terms.question, reached)
@@ -295,6 +344,6 @@ proof fn way_is_least(terms: Terms, ways: [Way], at: Int, reached: Input) {
   } by {
     point_is_faithful(terms, other)
     comparisons_agree(terms, point_of(rules, other), other, ways[at].point, reached)
-    search.best_is_least(terms.axes, terms.marked, ways, at, point_of(rules, other))
+    search.best_is_least(terms.axes, terms.by_moves, terms.marked, ways, at, point_of(rules, other))
   }
 }

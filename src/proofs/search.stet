@@ -11,7 +11,13 @@ spec fn Branch.admits(self, blockers: [Region], point: [Int]) -> Bool {
 
 // Whether the floor is at least what the branch's cheapest point takes, and at most what any way
 // that's left in it does.
-spec fn Branch.is_sound(self, axes: [Axis], blockers: [Region], ways: [Way]) -> Bool {
+spec fn Branch.is_sound(
+  self,
+  axes: [Axis],
+  by_moves: Bool,
+  blockers: [Region],
+  ways: [Way],
+) -> Bool {
   @blocker_count <= blockers.size
     and @piece.exists()
     and @piece.is_within(axes.size)
@@ -19,7 +25,7 @@ spec fn Branch.is_sound(self, axes: [Axis], blockers: [Region], ways: [Way]) -> 
       is_in_reach(axes, point) and @piece.holds(point) and weight_of(axes, point) <= @floor.weight()
     })
     and every point: List<Int> {
-      if is_left(axes, ways, point) and @admits(blockers, point) {
+      if is_left(axes, by_moves, ways, point) and @admits(blockers, point) {
         @floor.weight() <= weight_of(axes, point)
       }
     }
@@ -32,7 +38,9 @@ spec fn Search.is_pending(self, point: [Int]) -> Bool {
 // Whether nothing that's left to find in the branch is in the region.
 spec fn Search.avoids(self, region: Region, branch: Branch) -> Bool {
   every point: List<Int> {
-    if is_left(@axes, @ways, point) and branch.admits(@blockers, point) { not region.holds(point) }
+    if is_left(@axes, @by_moves, @ways, point) and branch.admits(@blockers, point) {
+      not region.holds(point)
+    }
   }
 }
 
@@ -52,7 +60,7 @@ spec fn Search.is_in_the_way(
 spec fn Search.takes_more(self, region: Region, blocker_count: Int, remaining: Effort) -> Bool {
   every point: List<Int> {
     every cheapest: List<Int> {
-      if is_left(@axes, @ways, point)
+      if is_left(@axes, @by_moves, @ways, point)
           and region.holds(point)
           and not is_blocked(@blockers, blocker_count, point)
           and is_cheapest_in(@axes, region, cheapest) {
@@ -64,7 +72,17 @@ spec fn Search.takes_more(self, region: Region, blocker_count: Int, remaining: E
 
 // Whether nothing but the queue has changed.
 spec fn Search.only_queued(self, before: Search) -> Bool {
-  @axes == before.axes and identical(@blockers, before.blockers) and identical(@ways, before.ways)
+  @axes == before.axes
+    and @by_moves == before.by_moves
+    and identical(@blockers, before.blockers)
+    and identical(@ways, before.ways)
+}
+
+// Whether the queue, however it has been rearranged, still holds the same points of those left.
+spec fn Search.has_same_left(self, before: Search) -> Bool {
+  @only_queued(before) and every point: List<Int> {
+    if is_left(@axes, @by_moves, @ways, point) { @is_pending(point) == before.is_pending(point) }
+  }
 }
 
 // This is bound_is_low_enough, for all the points of a piece at once.
@@ -91,7 +109,7 @@ proof fn piece_is_bounded(
 
   prove every point: List<Int> {
     every cheapest: List<Int> {
-      if is_left(search.axes, search.ways, point)
+      if is_left(search.axes, search.by_moves, search.ways, point)
           and piece.holds(point)
           and not is_blocked(search.blockers, branch.blocker_count, point)
           and is_cheapest_in(search.axes, piece, cheapest) {
@@ -103,9 +121,17 @@ proof fn piece_is_bounded(
   }
 }
 
-pub proof fn best_are_in_order(axes: [Axis], rules: [Rule], ways: [Way], i: Int, j: Int) {
-  require are_best(axes, rules, ways), 0 <= i < j < ways.size
+pub proof fn best_are_in_order(
+  axes: [Axis],
+  by_moves: Bool,
+  rules: [Rule],
+  ways: [Way],
+  i: Int,
+  j: Int,
+) {
+  require are_best(axes, by_moves, rules, ways), 0 <= i < j < ways.size
   claim weight_of(axes, ways[i].point) <= weight_of(axes, ways[j].point)
+  claim not repeats(axes, by_moves, ways[j].point, ways[i].point)
   claim not includes(axes, ways[j].point, ways[i].point)
   claim not includes(axes, ways[i].point, ways[j].point)
 
@@ -115,21 +141,57 @@ pub proof fn best_are_in_order(axes: [Axis], rules: [Rule], ways: [Way], i: Int,
 }
 
 // A winning point on the way to a best one would be lighter, and so would have been found first.
-pub proof fn best_is_least(axes: [Axis], rules: [Rule], ways: [Way], at: Int, point: [Int]) {
-  require are_best(axes, rules, ways), 0 <= at < ways.size
+pub proof fn best_is_least(
+  axes: [Axis],
+  by_moves: Bool,
+  rules: [Rule],
+  ways: [Way],
+  at: Int,
+  point: [Int],
+) {
+  require are_best(axes, by_moves, rules, ways), 0 <= at < ways.size
   require is_in_reach(axes, point), wins(rules, point), includes(axes, ways[at].point, point)
   claim point == ways[at].point
 
-  prove is_left(axes, ways[..at], point)
+  prove is_left(axes, by_moves, ways[..at], point)
 
   points.more_is_heavier(axes, ways[at].point, point)
 }
 
-pub proof fn left_is_no_lighter(axes: [Axis], rules: [Rule], ways: [Way], point: [Int]) {
-  require are_best(axes, rules, ways), is_left(axes, ways, point), wins(rules, point)
+pub proof fn left_is_no_lighter(
+  axes: [Axis],
+  by_moves: Bool,
+  rules: [Rule],
+  ways: [Way],
+  point: [Int],
+) {
+  require are_best(axes, by_moves, rules, ways),
+    is_left(axes, by_moves, ways, point),
+    wins(rules, point)
   require axes.size <= 1 << 48
-  claim not are_all(axes, rules, ways)
+  claim not are_all(axes, by_moves, rules, ways)
   claim every at, way in ways { weight_of(axes, way.point) <= weight_of(axes, point) } by {
-    prove is_left(axes, ways[..at], point)
+    prove is_left(axes, by_moves, ways[..at], point)
+  }
+}
+
+// Until the first way that a winning point repeats was found, that point was left to find.
+pub proof fn repeat_is_no_lighter(
+  axes: [Axis],
+  by_moves: Bool,
+  rules: [Rule],
+  ways: [Way],
+  point: [Int],
+) {
+  require are_best(axes, by_moves, rules, ways), is_in_reach(axes, point), wins(rules, point)
+  require not is_left(axes, by_moves, ways, point)
+  claim any way in ways {
+    repeats(axes, by_moves, point, way.point)
+      and weight_of(axes, way.point) <= weight_of(axes, point)
+  }
+
+  if ways.find_where(way => repeats(axes, by_moves, point, way.point)) is some(at) {
+    prove is_left(axes, by_moves, ways[..at], point)
+    prove weight_of(axes, ways[at].point) <= weight_of(axes, point)
   }
 }
