@@ -123,6 +123,7 @@ pub fn Axis.same_move(self, position: Int) -> IntSet {
 // the same way, or any choice but the present one.
 pub fn Axis.onward(self, position: Int) -> IntSet {
   require @can_reach(position) and position != @start
+  claim every other: Int { result.holds(other) == @is_onward(other, position) }
 
   if @is_ordered { @at_or_past(position) } else { @same_move(position).intersection(@reach()) }
 }
@@ -169,4 +170,16 @@ pub spec fn Axis.moves_like(self, far: Int, near: Int) -> Bool {
 
 pub spec fn Axis.repeats(self, by_moves: Bool, far: Int, near: Int) -> Bool {
   if by_moves { @moves_like(far, near) } else { @includes(far, near) }
+}
+
+// Whether `other` could be in the room of a field that's at this position.
+pub spec fn Axis.is_onward(self, other: Int, position: Int) -> Bool {
+  @reaches(other)
+    and if position == @start {
+      other == @start
+    } else if @is_ordered {
+      @includes(other, position)
+    } else {
+      other != @start
+    }
 }

@@ -54,7 +54,14 @@ pub fn IntSet.is_empty(self) -> Bool { @spans.is_empty() }
 pub fn IntSet.span_count(self) -> Size { @spans.size }
 
 // Returns the least member and the greatest.
-pub fn IntSet.ends(self) -> (Int, Int)? { ((try @spans.first()).low, (try @spans.last()).high) }
+pub fn IntSet.ends(self) -> (Int, Int)? {
+  claim if result is some((low, high)) { @holds(low) and @holds(high) }
+  claim every number: Int {
+    if @holds(number) { result is some((low, high)) and low <= number <= high }
+  }
+
+  ((try @spans.first()).low, (try @spans.last()).high)
+}
 
 pub fn IntSet.has(self, number: Int) -> Bool {
   claim result == @holds(number)

@@ -12,6 +12,8 @@ import ./rules { Input, Table, first_outcome }
 import ./widening { widen }
 
 pub fn find_rooms(rules: Table, question: Question, changes: [Change], budget: Int) -> Rooms {
+  require budget >= 0
+
   axes = axes_for(rules, question)
   target = rules.positions(followed(rules, question, changes))
   widened = widen(axes, marked_rules(rules, question.wanted), target, budget)

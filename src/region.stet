@@ -28,7 +28,10 @@ internal fn Region.has(self, point: [Int]) -> Bool {
 
 // Whether the point meets the limits on all the other fields.
 internal fn Region.has_apart_from(self, field: Size, point: [Int]) -> Bool {
-  proved require @is_within(point.size)
+  proved require @is_within(point.size) and field < point.size
+  claim every position: Int {
+    @holds(point.with_item_at(field, position)) == (result and @permits(field, position))
+  }
 
   @limits.all(limit => limit.field == field or limit.values.has(point[limit.field]))
 }

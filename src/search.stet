@@ -522,7 +522,7 @@ pub spec fn wins(rules: [Rule], point: [Int]) -> Bool {
   }
 }
 
-spec fn is_refused(rules: [Rule], rule_count: Int, point: [Int]) -> Bool {
+pub spec fn is_refused(rules: [Rule], rule_count: Int, point: [Int]) -> Bool {
   any at in 0..rules.size {
     at < rule_count and not rules[at].is_wanted and rules[at].region.holds(point)
   }

@@ -1,7 +1,7 @@
 part of search
 
 // Whether one of the first few blockers holds the point.
-spec fn is_blocked(blockers: [Region], blocker_count: Int, point: [Int]) -> Bool {
+pub spec fn is_blocked(blockers: [Region], blocker_count: Int, point: [Int]) -> Bool {
   any at in 0..blockers.size { at < blocker_count and blockers[at].holds(point) }
 }
 
