@@ -16,6 +16,7 @@ import ./src/question
 import ./src/room
 import ./src/rules
 import ./src/search
+import ./src/widening
 
 pub type Field = fields.Field
 pub type Kind = fields.Kind
@@ -239,5 +240,38 @@ pub fn rooms(
   suggestion: Suggestion,
   budget: Budget = 100_000,
 ) -> Rooms fails Problem {
+  claim succeeds
+    == (meaning.fits(rule_table, asked)
+      and meaning.are_allowed(rule_table, asked, suggestion.changes)
+      and rules.gives(rule_table.rows, suggestion.applied_to(asked.input), asked.wanted))
+
+  // Whatever someone picks from each room, all at once, is allowed and gets the outcome.
+  claim if succeeds {
+    every other: Input {
+      if meaning.is_pick(rule_table, asked, room.rooms_in(result), other) {
+        meaning.would_work(rule_table, asked, other)
+      }
+    }
+  }
+
+  // Each change has a room, which holds the suggested value.
+  claim if succeeds {
+    meaning.are_rooms_for(rule_table, asked, suggestion.changes, room.rooms_in(result))
+  }
+
+  // Unless the budget ran out, each room is as large as the earlier ones let it be.
+  claim if succeeds and result is :complete(found) {
+    meaning.are_largest(rule_table, asked, suggestion.changes, found)
+  }
+
+  // It makes no more tries than the budget allows, and only gives up when it has made them all.
+  claim widening.Widening.examine.calls.size <= budget
+  claim if succeeds and result is :out_of_budget(_) {
+    widening.Widening.examine.calls.size == budget
+  }
+
+  claim terminates
+  claim never panics except [axis.Effort.plus]
+
   leeway.find_rooms(rule_table, asked, suggestion.changes, budget)
 }

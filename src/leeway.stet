@@ -1,28 +1,58 @@
 // Puts a suggestion in the terms of the search for rooms, and its rooms back in the caller's.
 
-import ./advice { axes_for, marked_rules }
+part proofs/leeway
+
+import ./advice { Terms, axes_for, marked_rules, point_of, terms_agree }
 import ./axis { Axis }
 import ./fields { Domain, Value }
 import ./int_set { IntSet }
+import ./meaning {
+  are_allowed, are_largest, are_rooms_for, extent_has, field_number, fits, is_extent_for,
+  is_kept_out, is_pick, is_possible, is_trial, lies_onward, may_pick, suggested, would_work,
+}
+import ./points { is_in_reach }
 import ./problems { Problem }
 import ./promises { is_allowed }
-import ./question { Change, Question, with_changes }
-import ./room { Extent, Room, Rooms }
-import ./rules { Input, Table, first_outcome }
-import ./widening { widen }
+import ./question { Change, Question, lead_to, with_changes }
+import ./room { Extent, Room, Rooms, rooms_in }
+import ./rules { Input, Table, first_outcome, gives, stands_for }
+import ./search { wins }
+import ./widening { all_win, are_rooms, is_full, is_in_box, is_room, widen }
 
 pub fn find_rooms(rules: Table, question: Question, changes: [Change], budget: Int) -> Rooms {
   require budget >= 0
+  claim succeeds
+    == (fits(rules, question)
+      and are_allowed(rules, question, changes)
+      and gives(rules.rows, with_changes(question.input, changes), question.wanted))
+  claim if succeeds { are_rooms_for(rules, question, changes, rooms_in(result)) }
+  claim if succeeds {
+    every other: Input {
+      if is_pick(rules, question, rooms_in(result), other) { would_work(rules, question, other) }
+    }
+  }
+
+  claim if succeeds and result is :complete(found) { are_largest(rules, question, changes, found) }
+  claim widening.Widening.examine.calls.size <= budget
+  claim if succeeds and result is :out_of_budget(_) {
+    widening.Widening.examine.calls.size == budget
+  }
 
   axes = axes_for(rules, question)
-  target = rules.positions(followed(rules, question, changes))
-  widened = widen(axes, marked_rules(rules, question.wanted), target, budget)
+  reached = followed(rules, question, changes)
+  target = rules.positions(reached)
+  marked = marked_rules(rules, question.wanted)
+  spec terms = Terms { rules, question, by_moves: false, axes, marked }
+  proof terms_agree(terms, target, reached)
 
-  var rooms = List<Room>()
-  for field, domain in rules.domains {
-    if target[field] == axes[field].start { continue }
-    values = extent_of(domain, axes[field], target[field], widened.rooms[field])
-    rooms.push(Room { field: domain.name, values })
+  widened = widen(axes, marked, target, budget)
+  rooms = rooms_of(rules, axes, target, widened.rooms)
+  proof {
+    found = Translation { terms, changes, target, sets: widened.rooms, rooms }
+    prove found.is_faithful()
+    rooms_fit_changes(found)
+    picks_work(found)
+    if widened.is_complete { rooms_are_largest(found) }
   }
 
   if widened.is_complete { :complete(rooms) } else { :out_of_budget(rooms) }
@@ -31,13 +61,25 @@ pub fn find_rooms(rules: Table, question: Question, changes: [Change], budget: I
 // Returns the input that the changes lead to. They may be stale or made by hand, so this fails
 // unless they're allowed and get the wanted outcome.
 fn followed(rules: Table, question: Question, changes: [Change]) -> Input {
-  var changed = Set<Text>()
-  for change in changes {
-    if changed.has(change.field) or not is_allowed(rules, question, change) {
-      fail Problem.change_not_allowed(change.field)
+  proved require fits(rules, question)
+  claim succeeds
+    == (are_allowed(rules, question, changes)
+      and gives(rules.rows, with_changes(question.input, changes), question.wanted))
+  claim if succeeds {
+    lead_to(question.input, changes, result)
+      and rules.takes(result)
+      and would_work(rules, question, result)
+  }
+
+  var changed = Set<Size>()
+  for done, change in changes {
+    invariant are_allowed(rules, question, changes[..done])
+    invariant every field, domain in rules.domains {
+      changed.has(field) == any made in changes[..done] { made.field == domain.name }
     }
 
-    changed.add(change.field)
+    is_first = is_allowed(rules, question, change) and changed.add(rules.index_of(change.field))
+    if not is_first { fail Problem.change_not_allowed(change.field) }
   }
 
   reached = with_changes(question.input, changes)
@@ -45,23 +87,70 @@ fn followed(rules: Table, question: Question, changes: [Change]) -> Input {
     fail Problem.outcome_not_reached(question.wanted)
   }
 
+  prove is_possible(rules, question, reached)
+  proof meaning.changed_input_is_taken(rules, question, changes, reached)
   reached
 }
 
-fn extent_of(domain: Domain, axis: Axis, suggested: Int, room: IntSet) -> Extent {
-  if not axis.is_ordered {
-    var choices = List<Value>()
-    for position in domain.low..=domain.high {
-      if room.has(position) { choices.push(domain.value_at(position)) }
-    }
+// Returns a room for each field that the target moves.
+fn rooms_of(rules: Table, axes: [Axis], target: [Int], sets: [IntSet]) -> List<Room> {
+  proved require are_rooms(axes, target, sets) and axes.size == rules.domains.size
+  proved require every field, domain in rules.domains { is_axis_in(domain, axes[field]) }
+  claim describe(rules, axes, target, sets, result, axes.size)
 
+  var rooms = List<Room>()
+  for field, domain in rules.domains {
+    invariant describe(rules, axes, target, sets, rooms, field)
+
+    if target[field] == axes[field].start { continue }
+    values = extent_of(domain, axes[field], target[field], sets[field])
+    prove field_number(rules, domain.name) == field
+    rooms.push(Room { field: domain.name, values })
+  }
+
+  rooms
+}
+
+fn extent_of(domain: Domain, axis: Axis, target: Int, room: IntSet) -> Extent {
+  proved require is_axis_in(domain, axis) and is_room(axis, target, room) and target != axis.start
+  claim is_extent_of(domain, axis, target, room, result)
+
+  if not axis.is_ordered {
+    choices = values_in(domain, room)
+    prove choices.has(domain.value_at(target))
     return :choices(choices)
   }
 
   (low, high) = room.ends() else panic("a room holds the suggested value")
-  if suggested > axis.start {
+  prove every position in low..=high { room.holds(position) }
+  if target > axis.start {
     :up(domain.value_at(low), domain.value_at(high))
   } else {
     :down(domain.value_at(high), domain.value_at(low))
   }
+}
+
+fn values_in(domain: Domain, positions: IntSet) -> List<Value> {
+  proved require domain.kind is :choices(_)
+  claim every value: Value {
+    result.has(value) == (domain.kind.has(value) and positions.holds(domain.kind.place(value)))
+  }
+
+  claim meaning.are_in_order(domain.kind, result)
+
+  var values = List<Value>()
+  for position in domain.low..domain.high + 1 {
+    invariant meaning.are_in_order(domain.kind, values)
+    invariant every value in values { domain.kind.place(value) < position }
+    invariant every value: Value {
+      values.has(value)
+        == (domain.kind.has(value)
+          and domain.kind.place(value) < position
+          and positions.holds(domain.kind.place(value)))
+    }
+
+    if positions.has(position) { values.push(domain.value_at(position)) }
+  }
+
+  values
 }

@@ -4,6 +4,7 @@
 import ./axis { Freedom }
 import ./fields { Domain, Kind, Value }
 import ./question { Change, Question, lead_to }
+import ./room { Extent, Room }
 import ./rules { Input, Table, gives }
 
 // Whether the question has a value and a suitable freedom for each field, and for nothing else, and
@@ -143,6 +144,175 @@ pub spec fn is_least(rules: Table, question: Question, reached: Input) -> Bool {
     if would_work(rules, question, other) and asks_for_all(rules, question, reached, other) {
       every domain in rules.domains { other.get(domain.name) == reached.get(domain.name) }
     }
+  }
+}
+
+// Whether each change is fair, and no field is changed twice. They may come in any order.
+pub spec fn are_allowed(rules: Table, question: Question, changes: [Change]) -> Bool {
+  (every change in changes { is_fair(rules, question, change) }) and every j in 0..changes.size {
+    every i in 0..j { changes[i].field != changes[j].field }
+  }
+}
+
+// The value that a field has once the changes are made.
+pub spec fn suggested(question: Question, changes: [Change], field: Text) -> Value? {
+  match changes.last_where(change => change.field == field) {
+    some(change) => change.to
+    none => question.input.get(field)
+  }
+}
+
+// Whether there's a room for each change and for nothing else, in the order of the table's fields.
+pub spec fn are_rooms_for(
+  rules: Table,
+  question: Question,
+  changes: [Change],
+  rooms: [Room],
+) -> Bool {
+  (every room in rooms { rules.has_field(room.field) })
+    and (every j in 0..rooms.size {
+      every i in 0..j {
+        field_number(rules, rooms[i].field) < field_number(rules, rooms[j].field)
+      }
+    })
+    and every domain in rules.domains {
+      from = place_in(domain, question.input)
+      suggested(question, changes, domain.name) is some(value)
+        and match rooms.first_where(room => room.field == domain.name) {
+          some(room) => is_extent_for(domain.kind, from, domain.kind.place(value), room.values)
+          none => domain.kind.place(value) == from
+        }
+    }
+}
+
+// Whether it suits a move between these places. A run starts at the new one and goes the same way.
+// Choices include the new one and not the old.
+pub spec fn is_extent_for(kind: Kind, from: Int, to: Int, extent: Extent) -> Bool {
+  match extent {
+    :up(first, last) | :down(first, last) => {
+      kind is not :choices(_)
+        and kind.has(first)
+        and kind.has(last)
+        and kind.place(first) == to
+        and if extent is :up(_, _) {
+          from < to <= kind.place(last)
+        } else {
+          from > to >= kind.place(last)
+        }
+    }
+    :choices(choices) => {
+      kind is :choices(_)
+        and are_in_order(kind, choices)
+        and (every choice in choices { kind.has(choice) and kind.place(choice) != from })
+        and any choice in choices { kind.place(choice) == to }
+    }
+  }
+}
+
+pub spec fn are_in_order(kind: Kind, values: [Value]) -> Bool {
+  every j in 0..values.size {
+    every i in 0..j { kind.place(values[i]) < kind.place(values[j]) }
+  }
+}
+
+pub spec fn extent_has(kind: Kind, extent: Extent, value: Value) -> Bool {
+  match extent {
+    :up(low, high) | :down(high, low) =>
+      kind.has(value) and kind.place(low) <= kind.place(value) <= kind.place(high)
+    :choices(choices) => choices.has(value)
+  }
+}
+
+// Whether the value is in its field's room, or is the input's own if the field has no room.
+pub spec fn may_pick(question: Question, rooms: [Room], domain: Domain, value: Value) -> Bool {
+  match rooms.first_where(room => room.field == domain.name) {
+    some(room) => extent_has(domain.kind, room.values, value)
+    none => question.input.get(domain.name) == value
+  }
+}
+
+pub spec fn is_pick(rules: Table, question: Question, rooms: [Room], other: Input) -> Bool {
+  every domain in rules.domains {
+    other.get(domain.name) is some(value) and may_pick(question, rooms, domain, value)
+  }
+}
+
+// Whether the field is changed, and the value is the suggested one or further the same way, or is
+// any choice but the present one.
+pub spec fn lies_onward(
+  question: Question,
+  changes: [Change],
+  domain: Domain,
+  value: Value,
+) -> Bool {
+  from = place_in(domain, question.input)
+  advised = suggested(question, changes, domain.name) else return false
+  (to, place) = (domain.kind.place(advised), domain.kind.place(value))
+  domain.kind.has(value)
+    and to != from
+    and if domain.kind is :choices(_) {
+      place != from
+    } else {
+      from < to <= place or from > to >= place
+    }
+}
+
+// Whether a room only lacks a value that lies onward if taking it in would let in a pick that
+// fails.
+pub spec fn are_largest(
+  rules: Table,
+  question: Question,
+  changes: [Change],
+  rooms: [Room],
+) -> Bool {
+  every field, domain in rules.domains {
+    every value: Value {
+      if lies_onward(question, changes, domain, value)
+          and not may_pick(question, rooms, domain, value) {
+        is_kept_out(rules, question, changes, rooms, field, value)
+      }
+    }
+  }
+}
+
+pub spec fn is_kept_out(
+  rules: Table,
+  question: Question,
+  changes: [Change],
+  rooms: [Room],
+  field: Int,
+  value: Value,
+) -> Bool {
+  any other: Input {
+    is_trial(rules, question, changes, rooms, field, value, other)
+      and not gives(rules.rows, other, question.wanted)
+  }
+}
+
+// Whether the input has the earlier fields in their rooms and the later ones as suggested, and has
+// this one at the value, or for a run, anywhere from the suggested value to that.
+pub spec fn is_trial(
+  rules: Table,
+  question: Question,
+  changes: [Change],
+  rooms: [Room],
+  field: Int,
+  value: Value,
+  other: Input,
+) -> Bool {
+  every at, domain in rules.domains {
+    other.get(domain.name) is some(picked)
+      and suggested(question, changes, domain.name) is some(to)
+      and if at < field {
+        may_pick(question, rooms, domain, picked)
+      } else if at > field {
+        picked == to
+      } else if domain.kind is :choices(_) {
+        picked == value
+      } else {
+        extent_has(domain.kind, :up(to, value), picked)
+          or extent_has(domain.kind, :down(to, value), picked)
+      }
   }
 }
 

@@ -17,6 +17,13 @@ pub type Rooms =
   // Any pick from these still works, but they may be smaller than in full.
   | out_of_budget(List<Room>)
 
+// This isn't a method, so that the package's users have to look at which kind of answer they got.
+pub fn rooms_in(answer: Rooms) -> [Room] {
+  match answer {
+    :complete(rooms) | :out_of_budget(rooms) => rooms
+  }
+}
+
 pub Room is Shown {
   fn text(self) -> Text { "{@field}: {@values}" }
 }

@@ -1,7 +1,7 @@
 part of advice
 
 // A question, beside the same question in the search's terms.
-spec data Terms {
+pub spec data Terms {
   rules: Table,
   question: Question,
   by_moves: Bool,
@@ -9,7 +9,7 @@ spec data Terms {
   marked: List<Rule>,
 }
 
-spec fn Terms.are_faithful(self) -> Bool {
+pub spec fn Terms.are_faithful(self) -> Bool {
   are_axes_for(@rules, @question, @axes)
     and @marked.size == @rules.rows.size
     and every at, rule in @marked {
@@ -240,7 +240,7 @@ proof fn changes_reach_point(terms: Terms, way: Way, suggestion: Suggestion, rea
 }
 
 // What the search says of a point is true of the input that it stands for.
-proof fn terms_agree(terms: Terms, point: [Int], input: Input) {
+pub proof fn terms_agree(terms: Terms, point: [Int], input: Input) {
   spec rules = terms.rules
   spec question = terms.question
 
@@ -268,7 +268,7 @@ proof fn terms_agree(terms: Terms, point: [Int], input: Input) {
   }
 }
 
-spec fn point_of(rules: Table, input: Input) -> [Int] {
+pub spec fn point_of(rules: Table, input: Input) -> [Int] {
   rules.domains.map(domain => place_in(domain, input))
 }
 
