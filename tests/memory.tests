@@ -102,6 +102,27 @@ test "a try's memory doesn't grow with the lists of labels, whichever labels eac
   spend_budget(fields, rows, budget, (1 << 20) + budget * 2_500, u32(label_cost))
 }
 
+// Two different ways are found at once, and the search for a third keeps meeting their near copies.
+test "nor does it grow much when near copies are skipped" {
+  set_time_limit(120s)
+  var rng = random.new(1)
+  codes = List.filled_by(3_000, index => "p{index}")
+  var rows = switch_rows(edit rng, 60, 4)
+  for edit row in rows {
+    row.when.push(("postcode", :one_of(scattered(edit rng, codes, 95))))
+  }
+
+  for (a, b) in [("f0", "f1"), ("f2", "f3")] {
+    rows.insert(0, Row { when: [(a, :at_least(1)), (b, :at_least(1))], outcome: "yes" })
+  }
+
+  fields = switch_fields(60) + [Field { name: "postcode", kind: :choices(codes) }]
+  (rules, question, budget) = (Table.new(fields, rows), ask(fields, 1_000), 1_000)
+  limits = tasks.Limits { memory: (1 << 20) + budget * 2_500 }
+  expect tasks.isolated(limits, () => suggest(rules, question, 3, budget, different_ways: true))
+    is :out_of_budget([_, _])
+}
+
 // No two neighbors are bands, so each try takes one more row's postcodes out of the wanted row's.
 test "nor does it grow when short lists add up to a long one" {
   set_time_limit(120s)
