@@ -30,4 +30,4 @@
 - Rooms are settled in the order of the table's fields. Each is as large as it can be, with the earlier changes anywhere in their rooms and the later ones at their suggested values.
 - Finding rooms has its own budget, and a long run doesn't take a try for each value. If it runs out, no room is larger than it would have been in full.
 - Rooms are refused for a suggestion that doesn't get the wanted outcome, or that has a change which the question doesn't allow. That includes one that doesn't start from the input's value, one that changes nothing, and a second change to one field.
-- A suggestion that's made by hand may list its changes in any order, and may have more than it needs. Its stated cost is ignored.
+- A suggestion that's made by hand may list its changes in any order, and may have more than it needs. Its stated cost is ignored. One with no changes has no rooms, and is refused unless the input already gets the outcome.

@@ -75,7 +75,7 @@ A row matches if all its tests pass. `loans.outcome(input)` returns the outcome 
 ## Questions
 Give every field a value and a freedom: `:fixed`, `:any_way(cost)`, `:only_up(cost)` or `:only_down(cost)`. Choices can't be one-way. A change costs `once`, plus `per_step` for each unit or level that it moves. Going from one choice to another is one step. Both are `u32`s that default to 0.
 
-`suggest(loans, question, count: 3, budget: 100_000)`, shown with its defaults, returns one of these:
+`suggest(loans, question, count: 3, budget: 100_000, different_ways: false)`, shown with its defaults, returns one of these:
 
 | Answer | Meaning |
 |-|-|
@@ -83,14 +83,53 @@ Give every field a value and a freedom: `:fixed`, `:any_way(cost)`, `:only_up(co
 | `:complete(suggestions)` | These are the `count` cheapest. If there are fewer, there are no others, and an empty list means that nothing allowed would work. |
 | `:out_of_budget(suggestions)` | These are still the cheapest, but there may be more, even if the list is empty. |
 
-A suggestion has its `changes`, each with a `field`, `from` and `to`, and its total `cost`. `suggestion.applied_to(input)` returns the changed input. No suggestion works with a change left out or made smaller, so none asks for all that another does. The values are exact: going further than suggested may run into another row.
+A suggestion has its `changes`, each with a `field`, `from` and `to`, and its total `cost`. `suggestion.applied_to(input)` returns the changed input. No suggestion works with a change left out or made smaller, so none asks for all that another does. The values are exact: going further than suggested may run into another row. Its rooms say how far is safe.
 
 A table, input or question that doesn't fit together fails with a `Problem` that names the fault, such as a misspelled field, label or outcome. A label for a field of numbers, or a number for a field of labels, is `:wrong_kind(field, value)`, even if it reads like one of the field's values.
+
+## Different ways
+The cheapest suggestions are often near copies of one another. With `different_ways: true`, each is the cheapest that doesn't make all the moves of any one earlier suggestion. A move is raising a field, lowering it, or switching it to another choice, however far and to whichever choice. So after "lower debt" nothing else lowers debt, but after "raise income and lower debt", "lower debt" alone may follow. A `:complete` answer with fewer than `count` suggestions then means that no different way is left.
+
+## Rooms
+A change's room is the values that would do in place of the suggested one. Any pick from each room, all at once, is allowed and gets the wanted outcome. This goes at the end of the example's `main`:
+
+```stet
+  if whatif.suggest(loans, question, different_ways: true) is :complete(ways) {
+    for way in ways {
+      match whatif.rooms(loans, question, way) {
+        :complete(rooms) => Console.print("Aim for {rooms.map(room => "{room}").join("; ")}")
+        :out_of_budget(_) => Console.print("Change {way}")
+      }
+    }
+  }
+```
+```
+Aim for debt: 9999 down to 0; job: permanent
+Aim for income: 50000 up to 1000000; debt: 9999 down to 0
+Aim for job: permanent; home: own
+```
+
+`rooms(loans, question, suggestion, budget: 100_000)` returns a `Room` for each change, in the order of the table's fields. That has a `field` and its `values`:
+
+| `values` | Meaning | Printed as |
+|-|-|-|
+| `:up(first, last)`, `:down(first, last)` | An unbroken run of numbers or levels, from the suggested value onward. It ends at the field's limit, or just before the first value that wouldn't work. | `income: 55000 up to 500000`, `debt: 16000 down to 0` |
+| `:choices(values)` | Every choice that would work, apart from the present one, in the field's order. | `area: a2, a4 or a5` |
+
+A room of one value prints as `guarantor: yes`. Unchanged fields stay as they are, and cost plays no part. Each room is as large as it can be, with the earlier changes anywhere in their rooms and the later ones at their suggested values. So list first the fields that should get the most room.
+
+The answer is `:complete(rooms)` or `:out_of_budget(rooms)`. If the budget ran out, any pick still works, but the room that was being worked on and those after it hold just their suggested values.
+
+A suggestion may be stale or made by hand, with its changes in any order. It fails with `:change_not_allowed(field)` unless each change goes from the input's value to another that the question allows, with no field twice. It fails with `:outcome_not_reached(outcome)` if it doesn't get the wanted outcome.
 
 ## The budget
 The budget is how many candidate inputs may be tried. A try's time grows with the size of the table, and memory grows with the tries, so lower it if you need a quick answer whatever the table.
 
 Rows that stand together, give outcomes that aren't wanted, and differ in just one field are bands of one refusal. They take about as many tries as one row that covered them all, in whatever order they come. So keep such rows together.
+
+Skipping a near copy isn't a try, even if it has a row of its own. Each row and each try pays for 16 skips, so that the budget still limits the work.
+
+`rooms` has a budget of its own, which all of a suggestion's rooms share. Its tries depend on the rows that a room meets, and not on how many values the room has.
 
 These times are from bench/main.stet, at the default budget:
 
@@ -100,39 +139,51 @@ These times are from bench/main.stet, at the default budget:
 | 3,000 such rows | Complete | 0.2 s |
 | 10,000 such rows, whose refusals cover nearly every input | Out of budget | 28 s |
 | 10,000 bands of one field | Complete | 4 ms |
+| A staircase of 200,000 wanted rows | Complete | 0.2 s |
 | 30 rows that each list 2,500 of 5,000 postcodes | Complete | 4 s |
 | A logic puzzle of 800 rows on 200 fields | Out of budget | 5 s |
 | 300 rows of 20 tests each, on 100 fields | Out of budget | 15 s |
 
+Different ways take up to about three times as long on those tables, and the rooms of the ways that are found take under 0.1 s.
+
 That run needed 200 MB at its peak, for the last table. A try keeps a few dozen bytes for each field, and about a hundred for each test of one row. Long, scattered lists of labels add at most about 1 KB a try on average, however long they are and whichever labels each row has, so the table of postcodes takes 40 MB. They still take time to work through.
 
-The budget counts tries, and not time or memory, so a hard table can take long. If your tables come from people that you don't trust, call `suggest` inside `tasks.isolated` with limits on memory and time.
+The budget counts tries, and not time or memory, so a hard table can take long. If your tables come from people that you don't trust, call `suggest` and `rooms` inside `tasks.isolated` with limits on memory and time.
 
 ## What's proved, checked and tested
-The claims are on `suggest` in whatif.stet, and on `Table.new` and `Table.outcome` in src/rules.stet. The words that they use, such as what a change costs, are defined apart from the code, mostly in src/meaning.stet.
+The claims are on `suggest` and `rooms` in whatif.stet, and on `Table.new` and `Table.outcome` in src/rules.stet. The words that they use, such as what a change costs, are defined apart from the code, mostly in src/meaning.stet.
 
-**Proved for every table, question, count and budget:**
+**Proved for every table, question, count and budget, with or without different ways:**
 - A table's outcome is that of the first row whose tests all pass, and `:already_wanted` is the answer exactly when that's the wanted one.
 - Applying a suggestion gives an input that the table accepts, and that gets the wanted outcome. It sets the fields that it names, and no others.
 - Fixed fields keep their values, one-way fields move only their way, and each new value is one that its field can have.
 - A suggestion stops working if any of its changes are left out or made smaller.
 - Its stated cost is its true cost.
 - There are at most `count` suggestions. They come by cost and then by fewest steps, and none asks for all that another does.
-- Nothing cheaper is missed, even if the budget runs out. The first suggestion is as cheap as anything that's allowed and would work. Any other such input either asks for all that some suggestion does, or costs at least as much as each of them.
-- If a `:complete` answer has fewer than `count` suggestions, then whatever would work asks for all that one of them does. So `:complete([])` means that nothing would.
+- Nothing cheaper is missed, even if the budget runs out. The first suggestion is as cheap as anything that's allowed and would work. Any other such input either repeats some suggestion, or costs at least as much as each of them. Without different ways, to repeat a suggestion is to ask for all that it does. With them, it's to make all of its moves and cost at least as much.
+- With different ways, no suggestion makes all the moves of an earlier one.
+- If a `:complete` answer has fewer than `count` suggestions, then whatever would work repeats one of them. So `:complete([])` means that nothing would.
 - `suggest` ends, and makes no more tries than its budget. It only says `:out_of_budget` when it has made them all, and still has fewer than `count` suggestions.
 - A table, input or question is refused exactly when it doesn't fit together.
 - `Table.new`, `Table.outcome` and `suggest` don't panic, unless a total cost overflows an `i128`.
 
-**Where the proofs stop.** They suppose that memory doesn't run out, and that Stet's own library does what it says. It would take about a billion fields to overflow a cost, but that figure isn't proved. The budget's proof counts tries, and not time or memory. It doesn't count reading the table and joining its bands before the search, or the check after it. Nor is it proved that any particular budget is enough.
+**Proved of rooms, for every table, question, suggestion and budget:**
+- Whatever is picked from each room, all at once, is allowed and gets the wanted outcome, even if the budget ran out.
+- There's a room for each change and no other, in the order of the fields. A run starts at the suggested value and goes the way of the move. Choices are in order, and include the suggested one but not the present one.
+- In a `:complete` answer, no room could be larger, with the earlier changes anywhere in their rooms and the later ones as suggested.
+- The call is refused exactly when the question doesn't fit or doesn't allow the changes, or they don't get the wanted outcome.
+- `rooms` ends, makes no more tries than its budget, and only says `:out_of_budget` when it has made them all. It doesn't panic, unless a total overflows an `i128`.
+
+**Where the proofs stop.** They suppose that memory doesn't run out, and that Stet's own library does what it says. It would take about a billion fields to overflow a cost, but that figure isn't proved. The budget's proof counts tries, and not time or memory. It doesn't count reading the table and joining its bands before the search, or the check after it, or the near copies that are skipped. Nor is it proved that any particular budget is enough.
 
 **Also checked on every call.** The proofs above don't rely on this, and they show that it always passes. Before `suggest` returns, it checks against the rows as you wrote them that each suggestion works, is allowed, needs each of its changes, and is in order of cost. It would panic if one weren't.
 
 **Only tested:**
-- That the default budget is enough for small tables. 12,000 of them, with up to 15 rows and 1,024 possible inputs, are compared with a model that tries every input. The model shares nothing with the claims, so it also tests that they mean what this page says.
+- That the default budget is enough for small tables. 12,000 of them, with up to 15 rows and 1,024 possible inputs, are compared with a model that tries every input. The model shares nothing with the claims, so it also tests that they mean what this page says. So are the different ways of 5,500 more, and rooms in 13,000.
+- That skipping near copies and crossing long runs take few tries, and that running out of budget leaves each room either full or at its suggested value.
 - That the search takes few tries on some awkward tables, and that its lower bound is high enough to help.
-- That splitting a refusing row into bands keeps the advice, and hardly changes the budget that it needs.
+- That splitting a refusing row into bands keeps the advice and its rooms, and hardly changes the budget that it needs.
 - How much memory a try keeps, on tables with wide rows and with long lists of labels.
 - That a larger budget only adds to an answer, and that neither the order of a question's fields nor that of a row's tests changes it.
-- That a new program can add the package and run this page's example, without having to prove the search again.
-- Which `Problem` is reported, and how suggestions and problems are printed.
+- That a new program can add the package and run this page's examples, without having to prove the search again.
+- Which `Problem` is reported, and how suggestions, rooms and problems are printed.

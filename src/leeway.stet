@@ -49,7 +49,6 @@ pub fn find_rooms(rules: Table, question: Question, changes: [Change], budget: I
   rooms = rooms_of(rules, axes, target, widened.rooms)
   proof {
     found = Translation { terms, changes, target, sets: widened.rooms, rooms }
-    prove found.is_faithful()
     rooms_fit_changes(found)
     picks_work(found)
     if widened.is_complete { rooms_are_largest(found) }
@@ -88,7 +87,6 @@ fn followed(rules: Table, question: Question, changes: [Change]) -> Input {
   }
 
   prove is_possible(rules, question, reached)
-  proof meaning.changed_input_is_taken(rules, question, changes, reached)
   reached
 }
 
@@ -104,7 +102,6 @@ fn rooms_of(rules: Table, axes: [Axis], target: [Int], sets: [IntSet]) -> List<R
 
     if target[field] == axes[field].start { continue }
     values = extent_of(domain, axes[field], target[field], sets[field])
-    prove field_number(rules, domain.name) == field
     rooms.push(Room { field: domain.name, values })
   }
 
@@ -122,7 +119,6 @@ fn extent_of(domain: Domain, axis: Axis, target: Int, room: IntSet) -> Extent {
   }
 
   (low, high) = room.ends() else panic("a room holds the suggested value")
-  prove every position in low..=high { room.holds(position) }
   if target > axis.start {
     :up(domain.value_at(low), domain.value_at(high))
   } else {
@@ -140,8 +136,6 @@ fn values_in(domain: Domain, positions: IntSet) -> List<Value> {
 
   var values = List<Value>()
   for position in domain.low..domain.high + 1 {
-    invariant meaning.are_in_order(domain.kind, values)
-    invariant every value in values { domain.kind.place(value) < position }
     invariant every value: Value {
       values.has(value)
         == (domain.kind.has(value)

@@ -213,7 +213,6 @@ fn Search.skip_near_copies(edit self, skips: i128) -> i128 {
   var left = skips
   while left > 0 {
     decreases left
-    invariant 0 <= left <= skips and @has_same_left(old self)
 
     if not @skip_near_copy() { break }
     left -= 1

@@ -65,12 +65,15 @@ internal fn widen(axes: [Axis], rules: [Rule], target: [Int], budget: Int) -> Wi
   claim if not result.is_complete { Widening.examine.calls.size == budget }
 
   var rooms = target.map(position => IntSet.between(position, position)), tries = 0
-  prove all_win(rules, rooms) by { only_target_is_in(rules, target, rooms) }
   for field, axis in axes {
     invariant 0 <= tries <= budget and Widening.examine.calls.size == tries
+
+    // The box wins at every stage, which is why running out of budget is safe.
     invariant are_rooms(axes, target, rooms) and all_win(rules, rooms)
+
+    // The earlier rooms are settled, and the later ones haven't been touched.
     invariant are_narrow_from(target, rooms, field)
-    invariant every settled in 0..field { is_full(axes, rules, target, rooms, settled) }
+      and every settled in 0..field { is_full(axes, rules, target, rooms, settled) }
 
     if target[field] == axis.start { continue }
     onward = axis.onward(target[field])
@@ -80,7 +83,6 @@ internal fn widen(axes: [Axis], rules: [Rule], target: [Int], budget: Int) -> Wi
     // short, they could come out larger than their true rooms.
     var widest = copy rooms
     widest[field] = onward
-    prove is_in_box(widest, target)
     (room, spent) = find_room(rules, target, widest, field, axis, budget - tries)
       else return Widened { rooms, is_complete: false }
 
@@ -96,7 +98,6 @@ internal fn widen(axes: [Axis], rules: [Rule], target: [Int], budget: Int) -> Wi
     )
     rooms[field] = room
     tries += spent
-    prove are_narrow_from(target, rooms, field + 1)
   }
 
   Widened { rooms, is_complete: true }
@@ -135,6 +136,8 @@ fn find_room(
     decreases (budget - tries, widening.doubts.size)
     invariant 0 <= tries <= budget and Widening.examine.calls.size == tries
     invariant widening.is_for(widest, field, moved) and widening.doubts_what_loses(rules)
+
+    // A position is only ever lost to a point that loses, so the room is never too small.
     invariant has_lost_fairly(rules, widest, field, moved, widening.room)
 
     spec before = widening
@@ -205,10 +208,7 @@ fn Widening.add_rules(edit self, rules: [Rule]) {
   // These are the rules since the last one of the other kind.
   var wanted = List<Region>(), unwanted = List<Region>()
   for done, rule in rules {
-    invariant @has_same_box(old self) and identical(@room, old @room)
     invariant wanted.is_empty() or unwanted.is_empty()
-    invariant every region in wanted { region.is_within(@axes.size) }
-    invariant every region in unwanted { region.is_within(@axes.size) }
     invariant every point: List<Int> {
       if is_in_reach(@axes, point) {
         is_approved = is_in_any(@approvals, point) or is_in_any(wanted, point)
@@ -262,16 +262,7 @@ fn Widening.add_refusals(edit self, regions: [Region]) {
     }
   }
 
-  for done, region in regions {
-    invariant @only_queued(old self)
-    invariant every point: List<Int> {
-      if is_in_reach(@axes, point) {
-        @is_doubted(point)
-          == ((old self).is_doubted(point)
-            or (is_in_any(regions[..done], point) and not is_in_any(@approvals, point)))
-      }
-    }
-
+  for region in regions {
     @add_doubt(:uncut(Frozen.of(region)), region, @approvals.size)
   }
 }
@@ -350,12 +341,7 @@ fn Widening.approvals_at(
   }
 
   var obstacles = List<Obstacle>()
-  for done, approval in @approvals[..approval_count] {
-    invariant if obstacles.is_empty() { not is_blocked(@approvals, done, point) }
-    invariant every found in obstacles {
-      found.is_sized_up(@axes, region, point) and @clears(found.region, region, approval_count)
-    }
-
+  for approval in @approvals[..approval_count] {
     if approval.has(point) { obstacles.push(try obstacle(@axes, region, point, approval)) }
   }
 
@@ -372,7 +358,6 @@ fn Widening.split(edit self, doubt: Doubt, whole: Region, region: Region, take r
   pieces = region.without(removed)
   split = Frozen.of(Split { whole: @allowance.keep(doubt.piece, whole), removed })
   for index, piece in pieces {
-    invariant @only_queued(old self)
     invariant every point: List<Int> {
       if @is_inside(point) {
         @is_doubted(point)
@@ -423,15 +408,7 @@ fn Widening.spans(self, approval: Region, region: Region) -> Bool {
     }
   }
 
-  for done, limit in approval.limits {
-    invariant every point: List<Int> {
-      if is_in_reach(@axes, point) and region.holds(point) {
-        every met in approval.limits[..done] {
-          met.field == @field or (met.field < point.size and met.values.holds(point[met.field]))
-        }
-      }
-    }
-
+  for limit in approval.limits {
     if limit.field == @field { continue }
     outside = region.allowed_outside(limit.field, limit.values)
     if @axes[limit.field].nearest(outside) is not none { return false }
@@ -455,13 +432,6 @@ fn Widening.room_without(self, point: [Int], region: Region, doubt: Doubt) -> In
 
   if @moved.is_ordered { return @room.difference(@moved.at_or_past(point[@field])) }
   lost = @unapproved_beside(point, region, doubt.approval_count)
-  prove every position: Int {
-    if lost.holds(position) { @is_lost_to(doubt, position) }
-  } by {
-    other = point.with_item_at(@field, position)
-    prove @is_inside(other) and doubt.admits(@approvals, other)
-  }
-
   @room.difference(lost)
 }
 

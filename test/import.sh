@@ -1,5 +1,5 @@
 #!/bin/sh
-# Adds the package to a new program, as README.md says to, and runs README.md's own example there.
+# Adds the package to a new program, as README.md says to, and runs README.md's own examples there.
 # Proving that program mustn't mean proving the search again, as a `proved require` on one of the
 # package's pub functions would.
 set -eu
@@ -17,7 +17,9 @@ cd "$work"
 stet new app tool empty > /dev/null
 cd app
 stet add "$package" me/whatif
-block 1 > src/main.stet
+
+# The second example goes at the end of the first one's main.
+{ block 1 | sed '$d'; block 3; echo '}'; } > src/main.stet
 
 # The example has no claims, so the report only lists assumptions if it proved some of the package's.
 stet prove -v > report.txt 2>&1 || { cat report.txt; exit 1; }
@@ -27,4 +29,4 @@ if grep '^Assumed' report.txt; then
 fi
 
 stet run > printed.txt
-block 2 | diff - printed.txt
+{ block 2; block 4; } | diff - printed.txt

@@ -123,7 +123,6 @@ proof fn suggestions_are_different(terms: Terms, ways: [Way], suggestions: [Sugg
       }
     }
   } by {
-    search.best_are_in_order(terms.axes, terms.by_moves, terms.marked, ways, i, j)
     repeats_agree(terms, ways[i].point, first, ways[j].point, second)
   }
 }

@@ -112,7 +112,6 @@ proof fn rooms_are_largest(found: Translation) {
     }
   } by {
     position = domain.kind.place(value)
-    picks_agree(found)
     onward_agrees(found, field, value)
     prove every point: List<Int> {
       if widening.is_trial(terms.axes, found.target, found.sets, field, position, point)
@@ -133,11 +132,6 @@ proof fn onward_agrees(found: Translation, field: Int, value: Value) {
   require lies_onward(found.terms.question, found.changes, domains[field], value)
 
   claim found.terms.axes[field].is_onward(domains[field].kind.place(value), found.target[field])
-
-  (domain, axis) = (domains[field], found.terms.axes[field])
-  prove is_room(axis, found.target[field], found.sets[field]) and axis.reaches(found.target[field])
-  prove domain.low <= domain.kind.place(value) <= domain.high
-  prove axis.start == meaning.place_in(domain, found.terms.question.input)
 }
 
 // A losing point stands for an input that doesn't get the outcome.

@@ -190,6 +190,7 @@ pub proof fn repeat_is_no_lighter(
       and weight_of(axes, way.point) <= weight_of(axes, point)
   }
 
+  // That way was the lightest of what was left then.
   if ways.find_where(way => repeats(axes, by_moves, point, way.point)) is some(at) {
     prove is_left(axes, by_moves, ways[..at], point)
     prove weight_of(axes, ways[at].point) <= weight_of(axes, point)

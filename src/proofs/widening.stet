@@ -132,15 +132,6 @@ spec fn are_narrow_from(target: [Int], rooms: [IntSet], field: Int) -> Bool {
   }
 }
 
-proof fn only_target_is_in(rules: [Rule], target: [Int], rooms: [IntSet]) {
-  require are_narrow_from(target, rooms, 0), wins(rules, target)
-  claim all_win(rules, rooms)
-
-  prove every point: List<Int> {
-    if is_in_box(rooms, point) { point == target }
-  }
-}
-
 proof fn try_is_fair(
   rules: [Rule],
   widest: [IntSet],
@@ -195,11 +186,6 @@ proof fn one_more_room(
     }
   }
 
-  prove room.holds(target[field])
-  prove every point: List<Int> {
-    if is_in_box(wider, point) { is_in_box(widest, point) and room.holds(point[field]) }
-  }
-
   prove every position: Int {
     every point: List<Int> {
       if is_in_box(widest, point) and axes[field].includes(position, point[field]) {
@@ -209,13 +195,4 @@ proof fn one_more_room(
   }
 
   prove is_full(axes, rules, target, wider, field)
-  prove every settled in 0..field {
-    every position: Int {
-      every point: List<Int> {
-        if is_trial(axes, target, rooms, settled, position, point) {
-          is_trial(axes, target, wider, settled, position, point)
-        }
-      }
-    }
-  }
 }
