@@ -1,5 +1,11 @@
 # Notes
 
+## Open questions
+Rounding as the ticket words it can break rules 1 to 3 below. Those rules win, and the owner may want to choose how.
+- **What should a letter say if the round figure wouldn't work?** If only 41,010 to 41,900 is approved, 42,000 is refused, and a round figure may also be past its field's limit. For now that figure stays exact. The call could fail instead, or look further on for a multiple that works.
+- **What if rounding makes another change needless?** If an income of 44,000 is approved whatever the debt, "income to 43,210 and debt to 17,284" becomes just "income to 44,000". It could keep exact figures instead. The needless changes of a suggestion that's made by hand are left out too, even with no units.
+- **Should a list of suggestions be rounded as a whole?** Each is rounded alone, so rule 4's order and distinctness are only promised of what a search returns. Rounded ones may be in another order of cost, or one may ask for all that another does.
+
 ## Rules that must always hold
 1. If I make a suggestion's changes, the table gives me the outcome that I wanted.
 2. I'm never told to change a fixed field, to move a one-way field the wrong way, or to use a value that the field can't have.
@@ -9,6 +15,8 @@
 6. A search, for suggestions or for rooms, stays within its budget, and tells me if that cut it short.
 7. Splitting one refusing row into bands never changes what I'm advised, ties apart, and hardly changes the budget that I need.
 8. Whatever I pick from each room, all at once, is allowed and gets the wanted outcome, even if the budget ran out.
+9. The cost that I'm shown for round figures is what the question charges for those figures.
+10. Rounding leaves alone each field that the exact suggestion does, whether or not its value is round.
 
 ## Other rules
 - Without the option for different ways, two suggestions are distinct if neither asks for all that the other does. So "earn 500 more and owe 100 less" and "earn 100 more and owe 500 less" are both offered, and so are two different choices for one field.
@@ -31,3 +39,7 @@
 - Finding rooms has its own budget, and a long run doesn't take a try for each value. If it runs out, no room is larger than it would have been in full.
 - Rooms are refused for a suggestion that doesn't get the wanted outcome, or that has a change which the question doesn't allow. That includes one that doesn't start from the input's value, one that changes nothing, and a second change to one field.
 - A suggestion that's made by hand may list its changes in any order, and may have more than it needs. Its stated cost is ignored. One with no changes has no rooms, and is refused unless the input already gets the outcome.
+- In round figures, a changed number that has a unit goes on to the next multiple of it, in the direction of its move, unless it's one already. Multiples are counted from zero. Nothing else is rounded.
+- A figure stays exact if its multiple is past the field's limit. The others are rounded all together if that works, and otherwise one at a time, in the order of the table's fields, wherever the outcome stays the wanted one.
+- After rounding, a change that isn't needed is left out. The dearest goes first, and of two that tie in cost and steps, the later field's. A figure that could then be rounded is.
+- Rounding refuses what rooms do, before it looks at the units. It refuses a unit below 1, or for a field of labels or one that the table lacks, even if the suggestion doesn't change that field.
