@@ -1,7 +1,7 @@
 // Finds the cheapest changes to an input that would make a rule table give a wanted outcome.
 //
 // Build a Table with `Table.new`, and ask it a Question with `suggest`. To learn which other values
-// would do for a suggestion, ask for its `rooms`.
+// would do for a suggestion, ask for its `rooms`. To put it in round figures, call `rounded`.
 
 pub module
 
@@ -14,6 +14,7 @@ import ./src/problems
 import ./src/promises
 import ./src/question
 import ./src/room
+import ./src/rounding
 import ./src/rules
 import ./src/search
 import ./src/widening
@@ -38,6 +39,8 @@ pub type Problem = problems.Problem
 pub type Rooms = room.Rooms
 pub type Room = room.Room
 pub type Extent = room.Extent
+
+pub type Units = rounding.Units
 
 pub type Count = Int where it >= 1
 pub type Budget = Int where it >= 0
@@ -274,4 +277,18 @@ pub fn rooms(
   claim never panics except [axis.Effort.plus]
 
   leeway.find_rooms(rule_table, asked, suggestion.changes, budget)
+}
+
+// Puts a suggestion in round figures. Each changed number that has a unit goes on to the next
+// multiple of it, in the direction of its move. A figure stays exact if that would pass its field's
+// limit or lose the wanted outcome.
+//
+// Fails as `rooms` does, or if a unit is below 1 or isn't for one of the table's fields of numbers.
+pub fn rounded(
+  rule_table: Table,
+  asked: Question,
+  suggestion: Suggestion,
+  units: Units,
+) -> Suggestion fails Problem {
+  rounding.round_suggestion(rule_table, asked, suggestion.changes, units)
 }

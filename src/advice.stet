@@ -122,7 +122,7 @@ pub fn marked_rules(rules: Table, wanted: Text) -> List<Rule> {
   })
 }
 
-fn suggestion_for(rules: Table, axes: [Axis], way: Way) -> Suggestion {
+internal fn suggestion_for(rules: Table, axes: [Axis], way: Way) -> Suggestion {
   proved require way.is_true(axes) and axes.size == rules.domains.size
   proved require every field, domain in rules.domains {
     domain.low <= axes[field].low and axes[field].high <= domain.high

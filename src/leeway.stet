@@ -59,7 +59,7 @@ pub fn find_rooms(rules: Table, question: Question, changes: [Change], budget: I
 
 // Returns the input that the changes lead to. They may be stale or made by hand, so this fails
 // unless they're allowed and get the wanted outcome.
-fn followed(rules: Table, question: Question, changes: [Change]) -> Input {
+internal fn followed(rules: Table, question: Question, changes: [Change]) -> Input {
   proved require fits(rules, question)
   claim succeeds
     == (are_allowed(rules, question, changes)

@@ -1,7 +1,7 @@
 import ./fields { Value }
 
-// Why a table, a question or a suggestion was refused. Each case begins with the field or the
-// outcome that's at fault.
+// Why a table, a question, a suggestion or a unit was refused. Each case begins with the field or
+// the outcome that's at fault.
 pub type Problem =
   | repeated_field(Text)
   | repeated_label(Text, Text)
@@ -16,9 +16,11 @@ pub type Problem =
   | no_direction(Text)
   | missing_freedom(Text)
   | unknown_outcome(Text)
-  // These two are for a suggestion whose rooms were asked for.
+  // These two are for a suggestion whose rooms or round figures were asked for.
   | change_not_allowed(Text)
   | outcome_not_reached(Text)
+  | unit_too_small(Text, Int)
+  | unit_for_labels(Text)
 
 Problem is Shown {
   fn text(self) -> Text {
@@ -38,6 +40,8 @@ Problem is Shown {
       :unknown_outcome(outcome) => "no row has the outcome {outcome}"
       :change_not_allowed(field) => "the question doesn't allow the suggestion's change to {field}"
       :outcome_not_reached(outcome) => "the suggestion doesn't get the outcome {outcome}"
+      :unit_too_small(field, unit) => "the unit for {field} has to be at least 1, and not {unit}"
+      :unit_for_labels(field) => "{field} can't have a unit, since its values aren't numbers"
     }
   }
 }

@@ -423,6 +423,19 @@ internal fn cheapest_way(axes: [Axis], region: Region) -> Way? {
   Way { moves, effort, point: proof_only(point) }
 }
 
+internal fn way_to(axes: [Axis], point: [Int]) -> Way {
+  proved require is_in_reach(axes, point)
+  claim result.is_true(axes) and result.point == point
+
+  var moves = List<Move>(), effort = Effort {}
+  for field, axis in axes {
+    if point[field] != axis.start { moves.push(Move { field, to: point[field] }) }
+    effort = effort.plus(axis.effort(point[field]))
+  }
+
+  Way { moves, effort, point: proof_only(point) }
+}
+
 internal fn Way.positions(self, axes: [Axis]) -> List<Int> {
   proved require @is_true(axes)
   claim result == @point

@@ -1,0 +1,229 @@
+import whatif {
+  Change, Cost, Freedom, Problem, Question, Row, Suggestion, Table, Units, rooms, rounded, suggest,
+}
+import ./cases { Column, approve, case_of, choice, decline, rising, term }
+
+fn number(name: Str, low: Int, high: Int, start: Int, freedom: Freedom) -> Column {
+  Column { name, kind: :numbers(low, high), start: :number(start), freedom }
+}
+
+fn exact(case: (Table, Question)) -> List<Suggestion> {
+  :complete(found) = suggest(case.0, case.1) else panic("the budget is ample")
+  found
+}
+
+// Returns a line for each of the suggestions, in round figures.
+fn in_units(case: (Table, Question), units: [(Text, Int)]) -> List<Text> {
+  exact(case).map(suggestion => "{rounded(case.0, case.1, suggestion, Map.of_pairs(units))}")
+}
+
+// Raises each of these fields from 0.
+fn raise(targets: [(Text, Int)]) -> Suggestion {
+  changes = targets.map(((field, to)) => Change { field, from: :number(0), to: :number(to) })
+  Suggestion { changes, cost: 0 }
+}
+
+// This is README.md's example.
+fn loan() -> (Table, Question) {
+  job = Column {
+    name: "job",
+    kind: :levels(["none", "temporary", "permanent"]),
+    start: :label("temporary"),
+    freedom: :only_up(Cost { per_step: 8_000 }),
+  }
+
+  case_of(
+    [
+      number("age", 0, 120, 29, :fixed),
+      number("income", 0, 1_000_000, 38_000, :only_up(Cost { per_step: 2 })),
+      number("debt", 0, 1_000_000, 12_000, :only_down(Cost { per_step: 1 })),
+      job,
+      choice("home", ["rent", "own"], 60_000),
+    ],
+    [
+      decline([("age", :at_most(17))]),
+      decline([("debt", :at_least(10_000)), ("home", :one_of(["rent"]))]),
+      approve([("income", :at_least(50_000))]),
+      approve([("income", :at_least(35_000)), ("job", :one_of(["permanent"]))]),
+      decline([]),
+    ],
+  )
+}
+
+const loan_units: List<(Text, Int)> = [("age", 10), ("income", 1_000), ("debt", 500)]
+
+fn income_and_debt(rows: [Row]) -> (Table, Question) {
+  income = number("income", 0, 1_000_000, 40_000, :only_up(Cost { per_step: 1 }))
+  debt = number("debt", 0, 1_000_000, 22_000, :only_down(Cost { per_step: 2 }))
+  case_of([income, debt], rows)
+}
+
+fn needs_both() -> Row {
+  approve([("income", :at_least(43_210)), ("debt", :at_most(17_284))])
+}
+
+test "the loan's suggestions are put in round figures, and age stays as it is" {
+  expect in_units(loan(), loan_units) == [
+    "debt from 12000 to 9500, job from temporary to permanent (cost 10500)",
+    "income from 38000 to 50000, debt from 12000 to 9500 (cost 26500)",
+    "job from temporary to permanent, home from rent to own (cost 68000)",
+  ]
+
+  (rules, question) = loan()
+  for suggestion in exact(loan()) {
+    reached =
+      rounded(rules, question, suggestion, Map.of_pairs(loan_units)).applied_to(question.input)
+    expect reached["age"] == :number(29) and rules.outcome(reached) == "approve"
+  }
+}
+
+test "a figure goes onward and not to the nearest multiple, and has a room from there" {
+  income = number("income", 0, 1_000_000, 38_250, :only_up(Cost { once: 100, per_step: 2 }))
+  (rules, question) = case_of([income], [approve([("income", :at_least(41_010))])])
+  [suggestion] = exact((rules, question)) else panic("there's one way")
+  expect "{suggestion}" == "income from 38250 to 41010 (cost 5620)"
+
+  round = rounded(rules, question, suggestion, Map.of_pairs([("income", 1_000)]))
+  expect "{round}" == "income from 38250 to 42000 (cost 7600)"
+  expect rooms(rules, question, round) is :complete([room])
+    and "{room}" == "income: 42000 up to 1000000"
+}
+
+test "a field that goes either way is rounded the way that it moves" {
+  case = case_of(
+    [number("term", 12, 84, 36, :any_way(Cost { per_step: 10 }))],
+    [decline([("term", :between(30, 47))]), approve([])],
+  )
+
+  expect in_units(case, [("term", 6)])
+    == ["term from 36 to 24 (cost 120)", "term from 36 to 48 (cost 120)"]
+}
+
+test "negative numbers have multiples too" {
+  cost = Cost { per_step: 1 }
+  up = case_of(
+    [number("balance", -5_000, 5_000, -1_300, :only_up(cost))],
+    [approve([("balance", :at_least(-720))])],
+  )
+
+  down = case_of(
+    [number("balance", -5_000, 5_000, 300, :only_down(cost))],
+    [approve([("balance", :at_most(-720))])],
+  )
+
+  expect in_units(up, [("balance", 250)]) == ["balance from -1300 to -500 (cost 800)"]
+  expect in_units(down, [("balance", 250)]) == ["balance from 300 to -750 (cost 1050)"]
+}
+
+test "only the numbers that have a unit are rounded" {
+  case = income_and_debt([needs_both()])
+  expect in_units(case, [("income", 1_000), ("debt", 500)])
+    == ["income from 40000 to 44000, debt from 22000 to 17000 (cost 14000)"]
+  expect in_units(case, [("debt", 500)])
+    == ["income from 40000 to 43210, debt from 22000 to 17000 (cost 13210)"]
+
+  [suggestion] = exact(case) else panic("there's one way")
+  units: Units = each(Map(), Map.of_pairs([("income", 1), ("debt", 1)]))
+  expect suggestion.cost == 12_642 and rounded(case.0, case.1, suggestion, units) == suggestion
+}
+
+test "a bad unit is refused, whether or not its field is changed" {
+  expect in_units(loan(), [("debt", 0)]) fails :unit_too_small("debt", 0)
+  expect in_units(loan(), [("debt", -500)]) fails :unit_too_small("debt", -500)
+  expect in_units(loan(), [("age", 0)]) fails :unit_too_small("age", 0)
+
+  (rules, question) = loan()
+  first = exact(loan())[0]
+  expect rounded(rules, question, first, Map.of_pairs([("job", 2)])) fails :unit_for_labels("job")
+  expect rounded(rules, question, first, Map.of_pairs([("home", 2)])) fails :unit_for_labels("home")
+  expect rounded(rules, question, first, Map.of_pairs([("salary", 1_000)])) fails :unknown_field(
+    "salary"
+  )
+
+  expect "{Problem.unit_too_small("debt", 0)}"
+    == "the unit for debt has to be at least 1, and not 0"
+  expect "{Problem.unit_for_labels("job")}"
+    == "job can't have a unit, since its values aren't numbers"
+}
+
+test "what's refused for rooms is refused in the same way, whatever the units" {
+  (rules, good) = loan()
+  first = exact(loan())[0]
+  units = Map.of_pairs(each(loan_units, [("debt", 0)]))
+  var stale = copy good
+  stale.input["debt"] = :number(11_000)
+  expect rooms(rules, stale, first) fails :change_not_allowed("debt")
+  expect rounded(rules, stale, first, units) fails :change_not_allowed("debt")
+  expect rounded(rules, Question { ..good, wanted: "ok" }, first, units) fails :unknown_outcome(
+    "ok"
+  )
+
+  // This is refused even though its round figure would work.
+  short = Change { field: "income", from: :number(38_000), to: :number(49_999) }
+  nearly = Suggestion { changes: [short, first.changes[0]], cost: 0 }
+  expect rounded(rules, good, nearly, units) fails :outcome_not_reached("approve")
+}
+
+test "a suggestion made by hand comes back in the table's order, at its true cost" {
+  (rules, question) = case_of(
+    [rising("x", 100), rising("y", 100)],
+    [approve([("x", :at_least(1)), ("y", :at_least(1))])],
+  )
+
+  expect "{rounded(rules, question, raise([("y", 7), ("x", 12)]), Map.of_pairs([("x", 5)]))}"
+    == "x from 0 to 15, y from 0 to 7 (cost 22)"
+}
+
+test "a figure stays exact if its multiple would lose the outcome" {
+  expect in_units(term(), [("term", 13)])
+    == ["term from 36 to 26 (cost 100)", "term from 36 to 52 (cost 160)"]
+  expect in_units(term(), [("term", 21)])
+    == ["term from 36 to 21 (cost 150)", "term from 36 to 48 (cost 120)"]
+
+  // A multiple that's beyond the refusing row is fine, though it's outside the exact figure's room.
+  expect in_units(term(), [("term", 25)])
+    == ["term from 36 to 25 (cost 110)", "term from 36 to 50 (cost 140)"]
+  expect in_units(term(), [("term", 40)])[1] == "term from 36 to 80 (cost 440)"
+
+  unmatched = case_of([rising("x", 100)], [approve([("x", :between(41, 49))])])
+  expect in_units(unmatched, [("x", 10)]) == ["x from 0 to 41 (cost 41)"]
+}
+
+test "a figure stays exact if its multiple is past the field's limit, and the others are rounded" {
+  expect in_units(term(), [("term", 100)])
+    == ["term from 36 to 29 (cost 70)", "term from 36 to 48 (cost 120)"]
+  expect in_units(income_and_debt([needs_both()]), [("income", 1_000_001), ("debt", 500)])
+    == ["income from 40000 to 43210, debt from 22000 to 17000 (cost 13210)"]
+}
+
+test "a multiple may be at either end of Int, or past it" {
+  (least, most) = (Int.min_value(), Int.max_value())
+  case = case_of(
+    [number("x", least, most, 0, :any_way(Cost { per_step: 2 }))],
+    [approve([("x", :at_least(most - 1))]), approve([("x", :at_most(least + 1))])],
+  )
+
+  expect in_units(case, [("x", 10)]) == exact(case).map(suggestion => "{suggestion}")
+  expect in_units(case, [("x", most)])[0] == "x from 0 to {most} (cost {2 * i128(most)})"
+  expect in_units(case, [("x", 2)])[1] == "x from 0 to {least} (cost {-2 * i128(least)})"
+}
+
+test "if two round figures only work apart, the earlier field gets its own" {
+  case = income_and_debt([
+    decline([("income", :at_least(44_000)), ("debt", :at_most(17_000))]),
+    needs_both(),
+  ])
+
+  expect in_units(case, [("debt", 500), ("income", 1_000)])
+    == ["income from 40000 to 44000, debt from 22000 to 17284 (cost 13432)"]
+}
+
+test "two round figures that only work together are both rounded" {
+  case = income_and_debt([
+    approve([("income", :between(43_210, 43_300)), ("debt", :between(17_200, 17_284))]),
+    approve([("income", :at_least(44_000)), ("debt", :at_most(17_000))]),
+  ])
+
+  expect in_units(case, [("income", 1_000), ("debt", 500)])
+    == ["income from 40000 to 44000, debt from 22000 to 17000 (cost 14000)"]
+}
