@@ -1,7 +1,8 @@
 // Puts a suggestion in round figures, as far as that keeps what every suggestion promises.
 //
-// Going further than a suggestion says can pass a field's limit, or run into another row. So no
-// figure is rounded until the table has been asked about it.
+// Going further than a suggestion says can pass a field's limit, run into another row, or make
+// another change needless. So no figure is rounded until the table has been asked about it, and
+// each change then has to show that it's still needed.
 
 import ./advice { axes_for, marked_rules, suggestion_for }
 import ./axis { Axis }
@@ -29,8 +30,7 @@ pub fn round_suggestion(
     next_multiple(axes[field], exact[field], unit) else exact[field]
   })
 
-  var point = exact
-  round_figures(marked_rules(rules, question.wanted), goal, edit point)
+  point = settle(axes, marked_rules(rules, question.wanted), exact, goal)
   suggestion_for(rules, axes, way_to(axes, point))
 }
 
@@ -57,15 +57,40 @@ fn next_multiple(axis: Axis, position: Int, unit: Int) -> Int? {
   if axis.can_reach(multiple) { multiple } else { none }
 }
 
-// Takes each field to its goal, where the point still wins. They're tried together first, since two
-// round figures may work where neither does alone.
-fn round_figures(rules: [Rule], goal: [Int], edit point: List<Int>) {
-  if is_winning(rules, goal) {
-    point = goal
+// Returns a winning point that has each field at its goal, at its exact position or back at its
+// start. Rounding one figure or dropping one change can clear the way for another, so this goes on
+// until neither is possible.
+fn settle(axes: [Axis], rules: [Rule], exact: [Int], goal: [Int]) -> List<Int> {
+  var point = copy exact
+  loop {
+    before = point
+    round_figures(axes, rules, goal, edit point)
+    drop_needless(axes, rules, edit point)
+    if point == before { return point }
+  }
+}
+
+// Takes each moved field to its goal, where the point still wins. They're tried together first,
+// since two round figures may work where neither does alone.
+fn round_figures(axes: [Axis], rules: [Rule], goal: [Int], edit point: List<Int>) {
+  round = List.filled_by(axes.size, field => {
+    if point[field] == axes[field].start { point[field] } else { goal[field] }
+  })
+
+  if is_winning(rules, round) {
+    point = round
     return
   }
 
-  for field, to in goal { move_if_winning(rules, field, to, edit point) }
+  for field, to in round { move_if_winning(rules, field, to, edit point) }
+}
+
+// Takes each field back to its start, where the point still wins. The dearest move is tried first,
+// so that of two that would each do alone, the cheaper is kept.
+fn drop_needless(axes: [Axis], rules: [Rule], edit point: List<Int>) {
+  var fields = List.filled_by(axes.size, field => field)
+  fields.sort_by(field => axes[field].effort(point[field]))
+  for field in reverse fields { move_if_winning(rules, field, axes[field].start, edit point) }
 }
 
 fn move_if_winning(rules: [Rule], field: Size, to: Int, edit point: List<Int>) {

@@ -227,3 +227,77 @@ test "two round figures that only work together are both rounded" {
   expect in_units(case, [("income", 1_000), ("debt", 500)])
     == ["income from 40000 to 44000, debt from 22000 to 17000 (cost 14000)"]
 }
+
+test "a change that rounding makes needless is left out, and isn't charged for" {
+  case = income_and_debt([needs_both(), approve([("income", :at_least(44_000))])])
+  both = exact(case)[1]
+  expect "{both}" == "income from 40000 to 43210, debt from 22000 to 17284 (cost 12642)"
+  units = Map.of_pairs(each(loan_units[1..2], loan_units[1..]))
+  expect "{rounded(case.0, case.1, both, units)}" == "income from 40000 to 44000 (cost 4000)"
+}
+
+test "a choice that rounding makes needless is left out too, so two suggestions may become one" {
+  case = case_of(
+    [rising("x", 100), choice("guarantor", ["no", "yes"], 1)],
+    [
+      approve([("x", :at_least(41)), ("guarantor", :one_of(["yes"]))]),
+      approve([("x", :at_least(50))]),
+    ],
+  )
+
+  expect in_units(case, [("x", 10)]) == ["x from 0 to 50 (cost 50)", "x from 0 to 50 (cost 50)"]
+}
+
+test "if either of two round figures would do alone, the cheaper is kept, or else the earlier" {
+  (rules, question) = case_of(
+    [rising("x", 100), rising("y", 100)],
+    [
+      approve([("x", :at_least(1)), ("y", :at_least(1))]),
+      approve([("x", :at_least(10))]),
+      approve([("y", :at_least(10))]),
+    ],
+  )
+
+  (x, y, expected) = each(
+    (10, 20, "x from 0 to 10 (cost 10)"),
+    (20, 10, "y from 0 to 10 (cost 10)"),
+    (10, 10, "x from 0 to 10 (cost 10)"),
+  )
+
+  units: Units = Map.of_pairs([("x", x), ("y", y)])
+  expect "{rounded(rules, question, raise([("x", 1), ("y", 1)]), units)}" == expected
+}
+
+test "a figure is rounded once the change that stood in its way is left out" {
+  (rules, question) = case_of(
+    [rising("x", 100), rising("y", 100), rising("z", 100)],
+    [
+      decline([("x", :at_least(10)), ("z", :at_least(1))]),
+      approve([("x", :at_least(1)), ("y", :at_least(1)), ("z", :at_least(1))]),
+      approve([("x", :at_least(1)), ("y", :at_least(10))]),
+    ],
+  )
+
+  all = exact((rules, question))[0]
+  expect all.changes == raise([("x", 1), ("y", 1), ("z", 1)]).changes
+  expect "{rounded(rules, question, all, Map.of_pairs([("x", 10), ("y", 10)]))}"
+    == "x from 0 to 10, y from 0 to 10 (cost 20)"
+}
+
+test "a suggestion made by hand loses the changes that it doesn't need" {
+  var (rules, question) = case_of(
+    [rising("x", 100), rising("y", 100), rising("z", 100)],
+    [
+      decline([("y", :at_most(0)), ("z", :at_least(1))]),
+      approve([("x", :at_least(1))]),
+      decline([]),
+    ],
+  )
+
+  // The change to y is only needed for as long as the one to z is there.
+  expect "{rounded(rules, question, raise([("x", 3), ("y", 9), ("z", 5)]), Map())}"
+    == "x from 0 to 3 (cost 3)"
+
+  question.wanted = "decline"
+  expect rounded(rules, question, each(raise([]), raise([("z", 5)])), Map()) == raise([])
+}
