@@ -1,8 +1,8 @@
 // Compares the package with a model that tries every input of a small table.
 import random
 import whatif {
-  Change, Cost, Extent, Field, Freedom, Question, Room, Row, Suggestion, Table, Test, Value, rooms,
-  suggest,
+  Change, Cost, Extent, Field, Freedom, Question, Room, Row, Suggestion, Table, Test, Units, Value,
+  rooms, rounded, suggest,
 }
 
 // Labels aren't in alphabetical order, in case that hid a mistake.
@@ -457,16 +457,20 @@ fn mixed_case(edit rng: random.Rng, columns: [Column]) -> Case {
   case
 }
 
-// Returns whether an earlier room left less for a later one.
-fn compare_rooms(case: Case, point: [Int]) -> Bool {
-  (rules, question) = (case.rules(), case.question())
+// Its changes are in the opposite order to the table, and it doesn't state its true cost.
+fn Case.by_hand(self, point: [Int]) -> Suggestion {
   var changes = List<Change>()
-  for field, column in reverse case.columns {
-    (from, to) = (column.value(case.start[field]), column.value(point[field]))
+  for field, column in reverse @columns {
+    (from, to) = (column.value(@start[field]), column.value(point[field]))
     if from != to { changes.push(Change { field: column.name, from, to }) }
   }
 
-  suggestion = Suggestion { changes, cost: 0 }
+  Suggestion { changes, cost: 0 }
+}
+
+// Returns whether an earlier room left less for a later one.
+fn compare_rooms(case: Case, point: [Int]) -> Bool {
+  (rules, question, suggestion) = (case.rules(), case.question(), case.by_hand(point))
   if case.plan(point) is none {
     expect rooms(rules, question, suggestion) fails :change_not_allowed(_)
     return false
@@ -527,4 +531,137 @@ test "a fixed run of tables has the model's rooms, and includes many that meet" 
   }
 
   expect meeting >= 100
+}
+
+// Walks each changed number onward until it's a multiple of its unit. One that would pass its
+// field's limit stays where it is.
+fn Case.walked(self, point: [Int], units: Units) -> List<Int> {
+  var round = copy point
+  for field, column in @columns {
+    :numbers(low) = column.scale else continue
+    unit = units.get(column.name) else continue
+    step = (point[field] - @start[field]).sign()
+    var digit = point[field]
+    while step != 0 and 0 <= digit < column.size and (low + digit) % unit != 0 { digit += step }
+    if 0 <= digit < column.size { round[field] = digit }
+  }
+
+  round
+}
+
+fn Case.works_with(self, point: [Int], field: Int, digit: Int) -> Bool {
+  var other = copy point
+  other[field] = digit
+  @works(other)
+}
+
+fn Case.needs_every_change(self, point: [Int]) -> Bool {
+  for field, from in @start {
+    if point[field] != from and @works_with(point, field, from) { return false }
+  }
+
+  true
+}
+
+// Returns what became of the suggestion. Where the rules leave a choice of answers, any will do.
+fn compare_rounding(case: Case, point: [Int], units: Units) -> Text {
+  (rules, question, suggestion) = (case.rules(), case.question(), case.by_hand(point))
+  if case.plan(point) is none {
+    expect rounded(rules, question, suggestion, units) fails :change_not_allowed(_)
+    return "refused"
+  } else if not case.works(point) {
+    expect rounded(rules, question, suggestion, units) fails :outcome_not_reached("yes")
+    return "refused"
+  }
+
+  found = rounded(rules, question, suggestion, units)
+  reached = found.applied_to(question.input)
+  shown = case.columns.map(column => {
+    column.digits().find_where(digit => column.value(digit) == reached[column.name])
+      else panic("{found}")
+  })
+
+  expect case.plan(shown)?.suggestion == found
+  expect case.works(shown) and case.needs_every_change(shown)
+  expect rooms(rules, question, found) is :complete(_)
+  expect rounded(rules, question, found, units) == found
+
+  round = case.walked(point, units)
+  if case.works(round) and case.needs_every_change(round) {
+    expect shown == round
+    return if round == point { "unchanged" } else { "rounded" }
+  }
+
+  var fate: Text = if case.needs_every_change(point) { "made needless" } else { "never needed" }
+  for field, digit in shown {
+    if digit == round[field] or digit == case.start[field] { continue }
+    expect digit == point[field]
+    expect not case.works(round) and not case.works_with(shown, field, round[field])
+    fate = "kept exact"
+  }
+
+  fate
+}
+
+// Some rows come first that each refuse one number, so that a round figure often lands on one.
+fn holed_case(edit rng: random.Rng, columns: [Column]) -> Case {
+  var case = random_case(edit rng, columns)
+  for column in columns {
+    :numbers(low) = column.scale else continue
+    hole = low + rng.below(column.size)
+    var when: List<(Text, Test)> = [(column.name, :between(hole, hole))]
+    other = columns[rng.below(columns.size)]
+    if rng.below(2) == 0 { when.push((other.name, other.random_test(edit rng))) }
+    case.rows.insert(0, Row { when, outcome: "no" })
+  }
+
+  case
+}
+
+// Rounds any point at all, a few that work, and a few that need each of their changes.
+fn compare_some_rounding(edit rng: random.Rng, columns: [Column]) -> List<Text> {
+  case = holed_case(edit rng, columns)
+  var units = Units()
+  for column in columns {
+    if column.scale is :numbers(_) and rng.below(6) > 0 { units[column.name] = 1 + rng.below(5) }
+  }
+
+  var working = case.working()
+  rng.shuffle(edit working)
+  any_point = rng.choice(case.points()) else panic("there's a point")
+  needed = working.filter(point => case.needs_every_change(point))
+  var points: List<List<Int>> = [any_point]
+  points.extend(working.first_items(3))
+  points.extend(needed.first_items(6))
+  points.map(point => compare_rounding(case, point, units))
+}
+
+// These have room to round in, on both sides of zero.
+const three_numbers: List<Column> = [
+  Column { name: "x", scale: :numbers(-4), size: 8 },
+  Column { name: "y", scale: :numbers(-2), size: 7 },
+  Column { name: "choice", scale: :choices, size: 2 },
+  Column { name: "z", scale: :numbers(1), size: 9 },
+]
+
+test "round figures are the model's, or else they'd have broken a rule" (seed: u32) {
+  set_time_limit(120s)
+  var rng = random.new(seed)
+  for columns in [three_numbers, random_columns(edit rng)] {
+    _ = compare_some_rounding(edit rng, columns)
+  }
+}
+
+test "a fixed run of tables has the model's round figures, and includes many that break a rule" {
+  set_time_limit(120s)
+  var rng = random.new(4), fates = Map<Text, Int>()
+  for _ in 0..5000 {
+    for columns in [three_numbers, random_columns(edit rng)] {
+      for fate in compare_some_rounding(edit rng, columns) { fates.increment(fate) }
+    }
+  }
+
+  for fate in ["refused", "unchanged", "rounded", "never needed", "made needless", "kept exact"] {
+    expect fates[fate] >= 100
+  }
 }
