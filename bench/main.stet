@@ -1,7 +1,8 @@
 // Times questions about large and awkward tables, at the default budget.
 import random
 import whatif {
-  Cost, Field, Freedom, Input, Question, Row, Suggestion, Table, Test, rooms, suggest,
+  Change, Cost, Field, Freedom, Input, Question, Row, Suggestion, Table, Test, Units, rooms,
+  rounded, suggest,
 }
 
 // Asks how to get "yes" from rows over fields f0, f1 and so on, which all start at 0.
@@ -34,7 +35,10 @@ fn time(title: Str, fields: [Field], rows: [Row], question: Question) {
     Console.print(
       "{name}: {verdict}, {found.size} found in {(Clock.monotonic() - started).ms()} ms"
     )
-    if different_ways and not found.is_empty() { time_rooms(rules, question, found) }
+    if different_ways and not found.is_empty() {
+      time_rooms(rules, question, found)
+      time_rounding(rules, question, found, fields)
+    }
   }
 }
 
@@ -42,6 +46,37 @@ fn time_rooms(rules: Table, question: Question, found: [Suggestion]) {
   started = Clock.monotonic()
   complete = found.count(suggestion => rooms(rules, question, suggestion) is :complete(_))
   Console.print("  their rooms: {complete} complete in {(Clock.monotonic() - started).ms()} ms")
+}
+
+fn time_rounding(rules: Table, question: Question, found: [Suggestion], fields: [Field]) {
+  numbers = fields.filter(field => field.kind is :numbers(_, _))
+  units: Units = Map.of(numbers, field => (field.name, 10))
+  started = Clock.monotonic()
+  changed = found.count(suggestion => rounded(rules, question, suggestion, units) != suggestion)
+  Console.print("  in round figures: {changed} changed in {(Clock.monotonic() - started).ms()} ms")
+}
+
+// Each field can only be rounded once the next has been, which takes a pass for every field.
+fn time_chain(size: Size) {
+  var fields = List<Field>(), rows = List<Row>(), changes = List<Change>()
+  var question = Question { input: Map(), wanted: "yes", freedoms: Map() }
+  for at in 0..size {
+    field = "f{at}"
+    fields.push(Field { name: field, kind: :numbers(0, 100) })
+    question.input[field] = :number(0)
+    question.freedoms[field] = :only_up(Cost { per_step: 1 })
+    changes.push(Change { field, from: :number(0), to: :number(1) })
+    rows.push(Row { when: [(field, :at_most(0))], outcome: "no" })
+    if at > 0 {
+      rows.push(Row { when: [("f{at - 1}", :at_least(10)), (field, :at_most(9))], outcome: "no" })
+    }
+  }
+
+  // This keeps them from being rounded all together.
+  rows.push(Row { when: [("f0", :at_least(10))], outcome: "no" })
+  rows.push(Row { outcome: "yes" })
+  Console.print("a chain of {size} changes:")
+  time_rounding(Table.new(fields, rows), question, [Suggestion { changes, cost: 0 }], fields)
 }
 
 // Each row has a few random ranges, and one row in ten says yes, apart from the first half.
@@ -162,4 +197,5 @@ fn main() {
   }
 
   time_numbers("300 rows of 20 tests", 100, 1, wide_rows(edit rng, 100, 20))
+  for size in [100, 1_000] { time_chain(size) }
 }

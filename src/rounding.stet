@@ -63,7 +63,7 @@ fn next_multiple(axis: Axis, position: Int, unit: Int) -> Int? {
 fn settle(axes: [Axis], rules: [Rule], exact: [Int], goal: [Int]) -> List<Int> {
   var point = copy exact
   loop {
-    before = point
+    before = copy point
     round_figures(axes, rules, goal, edit point)
     drop_needless(axes, rules, edit point)
     if point == before { return point }
