@@ -316,6 +316,13 @@ pub spec fn is_trial(
   }
 }
 
+// Whether the figure is the first multiple of the unit that a move reaches, from `to` onward.
+pub spec fn is_next_multiple(from: Int, to: Int, unit: Int, figure: Int) -> Bool {
+  unit >= 1
+    and figure % unit == 0
+    and if to > from { to <= figure < to + unit } else { to - unit < figure <= to }
+}
+
 // SPEC.md's rule follows from these words: with any one change left out, a least suggestion fails.
 pub proof fn least_needs_every_change(
   rules: Table,

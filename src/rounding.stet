@@ -4,13 +4,17 @@
 // another change needless. So no figure is rounded until the table has been asked about it, and
 // each change then has to show that it's still needed.
 
+part proofs/rounding
+
 import ./advice { axes_for, marked_rules, suggestion_for }
 import ./axis { Axis }
 import ./leeway { followed }
+import ./meaning { is_next_multiple }
+import ./points { is_in_reach }
 import ./problems { Problem }
 import ./question { Change, Question, Suggestion }
 import ./rules { Table }
-import ./search { Rule, way_to }
+import ./search { Rule, way_to, wins }
 
 // The unit that a field's numbers are rounded to, by the field's name.
 pub type Units = Map<Text, Int>
@@ -45,6 +49,16 @@ fn check_units(rules: Table, units: Units) {
 // Returns the first multiple from this position onward, or none if the field wasn't moved or can't
 // go that far.
 fn next_multiple(axis: Axis, position: Int, unit: Int) -> Int? {
+  proved require unit >= 1
+  claim if result is some(multiple) { is_next_multiple(axis.start, position, unit, multiple) }
+  claim every multiple: Int {
+    if position != axis.start
+        and axis.reaches(multiple)
+        and is_next_multiple(axis.start, position, unit, multiple) {
+      result == multiple
+    }
+  }
+
   if position == axis.start { return none }
   excess = position.floor_mod(unit)
   if excess == 0 { return position }
@@ -61,18 +75,36 @@ fn next_multiple(axis: Axis, position: Int, unit: Int) -> Int? {
 // start. Rounding one figure or dropping one change can clear the way for another, so this goes on
 // until neither is possible.
 fn settle(axes: [Axis], rules: [Rule], exact: [Int], goal: [Int]) -> List<Int> {
+  proved require every rule in rules { rule.region.is_within(axes.size) }
+  proved require is_goal_for(axes, exact, goal) and wins(rules, exact)
+  claim is_settled(axes, rules, exact, goal, result)
+
   var point = copy exact
   loop {
+    decreases work_left(axes, goal, point)
+    invariant wins(rules, point) and has_advanced(axes, goal, exact, point)
+    invariant if wins(rules, goal) { point == exact or has_advanced(axes, goal, goal, point) }
+    invariant if wins(rules, goal) and needs_every_move(axes, rules, goal) {
+      point == exact or point == goal
+    }
+
     before = copy point
     round_figures(axes, rules, goal, edit point)
     drop_needless(axes, rules, edit point)
     if point == before { return point }
+    proof advancing_leaves_less(axes, goal, before, point)
   }
 }
 
 // Takes each moved field to its goal, where the point still wins. They're tried together first,
 // since two round figures may work where neither does alone.
 fn round_figures(axes: [Axis], rules: [Rule], goal: [Int], edit point: List<Int>) {
+  proved require every rule in rules { rule.region.is_within(axes.size) }
+  proved require axes.size == goal.size == point.size and wins(rules, point)
+  claim wins(rules, point) and has_advanced(axes, goal, old point, point)
+  claim if point == old point { has_every_figure(axes, rules, goal, point) }
+  claim if wins(rules, goal) and is_goal_for(axes, old point, goal) { point == goal }
+
   round = List.filled_by(axes.size, field => {
     if point[field] == axes[field].start { point[field] } else { goal[field] }
   })
@@ -82,22 +114,52 @@ fn round_figures(axes: [Axis], rules: [Rule], goal: [Int], edit point: List<Int>
     return
   }
 
-  for field, to in round { move_if_winning(rules, field, to, edit point) }
+  for field, to in round {
+    invariant wins(rules, point) and point.size == round.size
+    invariant every at in 0..round.size {
+      point[at] == (old point)[at] or (at < field and point[at] == round[at])
+    }
+
+    invariant point != old point or every at in 0..field {
+      point[at] == round[at] or not wins(rules, point.with_item_at(at, round[at]))
+    }
+
+    move_if_winning(rules, field, to, edit point)
+  }
 }
 
 // Takes each field back to its start, where the point still wins. The dearest move is tried first,
 // so that of two that would each do alone, the cheaper is kept.
 fn drop_needless(axes: [Axis], rules: [Rule], edit point: List<Int>) {
+  proved require every rule in rules { rule.region.is_within(axes.size) }
+  proved require point.size == axes.size and wins(rules, point)
+  claim wins(rules, point) and has_only_dropped(axes, old point, point)
+  claim (point == old point) == needs_every_move(axes, rules, old point)
+
   var fields = List.filled_by(axes.size, field => field)
   fields.sort_by(field => axes[field].effort(point[field]))
-  for field in reverse fields { move_if_winning(rules, field, axes[field].start, edit point) }
+  prove every field in 0..axes.size { fields.has(field) }
+  for done, field in reverse fields {
+    invariant wins(rules, point) and has_only_dropped(axes, old point, point)
+    invariant (point == old point)
+      == every tried in fields[done..] { is_needed(axes, rules, old point, tried) }
+
+    move_if_winning(rules, field, axes[field].start, edit point)
+  }
 }
 
 fn move_if_winning(rules: [Rule], field: Size, to: Int, edit point: List<Int>) {
+  proved require field < point.size and every rule in rules { rule.region.is_within(point.size) }
+  spec moved = (old point).with_item_at(field, to)
+  claim point == if wins(rules, moved) { moved } else { old point }
+
   from = replace(edit point[field], to)
   if from != to and not is_winning(rules, point) { point[field] = from }
 }
 
 fn is_winning(rules: [Rule], point: [Int]) -> Bool {
+  proved require every rule in rules { rule.region.is_within(point.size) }
+  claim result == wins(rules, point)
+
   rules.first_where(rule => rule.region.has(point)) is some(first) and first.is_wanted
 }
