@@ -290,5 +290,47 @@ pub fn rounded(
   suggestion: Suggestion,
   units: Units,
 ) -> Suggestion fails Problem {
+  spec exact = suggestion.applied_to(asked.input)
+
+  claim succeeds
+    == (meaning.fits(rule_table, asked)
+      and meaning.are_allowed(rule_table, asked, suggestion.changes)
+      and rules.gives(rule_table.rows, exact, asked.wanted)
+      and meaning.are_units(rule_table, units))
+
+  // Nobody who follows the round figures is turned down, or is asked for what isn't allowed.
+  claim if succeeds {
+    meaning.would_work(rule_table, asked, result.applied_to(asked.input))
+      and rule_table.takes(result.applied_to(asked.input))
+      and meaning.are_fair(rule_table, asked, result.changes)
+  }
+
+  // Nor for a change that they could have left out.
+  claim if succeeds {
+    meaning.has_no_needless_change(rule_table, asked, result.applied_to(asked.input))
+  }
+
+  // The stated cost is what the question charges for the figures that are shown.
+  claim if succeeds {
+    result.cost == meaning.cost_to(rule_table, asked, result.applied_to(asked.input))
+  }
+
+  // A field that the exact suggestion leaves alone is still left alone.
+  claim if succeeds {
+    every change in result.changes {
+      any given in suggestion.changes { given.field == change.field }
+    }
+  }
+
+  // A figure only stays exact if it has to, and what can be rounded as a whole is.
+  claim if succeeds {
+    shown = result.applied_to(asked.input)
+    meaning.is_round_where_it_can_be(rule_table, asked, units, exact, shown)
+      and meaning.is_all_round_if_that_works(rule_table, asked, units, exact, shown)
+  }
+
+  claim terminates
+  claim never panics except [axis.Effort.plus]
+
   rounding.round_suggestion(rule_table, asked, suggestion.changes, units)
 }

@@ -316,11 +316,100 @@ pub spec fn is_trial(
   }
 }
 
-// Whether the figure is the first multiple of the unit that a move reaches, from `to` onward.
-pub spec fn is_next_multiple(from: Int, to: Int, unit: Int, figure: Int) -> Bool {
-  unit >= 1
-    and figure % unit == 0
-    and if to > from { to <= figure < to + unit } else { to - unit < figure <= to }
+// Whether each unit is at least 1, and is for one of the table's fields of numbers.
+pub spec fn are_units(rules: Table, units: Map<Text, Int>) -> Bool {
+  every name, unit in units {
+    unit >= 1
+      and any domain in rules.domains { domain.name == name and domain.kind is :numbers(_, _) }
+  }
+}
+
+// The first multiple of the unit that a move reaches, from `to` onward.
+pub spec fn multiple_from(from: Int, to: Int, unit: Int) -> Int {
+  claim if unit >= 1 {
+    result % unit == 0
+      and if to > from { to <= result < to + unit } else { to - unit < result <= to }
+  }
+
+  if unit < 1 { return to }
+  unit * if to > from { to.ceil_div(unit) } else { to.floor_div(unit) }
+}
+
+// Where a field is in round figures. That's where it is in `exact`, unless it's changed, has a
+// unit, and can have the next multiple of that.
+pub spec fn round_place(
+  question: Question,
+  units: Map<Text, Int>,
+  domain: Domain,
+  exact: Input,
+) -> Int {
+  (from, to) = (place_in(domain, question.input), place_in(domain, exact))
+  unit = units.get(domain.name) else return to
+  multiple = multiple_from(from, to, unit)
+  if to != from and domain.low <= multiple <= domain.high { multiple } else { to }
+}
+
+// Whether the input would work with this one field moved to this place.
+pub spec fn would_work_with(
+  rules: Table,
+  question: Question,
+  input: Input,
+  field: Int,
+  place: Int,
+) -> Bool {
+  any other: Input {
+    would_work(rules, question, other) and every at, domain in rules.domains {
+      place_in(domain, other) == if at == field { place } else { place_in(domain, input) }
+    }
+  }
+}
+
+// Whether the input stops working if any one of its changed fields is put back.
+pub spec fn has_no_needless_change(rules: Table, question: Question, input: Input) -> Bool {
+  every field, domain in rules.domains {
+    from = place_in(domain, question.input)
+    place_in(domain, input) == from or not would_work_with(rules, question, input, field, from)
+  }
+}
+
+// Whether each field that's changed in `shown` has its round figure, or else has its exact one and
+// wouldn't work with the round one.
+pub spec fn is_round_where_it_can_be(
+  rules: Table,
+  question: Question,
+  units: Map<Text, Int>,
+  exact: Input,
+  shown: Input,
+) -> Bool {
+  every field, domain in rules.domains {
+    (place, round) = (place_in(domain, shown), round_place(question, units, domain, exact))
+    place == place_in(domain, question.input)
+      or place == round
+      or (place == place_in(domain, exact)
+        and not would_work_with(rules, question, shown, field, round))
+  }
+}
+
+// Whether `shown` has all the round figures if they work together. It may only leave changes out,
+// and then only if one of them was needless.
+pub spec fn is_all_round_if_that_works(
+  rules: Table,
+  question: Question,
+  units: Map<Text, Int>,
+  exact: Input,
+  shown: Input,
+) -> Bool {
+  every round: Input {
+    if would_work(rules, question, round) and every domain in rules.domains {
+      place_in(domain, round) == round_place(question, units, domain, exact)
+    } {
+      every domain in rules.domains {
+        place_in(domain, shown) == place_in(domain, round)
+          or (place_in(domain, shown) == place_in(domain, question.input)
+            and not has_no_needless_change(rules, question, round))
+      }
+    }
+  }
 }
 
 // SPEC.md's rule follows from these words: with any one change left out, a least suggestion fails.

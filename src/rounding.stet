@@ -6,14 +6,21 @@
 
 part proofs/rounding
 
-import ./advice { axes_for, marked_rules, suggestion_for }
+import ./advice {
+  Terms, axes_for, changes_reach_point, marked_rules, point_of, suggestion_for, terms_agree,
+  way_is_fair,
+}
 import ./axis { Axis }
-import ./leeway { followed }
-import ./meaning { is_next_multiple }
+import ./leeway { followed, input_at }
+import ./meaning {
+  are_allowed, are_fair, are_units, cost_to, fits, has_no_needless_change,
+  is_all_round_if_that_works, is_round_where_it_can_be, multiple_from, round_place, would_work,
+  would_work_with,
+}
 import ./points { is_in_reach }
 import ./problems { Problem }
-import ./question { Change, Question, Suggestion }
-import ./rules { Table }
+import ./question { Change, Question, Suggestion, lead_to, with_changes }
+import ./rules { Input, Table, gives, stands_for }
 import ./search { Rule, way_to, wins }
 
 // The unit that a field's numbers are rounded to, by the field's name.
@@ -25,20 +32,76 @@ pub fn round_suggestion(
   changes: [Change],
   units: Units,
 ) -> Suggestion {
+  claim succeeds
+    == (fits(rules, question)
+      and are_allowed(rules, question, changes)
+      and gives(rules.rows, with_changes(question.input, changes), question.wanted)
+      and are_units(rules, units))
+  claim if succeeds { are_fair(rules, question, result.changes) }
+  claim if succeeds {
+    every change in result.changes {
+      any given in changes { given.field == change.field }
+    }
+  }
+
+  claim if succeeds {
+    every exact: Input {
+      every shown: Input {
+        if lead_to(question.input, changes, exact)
+            and lead_to(question.input, result.changes, shown) {
+          is_rounding(rules, question, units, exact, shown)
+            and rules.takes(shown)
+            and result.cost == cost_to(rules, question, shown)
+        }
+      }
+    }
+  }
+
   axes = axes_for(rules, question)
-  exact = rules.positions(followed(rules, question, changes))
+  reached = followed(rules, question, changes)
   check_units(rules, units)
 
+  exact = rules.positions(reached)
   goal = List.filled_by(axes.size, field => {
     unit = units.get(rules.domains[field].name) else return exact[field]
     next_multiple(axes[field], exact[field], unit) else exact[field]
   })
 
-  point = settle(axes, marked_rules(rules, question.wanted), exact, goal)
-  suggestion_for(rules, axes, way_to(axes, point))
+  marked = marked_rules(rules, question.wanted)
+  spec terms = Terms { rules, question, by_moves: false, axes, marked }
+  proof terms_agree(terms, exact, reached)
+  prove are_round_places(terms, units, reached, goal)
+  proof goal_is_allowed(terms, units, reached, exact, goal)
+
+  way = way_to(axes, settle(axes, marked, exact, goal))
+  suggestion = suggestion_for(rules, axes, way)
+  proof {
+    way_is_fair(terms, way, suggestion)
+    prove every given: Input {
+      every shown: Input {
+        if lead_to(question.input, changes, given)
+            and lead_to(question.input, suggestion.changes, shown) {
+          is_rounding(rules, question, units, given, shown)
+            and rules.takes(shown)
+            and suggestion.cost == cost_to(rules, question, shown)
+        }
+      }
+    } by {
+      changes_reach_point(terms, way, suggestion, shown)
+      terms_agree(terms, way.point, shown)
+      meaning.changed_input_is_taken(rules, question, suggestion.changes, shown)
+      prove stands_for(rules.domains, exact, given)
+      prove are_round_places(terms, units, given, goal)
+      settled_is_rounding(terms, units, given, shown, exact, goal, way.point)
+    }
+  }
+
+  suggestion
 }
 
 fn check_units(rules: Table, units: Units) {
+  claim succeeds == are_units(rules, units)
+
   for name, unit in units {
     kind = rules.domains[rules.index_of(name)].kind
     if kind is not :numbers(_, _) { fail Problem.unit_for_labels(name) }
@@ -49,14 +112,14 @@ fn check_units(rules: Table, units: Units) {
 // Returns the first multiple from this position onward, or none if the field wasn't moved or can't
 // go that far.
 fn next_multiple(axis: Axis, position: Int, unit: Int) -> Int? {
-  proved require unit >= 1
-  claim if result is some(multiple) { is_next_multiple(axis.start, position, unit, multiple) }
-  claim every multiple: Int {
-    if position != axis.start
-        and axis.reaches(multiple)
-        and is_next_multiple(axis.start, position, unit, multiple) {
-      result == multiple
-    }
+  spec figure = multiple_from(axis.start, position, unit)
+
+  proved require unit >= 1 and axis.reaches(position)
+
+  claim if position != axis.start and axis.reaches(figure) {
+    result is some(found) and found == figure
+  } else {
+    result is none
   }
 
   if position == axis.start { return none }
@@ -162,4 +225,18 @@ fn is_winning(rules: [Rule], point: [Int]) -> Bool {
   claim result == wins(rules, point)
 
   rules.first_where(rule => rule.region.has(point)) is some(first) and first.is_wanted
+}
+
+// This sums up `rounded`'s claims about the input that its answer leads to.
+pub spec fn is_rounding(
+  rules: Table,
+  question: Question,
+  units: Units,
+  exact: Input,
+  shown: Input,
+) -> Bool {
+  would_work(rules, question, shown)
+    and has_no_needless_change(rules, question, shown)
+    and is_round_where_it_can_be(rules, question, units, exact, shown)
+    and is_all_round_if_that_works(rules, question, units, exact, shown)
 }

@@ -41,7 +41,7 @@ spec fn is_axis_for(domain: Domain, question: Question, axis: Axis) -> Bool {
 }
 
 // Whether the suggestion has the way's cost, and a change for each of its moves.
-spec fn describes(rules: Table, axes: [Axis], suggestion: Suggestion, way: Way) -> Bool {
+pub spec fn describes(rules: Table, axes: [Axis], suggestion: Suggestion, way: Way) -> Bool {
   suggestion.cost == way.effort.cost
     and suggestion.changes.size == way.moves.size
     and every at, change in suggestion.changes {
@@ -133,13 +133,23 @@ proof fn changes_are_fair(terms: Terms, ways: [Way], suggestions: [Suggestion]) 
     are_fair(terms.rules, terms.question, suggestion.changes)
   }
 
+  prove every at, suggestion in suggestions {
+    are_fair(terms.rules, terms.question, suggestion.changes)
+  } by {
+    way_is_fair(terms, ways[at], suggestion)
+  }
+}
+
+pub proof fn way_is_fair(terms: Terms, way: Way, suggestion: Suggestion) {
+  require terms.are_faithful(), way.is_true(terms.axes)
+  require describes(terms.rules, terms.axes, suggestion, way)
+  claim are_fair(terms.rules, terms.question, suggestion.changes)
+
   prove every field, domain in terms.rules.domains {
     meaning.field_number(terms.rules, domain.name) == field
   }
 
-  prove every suggestion in suggestions {
-    every change in suggestion.changes { is_fair(terms.rules, terms.question, change) }
-  }
+  prove every change in suggestion.changes { is_fair(terms.rules, terms.question, change) }
 }
 
 proof fn first_is_cheapest(terms: Terms, ways: [Way], suggestions: [Suggestion]) {
@@ -230,7 +240,7 @@ proof fn changes_reach_points(terms: Terms, ways: [Way], suggestions: [Suggestio
   }
 }
 
-proof fn changes_reach_point(terms: Terms, way: Way, suggestion: Suggestion, reached: Input) {
+pub proof fn changes_reach_point(terms: Terms, way: Way, suggestion: Suggestion, reached: Input) {
   require terms.are_faithful(),
     way.is_true(terms.axes),
     describes(terms.rules, terms.axes, suggestion, way)

@@ -162,7 +162,7 @@ proof fn point_keeps_out(found: Translation, field: Int, value: Value, point: [I
 
 // Returns the input with each field set to the point's value. Only proofs use this, but a spec
 // function can't edit a Map.
-fn input_at(rules: Table, input: Input, point: [Int]) -> Input {
+internal fn input_at(rules: Table, input: Input, point: [Int]) -> Input {
   proved require rules.takes(input) and point.size == rules.domains.size
   proved require every at, domain in rules.domains { domain.low <= point[at] <= domain.high }
   claim stands_for(rules.domains, point, result)

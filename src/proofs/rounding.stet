@@ -64,3 +64,96 @@ proof fn advancing_leaves_less(axes: [Axis], goal: [Int], before: [Int], after: 
   require has_advanced(axes, goal, before, after), before != after
   claim work_left(axes, goal, after) < work_left(axes, goal, before)
 }
+
+spec fn are_round_places(terms: Terms, units: Units, exact: Input, goal: [Int]) -> Bool {
+  goal.size == terms.rules.domains.size and every field, domain in terms.rules.domains {
+    goal[field] == round_place(terms.question, units, domain, exact)
+  }
+}
+
+// A round figure is further the same way, so the question allows it if it allows the exact one.
+proof fn goal_is_allowed(terms: Terms, units: Units, given: Input, exact: [Int], goal: [Int]) {
+  require terms.are_faithful(), stands_for(terms.rules.domains, exact, given)
+  require is_in_reach(terms.axes, exact), are_round_places(terms, units, given, goal)
+  claim is_in_reach(terms.axes, goal) and is_goal_for(terms.axes, exact, goal)
+}
+
+proof fn trials_agree(terms: Terms, point: [Int], input: Input, field: Int, place: Int) {
+  spec rules = terms.rules
+
+  require terms.are_faithful(), fits(rules, terms.question), stands_for(rules.domains, point, input)
+  require is_in_reach(terms.axes, point), 0 <= field < point.size, terms.axes[field].reaches(place)
+
+  claim would_work_with(rules, terms.question, input, field, place)
+    == wins(terms.marked, point.with_item_at(field, place))
+
+  trial = point.with_item_at(field, place)
+  prove every at, domain in rules.domains { domain.low <= trial[at] <= domain.high }
+  example = input_at(rules, terms.question.input, trial)
+  terms_agree(terms, trial, example)
+  prove if wins(terms.marked, trial) { would_work(rules, terms.question, example) }
+  prove every other: Input {
+    if would_work(rules, terms.question, other)
+        and every at, domain in rules.domains { meaning.place_in(domain, other) == trial[at] } {
+      wins(terms.marked, trial)
+    }
+  } by {
+    terms_agree(terms, trial, other)
+  }
+}
+
+proof fn needs_agree(terms: Terms, point: [Int], input: Input) {
+  require terms.are_faithful(), fits(terms.rules, terms.question)
+  require stands_for(terms.rules.domains, point, input), is_in_reach(terms.axes, point)
+  claim has_no_needless_change(terms.rules, terms.question, input)
+    == needs_every_move(terms.axes, terms.marked, point)
+
+  prove every field, axis in terms.axes {
+    would_work_with(terms.rules, terms.question, input, field, axis.start)
+      == wins(terms.marked, point.with_item_at(field, axis.start))
+  } by {
+    trials_agree(terms, point, input, field, axis.start)
+  }
+}
+
+proof fn settled_is_rounding(
+  terms: Terms,
+  units: Units,
+  given: Input,
+  shown: Input,
+  exact: [Int],
+  goal: [Int],
+  point: [Int],
+) {
+  spec rules = terms.rules
+  spec question = terms.question
+
+  require terms.are_faithful(), fits(rules, question), are_round_places(terms, units, given, goal)
+  require stands_for(rules.domains, exact, given), stands_for(rules.domains, point, shown)
+  require is_in_reach(terms.axes, goal), is_in_reach(terms.axes, point)
+  require is_settled(terms.axes, terms.marked, exact, goal, point)
+
+  claim is_rounding(rules, question, units, given, shown)
+
+  terms_agree(terms, point, shown)
+  needs_agree(terms, point, shown)
+  prove every field, place in goal {
+    would_work_with(rules, question, shown, field, place)
+      == wins(terms.marked, point.with_item_at(field, place))
+  } by {
+    trials_agree(terms, point, shown, field, place)
+  }
+
+  prove every round: Input {
+    if would_work(rules, question, round) and every field, domain in rules.domains {
+      meaning.place_in(domain, round) == goal[field]
+    } {
+      wins(terms.marked, goal)
+        and has_no_needless_change(rules, question, round)
+          == needs_every_move(terms.axes, terms.marked, goal)
+    }
+  } by {
+    terms_agree(terms, goal, round)
+    needs_agree(terms, goal, round)
+  }
+}
