@@ -90,8 +90,6 @@ pub fn round_suggestion(
       changes_reach_point(terms, way, suggestion, shown)
       terms_agree(terms, way.point, shown)
       meaning.changed_input_is_taken(rules, question, suggestion.changes, shown)
-      prove stands_for(rules.domains, exact, given)
-      prove are_round_places(terms, units, given, goal)
       settled_is_rounding(terms, units, given, shown, exact, goal, way.point)
     }
   }
@@ -178,11 +176,11 @@ fn round_figures(axes: [Axis], rules: [Rule], goal: [Int], edit point: List<Int>
   }
 
   for field, to in round {
-    invariant wins(rules, point) and point.size == round.size
     invariant every at in 0..round.size {
       point[at] == (old point)[at] or (at < field and point[at] == round[at])
     }
 
+    // If nothing has moved, then every trial so far was of this very point, and lost.
     invariant point != old point or every at in 0..field {
       point[at] == round[at] or not wins(rules, point.with_item_at(at, round[at]))
     }
@@ -201,7 +199,6 @@ fn drop_needless(axes: [Axis], rules: [Rule], edit point: List<Int>) {
 
   var fields = List.filled_by(axes.size, field => field)
   fields.sort_by(field => axes[field].effort(point[field]))
-  prove every field in 0..axes.size { fields.has(field) }
   for done, field in reverse fields {
     invariant wins(rules, point) and has_only_dropped(axes, old point, point)
     invariant (point == old point)

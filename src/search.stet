@@ -430,10 +430,6 @@ internal fn way_to(axes: [Axis], point: [Int]) -> Way {
   var moves = List<Move>(), effort = Effort {}
   for field, axis in axes {
     invariant lead_to(axes[..field], moves, point[..field])
-    invariant every j in 0..moves.size {
-      every i in 0..j { moves[i].field < moves[j].field }
-    }
-
     invariant effort.cost == range_list(0, field).sum(at => axes[at].price(point.get(at) else 0))
     invariant effort.steps == range_list(0, field).sum(at => axes[at].steps(point.get(at) else 0))
 

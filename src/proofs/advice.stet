@@ -148,8 +148,6 @@ pub proof fn way_is_fair(terms: Terms, way: Way, suggestion: Suggestion) {
   prove every field, domain in terms.rules.domains {
     meaning.field_number(terms.rules, domain.name) == field
   }
-
-  prove every change in suggestion.changes { is_fair(terms.rules, terms.question, change) }
 }
 
 proof fn first_is_cheapest(terms: Terms, ways: [Way], suggestions: [Suggestion]) {

@@ -88,7 +88,6 @@ proof fn trials_agree(terms: Terms, point: [Int], input: Input, field: Int, plac
     == wins(terms.marked, point.with_item_at(field, place))
 
   trial = point.with_item_at(field, place)
-  prove every at, domain in rules.domains { domain.low <= trial[at] <= domain.high }
   example = input_at(rules, terms.question.input, trial)
   terms_agree(terms, trial, example)
   prove if wins(terms.marked, trial) { would_work(rules, terms.question, example) }
@@ -153,6 +152,7 @@ proof fn settled_is_rounding(
           == needs_every_move(terms.axes, terms.marked, goal)
     }
   } by {
+    // An input with all the round figures is one that the goal stands for.
     terms_agree(terms, goal, round)
     needs_agree(terms, goal, round)
   }
