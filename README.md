@@ -83,7 +83,7 @@ Give every field a value and a freedom: `:fixed`, `:any_way(cost)`, `:only_up(co
 | `:complete(suggestions)` | These are the `count` cheapest. If there are fewer, there are no others, and an empty list means that nothing allowed would work. |
 | `:out_of_budget(suggestions)` | These are still the cheapest, but there may be more, even if the list is empty. |
 
-A suggestion has its `changes`, each with a `field`, `from` and `to`, and its total `cost`. `suggestion.applied_to(input)` returns the changed input. No suggestion works with a change left out or made smaller, so none asks for all that another does. The values are exact: going further than suggested may run into another row. Its rooms say how far is safe.
+A suggestion has its `changes`, each with a `field`, `from` and `to`, and its total `cost`. `suggestion.applied_to(input)` returns the changed input. None that `suggest` finds works with a change left out or made smaller, so none asks for all that another does. The values are exact: going further than suggested may run into another row. Its rooms say how far is safe, and `rounded` puts it in round figures.
 
 A table, input or question that doesn't fit together fails with a `Problem` that names the fault, such as a misspelled field, label or outcome. A label for a field of numbers, or a number for a field of labels, is `:wrong_kind(field, value)`, even if it reads like one of the field's values.
 
@@ -122,6 +122,31 @@ The answer is `:complete(rooms)` or `:out_of_budget(rooms)`. If the budget ran o
 
 A suggestion may be stale or made by hand, with its changes in any order. It fails with `:change_not_allowed(field)` unless each change goes from the input's value to another that the question allows, with no field twice. It fails with `:outcome_not_reached(outcome)` if it doesn't get the wanted outcome.
 
+## Round figures
+`rounded(loans, question, suggestion, units)` returns the suggestion in round figures, given a unit for whichever fields of numbers you like. This too goes at the end of the example's `main`:
+
+```stet
+  units: whatif.Units = Map.of_pairs([("age", 10), ("income", 1_000), ("debt", 500)])
+  if whatif.suggest(loans, question) is :complete(found) {
+    for exact in found { Console.print("Change {whatif.rounded(loans, question, exact, units)}") }
+  }
+```
+```
+Change debt from 12000 to 9500, job from temporary to permanent (cost 10500)
+Change income from 38000 to 50000, debt from 12000 to 9500 (cost 26500)
+Change job from temporary to permanent, home from rent to own (cost 68000)
+```
+
+A changed number that has a unit goes on to the next multiple of it, in the direction of its move, unless it's one already. Multiples are counted from zero. Nothing else is rounded, and a field that the suggestion leaves alone stays as it is. You can print the result, apply it and ask for its rooms, and its cost is that of the figures that it shows.
+
+Like any suggestion, it's allowed, gets the wanted outcome and needs each of its changes. That comes before being round:
+- **A figure stays exact if its multiple is past the field's limit, or would lose the outcome.** If the figures don't work when they're all rounded together, they're rounded one at a time, in the order of the table's fields, wherever that works.
+- **A change that isn't needed is left out,** the dearest first. If an income of 44000 is approved whatever the debt, then "income to 43210 and debt to 17284" becomes just "income to 44000". A suggestion that's made by hand loses its needless changes too, even with no units.
+
+Each suggestion is rounded alone. So a list of them may come out in another order of cost, and two may become the same. Sort it and drop the repeats if you show them together.
+
+It refuses the questions and suggestions that `rooms` does, with the same problems. It also fails with `:unit_too_small(field, unit)` for a unit below 1, `:unit_for_labels(field)` for one on levels or choices, and `:unknown_field(field)`, whether or not the suggestion changes that field.
+
 ## The budget
 The budget is how many candidate inputs may be tried. A try's time grows with the size of the table, and memory grows with the tries, so lower it if you need a quick answer whatever the table.
 
@@ -130,6 +155,8 @@ Rows that stand together, give outcomes that aren't wanted, and differ in just o
 Skipping a near copy isn't a try, even if it has a row of its own. Each row and each try pays for 16 skips, so that the budget still limits the work.
 
 `rooms` has a budget of its own, which all of a suggestion's rooms share. Its tries depend on the rows that a room meets, and not on how many values the room has.
+
+`rounded` has no budget. It usually reads the table a few times for each change. At worst that grows with the square of the number of changes: 1,000 changes that can each only be rounded after the next, on 2,000 rows, take 6 s.
 
 These times are from bench/main.stet, at the default budget:
 
@@ -144,16 +171,16 @@ These times are from bench/main.stet, at the default budget:
 | A logic puzzle of 800 rows on 200 fields | Out of budget | 5 s |
 | 300 rows of 20 tests each, on 100 fields | Out of budget | 15 s |
 
-Different ways take up to about three times as long on those tables, and the rooms of the ways that are found take under 0.1 s.
+Different ways take up to about three times as long on those tables, and the rooms of the ways that are found take under 0.1 s, as do their round figures.
 
 That run needed 200 MB at its peak, for the last table. A try keeps a few dozen bytes for each field, and about a hundred for each test of one row. Long, scattered lists of labels add at most about 1 KB a try on average, however long they are and whichever labels each row has, so the table of postcodes takes 40 MB. They still take time to work through.
 
-The budget counts tries, and not time or memory, so a hard table can take long. If your tables come from people that you don't trust, call `suggest` and `rooms` inside `tasks.isolated` with limits on memory and time.
+The budget counts tries, and not time or memory, so a hard table can take long. If your tables come from people that you don't trust, call `suggest`, `rooms` and `rounded` inside `tasks.isolated` with limits on memory and time.
 
 ## What's proved, checked and tested
-The claims are on `suggest` and `rooms` in whatif.stet, and on `Table.new` and `Table.outcome` in src/rules.stet. The words that they use, such as what a change costs, are defined apart from the code, mostly in src/meaning.stet.
+The claims are on `suggest`, `rooms` and `rounded` in whatif.stet, and on `Table.new` and `Table.outcome` in src/rules.stet. The words that they use, such as what a change costs, are defined apart from the code, mostly in src/meaning.stet.
 
-**Proved for every table, question, count and budget, with or without different ways:**
+**Proved of tables and of `suggest`, for every table, question, count and budget, with or without different ways:**
 - A table's outcome is that of the first row whose tests all pass, and `:already_wanted` is the answer exactly when that's the wanted one.
 - Applying a suggestion gives an input that the table accepts, and that gets the wanted outcome. It sets the fields that it names, and no others.
 - Fixed fields keep their values, one-way fields move only their way, and each new value is one that its field can have.
@@ -174,13 +201,23 @@ The claims are on `suggest` and `rooms` in whatif.stet, and on `Table.new` and `
 - The call is refused exactly when the question doesn't fit or doesn't allow the changes, or they don't get the wanted outcome.
 - `rooms` ends, makes no more tries than its budget, and only says `:out_of_budget` when it has made them all. It doesn't panic, unless a total overflows an `i128`.
 
+**Proved of round figures, for every table, question, suggestion and set of units:**
+- The result is allowed and gets the wanted outcome. Its changes are in the order of the fields, and it stops working if any one of them is left out.
+- Its stated cost is what the question charges for the figures that it shows.
+- It changes no field that the given suggestion doesn't.
+- Each of its changes goes to the round figure or to the exact one. It's only the exact one if the multiple is past the field's limit, or the result wouldn't work with that one figure rounded.
+- If the figures work when all that can be are rounded together, those are the result's figures. A change is then only left out if one of them was needless.
+- The call is refused exactly when `rooms` would be, or a unit is below 1 or isn't for one of the table's fields of numbers.
+- `rounded` ends. It doesn't panic, unless a total overflows an `i128`.
+
 **Where the proofs stop.** They suppose that memory doesn't run out, and that Stet's own library does what it says. It would take about a billion fields to overflow a cost, but that figure isn't proved. The budget's proof counts tries, and not time or memory. It doesn't count reading the table and joining its bands before the search, or the check after it, or the near copies that are skipped. Nor is it proved that any particular budget is enough.
 
 **Also checked on every call.** The proofs above don't rely on this, and they show that it always passes. Before `suggest` returns, it checks against the rows as you wrote them that each suggestion works, is allowed, needs each of its changes, and is in order of cost. It would panic if one weren't.
 
 **Only tested:**
-- That the default budget is enough for small tables. 12,000 of them, with up to 15 rows and 1,024 possible inputs, are compared with a model that tries every input. The model shares nothing with the claims, so it also tests that they mean what this page says. So are the different ways of 5,500 more, and rooms in 13,000.
+- That the default budget is enough for small tables. 12,000 of them, with up to 15 rows and 1,024 possible inputs, are compared with a model that tries every input. The model shares nothing with the claims, so it also tests that they mean what this page says. So are the different ways of 5,500 more, rooms in 13,000, and round figures in 10,000.
 - That skipping near copies and crossing long runs take few tries, and that running out of budget leaves each room either full or at its suggested value.
+- Which figure is rounded when two only work apart, and which change is left out when either could be.
 - That the search takes few tries on some awkward tables, and that its lower bound is high enough to help.
 - That splitting a refusing row into bands keeps the advice and its rooms, and hardly changes the budget that it needs.
 - How much memory a try keeps, on tables with wide rows and with long lists of labels.

@@ -18,8 +18,8 @@ stet new app tool empty > /dev/null
 cd app
 stet add "$package" me/whatif
 
-# The second example goes at the end of the first one's main.
-{ block 1 | sed '$d'; block 3; echo '}'; } > src/main.stet
+# The later examples go at the end of the first one's main.
+{ block 1 | sed '$d'; block 3; block 5; echo '}'; } > src/main.stet
 
 # The example has no claims, so the report only lists assumptions if it proved some of the package's.
 stet prove -v > report.txt 2>&1 || { cat report.txt; exit 1; }
@@ -29,4 +29,4 @@ if grep '^Assumed' report.txt; then
 fi
 
 stet run > printed.txt
-{ block 2; block 4; } | diff - printed.txt
+{ block 2; block 4; block 6; } | diff - printed.txt
