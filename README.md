@@ -75,7 +75,7 @@ A row matches if all its tests pass. `loans.outcome(input)` returns the outcome 
 ## Questions
 Give every field a value and a freedom: `:fixed`, `:any_way(cost)`, `:only_up(cost)` or `:only_down(cost)`. Choices can't be one-way. A change costs `once`, plus `per_step` for each unit or level that it moves. Going from one choice to another is one step. Both are `u32`s that default to 0.
 
-`suggest(loans, question, count: 3, budget: 100_000, different_ways: false)`, shown with its defaults, returns one of these:
+`suggest(loans, question, count: 3, budget: 100_000, different_ways: false)` is shown here with its defaults. The count has to be at least 1, and the budget at least 0. It returns one of these:
 
 | Answer | Meaning |
 |-|-|
@@ -180,37 +180,43 @@ The budget counts tries, and not time or memory, so a hard table can take long. 
 ## What's proved, checked and tested
 The claims are on `suggest`, `rooms` and `rounded` in whatif.stet, and on `Table.new` and `Table.outcome` in src/rules.stet. The words that they use, such as what a change costs, are defined apart from the code, mostly in src/meaning.stet.
 
-**Proved of tables and of `suggest`, for every table, question, count and budget, with or without different ways:**
+**Proved of tables and of `suggest`, for every table and question, with or without different ways:**
 - A table's outcome is that of the first row whose tests all pass, and `:already_wanted` is the answer exactly when that's the wanted one.
 - Applying a suggestion gives an input that the table accepts, and that gets the wanted outcome. It sets the fields that it names, and no others.
 - Fixed fields keep their values, one-way fields move only their way, and each new value is one that its field can have.
 - A suggestion stops working if any of its changes are left out or made smaller.
 - Its stated cost is its true cost.
-- There are at most `count` suggestions. They come by cost and then by fewest steps, and none asks for all that another does.
-- Nothing cheaper is missed, even if the budget runs out. The first suggestion is as cheap as anything that's allowed and would work. Any other such input either repeats some suggestion, or costs at least as much as each of them. Without different ways, to repeat a suggestion is to ask for all that it does. With them, it's to make all of its moves and cost at least as much.
-- With different ways, no suggestion makes all the moves of an earlier one.
-- If a `:complete` answer has fewer than `count` suggestions, then whatever would work repeats one of them. So `:complete([])` means that nothing would.
-- `suggest` ends, and makes no more tries than its budget. It only says `:out_of_budget` when it has made them all, and still has fewer than `count` suggestions.
+- There are at most `count` suggestions. They come by cost and then by fewest steps.
+- No suggestion repeats an earlier one. To repeat a suggestion is to make all of its changes, at least as far or to the same choices. With different ways, it's to make all of its moves, however far.
+- The first suggestion is as cheap as anything that's allowed and would work.
+- If something cheaper than the last suggestion is allowed and would work, then it's shown, or it repeats a suggestion that costs no more. That holds even if the budget runs out, though there may then be no suggestions at all.
+- If a `:complete` answer has fewer than `count` suggestions, then whatever is allowed and would work repeats one of them. So `:complete([])` means that nothing allowed would work.
 - A table, input or question is refused exactly when it doesn't fit together.
-- `Table.new`, `Table.outcome` and `suggest` don't panic, unless a total cost overflows an `i128`.
 
-**Proved of rooms, for every table, question, suggestion and budget:**
+**Proved of rooms, for every table, question and suggestion:**
 - Whatever is picked from each room, all at once, is allowed and gets the wanted outcome, even if the budget ran out.
 - There's a room for each change and no other, in the order of the fields. A run starts at the suggested value and goes the way of the move. Choices are in order, and include the suggested one but not the present one.
 - In a `:complete` answer, no room could be larger, with the earlier changes anywhere in their rooms and the later ones as suggested.
 - The call is refused exactly when the question doesn't fit or doesn't allow the changes, or they don't get the wanted outcome.
-- `rooms` ends, makes no more tries than its budget, and only says `:out_of_budget` when it has made them all. It doesn't panic, unless a total overflows an `i128`.
 
 **Proved of round figures, for every table, question, suggestion and set of units:**
 - The result is allowed and gets the wanted outcome. Its changes are in the order of the fields, and it stops working if any one of them is left out.
 - Its stated cost is what the question charges for the figures that it shows.
 - It changes no field that the given suggestion doesn't.
-- Each of its changes goes to the round figure or to the exact one. It's only the exact one if the multiple is past the field's limit, or the result wouldn't work with that one figure rounded.
-- If the figures work when all that can be are rounded together, those are the result's figures. A change is then only left out if one of them was needless.
+- Each figure is either the round one or the exact one. It only stays exact if its multiple is past the field's limit, or if rounding just that figure would lose the outcome.
+- If rounding them all at once, as far as the fields' limits allow, gets the outcome, then those are the figures that are shown. If each of those changes is needed too, none is left out.
 - The call is refused exactly when `rooms` would be, or a unit is below 1 or isn't for one of the table's fields of numbers.
-- `rounded` ends. It doesn't panic, unless a total overflows an `i128`.
 
-**Where the proofs stop.** They suppose that memory doesn't run out, and that Stet's own library does what it says. It would take about a billion fields to overflow a cost, but that figure isn't proved. The budget's proof counts tries, and not time or memory. It doesn't count reading the table and joining its bands before the search, or the check after it, or the near copies that are skipped. Nor is it proved that any particular budget is enough.
+**Proved of budgets and panics:**
+- `suggest` and `rooms` make no more tries than their budget, and only say `:out_of_budget` when they've made them all. `suggest` then has fewer than `count` suggestions.
+- `suggest`, `rooms` and `rounded` always end.
+- Those three, `Table.new` and `Table.outcome` don't panic, apart from the cases below.
+
+**Where the proofs stop:**
+- `count` has to be at least 1, and a budget at least 0. Anything less panics at your call, and isn't a `Problem`, so check a number that you work out or are given.
+- A total cost that overflows an `i128` panics. That would take about a billion fields, though this figure isn't proved.
+- Nothing is proved about time or memory, or that any particular budget is enough. Reading the table, joining its bands, skipping near copies and checking the answer aren't tries, so the proof of the budget doesn't count them.
+- The proofs suppose that memory doesn't run out, and that Stet's own library does what it says.
 
 **Also checked on every call.** The proofs above don't rely on this, and they show that it always passes. Before `suggest` returns, it checks against the rows as you wrote them that each suggestion works, is allowed, needs each of its changes, and is in order of cost. It would panic if one weren't.
 
