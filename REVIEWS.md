@@ -36,3 +36,28 @@ README.md or NOTES.md allows each of these, but they could hurt a user.
 - **Nothing tells a caller that a figure wasn't rounded.** If only 41,010 to 41,900 is approved, `rounded` with a unit of 1,000 returns "income from 38250 to 41010", and that would go into the letter.
 - **A letter can give the same advice twice.** If rows approve an income of at least 44,000, and one of at least 43,210 with a debt of at most 21,900, both suggestions round to "income from 40000 to 44000". README.md leaves it to the caller to drop repeats.
 - **A count of 0 or a negative budget panics,** at the call, and isn't a `Problem`. That matters to a caller who works either one out, as in "three, less those already shown". README.md didn't give these limits, and said that `suggest` doesn't panic for any count or budget.
+
+## 2027-01-07, at e502422
+The code is the same as in the last review, so I left its findings alone and tried what it hadn't, from a throwaway program that adds the package. I split one refusal in each of 5,000 random rate cards, and compared the tries needed and the rooms. On those I also shuffled each row's tests and cut the budget short. I wrote one table in five first-match styles, and tried 50,000 suggestions, a list of 850,000 postcodes, and the memory of 195 different ways. I also made 50 calls as concurrent tasks, and stopped searches with `tasks.isolated`. I found one bug, and no advice that doesn't work.
+
+### Bug. Splitting one refusing row in two can cost someone their only suggestion
+**Input.** The wanted outcome is approve, and the count and budget are the defaults. The fields, in order:
+- Income is 0 to 1,000,000, starts at 0, and only goes up, at 1 a step.
+- Product has the choices p0 to p299, starts at p0, and costs 10 to change.
+- Home is rent or own, starts at rent, and costs 5,000 to change.
+
+For each i from 0 to 399, two rows decline an income of 100i to 100i + 99, one for rent and one for own. Rent comes first if i is even, and own if it's odd. Then 300 rows each approve one product. These are the rows of "bands that are each split by a second field" in tests/bands.tests. They give `:complete` with "income from 0 to 40000 (cost 40000)", in 600 tries.
+
+Now split just the first row, which declines renters with 0 to 99, into one for 0 to 49 and one for 50 to 99.
+
+**Right answer.** The same suggestion, in about 600 tries. Rule 7 in NOTES.md says that splitting one refusing row into bands never changes the advice, and hardly changes the budget that's needed. NOTES.md allows "some extra tries", but not 200 times as many.
+
+**What it did.** `:out_of_budget([])`, with or without different ways. It needs 120,600 tries. Splitting the 2nd, 101st or 131st row instead gets no answer either, and splitting the 401st needs 60,900 tries. If rent comes first in every pair, each split that I tried still needs 600.
+
+### For the owner to decide
+README.md or NOTES.md allows each of these, but they could hurt a user.
+- **Round figures can keep two changes that are needless together.** Income starts at 40,000 and costs 1 a step, product starts at "fixed" and costs 100 to switch to "tracker", and term starts at 25 and costs 10 a step. One row approves an income of at least 44,000 with "fixed" and a term of at most 25. Another approves at least 43,210 with "tracker" and a term of at least 30. With a unit of 1,000, the first suggestion becomes "income from 40000 to 44000, product from fixed to tracker, term from 25 to 30 (cost 4150)", though that income alone would do. Rule 3 only leaves out one change at a time.
+- **A table of 13 rows can get no answer.** Ten rows each decline someone who has none of three documents. Each of the 30 documents is a field of no or yes, and costs 10. Income starts at 0 and goes up, and debt starts at 500 and goes down, each at 1 a step. Two more rows decline an income of at most 4 with a debt of at least 490, and one of 5 to 20 with a debt of at least 495. A last row approves the rest. That's `:out_of_budget([])`, and needs 147,625 tries. Each such row of documents triples the tries, although no other row tests its fields.
+- **Brackets that are written as "up to" take far more tries.** Income is 0 to 999,999 and starts at 0, and debt starts at 200,000 and goes down, each at 1 a step. A row declines an income under 1,000. Then for each i from 0 to 9,999, a row declines an income of at most 100i + 99 with a debt over 40i, and the next approves an income of at most 100i + 99. That's `:out_of_budget([])` after 12 s. With `:between(100i, 100i + 99)`, which gives every input the same outcome, it's complete in 8 ms.
+- **The order of the fields can decide whether rooms are found.** A row declines a debt of at least 10,000. Then for each i from 1 to 500, a row approves an income of 100i to 100i + 99, and the next declines one of at most 100i. Income starts at 0 and goes up, and debt starts at 12,000 and goes down. With debt as the first field, the rooms take 502 tries. With income first they need 125,751, so the default budget gives just "debt: 9999", where anything down to 0 would do.
+- **A low budget doesn't always make `rooms` quick.** There are 200,000 postcodes, which come before income in the fields. Rows decline the even ones, then an income under 1,000, and then for each postcode i, an income of at least 50,000 + i. A last row approves the rest. Starting from p0 and an income of 0, the first suggestion's rooms take 15 s with a budget of 20. For 40,000 postcodes they take under 1 s.
