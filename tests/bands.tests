@@ -1,9 +1,8 @@
 // Refusals that are written as many rows, each for one band of a field.
 import random
 import whatif { Cost, Field, Question, Row, Table, Test, suggest }
+import ./cases { approve, case_of, choice, decline, labels, rising }
 import ./loans { lines }
-
-fn labels(prefix: Str, size: Size) -> List<Text> { List.filled_by(size, at => "{prefix}{at}") }
 
 // These rows come first, and then each of 300 products is approved in a row of its own.
 fn rate_card(first_rows: [Row]) -> Table {
@@ -96,4 +95,34 @@ test "a wanted row among the bands only has to avoid those before it" {
   var rows = income_bands()
   rows.insert(200, Row { when: [("income", :between(10_000, 20_049))], outcome: "approve" })
   expect advice(rows) == ["complete", "income from 0 to 20000 (cost 20000)"]
+}
+
+fn refuse(home: Text, low: Int, high: Int) -> Row {
+  decline([("income", :between(low, high)), ("home", :one_of([home]))])
+}
+
+test "any one of 800 rows for rent and own can be split, and the answer is still found" {
+  set_time_limit(120s)
+  products = labels("p", 300)
+  columns = [
+    rising("income", 1_000_000),
+    choice("product", products, 10),
+    choice("home", ["rent", "own"], 5_000),
+  ]
+
+  var cells = List<(Text, Int)>()
+  for band in 0..400 {
+    for home in if band % 2 == 0 { ["rent", "own"] } else { ["own", "rent"] } {
+      cells.push((home, band * 100))
+    }
+  }
+
+  refusals = cells.map(((home, low)) => refuse(home, low, low + 99))
+  approvals = products.map(product => approve([("product", :one_of([product]))]))
+  for at, (home, low) in cells {
+    halves = [refuse(home, low, low + 49), refuse(home, low + 50, low + 99)]
+    (rules, question) = case_of(columns, refusals[..at] + halves + refusals[at + 1..] + approvals)
+    expect lines(suggest(rules, question, budget: 2_000))
+      == ["complete", "income from 0 to 40000 (cost 40000)"]
+  }
 }
