@@ -144,6 +144,61 @@ test "splitting a refusal into bands keeps the advice and its rooms, and about t
   compare_after_split(seed)
 }
 
+// A rate card refuses each combination of some bands of two or three fields, or all but a few, or
+// those under a diagonal. Its rows come in order, back and forth, or shuffled.
+fn rate_card(edit rng: random.Rng) -> List<Block> {
+  var fields = List.filled_by(names.size, field => field)
+  rng.shuffle(edit fields)
+  var cells: List<Block> = [
+    Block { ranges: List.filled(names.size, (0, size - 1)), is_wanted: false },
+  ]
+  is_back_and_forth = rng.below(2) == 0
+  for depth, field in fields[..2 + rng.below(2)] {
+    width = if depth == 0 { 2 + rng.below(4) } else { 10 + rng.below(16) }
+    var finer = List<Block>()
+    for at, cell in cells {
+      var bands = List.filled(50 / width, cell)
+      for band, edit part in bands { part.ranges[field] = (band * width, (band + 1) * width - 1) }
+      if is_back_and_forth and at % 2 == 1 { bands.reverse() }
+      finer.append(bands)
+    }
+
+    cells = finer
+  }
+
+  match rng.below(3) {
+    0 => cells.retain(cell => cell.ranges.sum(((low, _)) => low) < size)
+    1 => for _ in 0..cells.size / 20 { _ = cells.remove(rng.below(cells.size)) }
+    else => {}
+  }
+
+  if rng.below(3) == 0 { rng.shuffle(edit cells) }
+  cells
+}
+
+// Returns the tries that a rate card needs, before and after any one of its rows is split.
+fn tries_on_rate_card(seed: u32, different_ways: Bool) -> (Int, Int) {
+  var rng = random.new(seed), blocks = rate_card(edit rng)
+  (at, field) = (rng.below(blocks.size), rng.below(names.size))
+  for _ in 0..1 + rng.below(6) { blocks.push(random_block(edit rng, true)) }
+
+  whole = table_of(edit rng, blocks)
+  bands = blocks[at].bands(edit rng, field, 1 + rng.below(size / 2))
+  split = table_of(edit rng, blocks[..at] + bands + blocks[at + 1..])
+  question = random_question(edit rng)
+  expect all_advice(split, question) == all_advice(whole, question)
+  (tries_needed(whole, question, different_ways), tries_needed(split, question, different_ways))
+}
+
+test "so does splitting any one row of a rate card, whatever the order of the others" {
+  set_time_limit(120s)
+  different_ways = each(false, true)
+  for seed in 0..400 {
+    (before, after) = tries_on_rate_card(u32(seed), different_ways)
+    expect after <= a_little_over(before)
+  }
+}
+
 // Each hurdle refuses a low score with no bond, in two bands. The rows on either side of those
 // refuse the same scores as the band next to them, but with some bond.
 test "bands count as one row, even if each could also be paired with the row beside it" {
