@@ -150,7 +150,7 @@ It refuses the questions and suggestions that `rooms` does, with the same proble
 ## The budget
 The budget is how many candidate inputs may be tried. A try's time grows with the size of the table, and memory grows with the tries, so lower it if you need a quick answer whatever the table.
 
-Rows that stand together, give outcomes that aren't wanted, and differ in just one field are bands of one refusal. They take about as many tries as one row that covered them all, in whatever order they come. So keep such rows together.
+Rows that give outcomes that aren't wanted, and differ in just one field, are bands of one refusal, unless a wanted row stands between them. They take about as many tries as one row that covered them all, in whatever order they come, and so do bands that are each split by another field.
 
 Skipping a near copy isn't a try, even if it has a row of its own. Each row and each try pays for 16 skips, so that the budget still limits the work.
 

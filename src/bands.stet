@@ -1,6 +1,5 @@
-// Refusals that stand together and differ in just one field are bands of one larger refusal. The
-// search would cross them one try at a time, and again for each wanted row, so they're joined
-// first.
+// Regions that differ in just one field are bands of one larger region. A search would cross them
+// one try at a time, so they're joined first, in whatever order they come.
 
 import ./axis { Axis }
 import ./int_set { IntSet }
@@ -11,84 +10,160 @@ import ./region { Region, holds_by_field }
 // its rows, and stopping early only leaves the search more to do.
 const most_passes = 32
 
-// Some neighboring regions, as one.
-data Run { region: Region, size: Size }
+// The indexes, in order, of some regions that seem to differ in just this field.
+data Run { field: Size, members: List<Size> }
 
 // Returns regions that hold the same points in reach, with each run of bands inside one of them.
 internal fn join_bands(axes: [Axis], regions: [Region]) -> List<Region> {
   proved require every region in regions { region.is_within(axes.size) }
-  claim every region in result { region.is_within(axes.size) }
-  claim every point: List<Int> {
-    if is_in_reach(axes, point) { is_in_any(result, point) == is_in_any(regions, point) }
-  }
+  claim are_equivalent(axes, result, regions)
 
-  var current = copy regions, overlaps = List<Region>()
+  var current = copy regions, has_crossed = false
   for _ in 0..most_passes {
-    invariant every point: List<Int> {
-      if is_in_reach(axes, point) {
-        is_in_any(current, point) == is_in_any(regions, point)
-          and (is_in_any(regions, point) or not is_in_any(overlaps, point))
-      }
+    invariant are_equivalent(axes, current, regions)
+
+    runs = runs_in(axes, current)
+    if runs.is_empty() { break }
+
+    // A row that was split is put back together first, so that the rest goes as if it never had
+    // been. Then every run is joined, even where two cross, since either may be the one that
+    // matters. Doing that at each level would multiply the regions, so from then on only the
+    // longest are.
+    var chosen = if has_crossed { longest(runs, current.size) } else { plain(runs, current.size) }
+    if chosen.is_empty() {
+      chosen = runs
+      has_crossed = true
     }
 
-    var joined = List<Region>(), start: Size = 0
-    while start < current.size {
-      decreases current.size - start
-      invariant every point: List<Int> {
-        if is_in_reach(axes, point) {
-          is_in_any(joined, point) == is_in_any(current[..start], point)
-            and (is_in_any(regions, point) or not is_in_any(overlaps, point))
-        }
-      }
-
-      var run = first_run(axes, current[start..])
-
-      // The last run may have ended with the first band of another field, so try sharing that one.
-      // If that doesn't reach as far, it's set aside, or it would stand between two that may join.
-      if start > 0 {
-        overlap = first_run(axes, current[start - 1..])
-        if overlap.size > run.size {
-          run = overlap
-          start -= 1
-        } else if overlap.size > 1 {
-          overlaps.push(overlap.region)
-        }
-      }
-
-      joined.push(run.region)
-      start += run.size
-    }
-
-    if joined.size == current.size { break }
-    current = joined
+    current = join_runs(axes, current, chosen)
   }
 
-  current + overlaps
+  without_nested(axes, current)
 }
 
-// Joins the first region with as many of the next as differ from it in just one field.
-fn first_run(axes: [Axis], regions: [Region]) -> Run {
-  proved require regions.size > 0 and every region in regions { region.is_within(axes.size) }
-  claim 1 <= result.size <= regions.size and result.region.is_within(axes.size)
-  claim every point: List<Int> {
-    if is_in_reach(axes, point) {
-      result.region.holds(point) == is_in_any(regions[..result.size], point)
+// Finds the runs in every field, by a hash of each region's limits on the others.
+fn runs_in(axes: [Axis], regions: [Region]) -> List<Run> {
+  proved require every region in regions { region.is_within(axes.size) }
+  claim are_within(result, axes.size, regions.size)
+
+  if regions.size < 2 { return [] }
+  var alike = Map<(Size, u64), List<Size>>(), totals = List<u64>()
+  for at, region in regions {
+    hashes = limit_hashes(axes, region)
+    var total: u64 = 0
+    for (_, hash) in hashes { total = total +% hash }
+    for (field, hash) in hashes { alike.get_or_insert((field, total -% hash), []).push(at) }
+    totals.push(total)
+  }
+
+  // Copies of one region would be a run in each of its fields, with nothing to join.
+  var runs = List<Run>()
+  for (field, _), members in alike {
+    if members.any(at => totals[at] != totals[members[0]]) { runs.push(Run { field, members }) }
+  }
+
+  runs
+}
+
+// Only the positions in reach count, so it doesn't matter how a row spells its tests.
+fn limit_hashes(axes: [Axis], region: Region) -> List<(Size, u64)> {
+  proved require region.is_within(axes.size)
+  claim every (field, _) in result { field < axes.size }
+
+  region.limits.sorted_by(limit => limit.field).filter_map(limit => {
+    reach = axes[limit.field].reach()
+    values = limit.values.intersection(reach)
+    if values == reach { none } else { (limit.field, values.hash(u64(limit.field))) }
+  })
+}
+
+// Returns the stretches of each run whose members stand together and aren't in any other run.
+fn plain(runs: [Run], region_count: Size) -> List<Run> {
+  proved require are_within(runs, Int.max_value(), region_count)
+  claim every count: Size {
+    if are_within(runs, count, region_count) { are_within(result, count, region_count) }
+  }
+
+  var is_met = List.filled(region_count, false), is_crossed = List.filled(region_count, false)
+  for run in runs {
+    for at in run.members { is_crossed[at] = replace(edit is_met[at], true) }
+  }
+
+  var stretches = List<Run>()
+  for run in runs {
+    var previous: Size? = none
+    for at in run.members.filter(at => not is_crossed[at]) {
+      if previous == at - 1 and edit stretches.last() is some(last) {
+        last.members.push(at)
+      } else {
+        stretches.push(Run { field: run.field, members: [at] })
+      }
+
+      previous = at
     }
   }
 
-  first = regions[0]
-  var size: Size = 1, banded: Size? = none
-  while regions.get(size) is some(next) {
-    invariant every band in regions[..size] { are_alike(axes, first, band, banded) }
+  stretches.filter(stretch => stretch.members.size > 1)
+}
 
-    candidate = banded else differing_field(axes, first, next, apart_from: none)
-    if differing_field(axes, first, next, apart_from: candidate) is not none { break }
-    banded = candidate
-    size += 1
+// Returns the runs that are the longest for one of their members.
+fn longest(runs: [Run], region_count: Size) -> List<Run> {
+  proved require are_within(runs, Int.max_value(), region_count)
+  claim every count: Size {
+    if are_within(runs, count, region_count) { are_within(result, count, region_count) }
   }
 
-  field = banded else return Run { region: first, size }
-  Run { region: union_in(axes, regions[..size], field), size }
+  var is_taken = List.filled(region_count, false), kept = List<Run>()
+  for run in runs.sorted_by(run => -run.members.size) {
+    if run.members.all(at => is_taken[at]) { continue }
+    for at in run.members { is_taken[at] = true }
+    kept.push(run)
+  }
+
+  kept
+}
+
+// Puts one region in place of each run, where its first member stood.
+fn join_runs(axes: [Axis], regions: [Region], runs: [Run]) -> List<Region> {
+  proved require every region in regions { region.is_within(axes.size) }
+  proved require are_within(runs, axes.size, regions.size)
+  claim are_equivalent(axes, result, regions)
+
+  var is_joined = List.filled(regions.size, false), placed = List<(Size, Region)>()
+  for run in runs {
+    // Different limits could have the same hash.
+    bands = run.members.map(at => regions[at])
+    if not bands.all(band => differ_only_in(axes, bands[0], band, run.field)) { continue }
+    placed.push((run.members[0], union_in(axes, bands, run.field)))
+    for at in run.members { is_joined[at] = true }
+  }
+
+  for at, region in regions {
+    if not is_joined[at] { placed.push((at, region)) }
+  }
+
+  placed.sort_by(((at, _)) => at)
+  placed.map(((_, region)) => region)
+}
+
+// Leaves out each region that's inside the one next to it, as crossing runs often leave some.
+fn without_nested(axes: [Axis], take regions: List<Region>) -> List<Region> {
+  proved require every region in regions { region.is_within(axes.size) }
+  claim are_equivalent(axes, result, old regions)
+
+  var kept = List<Region>()
+  for region in take regions {
+    if kept.last() is some(last) and is_inside(axes, region, last) { continue }
+    while kept.last() is some(last) and is_inside(axes, last, region) {
+      decreases kept.size
+
+      _ = kept.pop()
+    }
+
+    kept.push(region)
+  }
+
+  kept
 }
 
 // Returns one region in place of bands that differ only in this field.
@@ -130,27 +205,52 @@ fn union_in(axes: [Axis], bands: [Region], field: Size) -> Region {
   region
 }
 
-// Finds a field in which two regions may allow different positions.
-fn differing_field(axes: [Axis], a: Region, b: Region, apart_from: Size?) -> Size? {
+fn differ_only_in(axes: [Axis], a: Region, b: Region, field: Size) -> Bool {
   proved require a.is_within(axes.size) and b.is_within(axes.size)
-  claim if result is some(field) { field < axes.size } else { are_alike(axes, a, b, apart_from) }
+  claim if result { are_alike(axes, a, b, field) }
 
   fields = a.limits.map(limit => limit.field) + b.limits.map(limit => limit.field)
-  for done, field in fields {
+  for done, other in fields {
     invariant every passed in fields[..done] {
-      passed < axes.size and (passed == apart_from or agree_in(axes, a, b, passed))
+      passed < axes.size and (passed == field or agree_in(axes, a, b, passed))
     }
 
-    // Only the positions in reach count, so it doesn't matter how a row spells its tests.
-    reach = axes[field].reach()
-    if field != apart_from and a.allowed(field, reach) != b.allowed(field, reach) { return field }
+    reach = axes[other].reach()
+    if other != field and a.allowed(other, reach) != b.allowed(other, reach) { return false }
   }
 
-  none
+  true
+}
+
+fn is_inside(axes: [Axis], inner: Region, outer: Region) -> Bool {
+  proved require inner.is_within(axes.size) and outer.is_within(axes.size)
+  claim every point: List<Int> {
+    if result and is_in_reach(axes, point) and inner.holds(point) { outer.holds(point) }
+  }
+
+  outer.limits.all(limit => {
+    axes[limit.field].nearest(inner.allowed_outside(limit.field, limit.values)) is none
+  })
+}
+
+// Whether the new regions limit only the axes' fields, and hold the same points in reach as the
+// old.
+pub spec fn are_equivalent(axes: [Axis], after: [Region], before: [Region]) -> Bool {
+  (every region in after { region.is_within(axes.size) }) and every point: List<Int> {
+    if is_in_reach(axes, point) { is_in_any(after, point) == is_in_any(before, point) }
+  }
+}
+
+spec fn are_within(runs: [Run], field_count: Int, region_count: Int) -> Bool {
+  every run in runs {
+    run.field < field_count
+      and run.members.size > 0
+      and every at in run.members { at < region_count }
+  }
 }
 
 // Whether the regions allow the same positions in reach, for every field but one.
-spec fn are_alike(axes: [Axis], a: Region, b: Region, apart_from: Size?) -> Bool {
+spec fn are_alike(axes: [Axis], a: Region, b: Region, apart_from: Size) -> Bool {
   every field in 0..axes.size { field == apart_from or agree_in(axes, a, b, field) }
 }
 

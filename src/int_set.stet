@@ -1,6 +1,8 @@
 // Sets of whole numbers, kept as ranges so that their size doesn't matter. The search uses one type
 // for a row's ranges and its sets of labels.
 
+import splitmix
+
 data Span { low: Int, high: Int } where low <= high
 
 pub type IntSet { spans: List<Span> }
@@ -52,6 +54,16 @@ fn IntSet.of_spans(given: [Span]) -> IntSet {
 pub fn IntSet.is_empty(self) -> Bool { @spans.is_empty() }
 
 pub fn IntSet.span_count(self) -> Size { @spans.size }
+
+// Equal sets have the same hash for a given seed, and others almost never do.
+pub fn IntSet.hash(self, seed: u64) -> u64 {
+  var hash = splitmix.mix(seed +% splitmix.increment)
+  for span in @spans {
+    hash = splitmix.mix(splitmix.mix(hash +% u64.wrap(span.low)) +% u64.wrap(span.high))
+  }
+
+  hash
+}
 
 // Returns the least member and the greatest.
 pub fn IntSet.ends(self) -> (Int, Int)? {

@@ -86,6 +86,8 @@ test "bands that are each split by a second field take no more tries than one ro
     }
   }
 
+  var rng = random.new(1)
+  if each(false, true) { rng.shuffle(edit rows) }
   one_row: List<Row> = [Row { when: [("income", :at_most(39_999))], outcome: "decline" }]
   expect lines(suggest(rate_card(each(one_row, rows)), applicant(), budget: 600))
     == ["complete", "income from 0 to 40000 (cost 40000)"]

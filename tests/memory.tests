@@ -186,8 +186,9 @@ test "a try for a room doesn't keep a long list either" {
       outcome: "yes",
     })
 
+    // The other postcode keeps these two rows from being bands.
     rows.push(Row {
-      when: [("postcode", :one_of([code])), ("x", :at_least(at + 2))],
+      when: [("postcode", :one_of([code, codes[2 * at + 2]])), ("x", :at_least(at + 2))],
       outcome: "yes",
     })
   }
