@@ -1,8 +1,8 @@
 // The option for different ways.
 import whatif { Cost, Question, Table, suggest }
 import ./cases {
-  Column, approve, area_and_job, case_of, choice, decline, fewer_moves, million_copies, rising,
-  staircase, term,
+  Column, approve, area_and_job, case_of, choice, decline, fewer_moves, labels, million_copies,
+  rising, staircase, term,
 }
 import ./loans { lines }
 
@@ -88,4 +88,24 @@ test "nor do they if a staircase of refusals has one at each corner" {
   y = Column { ..rising("y", 9_000), freedom: :only_up(Cost { per_step: price }) }
   expect ways(case_of([rising("x", 9_000), y], rows + [approve([])]), budget: 20)
     == ["complete", "x from 0 to 1000 (cost 1000)", "y from 0 to 2000 (cost {2_000 * price})"]
+}
+
+test "nor do they if refusals stand before their rows" {
+  set_time_limit(120s)
+  (deposit_count, product_count) = each((1, 2_000), (5, 20_000))
+  (deposits, products) = (labels("deposit", deposit_count), labels("p", product_count + 1))
+  columns = deposits.map(deposit => rising(deposit, 1))
+    + [choice("product", products, 10), choice("guarantor", ["no", "yes"], 500)]
+  rows = [approve([("guarantor", :one_of(["yes"]))])]
+    + deposits.map(deposit => decline([(deposit, :at_most(0))]))
+    + products[1..].map(product => approve([("product", :one_of([product]))]))
+
+  (rules, question) = case_of(columns, rows)
+  :complete([first, second]) = suggest(rules, question, budget: 1_000, different_ways: true) else {
+    panic("there are two ways")
+  }
+
+  expect first.changes.map(change => change.field) == deposits + ["product"]
+  expect first.cost == 10 + deposit_count
+  expect "{second}" == "guarantor from no to yes (cost 500)"
 }
