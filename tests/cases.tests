@@ -1,5 +1,5 @@
-// Tables that the tests of different ways and of rooms share. Each question wants "approve".
-import whatif { Cost, Field, Freedom, Kind, Question, Row, Table, Test, Value }
+// Tables and helpers that several files of tests share. Each question wants "approve".
+import whatif { Cost, Field, Freedom, Kind, Question, Row, Table, Test, Value, suggest }
 
 // A field, with what the question says about it.
 pub data Column { name: Text, kind: Kind, start: Value, freedom: Freedom }
@@ -18,6 +18,12 @@ pub fn case_of(columns: [Column], rows: [Row]) -> (Table, Question) {
 pub fn approve(when: [(Text, Test)]) -> Row { Row { when, outcome: "approve" } }
 pub fn decline(when: [(Text, Test)]) -> Row { Row { when, outcome: "decline" } }
 pub fn refer(when: [(Text, Test)]) -> Row { Row { when, outcome: "refer" } }
+
+pub fn tries_needed(rules: Table, question: Question, different_ways: Bool) -> Int {
+  var budget = 0
+  while suggest(rules, question, 3, budget, different_ways) is :out_of_budget(_) { budget += 1 }
+  budget
+}
 
 pub fn labels(prefix: Str, size: Size) -> List<Text> { List.filled_by(size, at => "{prefix}{at}") }
 

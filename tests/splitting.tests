@@ -1,6 +1,7 @@
 // Compares a table with the same one after a refusing row has been split into bands.
 import random
 import whatif { Cost, Field, Question, Row, Table, Test, Value, rooms, suggest }
+import ./cases { tries_needed }
 
 // Each field has this many values. The first two are numbers, and the others are labels.
 const size = 60
@@ -94,12 +95,6 @@ fn random_question(edit rng: random.Rng) -> Question {
 fn all_advice(rules: Table, question: Question) -> Set<Text>? {
   :complete(found) = suggest(rules, question, count: 10_000) else return none
   Set.of(found.map(suggestion => "{suggestion}"))
-}
-
-fn tries_needed(rules: Table, question: Question, different_ways: Bool) -> Int {
-  var budget = 0
-  while suggest(rules, question, 3, budget, different_ways) is :out_of_budget(_) { budget += 1 }
-  budget
 }
 
 fn compare_after_split(seed: u32) {
