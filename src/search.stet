@@ -68,6 +68,13 @@ type Search {
 // be limited too: each rule and each try pays for this many skips.
 const skips_per_try = 16
 
+// Nor is a shortcut, which spares one wanted rule a try that another has already made. Each wanted
+// rule but the first pays for this many.
+const shortcuts_per_rule = 16
+
+// A shortcut reads the blockers that the last try met, and this many from just before its own rule.
+const nearby_blockers = 8
+
 // Finds up to count ways, cheapest first, and tries at most budget points.
 internal fn find_ways(
   axes: [Axis],
@@ -92,8 +99,8 @@ internal fn find_ways(
     Search.explore.calls.size == max(budget, 0) and result.ways.size != count
   }
 
-  // The refusals are the unwanted rules since the last wanted one.
-  var search = Search { axes, by_moves }, refusals = List<Region>()
+  // These are the rules since the last one of the other kind.
+  var search = Search { axes, by_moves }, refusals = List<Region>(), approvals = List<Region>()
   for done, rule in rules {
     invariant search.axes == axes and search.by_moves == by_moves and search.ways.is_empty()
     invariant every point: List<Int> {
@@ -103,21 +110,28 @@ internal fn find_ways(
       }
     }
 
+    invariant refusals.is_empty() or approvals.is_empty()
     invariant every point: List<Int> {
-      if is_in_reach(axes, point) { search.is_pending(point) == wins(rules[..done], point) }
+      if is_in_reach(axes, point) {
+        wins(rules[..done], point)
+          == (search.is_pending(point)
+            or (is_in_any(approvals, point) and not is_refused(rules, done, point)))
+      }
     }
 
     if rule.is_wanted {
       search.blockers.append(join_bands(axes, refusals))
       refusals.clear()
-      whole = Piece.uncut(Frozen.of(rule.region))
-      search.add_branch(whole, rule.region, search.blockers.size, Effort {}, Effort {})
+      approvals.push(rule.region)
     } else if cheapest_way(axes, rule.region) is not none {
+      search.add_approvals(replace(edit approvals, []))
       refusals.push(rule.region)
     }
   }
 
-  var skips_left = i128(rules.size) * skips_per_try
+  search.add_approvals(approvals)
+  var skips_left = i128(rules.size) * skips_per_try, last_met = List<Size>()
+  var shortcuts_left = i128(max(search.branches.size - 1, 0)) * shortcuts_per_rule
 
   // The queued branches hold exactly the points that win and are still left to find.
   for tries in 0..budget {
@@ -146,8 +160,12 @@ internal fn find_ways(
       }
     }
 
-    search.explore(branch)
-    if by_moves and search.ways.size != count {
+    var met = List<Size>()
+    search.explore(branch, edit met)
+    if search.ways.size == count { continue }
+    if not met.is_empty() { last_met = met }
+    shortcuts_left = search.take_shortcuts(shortcuts_left, last_met)
+    if by_moves {
       skips_left += skips_per_try
       skips_left = search.skip_near_copies(skips_left)
     }
@@ -157,9 +175,28 @@ internal fn find_ways(
   Found { ways: search.ways, is_complete }
 }
 
+// Queues wanted rules that come after all the blockers so far. Their bands are joined, so that
+// those blockers are crossed once for them all.
+fn Search.add_approvals(edit self, take regions: List<Region>) {
+  proved require every region in regions { region.is_within(@axes.size) }
+  claim @only_queued(old self)
+  claim every point: List<Int> {
+    if is_in_reach(@axes, point) {
+      @is_pending(point)
+        == ((old self).is_pending(point)
+          or (is_in_any(old regions, point) and not is_blocked(@blockers, @blockers.size, point)))
+    }
+  }
+
+  joined = if @blockers.is_empty() { regions } else { join_bands(@axes, regions) }
+  for region in joined {
+    @add_branch(:uncut(Frozen.of(region)), region, @blockers.size, Effort {}, Effort {})
+  }
+}
+
 // Tries the branch's cheapest point. Either that's the next way, or nothing is found. All else that
-// was left in the branch is queued again.
-fn Search.explore(edit self, take branch: Branch) {
+// was left in the branch is queued again. The blockers that hold the point are added to `met`.
+fn Search.explore(edit self, take branch: Branch, edit met: List<Size>) {
   proved require branch.is_sound(@axes, @by_moves, @blockers, @ways)
   claim Search.obstacles_at.calls.size <= 1
   claim @axes == old @axes and @by_moves == old @by_moves and identical(@blockers, old @blockers)
@@ -179,7 +216,7 @@ fn Search.explore(edit self, take branch: Branch) {
   region = branch.piece.region()
   way = cheapest_way(@axes, region) else panic("only a branch that's in reach is queued")
   point = way.positions(@axes)
-  var obstacles = @obstacles_at(point, branch, region) else return
+  var obstacles = @obstacles_at(point, branch, region, edit met) else return
   obstacles.sort_with(is_harder)
   if obstacles.first() is some(hardest) {
     remaining = extra_after_first(obstacles)
@@ -204,6 +241,56 @@ fn Search.explore(edit self, take branch: Branch) {
   }
 }
 
+// Takes shortcuts until the next branch is worth a try, or it has none left. Returns how many it
+// has left. Looking for one in vain counts too, so that a long search soon stops looking.
+fn Search.take_shortcuts(edit self, shortcuts: i128, last_met: [Size]) -> i128 {
+  proved require shortcuts >= 0
+  claim 0 <= result <= shortcuts and @has_same_left(old self)
+
+  var left = shortcuts
+  while left > 0 {
+    decreases left
+
+    left -= 1
+    if not (@skip_near_copy() or @reuse_refusals(last_met)) { break }
+  }
+
+  left
+}
+
+// Applies a few likely blockers to the next branch, and returns whether that told it anything new.
+// Otherwise each wanted rule would take a try to meet the same refusals. The branch is never split
+// in two, since a full try might find a far better place to split it.
+fn Search.reuse_refusals(edit self, last_met: [Size]) -> Bool {
+  claim @has_same_left(old self)
+
+  branch = copy (@branches.peek() else return false)
+  region = branch.piece.region()
+  way = cheapest_way(@axes, region) else panic("only a branch that's in reach is queued")
+  point = way.positions(@axes)
+  var obstacles = @likely_obstacles_at(point, branch, region, last_met) else {
+    _ = @branches.pop(comes_first)
+    return true
+  }
+
+  obstacles.sort_with(is_harder)
+  hardest = obstacles.first() else return false
+  remaining = extra_after_first(obstacles)
+  if hardest.exit_fields.size == 1 {
+    removed = copy hardest.region
+    pieces = region.without(removed)
+    _ = @branches.pop(comes_first)
+    @add_pieces(branch, region, removed, pieces, remaining)
+    return true
+  }
+
+  floor = way.effort.plus(hardest.least_extra).plus(remaining)
+  if floor <= branch.floor { return false }
+  _ = @branches.pop(comes_first)
+  @branches.push(Branch { ..branch, floor }, comes_first)
+  true
+}
+
 // Skips until the next branch is worth a try, or it has no skips left. Returns how many it has
 // left.
 fn Search.skip_near_copies(edit self, skips: i128) -> i128 {
@@ -221,9 +308,9 @@ fn Search.skip_near_copies(edit self, skips: i128) -> i128 {
   left
 }
 
-// Cuts one way's near copies out of the next branch, if its cheapest point is one of them or is
-// just a move away, and returns whether it did. Otherwise a staircase of rows would take a try for
-// each.
+// Cuts one way's near copies out of the next branch, and returns whether it did. Its cheapest point
+// has to be one of them, or for different ways, just a move away. Otherwise a staircase of rows
+// would take a try for each.
 fn Search.skip_near_copy(edit self) -> Bool {
   claim @has_same_left(old self)
 
@@ -233,7 +320,7 @@ fn Search.skip_near_copy(edit self) -> Bool {
   way = cheapest_way(@axes, region) else panic("only a branch that's in reach is queued")
   point = way.positions(@axes)
   at = @covered.find_where(covered => covered.has(point))
-    else @covered.find_where(covered => is_a_move_away(@axes, region, point, covered))
+    else @covered.find_where(covered => @by_moves and is_a_move_away(@axes, region, point, covered))
     else return false
   covered = copy @covered[at]
   _ = @branches.pop(comes_first)
@@ -252,7 +339,13 @@ fn is_a_move_away(axes: [Axis], branch: Region, point: [Int], target: Region) ->
 
 // Returns what's in the way of the branch's cheapest point. Returns none if there's no way out of
 // one of those, so that the whole branch is a dead end.
-fn Search.obstacles_at(self, point: [Int], branch: Branch, within: Region) -> List<Obstacle>? {
+fn Search.obstacles_at(
+  self,
+  point: [Int],
+  branch: Branch,
+  within: Region,
+  edit met: List<Size>,
+) -> List<Obstacle>? {
   proved require branch.piece.stands_for(within) and is_cheapest_in(@axes, within, point)
   proved require branch.blocker_count <= @blockers.size
   claim match result {
@@ -278,8 +371,41 @@ fn Search.obstacles_at(self, point: [Int], branch: Branch, within: Region) -> Li
         every passed in avoided[..done] { not passed.holds(point) }
       }
 
-      if region.has(point) { obstacles.push(try obstacle(@axes, within, point, region)) }
+      if not region.has(point) { continue }
+      if list_count == 1 { met.push(done) }
+      obstacles.push(try obstacle(@axes, within, point, region))
     }
+  }
+
+  obstacles
+}
+
+// The same, but this reads just a few of the blockers, so it may miss some.
+fn Search.likely_obstacles_at(
+  self,
+  point: [Int],
+  branch: Branch,
+  within: Region,
+  last_met: [Size],
+) -> List<Obstacle>? {
+  proved require branch.piece.stands_for(within) and is_cheapest_in(@axes, within, point)
+  proved require branch.blocker_count <= @blockers.size
+  claim match result {
+    some(obstacles) => every found in obstacles { @is_in_the_way(found, branch, within, point) }
+    none => every other: List<Int> {
+      not (is_left(@axes, @by_moves, @ways, other) and branch.admits(@blockers, other))
+    }
+  }
+
+  var likely = last_met.filter(at => at < branch.blocker_count - nearby_blockers)
+  for at in max(branch.blocker_count - nearby_blockers, 0)..branch.blocker_count { likely.push(at) }
+
+  var obstacles = List<Obstacle>()
+  for at in likely {
+    invariant every found in obstacles { @is_in_the_way(found, branch, within, point) }
+
+    region = @blockers[at]
+    if region.has(point) { obstacles.push(try obstacle(@axes, within, point, region)) }
   }
 
   obstacles
