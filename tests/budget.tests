@@ -1,6 +1,7 @@
 // Tables that would use up any budget if every combination of their choices had to be tried.
 import random
-import whatif { Cost, Field, Freedom, Input, Question, Row, Table, suggest }
+import whatif { Cost, Field, Freedom, Input, Question, Row, Table, Test, suggest }
+import ./cases { Column, approve, case_of, choice, decline, labels, rising }
 
 const hurdle_count = 40
 
@@ -66,4 +67,55 @@ test "hurdles still take a few tries each if a guarantor would clear them all" {
   (rules, question) = waivable_hurdles(edit rng, costs, each(0, 1, 2))
   :complete(found) = suggest(rules, question, budget: 200) else panic("out of budget")
   expect found.map(suggestion => Int(suggestion.cost)) == [min(Int(costs[0]), 400), 400, 400]
+}
+
+// Each row of the checklist asks for one of three documents. The two rows on income and debt come
+// after this many of those.
+fn checklist(row_count: Size, place: Size) -> (Table, Question) {
+  documents = labels("d", 3 * row_count)
+  debt = Column {
+    name: "debt",
+    kind: :numbers(0, 1_000),
+    start: :number(500),
+    freedom: :only_down(Cost { per_step: 1 }),
+  }
+
+  listed = List.filled_by(row_count, at => {
+    decline(documents[3 * at..3 * at + 3].map(name => (name, Test.one_of(["no"]))))
+  })
+
+  money = [
+    decline([("income", :at_most(4)), ("debt", :at_least(490))]),
+    decline([("income", :between(5, 20)), ("debt", :at_least(495))]),
+  ]
+
+  case_of(
+    documents.map(name => choice(name, ["no", "yes"], 10)) + [rising("income", 1_000), debt],
+    listed[..place] + money + listed[place..] + [approve([])],
+  )
+}
+
+test "a checklist beside two rows on income and debt gets an answer, wherever they stand" {
+  row_count = each(10, 20)
+  (rules, question) = checklist(row_count, each(0, 5, row_count))
+  :complete(found) = suggest(
+    rules,
+    question,
+    budget: 1_000,
+    different_ways: each(false, true),
+  ) else {
+    panic("out of budget")
+  }
+
+  expect found.size == 3
+  for suggestion in found {
+    expect suggestion.cost == 10 * row_count + 11
+    for at, change in suggestion.changes[..row_count] {
+      expect [0, 1, 2].any(offset => change.field == "d{3 * at + offset}")
+    }
+
+    money =
+      suggestion.changes[row_count..].map(change => "{change.field} to {change.to}").join(", ")
+    expect money == "debt to 489" or money == "income to 5, debt to 494"
+  }
 }
