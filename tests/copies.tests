@@ -4,7 +4,7 @@ import whatif { Cost, Question, Row, Table, Test, suggest }
 import ./cases { Column, approve, case_of, choice, decline, labels, rising, tries_needed }
 
 // Each product has a wanted row, which may test a limit of its own. Before them all come refusals,
-// and one of those may have several ways out. Each product may have its own refusal too.
+// which may have several ways out. Each product may have its own refusal too.
 fn products_behind_refusals(seed: u32, product_count: Size) -> (Table, Question) {
   var rng = random.new(seed)
   products = labels("p", product_count + 1)
@@ -17,7 +17,7 @@ fn products_behind_refusals(seed: u32, product_count: Size) -> (Table, Question)
 
   var rows: List<Row> = [approve([("guarantor", :one_of(["yes"]))])]
   for refusal in 0..1 + rng.below(5) {
-    names = labels("deposit{refusal}_", if refusal == 0 { 1 + rng.below(3) } else { 1 })
+    names = labels("deposit{refusal}_", 1 + rng.below(3))
     for name in names {
       freedom = whatif.Freedom.only_up(Cost { per_step: u32(1 + rng.below(20)) })
       columns.push(Column { ..rising(name, 9), freedom })
