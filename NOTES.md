@@ -22,6 +22,7 @@ Rounding as the ticket words it can break rules 1 to 3 below. Those rules win, a
 - Without the option for different ways, two suggestions are distinct if neither asks for all that the other does. So "earn 500 more and owe 100 less" and "earn 100 more and owe 500 less" are both offered, and so are two different choices for one field.
 - With different ways, each suggestion is the cheapest that doesn't make all the moves of any one earlier suggestion. A move is raising a field, lowering it, or switching it to another choice, however far and to whichever choice.
 - Near copies that are skipped don't use up the budget one by one, whether they come from one row or from many, and even if refusals stand before those rows.
+- A refusing row whose fields no other row tests adds a few tries, and doesn't multiply them.
 - A search that runs out of budget returns only the suggestions that it knows to be the cheapest, which may be none.
 - Suggestions that cost the same come with the fewest steps first. Beyond that their order means nothing, but the same question always gets the same answer.
 - It's fine that joining bands costs a few tables some extra tries.

@@ -152,7 +152,9 @@ The budget is how many candidate inputs may be tried. A try's time grows with th
 
 Rows that give outcomes that aren't wanted, and differ in just one field, are bands of one refusal, unless a wanted row stands between them. They take about as many tries as one row that covered them all, in whatever order they come, and so do bands that are each split by another field.
 
-Skipping a near copy isn't a try, even if it has a row of its own and refusals stand before that. Each row and each try pays for 16 skips, so that the budget still limits the work. Wanted rows that are bands get past a refusal together. Other wanted rows take shortcuts past the refusals that a try has just met, and past the last eight before their own row. Those aren't tries either, and each such row pays for 16.
+A refusing row whose fields no other row tests, such as a line of a checklist, adds a few tries, wherever it stands.
+
+Skipping a near copy isn't a try, even if it has a row of its own and refusals stand before that. Each row and each try pays for 16 skips, so that the budget still limits the work. Wanted rows that are bands get past a refusal together. Other wanted rows take shortcuts past the refusals that recent tries have met, and past the last eight before their own row. Those aren't tries either. Each such row pays for 16, and each try for up to 16 if some fields are tested by just one refusal.
 
 `rooms` has a budget of its own, which all of a suggestion's rooms share. Its tries depend on the rows that a room meets, and not on how many values the room has.
 

@@ -62,6 +62,21 @@ pub fn is_harder(a: Obstacle, b: Obstacle) -> Bool {
   (a.exit_fields.size == 1, a.least_extra) > (b.exit_fields.size == 1, b.least_extra)
 }
 
+// Returns the fields that could be an exit from just one of the regions.
+internal fn lone_fields(axes: [Axis], regions: [Region]) -> Set<Size> {
+  proved require every region in regions { region.is_within(axes.size) }
+
+  var tested = Set<Size>(), shared = Set<Size>()
+  for region in regions {
+    for limit in region.limits {
+      is_exit = axes[limit.field].nearest(limit.values.complement()) is not none
+      if is_exit and not tested.add(limit.field) { shared.add(limit.field) }
+    }
+  }
+
+  tested.difference(shared)
+}
+
 // Counts, for each field, the obstacles that it's an exit from.
 internal fn exit_counts(obstacles: [Obstacle], field_count: Size) -> List<Int> {
   proved require every obstacle in obstacles { obstacle.has_exits_within(field_count) }

@@ -16,7 +16,8 @@ part proofs/search
 import ./axis { Axis, Effort }
 import ./bands { is_in_any, join_bands }
 import ./obstacles {
-  Obstacle, bound_is_low_enough, exit_counts, extra_after_first, is_bound_for, is_harder, obstacle,
+  Obstacle, bound_is_low_enough, exit_counts, extra_after_first, is_bound_for, is_harder,
+  lone_fields, obstacle,
 }
 import ./piece { Allowance, Piece, Split }
 import ./points { includes, is_cheapest_in, is_in_reach, price_of, repeats, steps_of, weight_of }
@@ -45,6 +46,8 @@ type Search {
   by_moves: Bool,
   // The regions of the unwanted rules, in order, with the bands between two wanted rules joined.
   blockers: List<Region> = [],
+  // The fields that just one blocker tests, as those of a checklist are.
+  lone: Set<Size> = Set(),
   // For each way that's been found, the points that would only repeat it.
   covered: List<Region> = [],
   branches: Heap<Branch> = Heap(),
@@ -68,11 +71,16 @@ type Search {
 // be limited too: each rule and each try pays for this many skips.
 const skips_per_try = 16
 
-// Nor is a shortcut, which spares one wanted rule a try that another has already made. Each wanted
-// rule but the first pays for this many.
-const shortcuts_per_rule = 16
+// Nor is a shortcut, which spares one branch what a try has already found out for another. Each
+// wanted rule but the first pays for this many. Each try pays for one for each lone field, up to
+// this many.
+const most_shortcuts = 16
 
-// A shortcut reads the blockers that the last try met, and this many from just before its own rule.
+// A shortcut reads the blockers that recent tries have met. They're forgotten before the next try
+// if there are more than this.
+const most_remembered = 64
+
+// It also reads this many from just before its own rule.
 const nearby_blockers = 8
 
 // Finds up to count ways, cheapest first, and tries at most budget points.
@@ -130,8 +138,9 @@ internal fn find_ways(
   }
 
   search.add_approvals(approvals)
-  var skips_left = i128(rules.size) * skips_per_try, last_met = List<Size>()
-  var shortcuts_left = i128(max(search.branches.size - 1, 0)) * shortcuts_per_rule
+  search.lone = lone_fields(axes, search.blockers)
+  var skips_left = i128(rules.size) * skips_per_try, met = Set<Size>()
+  var shortcuts_left = i128(max(search.branches.size - 1, 0)) * most_shortcuts
 
   // The queued branches hold exactly the points that win and are still left to find.
   for tries in 0..budget {
@@ -160,11 +169,11 @@ internal fn find_ways(
       }
     }
 
-    var met = List<Size>()
+    if met.size > most_remembered { met.clear() }
     search.explore(branch, edit met)
     if search.ways.size == count { continue }
-    if not met.is_empty() { last_met = met }
-    shortcuts_left = search.take_shortcuts(shortcuts_left, last_met)
+    shortcuts_left += min(search.lone.size, most_shortcuts)
+    shortcuts_left = search.take_shortcuts(shortcuts_left, met)
     if by_moves {
       skips_left += skips_per_try
       skips_left = search.skip_near_copies(skips_left)
@@ -196,7 +205,7 @@ fn Search.add_approvals(edit self, take regions: List<Region>) {
 
 // Tries the branch's cheapest point. Either that's the next way, or nothing is found. All else that
 // was left in the branch is queued again. The blockers that hold the point are added to `met`.
-fn Search.explore(edit self, take branch: Branch, edit met: List<Size>) {
+fn Search.explore(edit self, take branch: Branch, edit met: Set<Size>) {
   proved require branch.is_sound(@axes, @by_moves, @blockers, @ways)
   claim Search.obstacles_at.calls.size <= 1
   claim @axes == old @axes and @by_moves == old @by_moves and identical(@blockers, old @blockers)
@@ -218,6 +227,12 @@ fn Search.explore(edit self, take branch: Branch, edit met: List<Size>) {
   point = way.positions(@axes)
   var obstacles = @obstacles_at(point, branch, region, edit met) else return
   obstacles.sort_with(is_harder)
+
+  // The bound is exact for an obstacle whose exits are all lone, so there's nothing to learn from
+  // splitting on it. It goes last, or the others would be worked through again for each exit.
+  obstacles.sort_by(
+    found => found.exit_fields.size > 1 and found.exit_fields.all(field => @lone.has(field))
+  )
   if obstacles.first() is some(hardest) {
     remaining = extra_after_first(obstacles)
 
@@ -243,7 +258,7 @@ fn Search.explore(edit self, take branch: Branch, edit met: List<Size>) {
 
 // Takes shortcuts until the next branch is worth a try, or it has none left. Returns how many it
 // has left. Looking for one in vain counts too, so that a long search soon stops looking.
-fn Search.take_shortcuts(edit self, shortcuts: i128, last_met: [Size]) -> i128 {
+fn Search.take_shortcuts(edit self, shortcuts: i128, met: Set<Size>) -> i128 {
   proved require shortcuts >= 0
   claim 0 <= result <= shortcuts and @has_same_left(old self)
 
@@ -252,7 +267,7 @@ fn Search.take_shortcuts(edit self, shortcuts: i128, last_met: [Size]) -> i128 {
     decreases left
 
     left -= 1
-    if not (@skip_near_copy() or @reuse_refusals(last_met)) { break }
+    if not (@skip_near_copy() or @reuse_refusals(met)) { break }
   }
 
   left
@@ -261,14 +276,14 @@ fn Search.take_shortcuts(edit self, shortcuts: i128, last_met: [Size]) -> i128 {
 // Applies a few likely blockers to the next branch, and returns whether that told it anything new.
 // Otherwise each wanted rule would take a try to meet the same refusals. The branch is never split
 // in two, since a full try might find a far better place to split it.
-fn Search.reuse_refusals(edit self, last_met: [Size]) -> Bool {
+fn Search.reuse_refusals(edit self, met: Set<Size>) -> Bool {
   claim @has_same_left(old self)
 
   branch = copy (@branches.peek() else return false)
   region = branch.piece.region()
   way = cheapest_way(@axes, region) else panic("only a branch that's in reach is queued")
   point = way.positions(@axes)
-  var obstacles = @likely_obstacles_at(point, branch, region, last_met) else {
+  var obstacles = @likely_obstacles_at(point, branch, region, met) else {
     _ = @branches.pop(comes_first)
     return true
   }
@@ -308,9 +323,8 @@ fn Search.skip_near_copies(edit self, skips: i128) -> i128 {
   left
 }
 
-// Cuts one way's near copies out of the next branch, and returns whether it did. Its cheapest point
-// has to be one of them, or for different ways, just a move away. Otherwise a staircase of rows
-// would take a try for each.
+// Cuts one way's near copies out of the next branch, if its cheapest point is one of them or nearly
+// so, and returns whether it did. Otherwise a staircase of rows would take a try for each.
 fn Search.skip_near_copy(edit self) -> Bool {
   claim @has_same_left(old self)
 
@@ -320,7 +334,7 @@ fn Search.skip_near_copy(edit self) -> Bool {
   way = cheapest_way(@axes, region) else panic("only a branch that's in reach is queued")
   point = way.positions(@axes)
   at = @covered.find_where(covered => covered.has(point))
-    else @covered.find_where(covered => @by_moves and is_a_move_away(@axes, region, point, covered))
+    else @covered.find_where(covered => @is_nearly_in(covered, region, point))
     else return false
   covered = copy @covered[at]
   _ = @branches.pop(comes_first)
@@ -328,13 +342,17 @@ fn Search.skip_near_copy(edit self) -> Bool {
   true
 }
 
-// Whether moving just one field, within the branch, would take the point into the target.
-fn is_a_move_away(axes: [Axis], branch: Region, point: [Int], target: Region) -> Bool {
-  proved require target.is_within(axes.size) and point.size == axes.size
+// Whether the point could move into the target, within the branch, by moving just lone fields.
+// Those are left until last, so it's probably going to. For different ways, one other field may
+// move too.
+fn Search.is_nearly_in(self, target: Region, branch: Region, point: [Int]) -> Bool {
+  proved require target.is_within(@axes.size) and point.size == @axes.size
 
-  [unmet] =
-    target.limits.filter(limit => not limit.values.has(point[limit.field])) else return false
-  axes[unmet.field].nearest(branch.allowed(unmet.field, unmet.values)) is not none
+  unmet = target.limits.filter(limit => not limit.values.has(point[limit.field]))
+  unmet.count(limit => not @lone.has(limit.field)) <= (if @by_moves { 1 } else { 0 })
+    and unmet.all(limit => {
+      @axes[limit.field].nearest(branch.allowed(limit.field, limit.values)) is not none
+    })
 }
 
 // Returns what's in the way of the branch's cheapest point. Returns none if there's no way out of
@@ -344,7 +362,7 @@ fn Search.obstacles_at(
   point: [Int],
   branch: Branch,
   within: Region,
-  edit met: List<Size>,
+  edit met: Set<Size>,
 ) -> List<Obstacle>? {
   proved require branch.piece.stands_for(within) and is_cheapest_in(@axes, within, point)
   proved require branch.blocker_count <= @blockers.size
@@ -372,7 +390,7 @@ fn Search.obstacles_at(
       }
 
       if not region.has(point) { continue }
-      if list_count == 1 { met.push(done) }
+      if list_count == 1 { met.add(done) }
       obstacles.push(try obstacle(@axes, within, point, region))
     }
   }
@@ -386,7 +404,7 @@ fn Search.likely_obstacles_at(
   point: [Int],
   branch: Branch,
   within: Region,
-  last_met: [Size],
+  met: Set<Size>,
 ) -> List<Obstacle>? {
   proved require branch.piece.stands_for(within) and is_cheapest_in(@axes, within, point)
   proved require branch.blocker_count <= @blockers.size
@@ -397,7 +415,7 @@ fn Search.likely_obstacles_at(
     }
   }
 
-  var likely = last_met.filter(at => at < branch.blocker_count - nearby_blockers)
+  var likely = met.keys().filter(at => at < branch.blocker_count - nearby_blockers)
   for at in max(branch.blocker_count - nearby_blockers, 0)..branch.blocker_count { likely.push(at) }
 
   var obstacles = List<Obstacle>()
