@@ -4,6 +4,7 @@ import tasks
 import whatif {
   Change, Cost, Field, Kind, Question, Row, Suggestion, Table, Test, Value, rooms, suggest,
 }
+import ./cases { Column, approve, case_of, choice, decline, labels, rising }
 
 // Each row refuses anyone who has none of its few switches on.
 fn switch_rows(edit rng: random.Rng, switches: Size, width: Size) -> List<Row> {
@@ -211,4 +212,49 @@ test "a try for a room doesn't keep a long list either" {
   answer =
     tasks.isolated(limits, () => rooms(rules, question, Suggestion { changes, cost: 0 }, budget))
   expect answer is :out_of_budget(_)
+}
+
+// Income starts at 0 and goes up, and debt starts at 1,000,000 and goes down.
+fn income_and_debt() -> List<Column> {
+  freedom = whatif.Freedom.only_down(Cost { per_step: 1 })
+  debt = Column { ..rising("debt", 1_000_000), start: :number(1_000_000), freedom }
+  [rising("income", 1_000_000), debt]
+}
+
+fn steep_refusal(at: Int) -> Row {
+  decline([("income", :at_most(10_000 + 100 * at)), ("debt", :at_least(4_000 + 40 * at))])
+}
+
+const move_to_p1 = Suggestion {
+  changes: [
+    Change { field: "income", from: :number(0), to: :number(1_000) },
+    Change { field: "debt", from: :number(1_000_000), to: :number(900_000) },
+    Change { field: "postcode", from: :label("p0"), to: :label("p1") },
+  ],
+  cost: 0,
+}
+
+test "the rooms of 20,000 scattered postcodes, before thousands of refusals, fit in 200 MB" {
+  set_time_limit(120s)
+  codes = labels("p", 40_000)
+  odd = List.filled_by(20_000, half => codes[2 * half + 1])
+  first =
+    approve([("income", :at_least(1_000)), ("debt", :at_most(900_000)), ("postcode", :one_of(odd))])
+  (rules, question) = case_of(
+    income_and_debt() + [choice("postcode", codes, 10)],
+    [first]
+      + List.filled_by(each(4_000, 8_000), steep_refusal)
+      + [approve([("income", :at_least(900_000))])],
+  )
+
+  limits = tasks.Limits { memory: 200_000_000 }
+  :complete([income, debt, postcode]) = tasks.isolated(
+    limits,
+    () => rooms(rules, question, move_to_p1),
+  ) else {
+    panic("there are three rooms")
+  }
+
+  expect "{income}; {debt}" == "income: 1000 up to 1000000; debt: 900000 down to 0"
+  expect postcode.values == :choices(odd.map(code => :label(code)))
 }
