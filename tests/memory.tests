@@ -258,3 +258,38 @@ test "the rooms of 20,000 scattered postcodes, before thousands of refusals, fit
   expect "{income}; {debt}" == "income: 1000 up to 1000000; debt: 900000 down to 0"
   expect postcode.values == :choices(odd.map(code => :label(code)))
 }
+
+// The wanted rows differ in income too, so they aren't bands. They hide part of each refusal, or
+// all of it if the refusals just list what those rows do.
+test "nor do rooms, however many wanted rows have lists, and however many refusals they hide" {
+  set_time_limit(120s)
+  (list_count, is_ordered, are_listed) = (each(1, 2, 5), each(false, true), each(false, true))
+  var rng = random.new(u64(list_count))
+  codes = labels("p", 8_000)
+  var rows = List<Row>(), served = List<Text>()
+  for at in 0..list_count {
+    listed = scattered(edit rng, codes[1..], 50 / list_count)
+    rows.push(approve([
+      ("income", :at_least(1_000 - at)),
+      ("debt", :at_most(900_000 + at)),
+      ("postcode", :one_of(listed)),
+    ]))
+    served.extend(listed)
+  }
+
+  for at in 0..300 {
+    var refusal = steep_refusal(at)
+    if are_listed {
+      refusal.when.push(("postcode", :one_of(scattered(edit rng, served, 90))))
+    }
+
+    rows.push(refusal)
+  }
+
+  var postcode = choice("postcode", codes, 10)
+  if is_ordered { postcode.kind = :levels(codes) }
+  (rules, question) = case_of(income_and_debt() + [postcode], rows + [approve([])])
+  budget = 1_500
+  limits = tasks.Limits { memory: (1 << 20) + budget * 2_500 }
+  expect tasks.isolated(limits, () => rooms(rules, question, move_to_p1, budget)) is :complete(_)
+}
