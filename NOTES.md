@@ -27,7 +27,7 @@ Rounding as the ticket words it can break rules 1 to 3 below. Those rules win, a
 - Suggestions that cost the same come with the fewest steps first. Beyond that their order means nothing, but the same question always gets the same answer.
 - It's fine that joining bands costs a few tables some extra tries.
 - The budget counts tries, and not time or memory, so a hard table can take long.
-- Long, scattered lists of labels mustn't make a search take gigabytes at the default budget, whichever labels each row lists.
+- Long, scattered lists of labels mustn't make a search, for suggestions or for rooms, take gigabytes at the default budget, whichever labels each row lists.
 - A search may say that it ran out of budget even though there was nothing more to find.
 - Each field needs a freedom. One that's left out is refused, and isn't taken as fixed.
 - A wanted outcome that no row has is refused, and isn't answered with "nothing would work".

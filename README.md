@@ -175,7 +175,7 @@ These times are from bench/main.stet, at the default budget:
 
 Different ways take up to about three times as long on those tables, and the rooms of the ways that are found take under 0.1 s, as do their round figures.
 
-That run needed 200 MB at its peak, for the last table. A try keeps a few dozen bytes for each field, and about a hundred for each test of one row. Long, scattered lists of labels add at most about 1 KB a try on average, however long they are and whichever labels each row has, so the table of postcodes takes 40 MB. They still take time to work through.
+That run needed 200 MB at its peak, for the last table. A try keeps a few dozen bytes for each field, and about a hundred for each test of one row. Long, scattered lists of labels add at most about 1 KB a try on average, however long they are and whichever labels each row has, so the table of postcodes takes 40 MB. The same goes for rooms. They still take time to work through.
 
 The budget counts tries, and not time or memory, so a hard table can take long. If your tables come from people that you don't trust, call `suggest`, `rooms` and `rounded` inside `tasks.isolated` with limits on memory and time.
 

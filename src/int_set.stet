@@ -103,6 +103,15 @@ pub fn IntSet.last_until(self, end: Int) -> Int? {
   min(span.high, end)
 }
 
+// Returns the numbers that can be reached from this one without meeting a member.
+pub fn IntSet.gap_at(self, number: Int) -> IntSet {
+  claim every other: Int {
+    if result.holds(other) { not @holds(other) }
+  }
+
+  IntSet { spans: @complement().spans.filter(gap => gap.low <= number <= gap.high) }
+}
+
 pub fn IntSet.complement(self) -> IntSet {
   claim every number: Int { result.holds(number) == not @holds(number) }
 

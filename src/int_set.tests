@@ -10,6 +10,13 @@ test "a set agrees with a list of its members" (members: List<Small>, probe: Sma
   expect set.last_until(probe) == members.filter(member => member <= probe).max()
 }
 
+test "a gap runs from a number to the members on either side" (members: List<Small>, probe: Small) {
+  gap = IntSet.of(members.map(member => Int(member))).gap_at(probe)
+  for other in -5..=5 {
+    expect gap.has(other) != members.any(member => min(probe, other) <= member <= max(probe, other))
+  }
+}
+
 test "an intersection has what both sets have, and a difference what only the first does" (
   left: List<Small>,
   right: List<Small>,

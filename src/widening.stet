@@ -311,10 +311,10 @@ fn Widening.examine(edit self, doubt: Doubt, whole: Region, region: Region, poin
   var obstacles = @approvals_at(point, region, doubt.approval_count) else return
   obstacles.sort_with(is_harder)
   if obstacles.first() is some(hardest) {
-    removed = if hardest.exit_fields == [@field] {
-      @cleared_across(region, point, doubt.approval_count)
-    } else {
-      hardest.region.ordered_by(exit_counts(obstacles, @axes.size))
+    var removed = hardest.region.ordered_by(exit_counts(obstacles, @axes.size))
+    if hardest.exit_fields == [@field]
+        and @cleared_across(region, point, doubt.approval_count) is some(cleared) {
+      removed = @cut_for(cleared, region, point[@field])
     }
 
     @split(doubt, whole, region, removed)
@@ -372,11 +372,12 @@ fn Widening.split(edit self, doubt: Doubt, whole: Region, region: Region, take r
 }
 
 // Returns the field's positions at which one approval or another holds all of the region. Cutting
-// those out together saves each doubt from crossing a long run of approvals one by one.
-fn Widening.cleared_across(self, region: Region, point: [Int], approval_count: Size) -> Region {
+// those out together saves each doubt from crossing a long run of approvals one by one. Returns
+// none unless there are several.
+fn Widening.cleared_across(self, region: Region, point: [Int], approval_count: Size) -> IntSet? {
   proved require point.size == @axes.size and approval_count <= @approvals.size
   proved require region.is_within(@axes.size)
-  claim result.is_within(@axes.size) and @clears(result, region, approval_count)
+  claim if result is some(positions) { @clears_at(positions, region, approval_count) }
 
   reach = @axes[@field].reach()
   var cleared = List<IntSet>()
@@ -394,9 +395,20 @@ fn Widening.cleared_across(self, region: Region, point: [Int], approval_count: S
     }
   }
 
-  var across = Region.everything()
-  across.narrow(@field, Frozen.of(IntSet.union_of(cleared)))
-  across
+  if cleared.size > 1 { IntSet.union_of(cleared) } else { none }
+}
+
+// Returns a region that takes the cleared positions out of this one. The doubt's pieces will keep
+// it, so if it's too long, it's just the stretch of them that the point is in.
+fn Widening.cut_for(edit self, take cleared: IntSet, region: Region, position: Int) -> Region {
+  var positions = cleared
+  if not @allowance.pays_for([positions.span_count()]) {
+    positions = region.allowed_outside(@field, positions).gap_at(position)
+  }
+
+  var cut = Region.everything()
+  cut.narrow(@field, Frozen.of(positions))
+  cut
 }
 
 // Whether the approval holds all of the region, in every field but the one that's being widened.

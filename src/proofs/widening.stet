@@ -73,6 +73,18 @@ spec fn Widening.clears(self, removed: Region, region: Region, approval_count: I
   }
 }
 
+// The same, of each point in the region that has the field at one of these positions.
+spec fn Widening.clears_at(self, positions: IntSet, region: Region, approval_count: Int) -> Bool {
+  every point: List<Int> {
+    if is_in_reach(@axes, point)
+        and region.holds(point)
+        and @field < point.size
+        and positions.holds(point[@field]) {
+      is_blocked(@approvals, approval_count, point)
+    }
+  }
+}
+
 // Whether the doubt has a point in the box that's at this position, or on the way there.
 spec fn Widening.is_lost_to(self, doubt: Doubt, position: Int) -> Bool {
   any point: List<Int> {
