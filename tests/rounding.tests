@@ -301,3 +301,62 @@ test "a suggestion made by hand loses the changes that it doesn't need" {
   question.wanted = "decline"
   expect rounded(rules, question, each(raise([]), raise([("z", 5)])), Map()) == raise([])
 }
+
+fn income() -> Column {
+  number("income", 0, 1_000_000, 40_000, :only_up(Cost { per_step: 1 }))
+}
+
+test "changes that rounding makes needless together are left out together" {
+  case = case_of(
+    [
+      income(),
+      choice("product", ["fixed", "tracker"], 100),
+      number("term", 5, 40, 25, :any_way(Cost { per_step: 10 })),
+    ],
+    [
+      approve([
+        ("income", :at_least(44_000)),
+        ("product", :one_of(["fixed"])),
+        ("term", :at_most(25)),
+      ]),
+      approve([
+        ("income", :at_least(43_210)),
+        ("product", :one_of(["tracker"])),
+        ("term", :at_least(30)),
+      ]),
+    ],
+  )
+
+  first =
+    "income from 40000 to 43210, product from fixed to tracker, term from 25 to 30 (cost 3360)"
+  expect "{exact(case)[0]}" == first and in_units(case, [])[0] == first
+  expect in_units(case, [("income", 1_000)])[0] == "income from 40000 to 44000 (cost 4000)"
+}
+
+// Approves this income, if a, b, c and d have these answers.
+fn with_answers(least: Int, answers: [Text]) -> Row {
+  var row = approve([("income", :at_least(least))])
+  for at, name in ["a", "b", "c", "d"] { row.when.push((name, :one_of([answers[at]]))) }
+  row
+}
+
+test "if either of two groups could be left out, the dearer goes, or else the later" {
+  (first, second, expected) = each(
+    (10, 100, "a from no to yes, b from no to yes (cost 4020)"),
+    (100, 10, "c from no to yes, d from no to yes (cost 4020)"),
+    (10, 10, "a from no to yes, b from no to yes (cost 4020)"),
+  )
+
+  prices: List<(Text, Int)> = [("a", first), ("b", first), ("c", second), ("d", second)]
+  case = case_of(
+    [income()] + prices.map(((name, price)) => choice(name, ["no", "yes"], u32(price))),
+    [
+      with_answers(43_210, ["yes", "yes", "yes", "yes"]),
+      with_answers(44_000, ["no", "no", "yes", "yes"]),
+      with_answers(44_000, ["yes", "yes", "no", "no"]),
+    ],
+  )
+
+  expect exact(case)[0].changes.size == 5 and exact(case)[0].cost == 3_210 + 2 * (first + second)
+  expect in_units(case, [("income", 1_000)])[0] == "income from 40000 to 44000, {expected}"
+}
