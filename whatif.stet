@@ -310,6 +310,11 @@ pub fn rounded(
     meaning.has_no_needless_change(rule_table, asked, result.applied_to(asked.input))
   }
 
+  // Nor, with up to eight changes, for several that they could have left out together.
+  claim if succeeds and result.changes.size <= 8 {
+    meaning.has_no_needless_group(rule_table, asked, result.applied_to(asked.input))
+  }
+
   // The stated cost is what the question charges for the figures that are shown.
   claim if succeeds {
     result.cost == meaning.cost_to(rule_table, asked, result.applied_to(asked.input))

@@ -372,6 +372,18 @@ pub spec fn has_no_needless_change(rules: Table, question: Question, input: Inpu
   }
 }
 
+// Whether the input stops working if any one or more of its changed fields are put back.
+pub spec fn has_no_needless_group(rules: Table, question: Question, input: Input) -> Bool {
+  every other: Input {
+    if would_work(rules, question, other) and every domain in rules.domains {
+      place_in(domain, other) == place_in(domain, input)
+        or place_in(domain, other) == place_in(domain, question.input)
+    } {
+      every domain in rules.domains { place_in(domain, other) == place_in(domain, input) }
+    }
+  }
+}
+
 // Whether each field that's changed in `shown` has its round figure, or else has its exact one and
 // wouldn't work with the round one.
 pub spec fn is_round_where_it_can_be(

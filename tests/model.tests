@@ -563,6 +563,16 @@ fn Case.needs_every_change(self, point: [Int]) -> Bool {
   true
 }
 
+// Returns each plan that works with one or more of this one's changes left out. It only looks if
+// there are at most eight.
+fn Case.shorter(self, point: [Int]) -> List<Plan> {
+  picks = List.filled_by(point.size, field => Set.of([point[field], @start[field]]).keys())
+  if picks.count(digits => digits.size == 2) > 8 { return [] }
+  combinations(picks)
+    .filter(other => other != point and @works(other))
+    .filter_map(other => @plan(other))
+}
+
 // Returns what became of the suggestion. Where the rules leave a choice of answers, any will do.
 fn compare_rounding(case: Case, point: [Int], units: Units) -> Text {
   (rules, question, suggestion) = (case.rules(), case.question(), case.by_hand(point))
@@ -582,12 +592,19 @@ fn compare_rounding(case: Case, point: [Int], units: Units) -> Text {
   })
 
   expect case.plan(shown)?.suggestion == found
-  expect case.works(shown) and case.needs_every_change(shown)
+  expect case.works(shown) and case.needs_every_change(shown) and case.shorter(shown).is_empty()
   expect rooms(rules, question, found) is :complete(_)
   expect rounded(rules, question, found, units) == found
 
   round = case.walked(point, units)
   if case.works(round) and case.needs_every_change(round) {
+    // Leaving out the dearest group leaves the cheapest plan.
+    shorter = case.shorter(round)
+    if shorter.map(plan => plan.rank()).min() is some(least) {
+      expect shorter.any(plan => plan.suggestion == found and plan.rank() == least)
+      return "needless together"
+    }
+
     expect shown == round
     return if round == point { "unchanged" } else { "rounded" }
   }
