@@ -9,7 +9,7 @@ Rounding as the ticket words it can break rules 1 to 3 below. Those rules win, a
 ## Rules that must always hold
 1. If I make a suggestion's changes, the table gives me the outcome that I wanted.
 2. I'm never told to change a fixed field, to move a one-way field the wrong way, or to use a value that the field can't have.
-3. Every change is needed: if I leave one out, the suggestion stops working.
+3. Every change is needed: if I leave one out, the suggestion stops working. Round figures with up to eight changes stop working if I leave out any one or more of them.
 4. Suggestions come cheapest first, at their true cost, and none asks for all that another does.
 5. Nothing cheaper is kept from me. With different ways, any cheaper way that I'm not shown makes all the moves of a suggestion that I am shown, and costs at least as much as that one. If I'm told that the search was complete and found nothing, then nothing would have worked.
 6. A search, for suggestions or for rooms, stays within its budget, and tells me if that cut it short.
@@ -42,5 +42,5 @@ Rounding as the ticket words it can break rules 1 to 3 below. Those rules win, a
 - A suggestion that's made by hand may list its changes in any order, and may have more than it needs. Its stated cost is ignored. One with no changes has no rooms, and is refused unless the input already gets the outcome.
 - In round figures, a changed number that has a unit goes on to the next multiple of it, in the direction of its move, unless it's one already. Multiples are counted from zero. Nothing else is rounded.
 - A figure stays exact if its multiple is past the field's limit. The others are rounded all together if that works, and otherwise one at a time, in the order of the table's fields, wherever the outcome stays the wanted one.
-- After rounding, a change that isn't needed is left out. The dearest goes first, and of two that tie in cost and steps, the later field's. A figure that could then be rounded is.
+- After rounding, a change that isn't needed is left out. The dearest goes first, and of two that tie in cost and steps, the later field's. Then, if eight changes or fewer remain, so is a group of them that can be left out together. The dearest group goes, and ties are settled in the same way. A figure that could then be rounded is.
 - Rounding refuses what rooms do, before it looks at the units. It refuses a unit below 1, or for a field of labels or one that the table lacks, even if the suggestion doesn't change that field.

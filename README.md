@@ -142,6 +142,7 @@ A changed number that has a unit goes on to the next multiple of it, in the dire
 Like any suggestion, it's allowed, gets the wanted outcome and needs each of its changes. That comes before being round:
 - **A figure stays exact if its multiple is past the field's limit, or would lose the outcome.** If the figures don't work when they're all rounded together, they're rounded one at a time, in the order of the table's fields, wherever that works.
 - **A change that isn't needed is left out,** the dearest first. If an income of 44000 is approved whatever the debt, then "income to 43210 and debt to 17284" becomes just "income to 44000". A suggestion that's made by hand loses its needless changes too, even with no units.
+- **So is a group of changes that are only needless together,** if the result has eight changes or fewer. Of several such groups, the dearest goes, and what remains is again as round as it can be. A longer result may keep such a group.
 
 Each suggestion is rounded alone. So a list of them may come out in another order of cost, and two may become the same. Sort it and drop the repeats if you show them together.
 
@@ -158,7 +159,7 @@ Skipping a near copy isn't a try, even if it has a row of its own and refusals s
 
 `rooms` has a budget of its own, which all of a suggestion's rooms share. Its tries depend on the rows that a room meets, and not on how many values the room has.
 
-`rounded` has no budget. It usually reads the table a few times for each change. At worst that grows with the square of the number of changes: 1,000 changes that can each only be rounded after the next, on 2,000 rows, take 6 s.
+`rounded` has no budget. It usually reads the table a few times for each change, and then once for each group of up to eight changes, which is at most 255 times. At worst its time grows with the square of the number of changes: 1,000 changes that can each only be rounded after the next, on 2,000 rows, take 6 s.
 
 These times are from bench/main.stet, at the default budget:
 

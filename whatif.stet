@@ -281,7 +281,8 @@ pub fn rooms(
 
 // Puts a suggestion in round figures. Each changed number that has a unit goes on to the next
 // multiple of it, in the direction of its move. A figure stays exact if that would pass its field's
-// limit or lose the wanted outcome, and a change that's no longer needed is left out.
+// limit or lose the wanted outcome, and a change that's no longer needed is left out. If eight or
+// fewer remain, so is the dearest group of them that isn't needed.
 //
 // Fails as `rooms` does, or if a unit is below 1 or isn't for one of the table's fields of numbers.
 pub fn rounded(

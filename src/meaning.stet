@@ -403,7 +403,7 @@ pub spec fn is_round_where_it_can_be(
 }
 
 // Whether `shown` has all the round figures if they work together. It may only leave changes out,
-// and then only if one of them was needless.
+// and then only if some of them were needless.
 pub spec fn is_all_round_if_that_works(
   rules: Table,
   question: Question,
@@ -418,7 +418,7 @@ pub spec fn is_all_round_if_that_works(
       every domain in rules.domains {
         place_in(domain, shown) == place_in(domain, round)
           or (place_in(domain, shown) == place_in(domain, question.input)
-            and not has_no_needless_change(rules, question, round))
+            and not has_no_needless_group(rules, question, round))
       }
     }
   }

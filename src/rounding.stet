@@ -2,7 +2,7 @@
 //
 // Going further than a suggestion says can pass a field's limit, run into another row, or make
 // another change needless. So no figure is rounded until the table has been asked about it, and
-// each change then has to show that it's still needed.
+// each change then has to show that it's still needed, alone and together with others.
 
 part proofs/rounding
 
@@ -25,6 +25,9 @@ import ./search { Rule, way_to, wins }
 
 // The unit that a field's numbers are rounded to, by the field's name.
 pub type Units = Map<Text, Int>
+
+// With up to this many moves, every group of them is tried. Each one more would double the time.
+const most_grouped = 8
 
 pub fn round_suggestion(
   rules: Table,
@@ -133,8 +136,8 @@ fn next_multiple(axis: Axis, position: Int, unit: Int) -> Int? {
 }
 
 // Returns a winning point that has each field at its goal, at its exact position or back at its
-// start. Rounding one figure or dropping one change can clear the way for another, so this goes on
-// until neither is possible.
+// start. Rounding one figure or dropping some changes can clear the way for another, so this goes
+// on until neither is possible.
 fn settle(axes: [Axis], rules: [Rule], exact: [Int], goal: [Int]) -> List<Int> {
   proved require every rule in rules { rule.region.is_within(axes.size) }
   proved require is_goal_for(axes, exact, goal) and wins(rules, exact)
@@ -152,7 +155,10 @@ fn settle(axes: [Axis], rules: [Rule], exact: [Int], goal: [Int]) -> List<Int> {
     before = copy point
     round_figures(axes, rules, goal, edit point)
     drop_needless(axes, rules, edit point)
-    if point == before { return point }
+    if point == before {
+      point = without_dearest_group(axes, rules, point) else return point
+    }
+
     proof advancing_leaves_less(axes, goal, before, point)
   }
 }
@@ -206,6 +212,24 @@ fn drop_needless(axes: [Axis], rules: [Rule], edit point: List<Int>) {
 
     move_if_winning(rules, field, axes[field].start, edit point)
   }
+}
+
+// Returns the cheapest point that wins with some of this one's moves dropped, or none if there
+// isn't one or there are too many moves to tell. Of two that tie, it's the one that drops the later
+// field.
+fn without_dearest_group(axes: [Axis], rules: [Rule], point: [Int]) -> List<Int>? {
+  moves = way_to(axes, point).moves
+  if moves.size > most_grouped { return none }
+
+  var parts: List<List<Int>> = [point]
+  for move in moves {
+    var dropped = copy parts
+    for edit part in dropped { part[move.field] = axes[move.field].start }
+    parts = dropped + parts
+  }
+
+  parts.retain(part => part != point and is_winning(rules, part))
+  parts.min_by(part => way_to(axes, part).effort)
 }
 
 fn move_if_winning(rules: [Rule], field: Size, to: Int, edit point: List<Int>) {

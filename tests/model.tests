@@ -678,6 +678,7 @@ test "a fixed run of tables has the model's round figures, and includes many tha
     }
   }
 
+  expect fates["needless together"] >= 10
   for fate in ["refused", "unchanged", "rounded", "never needed", "made needless", "kept exact"] {
     expect fates[fate] >= 100
   }

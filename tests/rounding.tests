@@ -1,7 +1,8 @@
 import whatif {
-  Change, Cost, Freedom, Problem, Question, Row, Suggestion, Table, Units, rooms, rounded, suggest,
+  Change, Cost, Freedom, Problem, Question, Row, Suggestion, Table, Test, Units, rooms, rounded,
+  suggest,
 }
-import ./cases { Column, approve, case_of, choice, decline, rising, term }
+import ./cases { Column, approve, case_of, choice, decline, labels, rising, term }
 
 fn number(name: Str, low: Int, high: Int, start: Int, freedom: Freedom) -> Column {
   Column { name, kind: :numbers(low, high), start: :number(start), freedom }
@@ -359,4 +360,17 @@ test "if either of two groups could be left out, the dearer goes, or else the la
 
   expect exact(case)[0].changes.size == 5 and exact(case)[0].cost == 3_210 + 2 * (first + second)
   expect in_units(case, [("income", 1_000)])[0] == "income from 40000 to 44000, {expected}"
+}
+
+test "a group is left out of up to eight changes, and what's left is then rounded" {
+  size = each(3, 8, 9)
+  names = labels("f", size)
+  (rules, question) = case_of(names.map(name => rising(name, 100)), [
+    approve(names.map(name => (name, :between(1, 1)))),
+    approve([("f0", :at_least(1))] + names[1..].map(name => (name, Test.at_most(0)))),
+  ])
+
+  all = raise(names.map(name => (name, 1)))
+  found = rounded(rules, question, all, Map.of_pairs([("f0", 10)]))
+  expect found.changes == if size <= 8 { raise([("f0", 10)]).changes } else { all.changes }
 }
