@@ -1,11 +1,5 @@
 # Notes
 
-## Open questions
-Rounding as the ticket words it can break rules 1 to 3 below. Those rules win, and the owner may want to choose how.
-- **What should a letter say if the round figure wouldn't work?** If only 41,010 to 41,900 is approved, 42,000 is refused, and a round figure may also be past its field's limit. For now that figure stays exact. The call could fail instead, or look further on for a multiple that works.
-- **What if rounding makes another change needless?** If an income of 44,000 is approved whatever the debt, "income to 43,210 and debt to 17,284" becomes just "income to 44,000". It could keep exact figures instead. The needless changes of a suggestion that's made by hand are left out too, even with no units.
-- **Should a list of suggestions be rounded as a whole?** Each is rounded alone, so rule 4's order and distinctness are only promised of what a search returns. Rounded ones may be in another order of cost, or one may ask for all that another does.
-
 ## Rules that must always hold
 1. If I make a suggestion's changes, the table gives me the outcome that I wanted.
 2. I'm never told to change a fixed field, to move a one-way field the wrong way, or to use a value that the field can't have.
@@ -29,6 +23,7 @@ Rounding as the ticket words it can break rules 1 to 3 below. Those rules win, a
 - The budget counts tries, and not time or memory, so a hard table can take long.
 - Long, scattered lists of labels mustn't make a search, for suggestions or for rooms, take gigabytes at the default budget, whichever labels each row lists.
 - A search may say that it ran out of budget even though there was nothing more to find.
+- A count below 1 or a negative budget panics.
 - Each field needs a freedom. One that's left out is refused, and isn't taken as fixed.
 - A wanted outcome that no row has is refused, and isn't answered with "nothing would work".
 - An input outside its field's limits is refused. A row's range may reach past those limits, but may not run backward.
@@ -42,5 +37,7 @@ Rounding as the ticket words it can break rules 1 to 3 below. Those rules win, a
 - A suggestion that's made by hand may list its changes in any order, and may have more than it needs. Its stated cost is ignored. One with no changes has no rooms, and is refused unless the input already gets the outcome.
 - In round figures, a changed number that has a unit goes on to the next multiple of it, in the direction of its move, unless it's one already. Multiples are counted from zero. Nothing else is rounded.
 - A figure stays exact if its multiple is past the field's limit. The others are rounded all together if that works, and otherwise one at a time, in the order of the table's fields, wherever the outcome stays the wanted one.
-- After rounding, a change that isn't needed is left out. The dearest goes first, and of two that tie in cost and steps, the later field's. Then, if eight changes or fewer remain, so is a group of them that can be left out together. The dearest group goes, and ties are settled in the same way. A figure that could then be rounded is.
+- A figure that can't be rounded stays exact, with no flag.
+- A change that rounding makes needless is left out, and so is one that a suggestion made by hand never needed. The dearest goes first, and of two that tie in cost and steps, the later field's. Then, if eight changes or fewer remain, so is a group of them that can be left out together. The dearest group goes, and ties are settled in the same way. A figure that could then be rounded is.
+- Each suggestion is rounded alone, so the caller sorts them and drops repeats. Rule 4's order and distinctness are only promised of what a search returns.
 - Rounding refuses what rooms do, before it looks at the units. It refuses a unit below 1, or for a field of labels or one that the table lacks, even if the suggestion doesn't change that field.
