@@ -209,7 +209,9 @@ fn differ_only_in(axes: [Axis], a: Region, b: Region, field: Size) -> Bool {
   proved require a.is_within(axes.size) and b.is_within(axes.size)
   claim if result { are_alike(axes, a, b, field) }
 
-  fields = a.limits.map(limit => limit.field) + b.limits.map(limit => limit.field)
+  unshared = a.limits.filter(limit => not b.limits.has(limit))
+    + b.limits.filter(limit => not a.limits.has(limit))
+  fields = unshared.map(limit => limit.field)
   for done, other in fields {
     invariant every passed in fields[..done] {
       passed < axes.size and (passed == field or agree_in(axes, a, b, passed))

@@ -198,8 +198,9 @@ fn Search.add_approvals(edit self, take regions: List<Region>) {
   }
 
   joined = if @blockers.is_empty() { regions } else { join_bands(@axes, regions) }
-  for region in joined {
-    @add_branch(:uncut(Frozen.of(region)), region, @blockers.size, Effort {}, Effort {})
+  for region in take joined {
+    whole = Frozen.of(region)
+    @add_branch(:uncut(whole), whole, @blockers.size, Effort {}, Effort {})
   }
 }
 
