@@ -131,14 +131,25 @@ fn join_runs(axes: [Axis], regions: [Region], runs: [Run]) -> List<Region> {
 
   var is_joined = List.filled(regions.size, false), placed = List<(Size, Region)>()
   for run in runs {
+    invariant is_joined.size == regions.size and are_placed(axes, regions, placed, is_joined)
+
     // Different limits could have the same hash.
     bands = run.members.map(at => regions[at])
     if not bands.all(band => differ_only_in(axes, bands[0], band, run.field)) { continue }
     placed.push((run.members[0], union_in(axes, bands, run.field)))
-    for at in run.members { is_joined[at] = true }
+    for at in run.members {
+      invariant is_joined.size == regions.size and are_placed(axes, regions, placed, is_joined)
+
+      is_joined[at] = true
+    }
   }
 
   for at, region in regions {
+    invariant are_placed(axes, regions, placed, is_joined)
+    invariant every point: List<Int> {
+      if is_in_reach(axes, point) and is_in_any(regions[..at], point) { is_placed(placed, point) }
+    }
+
     if not is_joined[at] { placed.push((at, region)) }
   }
 
@@ -241,6 +252,28 @@ pub spec fn are_equivalent(axes: [Axis], after: [Region], before: [Region]) -> B
   (every region in after { region.is_within(axes.size) }) and every point: List<Int> {
     if is_in_reach(axes, point) { is_in_any(after, point) == is_in_any(before, point) }
   }
+}
+
+// Whether what's been placed holds all that the joined regions do, and nothing that no region does.
+spec fn are_placed(
+  axes: [Axis],
+  regions: [Region],
+  placed: [(Size, Region)],
+  is_joined: [Bool],
+) -> Bool {
+  (every (_, region) in placed { region.is_within(axes.size) }) and every point: List<Int> {
+    if is_in_reach(axes, point) {
+      if is_placed(placed, point) {
+        is_in_any(regions, point)
+      } else {
+        every at, region in regions { is_joined.get(at) != true or not region.holds(point) }
+      }
+    }
+  }
+}
+
+spec fn is_placed(placed: [(Size, Region)], point: [Int]) -> Bool {
+  any (_, region) in placed { region.holds(point) }
 }
 
 spec fn are_within(runs: [Run], field_count: Int, region_count: Int) -> Bool {

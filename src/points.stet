@@ -21,6 +21,10 @@ pub spec fn weight_of(axes: [Axis], point: [Int]) -> Int {
   range_list(0, axes.size).sum(field => axes[field].weight(point.get(field) else 0))
 }
 
+pub spec fn move_count(axes: [Axis], point: [Int]) -> Int {
+  range_list(0, axes.size).count(field => point.get(field) != axes[field].start)
+}
+
 // Whether going to `far` does all that going to `near` does.
 pub spec fn includes(axes: [Axis], far: [Int], near: [Int]) -> Bool {
   far.size == axes.size

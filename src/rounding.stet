@@ -13,11 +13,11 @@ import ./advice {
 import ./axis { Axis }
 import ./leeway { followed, input_at }
 import ./meaning {
-  are_allowed, are_fair, are_units, cost_to, fits, has_no_needless_change,
+  are_allowed, are_fair, are_units, cost_to, fits, has_no_needless_change, has_no_needless_group,
   is_all_round_if_that_works, is_round_where_it_can_be, multiple_from, round_place, would_work,
   would_work_with,
 }
-import ./points { is_in_reach }
+import ./points { is_in_reach, move_count }
 import ./problems { Problem }
 import ./question { Change, Question, Suggestion, lead_to, with_changes }
 import ./rules { Input, Table, gives, stands_for }
@@ -55,6 +55,8 @@ pub fn round_suggestion(
           is_rounding(rules, question, units, exact, shown)
             and rules.takes(shown)
             and result.cost == cost_to(rules, question, shown)
+            and (result.changes.size > most_grouped
+              or has_no_needless_group(rules, question, shown))
         }
       }
     }
@@ -87,6 +89,7 @@ pub fn round_suggestion(
           is_rounding(rules, question, units, given, shown)
             and rules.takes(shown)
             and suggestion.cost == cost_to(rules, question, shown)
+            and (way.moves.size > most_grouped or has_no_needless_group(rules, question, shown))
         }
       }
     } by {
@@ -141,6 +144,7 @@ fn next_multiple(axis: Axis, position: Int, unit: Int) -> Int? {
 fn settle(axes: [Axis], rules: [Rule], exact: [Int], goal: [Int]) -> List<Int> {
   proved require every rule in rules { rule.region.is_within(axes.size) }
   proved require is_goal_for(axes, exact, goal) and wins(rules, exact)
+  proved require is_in_reach(axes, exact) and is_in_reach(axes, goal)
   claim is_settled(axes, rules, exact, goal, result)
 
   var point = copy exact
@@ -148,7 +152,7 @@ fn settle(axes: [Axis], rules: [Rule], exact: [Int], goal: [Int]) -> List<Int> {
     decreases work_left(axes, goal, point)
     invariant wins(rules, point) and has_advanced(axes, goal, exact, point)
     invariant if wins(rules, goal) { point == exact or has_advanced(axes, goal, goal, point) }
-    invariant if wins(rules, goal) and needs_every_move(axes, rules, goal) {
+    invariant if wins(rules, goal) and needs_every_group(axes, rules, goal) {
       point == exact or point == goal
     }
 
@@ -218,18 +222,62 @@ fn drop_needless(axes: [Axis], rules: [Rule], edit point: List<Int>) {
 // isn't one or there are too many moves to tell. Of two that tie, it's the one that drops the later
 // field.
 fn without_dearest_group(axes: [Axis], rules: [Rule], point: [Int]) -> List<Int>? {
+  proved require every rule in rules { rule.region.is_within(axes.size) }
+  proved require is_in_reach(axes, point)
+  claim if result is some(part) {
+    wins(rules, part) and has_only_dropped(axes, point, part) and part != point
+  } else {
+    move_count(axes, point) > most_grouped or needs_every_group(axes, rules, point)
+  }
+
   moves = way_to(axes, point).moves
   if moves.size > most_grouped { return none }
 
   var parts: List<List<Int>> = [point]
-  for move in moves {
-    var dropped = copy parts
-    for edit part in dropped { part[move.field] = axes[move.field].start }
-    parts = dropped + parts
+  for done, move in moves {
+    invariant every part in parts { has_only_dropped(axes, point, part) }
+    invariant every part: List<Int> {
+      if has_only_dropped(axes, point, part)
+          and every later in moves[done..] { part.get(later.field) == later.to } {
+        parts.has(part)
+      }
+    }
+
+    spec before = parts
+    parts = parts.map(part => without_move(axes, part, move.field)) + parts
+    prove every part: List<Int> {
+      if has_only_dropped(axes, point, part)
+          and every later in moves[done + 1..] { part.get(later.field) == later.to } {
+        parts.has(part)
+      }
+    } by {
+      spec whole = part.with_item_at(move.field, move.to)
+      prove before.has(whole)
+      prove part == whole or part == whole.with_item_at(move.field, axes[move.field].start)
+    }
   }
 
-  parts.retain(part => part != point and is_winning(rules, part))
-  parts.min_by(part => way_to(axes, part).effort)
+  var winning = List<List<Int>>()
+  for done, part in parts {
+    invariant every found in winning {
+      wins(rules, found) and has_only_dropped(axes, point, found) and found != point
+    }
+
+    invariant winning.size > 0
+      or every tried in parts[..done] { tried == point or not wins(rules, tried) }
+
+    if part != point and is_winning(rules, part) { winning.push(part) }
+  }
+
+  winning.min_by(part => way_to(axes, part).effort)
+}
+
+fn without_move(axes: [Axis], take point: List<Int>, field: Size) -> List<Int> {
+  proved require field < point.size == axes.size
+  claim result == (old point).with_item_at(field, axes[field].start)
+
+  point[field] = axes[field].start
+  point
 }
 
 fn move_if_winning(rules: [Rule], field: Size, to: Int, edit point: List<Int>) {

@@ -17,10 +17,12 @@ import ./axis { Axis, Effort }
 import ./bands { is_in_any, join_bands }
 import ./obstacles {
   Obstacle, bound_is_low_enough, exit_counts, extra_after_first, is_bound_for, is_harder,
-  lone_fields, obstacle,
+  lone_fields, whole_bound_is_low_enough, obstacle,
 }
 import ./piece { Allowance, Piece, Split }
-import ./points { includes, is_cheapest_in, is_in_reach, price_of, repeats, steps_of, weight_of }
+import ./points {
+  includes, is_cheapest_in, is_in_reach, move_count, price_of, repeats, steps_of, weight_of,
+}
 import ./region { Region }
 
 pub data Rule { region: Region, is_wanted: Bool }
@@ -198,7 +200,17 @@ fn Search.add_approvals(edit self, take regions: List<Region>) {
   }
 
   joined = if @blockers.is_empty() { regions } else { join_bands(@axes, regions) }
-  for region in take joined {
+  spec queued = joined
+  for done, region in take joined {
+    invariant every point: List<Int> {
+      if is_in_reach(@axes, point) {
+        @is_pending(point)
+          == ((old self).is_pending(point)
+            or (is_in_any(queued[..done], point)
+              and not is_blocked(@blockers, @blockers.size, point)))
+      }
+    }
+
     whole = Frozen.of(region)
     @add_branch(:uncut(whole), whole, @blockers.size, Effort {}, Effort {})
   }
@@ -295,6 +307,10 @@ fn Search.reuse_refusals(edit self, met: Set<Size>) -> Bool {
   if hardest.exit_fields.size == 1 {
     removed = copy hardest.region
     pieces = region.without(removed)
+    prove every piece in pieces { @takes_more(piece, branch.blocker_count, remaining) } by {
+      piece_is_bounded(self, branch, region, point, obstacles, remaining, piece)
+    }
+
     _ = @branches.pop(comes_first)
     @add_pieces(branch, region, removed, pieces, remaining)
     return true
@@ -302,8 +318,16 @@ fn Search.reuse_refusals(edit self, met: Set<Size>) -> Bool {
 
   floor = way.effort.plus(hardest.least_extra).plus(remaining)
   if floor <= branch.floor { return false }
+  prove every other: List<Int> {
+    if is_left(@axes, @by_moves, @ways, other) and branch.admits(@blockers, other) {
+      floor.weight() <= weight_of(@axes, other)
+    }
+  } by {
+    whole_bound_is_low_enough(@axes, region, point, obstacles, remaining, other)
+  }
+
   _ = @branches.pop(comes_first)
-  @branches.push(Branch { ..branch, floor }, comes_first)
+  @add_branch(branch.piece, region, branch.blocker_count, floor, Effort {})
   true
 }
 
@@ -416,14 +440,16 @@ fn Search.likely_obstacles_at(
     }
   }
 
-  var likely = met.keys().filter(at => at < branch.blocker_count - nearby_blockers)
-  for at in max(branch.blocker_count - nearby_blockers, 0)..branch.blocker_count { likely.push(at) }
-
+  nearby = max(branch.blocker_count - nearby_blockers, 0)
+  likely = met.keys().filter(at => at < nearby)
+    + List.filled_by(branch.blocker_count - nearby, at => Size(nearby + at))
   var obstacles = List<Obstacle>()
   for at in likely {
     invariant every found in obstacles { @is_in_the_way(found, branch, within, point) }
 
     region = @blockers[at]
+    prove at < branch.blocker_count
+    prove @avoids(region, branch)
     if region.has(point) { obstacles.push(try obstacle(@axes, within, point, region)) }
   }
 
@@ -571,10 +597,12 @@ internal fn cheapest_way(axes: [Axis], region: Region) -> Way? {
 internal fn way_to(axes: [Axis], point: [Int]) -> Way {
   proved require is_in_reach(axes, point)
   claim result.is_true(axes) and result.point == point
+  claim result.moves.size == move_count(axes, point)
 
   var moves = List<Move>(), effort = Effort {}
   for field, axis in axes {
     invariant lead_to(axes[..field], moves, point[..field])
+    invariant moves.size == range_list(0, field).count(at => point.get(at) != axes[at].start)
     invariant effort.cost == range_list(0, field).sum(at => axes[at].price(point.get(at) else 0))
     invariant effort.steps == range_list(0, field).sum(at => axes[at].steps(point.get(at) else 0))
 

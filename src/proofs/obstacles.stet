@@ -25,29 +25,14 @@ pub proof fn bound_is_low_enough(
   require is_in_reach(axes, point), piece.holds(point)
   claim weight_of(axes, cheapest) + remaining.weight() <= weight_of(axes, point)
 
-  extras = Extras {
-    by_field: range_list(0, axes.size)
-      .map(field => axes[field].weight(point[field]) - axes[field].weight(tried[field])),
-  }
-
+  extras = extras_of(axes, tried, point)
   prove every field in 0..axes.size {
     piece.permits(field, point[field])
       and branch.permits(field, point[field])
       and branch.permits(field, tried[field])
   }
 
-  // The point breaks some limit of each obstacle, and that limit's field is an exit.
-  prove every obstacle in obstacles { extras.leave(obstacle) } by {
-    if obstacle.region.limits.first_where(
-      limit => not limit.values.holds(point.get(limit.field) else 0)
-    ) is some(broken) {
-      prove not obstacle.region.permits(broken.field, point[broken.field])
-      prove obstacle.has_exit(broken.field)
-        and extras.by_field[broken.field] >= obstacle.least_extra.weight()
-    }
-  }
-
-  prove extras.pay_for(obstacles)
+  extras_pay(axes, branch, tried, obstacles, point)
 
   // Outside the first obstacle's exits, the piece still has the positions that were tried.
   prove every field in 0..axes.size {
@@ -58,6 +43,74 @@ pub proof fn bound_is_low_enough(
     axes[field].weight(cheapest[field])
         + (if obstacles[0].has_exit(field) { 0 } else { extras.by_field[field] })
       <= axes[field].weight(point[field])
+  }
+}
+
+// Without a split, a point that avoids all the obstacles takes what leaving the first one does too.
+pub proof fn whole_bound_is_low_enough(
+  axes: [Axis],
+  branch: Region,
+  tried: [Int],
+  obstacles: [Obstacle],
+  remaining: Effort,
+  point: [Int],
+) {
+  require is_cheapest_in(axes, branch, tried), obstacles.size > 0
+  require every obstacle in obstacles {
+    obstacle.is_sized_up(axes, branch, tried) and not obstacle.region.holds(point)
+  }
+
+  require is_bound_for(obstacles, remaining), is_in_reach(axes, point), branch.holds(point)
+  claim weight_of(axes, tried) + obstacles[0].least_extra.weight() + remaining.weight()
+    <= weight_of(axes, point)
+
+  extras = extras_of(axes, tried, point)
+  prove every field in 0..axes.size { branch.permits(field, point[field]) }
+  extras_pay(axes, branch, tried, obstacles, point)
+  prove remaining.weight() <= extras.apart_from(obstacles[0])
+  spec at_exits = range_list(0, axes.size)
+    .sum(field => if obstacles[0].has_exit(field) { extras.by_field[field] } else { 0 })
+  prove extras.leave(obstacles[0])
+  prove obstacles[0].least_extra.weight() <= at_exits
+  prove weight_of(axes, tried) + at_exits + extras.apart_from(obstacles[0])
+    == weight_of(axes, point)
+}
+
+spec fn extras_of(axes: [Axis], tried: [Int], point: [Int]) -> Extras {
+  Extras {
+    by_field: range_list(0, axes.size).map(
+      field => axes[field].weight(point.get(field) else 0)
+        - axes[field].weight(tried.get(field) else 0)
+    ),
+  }
+}
+
+proof fn extras_pay(
+  axes: [Axis],
+  branch: Region,
+  tried: [Int],
+  obstacles: [Obstacle],
+  point: [Int],
+) {
+  spec extras = extras_of(axes, tried, point)
+
+  require is_cheapest_in(axes, branch, tried), is_in_reach(axes, point)
+  require every field in 0..axes.size { branch.permits(field, point[field]) }
+  require every obstacle in obstacles {
+    obstacle.is_sized_up(axes, branch, tried) and not obstacle.region.holds(point)
+  }
+
+  claim extras.pay_for(obstacles)
+
+  // The point breaks some limit of each obstacle, and that limit's field is an exit.
+  prove every obstacle in obstacles { extras.leave(obstacle) } by {
+    if obstacle.region.limits.first_where(
+      limit => not limit.values.holds(point.get(limit.field) else 0)
+    ) is some(broken) {
+      prove not obstacle.region.permits(broken.field, point[broken.field])
+      prove obstacle.has_exit(broken.field)
+        and extras.by_field[broken.field] >= obstacle.least_extra.weight()
+    }
   }
 }
 

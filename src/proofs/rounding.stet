@@ -7,14 +7,15 @@ spec fn is_goal_for(axes: [Axis], exact: [Int], goal: [Int]) -> Bool {
 }
 
 // Whether the point wins, and nothing is left to round or to drop. If the goal wins, no figure has
-// stayed exact, and if it needs all of its moves too, the point is the goal.
+// stayed exact, and if it needs every group of its moves too, the point is the goal.
 spec fn is_settled(axes: [Axis], rules: [Rule], exact: [Int], goal: [Int], point: [Int]) -> Bool {
   wins(rules, point)
     and has_advanced(axes, goal, exact, point)
     and needs_every_move(axes, rules, point)
+    and (move_count(axes, point) > most_grouped or needs_every_group(axes, rules, point))
     and has_every_figure(axes, rules, goal, point)
     and (not wins(rules, goal) or has_only_dropped(axes, goal, point))
-    and (not (wins(rules, goal) and needs_every_move(axes, rules, goal)) or point == goal)
+    and (not (wins(rules, goal) and needs_every_group(axes, rules, goal)) or point == goal)
 }
 
 // Whether each field is where it was, or had been moved and is now at its goal or its start.
@@ -33,6 +34,12 @@ spec fn has_only_dropped(axes: [Axis], before: [Int], after: [Int]) -> Bool {
 
 spec fn needs_every_move(axes: [Axis], rules: [Rule], point: [Int]) -> Bool {
   every field in 0..axes.size { is_needed(axes, rules, point, field) }
+}
+
+spec fn needs_every_group(axes: [Axis], rules: [Rule], point: [Int]) -> Bool {
+  every part: List<Int> {
+    if has_only_dropped(axes, point, part) and wins(rules, part) { part == point }
+  }
 }
 
 spec fn is_needed(axes: [Axis], rules: [Rule], point: [Int], field: Int) -> Bool {
@@ -115,6 +122,47 @@ proof fn needs_agree(terms: Terms, point: [Int], input: Input) {
   }
 }
 
+proof fn groups_agree(terms: Terms, point: [Int], input: Input) {
+  spec rules = terms.rules
+  spec question = terms.question
+
+  require terms.are_faithful(), fits(rules, question)
+  require stands_for(rules.domains, point, input), is_in_reach(terms.axes, point)
+
+  claim has_no_needless_group(rules, question, input)
+    == needs_every_group(terms.axes, terms.marked, point)
+
+  prove every part: List<Int> {
+    if has_no_needless_group(rules, question, input)
+        and has_only_dropped(terms.axes, point, part)
+        and wins(terms.marked, part) {
+      part == point
+    }
+  } by {
+    example = input_at(rules, question.input, part)
+    terms_agree(terms, part, example)
+    prove would_work(rules, question, example)
+  }
+
+  prove every other: Input {
+    if needs_every_group(terms.axes, terms.marked, point)
+        and would_work(rules, question, other)
+        and every domain in rules.domains {
+          meaning.place_in(domain, other) == meaning.place_in(domain, input)
+            or meaning.place_in(domain, other) == meaning.place_in(domain, question.input)
+        } {
+      every domain in rules.domains {
+        meaning.place_in(domain, other) == meaning.place_in(domain, input)
+      }
+    }
+  } by {
+    part = point_of(rules, other)
+    terms_agree(terms, part, other)
+    prove has_only_dropped(terms.axes, point, part) and wins(terms.marked, part)
+    prove part == point
+  }
+}
+
 proof fn settled_is_rounding(
   terms: Terms,
   units: Units,
@@ -133,9 +181,12 @@ proof fn settled_is_rounding(
   require is_settled(terms.axes, terms.marked, exact, goal, point)
 
   claim is_rounding(rules, question, units, given, shown)
+  claim move_count(terms.axes, point) > most_grouped
+    or has_no_needless_group(rules, question, shown)
 
   terms_agree(terms, point, shown)
   needs_agree(terms, point, shown)
+  groups_agree(terms, point, shown)
   prove every field, place in goal {
     would_work_with(rules, question, shown, field, place)
       == wins(terms.marked, point.with_item_at(field, place))
@@ -148,12 +199,12 @@ proof fn settled_is_rounding(
       meaning.place_in(domain, round) == goal[field]
     } {
       wins(terms.marked, goal)
-        and has_no_needless_change(rules, question, round)
-          == needs_every_move(terms.axes, terms.marked, goal)
+        and has_no_needless_group(rules, question, round)
+          == needs_every_group(terms.axes, terms.marked, goal)
     }
   } by {
     // An input with all the round figures is one that the goal stands for.
     terms_agree(terms, goal, round)
-    needs_agree(terms, goal, round)
+    groups_agree(terms, goal, round)
   }
 }
