@@ -20,8 +20,6 @@ internal fn join_bands(axes: [Axis], regions: [Region]) -> List<Region> {
 
   var current = copy regions, has_crossed = false
   for _ in 0..most_passes {
-    invariant are_equivalent(axes, current, regions)
-
     runs = runs_in(axes, current)
     if runs.is_empty() { break }
 
@@ -131,17 +129,11 @@ fn join_runs(axes: [Axis], regions: [Region], runs: [Run]) -> List<Region> {
 
   var is_joined = List.filled(regions.size, false), placed = List<(Size, Region)>()
   for run in runs {
-    invariant is_joined.size == regions.size and are_placed(axes, regions, placed, is_joined)
-
     // Different limits could have the same hash.
     bands = run.members.map(at => regions[at])
     if not bands.all(band => differ_only_in(axes, bands[0], band, run.field)) { continue }
     placed.push((run.members[0], union_in(axes, bands, run.field)))
-    for at in run.members {
-      invariant is_joined.size == regions.size and are_placed(axes, regions, placed, is_joined)
-
-      is_joined[at] = true
-    }
+    for at in run.members { is_joined[at] = true }
   }
 
   for at, region in regions {

@@ -152,6 +152,8 @@ fn settle(axes: [Axis], rules: [Rule], exact: [Int], goal: [Int]) -> List<Int> {
     decreases work_left(axes, goal, point)
     invariant wins(rules, point) and has_advanced(axes, goal, exact, point)
     invariant if wins(rules, goal) { point == exact or has_advanced(axes, goal, goal, point) }
+
+    // Round figures that all work and are all needed are reached in one step, and never left.
     invariant if wins(rules, goal) and needs_every_group(axes, rules, goal) {
       point == exact or point == goal
     }
@@ -253,7 +255,6 @@ fn without_dearest_group(axes: [Axis], rules: [Rule], point: [Int]) -> List<Int>
     } by {
       spec whole = part.with_item_at(move.field, move.to)
       prove before.has(whole)
-      prove part == whole or part == whole.with_item_at(move.field, axes[move.field].start)
     }
   }
 

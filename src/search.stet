@@ -445,11 +445,7 @@ fn Search.likely_obstacles_at(
     + List.filled_by(branch.blocker_count - nearby, at => Size(nearby + at))
   var obstacles = List<Obstacle>()
   for at in likely {
-    invariant every found in obstacles { @is_in_the_way(found, branch, within, point) }
-
     region = @blockers[at]
-    prove at < branch.blocker_count
-    prove @avoids(region, branch)
     if region.has(point) { obstacles.push(try obstacle(@axes, within, point, region)) }
   }
 

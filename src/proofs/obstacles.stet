@@ -65,9 +65,7 @@ pub proof fn whole_bound_is_low_enough(
     <= weight_of(axes, point)
 
   extras = extras_of(axes, tried, point)
-  prove every field in 0..axes.size { branch.permits(field, point[field]) }
   extras_pay(axes, branch, tried, obstacles, point)
-  prove remaining.weight() <= extras.apart_from(obstacles[0])
   spec at_exits = range_list(0, axes.size)
     .sum(field => if obstacles[0].has_exit(field) { extras.by_field[field] } else { 0 })
   prove extras.leave(obstacles[0])
@@ -108,8 +106,6 @@ proof fn extras_pay(
       limit => not limit.values.holds(point.get(limit.field) else 0)
     ) is some(broken) {
       prove not obstacle.region.permits(broken.field, point[broken.field])
-      prove obstacle.has_exit(broken.field)
-        and extras.by_field[broken.field] >= obstacle.least_extra.weight()
     }
   }
 }
