@@ -1,5 +1,8 @@
 # Notes
 
+## Open questions
+- **Is rule 7 met well enough where a row is cut exactly where other rows' bands end?** The search can't tell those pieces from the rest of the grid. On about one drawn rate card in a hundred, it then needs over a quarter more tries, and at worst five times as many, as in 20 for 4 or 255 for 66. The advice is the same.
+
 ## Rules that must always hold
 1. If I make a suggestion's changes, the table gives me the outcome that I wanted.
 2. I'm never told to change a fixed field, to move a one-way field the wrong way, or to use a value that the field can't have.

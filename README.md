@@ -151,13 +151,15 @@ It refuses the questions and suggestions that `rooms` does, with the same proble
 ## The budget
 The budget is how many candidate inputs may be tried. A try's time grows with the size of the table, and memory grows with the tries, so lower it if you need a quick answer whatever the table.
 
-Rows that give outcomes that aren't wanted, and differ in just one field, are bands of one refusal, unless a wanted row stands between them. They take about as many tries as one row that covered them all, in whatever order they come, and so do bands that are each split by another field.
+Rows that give outcomes that aren't wanted, and differ in just one field, are bands of one refusal, unless a wanted row stands between them. They take about as many tries as one row that covered them all, in whatever order they come, and so do bands that are each split by another field. Splitting a row almost always leaves the tries just as they were. If it's cut exactly where other rows' bands end, it can occasionally take a few times as many.
 
 A refusing row whose fields no other row tests, such as a line of a checklist, adds a few tries, wherever it stands.
 
 Skipping a near copy isn't a try, even if it has a row of its own and refusals stand before that. Each row and each try pays for 16 skips, so that the budget still limits the work. Wanted rows that are bands get past a refusal together. Other wanted rows take shortcuts past the refusals that recent tries have met, and past the last eight before their own row. Those aren't tries either. Each such row pays for 16, and each try for up to 16 if some fields are tested by just one refusal.
 
 `rooms` has a budget of its own, which all of a suggestion's rooms share. Its tries depend on the rows that a room meets, and not on how many values the room has.
+
+Some tables are still slow, or run out of budget: thousands of brackets that are each written as "up to" and not as a range, and grids of tens of thousands of refusals, above all if they're shuffled. So are the rooms of a table with a row for each of 200,000 postcodes, and those where hundreds of wanted and refusing bands alternate in a field that comes before another changed one.
 
 `rounded` has no budget. It usually reads the table a few times for each change, and then once for each group of up to eight changes, which is at most 255 times. At worst its time grows with the square of the number of changes: 1,000 changes that can each only be rounded after the next, on 2,000 rows, take 6 s.
 
@@ -204,10 +206,11 @@ The claims are on `suggest`, `rooms` and `rounded` in whatif.stet, and on `Table
 
 **Proved of round figures, for every table, question, suggestion and set of units:**
 - The result is allowed and gets the wanted outcome. Its changes are in the order of the fields, and it stops working if any one of them is left out.
+- If it has eight changes or fewer, it stops working if any group of them is left out.
 - Its stated cost is what the question charges for the figures that it shows.
 - It changes no field that the given suggestion doesn't.
 - Each figure is either the round one or the exact one. It only stays exact if its multiple is past the field's limit, or if rounding just that figure would lose the outcome.
-- If rounding them all at once, as far as the fields' limits allow, gets the outcome, then those are the figures that are shown. If each of those changes is needed too, none is left out.
+- If rounding them all at once, as far as the fields' limits allow, gets the outcome, then those are the figures that are shown. If none of those changes is needless, alone or together with others, none is left out.
 - The call is refused exactly when `rooms` would be, or a unit is below 1 or isn't for one of the table's fields of numbers.
 
 **Proved of budgets and panics:**
@@ -218,18 +221,18 @@ The claims are on `suggest`, `rooms` and `rounded` in whatif.stet, and on `Table
 **Where the proofs stop:**
 - `count` has to be at least 1, and a budget at least 0. Anything less panics at your call, and isn't a `Problem`, so check a number that you work out or are given.
 - A total cost that overflows an `i128` panics. That would take about a billion fields, though this figure isn't proved.
-- Nothing is proved about time or memory, or that any particular budget is enough. Reading the table, joining its bands, skipping near copies and checking the answer aren't tries, so the proof of the budget doesn't count them.
+- Nothing is proved about time or memory, or that any particular budget is enough. Reading the table, joining its bands, skipping near copies, taking shortcuts and checking the answer aren't tries, so the proof of the budget doesn't count them.
 - The proofs suppose that memory doesn't run out, and that Stet's own library does what it says.
 
 **Also checked on every call.** The proofs above don't rely on this, and they show that it always passes. Before `suggest` returns, it checks against the rows as you wrote them that each suggestion works, is allowed, needs each of its changes, and is in order of cost. It would panic if one weren't.
 
 **Only tested:**
 - That the default budget is enough for small tables. 12,000 of them, with up to 15 rows and 1,024 possible inputs, are compared with a model that tries every input. The model shares nothing with the claims, so it also tests that they mean what this page says. So are the different ways of 5,500 more, rooms in 13,000, and round figures in 10,000.
-- That skipping near copies and crossing long runs take few tries, and that running out of budget leaves each room either full or at its suggested value.
-- Which figure is rounded when two only work apart, and which change is left out when either could be.
-- That the search takes few tries on some awkward tables, and that its lower bound is high enough to help.
-- That splitting a refusing row into bands keeps the advice and its rooms, and hardly changes the budget that it needs.
-- How much memory a try keeps, on tables with wide rows and with long lists of labels.
+- That skipping near copies, with or without refusals before them, and crossing long runs take few tries, and that running out of budget leaves each room either full or at its suggested value.
+- Which figure is rounded when two only work apart, and which change or group is left out when either could be.
+- That the search takes few tries on some awkward tables, that a row of a checklist adds just a few, and that its lower bound is high enough to help.
+- That splitting a refusing row into bands keeps the advice and its rooms, and hardly changes the budget that it needs, in a rate card too.
+- How much memory a try keeps, for suggestions and for rooms, on tables with wide rows and with long lists of labels.
 - That a larger budget only adds to an answer, and that neither the order of a question's fields nor that of a row's tests changes it.
 - That a new program can add the package and run this page's examples, without having to prove the search again.
 - Which `Problem` is reported, and how suggestions, rooms and problems are printed.

@@ -1,8 +1,9 @@
 // A best-first search for the cheapest points at which a wanted rule is the first to match.
 //
-// A branch is a part of one wanted rule's region. The search takes the branch that could hold the
-// cheapest way, and tries its cheapest point. If earlier, unwanted rules block that, the branch is
-// split into the pieces that avoid the hardest of them. Otherwise the point is the next way in.
+// A branch is a part of one wanted rule's region, or of several that are bands. The search takes
+// the branch that could hold the cheapest way, and tries its cheapest point. If earlier, unwanted
+// rules block that, the branch is split into the pieces that avoid the hardest of them. Otherwise
+// the point is the next way in.
 //
 // From then on, the points that ask for all that it does are avoided, like another unwanted rule.
 // That's also why no way has a needless move: without that move it takes less effort, so it would
@@ -17,7 +18,7 @@ import ./axis { Axis, Effort }
 import ./bands { is_in_any, join_bands }
 import ./obstacles {
   Obstacle, bound_is_low_enough, exit_counts, extra_after_first, is_bound_for, is_harder,
-  lone_fields, whole_bound_is_low_enough, obstacle,
+  lone_fields, obstacle, whole_bound_is_low_enough,
 }
 import ./piece { Allowance, Piece, Split }
 import ./points {
