@@ -1,51 +1,30 @@
 // Refusals that are written as many rows, each for one band of a field.
 import random
-import whatif { Cost, Field, Question, Row, Table, Test, suggest }
-import ./cases { approve, case_of, choice, decline, labels, rising }
-import ./loans { lines }
+import whatif { Question, Row, Table, suggest }
+import ./cases { approve, case_of, choice, decline, labels, lines, rising }
 
 // These rows come first, and then each of 300 products is approved in a row of its own.
-fn rate_card(first_rows: [Row]) -> Table {
+fn before_products(first_rows: [Row]) -> (Table, Question) {
   products = labels("p", 300)
-  fields = [
-    Field { name: "income", kind: :numbers(0, 1_000_000) },
-    Field { name: "product", kind: :choices(products) },
-    Field { name: "home", kind: :choices(["rent", "own"]) },
-    Field { name: "area", kind: :choices(labels("a", 401)) },
+  columns = [
+    rising("income", 1_000_000),
+    choice("product", products, 10),
+    choice("home", ["rent", "own"], 50_000),
+    choice("area", labels("a", 401), 5_000),
   ]
 
-  approvals = products.map(product => {
-    Row { when: [("product", :one_of([product]))], outcome: "approve" }
-  })
-
-  Table.new(fields, first_rows + approvals)
+  approvals = products.map(product => approve([("product", :one_of([product]))]))
+  case_of(columns, first_rows + approvals)
 }
 
-fn applicant() -> Question {
-  Question {
-    input: Map.of_pairs([
-      ("income", :number(0)),
-      ("product", :label("p0")),
-      ("home", :label("rent")),
-      ("area", :label("a0")),
-    ]),
-    wanted: "approve",
-    freedoms: Map.of_pairs([
-      ("income", :only_up(Cost { per_step: 1 })),
-      ("product", :any_way(Cost { once: 10 })),
-      ("home", :any_way(Cost { once: 50_000 })),
-      ("area", :any_way(Cost { once: 5_000 })),
-    ]),
-  }
+fn advice(first_rows: [Row], budget: Int = 100_000) -> List<Text> {
+  (rules, question) = before_products(first_rows)
+  lines(suggest(rules, question, budget: budget))
 }
-
-fn advice(first_rows: [Row]) -> List<Text> { lines(suggest(rate_card(first_rows), applicant())) }
 
 // Declines incomes below 40,000, a hundred at a time.
 fn income_bands() -> List<Row> {
-  List.filled_by(400, band => {
-    Row { when: [("income", :between(band * 100, band * 100 + 99))], outcome: "decline" }
-  })
+  List.filled_by(400, band => decline([("income", :between(band * 100, band * 100 + 99))]))
 }
 
 test "400 bands before 300 wanted rows get an answer, in whatever order they come" {
@@ -73,7 +52,7 @@ test "a test that all the bands share is a way around them" {
 }
 
 test "rows that each decline one area are bands too" {
-  rows = labels("a", 400).map(area => Row { when: [("area", :one_of([area]))], outcome: "decline" })
+  rows = labels("a", 400).map(area => decline([("area", :one_of([area]))]))
   expect advice(rows) == ["complete", "area from a0 to a400 (cost 5000)"]
 }
 
@@ -88,14 +67,14 @@ test "bands that are each split by a second field take no more tries than one ro
 
   var rng = random.new(1)
   if each(false, true) { rng.shuffle(edit rows) }
-  one_row: List<Row> = [Row { when: [("income", :at_most(39_999))], outcome: "decline" }]
-  expect lines(suggest(rate_card(each(one_row, rows)), applicant(), budget: 600))
+  one_row: List<Row> = [decline([("income", :at_most(39_999))])]
+  expect advice(each(one_row, rows), budget: 600)
     == ["complete", "income from 0 to 40000 (cost 40000)"]
 }
 
 test "a wanted row among the bands only has to avoid those before it" {
   var rows = income_bands()
-  rows.insert(200, Row { when: [("income", :between(10_000, 20_049))], outcome: "approve" })
+  rows.insert(200, approve([("income", :between(10_000, 20_049))]))
   expect advice(rows) == ["complete", "income from 0 to 20000 (cost 20000)"]
 }
 

@@ -1,38 +1,43 @@
 // Tables that would use up any budget if every combination of their choices had to be tried.
 import random
-import whatif { Cost, Field, Freedom, Input, Question, Row, Table, Test, suggest }
+import whatif { Cost, Question, Row, Table, Test, suggest }
 import ./cases { Column, approve, case_of, choice, decline, labels, rising }
 
 const hurdle_count = 40
 
+// A field that's 0, and costs this much to turn on.
+fn switch(name: Str, once: u32) -> Column {
+  Column { ..rising(name, 1), freedom: :only_up(Cost { once }) }
+}
+
+// Declines anyone who has none of these switches on.
+fn hurdle(switches: [Column]) -> Row {
+  decline(switches.map(column => (column.name, Test.at_most(0))))
+}
+
 // Each hurdle is cleared by turning on either of its two fields, of which b costs more.
 fn hurdles(b_cost: u32, last_rows: [Row]) -> (Table, Question) {
-  var fields: List<Field> = [Field { name: "age", kind: :numbers(0, 120) }]
-  var input: Input = Map.of_pairs([("age", :number(17))]), rows = List<Row>()
-  var freedoms: Map<Text, Freedom> = Map.of_pairs([("age", :fixed)])
+  age = Column { name: "age", kind: :numbers(0, 120), start: :number(17), freedom: :fixed }
+  var columns: List<Column> = [age], rows = List<Row>()
   for index in 0..hurdle_count {
-    for (name, once) in [("a{index}", u32(10)), ("b{index}", b_cost)] {
-      fields.push(Field { name, kind: :numbers(0, 1) })
-      input[name] = :number(0)
-      freedoms[name] = :only_up(Cost { once })
-    }
-
-    rows.push(Row { when: [("a{index}", :at_most(0)), ("b{index}", :at_most(0))], outcome: "no" })
+    own = [switch("a{index}", 10), switch("b{index}", b_cost)]
+    columns.extend(own)
+    rows.push(hurdle(own))
   }
 
-  (Table.new(fields, rows + last_rows), Question { input, wanted: "yes", freedoms })
+  case_of(columns, rows + last_rows)
 }
 
 test "separate hurdles take a few tries each, even if their choices cost the same" {
   dearer = each(0, 1)
-  (rules, question) = hurdles(u32(10 + dearer), [Row { outcome: "yes" }])
+  (rules, question) = hurdles(u32(10 + dearer), [approve([])])
   :complete(found) = suggest(rules, question, budget: 200) else panic("out of budget")
   expect found.map(suggestion => Int(suggestion.cost)) == [400, 400 + dearer, 400 + dearer]
 }
 
 test "a row that can't be avoided ends the search at once, wherever it comes" {
-  too_young = Row { when: [("age", :at_most(17))], outcome: "no" }
-  (rules, question) = hurdles(10, [too_young, Row { outcome: "yes" }])
+  too_young = decline([("age", :at_most(17))])
+  (rules, question) = hurdles(10, [too_young, approve([])])
   expect suggest(rules, question, budget: 1) == :complete([])
 }
 
@@ -43,22 +48,18 @@ fn waivable_hurdles(
   guarantor_costs: [u32],
   place: Size,
 ) -> (Table, Question) {
-  guarantors = List.filled_by(guarantor_costs.size, at => ("guarantor{at}", guarantor_costs[at]))
-  var fields = List<Field>(), rows = List<Row>()
-  var question = Question { input: Map(), wanted: "yes", freedoms: Map() }
+  guarantors =
+    List.filled_by(guarantor_costs.size, at => switch("guarantor{at}", guarantor_costs[at]))
+  var columns = List<Column>(), rows = List<Row>()
   for index in 0..hurdle_count {
-    own: List<(Text, u32)> = [("a{index}", 10), ("b{index}", 10)]
+    own = [switch("a{index}", 10), switch("b{index}", 10)]
     exits = own[..place] + guarantors + own[place..]
-    rows.push(Row { when: exits.map(((name, _)) => (name, :at_most(0))), outcome: "no" })
-    for (name, once) in exits {
-      if not question.input.has(name) { fields.push(Field { name, kind: :numbers(0, 1) }) }
-      question.input[name] = :number(0)
-      question.freedoms[name] = :only_up(Cost { once })
-    }
+    for exit in exits { columns.push_unique(exit) }
+    rows.push(hurdle(exits))
   }
 
-  rng.shuffle(edit fields)
-  (Table.new(fields, rows + [Row { outcome: "yes" }]), question)
+  rng.shuffle(edit columns)
+  case_of(columns, rows + [approve([])])
 }
 
 test "hurdles still take a few tries each if a guarantor would clear them all" {

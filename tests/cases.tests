@@ -1,5 +1,8 @@
 // Tables and helpers that several files of tests share. Each question wants "approve".
-import whatif { Cost, Field, Freedom, Kind, Question, Row, Table, Test, Value, suggest }
+import whatif {
+  Answer, Change, Cost, Field, Freedom, Kind, Question, Row, Suggestion, Table, Test, Value,
+  suggest,
+}
 
 // A field, with what the question says about it.
 pub data Column { name: Text, kind: Kind, start: Value, freedom: Freedom }
@@ -18,6 +21,25 @@ pub fn case_of(columns: [Column], rows: [Row]) -> (Table, Question) {
 pub fn approve(when: [(Text, Test)]) -> Row { Row { when, outcome: "approve" } }
 pub fn decline(when: [(Text, Test)]) -> Row { Row { when, outcome: "decline" } }
 pub fn refer(when: [(Text, Test)]) -> Row { Row { when, outcome: "refer" } }
+
+// Returns a line for the kind of answer, and one for each suggestion.
+pub fn lines(answer: Answer) -> List<Text> {
+  match answer {
+    :already_wanted => ["already wanted"]
+    :complete(found) => ["complete"] + found.map(suggestion => "{suggestion}")
+    :out_of_budget(found) => ["out of budget"] + found.map(suggestion => "{suggestion}")
+  }
+}
+
+pub fn way_lines(case: (Table, Question), count: Int = 3, budget: Int = 100_000) -> List<Text> {
+  lines(suggest(case.0, case.1, count, budget, different_ways: true))
+}
+
+// A suggestion made by hand, which raises each of these fields from 0.
+pub fn raise(targets: [(Text, Int)]) -> Suggestion {
+  changes = targets.map(((field, to)) => Change { field, from: :number(0), to: :number(to) })
+  Suggestion { changes, cost: 0 }
+}
 
 pub fn tries_needed(rules: Table, question: Question, different_ways: Bool) -> Int {
   var budget = 0

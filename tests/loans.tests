@@ -1,5 +1,5 @@
 // A small lending table that the other tests share.
-import whatif { Answer, Cost, Field, Input, Question, Row, Table }
+import whatif { Cost, Field, Input, Question, Row, Table }
 
 pub fn loan_fields() -> List<Field> {
   [
@@ -45,14 +45,5 @@ pub fn ask_approval(take input: Input) -> Question {
       ("degree", :only_up(Cost { once: 5, per_step: 10 })),
       ("home", :any_way(Cost { once: 100 })),
     ]),
-  }
-}
-
-// Returns a line for the kind of answer, and one for each suggestion.
-pub fn lines(answer: Answer) -> List<Text> {
-  match answer {
-    :already_wanted => ["already wanted"]
-    :complete(found) => ["complete"] + found.map(suggestion => "{suggestion}")
-    :out_of_budget(found) => ["out of budget"] + found.map(suggestion => "{suggestion}")
   }
 }

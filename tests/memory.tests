@@ -1,9 +1,7 @@
 // Tables on which the search's queue gets long.
 import random
 import tasks
-import whatif {
-  Change, Cost, Field, Kind, Question, Row, Suggestion, Table, Test, Value, rooms, suggest,
-}
+import whatif { Change, Cost, Kind, Row, Suggestion, Test, rooms, suggest }
 import ./cases { Column, approve, case_of, choice, decline, labels, rising }
 
 // Each row refuses anyone who has none of its few switches on.
@@ -12,35 +10,27 @@ fn switch_rows(edit rng: random.Rng, switches: Size, width: Size) -> List<Row> {
   for _ in 0..3 * switches {
     var when = List<(Text, Test)>()
     for _ in 0..width { when.push(("f{rng.below(switches)}", :at_most(0))) }
-    rows.push(Row { when, outcome: "no" })
+    rows.push(decline(when))
   }
 
-  rows + [Row { outcome: "yes" }]
+  rows + [approve([])]
 }
 
-fn switch_fields(switches: Size) -> List<Field> {
-  List.filled_by(switches, index => Field { name: "f{index}", kind: :numbers(0, 1) })
+// A number that starts at 0, and costs 1 to change.
+fn flat_priced(name: Str, high: Int) -> Column {
+  Column { ..rising(name, high), freedom: :any_way(Cost { once: 1 }) }
 }
 
-// Each field starts at its first value, and changing a number costs 1.
-fn ask(fields: [Field], label_cost: u32) -> Question {
-  var question = Question { input: Map(), wanted: "yes", freedoms: Map() }
-  for field in fields {
-    (start, once): (Value, u32) = match field.kind {
-      :numbers(low, _) => (:number(low), 1)
-      :levels(labels) | :choices(labels) => (:label(labels[0]), label_cost)
-    }
-
-    question.input[field.name] = start
-    question.freedoms[field.name] = :any_way(Cost { once })
-  }
-
-  question
+fn switch_columns(switches: Size) -> List<Column> {
+  labels("f", switches).map(name => flat_priced(name, 1))
 }
 
-// The test fails if the search goes over this many bytes. By default, a label is a last resort.
-fn spend_budget(fields: [Field], rows: [Row], budget: Int, memory: Int, label_cost: u32 = 1_000) {
-  (rules, question) = (Table.new(fields, rows), ask(fields, label_cost))
+// A label that costs this much is only changed if no switches will do.
+const last_resort: u32 = 1_000
+
+// The test fails if the search goes over this many bytes.
+fn spend_budget(columns: [Column], rows: [Row], budget: Int, memory: Int) {
+  (rules, question) = case_of(columns, rows)
   answer =
     tasks.isolated(limits: tasks.Limits { memory }, () => suggest(rules, question, 3, budget))
   expect answer is :out_of_budget(_)
@@ -48,7 +38,7 @@ fn spend_budget(fields: [Field], rows: [Row], budget: Int, memory: Int, label_co
 
 test "a thousand tries of a table with wide rows fit in 16 MB" {
   var rng = random.new(1)
-  spend_budget(switch_fields(200), switch_rows(edit rng, 200, 50), 1_000, 16 << 20)
+  spend_budget(switch_columns(200), switch_rows(edit rng, 200, 50), 1_000, 16 << 20)
 }
 
 // A try may keep one limit for each field, and a short note for each test of the row that it splits
@@ -58,20 +48,20 @@ test "a try's memory grows with the fields plus a row's tests, and not with a sh
   (width, code_count) = (each(5, 15, 45), each(1, 6_000))
   var rng = random.new(u64(width + code_count))
   switches = 120 + rng.below(60)
-  codes = List.filled_by(code_count, index => "p{index}")
+  codes = labels("p", code_count)
   var listed: List<Text> = [codes[0]]
   for code in codes[1..] {
     if rng.below(2) == 0 { listed.push(code) }
   }
 
-  fields = [Field { name: "postcode", kind: :choices(codes) }] + switch_fields(switches)
+  columns = [choice("postcode", codes, last_resort)] + switch_columns(switches)
   var rows = switch_rows(edit rng, switches, width)
   for edit row in rows {
-    if row.outcome == "no" { row.when.insert(0, ("postcode", :one_of(listed))) }
+    if row.outcome == "decline" { row.when.insert(0, ("postcode", :one_of(listed))) }
   }
 
   budget = 400
-  spend_budget(fields, rows, budget, (1 << 20) + budget * (32 * fields.size + 256 * (width + 1)))
+  spend_budget(columns, rows, budget, (1 << 20) + budget * (32 * columns.size + 256 * (width + 1)))
 }
 
 // Returns the first code, and about this percentage of the others.
@@ -90,35 +80,35 @@ test "a try's memory doesn't grow with the lists of labels, whichever labels eac
   set_time_limit(120s)
   (percent, label_cost) = each((70, 1_000), (90, 1_000), (95, 1))
   var rng = random.new(u64(percent))
-  codes = List.filled_by(3_000, index => "p{index}")
-  var fields = switch_fields(30), rows = switch_rows(edit rng, 30, 4)
+  codes = labels("p", 3_000)
+  var columns = switch_columns(30), rows = switch_rows(edit rng, 30, 4)
   for (name, kind) in [("postcode", Kind.choices(codes)), ("grade", Kind.levels(codes))] {
-    fields.push(Field { name, kind })
+    columns.push(Column { ..choice(name, codes, u32(label_cost)), kind })
     for edit row in rows {
       row.when.push((name, :one_of(scattered(edit rng, codes, percent))))
     }
   }
 
   budget = 1_000
-  spend_budget(fields, rows, budget, (1 << 20) + budget * 2_500, u32(label_cost))
+  spend_budget(columns, rows, budget, (1 << 20) + budget * 2_500)
 }
 
 // Two different ways are found at once, and the search for a third keeps meeting their near copies.
 test "nor does it grow much when near copies are skipped" {
   set_time_limit(120s)
   var rng = random.new(1)
-  codes = List.filled_by(3_000, index => "p{index}")
+  codes = labels("p", 3_000)
   var rows = switch_rows(edit rng, 60, 4)
   for edit row in rows {
     row.when.push(("postcode", :one_of(scattered(edit rng, codes, 95))))
   }
 
   for (a, b) in [("f0", "f1"), ("f2", "f3")] {
-    rows.insert(0, Row { when: [(a, :at_least(1)), (b, :at_least(1))], outcome: "yes" })
+    rows.insert(0, approve([(a, :at_least(1)), (b, :at_least(1))]))
   }
 
-  fields = switch_fields(60) + [Field { name: "postcode", kind: :choices(codes) }]
-  (rules, question, budget) = (Table.new(fields, rows), ask(fields, 1_000), 1_000)
+  (rules, question) = case_of(switch_columns(60) + [choice("postcode", codes, last_resort)], rows)
+  budget = 1_000
   limits = tasks.Limits { memory: (1 << 20) + budget * 2_500 }
   expect tasks.isolated(limits, () => suggest(rules, question, 3, budget, different_ways: true))
     is :out_of_budget([_, _])
@@ -129,40 +119,35 @@ test "nor does it grow when short lists add up to a long one" {
   set_time_limit(120s)
   (extra, percent) = (each(0, 5, 40), each(50, 100))
   var rng = random.new(u64(extra + percent))
-  codes = List.filled_by(8_000, index => "p{index}")
+  codes = labels("p", 8_000)
   served = scattered(edit rng, codes, percent)
   var rows = List<Row>()
   for at, code in served[..1_000] {
     listed = [code] + List.filled_by(extra, _ => codes[4_000 + rng.below(4_000)])
-    rows.push(Row { when: [("postcode", :one_of(listed)), ("x", :at_most(at))], outcome: "no" })
+    rows.push(decline([("postcode", :one_of(listed)), ("x", :at_most(at))]))
   }
 
-  rows.push(Row { when: [("postcode", :one_of(served))], outcome: "yes" })
-  fields = [
-    Field { name: "postcode", kind: :choices(codes) },
-    Field { name: "x", kind: :numbers(0, 1_000) },
-  ]
-
+  rows.push(approve([("postcode", :one_of(served))]))
+  columns = [choice("postcode", codes, 0), flat_priced("x", 1_000)]
   budget = 900
-  spend_budget(fields, rows, budget, (1 << 20) + budget * 2_500, 0)
+  spend_budget(columns, rows, budget, (1 << 20) + budget * 2_500)
 }
 
 test "thirty rows that each list half of 5,000 postcodes fit in 200 MB" {
   set_time_limit(120s)
-  codes = List.filled_by(5_000, index => "p{index}")
+  codes = labels("p", 5_000)
   var rows = List<Row>()
   for at in 0..30 {
     listed = List.filled_by(2_500, half => 2 * half).filter(index => index != 2 * at + 2)
     var when: List<(Text, Test)> = [("postcode", :one_of(listed.map(index => codes[index])))]
     for offset in [0, 1, 4] { when.push(("f{(at + offset) % 30}", :at_most(0))) }
-    rows.push(Row { when, outcome: "no" })
+    rows.push(decline(when))
   }
 
-  fields = [Field { name: "postcode", kind: :choices(codes) }] + switch_fields(30)
-  rules = Table.new(fields, rows + [Row { outcome: "yes" }])
-  var question = ask(fields, 1_000)
-  for field in fields[1..] { question.freedoms[field.name] = :only_up(Cost { once: 1 }) }
-
+  switches =
+    switch_columns(30).map(column => Column { ..column, freedom: :only_up(Cost { once: 1 }) })
+  (rules, question) =
+    case_of([choice("postcode", codes, last_resort)] + switches, rows + [approve([])])
   limits = tasks.Limits { memory: 200_000_000 }
   :complete(found) = tasks.isolated(limits, () => suggest(rules, question)) else {
     panic("out of budget")
@@ -178,36 +163,26 @@ test "thirty rows that each list half of 5,000 postcodes fit in 200 MB" {
 // Every other postcode is served. Each try takes one more of those out of what's left in doubt.
 test "a try for a room doesn't keep a long list either" {
   set_time_limit(120s)
-  codes = List.filled_by(8_000, index => "p{index}")
+  codes = labels("p", 8_000)
   served = List.filled_by(4_000, half => codes[2 * half + 1])
   var rows = List<Row>()
   for at, code in served[..2_000] {
-    rows.push(Row {
-      when: [("postcode", :one_of([code])), ("x", :at_most(at + 1))],
-      outcome: "yes",
-    })
+    rows.push(approve([("postcode", :one_of([code])), ("x", :at_most(at + 1))]))
 
     // The other postcode keeps these two rows from being bands.
-    rows.push(Row {
-      when: [("postcode", :one_of([code, codes[2 * at + 2]])), ("x", :at_least(at + 2))],
-      outcome: "yes",
-    })
+    rows.push(approve([("postcode", :one_of([code, codes[2 * at + 2]])), ("x", :at_least(at + 2))]))
   }
 
   var rng = random.new(1)
   rng.shuffle(edit rows)
-  rows.push(Row { when: [("postcode", :one_of(served))], outcome: "no" })
-  fields = [
-    Field { name: "x", kind: :numbers(0, 3_000) },
-    Field { name: "postcode", kind: :choices(codes) },
-  ]
-
+  rows.push(decline([("postcode", :one_of(served))]))
   changes: List<Change> = [
     Change { field: "x", from: :number(0), to: :number(1) },
     Change { field: "postcode", from: :label("p0"), to: :label("p1") },
   ]
 
-  (rules, question, budget) = (Table.new(fields, rows), ask(fields, 1), 2_000)
+  (rules, question) = case_of([flat_priced("x", 3_000), choice("postcode", codes, 1)], rows)
+  budget = 2_000
   limits = tasks.Limits { memory: (2 << 20) + budget * 2_500 }
   answer =
     tasks.isolated(limits, () => rooms(rules, question, Suggestion { changes, cost: 0 }, budget))
@@ -215,7 +190,7 @@ test "a try for a room doesn't keep a long list either" {
 }
 
 // Income starts at 0 and goes up, and debt starts at 1,000,000 and goes down.
-fn income_and_debt() -> List<Column> {
+fn money_columns() -> List<Column> {
   freedom = whatif.Freedom.only_down(Cost { per_step: 1 })
   debt = Column { ..rising("debt", 1_000_000), start: :number(1_000_000), freedom }
   [rising("income", 1_000_000), debt]
@@ -241,7 +216,7 @@ test "the rooms of 20,000 scattered postcodes, before thousands of refusals, fit
   first =
     approve([("income", :at_least(1_000)), ("debt", :at_most(900_000)), ("postcode", :one_of(odd))])
   (rules, question) = case_of(
-    income_and_debt() + [choice("postcode", codes, 10)],
+    money_columns() + [choice("postcode", codes, 10)],
     [first]
       + List.filled_by(each(4_000, 8_000), steep_refusal)
       + [approve([("income", :at_least(900_000))])],
@@ -288,7 +263,7 @@ test "nor do rooms, however many wanted rows have lists, and however many refusa
 
   var postcode = choice("postcode", codes, 10)
   if is_ordered { postcode.kind = :levels(codes) }
-  (rules, question) = case_of(income_and_debt() + [postcode], rows + [approve([])])
+  (rules, question) = case_of(money_columns() + [postcode], rows + [approve([])])
   budget = 1_500
   limits = tasks.Limits { memory: (1 << 20) + budget * 2_500 }
   expect tasks.isolated(limits, () => rooms(rules, question, move_to_p1, budget)) is :complete(_)

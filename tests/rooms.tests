@@ -3,12 +3,12 @@ import whatif {
   Change, Extent, Problem, Question, Room, Rooms, Row, Suggestion, Table, rooms, suggest,
 }
 import ./cases {
-  approve, area_and_job, case_of, choice, decline, labels, million_copies, refer, rising, staircase,
-  term,
+  approve, area_and_job, case_of, choice, decline, labels, million_copies, raise, refer, rising,
+  staircase, term,
 }
 
 // Returns a line for the kind of answer, and one for each room.
-fn lines(answer: Rooms) -> List<Text> {
+fn room_lines(answer: Rooms) -> List<Text> {
   match answer {
     :complete(found) => ["complete"] + found.map(room => "{room}")
     :out_of_budget(found) => ["out of budget"] + found.map(room => "{room}")
@@ -26,12 +26,6 @@ fn all_rooms(case: (Table, Question)) -> List<Text> {
     :complete(found) = rooms(case.0, case.1, way) else panic("the budget is ample")
     found.map(room => "{room}").join("; ")
   })
-}
-
-// Raises each of these fields from 0.
-fn raise(targets: [(Text, Int)]) -> Suggestion {
-  changes = targets.map(((field, to)) => Change { field, from: :number(0), to: :number(to) })
-  Suggestion { changes, cost: 0 }
 }
 
 test "each way up a staircase has its room" {
@@ -89,7 +83,7 @@ test "a room that's cut short says so, and none is larger than in full" {
 
 test "with no budget, the rooms are the suggested values" {
   (rules, question) = meeting(["x", "y"])
-  expect lines(rooms(rules, question, raise([("x", 3), ("y", 4)]), budget: 0))
+  expect room_lines(rooms(rules, question, raise([("x", 3), ("y", 4)]), budget: 0))
     == ["out of budget", "x: 3", "y: 4"]
 }
 
@@ -122,7 +116,7 @@ test "a change has to be a real one, to a value that its field can have, and its
 
 test "a suggestion made by hand may go further than it needs to, and be in any order" {
   (rules, question) = meeting(["x", "y"])
-  expect lines(rooms(rules, question, raise([("y", 7), ("x", 5)])))
+  expect room_lines(rooms(rules, question, raise([("y", 7), ("x", 5)])))
     == ["complete", "x: 5 up to 7", "y: 7 up to 10"]
 }
 
@@ -159,7 +153,7 @@ test "a long run takes few tries, even if each of its values has a row" {
   var rng = random.new(1)
   if each(false, true) { rng.shuffle(edit rows) }
   (rules, question) = case_of([rising("x", 1_000_000)], rows)
-  expect lines(rooms(rules, question, raise([("x", 1)]), budget: 2))
+  expect room_lines(rooms(rules, question, raise([("x", 1)]), budget: 2))
     == ["complete", "x: 1 up to 20000"]
 }
 
@@ -171,7 +165,7 @@ test "a refusal crosses all the wanted rows that hide it in one try" {
   }
 
   (rules, question) = case_of([rising("x", 1_000_000)], rows)
-  expect lines(rooms(rules, question, raise([("x", 100)]), budget: 502))
+  expect room_lines(rooms(rules, question, raise([("x", 100)]), budget: 502))
     == ["complete", "x: 100 up to 50099"]
 }
 
@@ -195,7 +189,7 @@ test "wanted rows aren't told apart if nothing after them refuses" {
 
   rows.push(approve([]))
   (rules, question) = case_of(names.map(name => rising(name, 10)), rows)
-  expect lines(rooms(rules, question, raise(names.map(name => (name, 1))), budget: 40))
+  expect room_lines(rooms(rules, question, raise(names.map(name => (name, 1))), budget: 40))
     == ["complete"] + names.map(name => "{name}: 1 up to 10")
 }
 
@@ -205,6 +199,6 @@ test "refusals past the end of a run take no tries" {
   })
 
   (rules, question) = case_of([rising("x", 9_000), rising("y", 9_000)], rows + [approve([])])
-  expect lines(rooms(rules, question, raise([("x", 1), ("y", 1)]), budget: 3))
+  expect room_lines(rooms(rules, question, raise([("x", 1), ("y", 1)]), budget: 3))
     == ["complete", "x: 1 up to 9000", "y: 1 up to 1000"]
 }

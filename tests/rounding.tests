@@ -2,7 +2,7 @@ import whatif {
   Change, Cost, Freedom, Problem, Question, Row, Suggestion, Table, Test, Units, rooms, rounded,
   suggest,
 }
-import ./cases { Column, approve, case_of, choice, decline, labels, rising, term }
+import ./cases { Column, approve, case_of, choice, decline, labels, raise, rising, term }
 
 fn number(name: Str, low: Int, high: Int, start: Int, freedom: Freedom) -> Column {
   Column { name, kind: :numbers(low, high), start: :number(start), freedom }
@@ -16,12 +16,6 @@ fn exact(case: (Table, Question)) -> List<Suggestion> {
 // Returns a line for each of the suggestions, in round figures.
 fn in_units(case: (Table, Question), units: [(Text, Int)]) -> List<Text> {
   exact(case).map(suggestion => "{rounded(case.0, case.1, suggestion, Map.of_pairs(units))}")
-}
-
-// Raises each of these fields from 0.
-fn raise(targets: [(Text, Int)]) -> Suggestion {
-  changes = targets.map(((field, to)) => Change { field, from: :number(0), to: :number(to) })
-  Suggestion { changes, cost: 0 }
 }
 
 // This is README.md's example.
@@ -53,7 +47,8 @@ fn loan() -> (Table, Question) {
 
 const loan_units: List<(Text, Int)> = [("age", 10), ("income", 1_000), ("debt", 500)]
 
-fn income_and_debt(rows: [Row]) -> (Table, Question) {
+// A table of these rows, for someone whose income can go up and whose debt can go down.
+fn on_income_and_debt(rows: [Row]) -> (Table, Question) {
   income = number("income", 0, 1_000_000, 40_000, :only_up(Cost { per_step: 1 }))
   debt = number("debt", 0, 1_000_000, 22_000, :only_down(Cost { per_step: 2 }))
   case_of([income, debt], rows)
@@ -117,7 +112,7 @@ test "negative numbers have multiples too" {
 }
 
 test "only the numbers that have a unit are rounded" {
-  case = income_and_debt([needs_both()])
+  case = on_income_and_debt([needs_both()])
   expect in_units(case, [("income", 1_000), ("debt", 500)])
     == ["income from 40000 to 44000, debt from 22000 to 17000 (cost 14000)"]
   expect in_units(case, [("debt", 500)])
@@ -193,7 +188,7 @@ test "a figure stays exact if its multiple would lose the outcome" {
 test "a figure stays exact if its multiple is past the field's limit, and the others are rounded" {
   expect in_units(term(), [("term", 100)])
     == ["term from 36 to 29 (cost 70)", "term from 36 to 48 (cost 120)"]
-  expect in_units(income_and_debt([needs_both()]), [("income", 1_000_001), ("debt", 500)])
+  expect in_units(on_income_and_debt([needs_both()]), [("income", 1_000_001), ("debt", 500)])
     == ["income from 40000 to 43210, debt from 22000 to 17000 (cost 13210)"]
 }
 
@@ -210,7 +205,7 @@ test "a multiple may be at either end of Int, or past it" {
 }
 
 test "if two round figures only work apart, the earlier field gets its own" {
-  case = income_and_debt([
+  case = on_income_and_debt([
     decline([("income", :at_least(44_000)), ("debt", :at_most(17_000))]),
     needs_both(),
   ])
@@ -220,7 +215,7 @@ test "if two round figures only work apart, the earlier field gets its own" {
 }
 
 test "two round figures that only work together are both rounded" {
-  case = income_and_debt([
+  case = on_income_and_debt([
     approve([("income", :between(43_210, 43_300)), ("debt", :between(17_200, 17_284))]),
     approve([("income", :at_least(44_000)), ("debt", :at_most(17_000))]),
   ])
@@ -230,7 +225,7 @@ test "two round figures that only work together are both rounded" {
 }
 
 test "a change that rounding makes needless is left out, and isn't charged for" {
-  case = income_and_debt([needs_both(), approve([("income", :at_least(44_000))])])
+  case = on_income_and_debt([needs_both(), approve([("income", :at_least(44_000))])])
   both = exact(case)[1]
   expect "{both}" == "income from 40000 to 43210, debt from 22000 to 17284 (cost 12642)"
   units = Map.of_pairs(each(loan_units[1..2], loan_units[1..]))

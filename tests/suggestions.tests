@@ -1,5 +1,6 @@
 import whatif { Cost, Field, Question, Row, Table, suggest }
-import ./loans { applicant, ask_approval, lines, loans }
+import ./cases { lines }
+import ./loans { applicant, ask_approval, loans }
 
 test "suggestions reach a wanted row, avoid the earlier ones, and come cheapest first" {
   question = ask_approval(applicant(30, 30, 25, "school", "rent"))

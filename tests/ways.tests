@@ -1,13 +1,8 @@
 // The option for different ways.
-import whatif { Cost, Question, Table, suggest }
+import whatif { Cost, suggest }
 import ./cases {
   Column, approve, area_and_job, case_of, choice, decline, fewer_moves, labels, million_copies,
-  rising, staircase, term,
-}
-import ./loans { lines }
-
-fn ways(case: (Table, Question), count: Int = 3, budget: Int = 100_000) -> List<Text> {
-  lines(suggest(case.0, case.1, count, budget, different_ways: true))
+  rising, staircase, term, way_lines,
 }
 
 test "without the option, a staircase gives near copies" {
@@ -17,7 +12,7 @@ test "without the option, a staircase gives near copies" {
 }
 
 test "with it, a staircase has three ways, however many are asked for" {
-  expect ways(staircase(), count: each(3, 10)) == [
+  expect way_lines(staircase(), count: each(3, 10)) == [
     "complete",
     "debt from 22000 to 16000 (cost 12000)",
     "guarantor from no to yes (cost 14000)",
@@ -26,7 +21,7 @@ test "with it, a staircase has three ways, however many are asked for" {
 }
 
 test "a way may make some of an earlier one's moves" {
-  expect ways(fewer_moves()) == [
+  expect way_lines(fewer_moves()) == [
     "complete",
     "x from 0 to 2, y from 0 to 2 (cost 4)",
     "x from 0 to 10 (cost 10)",
@@ -35,12 +30,12 @@ test "a way may make some of an earlier one's moves" {
 }
 
 test "raising a field and lowering it are different moves" {
-  expect ways(term())
+  expect way_lines(term())
     == ["complete", "term from 36 to 29 (cost 70)", "term from 36 to 48 (cost 120)"]
 }
 
 test "switching a field is one move, whichever the choice" {
-  ["complete", first, second] = ways(area_and_job()) else panic("there are two ways")
+  ["complete", first, second] = way_lines(area_and_job()) else panic("there are two ways")
   expect ["a2", "a4", "a5"].any(area => first == "area from a0 to {area} (cost 4000)")
   expect second == "job from none to casual (cost 5000)"
 }
@@ -57,7 +52,7 @@ test "nearly a million near copies don't use up the budget" {
 }
 
 test "near copies that each have a row of their own take no tries" {
-  expect ways(staircase(step: each(500, 5)), count: 10, budget: 3) == ways(staircase())
+  expect way_lines(staircase(step: each(500, 5)), count: 10, budget: 3) == way_lines(staircase())
 }
 
 test "nor do they if each row can be reached by raising a level or by lowering it" {
@@ -72,7 +67,7 @@ test "nor do they if each row can be reached by raising a level or by lowering i
     approve([("job", :none_of(["middle"])), ("grade", :none_of(["middle"])), ("x", :at_least(at))])
   })
 
-  expect ways(case_of(levels + [rising("x", 1_000)], rows), count: 10, budget: 4).sorted() == [
+  expect way_lines(case_of(levels + [rising("x", 1_000)], rows), count: 10, budget: 4).sorted() == [
     "complete",
     "job from middle to high, grade from middle to high (cost 2)",
     "job from middle to high, grade from middle to low (cost 2)",
@@ -86,7 +81,7 @@ test "nor do they if a staircase of refusals has one at each corner" {
   rows =
     List.filled_by(1_000, at => decline([("x", :at_most(at)), ("y", :at_most(1_999 - 2 * at))]))
   y = Column { ..rising("y", 9_000), freedom: :only_up(Cost { per_step: price }) }
-  expect ways(case_of([rising("x", 9_000), y], rows + [approve([])]), budget: 20)
+  expect way_lines(case_of([rising("x", 9_000), y], rows + [approve([])]), budget: 20)
     == ["complete", "x from 0 to 1000 (cost 1000)", "y from 0 to 2000 (cost {2_000 * price})"]
 }
 
