@@ -1,4 +1,4 @@
-// Tables on which the search's queue gets long.
+// How much memory a search keeps, for suggestions or for rooms, when its queue gets long.
 import random
 import tasks
 import whatif { Change, Cost, Kind, Row, Suggestion, Test, rooms, suggest }
@@ -94,7 +94,7 @@ test "a try's memory doesn't grow with the lists of labels, whichever labels eac
 }
 
 // Two different ways are found at once, and the search for a third keeps meeting their near copies.
-test "nor does it grow much when near copies are skipped" {
+test "a try's memory doesn't grow much when near copies are skipped" {
   set_time_limit(120s)
   var rng = random.new(1)
   codes = labels("p", 3_000)
@@ -115,7 +115,7 @@ test "nor does it grow much when near copies are skipped" {
 }
 
 // No two neighbors are bands, so each try takes one more row's postcodes out of the wanted row's.
-test "nor does it grow when short lists add up to a long one" {
+test "a try's memory doesn't grow when short lists add up to a long one" {
   set_time_limit(120s)
   (extra, percent) = (each(0, 5, 40), each(50, 100))
   var rng = random.new(u64(extra + percent))
@@ -161,7 +161,7 @@ test "thirty rows that each list half of 5,000 postcodes fit in 200 MB" {
 }
 
 // Every other postcode is served. Each try takes one more of those out of what's left in doubt.
-test "a try for a room doesn't keep a long list either" {
+test "a try for a room doesn't keep a long list" {
   set_time_limit(120s)
   codes = labels("p", 8_000)
   served = List.filled_by(4_000, half => codes[2 * half + 1])
@@ -236,7 +236,7 @@ test "the rooms of 20,000 scattered postcodes, before thousands of refusals, fit
 
 // The wanted rows differ in income too, so they aren't bands. They hide part of each refusal, or
 // all of it if the refusals just list what those rows do.
-test "nor do rooms, however many wanted rows have lists, and however many refusals they hide" {
+test "rooms take little memory, however many wanted rows have lists or hide refusals" {
   set_time_limit(120s)
   (list_count, is_ordered, are_listed) = (each(1, 2, 5), each(false, true), each(false, true))
   var rng = random.new(u64(list_count))

@@ -1,3 +1,4 @@
+// The rooms of a suggestion's changes, and the tries that they take.
 import random
 import whatif {
   Change, Extent, Problem, Question, Room, Rooms, Row, Suggestion, Table, rooms, suggest,

@@ -1,3 +1,4 @@
+// Suggestions in round figures.
 import whatif {
   Change, Cost, Freedom, Problem, Question, Row, Suggestion, Table, Test, Units, rooms, rounded,
   suggest,

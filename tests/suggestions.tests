@@ -1,3 +1,4 @@
+// What `suggest` answers, and the questions that it refuses.
 import whatif { Cost, Field, Question, Row, Table, suggest }
 import ./cases { lines }
 import ./loans { applicant, ask_approval, loans }

@@ -1,3 +1,4 @@
+// A table's outcomes, and the tables and inputs that are refused.
 import whatif { Field, Freedom, Input, Kind, Problem, Question, Row, Table, Test, Value, suggest }
 import ./loans { applicant, loan_fields, loans }
 

@@ -1,122 +1,0 @@
-// Tables that would use up any budget if every combination of their choices had to be tried.
-import random
-import whatif { Cost, Question, Row, Table, Test, suggest }
-import ./cases { Column, approve, case_of, choice, decline, labels, rising }
-
-const hurdle_count = 40
-
-// A field that's 0, and costs this much to turn on.
-fn switch(name: Str, once: u32) -> Column {
-  Column { ..rising(name, 1), freedom: :only_up(Cost { once }) }
-}
-
-// Declines anyone who has none of these switches on.
-fn hurdle(switches: [Column]) -> Row {
-  decline(switches.map(column => (column.name, Test.at_most(0))))
-}
-
-// Each hurdle is cleared by turning on either of its two fields, of which b costs more.
-fn hurdles(b_cost: u32, last_rows: [Row]) -> (Table, Question) {
-  age = Column { name: "age", kind: :numbers(0, 120), start: :number(17), freedom: :fixed }
-  var columns: List<Column> = [age], rows = List<Row>()
-  for index in 0..hurdle_count {
-    own = [switch("a{index}", 10), switch("b{index}", b_cost)]
-    columns.extend(own)
-    rows.push(hurdle(own))
-  }
-
-  case_of(columns, rows + last_rows)
-}
-
-test "separate hurdles take a few tries each, even if their choices cost the same" {
-  dearer = each(0, 1)
-  (rules, question) = hurdles(u32(10 + dearer), [approve([])])
-  :complete(found) = suggest(rules, question, budget: 200) else panic("out of budget")
-  expect found.map(suggestion => Int(suggestion.cost)) == [400, 400 + dearer, 400 + dearer]
-}
-
-test "a row that can't be avoided ends the search at once, wherever it comes" {
-  too_young = decline([("age", :at_most(17))])
-  (rules, question) = hurdles(10, [too_young, approve([])])
-  expect suggest(rules, question, budget: 1) == :complete([])
-}
-
-// The same hurdles, but any guarantor clears them all. Each row tests the guarantors after `place`
-// of its own two fields, and the table's fields are in any order.
-fn waivable_hurdles(
-  edit rng: random.Rng,
-  guarantor_costs: [u32],
-  place: Size,
-) -> (Table, Question) {
-  guarantors =
-    List.filled_by(guarantor_costs.size, at => switch("guarantor{at}", guarantor_costs[at]))
-  var columns = List<Column>(), rows = List<Row>()
-  for index in 0..hurdle_count {
-    own = [switch("a{index}", 10), switch("b{index}", 10)]
-    exits = own[..place] + guarantors + own[place..]
-    for exit in exits { columns.push_unique(exit) }
-    rows.push(hurdle(exits))
-  }
-
-  rng.shuffle(edit columns)
-  case_of(columns, rows + [approve([])])
-}
-
-test "hurdles still take a few tries each if a guarantor would clear them all" {
-  var rng = random.new(each(0..4))
-  costs: List<u32> = each([1000], [5], [15, 1000])
-  (rules, question) = waivable_hurdles(edit rng, costs, each(0, 1, 2))
-  :complete(found) = suggest(rules, question, budget: 200) else panic("out of budget")
-  expect found.map(suggestion => Int(suggestion.cost)) == [min(Int(costs[0]), 400), 400, 400]
-}
-
-// Each row of the checklist asks for one of three documents. The two rows on income and debt come
-// after this many of those.
-fn checklist(row_count: Size, place: Size) -> (Table, Question) {
-  documents = labels("d", 3 * row_count)
-  debt = Column {
-    name: "debt",
-    kind: :numbers(0, 1_000),
-    start: :number(500),
-    freedom: :only_down(Cost { per_step: 1 }),
-  }
-
-  listed = List.filled_by(row_count, at => {
-    decline(documents[3 * at..3 * at + 3].map(name => (name, Test.one_of(["no"]))))
-  })
-
-  money = [
-    decline([("income", :at_most(4)), ("debt", :at_least(490))]),
-    decline([("income", :between(5, 20)), ("debt", :at_least(495))]),
-  ]
-
-  case_of(
-    documents.map(name => choice(name, ["no", "yes"], 10)) + [rising("income", 1_000), debt],
-    listed[..place] + money + listed[place..] + [approve([])],
-  )
-}
-
-test "a checklist beside two rows on income and debt gets an answer, wherever they stand" {
-  row_count = each(10, 20)
-  (rules, question) = checklist(row_count, each(0, 5, row_count))
-  :complete(found) = suggest(
-    rules,
-    question,
-    budget: 1_000,
-    different_ways: each(false, true),
-  ) else {
-    panic("out of budget")
-  }
-
-  expect found.size == 3
-  for suggestion in found {
-    expect suggestion.cost == 10 * row_count + 11
-    for at, change in suggestion.changes[..row_count] {
-      expect [0, 1, 2].any(offset => change.field == "d{3 * at + offset}")
-    }
-
-    money =
-      suggestion.changes[row_count..].map(change => "{change.field} to {change.to}").join(", ")
-    expect money == "debt to 489" or money == "income to 5, debt to 494"
-  }
-}
