@@ -1,6 +1,6 @@
 // Tables and helpers that several files of tests share. Each question wants "approve".
 import whatif {
-  Answer, Change, Cost, Field, Freedom, Kind, Question, Row, Suggestion, Table, Test, Value,
+  Answer, Change, Cost, Field, Freedom, Kind, Question, Rooms, Row, Suggestion, Table, Test, Value,
   suggest,
 }
 
@@ -28,6 +28,14 @@ pub fn lines(answer: Answer) -> List<Text> {
     :already_wanted => ["already wanted"]
     :complete(found) => ["complete"] + found.map(suggestion => "{suggestion}")
     :out_of_budget(found) => ["out of budget"] + found.map(suggestion => "{suggestion}")
+  }
+}
+
+// Returns a line for the kind of answer, and one for each room.
+pub fn room_lines(answer: Rooms) -> List<Text> {
+  match answer {
+    :complete(found) => ["complete"] + found.map(room => "{room}")
+    :out_of_budget(found) => ["out of budget"] + found.map(room => "{room}")
   }
 }
 

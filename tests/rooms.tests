@@ -1,19 +1,9 @@
 // The rooms of a suggestion's changes, and the tries that they take.
 import random
-import whatif {
-  Change, Extent, Problem, Question, Room, Rooms, Row, Suggestion, Table, rooms, suggest,
-}
+import whatif { Change, Extent, Problem, Question, Room, Row, Suggestion, Table, rooms, suggest }
 import ./cases {
   approve, area_and_job, case_of, choice, decline, labels, million_copies, raise, refer, rising,
-  staircase, term,
-}
-
-// Returns a line for the kind of answer, and one for each room.
-fn room_lines(answer: Rooms) -> List<Text> {
-  match answer {
-    :complete(found) => ["complete"] + found.map(room => "{room}")
-    :out_of_budget(found) => ["out of budget"] + found.map(room => "{room}")
-  }
+  room_lines, staircase, term,
 }
 
 fn ways(case: (Table, Question)) -> List<Suggestion> {

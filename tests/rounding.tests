@@ -3,7 +3,9 @@ import whatif {
   Change, Cost, Freedom, Problem, Question, Row, Suggestion, Table, Test, Units, rooms, rounded,
   suggest,
 }
-import ./cases { Column, approve, case_of, choice, decline, labels, raise, rising, term }
+import ./cases {
+  Column, approve, case_of, choice, decline, labels, raise, refer, rising, room_lines, term,
+}
 
 fn number(name: Str, low: Int, high: Int, start: Int, freedom: Freedom) -> Column {
   Column { name, kind: :numbers(low, high), start: :number(start), freedom }
@@ -184,6 +186,20 @@ test "a figure stays exact if its multiple would lose the outcome" {
 
   unmatched = case_of([rising("x", 100)], [approve([("x", :between(41, 49))])])
   expect in_units(unmatched, [("x", 10)]) == ["x from 0 to 41 (cost 41)"]
+}
+
+test "a figure stays exact if its multiple would get a better outcome than the wanted one" {
+  var (rules, question) = case_of(
+    [Column { ..rising("score", 100), start: :number(20) }],
+    [approve([("score", :at_least(70))]), refer([("score", :at_least(45))]), decline([])],
+  )
+
+  question.wanted = "refer"
+  [found] = exact((rules, question)) else panic("there's one way")
+  expect "{found}" == "score from 20 to 45 (cost 25)"
+  expect room_lines(rooms(rules, question, found)) == ["complete", "score: 45 up to 69"]
+  expect in_units((rules, question), [("score", 20)]) == ["score from 20 to 60 (cost 40)"]
+  expect in_units((rules, question), [("score", 35)]) == ["{found}"]
 }
 
 test "a figure stays exact if its multiple is past the field's limit, and the others are rounded" {
@@ -369,4 +385,15 @@ test "a group is left out of up to eight changes, and what's left is then rounde
   all = raise(names.map(name => (name, 1)))
   found = rounded(rules, question, all, Map.of_pairs([("f0", 10)]))
   expect found.changes == if size <= 8 { raise([("f0", 10)]).changes } else { all.changes }
+}
+
+test "a group is left out of nine changes, once one that's needless alone has gone" {
+  names = labels("f", 9)
+  (rules, question) = case_of(names.map(name => rising(name, 100)), [
+    approve(names[..8].map(name => (name, :between(1, 1)))),
+    approve([("f0", :at_least(1))] + names[1..8].map(name => (name, Test.at_most(0)))),
+  ])
+
+  all = raise(names.map(name => (name, 1)))
+  expect "{rounded(rules, question, all, Map())}" == "f0 from 0 to 1 (cost 1)"
 }

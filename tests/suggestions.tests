@@ -1,6 +1,6 @@
 // What `suggest` answers, and the questions that it refuses.
-import whatif { Cost, Field, Question, Row, Table, suggest }
-import ./cases { lines }
+import whatif { Cost, Field, Question, Row, Table, rooms, suggest }
+import ./cases { Column, approve, case_of, choice, decline, lines, rising, room_lines }
 import ./loans { applicant, ask_approval, loans }
 
 test "suggestions reach a wanted row, avoid the earlier ones, and come cheapest first" {
@@ -62,6 +62,65 @@ test "the longest move at the highest price has an exact cost" {
 
   expect lines(suggest(rules, question))
     == ["complete", "x from {least} to {most} (cost 79228162495817593519834398720)"]
+}
+
+test "a row that tests a field twice needs both tests to pass, and may match nothing" {
+  income = Column { ..rising("income", 100), start: :number(10) }
+  possible = approve([("income", :at_least(30)), ("income", :at_most(40))])
+  impossible = approve([("income", :at_least(60)), ("income", :at_most(50))])
+  (rules, question) = case_of([income], [possible, impossible])
+  :complete([found]) = suggest(rules, question) else panic("there's one way")
+  expect "{found}" == "income from 10 to 30 (cost 20)"
+  expect room_lines(rooms(rules, question, found)) == ["complete", "income: 30 up to 40"]
+
+  (hopeless, asked) = case_of([income], [impossible])
+  expect suggest(hopeless, asked, budget: each(0, 100_000)) == :complete([])
+}
+
+test "of two suggestions that cost the same, the one with fewer steps comes first" {
+  risk = Column {
+    name: "risk",
+    kind: :levels(["low", "medium", "high", "severe"]),
+    start: :label("severe"),
+    freedom: :only_down(Cost { once: 100, per_step: 10 }),
+  }
+
+  area = Column {
+    name: "area",
+    kind: :choices(["north", "east", "south", "west"]),
+    start: :label("north"),
+    freedom: :any_way(Cost { once: 100, per_step: 20 }),
+  }
+
+  (rules, question) = case_of(
+    [risk, area],
+    [approve([("risk", :one_of(["low", "medium"]))]), approve([("area", :one_of(["west"]))])],
+  )
+
+  answer = suggest(rules, question, different_ways: each(false, true))
+  :complete([first, second]) = answer else panic("there are two ways")
+  expect "{first}" == "area from north to west (cost 120)"
+  expect "{second}" == "risk from severe to medium (cost 120)"
+  expect room_lines(rooms(rules, question, second)) == ["complete", "risk: medium down to low"]
+}
+
+test "no label is one of an empty list, and every label is none of it" {
+  (rules, question) = case_of(
+    [choice("home", ["rent", "own"], 50)],
+    [
+      decline([("home", :one_of([]))]),
+      decline([("home", :one_of(["rent"]))]),
+      approve([("home", :none_of([]))]),
+    ],
+  )
+
+  expect lines(suggest(rules, question)) == ["complete", "home from rent to own (cost 50)"]
+}
+
+test "a table with no fields only ever gives its first row's outcome" {
+  (rules, question) = case_of([], [decline([]), approve([])])
+  expect suggest(rules, question) == :complete([])
+  expect suggest(rules, Question { ..question, wanted: "decline" }) == :already_wanted
 }
 
 test "a question has to fit its table" {
