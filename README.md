@@ -183,7 +183,7 @@ That run needed 200 MB at its peak, for the last table. A try keeps a few dozen 
 The budget counts tries, and not time or memory, so a hard table can take long. If your tables come from people that you don't trust, call `suggest`, `rooms` and `rounded` inside `tasks.isolated` with limits on memory and time.
 
 ## What's proved, checked and tested
-The claims are on `suggest`, `rooms` and `rounded` in whatif.stet, and on `Table.new` and `Table.outcome` in src/rules.stet. The words that they use, such as what a change costs, are defined apart from the code, mostly in src/meaning.stet.
+The claims are on `suggest`, `rooms` and `rounded` in whatif.stet, and on `Table.new` and `Table.outcome` in src/tables.stet. The words that they use, such as what a change costs, are defined apart from the code, mostly in src/meaning.stet.
 
 **Proved of tables and of `suggest`, for every table and question, with or without different ways:**
 - A table's outcome is that of the first row whose tests all pass, and `:already_wanted` is the answer exactly when that's the wanted one.

@@ -15,17 +15,17 @@ import ./src/promises
 import ./src/question
 import ./src/room
 import ./src/rounding
-import ./src/rules
+import ./src/tables
 import ./src/search
 import ./src/widening
 
 pub type Field = fields.Field
 pub type Kind = fields.Kind
 pub type Value = fields.Value
-pub type Table = rules.Table
-pub type Row = rules.Row
-pub type Test = rules.Test
-pub type Input = rules.Input
+pub type Table = tables.Table
+pub type Row = tables.Row
+pub type Test = tables.Test
+pub type Input = tables.Input
 
 pub type Question = question.Question
 pub type Freedom = axis.Freedom
@@ -59,7 +59,7 @@ pub fn suggest(
 ) -> Answer fails Problem {
   claim succeeds == meaning.fits(rule_table, asked)
   claim if succeeds {
-    (result is :already_wanted) == rules.gives(rule_table.rows, asked.input, asked.wanted)
+    (result is :already_wanted) == tables.gives(rule_table.rows, asked.input, asked.wanted)
   }
 
   claim if succeeds {
@@ -81,7 +81,7 @@ pub fn suggest(
   claim if succeeds {
     every suggestion in advice.suggestions_in(result) {
       meaning.is_possible(rule_table, asked, suggestion.applied_to(asked.input))
-        and rules.gives(rule_table.rows, suggestion.applied_to(asked.input), asked.wanted)
+        and tables.gives(rule_table.rows, suggestion.applied_to(asked.input), asked.wanted)
     }
   }
 
@@ -246,7 +246,7 @@ pub fn rooms(
   claim succeeds
     == (meaning.fits(rule_table, asked)
       and meaning.are_allowed(rule_table, asked, suggestion.changes)
-      and rules.gives(rule_table.rows, suggestion.applied_to(asked.input), asked.wanted))
+      and tables.gives(rule_table.rows, suggestion.applied_to(asked.input), asked.wanted))
 
   // Whatever someone picks from each room, all at once, is allowed and gets the outcome.
   claim if succeeds {
@@ -296,7 +296,7 @@ pub fn rounded(
   claim succeeds
     == (meaning.fits(rule_table, asked)
       and meaning.are_allowed(rule_table, asked, suggestion.changes)
-      and rules.gives(rule_table.rows, exact, asked.wanted)
+      and tables.gives(rule_table.rows, exact, asked.wanted)
       and meaning.are_units(rule_table, units))
 
   // Nobody who follows the round figures is turned down, or is asked for what isn't allowed.

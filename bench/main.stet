@@ -20,9 +20,9 @@ fn time_numbers(title: Str, field_count: Size, high: Int, rows: [Row]) {
 fn time(title: Str, fields: [Field], rows: [Row], question: Question) {
   for different_ways in [false, true] {
     started = Clock.monotonic()
-    rules = Table.new(fields, copy rows)
+    table = Table.new(fields, copy rows)
     (verdict, found): (Text, List<Suggestion>) = match suggest(
-      rules,
+      table,
       question,
       different_ways: different_ways,
     ) {
@@ -36,23 +36,23 @@ fn time(title: Str, fields: [Field], rows: [Row], question: Question) {
       "{name}: {verdict}, {found.size} found in {(Clock.monotonic() - started).ms()} ms"
     )
     if different_ways and not found.is_empty() {
-      time_rooms(rules, question, found)
-      time_rounding(rules, question, found, fields)
+      time_rooms(table, question, found)
+      time_rounding(table, question, found, fields)
     }
   }
 }
 
-fn time_rooms(rules: Table, question: Question, found: [Suggestion]) {
+fn time_rooms(table: Table, question: Question, found: [Suggestion]) {
   started = Clock.monotonic()
-  complete = found.count(suggestion => rooms(rules, question, suggestion) is :complete(_))
+  complete = found.count(suggestion => rooms(table, question, suggestion) is :complete(_))
   Console.print("  their rooms: {complete} complete in {(Clock.monotonic() - started).ms()} ms")
 }
 
-fn time_rounding(rules: Table, question: Question, found: [Suggestion], fields: [Field]) {
+fn time_rounding(table: Table, question: Question, found: [Suggestion], fields: [Field]) {
   numbers = fields.filter(field => field.kind is :numbers(_, _))
   units: Units = Map.of(numbers, field => (field.name, 10))
   started = Clock.monotonic()
-  changed = found.count(suggestion => rounded(rules, question, suggestion, units) != suggestion)
+  changed = found.count(suggestion => rounded(table, question, suggestion, units) != suggestion)
   Console.print("  in round figures: {changed} changed in {(Clock.monotonic() - started).ms()} ms")
 }
 

@@ -11,7 +11,7 @@ import ./meaning {
 import ./points { includes, is_in_reach, price_of, repeats, steps_of, weight_of }
 import ./problems { Problem }
 import ./question { Change, Question, Suggestion, lead_to }
-import ./rules { Input, Table, first_outcome, gives, stands_for }
+import ./tables { Input, Table, first_outcome, gives, stands_for }
 import ./search { Rule, Way, are_best, find_ways, is_left, wins }
 
 pub type Answer =
@@ -37,29 +37,29 @@ pub fn suggestions_in(answer: Answer) -> [Suggestion] {
   }
 }
 
-pub fn answer(rules: Table, question: Question, count: Int, budget: Int, by_moves: Bool) -> Answer {
-  claim succeeds == fits(rules, question)
+pub fn answer(table: Table, question: Question, count: Int, budget: Int, by_moves: Bool) -> Answer {
+  claim succeeds == fits(table, question)
   claim if succeeds {
-    (result is :already_wanted) == gives(rules.rows, question.input, question.wanted)
+    (result is :already_wanted) == gives(table.rows, question.input, question.wanted)
   }
 
-  claim if succeeds { are_sound(rules, question, suggestions_in(result)) }
+  claim if succeeds { are_sound(table, question, suggestions_in(result)) }
   claim if succeeds {
-    every suggestion in suggestions_in(result) { are_fair(rules, question, suggestion.changes) }
+    every suggestion in suggestions_in(result) { are_fair(table, question, suggestion.changes) }
   }
 
   claim if succeeds and suggestions_in(result).first() is some(first) {
     every other: Input {
-      if would_work(rules, question, other) { first.cost <= cost_to(rules, question, other) }
+      if would_work(table, question, other) { first.cost <= cost_to(table, question, other) }
     }
   }
 
   claim if succeeds and result is not :already_wanted {
     is_all = result is :complete(found) and found.size != count
-    miss_nothing(rules, question, by_moves, suggestions_in(result), is_all)
+    miss_nothing(table, question, by_moves, suggestions_in(result), is_all)
   }
 
-  claim if succeeds and by_moves { are_different(rules, question, suggestions_in(result)) }
+  claim if succeeds and by_moves { are_different(table, question, suggestions_in(result)) }
 
   claim if succeeds and count >= 0 { suggestions_in(result).size <= count }
   claim if succeeds and count >= 0 and result is :out_of_budget(found) { found.size < count }
@@ -68,14 +68,14 @@ pub fn answer(rules: Table, question: Question, count: Int, budget: Int, by_move
     search.Search.explore.calls.size == max(budget, 0)
   }
 
-  axes = axes_for(rules, question)
-  if first_outcome(rules.rows, question.input) == question.wanted { return :already_wanted }
+  axes = axes_for(table, question)
+  if first_outcome(table.rows, question.input) == question.wanted { return :already_wanted }
 
-  marked = marked_rules(rules, question.wanted)
-  found = find_ways(axes, marked, count, budget, by_moves)
-  suggestions = found.ways.map(way => suggestion_for(rules, axes, way))
+  rules = rules_for(table, question.wanted)
+  found = find_ways(axes, rules, count, budget, by_moves)
+  suggestions = found.ways.map(way => suggestion_for(table, axes, way))
   proof {
-    terms = Terms { rules, question, by_moves, axes, marked }
+    terms = Terms { table, question, by_moves, axes, rules }
     suggestions_are_sound(terms, found.ways, suggestions)
     suggestions_are_different(terms, found.ways, suggestions)
     changes_are_fair(terms, found.ways, suggestions)
@@ -92,46 +92,46 @@ pub fn answer(rules: Table, question: Question, count: Int, budget: Int, by_move
 }
 
 // Fails if the question doesn't fit the table.
-pub fn axes_for(rules: Table, question: Question) -> List<Axis> {
-  claim succeeds == fits(rules, question)
-  claim if succeeds { are_axes_for(rules, question, result) }
+pub fn axes_for(table: Table, question: Question) -> List<Axis> {
+  claim succeeds == fits(table, question)
+  claim if succeeds { are_axes_for(table, question, result) }
 
-  starts = rules.positions(question.input)
-  for name, _ in question.freedoms { _ = rules.index_of(name) }
+  starts = table.positions(question.input)
+  for name, _ in question.freedoms { _ = table.index_of(name) }
   axes = List.filled_by(starts.size, index => {
-    domain = rules.domains[index]
+    domain = table.domains[index]
     freedom = question.freedoms.get(domain.name) else fail Problem.missing_freedom(domain.name)
     Axis.new(domain, starts[index], freedom)
   })
 
   // A misspelled outcome would otherwise look like proof that nothing works.
   wanted = question.wanted
-  if not rules.rows.any(row => row.outcome == wanted) { fail Problem.unknown_outcome(wanted) }
+  if not table.rows.any(row => row.outcome == wanted) { fail Problem.unknown_outcome(wanted) }
   axes
 }
 
-pub fn marked_rules(rules: Table, wanted: Text) -> List<Rule> {
+pub fn rules_for(table: Table, wanted: Text) -> List<Rule> {
   claim never panics
-  claim result.size == rules.rows.size and every at, rule in result {
-    identical(rule.region, rules.regions[at])
-      and rule.is_wanted == (rules.rows[at].outcome == wanted)
+  claim result.size == table.rows.size and every at, rule in result {
+    identical(rule.region, table.regions[at])
+      and rule.is_wanted == (table.rows[at].outcome == wanted)
   }
 
-  List.filled_by(rules.rows.size, at => {
-    Rule { region: rules.regions[at], is_wanted: rules.rows[at].outcome == wanted }
+  List.filled_by(table.rows.size, at => {
+    Rule { region: table.regions[at], is_wanted: table.rows[at].outcome == wanted }
   })
 }
 
-internal fn suggestion_for(rules: Table, axes: [Axis], way: Way) -> Suggestion {
-  proved require way.is_true(axes) and axes.size == rules.domains.size
-  proved require every field, domain in rules.domains {
+internal fn suggestion_for(table: Table, axes: [Axis], way: Way) -> Suggestion {
+  proved require way.is_true(axes) and axes.size == table.domains.size
+  proved require every field, domain in table.domains {
     domain.low <= axes[field].low and axes[field].high <= domain.high
   }
 
-  claim describes(rules, axes, result, way)
+  claim describes(table, axes, result, way)
 
   changes = way.moves.map(move => {
-    domain = rules.domains[move.field]
+    domain = table.domains[move.field]
     from = domain.value_at(axes[move.field].start)
     Change { field: domain.name, from, to: domain.value_at(move.to) }
   })
@@ -141,17 +141,17 @@ internal fn suggestion_for(rules: Table, axes: [Axis], way: Way) -> Suggestion {
 
 // These three sum up suggest's claims. A proof can't suppose that `applied_to` returns, since a Map
 // may fill up, so they're about any input that a suggestion's changes lead to.
-pub spec fn are_sound(rules: Table, question: Question, suggestions: [Suggestion]) -> Bool {
+pub spec fn are_sound(table: Table, question: Question, suggestions: [Suggestion]) -> Bool {
   every at, suggestion in suggestions {
     every reached: Input {
       if lead_to(question.input, suggestion.changes, reached) {
-        would_work(rules, question, reached)
-          and suggestion.cost == cost_to(rules, question, reached)
-          and is_least(rules, question, reached)
+        would_work(table, question, reached)
+          and suggestion.cost == cost_to(table, question, reached)
+          and is_least(table, question, reached)
           and every earlier in 0..at {
             every first: Input {
               if lead_to(question.input, suggestions[earlier].changes, first) {
-                comes_before(rules, question, first, reached)
+                comes_before(table, question, first, reached)
               }
             }
           }
@@ -160,14 +160,14 @@ pub spec fn are_sound(rules: Table, question: Question, suggestions: [Suggestion
   }
 }
 
-pub spec fn are_different(rules: Table, question: Question, suggestions: [Suggestion]) -> Bool {
+pub spec fn are_different(table: Table, question: Question, suggestions: [Suggestion]) -> Bool {
   every j in 0..suggestions.size {
     every i in 0..j {
       every first: Input {
         every second: Input {
           if lead_to(question.input, suggestions[i].changes, first)
               and lead_to(question.input, suggestions[j].changes, second) {
-            not makes_all_moves(rules, question, second, first)
+            not makes_all_moves(table, question, second, first)
           }
         }
       }
@@ -176,22 +176,22 @@ pub spec fn are_different(rules: Table, question: Question, suggestions: [Sugges
 }
 
 pub spec fn miss_nothing(
-  rules: Table,
+  table: Table,
   question: Question,
   by_moves: Bool,
   suggestions: [Suggestion],
   is_all: Bool,
 ) -> Bool {
   every other: Input {
-    if would_work(rules, question, other) {
-      repeats_one(rules, question, by_moves, suggestions, other)
-        or (not is_all and is_no_easier(rules, question, suggestions, other))
+    if would_work(table, question, other) {
+      repeats_one(table, question, by_moves, suggestions, other)
+        or (not is_all and is_no_easier(table, question, suggestions, other))
     }
   }
 }
 
 spec fn repeats_one(
-  rules: Table,
+  table: Table,
   question: Question,
   by_moves: Bool,
   suggestions: [Suggestion],
@@ -200,29 +200,29 @@ spec fn repeats_one(
   any suggestion in suggestions {
     every reached: Input {
       if lead_to(question.input, suggestion.changes, reached) {
-        is_repeat(rules, question, by_moves, other, reached)
-          and is_no_harder(rules, question, reached, other)
+        is_repeat(table, question, by_moves, other, reached)
+          and is_no_harder(table, question, reached, other)
       }
     }
   }
 }
 
 spec fn is_repeat(
-  rules: Table,
+  table: Table,
   question: Question,
   by_moves: Bool,
   far: Input,
   near: Input,
 ) -> Bool {
   if by_moves {
-    makes_all_moves(rules, question, far, near)
+    makes_all_moves(table, question, far, near)
   } else {
-    asks_for_all(rules, question, far, near)
+    asks_for_all(table, question, far, near)
   }
 }
 
 spec fn is_no_easier(
-  rules: Table,
+  table: Table,
   question: Question,
   suggestions: [Suggestion],
   other: Input,
@@ -230,7 +230,7 @@ spec fn is_no_easier(
   every suggestion in suggestions {
     every reached: Input {
       if lead_to(question.input, suggestion.changes, reached) {
-        is_no_harder(rules, question, reached, other)
+        is_no_harder(table, question, reached, other)
       }
     }
   }

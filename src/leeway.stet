@@ -2,7 +2,7 @@
 
 part proofs/leeway
 
-import ./advice { Terms, axes_for, marked_rules, point_of, terms_agree }
+import ./advice { Terms, axes_for, rules_for, point_of, terms_agree }
 import ./axis { Axis }
 import ./fields { Domain, Value }
 import ./int_set { IntSet }
@@ -15,38 +15,38 @@ import ./problems { Problem }
 import ./promises { is_allowed }
 import ./question { Change, Question, lead_to, with_changes }
 import ./room { Extent, Room, Rooms, rooms_in }
-import ./rules { Input, Table, first_outcome, gives, stands_for }
+import ./tables { Input, Table, first_outcome, gives, stands_for }
 import ./search { wins }
 import ./widening { all_win, are_rooms, is_full, is_in_box, is_room, widen }
 
-pub fn find_rooms(rules: Table, question: Question, changes: [Change], budget: Int) -> Rooms {
+pub fn find_rooms(table: Table, question: Question, changes: [Change], budget: Int) -> Rooms {
   require budget >= 0
   claim succeeds
-    == (fits(rules, question)
-      and are_allowed(rules, question, changes)
-      and gives(rules.rows, with_changes(question.input, changes), question.wanted))
-  claim if succeeds { are_rooms_for(rules, question, changes, rooms_in(result)) }
+    == (fits(table, question)
+      and are_allowed(table, question, changes)
+      and gives(table.rows, with_changes(question.input, changes), question.wanted))
+  claim if succeeds { are_rooms_for(table, question, changes, rooms_in(result)) }
   claim if succeeds {
     every other: Input {
-      if is_pick(rules, question, rooms_in(result), other) { would_work(rules, question, other) }
+      if is_pick(table, question, rooms_in(result), other) { would_work(table, question, other) }
     }
   }
 
-  claim if succeeds and result is :complete(found) { are_largest(rules, question, changes, found) }
+  claim if succeeds and result is :complete(found) { are_largest(table, question, changes, found) }
   claim widening.Widening.examine.calls.size <= budget
   claim if succeeds and result is :out_of_budget(_) {
     widening.Widening.examine.calls.size == budget
   }
 
-  axes = axes_for(rules, question)
-  reached = followed(rules, question, changes)
-  target = rules.positions(reached)
-  marked = marked_rules(rules, question.wanted)
-  spec terms = Terms { rules, question, by_moves: false, axes, marked }
+  axes = axes_for(table, question)
+  reached = followed(table, question, changes)
+  target = table.positions(reached)
+  rules = rules_for(table, question.wanted)
+  spec terms = Terms { table, question, by_moves: false, axes, rules }
   proof terms_agree(terms, target, reached)
 
-  widened = widen(axes, marked, target, budget)
-  rooms = rooms_of(rules, axes, target, widened.rooms)
+  widened = widen(axes, rules, target, budget)
+  rooms = rooms_of(table, axes, target, widened.rooms)
   proof {
     found = Translation { terms, changes, target, sets: widened.rooms, rooms }
     rooms_fit_changes(found)
@@ -59,46 +59,46 @@ pub fn find_rooms(rules: Table, question: Question, changes: [Change], budget: I
 
 // Returns the input that the changes lead to. They may be stale or made by hand, so this fails
 // unless they're allowed and get the wanted outcome.
-internal fn followed(rules: Table, question: Question, changes: [Change]) -> Input {
-  proved require fits(rules, question)
+internal fn followed(table: Table, question: Question, changes: [Change]) -> Input {
+  proved require fits(table, question)
   claim succeeds
-    == (are_allowed(rules, question, changes)
-      and gives(rules.rows, with_changes(question.input, changes), question.wanted))
+    == (are_allowed(table, question, changes)
+      and gives(table.rows, with_changes(question.input, changes), question.wanted))
   claim if succeeds {
     lead_to(question.input, changes, result)
-      and rules.takes(result)
-      and would_work(rules, question, result)
+      and table.takes(result)
+      and would_work(table, question, result)
   }
 
   var changed = Set<Size>()
   for done, change in changes {
-    invariant are_allowed(rules, question, changes[..done])
-    invariant every field, domain in rules.domains {
+    invariant are_allowed(table, question, changes[..done])
+    invariant every field, domain in table.domains {
       changed.has(field) == any made in changes[..done] { made.field == domain.name }
     }
 
-    is_first = is_allowed(rules, question, change) and changed.add(rules.index_of(change.field))
+    is_first = is_allowed(table, question, change) and changed.add(table.index_of(change.field))
     if not is_first { fail Problem.change_not_allowed(change.field) }
   }
 
   reached = with_changes(question.input, changes)
-  if first_outcome(rules.rows, reached) != question.wanted {
+  if first_outcome(table.rows, reached) != question.wanted {
     fail Problem.outcome_not_reached(question.wanted)
   }
 
-  prove is_possible(rules, question, reached)
+  prove is_possible(table, question, reached)
   reached
 }
 
 // Returns a room for each field that the target moves.
-fn rooms_of(rules: Table, axes: [Axis], target: [Int], sets: [IntSet]) -> List<Room> {
-  proved require are_rooms(axes, target, sets) and axes.size == rules.domains.size
-  proved require every field, domain in rules.domains { is_axis_in(domain, axes[field]) }
-  claim describe(rules, axes, target, sets, result, axes.size)
+fn rooms_of(table: Table, axes: [Axis], target: [Int], sets: [IntSet]) -> List<Room> {
+  proved require are_rooms(axes, target, sets) and axes.size == table.domains.size
+  proved require every field, domain in table.domains { is_axis_in(domain, axes[field]) }
+  claim describe(table, axes, target, sets, result, axes.size)
 
   var rooms = List<Room>()
-  for field, domain in rules.domains {
-    invariant describe(rules, axes, target, sets, rooms, field)
+  for field, domain in table.domains {
+    invariant describe(table, axes, target, sets, rooms, field)
 
     if target[field] == axes[field].start { continue }
     values = extent_of(domain, axes[field], target[field], sets[field])

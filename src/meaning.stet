@@ -5,26 +5,26 @@ import ./axis { Freedom }
 import ./fields { Domain, Kind, Value }
 import ./question { Change, Question, lead_to }
 import ./room { Extent, Room }
-import ./rules { Input, Table, gives }
+import ./tables { Input, Table, gives }
 
 // Whether the question has a value and a suitable freedom for each field, and for nothing else, and
 // wants an outcome that some row has.
-pub spec fn fits(rules: Table, question: Question) -> Bool {
-  covers_fields(rules, question) and any row in rules.rows { row.outcome == question.wanted }
+pub spec fn fits(table: Table, question: Question) -> Bool {
+  covers_fields(table, question) and any row in table.rows { row.outcome == question.wanted }
 }
 
-pub spec fn covers_fields(rules: Table, question: Question) -> Bool {
-  rules.takes(question.input)
-    and (every name, _ in question.freedoms { rules.has_field(name) })
-    and every domain in rules.domains {
+pub spec fn covers_fields(table: Table, question: Question) -> Bool {
+  table.takes(question.input)
+    and (every name, _ in question.freedoms { table.has_field(name) })
+    and every domain in table.domains {
       question.freedoms.get(domain.name) is some(freedom)
         and (domain.kind is not :choices(_) or freedom is :fixed | :any_way(_))
     }
 }
 
 // Whether the question lets its input be changed to this one.
-pub spec fn is_possible(rules: Table, question: Question, other: Input) -> Bool {
-  every domain in rules.domains {
+pub spec fn is_possible(table: Table, question: Question, other: Input) -> Bool {
+  every domain in table.domains {
     question.freedoms.get(domain.name) is some(freedom)
       and question.input.get(domain.name) is some(from)
       and other.get(domain.name) is some(to)
@@ -33,10 +33,10 @@ pub spec fn is_possible(rules: Table, question: Question, other: Input) -> Bool 
 }
 
 // Whether a change starts from the input's value, and goes to another that the question allows.
-pub spec fn is_fair(rules: Table, question: Question, change: Change) -> Bool {
+pub spec fn is_fair(table: Table, question: Question, change: Change) -> Bool {
   change.to != change.from
     and question.input.get(change.field) == change.from
-    and any domain in rules.domains {
+    and any domain in table.domains {
       domain.name == change.field
         and question.freedoms.get(change.field) is some(freedom)
         and may_end_at(domain.kind, freedom, change.from, change.to)
@@ -44,16 +44,16 @@ pub spec fn is_fair(rules: Table, question: Question, change: Change) -> Bool {
 }
 
 // Whether each change is fair, and they come in the order of the table's fields, with none twice.
-pub spec fn are_fair(rules: Table, question: Question, changes: [Change]) -> Bool {
-  (every change in changes { is_fair(rules, question, change) }) and every j in 0..changes.size {
+pub spec fn are_fair(table: Table, question: Question, changes: [Change]) -> Bool {
+  (every change in changes { is_fair(table, question, change) }) and every j in 0..changes.size {
     every i in 0..j {
-      field_number(rules, changes[i].field) < field_number(rules, changes[j].field)
+      field_number(table, changes[i].field) < field_number(table, changes[j].field)
     }
   }
 }
 
-pub spec fn field_number(rules: Table, name: Text) -> Int {
-  rules.domains.find_where(domain => domain.name == name) else rules.domains.size
+pub spec fn field_number(table: Table, name: Text) -> Int {
+  table.domains.find_where(domain => domain.name == name) else table.domains.size
 }
 
 pub spec fn may_end_at(kind: Kind, freedom: Freedom, from: Value, to: Value) -> Bool {
@@ -66,17 +66,17 @@ pub spec fn may_end_at(kind: Kind, freedom: Freedom, from: Value, to: Value) -> 
 }
 
 // Whether the question allows this input, and the table gives it the wanted outcome.
-pub spec fn would_work(rules: Table, question: Question, other: Input) -> Bool {
-  is_possible(rules, question, other) and gives(rules.rows, other, question.wanted)
+pub spec fn would_work(table: Table, question: Question, other: Input) -> Bool {
+  is_possible(table, question, other) and gives(table.rows, other, question.wanted)
 }
 
 // What it costs to change the question's input to this one.
-pub spec fn cost_to(rules: Table, question: Question, other: Input) -> Int {
-  rules.domains.sum(domain => field_cost(domain, question, other))
+pub spec fn cost_to(table: Table, question: Question, other: Input) -> Int {
+  table.domains.sum(domain => field_cost(domain, question, other))
 }
 
-pub spec fn steps_to(rules: Table, question: Question, other: Input) -> Int {
-  rules.domains.sum(domain => field_steps(domain, question, other))
+pub spec fn steps_to(table: Table, question: Question, other: Input) -> Int {
+  table.domains.sum(domain => field_steps(domain, question, other))
 }
 
 pub spec fn field_cost(domain: Domain, question: Question, other: Input) -> Int {
@@ -95,14 +95,14 @@ pub spec fn field_steps(domain: Domain, question: Question, other: Input) -> Int
 }
 
 // Whether `easy` costs less than `hard`, or costs the same and takes no more steps.
-pub spec fn is_no_harder(rules: Table, question: Question, easy: Input, hard: Input) -> Bool {
-  saving = cost_to(rules, question, hard) - cost_to(rules, question, easy)
-  saving > 0 or (saving == 0 and steps_to(rules, question, easy) <= steps_to(rules, question, hard))
+pub spec fn is_no_harder(table: Table, question: Question, easy: Input, hard: Input) -> Bool {
+  saving = cost_to(table, question, hard) - cost_to(table, question, easy)
+  saving > 0 or (saving == 0 and steps_to(table, question, easy) <= steps_to(table, question, hard))
 }
 
 // Whether someone who changed the question's input to `far` would have done all that `near` asks.
-pub spec fn asks_for_all(rules: Table, question: Question, far: Input, near: Input) -> Bool {
-  every domain in rules.domains {
+pub spec fn asks_for_all(table: Table, question: Question, far: Input, near: Input) -> Bool {
+  every domain in table.domains {
     from = place_in(domain, question.input)
     stop = place_in(domain, near)
     end = place_in(domain, far)
@@ -114,8 +114,8 @@ pub spec fn asks_for_all(rules: Table, question: Question, far: Input, near: Inp
 
 // Whether `other` raises, lowers or switches each field that `shown` does, by any amount and to any
 // choice.
-pub spec fn makes_all_moves(rules: Table, question: Question, other: Input, shown: Input) -> Bool {
-  every domain in rules.domains {
+pub spec fn makes_all_moves(table: Table, question: Question, other: Input, shown: Input) -> Bool {
+  every domain in table.domains {
     from = place_in(domain, question.input)
     (advised, made) = (place_in(domain, shown), place_in(domain, other))
     if domain.kind is :choices(_) {
@@ -131,25 +131,25 @@ pub spec fn place_in(domain: Domain, input: Input) -> Int {
 }
 
 // Whether two suggestions are in order, and neither asks for all that the other does.
-pub spec fn comes_before(rules: Table, question: Question, first: Input, second: Input) -> Bool {
-  is_no_harder(rules, question, first, second)
-    and not asks_for_all(rules, question, first, second)
-    and not asks_for_all(rules, question, second, first)
+pub spec fn comes_before(table: Table, question: Question, first: Input, second: Input) -> Bool {
+  is_no_harder(table, question, first, second)
+    and not asks_for_all(table, question, first, second)
+    and not asks_for_all(table, question, second, first)
 }
 
 // Whether nothing works that goes only part of the way to this input, by leaving changes out or by
 // making them smaller.
-pub spec fn is_least(rules: Table, question: Question, reached: Input) -> Bool {
+pub spec fn is_least(table: Table, question: Question, reached: Input) -> Bool {
   every other: Input {
-    if would_work(rules, question, other) and asks_for_all(rules, question, reached, other) {
-      every domain in rules.domains { other.get(domain.name) == reached.get(domain.name) }
+    if would_work(table, question, other) and asks_for_all(table, question, reached, other) {
+      every domain in table.domains { other.get(domain.name) == reached.get(domain.name) }
     }
   }
 }
 
 // Whether each change is fair, and no field is changed twice. They may come in any order.
-pub spec fn are_allowed(rules: Table, question: Question, changes: [Change]) -> Bool {
-  (every change in changes { is_fair(rules, question, change) }) and every j in 0..changes.size {
+pub spec fn are_allowed(table: Table, question: Question, changes: [Change]) -> Bool {
+  (every change in changes { is_fair(table, question, change) }) and every j in 0..changes.size {
     every i in 0..j { changes[i].field != changes[j].field }
   }
 }
@@ -164,18 +164,18 @@ pub spec fn suggested(question: Question, changes: [Change], field: Text) -> Val
 
 // Whether there's a room for each change and for nothing else, in the order of the table's fields.
 pub spec fn are_rooms_for(
-  rules: Table,
+  table: Table,
   question: Question,
   changes: [Change],
   rooms: [Room],
 ) -> Bool {
-  (every room in rooms { rules.has_field(room.field) })
+  (every room in rooms { table.has_field(room.field) })
     and (every j in 0..rooms.size {
       every i in 0..j {
-        field_number(rules, rooms[i].field) < field_number(rules, rooms[j].field)
+        field_number(table, rooms[i].field) < field_number(table, rooms[j].field)
       }
     })
-    and every domain in rules.domains {
+    and every domain in table.domains {
       from = place_in(domain, question.input)
       suggested(question, changes, domain.name) is some(value)
         and match rooms.first_where(room => room.field == domain.name) {
@@ -231,8 +231,8 @@ pub spec fn may_pick(question: Question, rooms: [Room], domain: Domain, value: V
   }
 }
 
-pub spec fn is_pick(rules: Table, question: Question, rooms: [Room], other: Input) -> Bool {
-  every domain in rules.domains {
+pub spec fn is_pick(table: Table, question: Question, rooms: [Room], other: Input) -> Bool {
+  every domain in table.domains {
     other.get(domain.name) is some(value) and may_pick(question, rooms, domain, value)
   }
 }
@@ -260,23 +260,23 @@ pub spec fn lies_onward(
 // Whether a room only lacks a value that lies onward if taking it in would let in a pick that
 // fails.
 pub spec fn are_largest(
-  rules: Table,
+  table: Table,
   question: Question,
   changes: [Change],
   rooms: [Room],
 ) -> Bool {
-  every field, domain in rules.domains {
+  every field, domain in table.domains {
     every value: Value {
       if lies_onward(question, changes, domain, value)
           and not may_pick(question, rooms, domain, value) {
-        is_kept_out(rules, question, changes, rooms, field, value)
+        is_kept_out(table, question, changes, rooms, field, value)
       }
     }
   }
 }
 
 pub spec fn is_kept_out(
-  rules: Table,
+  table: Table,
   question: Question,
   changes: [Change],
   rooms: [Room],
@@ -284,15 +284,15 @@ pub spec fn is_kept_out(
   value: Value,
 ) -> Bool {
   any other: Input {
-    is_trial(rules, question, changes, rooms, field, value, other)
-      and not gives(rules.rows, other, question.wanted)
+    is_trial(table, question, changes, rooms, field, value, other)
+      and not gives(table.rows, other, question.wanted)
   }
 }
 
 // Whether the input has the earlier fields in their rooms and the later ones as suggested, and has
 // this one at the value, or for a run, anywhere from the suggested value to that.
 pub spec fn is_trial(
-  rules: Table,
+  table: Table,
   question: Question,
   changes: [Change],
   rooms: [Room],
@@ -300,7 +300,7 @@ pub spec fn is_trial(
   value: Value,
   other: Input,
 ) -> Bool {
-  every at, domain in rules.domains {
+  every at, domain in table.domains {
     other.get(domain.name) is some(picked)
       and suggested(question, changes, domain.name) is some(to)
       and if at < field {
@@ -317,10 +317,10 @@ pub spec fn is_trial(
 }
 
 // Whether each unit is at least 1, and is for one of the table's fields of numbers.
-pub spec fn are_units(rules: Table, units: Map<Text, Int>) -> Bool {
+pub spec fn are_units(table: Table, units: Map<Text, Int>) -> Bool {
   every name, unit in units {
     unit >= 1
-      and any domain in rules.domains { domain.name == name and domain.kind is :numbers(_, _) }
+      and any domain in table.domains { domain.name == name and domain.kind is :numbers(_, _) }
   }
 }
 
@@ -351,35 +351,35 @@ pub spec fn round_place(
 
 // Whether the input would work with this one field moved to this place.
 pub spec fn would_work_with(
-  rules: Table,
+  table: Table,
   question: Question,
   input: Input,
   field: Int,
   place: Int,
 ) -> Bool {
   any other: Input {
-    would_work(rules, question, other) and every at, domain in rules.domains {
+    would_work(table, question, other) and every at, domain in table.domains {
       place_in(domain, other) == if at == field { place } else { place_in(domain, input) }
     }
   }
 }
 
 // Whether the input stops working if any one of its changed fields is put back.
-pub spec fn has_no_needless_change(rules: Table, question: Question, input: Input) -> Bool {
-  every field, domain in rules.domains {
+pub spec fn has_no_needless_change(table: Table, question: Question, input: Input) -> Bool {
+  every field, domain in table.domains {
     from = place_in(domain, question.input)
-    place_in(domain, input) == from or not would_work_with(rules, question, input, field, from)
+    place_in(domain, input) == from or not would_work_with(table, question, input, field, from)
   }
 }
 
 // Whether the input stops working if any one or more of its changed fields are put back.
-pub spec fn has_no_needless_group(rules: Table, question: Question, input: Input) -> Bool {
+pub spec fn has_no_needless_group(table: Table, question: Question, input: Input) -> Bool {
   every other: Input {
-    if would_work(rules, question, other) and every domain in rules.domains {
+    if would_work(table, question, other) and every domain in table.domains {
       place_in(domain, other) == place_in(domain, input)
         or place_in(domain, other) == place_in(domain, question.input)
     } {
-      every domain in rules.domains { place_in(domain, other) == place_in(domain, input) }
+      every domain in table.domains { place_in(domain, other) == place_in(domain, input) }
     }
   }
 }
@@ -387,38 +387,38 @@ pub spec fn has_no_needless_group(rules: Table, question: Question, input: Input
 // Whether each field that's changed in `shown` has its round figure, or else has its exact one and
 // wouldn't work with the round one.
 pub spec fn is_round_where_it_can_be(
-  rules: Table,
+  table: Table,
   question: Question,
   units: Map<Text, Int>,
   exact: Input,
   shown: Input,
 ) -> Bool {
-  every field, domain in rules.domains {
+  every field, domain in table.domains {
     (place, round) = (place_in(domain, shown), round_place(question, units, domain, exact))
     place == place_in(domain, question.input)
       or place == round
       or (place == place_in(domain, exact)
-        and not would_work_with(rules, question, shown, field, round))
+        and not would_work_with(table, question, shown, field, round))
   }
 }
 
 // Whether `shown` has all the round figures if they work together. It may only leave changes out,
 // and then only if some of them were needless.
 pub spec fn is_all_round_if_that_works(
-  rules: Table,
+  table: Table,
   question: Question,
   units: Map<Text, Int>,
   exact: Input,
   shown: Input,
 ) -> Bool {
   every round: Input {
-    if would_work(rules, question, round) and every domain in rules.domains {
+    if would_work(table, question, round) and every domain in table.domains {
       place_in(domain, round) == round_place(question, units, domain, exact)
     } {
-      every domain in rules.domains {
+      every domain in table.domains {
         place_in(domain, shown) == place_in(domain, round)
           or (place_in(domain, shown) == place_in(domain, question.input)
-            and not has_no_needless_group(rules, question, round))
+            and not has_no_needless_group(table, question, round))
       }
     }
   }
@@ -426,17 +426,17 @@ pub spec fn is_all_round_if_that_works(
 
 // SPEC.md's rule follows from these words: with any one change left out, a least suggestion fails.
 pub proof fn least_needs_every_change(
-  rules: Table,
+  table: Table,
   question: Question,
   changes: [Change],
   reached: Input,
   left_out: Int,
   short: Input,
 ) {
-  require are_fair(rules, question, changes), lead_to(question.input, changes, reached)
-  require is_possible(rules, question, reached), is_least(rules, question, reached)
+  require are_fair(table, question, changes), lead_to(question.input, changes, reached)
+  require is_possible(table, question, reached), is_least(table, question, reached)
   require 0 <= left_out < changes.size, lead_to(question.input, changes.without(left_out), short)
-  claim not gives(rules.rows, short, question.wanted)
+  claim not gives(table.rows, short, question.wanted)
 
   field = changes[left_out].field
   prove every at, change in changes { at == left_out or change.field != field }
@@ -446,13 +446,13 @@ pub proof fn least_needs_every_change(
 
 // Fair changes name no field that the table lacks, so the table takes the input that they lead to.
 pub proof fn changed_input_is_taken(
-  rules: Table,
+  table: Table,
   question: Question,
   changes: [Change],
   reached: Input,
 ) {
-  require rules.takes(question.input), lead_to(question.input, changes, reached)
-  require every change in changes { is_fair(rules, question, change) }
-  require is_possible(rules, question, reached)
-  claim rules.takes(reached)
+  require table.takes(question.input), lead_to(question.input, changes, reached)
+  require every change in changes { is_fair(table, question, change) }
+  require is_possible(table, question, reached)
+  claim table.takes(reached)
 }

@@ -4,12 +4,12 @@
 import ./advice { are_sound }
 import ./meaning { are_fair, is_fair, is_least, is_possible, least_needs_every_change }
 import ./question { Change, Question, Suggestion, lead_to, with_changes }
-import ./rules { Input, Table, first_outcome, gives }
+import ./tables { Input, Table, first_outcome, gives }
 
-pub fn are_kept(rules: Table, question: Question, suggestions: [Suggestion]) -> Bool {
+pub fn are_kept(table: Table, question: Question, suggestions: [Suggestion]) -> Bool {
   // It never turns down what the search is proved to give.
-  claim if are_sound(rules, question, suggestions)
-      and every suggestion in suggestions { are_fair(rules, question, suggestion.changes) } {
+  claim if are_sound(table, question, suggestions)
+      and every suggestion in suggestions { are_fair(table, question, suggestion.changes) } {
     result
   }
 
@@ -18,28 +18,28 @@ pub fn are_kept(rules: Table, question: Question, suggestions: [Suggestion]) -> 
       any reached: Input { lead_to(question.input, checked.changes, reached) }
     }
 
-    is_kept = works(rules, question, suggestion.changes)
-      and suggestion.changes.all(change => is_allowed(rules, question, change))
-      and needs_every_change(rules, question, suggestion.changes)
+    is_kept = works(table, question, suggestion.changes)
+      and suggestion.changes.all(change => is_allowed(table, question, change))
+      and needs_every_change(table, question, suggestion.changes)
     if not is_kept { return false }
   }
 
   is_cheapest_first(suggestions)
 }
 
-pub fn works(rules: Table, question: Question, changes: [Change]) -> Bool {
-  claim result == gives(rules.rows, with_changes(question.input, changes), question.wanted)
+pub fn works(table: Table, question: Question, changes: [Change]) -> Bool {
+  claim result == gives(table.rows, with_changes(question.input, changes), question.wanted)
   claim any reached: Input {
     lead_to(question.input, changes, reached)
-      and result == gives(rules.rows, reached, question.wanted)
+      and result == gives(table.rows, reached, question.wanted)
   }
 
-  first_outcome(rules.rows, with_changes(question.input, changes)) == question.wanted
+  first_outcome(table.rows, with_changes(question.input, changes)) == question.wanted
 }
 
 // A change starts from the input's value, and goes in an allowed direction to a possible one.
-pub fn is_allowed(rules: Table, question: Question, change: Change) -> Bool {
-  claim result == is_fair(rules, question, change)
+pub fn is_allowed(table: Table, question: Question, change: Change) -> Bool {
+  claim result == is_fair(table, question, change)
   claim if result {
     question.freedoms.get(change.field) is some(freedom) and freedom is not :fixed
   }
@@ -47,7 +47,7 @@ pub fn is_allowed(rules: Table, question: Question, change: Change) -> Bool {
   if question.input.get(change.field) != change.from { return false }
   freedom = question.freedoms.get(change.field) else return false
   (from, to) = {
-    domain = rules.domains[rules.index_of(change.field)]
+    domain = table.domains[table.index_of(change.field)]
     (domain.position(change.from), domain.position(change.to))
   } catch _ {
     return false
@@ -61,16 +61,16 @@ pub fn is_allowed(rules: Table, question: Question, change: Change) -> Bool {
   }
 }
 
-pub fn needs_every_change(rules: Table, question: Question, changes: [Change]) -> Bool {
+pub fn needs_every_change(table: Table, question: Question, changes: [Change]) -> Bool {
   claim result == every left_out in 0..changes.size {
-    not gives(rules.rows, with_changes(question.input, changes.without(left_out)), question.wanted)
+    not gives(table.rows, with_changes(question.input, changes.without(left_out)), question.wanted)
   }
 
   claim every reached: Input {
-    if are_fair(rules, question, changes)
+    if are_fair(table, question, changes)
         and lead_to(question.input, changes, reached)
-        and is_possible(rules, question, reached)
-        and is_least(rules, question, reached) {
+        and is_possible(table, question, reached)
+        and is_least(table, question, reached) {
       result
     }
   }
@@ -78,19 +78,19 @@ pub fn needs_every_change(rules: Table, question: Question, changes: [Change]) -
   for left_out in 0..changes.size {
     prove every reached: Input {
       every short: Input {
-        if are_fair(rules, question, changes)
+        if are_fair(table, question, changes)
             and lead_to(question.input, changes, reached)
-            and is_possible(rules, question, reached)
-            and is_least(rules, question, reached)
+            and is_possible(table, question, reached)
+            and is_least(table, question, reached)
             and lead_to(question.input, changes.without(left_out), short) {
-          not gives(rules.rows, short, question.wanted)
+          not gives(table.rows, short, question.wanted)
         }
       }
     } by {
-      least_needs_every_change(rules, question, changes, reached, left_out, short)
+      least_needs_every_change(table, question, changes, reached, left_out, short)
     }
 
-    if works(rules, question, changes[..left_out] + changes[left_out + 1..]) { return false }
+    if works(table, question, changes[..left_out] + changes[left_out + 1..]) { return false }
   }
 
   true

@@ -2,7 +2,7 @@
 
 import ./axis { Freedom }
 import ./fields { Value }
-import ./rules { Input }
+import ./tables { Input }
 
 // Each field has to be in freedoms, since one that was forgotten and taken as fixed would make a
 // complete search wrongly report that nothing works.

@@ -7,7 +7,7 @@
 part proofs/rounding
 
 import ./advice {
-  Terms, axes_for, changes_reach_point, marked_rules, point_of, suggestion_for, terms_agree,
+  Terms, axes_for, changes_reach_point, rules_for, point_of, suggestion_for, terms_agree,
   way_is_fair,
 }
 import ./axis { Axis }
@@ -20,7 +20,7 @@ import ./meaning {
 import ./points { is_in_reach, move_count }
 import ./problems { Problem }
 import ./question { Change, Question, Suggestion, lead_to, with_changes }
-import ./rules { Input, Table, gives, stands_for }
+import ./tables { Input, Table, gives, stands_for }
 import ./search { Rule, way_to, wins }
 
 // The unit that a field's numbers are rounded to, by the field's name.
@@ -30,17 +30,17 @@ pub type Units = Map<Text, Int>
 const most_grouped = 8
 
 pub fn round_suggestion(
-  rules: Table,
+  table: Table,
   question: Question,
   changes: [Change],
   units: Units,
 ) -> Suggestion {
   claim succeeds
-    == (fits(rules, question)
-      and are_allowed(rules, question, changes)
-      and gives(rules.rows, with_changes(question.input, changes), question.wanted)
-      and are_units(rules, units))
-  claim if succeeds { are_fair(rules, question, result.changes) }
+    == (fits(table, question)
+      and are_allowed(table, question, changes)
+      and gives(table.rows, with_changes(question.input, changes), question.wanted)
+      and are_units(table, units))
+  claim if succeeds { are_fair(table, question, result.changes) }
   claim if succeeds {
     every change in result.changes {
       any given in changes { given.field == change.field }
@@ -52,50 +52,50 @@ pub fn round_suggestion(
       every shown: Input {
         if lead_to(question.input, changes, exact)
             and lead_to(question.input, result.changes, shown) {
-          is_rounding(rules, question, units, exact, shown)
-            and rules.takes(shown)
-            and result.cost == cost_to(rules, question, shown)
+          is_rounding(table, question, units, exact, shown)
+            and table.takes(shown)
+            and result.cost == cost_to(table, question, shown)
             and (result.changes.size > most_grouped
-              or has_no_needless_group(rules, question, shown))
+              or has_no_needless_group(table, question, shown))
         }
       }
     }
   }
 
-  axes = axes_for(rules, question)
-  reached = followed(rules, question, changes)
-  check_units(rules, units)
+  axes = axes_for(table, question)
+  reached = followed(table, question, changes)
+  check_units(table, units)
 
-  exact = rules.positions(reached)
+  exact = table.positions(reached)
   goal = List.filled_by(axes.size, field => {
-    unit = units.get(rules.domains[field].name) else return exact[field]
+    unit = units.get(table.domains[field].name) else return exact[field]
     next_multiple(axes[field], exact[field], unit) else exact[field]
   })
 
-  marked = marked_rules(rules, question.wanted)
-  spec terms = Terms { rules, question, by_moves: false, axes, marked }
+  rules = rules_for(table, question.wanted)
+  spec terms = Terms { table, question, by_moves: false, axes, rules }
   proof terms_agree(terms, exact, reached)
   prove are_round_places(terms, units, reached, goal)
   proof goal_is_allowed(terms, units, reached, exact, goal)
 
-  way = way_to(axes, settle(axes, marked, exact, goal))
-  suggestion = suggestion_for(rules, axes, way)
+  way = way_to(axes, settle(axes, rules, exact, goal))
+  suggestion = suggestion_for(table, axes, way)
   proof {
     way_is_fair(terms, way, suggestion)
     prove every given: Input {
       every shown: Input {
         if lead_to(question.input, changes, given)
             and lead_to(question.input, suggestion.changes, shown) {
-          is_rounding(rules, question, units, given, shown)
-            and rules.takes(shown)
-            and suggestion.cost == cost_to(rules, question, shown)
-            and (way.moves.size > most_grouped or has_no_needless_group(rules, question, shown))
+          is_rounding(table, question, units, given, shown)
+            and table.takes(shown)
+            and suggestion.cost == cost_to(table, question, shown)
+            and (way.moves.size > most_grouped or has_no_needless_group(table, question, shown))
         }
       }
     } by {
       changes_reach_point(terms, way, suggestion, shown)
       terms_agree(terms, way.point, shown)
-      meaning.changed_input_is_taken(rules, question, suggestion.changes, shown)
+      meaning.changed_input_is_taken(table, question, suggestion.changes, shown)
       settled_is_rounding(terms, units, given, shown, exact, goal, way.point)
     }
   }
@@ -103,11 +103,11 @@ pub fn round_suggestion(
   suggestion
 }
 
-fn check_units(rules: Table, units: Units) {
-  claim succeeds == are_units(rules, units)
+fn check_units(table: Table, units: Units) {
+  claim succeeds == are_units(table, units)
 
   for name, unit in units {
-    kind = rules.domains[rules.index_of(name)].kind
+    kind = table.domains[table.index_of(name)].kind
     if kind is not :numbers(_, _) { fail Problem.unit_for_labels(name) }
     if unit < 1 { fail Problem.unit_too_small(name, unit) }
   }
@@ -299,14 +299,14 @@ fn is_winning(rules: [Rule], point: [Int]) -> Bool {
 
 // This sums up `rounded`'s claims about the input that its answer leads to.
 pub spec fn is_rounding(
-  rules: Table,
+  table: Table,
   question: Question,
   units: Units,
   exact: Input,
   shown: Input,
 ) -> Bool {
-  would_work(rules, question, shown)
-    and has_no_needless_change(rules, question, shown)
-    and is_round_where_it_can_be(rules, question, units, exact, shown)
-    and is_all_round_if_that_works(rules, question, units, exact, shown)
+  would_work(table, question, shown)
+    and has_no_needless_change(table, question, shown)
+    and is_round_where_it_can_be(table, question, units, exact, shown)
+    and is_all_round_if_that_works(table, question, units, exact, shown)
 }

@@ -18,8 +18,8 @@ fn before_products(first_rows: [Row]) -> (Table, Question) {
 }
 
 fn advice(first_rows: [Row], budget: Int = 100_000) -> List<Text> {
-  (rules, question) = before_products(first_rows)
-  lines(suggest(rules, question, budget: budget))
+  (table, question) = before_products(first_rows)
+  lines(suggest(table, question, budget: budget))
 }
 
 // Declines incomes below 40,000, a hundred at a time.
@@ -102,8 +102,8 @@ test "any one of 800 rows for rent and own can be split, and the answer is still
   approvals = products.map(product => approve([("product", :one_of([product]))]))
   for at, (home, low) in cells {
     halves = [refuse(home, low, low + 49), refuse(home, low + 50, low + 99)]
-    (rules, question) = case_of(columns, refusals[..at] + halves + refusals[at + 1..] + approvals)
-    expect lines(suggest(rules, question, budget: 2_000))
+    (table, question) = case_of(columns, refusals[..at] + halves + refusals[at + 1..] + approvals)
+    expect lines(suggest(table, question, budget: 2_000))
       == ["complete", "income from 0 to 40000 (cost 40000)"]
   }
 }
@@ -121,8 +121,8 @@ test "bands count as one row, even if each could also be paired with the row bes
     }
   }
 
-  (rules, question) = case_of(columns, rows + [approve([])])
-  :complete([first]) = suggest(rules, question, count: 1, budget: 50) else panic("out of budget")
+  (table, question) = case_of(columns, rows + [approve([])])
+  :complete([first]) = suggest(table, question, count: 1, budget: 50) else panic("out of budget")
   expect first.cost == 200
 }
 
@@ -217,8 +217,8 @@ fn random_question(edit rng: random.Rng) -> Question {
 }
 
 // With room for every suggestion, ties can only change their order.
-fn all_advice(rules: Table, question: Question) -> Set<Text>? {
-  :complete(found) = suggest(rules, question, count: 10_000) else return none
+fn all_advice(table: Table, question: Question) -> Set<Text>? {
+  :complete(found) = suggest(table, question, count: 10_000) else return none
   Set.of(found.map(suggestion => "{suggestion}"))
 }
 

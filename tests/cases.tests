@@ -49,9 +49,9 @@ pub fn raise(targets: [(Text, Int)]) -> Suggestion {
   Suggestion { changes, cost: 0 }
 }
 
-pub fn tries_needed(rules: Table, question: Question, different_ways: Bool) -> Int {
+pub fn tries_needed(table: Table, question: Question, different_ways: Bool) -> Int {
   var budget = 0
-  while suggest(rules, question, 3, budget, different_ways) is :out_of_budget(_) { budget += 1 }
+  while suggest(table, question, 3, budget, different_ways) is :out_of_budget(_) { budget += 1 }
   budget
 }
 

@@ -31,15 +31,15 @@ fn hurdles(b_cost: u32, last_rows: [Row]) -> (Table, Question) {
 
 test "separate hurdles take a few tries each, even if their choices cost the same" {
   dearer = each(0, 1)
-  (rules, question) = hurdles(u32(10 + dearer), [approve([])])
-  :complete(found) = suggest(rules, question, budget: 200) else panic("out of budget")
+  (table, question) = hurdles(u32(10 + dearer), [approve([])])
+  :complete(found) = suggest(table, question, budget: 200) else panic("out of budget")
   expect found.map(suggestion => Int(suggestion.cost)) == [400, 400 + dearer, 400 + dearer]
 }
 
 test "a row that can't be avoided ends the search at once, wherever it comes" {
   too_young = decline([("age", :at_most(17))])
-  (rules, question) = hurdles(10, [too_young, approve([])])
-  expect suggest(rules, question, budget: 1) == :complete([])
+  (table, question) = hurdles(10, [too_young, approve([])])
+  expect suggest(table, question, budget: 1) == :complete([])
 }
 
 // The same hurdles, but any guarantor clears them all. Each row tests the guarantors after `place`
@@ -66,8 +66,8 @@ fn waivable_hurdles(
 test "hurdles take a few tries each if a guarantor would clear them all" {
   var rng = random.new(each(0..4))
   costs: List<u32> = each([1000], [5], [15, 1000])
-  (rules, question) = waivable_hurdles(edit rng, costs, each(0, 1, 2))
-  :complete(found) = suggest(rules, question, budget: 200) else panic("out of budget")
+  (table, question) = waivable_hurdles(edit rng, costs, each(0, 1, 2))
+  :complete(found) = suggest(table, question, budget: 200) else panic("out of budget")
   expect found.map(suggestion => Int(suggestion.cost)) == [min(Int(costs[0]), 400), 400, 400]
 }
 
@@ -99,9 +99,9 @@ fn checklist(row_count: Size, place: Size) -> (Table, Question) {
 
 test "a checklist beside two rows on income and debt gets an answer, wherever they stand" {
   row_count = each(10, 20)
-  (rules, question) = checklist(row_count, each(0, 5, row_count))
+  (table, question) = checklist(row_count, each(0, 5, row_count))
   :complete(found) = suggest(
-    rules,
+    table,
     question,
     budget: 1_000,
     different_ways: each(false, true),
@@ -162,8 +162,8 @@ test "a refusing row with fields of its own adds a few tries, whatever the other
     var rng = random.new(u64(seed))
     var columns = shared_fields.map(name => priced(name, 100, 1 + rng.below(5)))
     var (refusals, approvals) = other_rows(edit rng)
-    (rules, question) = case_of(columns, refusals + approvals)
-    before = tries_needed(rules, question, different_ways)
+    (table, question) = case_of(columns, refusals + approvals)
+    before = tries_needed(table, question, different_ways)
 
     // A row's second way out may cost the same as its first, or a little or a lot more.
     (added, dearer) = (1 + rng.below(12), [0, 3, 1_000][rng.below(3)])

@@ -7,8 +7,8 @@ import ./cases {
 }
 
 test "nearly a million near copies don't use up the budget" {
-  (rules, question) = million_copies()
-  :complete([first, second]) = suggest(rules, question, budget: 1_000, different_ways: true) else {
+  (table, question) = million_copies()
+  :complete([first, second]) = suggest(table, question, budget: 1_000, different_ways: true) else {
     panic("there are two ways")
   }
 
@@ -61,8 +61,8 @@ test "near copies take few tries even if refusals stand before their rows" {
     + deposits.map(deposit => decline([(deposit, :at_most(0))]))
     + products[1..].map(product => approve([("product", :one_of([product]))]))
 
-  (rules, question) = case_of(columns, rows)
-  :complete([first, second]) = suggest(rules, question, budget: 1_000, different_ways: true) else {
+  (table, question) = case_of(columns, rows)
+  :complete([first, second]) = suggest(table, question, budget: 1_000, different_ways: true) else {
     panic("there are two ways")
   }
 

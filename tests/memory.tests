@@ -30,9 +30,9 @@ const last_resort: u32 = 1_000
 
 // The test fails if the search goes over this many bytes.
 fn spend_budget(columns: [Column], rows: [Row], budget: Int, memory: Int) {
-  (rules, question) = case_of(columns, rows)
+  (table, question) = case_of(columns, rows)
   answer =
-    tasks.isolated(limits: tasks.Limits { memory }, () => suggest(rules, question, 3, budget))
+    tasks.isolated(limits: tasks.Limits { memory }, () => suggest(table, question, 3, budget))
   expect answer is :out_of_budget(_)
 }
 
@@ -107,10 +107,10 @@ test "a try's memory doesn't grow much when near copies are skipped" {
     rows.insert(0, approve([(a, :at_least(1)), (b, :at_least(1))]))
   }
 
-  (rules, question) = case_of(switch_columns(60) + [choice("postcode", codes, last_resort)], rows)
+  (table, question) = case_of(switch_columns(60) + [choice("postcode", codes, last_resort)], rows)
   budget = 1_000
   limits = tasks.Limits { memory: (1 << 20) + budget * 2_500 }
-  expect tasks.isolated(limits, () => suggest(rules, question, 3, budget, different_ways: true))
+  expect tasks.isolated(limits, () => suggest(table, question, 3, budget, different_ways: true))
     is :out_of_budget([_, _])
 }
 
@@ -146,10 +146,10 @@ test "thirty rows that each list half of 5,000 postcodes fit in 200 MB" {
 
   switches =
     switch_columns(30).map(column => Column { ..column, freedom: :only_up(Cost { once: 1 }) })
-  (rules, question) =
+  (table, question) =
     case_of([choice("postcode", codes, last_resort)] + switches, rows + [approve([])])
   limits = tasks.Limits { memory: 200_000_000 }
-  :complete(found) = tasks.isolated(limits, () => suggest(rules, question)) else {
+  :complete(found) = tasks.isolated(limits, () => suggest(table, question)) else {
     panic("out of budget")
   }
 
@@ -181,11 +181,11 @@ test "a try for a room doesn't keep a long list" {
     Change { field: "postcode", from: :label("p0"), to: :label("p1") },
   ]
 
-  (rules, question) = case_of([flat_priced("x", 3_000), choice("postcode", codes, 1)], rows)
+  (table, question) = case_of([flat_priced("x", 3_000), choice("postcode", codes, 1)], rows)
   budget = 2_000
   limits = tasks.Limits { memory: (2 << 20) + budget * 2_500 }
   answer =
-    tasks.isolated(limits, () => rooms(rules, question, Suggestion { changes, cost: 0 }, budget))
+    tasks.isolated(limits, () => rooms(table, question, Suggestion { changes, cost: 0 }, budget))
   expect answer is :out_of_budget(_)
 }
 
@@ -215,7 +215,7 @@ test "the rooms of 20,000 scattered postcodes, before thousands of refusals, fit
   odd = List.filled_by(20_000, half => codes[2 * half + 1])
   first =
     approve([("income", :at_least(1_000)), ("debt", :at_most(900_000)), ("postcode", :one_of(odd))])
-  (rules, question) = case_of(
+  (table, question) = case_of(
     money_columns() + [choice("postcode", codes, 10)],
     [first]
       + List.filled_by(each(4_000, 8_000), steep_refusal)
@@ -225,7 +225,7 @@ test "the rooms of 20,000 scattered postcodes, before thousands of refusals, fit
   limits = tasks.Limits { memory: 200_000_000 }
   :complete([income, debt, postcode]) = tasks.isolated(
     limits,
-    () => rooms(rules, question, move_to_p1),
+    () => rooms(table, question, move_to_p1),
   ) else {
     panic("there are three rooms")
   }
@@ -263,8 +263,8 @@ test "rooms take little memory, however many wanted rows have lists or hide refu
 
   var postcode = choice("postcode", codes, 10)
   if is_ordered { postcode.kind = :levels(codes) }
-  (rules, question) = case_of(money_columns() + [postcode], rows + [approve([])])
+  (table, question) = case_of(money_columns() + [postcode], rows + [approve([])])
   budget = 1_500
   limits = tasks.Limits { memory: (1 << 20) + budget * 2_500 }
-  expect tasks.isolated(limits, () => rooms(rules, question, move_to_p1, budget)) is :complete(_)
+  expect tasks.isolated(limits, () => rooms(table, question, move_to_p1, budget)) is :complete(_)
 }

@@ -33,9 +33,9 @@ test "a choice's room is every choice that would work, and a level's is a run" {
 }
 
 test "three rooms hold nearly a million near copies" {
-  (rules, question) = million_copies()
+  (table, question) = million_copies()
   values = Extent.choices(labels("c", 100)[1..].map(label => :label(label)))
-  expect rooms(rules, question, ways((rules, question))[0])
+  expect rooms(table, question, ways((table, question))[0])
     == :complete(["area", "product", "branch"].map(field => Room { field, values }))
 }
 
@@ -63,8 +63,8 @@ test "a room may cross many rows" {
 }
 
 test "a room that's cut short says so, and none is larger than in full" {
-  (rules, question) = meeting(["x", "y"])
-  answer = rooms(rules, question, raise([("x", 3), ("y", 4)]), budget: each(0..10))
+  (table, question) = meeting(["x", "y"])
+  answer = rooms(table, question, raise([("x", 3), ("y", 4)]), budget: each(0..10))
   :complete([x, y]) | :out_of_budget([x, y]) = answer else panic("there are two changes")
   :up(:number(3), :number(most_x)) = x.values else panic("{x}")
   :up(:number(4), :number(most_y)) = y.values else panic("{y}")
@@ -73,13 +73,13 @@ test "a room that's cut short says so, and none is larger than in full" {
 }
 
 test "with no budget, the rooms are the suggested values" {
-  (rules, question) = meeting(["x", "y"])
-  expect room_lines(rooms(rules, question, raise([("x", 3), ("y", 4)]), budget: 0))
+  (table, question) = meeting(["x", "y"])
+  expect room_lines(rooms(table, question, raise([("x", 3), ("y", 4)]), budget: 0))
     == ["out of budget", "x: 3", "y: 4"]
 }
 
 test "a stale suggestion is refused" {
-  (rules, question) = meeting(["x", "y"])
+  (table, question) = meeting(["x", "y"])
   stale = raise([("x", 3), ("y", 4)])
   expect rooms(meeting(["x", "y"], least_x: 4).0, question, stale) fails :outcome_not_reached(
     "approve"
@@ -87,43 +87,43 @@ test "a stale suggestion is refused" {
 
   var changed = copy question
   changed.freedoms["y"] = :fixed
-  expect rooms(rules, changed, stale) fails :change_not_allowed("y")
+  expect rooms(table, changed, stale) fails :change_not_allowed("y")
 
   changed = question
   changed.input["x"] = :number(1)
-  expect rooms(rules, changed, stale) fails :change_not_allowed("x")
+  expect rooms(table, changed, stale) fails :change_not_allowed("x")
 }
 
 test "a change has to be a real one, to a value that its field can have, and its field's only one" {
-  (rules, question) = meeting(["x", "y"])
+  (table, question) = meeting(["x", "y"])
   (field, to) = each(("x", 0), ("x", 11), ("x", -1), ("y", 4), ("y", 5), ("z", 3))
-  expect rooms(rules, question, raise([("y", 4), (field, to)])) fails :change_not_allowed(field)
+  expect rooms(table, question, raise([("y", 4), (field, to)])) fails :change_not_allowed(field)
 
   label = Change { field: "x", from: :number(0), to: :label("3") }
-  expect rooms(rules, question, Suggestion { changes: [label], cost: 0 }) fails :change_not_allowed(
+  expect rooms(table, question, Suggestion { changes: [label], cost: 0 }) fails :change_not_allowed(
     "x"
   )
 }
 
 test "a suggestion made by hand may go further than it needs to, and be in any order" {
-  (rules, question) = meeting(["x", "y"])
-  expect room_lines(rooms(rules, question, raise([("y", 7), ("x", 5)])))
+  (table, question) = meeting(["x", "y"])
+  expect room_lines(rooms(table, question, raise([("y", 7), ("x", 5)])))
     == ["complete", "x: 5 up to 7", "y: 7 up to 10"]
 }
 
 test "a suggestion with no changes has no rooms, if the input already has the outcome" {
-  var (rules, question) = term()
-  expect rooms(rules, question, raise([])) fails :outcome_not_reached("approve")
+  var (table, question) = term()
+  expect rooms(table, question, raise([])) fails :outcome_not_reached("approve")
   question.wanted = "decline"
-  expect rooms(rules, question, raise([]), budget: 0) == :complete([])
+  expect rooms(table, question, raise([]), budget: 0) == :complete([])
 }
 
 test "a question that doesn't fit is refused as that, whatever the suggestion" {
-  (rules, good) = meeting(["x", "y"])
+  (table, good) = meeting(["x", "y"])
   way = raise([(each("x", "z"), 3), ("y", 4)])
-  expect rooms(rules, Question { ..good, wanted: "aprove" }, way) fails :unknown_outcome("aprove")
-  expect rooms(rules, Question { ..good, input: Map() }, way) fails :missing_value("x")
-  expect rooms(rules, Question { ..good, freedoms: Map() }, way) fails :missing_freedom("x")
+  expect rooms(table, Question { ..good, wanted: "aprove" }, way) fails :unknown_outcome("aprove")
+  expect rooms(table, Question { ..good, input: Map() }, way) fails :missing_value("x")
+  expect rooms(table, Question { ..good, freedoms: Map() }, way) fails :missing_freedom("x")
 }
 
 test "rooms and their problems are printed for people to read" {
@@ -143,8 +143,8 @@ test "a long run takes few tries, even if each of its values has a row" {
   var rows = List.filled_by(20_000, at => approve([("x", :between(at + 1, at + 1))]))
   var rng = random.new(1)
   if each(false, true) { rng.shuffle(edit rows) }
-  (rules, question) = case_of([rising("x", 1_000_000)], rows)
-  expect room_lines(rooms(rules, question, raise([("x", 1)]), budget: 2))
+  (table, question) = case_of([rising("x", 1_000_000)], rows)
+  expect room_lines(rooms(table, question, raise([("x", 1)]), budget: 2))
     == ["complete", "x: 1 up to 20000"]
 }
 
@@ -155,8 +155,8 @@ test "a refusal crosses all the wanted rows that hide it in one try" {
     rows.push(decline([("x", :at_most(100 * at))]))
   }
 
-  (rules, question) = case_of([rising("x", 1_000_000)], rows)
-  expect room_lines(rooms(rules, question, raise([("x", 100)]), budget: 502))
+  (table, question) = case_of([rising("x", 1_000_000)], rows)
+  expect room_lines(rooms(table, question, raise([("x", 100)]), budget: 502))
     == ["complete", "x: 100 up to 50099"]
 }
 
@@ -166,9 +166,9 @@ test "a long list of choices takes few tries, whether one row refuses them or ea
   even = List.filled_by(10_000, at => codes[2 * at])
   lists: List<List<Text>> = if each(false, true) { [even] } else { even.map(code => [code]) }
   rows = lists.map(listed => decline([("postcode", :one_of(listed))])) + [approve([])]
-  (rules, question) = case_of([choice("postcode", codes, 1)], rows)
+  (table, question) = case_of([choice("postcode", codes, 1)], rows)
   values = Extent.choices(odd.map(code => :label(code)))
-  expect rooms(rules, question, ways((rules, question))[0], budget: 2)
+  expect rooms(table, question, ways((table, question))[0], budget: 2)
     == :complete([Room { field: "postcode", values }])
 }
 
@@ -179,8 +179,8 @@ test "wanted rows aren't told apart if nothing after them refuses" {
   })
 
   rows.push(approve([]))
-  (rules, question) = case_of(names.map(name => rising(name, 10)), rows)
-  expect room_lines(rooms(rules, question, raise(names.map(name => (name, 1))), budget: 40))
+  (table, question) = case_of(names.map(name => rising(name, 10)), rows)
+  expect room_lines(rooms(table, question, raise(names.map(name => (name, 1))), budget: 40))
     == ["complete"] + names.map(name => "{name}: 1 up to 10")
 }
 
@@ -189,7 +189,7 @@ test "refusals past the end of a run take no tries" {
     decline([("x", :at_least(at + 1)), ("y", :at_least(2_000 - at))])
   })
 
-  (rules, question) = case_of([rising("x", 9_000), rising("y", 9_000)], rows + [approve([])])
-  expect room_lines(rooms(rules, question, raise([("x", 1), ("y", 1)]), budget: 3))
+  (table, question) = case_of([rising("x", 9_000), rising("y", 9_000)], rows + [approve([])])
+  expect room_lines(rooms(table, question, raise([("x", 1), ("y", 1)]), budget: 3))
     == ["complete", "x: 1 up to 9000", "y: 1 up to 1000"]
 }

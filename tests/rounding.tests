@@ -68,23 +68,23 @@ test "the loan's suggestions are put in round figures, and age stays as it is" {
     "job from temporary to permanent, home from rent to own (cost 68000)",
   ]
 
-  (rules, question) = loan()
+  (table, question) = loan()
   for suggestion in exact(loan()) {
     reached =
-      rounded(rules, question, suggestion, Map.of_pairs(loan_units)).applied_to(question.input)
-    expect reached["age"] == :number(29) and rules.outcome(reached) == "approve"
+      rounded(table, question, suggestion, Map.of_pairs(loan_units)).applied_to(question.input)
+    expect reached["age"] == :number(29) and table.outcome(reached) == "approve"
   }
 }
 
 test "a figure goes onward and not to the nearest multiple, and has a room from there" {
   income = number("income", 0, 1_000_000, 38_250, :only_up(Cost { once: 100, per_step: 2 }))
-  (rules, question) = case_of([income], [approve([("income", :at_least(41_010))])])
-  [suggestion] = exact((rules, question)) else panic("there's one way")
+  (table, question) = case_of([income], [approve([("income", :at_least(41_010))])])
+  [suggestion] = exact((table, question)) else panic("there's one way")
   expect "{suggestion}" == "income from 38250 to 41010 (cost 5620)"
 
-  round = rounded(rules, question, suggestion, Map.of_pairs([("income", 1_000)]))
+  round = rounded(table, question, suggestion, Map.of_pairs([("income", 1_000)]))
   expect "{round}" == "income from 38250 to 42000 (cost 7600)"
-  expect rooms(rules, question, round) is :complete([room])
+  expect rooms(table, question, round) is :complete([room])
     and "{room}" == "income: 42000 up to 1000000"
 }
 
@@ -131,11 +131,11 @@ test "a bad unit is refused, whether or not its field is changed" {
   expect in_units(loan(), [("debt", -500)]) fails :unit_too_small("debt", -500)
   expect in_units(loan(), [("age", 0)]) fails :unit_too_small("age", 0)
 
-  (rules, question) = loan()
+  (table, question) = loan()
   first = exact(loan())[0]
-  expect rounded(rules, question, first, Map.of_pairs([("job", 2)])) fails :unit_for_labels("job")
-  expect rounded(rules, question, first, Map.of_pairs([("home", 2)])) fails :unit_for_labels("home")
-  expect rounded(rules, question, first, Map.of_pairs([("salary", 1_000)])) fails :unknown_field(
+  expect rounded(table, question, first, Map.of_pairs([("job", 2)])) fails :unit_for_labels("job")
+  expect rounded(table, question, first, Map.of_pairs([("home", 2)])) fails :unit_for_labels("home")
+  expect rounded(table, question, first, Map.of_pairs([("salary", 1_000)])) fails :unknown_field(
     "salary"
   )
 
@@ -146,30 +146,30 @@ test "a bad unit is refused, whether or not its field is changed" {
 }
 
 test "what's refused for rooms is refused in the same way, whatever the units" {
-  (rules, good) = loan()
+  (table, good) = loan()
   first = exact(loan())[0]
   units = Map.of_pairs(each(loan_units, [("debt", 0)]))
   var stale = copy good
   stale.input["debt"] = :number(11_000)
-  expect rooms(rules, stale, first) fails :change_not_allowed("debt")
-  expect rounded(rules, stale, first, units) fails :change_not_allowed("debt")
-  expect rounded(rules, Question { ..good, wanted: "ok" }, first, units) fails :unknown_outcome(
+  expect rooms(table, stale, first) fails :change_not_allowed("debt")
+  expect rounded(table, stale, first, units) fails :change_not_allowed("debt")
+  expect rounded(table, Question { ..good, wanted: "ok" }, first, units) fails :unknown_outcome(
     "ok"
   )
 
   // This is refused even though its round figure would work.
   short = Change { field: "income", from: :number(38_000), to: :number(49_999) }
   nearly = Suggestion { changes: [short, first.changes[0]], cost: 0 }
-  expect rounded(rules, good, nearly, units) fails :outcome_not_reached("approve")
+  expect rounded(table, good, nearly, units) fails :outcome_not_reached("approve")
 }
 
 test "a suggestion made by hand comes back in the table's order, at its true cost" {
-  (rules, question) = case_of(
+  (table, question) = case_of(
     [rising("x", 100), rising("y", 100)],
     [approve([("x", :at_least(1)), ("y", :at_least(1))])],
   )
 
-  expect "{rounded(rules, question, raise([("y", 7), ("x", 12)]), Map.of_pairs([("x", 5)]))}"
+  expect "{rounded(table, question, raise([("y", 7), ("x", 12)]), Map.of_pairs([("x", 5)]))}"
     == "x from 0 to 15, y from 0 to 7 (cost 22)"
 }
 
@@ -189,17 +189,17 @@ test "a figure stays exact if its multiple would lose the outcome" {
 }
 
 test "a figure stays exact if its multiple would get a better outcome than the wanted one" {
-  var (rules, question) = case_of(
+  var (table, question) = case_of(
     [Column { ..rising("score", 100), start: :number(20) }],
     [approve([("score", :at_least(70))]), refer([("score", :at_least(45))]), decline([])],
   )
 
   question.wanted = "refer"
-  [found] = exact((rules, question)) else panic("there's one way")
+  [found] = exact((table, question)) else panic("there's one way")
   expect "{found}" == "score from 20 to 45 (cost 25)"
-  expect room_lines(rooms(rules, question, found)) == ["complete", "score: 45 up to 69"]
-  expect in_units((rules, question), [("score", 20)]) == ["score from 20 to 60 (cost 40)"]
-  expect in_units((rules, question), [("score", 35)]) == ["{found}"]
+  expect room_lines(rooms(table, question, found)) == ["complete", "score: 45 up to 69"]
+  expect in_units((table, question), [("score", 20)]) == ["score from 20 to 60 (cost 40)"]
+  expect in_units((table, question), [("score", 35)]) == ["{found}"]
 }
 
 test "a figure stays exact if its multiple is past the field's limit, and the others are rounded" {
@@ -262,7 +262,7 @@ test "a choice that rounding makes needless is left out too, so two suggestions 
 }
 
 test "if either of two round figures would do alone, the cheaper is kept, or else the earlier" {
-  (rules, question) = case_of(
+  (table, question) = case_of(
     [rising("x", 100), rising("y", 100)],
     [
       approve([("x", :at_least(1)), ("y", :at_least(1))]),
@@ -278,11 +278,11 @@ test "if either of two round figures would do alone, the cheaper is kept, or els
   )
 
   units: Units = Map.of_pairs([("x", x), ("y", y)])
-  expect "{rounded(rules, question, raise([("x", 1), ("y", 1)]), units)}" == expected
+  expect "{rounded(table, question, raise([("x", 1), ("y", 1)]), units)}" == expected
 }
 
 test "a figure is rounded once the change that stood in its way is left out" {
-  (rules, question) = case_of(
+  (table, question) = case_of(
     [rising("x", 100), rising("y", 100), rising("z", 100)],
     [
       decline([("x", :at_least(10)), ("z", :at_least(1))]),
@@ -291,14 +291,14 @@ test "a figure is rounded once the change that stood in its way is left out" {
     ],
   )
 
-  all = exact((rules, question))[0]
+  all = exact((table, question))[0]
   expect all.changes == raise([("x", 1), ("y", 1), ("z", 1)]).changes
-  expect "{rounded(rules, question, all, Map.of_pairs([("x", 10), ("y", 10)]))}"
+  expect "{rounded(table, question, all, Map.of_pairs([("x", 10), ("y", 10)]))}"
     == "x from 0 to 10, y from 0 to 10 (cost 20)"
 }
 
 test "a suggestion made by hand loses the changes that it doesn't need" {
-  var (rules, question) = case_of(
+  var (table, question) = case_of(
     [rising("x", 100), rising("y", 100), rising("z", 100)],
     [
       decline([("y", :at_most(0)), ("z", :at_least(1))]),
@@ -308,11 +308,11 @@ test "a suggestion made by hand loses the changes that it doesn't need" {
   )
 
   // The change to y is only needed for as long as the one to z is there.
-  expect "{rounded(rules, question, raise([("x", 3), ("y", 9), ("z", 5)]), Map())}"
+  expect "{rounded(table, question, raise([("x", 3), ("y", 9), ("z", 5)]), Map())}"
     == "x from 0 to 3 (cost 3)"
 
   question.wanted = "decline"
-  expect rounded(rules, question, each(raise([]), raise([("z", 5)])), Map()) == raise([])
+  expect rounded(table, question, each(raise([]), raise([("z", 5)])), Map()) == raise([])
 }
 
 fn income() -> Column {
@@ -377,23 +377,23 @@ test "if either of two groups could be left out, the dearer goes, or else the la
 test "a group is left out of up to eight changes, and what's left is then rounded" {
   size = each(3, 8, 9)
   names = labels("f", size)
-  (rules, question) = case_of(names.map(name => rising(name, 100)), [
+  (table, question) = case_of(names.map(name => rising(name, 100)), [
     approve(names.map(name => (name, :between(1, 1)))),
     approve([("f0", :at_least(1))] + names[1..].map(name => (name, Test.at_most(0)))),
   ])
 
   all = raise(names.map(name => (name, 1)))
-  found = rounded(rules, question, all, Map.of_pairs([("f0", 10)]))
+  found = rounded(table, question, all, Map.of_pairs([("f0", 10)]))
   expect found.changes == if size <= 8 { raise([("f0", 10)]).changes } else { all.changes }
 }
 
 test "a group is left out of nine changes, once one that's needless alone has gone" {
   names = labels("f", 9)
-  (rules, question) = case_of(names.map(name => rising(name, 100)), [
+  (table, question) = case_of(names.map(name => rising(name, 100)), [
     approve(names[..8].map(name => (name, :between(1, 1)))),
     approve([("f0", :at_least(1))] + names[1..8].map(name => (name, Test.at_most(0)))),
   ])
 
   all = raise(names.map(name => (name, 1)))
-  expect "{rounded(rules, question, all, Map())}" == "f0 from 0 to 1 (cost 1)"
+  expect "{rounded(table, question, all, Map())}" == "f0 from 0 to 1 (cost 1)"
 }

@@ -49,7 +49,7 @@ test "a search that's cut short says so" {
 
 test "the longest move at the highest price has an exact cost" {
   (least, most) = (Int.min_value(), Int.max_value())
-  rules = Table.new(
+  table = Table.new(
     [Field { name: "x", kind: :numbers(least, most) }],
     [Row { when: [("x", :at_most(most - 1))], outcome: "no" }, Row { outcome: "yes" }],
   )
@@ -60,7 +60,7 @@ test "the longest move at the highest price has an exact cost" {
     freedoms: Map.of_pairs([("x", :any_way(Cost { once: 0xffff_ffff, per_step: 0xffff_ffff }))]),
   }
 
-  expect lines(suggest(rules, question))
+  expect lines(suggest(table, question))
     == ["complete", "x from {least} to {most} (cost 79228162495817593519834398720)"]
 }
 
@@ -68,10 +68,10 @@ test "a row that tests a field twice needs both tests to pass, and may match not
   income = Column { ..rising("income", 100), start: :number(10) }
   possible = approve([("income", :at_least(30)), ("income", :at_most(40))])
   impossible = approve([("income", :at_least(60)), ("income", :at_most(50))])
-  (rules, question) = case_of([income], [possible, impossible])
-  :complete([found]) = suggest(rules, question) else panic("there's one way")
+  (table, question) = case_of([income], [possible, impossible])
+  :complete([found]) = suggest(table, question) else panic("there's one way")
   expect "{found}" == "income from 10 to 30 (cost 20)"
-  expect room_lines(rooms(rules, question, found)) == ["complete", "income: 30 up to 40"]
+  expect room_lines(rooms(table, question, found)) == ["complete", "income: 30 up to 40"]
 
   (hopeless, asked) = case_of([income], [impossible])
   expect suggest(hopeless, asked, budget: each(0, 100_000)) == :complete([])
@@ -92,20 +92,20 @@ test "of two suggestions that cost the same, the one with fewer steps comes firs
     freedom: :any_way(Cost { once: 100, per_step: 20 }),
   }
 
-  (rules, question) = case_of(
+  (table, question) = case_of(
     [risk, area],
     [approve([("risk", :one_of(["low", "medium"]))]), approve([("area", :one_of(["west"]))])],
   )
 
-  answer = suggest(rules, question, different_ways: each(false, true))
+  answer = suggest(table, question, different_ways: each(false, true))
   :complete([first, second]) = answer else panic("there are two ways")
   expect "{first}" == "area from north to west (cost 120)"
   expect "{second}" == "risk from severe to medium (cost 120)"
-  expect room_lines(rooms(rules, question, second)) == ["complete", "risk: medium down to low"]
+  expect room_lines(rooms(table, question, second)) == ["complete", "risk: medium down to low"]
 }
 
 test "no label is one of an empty list, and every label is none of it" {
-  (rules, question) = case_of(
+  (table, question) = case_of(
     [choice("home", ["rent", "own"], 50)],
     [
       decline([("home", :one_of([]))]),
@@ -114,13 +114,13 @@ test "no label is one of an empty list, and every label is none of it" {
     ],
   )
 
-  expect lines(suggest(rules, question)) == ["complete", "home from rent to own (cost 50)"]
+  expect lines(suggest(table, question)) == ["complete", "home from rent to own (cost 50)"]
 }
 
 test "a table with no fields only ever gives its first row's outcome" {
-  (rules, question) = case_of([], [decline([]), approve([])])
-  expect suggest(rules, question) == :complete([])
-  expect suggest(rules, Question { ..question, wanted: "decline" }) == :already_wanted
+  (table, question) = case_of([], [decline([]), approve([])])
+  expect suggest(table, question) == :complete([])
+  expect suggest(table, Question { ..question, wanted: "decline" }) == :already_wanted
 }
 
 test "a question has to fit its table" {

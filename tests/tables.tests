@@ -61,13 +61,13 @@ test "a problem's message names what's at fault" {
 
 // Returns why the input is refused, either for a question or for the table's outcome.
 fn refusal(fields: [Field], input: Input, is_question: Bool) -> Text? {
-  rules = Table.new(fields, [Row { outcome: "yes" }])
+  table = Table.new(fields, [Row { outcome: "yes" }])
   freedoms = Map.of(fields, field => (field.name, Freedom.fixed))
   {
     if is_question {
-      _ = suggest(rules, Question { input, wanted: "yes", freedoms })
+      _ = suggest(table, Question { input, wanted: "yes", freedoms })
     } else {
-      _ = rules.outcome(input)
+      _ = table.outcome(input)
     }
   } catch problem {
     return "{problem}"

@@ -3,8 +3,8 @@ import whatif { suggest }
 import ./cases { area_and_job, fewer_moves, staircase, term, way_lines }
 
 test "without different ways, a staircase gives near copies" {
-  (rules, question) = staircase()
-  :complete(found) = suggest(rules, question) else panic("the budget is ample")
+  (table, question) = staircase()
+  :complete(found) = suggest(table, question) else panic("the budget is ample")
   expect found.map(suggestion => Int(suggestion.cost)) == [12_000, 12_100, 12_200]
 }
 

@@ -2,25 +2,25 @@ part of advice
 
 // A question, beside the same question in the search's terms.
 pub spec data Terms {
-  rules: Table,
+  table: Table,
   question: Question,
   by_moves: Bool,
   axes: List<Axis>,
-  marked: List<Rule>,
+  rules: List<Rule>,
 }
 
 pub spec fn Terms.are_faithful(self) -> Bool {
-  are_axes_for(@rules, @question, @axes)
-    and @marked.size == @rules.rows.size
-    and every at, rule in @marked {
-      identical(rule.region, @rules.regions[at])
-        and rule.is_wanted == (@rules.rows[at].outcome == @question.wanted)
+  are_axes_for(@table, @question, @axes)
+    and @rules.size == @table.rows.size
+    and every at, rule in @rules {
+      identical(rule.region, @table.regions[at])
+        and rule.is_wanted == (@table.rows[at].outcome == @question.wanted)
     }
 }
 
-spec fn are_axes_for(rules: Table, question: Question, axes: [Axis]) -> Bool {
-  axes.size == rules.domains.size
-    and every field, domain in rules.domains { is_axis_for(domain, question, axes[field]) }
+spec fn are_axes_for(table: Table, question: Question, axes: [Axis]) -> Bool {
+  axes.size == table.domains.size
+    and every field, domain in table.domains { is_axis_for(domain, question, axes[field]) }
 }
 
 spec fn is_axis_for(domain: Domain, question: Question, axis: Axis) -> Bool {
@@ -41,13 +41,13 @@ spec fn is_axis_for(domain: Domain, question: Question, axis: Axis) -> Bool {
 }
 
 // Whether the suggestion has the way's cost, and a change for each of its moves.
-pub spec fn describes(rules: Table, axes: [Axis], suggestion: Suggestion, way: Way) -> Bool {
+pub spec fn describes(table: Table, axes: [Axis], suggestion: Suggestion, way: Way) -> Bool {
   suggestion.cost == way.effort.cost
     and suggestion.changes.size == way.moves.size
     and every at, change in suggestion.changes {
       move = way.moves[at]
       move.field < axes.size
-        and rules.domains.get(move.field) is some(domain)
+        and table.domains.get(move.field) is some(domain)
         and change.field == domain.name
         and domain.kind.has(change.from)
         and domain.kind.place(change.from) == axes[move.field].start
@@ -60,26 +60,26 @@ pub spec fn describes(rules: Table, axes: [Axis], suggestion: Suggestion, way: W
 // terms.
 spec fn Terms.translate(self, ways: [Way], suggestions: [Suggestion]) -> Bool {
   @are_faithful()
-    and are_best(@axes, @by_moves, @marked, ways)
+    and are_best(@axes, @by_moves, @rules, ways)
     and suggestions.size == ways.size
-    and every at, suggestion in suggestions { describes(@rules, @axes, suggestion, ways[at]) }
+    and every at, suggestion in suggestions { describes(@table, @axes, suggestion, ways[at]) }
 }
 
 proof fn suggestions_are_sound(terms: Terms, ways: [Way], suggestions: [Suggestion]) {
-  spec rules = terms.rules
+  spec table = terms.table
   spec question = terms.question
 
   require terms.translate(ways, suggestions)
 
-  claim are_sound(rules, question, suggestions)
+  claim are_sound(table, question, suggestions)
 
   changes_reach_points(terms, ways, suggestions)
   prove every at, way in ways {
     every reached: Input {
-      if stands_for(rules.domains, way.point, reached) {
-        would_work(rules, question, reached)
-          and way.effort.cost == cost_to(rules, question, reached)
-          and is_least(rules, question, reached)
+      if stands_for(table.domains, way.point, reached) {
+        would_work(table, question, reached)
+          and way.effort.cost == cost_to(table, question, reached)
+          and is_least(table, question, reached)
       }
     }
   } by {
@@ -91,9 +91,9 @@ proof fn suggestions_are_sound(terms: Terms, ways: [Way], suggestions: [Suggesti
     every i in 0..j {
       every first: Input {
         every second: Input {
-          if stands_for(rules.domains, ways[i].point, first)
-              and stands_for(rules.domains, ways[j].point, second) {
-            comes_before(rules, question, first, second)
+          if stands_for(table.domains, ways[i].point, first)
+              and stands_for(table.domains, ways[j].point, second) {
+            comes_before(table, question, first, second)
           }
         }
       }
@@ -104,20 +104,20 @@ proof fn suggestions_are_sound(terms: Terms, ways: [Way], suggestions: [Suggesti
 }
 
 proof fn suggestions_are_different(terms: Terms, ways: [Way], suggestions: [Suggestion]) {
-  spec rules = terms.rules
+  spec table = terms.table
 
   require terms.translate(ways, suggestions)
 
-  claim if terms.by_moves { are_different(rules, terms.question, suggestions) }
+  claim if terms.by_moves { are_different(table, terms.question, suggestions) }
 
   changes_reach_points(terms, ways, suggestions)
   prove every j in 0..ways.size {
     every i in 0..j {
       every first: Input {
         every second: Input {
-          if stands_for(rules.domains, ways[i].point, first)
-              and stands_for(rules.domains, ways[j].point, second) {
-            not is_repeat(rules, terms.question, terms.by_moves, second, first)
+          if stands_for(table.domains, ways[i].point, first)
+              and stands_for(table.domains, ways[j].point, second) {
+            not is_repeat(table, terms.question, terms.by_moves, second, first)
           }
         }
       }
@@ -130,11 +130,11 @@ proof fn suggestions_are_different(terms: Terms, ways: [Way], suggestions: [Sugg
 proof fn changes_are_fair(terms: Terms, ways: [Way], suggestions: [Suggestion]) {
   require terms.translate(ways, suggestions)
   claim every suggestion in suggestions {
-    are_fair(terms.rules, terms.question, suggestion.changes)
+    are_fair(terms.table, terms.question, suggestion.changes)
   }
 
   prove every at, suggestion in suggestions {
-    are_fair(terms.rules, terms.question, suggestion.changes)
+    are_fair(terms.table, terms.question, suggestion.changes)
   } by {
     way_is_fair(terms, ways[at], suggestion)
   }
@@ -142,25 +142,25 @@ proof fn changes_are_fair(terms: Terms, ways: [Way], suggestions: [Suggestion]) 
 
 pub proof fn way_is_fair(terms: Terms, way: Way, suggestion: Suggestion) {
   require terms.are_faithful(), way.is_true(terms.axes)
-  require describes(terms.rules, terms.axes, suggestion, way)
-  claim are_fair(terms.rules, terms.question, suggestion.changes)
+  require describes(terms.table, terms.axes, suggestion, way)
+  claim are_fair(terms.table, terms.question, suggestion.changes)
 
-  prove every field, domain in terms.rules.domains {
-    meaning.field_number(terms.rules, domain.name) == field
+  prove every field, domain in terms.table.domains {
+    meaning.field_number(terms.table, domain.name) == field
   }
 }
 
 proof fn first_is_cheapest(terms: Terms, ways: [Way], suggestions: [Suggestion]) {
-  spec rules = terms.rules
+  spec table = terms.table
 
   require terms.translate(ways, suggestions)
 
   claim every other: Input {
-    if suggestions.size > 0 and would_work(rules, terms.question, other) {
-      suggestions[0].cost <= cost_to(rules, terms.question, other)
+    if suggestions.size > 0 and would_work(table, terms.question, other) {
+      suggestions[0].cost <= cost_to(table, terms.question, other)
     }
   } by {
-    point = point_of(rules, other)
+    point = point_of(table, other)
     point_is_faithful(terms, other)
     terms_agree(terms, point, other)
     prove weight_of(terms.axes, ways[0].point) <= weight_of(terms.axes, point)
@@ -171,18 +171,18 @@ proof fn first_is_cheapest(terms: Terms, ways: [Way], suggestions: [Suggestion])
 }
 
 proof fn nothing_is_missed(terms: Terms, ways: [Way], suggestions: [Suggestion], is_all: Bool) {
-  spec rules = terms.rules
+  spec table = terms.table
   spec question = terms.question
 
   require terms.translate(ways, suggestions)
-  require not is_all or search.are_all(terms.axes, terms.by_moves, terms.marked, ways)
+  require not is_all or search.are_all(terms.axes, terms.by_moves, terms.rules, ways)
 
-  claim miss_nothing(rules, question, terms.by_moves, suggestions, is_all)
+  claim miss_nothing(table, question, terms.by_moves, suggestions, is_all)
 
   prove every other: Input {
-    if would_work(rules, question, other) {
-      repeats_one(rules, question, terms.by_moves, suggestions, other)
-        or (not is_all and is_no_easier(rules, question, suggestions, other))
+    if would_work(table, question, other) {
+      repeats_one(table, question, terms.by_moves, suggestions, other)
+        or (not is_all and is_no_easier(table, question, suggestions, other))
     }
   } by {
     other_is_not_missed(terms, ways, suggestions, other)
@@ -191,25 +191,25 @@ proof fn nothing_is_missed(terms: Terms, ways: [Way], suggestions: [Suggestion],
 
 // An input that works stands for a point that either repeats a way, or is left to find.
 proof fn other_is_not_missed(terms: Terms, ways: [Way], suggestions: [Suggestion], other: Input) {
-  spec rules = terms.rules
+  spec table = terms.table
   spec question = terms.question
   spec axes = terms.axes
 
-  require terms.translate(ways, suggestions), would_work(rules, question, other)
+  require terms.translate(ways, suggestions), would_work(table, question, other)
 
-  claim repeats_one(rules, question, terms.by_moves, suggestions, other)
-    or (not search.are_all(axes, terms.by_moves, terms.marked, ways)
-      and is_no_easier(rules, question, suggestions, other))
+  claim repeats_one(table, question, terms.by_moves, suggestions, other)
+    or (not search.are_all(axes, terms.by_moves, terms.rules, ways)
+      and is_no_easier(table, question, suggestions, other))
 
-  point = point_of(rules, other)
+  point = point_of(table, other)
   point_is_faithful(terms, other)
   changes_reach_points(terms, ways, suggestions)
   prove every at, suggestion in suggestions {
     every reached: Input {
       if lead_to(question.input, suggestion.changes, reached) {
-        is_repeat(rules, question, terms.by_moves, other, reached)
+        is_repeat(table, question, terms.by_moves, other, reached)
             == repeats(axes, terms.by_moves, point, ways[at].point)
-          and is_no_harder(rules, question, reached, other)
+          and is_no_harder(table, question, reached, other)
             == (weight_of(axes, ways[at].point) <= weight_of(axes, point))
       }
     }
@@ -219,9 +219,9 @@ proof fn other_is_not_missed(terms: Terms, ways: [Way], suggestions: [Suggestion
   }
 
   if is_left(axes, terms.by_moves, ways, point) {
-    search.left_is_no_lighter(axes, terms.by_moves, terms.marked, ways, point)
+    search.left_is_no_lighter(axes, terms.by_moves, terms.rules, ways, point)
   } else {
-    search.repeat_is_no_lighter(axes, terms.by_moves, terms.marked, ways, point)
+    search.repeat_is_no_lighter(axes, terms.by_moves, terms.rules, ways, point)
   }
 }
 
@@ -230,7 +230,7 @@ proof fn changes_reach_points(terms: Terms, ways: [Way], suggestions: [Suggestio
   claim every at, suggestion in suggestions {
     every reached: Input {
       if lead_to(terms.question.input, suggestion.changes, reached) {
-        stands_for(terms.rules.domains, ways[at].point, reached)
+        stands_for(terms.table.domains, ways[at].point, reached)
       }
     }
   } by {
@@ -241,51 +241,51 @@ proof fn changes_reach_points(terms: Terms, ways: [Way], suggestions: [Suggestio
 pub proof fn changes_reach_point(terms: Terms, way: Way, suggestion: Suggestion, reached: Input) {
   require terms.are_faithful(),
     way.is_true(terms.axes),
-    describes(terms.rules, terms.axes, suggestion, way)
+    describes(terms.table, terms.axes, suggestion, way)
   require lead_to(terms.question.input, suggestion.changes, reached)
-  claim stands_for(terms.rules.domains, way.point, reached)
+  claim stands_for(terms.table.domains, way.point, reached)
 }
 
 // What the search says of a point is true of the input that it stands for.
 pub proof fn terms_agree(terms: Terms, point: [Int], input: Input) {
-  spec rules = terms.rules
+  spec table = terms.table
   spec question = terms.question
 
-  require terms.are_faithful(), stands_for(rules.domains, point, input)
+  require terms.are_faithful(), stands_for(table.domains, point, input)
 
-  claim is_in_reach(terms.axes, point) == is_possible(rules, question, input)
-  claim wins(terms.marked, point) == gives(rules.rows, input, question.wanted)
-  claim steps_of(terms.axes, point) == steps_to(rules, question, input)
+  claim is_in_reach(terms.axes, point) == is_possible(table, question, input)
+  claim wins(terms.rules, point) == gives(table.rows, input, question.wanted)
+  claim steps_of(terms.axes, point) == steps_to(table, question, input)
   claim if is_in_reach(terms.axes, point) {
-    price_of(terms.axes, point) == cost_to(rules, question, input)
+    price_of(terms.axes, point) == cost_to(table, question, input)
   }
 
-  prove every field, domain in rules.domains {
+  prove every field, domain in table.domains {
     terms.axes[field].steps(point[field]) == field_steps(domain, question, input)
   }
 
   prove if is_in_reach(terms.axes, point) {
-    every field, domain in rules.domains {
+    every field, domain in table.domains {
       terms.axes[field].price(point[field]) == field_cost(domain, question, input)
     }
   }
 
-  prove every at, rule in terms.marked {
-    rule.region.holds(point) == rules.rows[at].applies_to(input)
+  prove every at, rule in terms.rules {
+    rule.region.holds(point) == table.rows[at].applies_to(input)
   }
 }
 
-pub spec fn point_of(rules: Table, input: Input) -> [Int] {
-  rules.domains.map(domain => place_in(domain, input))
+pub spec fn point_of(table: Table, input: Input) -> [Int] {
+  table.domains.map(domain => place_in(domain, input))
 }
 
 proof fn point_is_faithful(terms: Terms, input: Input) {
-  spec point = point_of(terms.rules, input)
+  spec point = point_of(terms.table, input)
 
-  require terms.are_faithful(), would_work(terms.rules, terms.question, input)
+  require terms.are_faithful(), would_work(terms.table, terms.question, input)
 
-  claim stands_for(terms.rules.domains, point, input)
-  claim is_in_reach(terms.axes, point) and wins(terms.marked, point)
+  claim stands_for(terms.table.domains, point, input)
+  claim is_in_reach(terms.axes, point) and wins(terms.rules, point)
 }
 
 proof fn comparisons_agree(
@@ -295,14 +295,14 @@ proof fn comparisons_agree(
   far_point: [Int],
   far: Input,
 ) {
-  spec rules = terms.rules
+  spec table = terms.table
   spec axes = terms.axes
 
   require terms.are_faithful(), is_in_reach(axes, near_point), is_in_reach(axes, far_point)
-  require stands_for(rules.domains, near_point, near), stands_for(rules.domains, far_point, far)
+  require stands_for(table.domains, near_point, near), stands_for(table.domains, far_point, far)
 
-  claim asks_for_all(rules, terms.question, far, near) == includes(axes, far_point, near_point)
-  claim is_no_harder(rules, terms.question, near, far)
+  claim asks_for_all(table, terms.question, far, near) == includes(axes, far_point, near_point)
+  claim is_no_harder(table, terms.question, near, far)
     == (weight_of(axes, near_point) <= weight_of(axes, far_point))
 
   terms_agree(terms, near_point, near)
@@ -314,43 +314,43 @@ proof fn comparisons_agree(
 
 proof fn repeats_agree(terms: Terms, near_point: [Int], near: Input, far_point: [Int], far: Input) {
   require terms.are_faithful()
-  require stands_for(terms.rules.domains, near_point, near),
-    stands_for(terms.rules.domains, far_point, far)
-  claim is_repeat(terms.rules, terms.question, terms.by_moves, far, near)
+  require stands_for(terms.table.domains, near_point, near),
+    stands_for(terms.table.domains, far_point, far)
+  claim is_repeat(terms.table, terms.question, terms.by_moves, far, near)
     == repeats(terms.axes, terms.by_moves, far_point, near_point)
 }
 
 proof fn ways_are_in_order(terms: Terms, ways: [Way], i: Int, j: Int, first: Input, second: Input) {
   require terms.are_faithful(),
-    are_best(terms.axes, terms.by_moves, terms.marked, ways),
+    are_best(terms.axes, terms.by_moves, terms.rules, ways),
     0 <= i < j < ways.size
-  require stands_for(terms.rules.domains, ways[i].point, first)
-  require stands_for(terms.rules.domains, ways[j].point, second)
-  claim comes_before(terms.rules, terms.question, first, second)
+  require stands_for(terms.table.domains, ways[i].point, first)
+  require stands_for(terms.table.domains, ways[j].point, second)
+  claim comes_before(terms.table, terms.question, first, second)
 
-  search.best_are_in_order(terms.axes, terms.by_moves, terms.marked, ways, i, j)
+  search.best_are_in_order(terms.axes, terms.by_moves, terms.rules, ways, i, j)
   comparisons_agree(terms, ways[i].point, first, ways[j].point, second)
   comparisons_agree(terms, ways[j].point, second, ways[i].point, first)
 }
 
 proof fn way_is_least(terms: Terms, ways: [Way], at: Int, reached: Input) {
-  spec rules = terms.rules
+  spec table = terms.table
 
   require terms.are_faithful(),
-    are_best(terms.axes, terms.by_moves, terms.marked, ways),
+    are_best(terms.axes, terms.by_moves, terms.rules, ways),
     0 <= at < ways.size
-  require stands_for(rules.domains, ways[at].point, reached)
+  require stands_for(table.domains, ways[at].point, reached)
 
-  claim is_least(rules, terms.question, reached)
+  claim is_least(table, terms.question, reached)
 
   prove every other: Input {
-    if would_work(rules, terms.question, other)
-        and asks_for_all(rules, terms.question, reached, other) {
-      every domain in rules.domains { other.get(domain.name) == reached.get(domain.name) }
+    if would_work(table, terms.question, other)
+        and asks_for_all(table, terms.question, reached, other) {
+      every domain in table.domains { other.get(domain.name) == reached.get(domain.name) }
     }
   } by {
     point_is_faithful(terms, other)
-    comparisons_agree(terms, point_of(rules, other), other, ways[at].point, reached)
-    search.best_is_least(terms.axes, terms.by_moves, terms.marked, ways, at, point_of(rules, other))
+    comparisons_agree(terms, point_of(table, other), other, ways[at].point, reached)
+    search.best_is_least(terms.axes, terms.by_moves, terms.rules, ways, at, point_of(table, other))
   }
 }

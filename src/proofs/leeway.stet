@@ -10,13 +10,13 @@ spec data Translation {
 }
 
 spec fn Translation.is_faithful(self) -> Bool {
-  rules = @terms.rules
+  table = @terms.table
   @terms.are_faithful()
-    and fits(rules, @terms.question)
+    and fits(table, @terms.question)
     and are_rooms(@terms.axes, @target, @sets)
-    and all_win(@terms.marked, @sets)
-    and describe(rules, @terms.axes, @target, @sets, @rooms, rules.domains.size)
-    and every field, domain in rules.domains {
+    and all_win(@terms.rules, @sets)
+    and describe(table, @terms.axes, @target, @sets, @rooms, table.domains.size)
+    and every field, domain in table.domains {
       suggested(@terms.question, @changes, domain.name) is some(to)
         and domain.kind.has(to)
         and domain.kind.place(to) == @target[field]
@@ -31,21 +31,21 @@ spec fn is_axis_in(domain: Domain, axis: Axis) -> Bool {
 
 // Whether there's a room for each of the first few fields that the target moves, and no other.
 spec fn describe(
-  rules: Table,
+  table: Table,
   axes: [Axis],
   target: [Int],
   sets: [IntSet],
   rooms: [Room],
   count: Int,
 ) -> Bool {
-  rules.domains.size == axes.size == target.size == sets.size
-    and (every room in rooms { field_number(rules, room.field) < count })
+  table.domains.size == axes.size == target.size == sets.size
+    and (every room in rooms { field_number(table, room.field) < count })
     and (every j in 0..rooms.size {
       every i in 0..j {
-        field_number(rules, rooms[i].field) < field_number(rules, rooms[j].field)
+        field_number(table, rooms[i].field) < field_number(table, rooms[j].field)
       }
     })
-    and every field, domain in rules.domains {
+    and every field, domain in table.domains {
       is_described = field < count and target[field] != axes[field].start
       (is_described == any room in rooms { room.field == domain.name }) and every room in rooms {
         room.field != domain.name
@@ -63,12 +63,12 @@ spec fn is_extent_of(domain: Domain, axis: Axis, target: Int, set: IntSet, exten
 
 proof fn rooms_fit_changes(found: Translation) {
   require found.is_faithful()
-  claim are_rooms_for(found.terms.rules, found.terms.question, found.changes, found.rooms)
+  claim are_rooms_for(found.terms.table, found.terms.question, found.changes, found.rooms)
 }
 
 proof fn picks_agree(found: Translation) {
   require found.is_faithful()
-  claim every field, domain in found.terms.rules.domains {
+  claim every field, domain in found.terms.table.domains {
     every value: Value {
       may_pick(found.terms.question, found.rooms, domain, value)
         == (domain.kind.has(value) and found.sets[field].holds(domain.kind.place(value)))
@@ -77,18 +77,18 @@ proof fn picks_agree(found: Translation) {
 }
 
 proof fn picks_work(found: Translation) {
-  spec rules = found.terms.rules
+  spec table = found.terms.table
   spec question = found.terms.question
 
   require found.is_faithful()
 
   claim every other: Input {
-    if is_pick(rules, question, found.rooms, other) { would_work(rules, question, other) }
+    if is_pick(table, question, found.rooms, other) { would_work(table, question, other) }
   } by {
-    point = point_of(rules, other)
+    point = point_of(table, other)
     picks_agree(found)
-    prove stands_for(rules.domains, point, other) and is_in_box(found.sets, point)
-    prove is_in_reach(found.terms.axes, point) and wins(found.terms.marked, point)
+    prove stands_for(table.domains, point, other) and is_in_box(found.sets, point)
+    prove is_in_reach(found.terms.axes, point) and wins(found.terms.rules, point)
     terms_agree(found.terms, point, other)
   }
 }
@@ -98,16 +98,16 @@ proof fn rooms_are_largest(found: Translation) {
 
   require found.is_faithful()
   require every field in 0..terms.axes.size {
-    is_full(terms.axes, terms.marked, found.target, found.sets, field)
+    is_full(terms.axes, terms.rules, found.target, found.sets, field)
   }
 
-  claim are_largest(terms.rules, terms.question, found.changes, found.rooms)
+  claim are_largest(terms.table, terms.question, found.changes, found.rooms)
 
-  prove every field, domain in terms.rules.domains {
+  prove every field, domain in terms.table.domains {
     every value: Value {
       if lies_onward(terms.question, found.changes, domain, value)
           and not may_pick(terms.question, found.rooms, domain, value) {
-        is_kept_out(terms.rules, terms.question, found.changes, found.rooms, field, value)
+        is_kept_out(terms.table, terms.question, found.changes, found.rooms, field, value)
       }
     }
   } by {
@@ -115,8 +115,8 @@ proof fn rooms_are_largest(found: Translation) {
     onward_agrees(found, field, value)
     prove every point: List<Int> {
       if widening.is_trial(terms.axes, found.target, found.sets, field, position, point)
-          and not wins(terms.marked, point) {
-        is_kept_out(terms.rules, terms.question, found.changes, found.rooms, field, value)
+          and not wins(terms.rules, point) {
+        is_kept_out(terms.table, terms.question, found.changes, found.rooms, field, value)
       }
     } by {
       point_keeps_out(found, field, value, point)
@@ -126,7 +126,7 @@ proof fn rooms_are_largest(found: Translation) {
 
 // A field that the question lets move at all can go on to its limit.
 proof fn onward_agrees(found: Translation, field: Int, value: Value) {
-  spec domains = found.terms.rules.domains
+  spec domains = found.terms.table.domains
 
   require found.is_faithful(), 0 <= field < domains.size
   require lies_onward(found.terms.question, found.changes, domains[field], value)
@@ -137,9 +137,9 @@ proof fn onward_agrees(found: Translation, field: Int, value: Value) {
 // A losing point stands for an input that doesn't get the outcome.
 proof fn point_keeps_out(found: Translation, field: Int, value: Value, point: [Int]) {
   spec terms = found.terms
-  spec domains = found.terms.rules.domains
+  spec domains = found.terms.table.domains
 
-  require found.is_faithful(), 0 <= field < domains.size, not wins(terms.marked, point)
+  require found.is_faithful(), 0 <= field < domains.size, not wins(terms.rules, point)
   require lies_onward(terms.question, found.changes, domains[field], value)
   require widening.is_trial(
     terms.axes,
@@ -150,30 +150,30 @@ proof fn point_keeps_out(found: Translation, field: Int, value: Value, point: [I
     point,
   )
 
-  claim is_kept_out(terms.rules, terms.question, found.changes, found.rooms, field, value)
+  claim is_kept_out(terms.table, terms.question, found.changes, found.rooms, field, value)
 
   prove every at, domain in domains { domain.low <= point[at] <= domain.high }
-  other = input_at(terms.rules, terms.question.input, point)
+  other = input_at(terms.table, terms.question.input, point)
   prove stands_for(domains, point, other)
   terms_agree(terms, point, other)
   picks_agree(found)
-  prove is_trial(terms.rules, terms.question, found.changes, found.rooms, field, value, other)
+  prove is_trial(terms.table, terms.question, found.changes, found.rooms, field, value, other)
 }
 
 // Returns the input with each field set to the point's value. Only proofs use this, but a spec
 // function can't edit a Map.
-internal fn input_at(rules: Table, input: Input, point: [Int]) -> Input {
-  proved require rules.takes(input) and point.size == rules.domains.size
-  proved require every at, domain in rules.domains { domain.low <= point[at] <= domain.high }
-  claim stands_for(rules.domains, point, result)
+internal fn input_at(table: Table, input: Input, point: [Int]) -> Input {
+  proved require table.takes(input) and point.size == table.domains.size
+  proved require every at, domain in table.domains { domain.low <= point[at] <= domain.high }
+  claim stands_for(table.domains, point, result)
   claim never panics
   claim terminates
 
   var changed = input
-  for done, domain in rules.domains {
+  for done, domain in table.domains {
     invariant changed.size == input.size
-      and every other in rules.domains { changed.has(other.name) }
-    invariant stands_for(rules.domains[..done], point[..done], changed)
+      and every other in table.domains { changed.has(other.name) }
+    invariant stands_for(table.domains[..done], point[..done], changed)
 
     edit value = changed.get(domain.name) else panic("the input has each field")
     value = domain.value_at(point[done])

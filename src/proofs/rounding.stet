@@ -73,35 +73,35 @@ proof fn advancing_leaves_less(axes: [Axis], goal: [Int], before: [Int], after: 
 }
 
 spec fn are_round_places(terms: Terms, units: Units, exact: Input, goal: [Int]) -> Bool {
-  goal.size == terms.rules.domains.size and every field, domain in terms.rules.domains {
+  goal.size == terms.table.domains.size and every field, domain in terms.table.domains {
     goal[field] == round_place(terms.question, units, domain, exact)
   }
 }
 
 // A round figure is further the same way, so the question allows it if it allows the exact one.
 proof fn goal_is_allowed(terms: Terms, units: Units, given: Input, exact: [Int], goal: [Int]) {
-  require terms.are_faithful(), stands_for(terms.rules.domains, exact, given)
+  require terms.are_faithful(), stands_for(terms.table.domains, exact, given)
   require is_in_reach(terms.axes, exact), are_round_places(terms, units, given, goal)
   claim is_in_reach(terms.axes, goal) and is_goal_for(terms.axes, exact, goal)
 }
 
 proof fn trials_agree(terms: Terms, point: [Int], input: Input, field: Int, place: Int) {
-  spec rules = terms.rules
+  spec table = terms.table
 
-  require terms.are_faithful(), fits(rules, terms.question), stands_for(rules.domains, point, input)
+  require terms.are_faithful(), fits(table, terms.question), stands_for(table.domains, point, input)
   require is_in_reach(terms.axes, point), 0 <= field < point.size, terms.axes[field].reaches(place)
 
-  claim would_work_with(rules, terms.question, input, field, place)
-    == wins(terms.marked, point.with_item_at(field, place))
+  claim would_work_with(table, terms.question, input, field, place)
+    == wins(terms.rules, point.with_item_at(field, place))
 
   trial = point.with_item_at(field, place)
-  example = input_at(rules, terms.question.input, trial)
+  example = input_at(table, terms.question.input, trial)
   terms_agree(terms, trial, example)
-  prove if wins(terms.marked, trial) { would_work(rules, terms.question, example) }
+  prove if wins(terms.rules, trial) { would_work(table, terms.question, example) }
   prove every other: Input {
-    if would_work(rules, terms.question, other)
-        and every at, domain in rules.domains { meaning.place_in(domain, other) == trial[at] } {
-      wins(terms.marked, trial)
+    if would_work(table, terms.question, other)
+        and every at, domain in table.domains { meaning.place_in(domain, other) == trial[at] } {
+      wins(terms.rules, trial)
     }
   } by {
     terms_agree(terms, trial, other)
@@ -109,56 +109,56 @@ proof fn trials_agree(terms: Terms, point: [Int], input: Input, field: Int, plac
 }
 
 proof fn needs_agree(terms: Terms, point: [Int], input: Input) {
-  require terms.are_faithful(), fits(terms.rules, terms.question)
-  require stands_for(terms.rules.domains, point, input), is_in_reach(terms.axes, point)
-  claim has_no_needless_change(terms.rules, terms.question, input)
-    == needs_every_move(terms.axes, terms.marked, point)
+  require terms.are_faithful(), fits(terms.table, terms.question)
+  require stands_for(terms.table.domains, point, input), is_in_reach(terms.axes, point)
+  claim has_no_needless_change(terms.table, terms.question, input)
+    == needs_every_move(terms.axes, terms.rules, point)
 
   prove every field, axis in terms.axes {
-    would_work_with(terms.rules, terms.question, input, field, axis.start)
-      == wins(terms.marked, point.with_item_at(field, axis.start))
+    would_work_with(terms.table, terms.question, input, field, axis.start)
+      == wins(terms.rules, point.with_item_at(field, axis.start))
   } by {
     trials_agree(terms, point, input, field, axis.start)
   }
 }
 
 proof fn groups_agree(terms: Terms, point: [Int], input: Input) {
-  spec rules = terms.rules
+  spec table = terms.table
   spec question = terms.question
 
-  require terms.are_faithful(), fits(rules, question)
-  require stands_for(rules.domains, point, input), is_in_reach(terms.axes, point)
+  require terms.are_faithful(), fits(table, question)
+  require stands_for(table.domains, point, input), is_in_reach(terms.axes, point)
 
-  claim has_no_needless_group(rules, question, input)
-    == needs_every_group(terms.axes, terms.marked, point)
+  claim has_no_needless_group(table, question, input)
+    == needs_every_group(terms.axes, terms.rules, point)
 
   prove every part: List<Int> {
-    if has_no_needless_group(rules, question, input)
+    if has_no_needless_group(table, question, input)
         and has_only_dropped(terms.axes, point, part)
-        and wins(terms.marked, part) {
+        and wins(terms.rules, part) {
       part == point
     }
   } by {
-    example = input_at(rules, question.input, part)
+    example = input_at(table, question.input, part)
     terms_agree(terms, part, example)
-    prove would_work(rules, question, example)
+    prove would_work(table, question, example)
   }
 
   prove every other: Input {
-    if needs_every_group(terms.axes, terms.marked, point)
-        and would_work(rules, question, other)
-        and every domain in rules.domains {
+    if needs_every_group(terms.axes, terms.rules, point)
+        and would_work(table, question, other)
+        and every domain in table.domains {
           meaning.place_in(domain, other) == meaning.place_in(domain, input)
             or meaning.place_in(domain, other) == meaning.place_in(domain, question.input)
         } {
-      every domain in rules.domains {
+      every domain in table.domains {
         meaning.place_in(domain, other) == meaning.place_in(domain, input)
       }
     }
   } by {
-    part = point_of(rules, other)
+    part = point_of(table, other)
     terms_agree(terms, part, other)
-    prove has_only_dropped(terms.axes, point, part) and wins(terms.marked, part)
+    prove has_only_dropped(terms.axes, point, part) and wins(terms.rules, part)
     prove part == point
   }
 }
@@ -172,35 +172,35 @@ proof fn settled_is_rounding(
   goal: [Int],
   point: [Int],
 ) {
-  spec rules = terms.rules
+  spec table = terms.table
   spec question = terms.question
 
-  require terms.are_faithful(), fits(rules, question), are_round_places(terms, units, given, goal)
-  require stands_for(rules.domains, exact, given), stands_for(rules.domains, point, shown)
+  require terms.are_faithful(), fits(table, question), are_round_places(terms, units, given, goal)
+  require stands_for(table.domains, exact, given), stands_for(table.domains, point, shown)
   require is_in_reach(terms.axes, goal), is_in_reach(terms.axes, point)
-  require is_settled(terms.axes, terms.marked, exact, goal, point)
+  require is_settled(terms.axes, terms.rules, exact, goal, point)
 
-  claim is_rounding(rules, question, units, given, shown)
+  claim is_rounding(table, question, units, given, shown)
   claim move_count(terms.axes, point) > most_grouped
-    or has_no_needless_group(rules, question, shown)
+    or has_no_needless_group(table, question, shown)
 
   terms_agree(terms, point, shown)
   needs_agree(terms, point, shown)
   groups_agree(terms, point, shown)
   prove every field, place in goal {
-    would_work_with(rules, question, shown, field, place)
-      == wins(terms.marked, point.with_item_at(field, place))
+    would_work_with(table, question, shown, field, place)
+      == wins(terms.rules, point.with_item_at(field, place))
   } by {
     trials_agree(terms, point, shown, field, place)
   }
 
   prove every round: Input {
-    if would_work(rules, question, round) and every field, domain in rules.domains {
+    if would_work(table, question, round) and every field, domain in table.domains {
       meaning.place_in(domain, round) == goal[field]
     } {
-      wins(terms.marked, goal)
-        and has_no_needless_group(rules, question, round)
-          == needs_every_group(terms.axes, terms.marked, goal)
+      wins(terms.rules, goal)
+        and has_no_needless_group(table, question, round)
+          == needs_every_group(terms.axes, terms.rules, goal)
     }
   } by {
     // An input with all the round figures is one that the goal stands for.

@@ -47,7 +47,7 @@ pub fn Dimension.passes(self, test: Test, digit: Int) -> Bool {
   }
 }
 
-pub fn Case.rules(self) -> Table {
+pub fn Case.table(self) -> Table {
   Table.new(@dimensions.map(dimension => dimension.field()), @rows)
 }
 

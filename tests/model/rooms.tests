@@ -57,21 +57,21 @@ fn Case.rooms_of(self, point: [Int], picks: [List<Int>]) -> List<Room> {
 
 // Returns whether an earlier room left less for a later one.
 fn compare_rooms(case: Case, point: [Int]) -> Bool {
-  (rules, question, suggestion) = (case.rules(), case.question(), case.by_hand(point))
+  (table, question, suggestion) = (case.table(), case.question(), case.by_hand(point))
   if case.plan(point) is none {
-    expect rooms(rules, question, suggestion) fails :change_not_allowed(_)
+    expect rooms(table, question, suggestion) fails :change_not_allowed(_)
     return false
   } else if not case.works(point) {
-    expect rooms(rules, question, suggestion) fails :outcome_not_reached("yes")
+    expect rooms(table, question, suggestion) fails :outcome_not_reached("yes")
     return false
   }
 
   picks = case.full_rooms(point)
   full = case.rooms_of(point, picks)
   least = case.rooms_of(point, point.map(digit => List.filled(1, digit)))
-  expect rooms(rules, question, suggestion) == :complete(full)
+  expect rooms(table, question, suggestion) == :complete(full)
   for budget in [0, 1, 2, 3, 5, 8, 13] {
-    match rooms(rules, question, suggestion, budget) {
+    match rooms(table, question, suggestion, budget) {
       :complete(found) => expect found == full
       :out_of_budget(found) => {
         expect found.size == full.size

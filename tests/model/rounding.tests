@@ -47,16 +47,16 @@ fn Case.shorter(self, point: [Int]) -> List<Plan> {
 
 // Returns what became of the suggestion. Where the rules leave a choice of answers, any will do.
 fn compare_rounding(case: Case, point: [Int], units: Units) -> Text {
-  (rules, question, suggestion) = (case.rules(), case.question(), case.by_hand(point))
+  (table, question, suggestion) = (case.table(), case.question(), case.by_hand(point))
   if case.plan(point) is none {
-    expect rounded(rules, question, suggestion, units) fails :change_not_allowed(_)
+    expect rounded(table, question, suggestion, units) fails :change_not_allowed(_)
     return "refused"
   } else if not case.works(point) {
-    expect rounded(rules, question, suggestion, units) fails :outcome_not_reached("yes")
+    expect rounded(table, question, suggestion, units) fails :outcome_not_reached("yes")
     return "refused"
   }
 
-  found = rounded(rules, question, suggestion, units)
+  found = rounded(table, question, suggestion, units)
   reached = found.applied_to(question.input)
   shown = case.dimensions.map(dimension => {
     dimension.digits().find_where(digit => dimension.value(digit) == reached[dimension.name])
@@ -65,8 +65,8 @@ fn compare_rounding(case: Case, point: [Int], units: Units) -> Text {
 
   expect case.plan(shown)?.suggestion == found
   expect case.works(shown) and case.needs_every_change(shown) and case.shorter(shown).is_empty()
-  expect rooms(rules, question, found) is :complete(_)
-  expect rounded(rules, question, found, units) == found
+  expect rooms(table, question, found) is :complete(_)
+  expect rounded(table, question, found, units) == found
 
   round = case.walked(point, units)
   if case.works(round) and case.needs_every_change(round) {

@@ -34,10 +34,10 @@ fn begins_with(all: [Plan], found: [Suggestion]) -> Bool {
 }
 
 fn compare_suggestions(case: Case, all: [Plan]) {
-  (rules, question) = (case.rules(), case.question())
+  (table, question) = (case.table(), case.question())
   for count in [1, 3, most_points] {
     for budget in [0, 1, 2, 3, 5, 8, 13, 100_000] {
-      match suggest(rules, question, count, budget) {
+      match suggest(table, question, count, budget) {
         :already_wanted => expect case.works(case.start)
         :complete(found) => {
           expect not case.works(case.start)
@@ -85,22 +85,22 @@ test "a fixed run of tables has the model's suggestions, and includes hard, hope
 test "one more try finds at most one more suggestion, and changes no earlier one" (seed: u32) {
   var rng = random.new(seed)
   case = random_case(edit rng, random_dimensions(edit rng))
-  (rules, question) = (case.rules(), case.question())
-  unlimited = suggest(rules, question, count: 5, budget: Int.max_value())
+  (table, question) = (case.table(), case.question())
+  unlimited = suggest(table, question, count: 5, budget: Int.max_value())
   :complete(all) = unlimited else {
     expect unlimited == :already_wanted
     return
   }
 
   var budget = 0, known = 0
-  while suggest(rules, question, 5, budget) is :out_of_budget(found) {
+  while suggest(table, question, 5, budget) is :out_of_budget(found) {
     expect found == all[..found.size] and known <= found.size <= min(known + 1, budget)
     known = found.size
     budget += 1
   }
 
   expect all.size <= known + 1
-  expect suggest(rules, question, 5, budget) == unlimited
+  expect suggest(table, question, 5, budget) == unlimited
 }
 
 test "the order in which a question lists its fields doesn't change the answer" (seed: u32) {
@@ -115,7 +115,7 @@ test "the order in which a question lists its fields doesn't change the answer" 
     shuffled.freedoms[dimension.name] = question.freedoms[dimension.name]
   }
 
-  expect suggest(case.rules(), shuffled, count: 9) == suggest(case.rules(), question, count: 9)
+  expect suggest(case.table(), shuffled, count: 9) == suggest(case.table(), question, count: 9)
 }
 
 test "the order of a row's tests doesn't change the answer, whatever the budget" (seed: u32) {
@@ -124,7 +124,7 @@ test "the order of a row's tests doesn't change the answer, whatever the budget"
   var shuffled = copy case
   for edit row in shuffled.rows { rng.shuffle(edit row.when) }
   for budget in [1, 2, 3, 5, 8, 13, 100_000] {
-    expect suggest(shuffled.rules(), case.question(), 9, budget)
-      == suggest(case.rules(), case.question(), 9, budget)
+    expect suggest(shuffled.table(), case.question(), 9, budget)
+      == suggest(case.table(), case.question(), 9, budget)
   }
 }

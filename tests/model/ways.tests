@@ -19,13 +19,13 @@ fn Case.moves(self, point: [Int]) -> Set<Text> {
 // Each way has to be a cheapest of what's left, which is then all that doesn't make its moves. A
 // tie may go either way and change what follows, so the model goes along with the package's pick.
 fn compare_ways(case: Case) {
-  (rules, question) = (case.rules(), case.question())
+  (table, question) = (case.table(), case.question())
   all = case.working()
     .map(point => (case.plan(point) else panic("it's allowed"), case.moves(point)))
     .sorted_by(((plan, _)) => plan.rank())
   for count in [1, 3, most_points] {
     for budget in [0, 1, 2, 3, 5, 8, 13, 100_000] {
-      answer = suggest(rules, question, count, budget, different_ways: true)
+      answer = suggest(table, question, count, budget, different_ways: true)
       expect (answer == :already_wanted) == case.works(case.start)
       :complete(found) | :out_of_budget(found) = answer else continue
       var left = copy all
@@ -42,7 +42,7 @@ fn compare_ways(case: Case) {
       }
 
       if count == 1 and answer is :complete([_]) {
-        expect answer == suggest(rules, question, count, budget)
+        expect answer == suggest(table, question, count, budget)
       }
     }
   }
@@ -64,8 +64,8 @@ test "a fixed run of tables has the model's different ways, and includes many ne
     case =
       random_case(edit rng, if is_any_shape { random_dimensions(edit rng) } else { five_by_four })
     compare_ways(case)
-    (rules, question) = (case.rules(), case.question())
-    if suggest(rules, question, different_ways: true) != suggest(rules, question) {
+    (table, question) = (case.table(), case.question())
+    if suggest(table, question, different_ways: true) != suggest(table, question) {
       with_copies += 1
     }
   }
