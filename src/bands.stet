@@ -4,43 +4,48 @@
 import ./axis { Axis }
 import ./int_set { IntSet }
 import ./points { is_in_reach }
-import ./region { Region, holds_by_field }
+import ./region { Region, holds_by_field, is_in_any }
 
 // Each pass undoes one level of bands within bands. A contrived table could take a pass for each of
 // its rows, and stopping early only leaves the search more to do.
 const most_passes = 32
 
 // The indexes, in order, of some regions that seem to differ in just this field.
-data Run { field: Size, members: List<Size> }
+data Family { field: Size, members: List<Size> }
 
-// Returns regions that hold the same points in reach, with each run of bands inside one of them.
+// Returns regions that hold the same points in reach, with each family of bands inside one of them.
 internal fn join_bands(axes: [Axis], regions: [Region]) -> List<Region> {
   proved require every region in regions { region.is_within(axes.size) }
   claim are_equivalent(axes, result, regions)
 
   var current = copy regions, has_crossed = false
   for _ in 0..most_passes {
-    runs = runs_in(axes, current)
-    if runs.is_empty() { break }
+    families = families_in(axes, current)
+    if families.is_empty() { break }
 
     // A row that was split is put back together first, so that the rest goes as if it never had
-    // been. Then every run is joined, even where two cross, since either may be the one that
+    // been. Then every family is joined, even where two cross, since either may be the one that
     // matters. Doing that at each level would multiply the regions, so from then on only the
-    // longest are.
-    var chosen = if has_crossed { longest(runs, current.size) } else { plain(runs, current.size) }
+    // largest are.
+    var chosen = if has_crossed {
+      largest_families(families, current.size)
+    } else {
+      uncrossed_stretches(families, current.size)
+    }
+
     if chosen.is_empty() {
-      chosen = runs
+      chosen = families
       has_crossed = true
     }
 
-    current = join_runs(axes, current, chosen)
+    current = join_families(axes, current, chosen)
   }
 
   without_nested(axes, current)
 }
 
-// Finds the runs in every field, by a hash of each region's limits on the others.
-fn runs_in(axes: [Axis], regions: [Region]) -> List<Run> {
+// Finds the families in every field, by a hash of each region's limits on the others.
+fn families_in(axes: [Axis], regions: [Region]) -> List<Family> {
   proved require every region in regions { region.is_within(axes.size) }
   claim are_within(result, axes.size, regions.size)
 
@@ -54,13 +59,15 @@ fn runs_in(axes: [Axis], regions: [Region]) -> List<Run> {
     totals.push(total)
   }
 
-  // Copies of one region would be a run in each of its fields, with nothing to join.
-  var runs = List<Run>()
+  // Copies of one region would be a family in each of its fields, with nothing to join.
+  var families = List<Family>()
   for (field, _), members in alike {
-    if members.any(at => totals[at] != totals[members[0]]) { runs.push(Run { field, members }) }
+    if members.any(at => totals[at] != totals[members[0]]) {
+      families.push(Family { field, members })
+    }
   }
 
-  runs
+  families
 }
 
 // Only the positions in reach count, so it doesn't matter how a row spells its tests.
@@ -75,26 +82,30 @@ fn limit_hashes(axes: [Axis], region: Region) -> List<(Size, u64)> {
   })
 }
 
-// Returns the stretches of each run whose members stand together and aren't in any other run.
-fn plain(runs: [Run], region_count: Size) -> List<Run> {
-  proved require are_within(runs, Int.max_value(), region_count)
+// Returns the stretches of each family whose members stand together and aren't in any other family.
+fn uncrossed_stretches(families: [Family], region_count: Size) -> List<Family> {
+  proved require are_within(families, Int.max_value(), region_count)
   claim every count: Size {
-    if are_within(runs, count, region_count) { are_within(result, count, region_count) }
+    if are_within(families, count, region_count) { are_within(result, count, region_count) }
   }
 
+  // A region is crossed if a second family has it too.
   var is_met = List.filled(region_count, false), is_crossed = List.filled(region_count, false)
-  for run in runs {
-    for at in run.members { is_crossed[at] = replace(edit is_met[at], true) }
+  for family in families {
+    for at in family.members {
+      if is_met[at] { is_crossed[at] = true }
+      is_met[at] = true
+    }
   }
 
-  var stretches = List<Run>()
-  for run in runs {
+  var stretches = List<Family>()
+  for family in families {
     var previous: Size? = none
-    for at in run.members.filter(at => not is_crossed[at]) {
+    for at in family.members.filter(at => not is_crossed[at]) {
       if previous == at - 1 and edit stretches.last() is some(last) {
         last.members.push(at)
       } else {
-        stretches.push(Run { field: run.field, members: [at] })
+        stretches.push(Family { field: family.field, members: [at] })
       }
 
       previous = at
@@ -104,36 +115,36 @@ fn plain(runs: [Run], region_count: Size) -> List<Run> {
   stretches.filter(stretch => stretch.members.size > 1)
 }
 
-// Returns the runs that are the longest for one of their members.
-fn longest(runs: [Run], region_count: Size) -> List<Run> {
-  proved require are_within(runs, Int.max_value(), region_count)
+// Returns the families that are the largest for one of their members.
+fn largest_families(families: [Family], region_count: Size) -> List<Family> {
+  proved require are_within(families, Int.max_value(), region_count)
   claim every count: Size {
-    if are_within(runs, count, region_count) { are_within(result, count, region_count) }
+    if are_within(families, count, region_count) { are_within(result, count, region_count) }
   }
 
-  var is_taken = List.filled(region_count, false), kept = List<Run>()
-  for run in runs.sorted_by(run => -run.members.size) {
-    if run.members.all(at => is_taken[at]) { continue }
-    for at in run.members { is_taken[at] = true }
-    kept.push(run)
+  var is_taken = List.filled(region_count, false), kept = List<Family>()
+  for family in families.sorted_by(family => -family.members.size) {
+    if family.members.all(at => is_taken[at]) { continue }
+    for at in family.members { is_taken[at] = true }
+    kept.push(family)
   }
 
   kept
 }
 
-// Puts one region in place of each run, where its first member stood.
-fn join_runs(axes: [Axis], regions: [Region], runs: [Run]) -> List<Region> {
+// Puts one region in place of each family, where its first member stood.
+fn join_families(axes: [Axis], regions: [Region], families: [Family]) -> List<Region> {
   proved require every region in regions { region.is_within(axes.size) }
-  proved require are_within(runs, axes.size, regions.size)
+  proved require are_within(families, axes.size, regions.size)
   claim are_equivalent(axes, result, regions)
 
   var is_joined = List.filled(regions.size, false), placed = List<(Size, Region)>()
-  for run in runs {
+  for family in families {
     // Different limits could have the same hash.
-    bands = run.members.map(at => regions[at])
-    if not bands.all(band => differ_only_in(axes, bands[0], band, run.field)) { continue }
-    placed.push((run.members[0], union_in(axes, bands, run.field)))
-    for at in run.members { is_joined[at] = true }
+    bands = family.members.map(at => regions[at])
+    if not bands.all(band => differ_only_in(axes, bands[0], band, family.field)) { continue }
+    placed.push((family.members[0], union_in(axes, bands, family.field)))
+    for at in family.members { is_joined[at] = true }
   }
 
   for at, region in regions {
@@ -149,7 +160,7 @@ fn join_runs(axes: [Axis], regions: [Region], runs: [Run]) -> List<Region> {
   placed.map(((_, region)) => region)
 }
 
-// Leaves out each region that's inside the one next to it, as crossing runs often leave some.
+// Leaves out each region that's inside the one next to it, as crossing families often leave some.
 fn without_nested(axes: [Axis], take regions: List<Region>) -> List<Region> {
   proved require every region in regions { region.is_within(axes.size) }
   claim are_equivalent(axes, result, old regions)
@@ -268,11 +279,11 @@ spec fn is_placed(placed: [(Size, Region)], point: [Int]) -> Bool {
   any (_, region) in placed { region.holds(point) }
 }
 
-spec fn are_within(runs: [Run], field_count: Int, region_count: Int) -> Bool {
-  every run in runs {
-    run.field < field_count
-      and run.members.size > 0
-      and every at in run.members { at < region_count }
+spec fn are_within(families: [Family], field_count: Int, region_count: Int) -> Bool {
+  every family in families {
+    family.field < field_count
+      and family.members.size > 0
+      and every at in family.members { at < region_count }
   }
 }
 
@@ -287,8 +298,4 @@ spec fn agree_in(axes: [Axis], a: Region, b: Region, field: Int) -> Bool {
       a.permits(field, position) == b.permits(field, position)
     }
   }
-}
-
-pub spec fn is_in_any(regions: [Region], point: [Int]) -> Bool {
-  any region in regions { region.holds(point) }
 }

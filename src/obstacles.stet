@@ -11,17 +11,17 @@ import ./region { Region }
 // Leaving the region means moving one of the exit fields, which adds at least least_extra.
 pub data Obstacle { region: read Region, exit_fields: List<Size>, least_extra: Effort }
 
-// Sizes up a region that holds `point`, which is the cheapest one in `branch`. Returns none if no
-// point of the branch that's in reach is outside it.
-internal fn obstacle(axes: [Axis], branch: Region, point: [Int], region: Region) -> Obstacle? {
-  proved require is_cheapest_in(axes, branch, point) and region.is_within(axes.size)
+// Sizes up a region that holds `point`, which is the cheapest one in `within`. Returns none if no
+// point of `within` that's in reach is outside it.
+internal fn obstacle(axes: [Axis], within: Region, point: [Int], region: Region) -> Obstacle? {
+  proved require is_cheapest_in(axes, within, point) and region.is_within(axes.size)
   claim if result is some(found) {
-    identical(found.region, region) and found.is_sized_up(axes, branch, point)
+    identical(found.region, region) and found.is_sized_up(axes, within, point)
   }
 
   claim if result is none {
     every other: List<Int> {
-      if is_in_reach(axes, other) and branch.holds(other) { region.holds(other) }
+      if is_in_reach(axes, other) and within.holds(other) { region.holds(other) }
     }
   }
 
@@ -35,7 +35,7 @@ internal fn obstacle(axes: [Axis], branch: Region, point: [Int], region: Region)
     invariant every met in region.limits[..done] {
       met.field < axes.size and every exit: Int {
         if axes[met.field].reaches(exit)
-            and branch.permits(met.field, exit)
+            and within.permits(met.field, exit)
             and not met.values.holds(exit) {
           exit_fields.has(met.field)
             and least_extra is some(least)
@@ -46,7 +46,7 @@ internal fn obstacle(axes: [Axis], branch: Region, point: [Int], region: Region)
     }
 
     axis = axes[limit.field]
-    exit = axis.nearest(branch.allowed_outside(limit.field, limit.values)) else continue
+    exit = axis.nearest(within.allowed_outside(limit.field, limit.values)) else continue
     extra = axis.effort(exit).minus(axis.effort(point[limit.field]))
     proof efforts_compare_by_weight(extra, least_extra else extra)
     exit_fields.push(limit.field)
@@ -139,16 +139,16 @@ pub fn extra_after_first(obstacles: [Obstacle]) -> Effort {
   total
 }
 
-// Whether each move that stays in the branch and leaves the obstacle's region is of an exit field,
+// Whether each move that stays in `within` and leaves the obstacle's region is of an exit field,
 // and adds at least least_extra to what the point takes.
-pub spec fn Obstacle.is_sized_up(self, axes: [Axis], branch: Region, point: [Int]) -> Bool {
+pub spec fn Obstacle.is_sized_up(self, axes: [Axis], within: Region, point: [Int]) -> Bool {
   @least_extra.weight() >= 0
     and @has_exits_within(axes.size)
     and @region.is_within(axes.size)
     and every field in 0..axes.size {
       every exit: Int {
         if axes[field].reaches(exit)
-            and branch.permits(field, exit)
+            and within.permits(field, exit)
             and not @region.permits(field, exit) {
           @has_exit(field)
             and field < point.size

@@ -27,20 +27,20 @@ test "an obstacle costs as much as its cheapest exit that stays in the branch" {
 }
 
 test "an exit only counts what it adds to a move that's already made" {
-  var branch = Region.everything()
-  branch.narrow(1, Frozen.of(IntSet.between(3, 9)))
+  var within = Region.everything()
+  within.narrow(1, Frozen.of(IntSet.between(3, 9)))
   region = at_most([(1, 4)])
-  found = obstacle(axes, branch, [0, 3, 0, 0], region) else panic("it has an exit")
+  found = obstacle(axes, within, [0, 3, 0, 0], region) else panic("it has an exit")
   expect found.least_extra == Effort { cost: 4, steps: 2 }
 }
 
 // Each obstacle is left by one step in any of its fields.
 fn extra_cost(exits: [List<Size>]) -> i128 {
   regions = exits.map(fields => at_most(fields.map(field => (field, 0))))
-  branch = Region.everything()
+  within = Region.everything()
   var obstacles = List<Obstacle>()
   for region in regions {
-    obstacles.push(obstacle(axes, branch, origin, region) else panic("it has exits"))
+    obstacles.push(obstacle(axes, within, origin, region) else panic("it has exits"))
   }
 
   extra_after_first(obstacles).cost

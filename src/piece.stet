@@ -58,15 +58,19 @@ pub fn Allowance.new() -> Allowance { Allowance { spans: 0 } }
 // from it. That's the region if there's room, so that the split's own pieces are quick to make.
 // Otherwise it's the note, and they're made from further back.
 pub fn Allowance.keep(edit self, piece: Piece, region: Region) -> Piece {
-  is_paid_for = @pays_for(region.limits.map(limit => limit.values.span_count()))
+  @add_share()
+  is_paid_for = @try_spend(region.limits.map(limit => limit.values.span_count()))
   if is_paid_for { :uncut(Frozen.of(region)) } else { piece }
 }
 
-// Adds a split's share, and then pays for sets with these numbers of spans if there's room for
-// them.
-pub fn Allowance.pays_for(edit self, span_counts: [Size]) -> Bool {
+// Adds what one more split may keep.
+pub fn Allowance.add_share(edit self) {
   // An allowance that fills a Size is already more than any memory.
   @spans = Size.of(@spans + spans_per_split) else @spans
+}
+
+// Pays for sets with these numbers of spans, if there's room for them all. Returns whether it did.
+pub fn Allowance.try_spend(edit self, span_counts: [Size]) -> Bool {
   var left = @spans
   for count in span_counts {
     left = Size.of(left - max(count - free_spans, 0)) else return false

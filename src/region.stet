@@ -247,6 +247,15 @@ pub proof fn holds_by_field(region: Region, point: [Int]) {
 
 pub spec fn Region.holds(self, point: [Int]) -> Bool { within(@limits, point) }
 
+pub spec fn is_in_any(regions: [Region], point: [Int]) -> Bool {
+  any region in regions { region.holds(point) }
+}
+
+// Whether one of the first `count` regions holds the point.
+pub spec fn is_in_first(regions: [Region], count: Int, point: [Int]) -> Bool {
+  any at in 0..regions.size { at < count and regions[at].holds(point) }
+}
+
 // Whether the point breaks the limit with this index, and meets those before it.
 pub spec fn Region.is_first_broken(self, index: Int, point: [Int]) -> Bool {
   @limits.get(index) is some(broken)

@@ -15,7 +15,7 @@
 part proofs/search
 
 import ./axis { Axis, Effort }
-import ./bands { is_in_any, join_bands }
+import ./bands { join_bands }
 import ./obstacles {
   Obstacle, bound_is_low_enough, exit_counts, extra_after_first, is_bound_for, is_harder,
   lone_fields, obstacle, whole_bound_is_low_enough,
@@ -24,7 +24,7 @@ import ./piece { Allowance, Piece, Split }
 import ./points {
   includes, is_cheapest_in, is_in_reach, move_count, price_of, repeats, steps_of, weight_of,
 }
-import ./region { Region }
+import ./region { Region, is_in_any, is_in_first }
 
 pub data Rule { region: Region, is_wanted: Bool }
 pub data Move { field: Size, to: Int }
@@ -116,7 +116,7 @@ internal fn find_ways(
     invariant search.axes == axes and search.by_moves == by_moves and search.ways.is_empty()
     invariant every point: List<Int> {
       if is_in_reach(axes, point) {
-        (is_blocked(search.blockers, search.blockers.size, point) or is_in_any(refusals, point))
+        (is_in_first(search.blockers, search.blockers.size, point) or is_in_any(refusals, point))
           == is_refused(rules, done, point)
       }
     }
@@ -196,7 +196,7 @@ fn Search.add_approvals(edit self, take regions: List<Region>) {
     if is_in_reach(@axes, point) {
       @is_pending(point)
         == ((old self).is_pending(point)
-          or (is_in_any(old regions, point) and not is_blocked(@blockers, @blockers.size, point)))
+          or (is_in_any(old regions, point) and not is_in_first(@blockers, @blockers.size, point)))
     }
   }
 
@@ -208,7 +208,7 @@ fn Search.add_approvals(edit self, take regions: List<Region>) {
         @is_pending(point)
           == ((old self).is_pending(point)
             or (is_in_any(queued[..done], point)
-              and not is_blocked(@blockers, @blockers.size, point)))
+              and not is_in_first(@blockers, @blockers.size, point)))
       }
     }
 
@@ -368,16 +368,16 @@ fn Search.skip_near_copy(edit self) -> Bool {
   true
 }
 
-// Whether the point could move into the target, within the branch, by moving just lone fields.
+// Whether the point could move into the target, and stay in `within`, by moving just lone fields.
 // Those are left until last, so it's probably going to. For different ways, one other field may
 // move too.
-fn Search.is_nearly_in(self, target: Region, branch: Region, point: [Int]) -> Bool {
+fn Search.is_nearly_in(self, target: Region, within: Region, point: [Int]) -> Bool {
   proved require target.is_within(@axes.size) and point.size == @axes.size
 
   unmet = target.limits.filter(limit => not limit.values.has(point[limit.field]))
   unmet.count(limit => not @lone.has(limit.field)) <= (if @by_moves { 1 } else { 0 })
     and unmet.all(limit => {
-      @axes[limit.field].nearest(branch.allowed(limit.field, limit.values)) is not none
+      @axes[limit.field].nearest(within.allowed(limit.field, limit.values)) is not none
     })
 }
 
@@ -475,7 +475,7 @@ fn Search.add_pieces(
   proved require every piece in pieces { @takes_more(piece, branch.blocker_count, remaining) }
   proved require every point: List<Int> {
     if is_left(@axes, @by_moves, @ways, point)
-        and not is_blocked(@blockers, branch.blocker_count, point) {
+        and not is_in_first(@blockers, branch.blocker_count, point) {
       pieces.any(piece => piece.holds(point)) == branch.piece.holds(point)
     }
   }
@@ -494,7 +494,7 @@ fn Search.add_pieces(
         @is_pending(point)
           == ((old self).is_pending(point)
             or (pieces[..done].any(added => added.holds(point))
-              and not is_blocked(@blockers, branch.blocker_count, point)))
+              and not is_in_first(@blockers, branch.blocker_count, point)))
       }
     }
 
@@ -519,7 +519,7 @@ fn Search.add_branch(
   proved require every point: List<Int> {
     if is_left(@axes, @by_moves, @ways, point)
         and region.holds(point)
-        and not is_blocked(@blockers, blocker_count, point) {
+        and not is_in_first(@blockers, blocker_count, point) {
       floor.weight() <= weight_of(@axes, point)
     }
   }
@@ -529,7 +529,7 @@ fn Search.add_branch(
     if is_in_reach(@axes, point) {
       @is_pending(point)
         == ((old self).is_pending(point)
-          or (region.holds(point) and not is_blocked(@blockers, blocker_count, point)))
+          or (region.holds(point) and not is_in_first(@blockers, blocker_count, point)))
     }
   }
 

@@ -9,13 +9,13 @@
 part proofs/widening
 
 import ./axis { Axis, Cost, Effort }
-import ./bands { is_in_any, join_bands }
+import ./bands { join_bands }
 import ./int_set { IntSet }
 import ./obstacles { Obstacle, exit_counts, is_harder, obstacle }
 import ./piece { Allowance, Piece, Split }
 import ./points { is_cheapest_in, is_in_reach }
-import ./region { Region, common_region, holds_by_field }
-import ./search { Rule, cheapest_way, is_blocked, is_refused, wins }
+import ./region { Region, common_region, holds_by_field, is_in_any, is_in_first }
+import ./search { Rule, cheapest_way, is_refused, wins }
 
 // Each field has a room, which is just the target's position if the field wasn't moved.
 pub data Widened { rooms: List<IntSet>, is_complete: Bool }
@@ -276,7 +276,7 @@ fn Widening.add_doubt(edit self, take piece: Piece, part: Region, approval_count
     if is_in_reach(@axes, point) and part.holds(point) == (old piece).holds(point) {
       @is_doubted(point)
         == ((old self).is_doubted(point)
-          or (part.holds(point) and not is_blocked(@approvals, approval_count, point)))
+          or (part.holds(point) and not is_in_first(@approvals, approval_count, point)))
     }
   }
 
@@ -333,7 +333,7 @@ fn Widening.approvals_at(
 ) -> List<Obstacle>? {
   proved require is_cheapest_in(@axes, region, point) and approval_count <= @approvals.size
   claim match result {
-    some([]) => not is_blocked(@approvals, approval_count, point)
+    some([]) => not is_in_first(@approvals, approval_count, point)
     some(obstacles) => every found in obstacles {
       found.is_sized_up(@axes, region, point) and @clears(found.region, region, approval_count)
     }
@@ -363,7 +363,7 @@ fn Widening.split(edit self, doubt: Doubt, whole: Region, region: Region, take r
         @is_doubted(point)
           == ((old self).is_doubted(point)
             or (pieces[..index].any(added => added.holds(point))
-              and not is_blocked(@approvals, doubt.approval_count, point)))
+              and not is_in_first(@approvals, doubt.approval_count, point)))
       }
     }
 
@@ -385,7 +385,7 @@ fn Widening.cleared_across(self, region: Region, point: [Int], approval_count: S
     invariant every positions in cleared {
       every other: List<Int> {
         if is_in_reach(@axes, other) and region.holds(other) and positions.holds(other[@field]) {
-          is_blocked(@approvals, approval_count, other)
+          is_in_first(@approvals, approval_count, other)
         }
       }
     }
@@ -402,7 +402,8 @@ fn Widening.cleared_across(self, region: Region, point: [Int], approval_count: S
 // it, so if it's too long, it's just the stretch of them that the point is in.
 fn Widening.cut_for(edit self, take cleared: IntSet, region: Region, position: Int) -> Region {
   var positions = cleared
-  if not @allowance.pays_for([positions.span_count()]) {
+  @allowance.add_share()
+  if not @allowance.try_spend([positions.span_count()]) {
     positions = region.allowed_outside(@field, positions).gap_at(position)
   }
 
@@ -458,7 +459,7 @@ fn Widening.unapproved_beside(self, point: [Int], region: Region, approval_count
       other = point.with_item_at(@field, position)
       is_in_reach(@axes, other)
         and region.holds(other)
-        and not is_blocked(@approvals, approval_count, other)
+        and not is_in_first(@approvals, approval_count, other)
     }
   }
 
@@ -467,7 +468,7 @@ fn Widening.unapproved_beside(self, point: [Int], region: Region, approval_count
   for done, approval in @approvals[..approval_count] {
     invariant every position: Int {
       if reach.holds(position)
-          and is_blocked(@approvals, done, point.with_item_at(@field, position)) {
+          and is_in_first(@approvals, done, point.with_item_at(@field, position)) {
         any positions in approved { positions.holds(position) }
       }
     }

@@ -1,11 +1,11 @@
 part of obstacles
 
-// The lower bound is never too high. Take any piece of the branch that avoids the first obstacle,
+// The lower bound is never too high. Take any piece of `within` that avoids the first obstacle,
 // and any point of it that avoids them all. That takes `remaining` more than the piece's cheapest
 // does.
 pub proof fn bound_is_low_enough(
   axes: [Axis],
-  branch: Region,
+  within: Region,
   tried: [Int],
   obstacles: [Obstacle],
   remaining: Effort,
@@ -13,26 +13,26 @@ pub proof fn bound_is_low_enough(
   cheapest: [Int],
   point: [Int],
 ) {
-  require is_cheapest_in(axes, branch, tried), obstacles.size > 0
+  require is_cheapest_in(axes, within, tried), obstacles.size > 0
   require every obstacle in obstacles {
     obstacle.region.holds(tried)
-      and obstacle.is_sized_up(axes, branch, tried)
+      and obstacle.is_sized_up(axes, within, tried)
       and not obstacle.region.holds(point)
   }
 
   require is_bound_for(obstacles, remaining)
-  require piece.is_cut_from(branch, obstacles[0].region), is_cheapest_in(axes, piece, cheapest)
+  require piece.is_cut_from(within, obstacles[0].region), is_cheapest_in(axes, piece, cheapest)
   require is_in_reach(axes, point), piece.holds(point)
   claim weight_of(axes, cheapest) + remaining.weight() <= weight_of(axes, point)
 
   extras = extras_of(axes, tried, point)
   prove every field in 0..axes.size {
     piece.permits(field, point[field])
-      and branch.permits(field, point[field])
-      and branch.permits(field, tried[field])
+      and within.permits(field, point[field])
+      and within.permits(field, tried[field])
   }
 
-  extras_pay(axes, branch, tried, obstacles, point)
+  extras_pay(axes, within, tried, obstacles, point)
 
   // Outside the first obstacle's exits, the piece still has the positions that were tried.
   prove every field in 0..axes.size {
@@ -49,23 +49,23 @@ pub proof fn bound_is_low_enough(
 // Without a split, a point that avoids all the obstacles takes what leaving the first one does too.
 pub proof fn whole_bound_is_low_enough(
   axes: [Axis],
-  branch: Region,
+  within: Region,
   tried: [Int],
   obstacles: [Obstacle],
   remaining: Effort,
   point: [Int],
 ) {
-  require is_cheapest_in(axes, branch, tried), obstacles.size > 0
+  require is_cheapest_in(axes, within, tried), obstacles.size > 0
   require every obstacle in obstacles {
-    obstacle.is_sized_up(axes, branch, tried) and not obstacle.region.holds(point)
+    obstacle.is_sized_up(axes, within, tried) and not obstacle.region.holds(point)
   }
 
-  require is_bound_for(obstacles, remaining), is_in_reach(axes, point), branch.holds(point)
+  require is_bound_for(obstacles, remaining), is_in_reach(axes, point), within.holds(point)
   claim weight_of(axes, tried) + obstacles[0].least_extra.weight() + remaining.weight()
     <= weight_of(axes, point)
 
   extras = extras_of(axes, tried, point)
-  extras_pay(axes, branch, tried, obstacles, point)
+  extras_pay(axes, within, tried, obstacles, point)
   spec at_exits = range_list(0, axes.size)
     .sum(field => if obstacles[0].has_exit(field) { extras.by_field[field] } else { 0 })
   prove extras.leave(obstacles[0])
@@ -85,17 +85,17 @@ spec fn extras_of(axes: [Axis], tried: [Int], point: [Int]) -> Extras {
 
 proof fn extras_pay(
   axes: [Axis],
-  branch: Region,
+  within: Region,
   tried: [Int],
   obstacles: [Obstacle],
   point: [Int],
 ) {
   spec extras = extras_of(axes, tried, point)
 
-  require is_cheapest_in(axes, branch, tried), is_in_reach(axes, point)
-  require every field in 0..axes.size { branch.permits(field, point[field]) }
+  require is_cheapest_in(axes, within, tried), is_in_reach(axes, point)
+  require every field in 0..axes.size { within.permits(field, point[field]) }
   require every obstacle in obstacles {
-    obstacle.is_sized_up(axes, branch, tried) and not obstacle.region.holds(point)
+    obstacle.is_sized_up(axes, within, tried) and not obstacle.region.holds(point)
   }
 
   claim extras.pay_for(obstacles)

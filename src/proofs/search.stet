@@ -1,12 +1,7 @@
 part of search
 
-// Whether one of the first few blockers holds the point.
-pub spec fn is_blocked(blockers: [Region], blocker_count: Int, point: [Int]) -> Bool {
-  any at in 0..blockers.size { at < blocker_count and blockers[at].holds(point) }
-}
-
 spec fn Branch.admits(self, blockers: [Region], point: [Int]) -> Bool {
-  @piece.holds(point) and not is_blocked(blockers, @blocker_count, point)
+  @piece.holds(point) and not is_in_first(blockers, @blocker_count, point)
 }
 
 // Whether the floor is at least what the branch's cheapest point takes, and at most what any way
@@ -62,7 +57,7 @@ spec fn Search.takes_more(self, region: Region, blocker_count: Int, remaining: E
     every cheapest: List<Int> {
       if is_left(@axes, @by_moves, @ways, point)
           and region.holds(point)
-          and not is_blocked(@blockers, blocker_count, point)
+          and not is_in_first(@blockers, blocker_count, point)
           and is_cheapest_in(@axes, region, cheapest) {
         weight_of(@axes, cheapest) + remaining.weight() <= weight_of(@axes, point)
       }
@@ -111,7 +106,7 @@ proof fn piece_is_bounded(
     every cheapest: List<Int> {
       if is_left(search.axes, search.by_moves, search.ways, point)
           and piece.holds(point)
-          and not is_blocked(search.blockers, branch.blocker_count, point)
+          and not is_in_first(search.blockers, branch.blocker_count, point)
           and is_cheapest_in(search.axes, piece, cheapest) {
         weight_of(search.axes, cheapest) + remaining.weight() <= weight_of(search.axes, point)
       }

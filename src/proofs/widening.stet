@@ -5,7 +5,7 @@ spec fn Doubt.is_within(self, field_count: Int, approval_count: Int) -> Bool {
 }
 
 spec fn Doubt.admits(self, approvals: [Region], point: [Int]) -> Bool {
-  @piece.holds(point) and not is_blocked(approvals, @approval_count, point)
+  @piece.holds(point) and not is_in_first(approvals, @approval_count, point)
 }
 
 spec fn Widening.is_doubted(self, point: [Int]) -> Bool {
@@ -68,7 +68,7 @@ spec fn Widening.has_requeued(self, before: Widening, doubt: Doubt) -> Bool {
 spec fn Widening.clears(self, removed: Region, region: Region, approval_count: Int) -> Bool {
   every point: List<Int> {
     if is_in_reach(@axes, point) and region.holds(point) and removed.holds(point) {
-      is_blocked(@approvals, approval_count, point)
+      is_in_first(@approvals, approval_count, point)
     }
   }
 }
@@ -80,7 +80,7 @@ spec fn Widening.clears_at(self, positions: IntSet, region: Region, approval_cou
         and region.holds(point)
         and @field < point.size
         and positions.holds(point[@field]) {
-      is_blocked(@approvals, approval_count, point)
+      is_in_first(@approvals, approval_count, point)
     }
   }
 }
