@@ -12,7 +12,9 @@ import ./points { includes, is_in_reach, price_of, repeats, steps_of, weight_of 
 import ./problems { Problem }
 import ./question { Change, Question, Suggestion, lead_to }
 import ./tables { Input, Table, first_outcome, gives, stands_for }
-import ./search { Rule, Way, are_best, find_ways, is_left, wins }
+import ./rule { Rule, wins }
+import ./search { are_best, find_ways, is_left }
+import ./way { Way }
 
 pub type Answer =
   // The input gets the wanted outcome as it is.

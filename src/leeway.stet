@@ -16,7 +16,7 @@ import ./promises { is_allowed }
 import ./question { Change, Question, lead_to, with_changes }
 import ./room { Extent, Room, Rooms, rooms_in }
 import ./tables { Input, Table, first_outcome, gives, stands_for }
-import ./search { wins }
+import ./rule { wins }
 import ./widening { all_win, are_rooms, is_full, is_in_box, is_room, widen }
 
 pub fn find_rooms(table: Table, question: Question, changes: [Change], budget: Int) -> Rooms {

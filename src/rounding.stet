@@ -21,7 +21,8 @@ import ./points { is_in_reach, move_count }
 import ./problems { Problem }
 import ./question { Change, Question, Suggestion, lead_to, with_changes }
 import ./tables { Input, Table, gives, stands_for }
-import ./search { Rule, way_to, wins }
+import ./rule { Rule, is_winning, wins }
+import ./way { way_to }
 
 // The unit that a field's numbers are rounded to, by the field's name.
 pub type Units = Map<Text, Int>
@@ -288,13 +289,6 @@ fn move_if_winning(rules: [Rule], field: Size, to: Int, edit point: List<Int>) {
 
   from = replace(edit point[field], to)
   if from != to and not is_winning(rules, point) { point[field] = from }
-}
-
-fn is_winning(rules: [Rule], point: [Int]) -> Bool {
-  proved require every rule in rules { rule.region.is_within(point.size) }
-  claim result == wins(rules, point)
-
-  rules.first_where(rule => rule.region.has(point)) is some(first) and first.is_wanted
 }
 
 // This sums up `rounded`'s claims about the input that its answer leads to.

@@ -15,7 +15,8 @@ import ./obstacles { Obstacle, exit_counts, is_harder, obstacle }
 import ./piece { Allowance, Piece, Split }
 import ./points { is_cheapest_in, is_in_reach }
 import ./region { Region, common_region, holds_by_field, is_in_any, is_in_first }
-import ./search { Rule, cheapest_way, is_refused, wins }
+import ./rule { Rule, is_refused, wins }
+import ./way { cheapest_way }
 
 // Each field has a room, which is just the target's position if the field wasn't moved.
 pub data Widened { rooms: List<IntSet>, is_complete: Bool }
