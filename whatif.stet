@@ -8,16 +8,16 @@ pub module
 import ./src/advice
 import ./src/axis
 import ./src/fields
-import ./src/leeway
 import ./src/meaning
 import ./src/problems
 import ./src/promises
 import ./src/question
-import ./src/room
+import ./src/room_search
+import ./src/room_translation
+import ./src/room_types
 import ./src/rounding
-import ./src/tables
 import ./src/search
-import ./src/widening
+import ./src/tables
 
 pub type Field = fields.Field
 pub type Kind = fields.Kind
@@ -36,9 +36,9 @@ pub type Suggestion = question.Suggestion
 pub type Change = question.Change
 pub type Problem = problems.Problem
 
-pub type Rooms = room.Rooms
-pub type Room = room.Room
-pub type Extent = room.Extent
+pub type Rooms = room_types.Rooms
+pub type Room = room_types.Room
+pub type Extent = room_types.Extent
 
 pub type Units = rounding.Units
 
@@ -251,7 +251,7 @@ pub fn rooms(
   // Whatever someone picks from each room, all at once, is allowed and gets the outcome.
   claim if succeeds {
     every other: Input {
-      if meaning.is_pick(rule_table, asked, room.rooms_in(result), other) {
+      if meaning.is_pick(rule_table, asked, room_types.rooms_in(result), other) {
         meaning.would_work(rule_table, asked, other)
       }
     }
@@ -259,7 +259,7 @@ pub fn rooms(
 
   // Each change has a room, which holds the suggested value.
   claim if succeeds {
-    meaning.are_rooms_for(rule_table, asked, suggestion.changes, room.rooms_in(result))
+    meaning.are_rooms_for(rule_table, asked, suggestion.changes, room_types.rooms_in(result))
   }
 
   // Unless the budget ran out, each room is as large as the earlier ones let it be.
@@ -268,15 +268,15 @@ pub fn rooms(
   }
 
   // It makes no more tries than the budget allows, and only gives up when it has made them all.
-  claim widening.Widening.examine.calls.size <= budget
+  claim room_search.Widening.examine.calls.size <= budget
   claim if succeeds and result is :out_of_budget(_) {
-    widening.Widening.examine.calls.size == budget
+    room_search.Widening.examine.calls.size == budget
   }
 
   claim terminates
   claim never panics except [axis.Effort.plus]
 
-  leeway.find_rooms(rule_table, asked, suggestion.changes, budget)
+  room_translation.find_rooms(rule_table, asked, suggestion.changes, budget)
 }
 
 // Puts a suggestion in round figures. Each changed number that has a unit goes on to the next

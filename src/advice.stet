@@ -11,9 +11,9 @@ import ./meaning {
 import ./points { includes, is_in_reach, price_of, repeats, steps_of, weight_of }
 import ./problems { Problem }
 import ./question { Change, Question, Suggestion, lead_to }
-import ./tables { Input, Table, first_outcome, gives, stands_for }
 import ./rule { Rule, wins }
 import ./search { are_best, find_ways, is_left }
+import ./tables { Input, Table, first_outcome, gives, stands_for }
 import ./way { Way }
 
 pub type Answer =

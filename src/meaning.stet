@@ -4,7 +4,7 @@
 import ./axis { Freedom }
 import ./fields { Domain, Kind, Value }
 import ./question { Change, Question, lead_to }
-import ./room { Extent, Room }
+import ./room_types { Extent, Room }
 import ./tables { Input, Table, gives }
 
 // Whether the question has a value and a suitable freedom for each field, and for nothing else, and

@@ -11,7 +11,6 @@ import ./advice {
   way_is_fair,
 }
 import ./axis { Axis }
-import ./leeway { followed, input_at }
 import ./meaning {
   are_allowed, are_fair, are_units, cost_to, fits, has_no_needless_change, has_no_needless_group,
   is_all_round_if_that_works, is_round_where_it_can_be, multiple_from, round_place, would_work,
@@ -20,8 +19,9 @@ import ./meaning {
 import ./points { is_in_reach, move_count }
 import ./problems { Problem }
 import ./question { Change, Question, Suggestion, lead_to, with_changes }
-import ./tables { Input, Table, gives, stands_for }
+import ./room_translation { followed, input_at }
 import ./rule { Rule, is_winning, wins }
+import ./tables { Input, Table, gives, stands_for }
 import ./way { way_to }
 
 // The unit that a field's numbers are rounded to, by the field's name.

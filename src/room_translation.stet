@@ -1,6 +1,6 @@
 // Puts a suggestion in the terms of the search for rooms, and its rooms back in the caller's.
 
-part proofs/leeway
+part proofs/room_translation
 
 import ./advice { Terms, axes_for, rules_for, point_of, terms_agree }
 import ./axis { Axis }
@@ -14,10 +14,10 @@ import ./points { is_in_reach }
 import ./problems { Problem }
 import ./promises { is_allowed }
 import ./question { Change, Question, lead_to, with_changes }
-import ./room { Extent, Room, Rooms, rooms_in }
-import ./tables { Input, Table, first_outcome, gives, stands_for }
+import ./room_search { all_win, are_rooms, is_full, is_in_box, is_room, widen }
+import ./room_types { Extent, Room, Rooms, rooms_in }
 import ./rule { wins }
-import ./widening { all_win, are_rooms, is_full, is_in_box, is_room, widen }
+import ./tables { Input, Table, first_outcome, gives, stands_for }
 
 pub fn find_rooms(table: Table, question: Question, changes: [Change], budget: Int) -> Rooms {
   require budget >= 0
@@ -33,9 +33,9 @@ pub fn find_rooms(table: Table, question: Question, changes: [Change], budget: I
   }
 
   claim if succeeds and result is :complete(found) { are_largest(table, question, changes, found) }
-  claim widening.Widening.examine.calls.size <= budget
+  claim room_search.Widening.examine.calls.size <= budget
   claim if succeeds and result is :out_of_budget(_) {
-    widening.Widening.examine.calls.size == budget
+    room_search.Widening.examine.calls.size == budget
   }
 
   axes = axes_for(table, question)

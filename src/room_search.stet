@@ -6,7 +6,7 @@
 // it, that rule is cut out of the doubt. Otherwise the point loses, and the room shrinks. When no
 // doubt is left in the box, all of it wins.
 
-part proofs/widening
+part proofs/room_search
 
 import ./axis { Axis, Cost, Effort }
 import ./bands { join_bands }

@@ -1,4 +1,4 @@
-part of widening
+part of room_search
 
 spec fn Doubt.is_within(self, field_count: Int, approval_count: Int) -> Bool {
   @piece.exists() and @piece.is_within(field_count) and @approval_count <= approval_count

@@ -1,4 +1,4 @@
-part of leeway
+part of room_translation
 
 // A suggestion and its rooms, beside the same in the search's terms.
 spec data Translation {
@@ -114,7 +114,7 @@ proof fn rooms_are_largest(found: Translation) {
     position = domain.kind.place(value)
     onward_agrees(found, field, value)
     prove every point: List<Int> {
-      if widening.is_trial(terms.axes, found.target, found.sets, field, position, point)
+      if room_search.is_trial(terms.axes, found.target, found.sets, field, position, point)
           and not wins(terms.rules, point) {
         is_kept_out(terms.table, terms.question, found.changes, found.rooms, field, value)
       }
@@ -141,7 +141,7 @@ proof fn point_keeps_out(found: Translation, field: Int, value: Value, point: [I
 
   require found.is_faithful(), 0 <= field < domains.size, not wins(terms.rules, point)
   require lies_onward(terms.question, found.changes, domains[field], value)
-  require widening.is_trial(
+  require room_search.is_trial(
     terms.axes,
     found.target,
     found.sets,
