@@ -1,19 +1,20 @@
-// Puts a question in the search's terms, and what it finds back in the caller's.
+// Answers a question: runs the search for it, and turns the ways that are found into suggestions.
 
 part proofs/advice
 
-import ./axis { Axis }
-import ./fields { Domain }
 import ./meaning {
-  are_fair, asks_for_all, comes_before, cost_to, field_cost, field_steps, fits, is_fair, is_least,
-  is_no_harder, is_possible, makes_all_moves, place_in, steps_to, would_work,
+  are_fair, asks_for_all, comes_before, cost_to, fits, is_least, is_no_harder, makes_all_moves,
+  would_work,
 }
-import ./points { includes, is_in_reach, price_of, repeats, steps_of, weight_of }
-import ./problems { Problem }
-import ./question { Change, Question, Suggestion, lead_to }
-import ./rule { Rule, wins }
+import ./points { includes, is_in_reach, repeats, weight_of }
+import ./question { Question, Suggestion, lead_to }
+import ./rule { wins }
 import ./search { are_best, find_ways, is_left }
 import ./tables { Input, Table, first_outcome, gives, stands_for }
+import ./terms {
+  Terms, axes_for, changes_reach_point, describes, point_of, rules_for, suggestion_for, terms_agree,
+  way_is_fair,
+}
 import ./way { Way }
 
 pub type Answer =
@@ -77,13 +78,14 @@ pub fn answer(table: Table, question: Question, count: Int, budget: Int, by_move
   found = find_ways(axes, rules, count, budget, by_moves)
   suggestions = found.ways.map(way => suggestion_for(table, axes, way))
   proof {
-    terms = Terms { table, question, by_moves, axes, rules }
-    suggestions_are_sound(terms, found.ways, suggestions)
-    suggestions_are_different(terms, found.ways, suggestions)
-    changes_are_fair(terms, found.ways, suggestions)
-    first_is_cheapest(terms, found.ways, suggestions)
+    terms = Terms { table, question, axes, rules }
+    suggestions_are_sound(terms, by_moves, found.ways, suggestions)
+    suggestions_are_different(terms, by_moves, found.ways, suggestions)
+    changes_are_fair(terms, by_moves, found.ways, suggestions)
+    first_is_cheapest(terms, by_moves, found.ways, suggestions)
     nothing_is_missed(
       terms,
+      by_moves,
       found.ways,
       suggestions,
       found.is_complete and found.ways.size != count,
@@ -91,54 +93,6 @@ pub fn answer(table: Table, question: Question, count: Int, budget: Int, by_move
   }
 
   if found.is_complete { :complete(suggestions) } else { :out_of_budget(suggestions) }
-}
-
-// Fails if the question doesn't fit the table.
-pub fn axes_for(table: Table, question: Question) -> List<Axis> {
-  claim succeeds == fits(table, question)
-  claim if succeeds { are_axes_for(table, question, result) }
-
-  starts = table.positions(question.input)
-  for name, _ in question.freedoms { _ = table.index_of(name) }
-  axes = List.filled_by(starts.size, index => {
-    domain = table.domains[index]
-    freedom = question.freedoms.get(domain.name) else fail Problem.missing_freedom(domain.name)
-    Axis.new(domain, starts[index], freedom)
-  })
-
-  // A misspelled outcome would otherwise look like proof that nothing works.
-  wanted = question.wanted
-  if not table.rows.any(row => row.outcome == wanted) { fail Problem.unknown_outcome(wanted) }
-  axes
-}
-
-pub fn rules_for(table: Table, wanted: Text) -> List<Rule> {
-  claim never panics
-  claim result.size == table.rows.size and every at, rule in result {
-    identical(rule.region, table.regions[at])
-      and rule.is_wanted == (table.rows[at].outcome == wanted)
-  }
-
-  List.filled_by(table.rows.size, at => {
-    Rule { region: table.regions[at], is_wanted: table.rows[at].outcome == wanted }
-  })
-}
-
-internal fn suggestion_for(table: Table, axes: [Axis], way: Way) -> Suggestion {
-  proved require way.is_true(axes) and axes.size == table.domains.size
-  proved require every field, domain in table.domains {
-    domain.low <= axes[field].low and axes[field].high <= domain.high
-  }
-
-  claim describes(table, axes, result, way)
-
-  changes = way.moves.map(move => {
-    domain = table.domains[move.field]
-    from = domain.value_at(axes[move.field].start)
-    Change { field: domain.name, from, to: domain.value_at(move.to) }
-  })
-
-  Suggestion { changes, cost: way.effort.cost }
 }
 
 // These three sum up suggest's claims. A proof can't suppose that `applied_to` returns, since a Map

@@ -2,22 +2,20 @@
 
 part proofs/room_translation
 
-import ./advice { Terms, axes_for, rules_for, point_of, terms_agree }
 import ./axis { Axis }
 import ./fields { Domain, Value }
 import ./int_set { IntSet }
 import ./meaning {
   are_allowed, are_largest, are_rooms_for, extent_has, field_number, fits, is_extent_for,
-  is_kept_out, is_pick, is_possible, is_trial, lies_onward, may_pick, suggested, would_work,
+  is_kept_out, is_pick, is_trial, lies_onward, may_pick, suggested, would_work,
 }
 import ./points { is_in_reach }
-import ./problems { Problem }
-import ./promises { is_allowed }
-import ./question { Change, Question, lead_to, with_changes }
+import ./question { Change, Question, with_changes }
 import ./room_search { all_win, are_rooms, is_full, is_in_box, is_room, widen }
 import ./room_types { Extent, Room, Rooms, rooms_in }
 import ./rule { wins }
-import ./tables { Input, Table, first_outcome, gives, stands_for }
+import ./tables { Input, Table, gives, stands_for }
+import ./terms { Located, Terms, input_at, locate, point_of, terms_agree }
 
 pub fn find_rooms(table: Table, question: Question, changes: [Change], budget: Int) -> Rooms {
   require budget >= 0
@@ -38,16 +36,11 @@ pub fn find_rooms(table: Table, question: Question, changes: [Change], budget: I
     room_search.Widening.examine.calls.size == budget
   }
 
-  axes = axes_for(table, question)
-  reached = followed(table, question, changes)
-  target = table.positions(reached)
-  rules = rules_for(table, question.wanted)
-  spec terms = Terms { table, question, by_moves: false, axes, rules }
-  proof terms_agree(terms, target, reached)
-
+  Located { axes, rules, point: target, .. } = locate(table, question, changes)
   widened = widen(axes, rules, target, budget)
   rooms = rooms_of(table, axes, target, widened.rooms)
   proof {
+    terms = Terms { table, question, axes, rules }
     found = Translation { terms, changes, target, sets: widened.rooms, rooms }
     rooms_fit_changes(found)
     picks_work(found)
@@ -55,39 +48,6 @@ pub fn find_rooms(table: Table, question: Question, changes: [Change], budget: I
   }
 
   if widened.is_complete { :complete(rooms) } else { :out_of_budget(rooms) }
-}
-
-// Returns the input that the changes lead to. They may be stale or made by hand, so this fails
-// unless they're allowed and get the wanted outcome.
-internal fn followed(table: Table, question: Question, changes: [Change]) -> Input {
-  proved require fits(table, question)
-  claim succeeds
-    == (are_allowed(table, question, changes)
-      and gives(table.rows, with_changes(question.input, changes), question.wanted))
-  claim if succeeds {
-    lead_to(question.input, changes, result)
-      and table.takes(result)
-      and would_work(table, question, result)
-  }
-
-  var changed = Set<Size>()
-  for done, change in changes {
-    invariant are_allowed(table, question, changes[..done])
-    invariant every field, domain in table.domains {
-      changed.has(field) == any made in changes[..done] { made.field == domain.name }
-    }
-
-    is_first = is_allowed(table, question, change) and changed.add(table.index_of(change.field))
-    if not is_first { fail Problem.change_not_allowed(change.field) }
-  }
-
-  reached = with_changes(question.input, changes)
-  if first_outcome(table.rows, reached) != question.wanted {
-    fail Problem.outcome_not_reached(question.wanted)
-  }
-
-  prove is_possible(table, question, reached)
-  reached
 }
 
 // Returns a room for each field that the target moves.

@@ -6,10 +6,6 @@
 
 part proofs/rounding
 
-import ./advice {
-  Terms, axes_for, changes_reach_point, rules_for, point_of, suggestion_for, terms_agree,
-  way_is_fair,
-}
 import ./axis { Axis }
 import ./meaning {
   are_allowed, are_fair, are_units, cost_to, fits, has_no_needless_change, has_no_needless_group,
@@ -19,9 +15,12 @@ import ./meaning {
 import ./points { is_in_reach, move_count }
 import ./problems { Problem }
 import ./question { Change, Question, Suggestion, lead_to, with_changes }
-import ./room_translation { followed, input_at }
 import ./rule { Rule, is_winning, wins }
 import ./tables { Input, Table, gives, stands_for }
+import ./terms {
+  Located, Terms, changes_reach_point, input_at, locate, point_of, suggestion_for, terms_agree,
+  way_is_fair,
+}
 import ./way { way_to }
 
 // The unit that a field's numbers are rounded to, by the field's name.
@@ -63,19 +62,15 @@ pub fn round_suggestion(
     }
   }
 
-  axes = axes_for(table, question)
-  reached = followed(table, question, changes)
+  Located { axes, rules, point: exact, input: reached } = locate(table, question, changes)
   check_units(table, units)
 
-  exact = table.positions(reached)
   goal = List.filled_by(axes.size, field => {
     unit = units.get(table.domains[field].name) else return exact[field]
     next_multiple(axes[field], exact[field], unit) else exact[field]
   })
 
-  rules = rules_for(table, question.wanted)
-  spec terms = Terms { table, question, by_moves: false, axes, rules }
-  proof terms_agree(terms, exact, reached)
+  spec terms = Terms { table, question, axes, rules }
   prove are_round_places(terms, units, reached, goal)
   proof goal_is_allowed(terms, units, reached, exact, goal)
 

@@ -1,79 +1,35 @@
 part of advice
 
-// A question, beside the same question in the search's terms.
-pub spec data Terms {
-  table: Table,
-  question: Question,
-  by_moves: Bool,
-  axes: List<Axis>,
-  rules: List<Rule>,
-}
-
-pub spec fn Terms.are_faithful(self) -> Bool {
-  are_axes_for(@table, @question, @axes)
-    and @rules.size == @table.rows.size
-    and every at, rule in @rules {
-      identical(rule.region, @table.regions[at])
-        and rule.is_wanted == (@table.rows[at].outcome == @question.wanted)
-    }
-}
-
-spec fn are_axes_for(table: Table, question: Question, axes: [Axis]) -> Bool {
-  axes.size == table.domains.size
-    and every field, domain in table.domains { is_axis_for(domain, question, axes[field]) }
-}
-
-spec fn is_axis_for(domain: Domain, question: Question, axis: Axis) -> Bool {
-  question.input.get(domain.name) is some(from)
-    and domain.kind.has(from)
-    and axis.start == domain.kind.place(from)
-    and axis.is_ordered == (domain.kind is not :choices(_))
-    and match question.freedoms.get(domain.name) {
-      some(:fixed) => axis.low == axis.start and axis.high == axis.start
-      some(:any_way(cost)) =>
-        axis.low == domain.low and axis.high == domain.high and axis.cost == cost
-      some(:only_up(cost)) =>
-        axis.low == axis.start and axis.high == domain.high and axis.cost == cost
-      some(:only_down(cost)) =>
-        axis.low == domain.low and axis.high == axis.start and axis.cost == cost
-      none => false
-    }
-}
-
-// Whether the suggestion has the way's cost, and a change for each of its moves.
-pub spec fn describes(table: Table, axes: [Axis], suggestion: Suggestion, way: Way) -> Bool {
-  suggestion.cost == way.effort.cost
-    and suggestion.changes.size == way.moves.size
-    and every at, change in suggestion.changes {
-      move = way.moves[at]
-      move.field < axes.size
-        and table.domains.get(move.field) is some(domain)
-        and change.field == domain.name
-        and domain.kind.has(change.from)
-        and domain.kind.place(change.from) == axes[move.field].start
-        and domain.kind.has(change.to)
-        and domain.kind.place(change.to) == move.to
-    }
-}
-
 // Whether the ways are the search's best, and the suggestions are the same ones in a caller's
 // terms.
-spec fn Terms.translate(self, ways: [Way], suggestions: [Suggestion]) -> Bool {
-  @are_faithful()
-    and are_best(@axes, @by_moves, @rules, ways)
+spec fn are_translated(
+  terms: Terms,
+  by_moves: Bool,
+  ways: [Way],
+  suggestions: [Suggestion],
+) -> Bool {
+  terms.are_faithful()
+    and are_best(terms.axes, by_moves, terms.rules, ways)
     and suggestions.size == ways.size
-    and every at, suggestion in suggestions { describes(@table, @axes, suggestion, ways[at]) }
+    and every at, suggestion in suggestions {
+      describes(terms.table, terms.axes, suggestion, ways[at])
+    }
 }
 
-proof fn suggestions_are_sound(terms: Terms, ways: [Way], suggestions: [Suggestion]) {
+proof fn suggestions_are_sound(
+  terms: Terms,
+  by_moves: Bool,
+  ways: [Way],
+  suggestions: [Suggestion],
+) {
   spec table = terms.table
   spec question = terms.question
 
-  require terms.translate(ways, suggestions)
+  require are_translated(terms, by_moves, ways, suggestions)
 
   claim are_sound(table, question, suggestions)
 
-  changes_reach_points(terms, ways, suggestions)
+  changes_reach_points(terms, by_moves, ways, suggestions)
   prove every at, way in ways {
     every reached: Input {
       if stands_for(table.domains, way.point, reached) {
@@ -84,7 +40,7 @@ proof fn suggestions_are_sound(terms: Terms, ways: [Way], suggestions: [Suggesti
     }
   } by {
     terms_agree(terms, way.point, reached)
-    way_is_least(terms, ways, at, reached)
+    way_is_least(terms, by_moves, ways, at, reached)
   }
 
   prove every j in 0..ways.size {
@@ -99,36 +55,41 @@ proof fn suggestions_are_sound(terms: Terms, ways: [Way], suggestions: [Suggesti
       }
     }
   } by {
-    ways_are_in_order(terms, ways, i, j, first, second)
+    ways_are_in_order(terms, by_moves, ways, i, j, first, second)
   }
 }
 
-proof fn suggestions_are_different(terms: Terms, ways: [Way], suggestions: [Suggestion]) {
+proof fn suggestions_are_different(
+  terms: Terms,
+  by_moves: Bool,
+  ways: [Way],
+  suggestions: [Suggestion],
+) {
   spec table = terms.table
 
-  require terms.translate(ways, suggestions)
+  require are_translated(terms, by_moves, ways, suggestions)
 
-  claim if terms.by_moves { are_different(table, terms.question, suggestions) }
+  claim if by_moves { are_different(table, terms.question, suggestions) }
 
-  changes_reach_points(terms, ways, suggestions)
+  changes_reach_points(terms, by_moves, ways, suggestions)
   prove every j in 0..ways.size {
     every i in 0..j {
       every first: Input {
         every second: Input {
           if stands_for(table.domains, ways[i].point, first)
               and stands_for(table.domains, ways[j].point, second) {
-            not is_repeat(table, terms.question, terms.by_moves, second, first)
+            not is_repeat(table, terms.question, by_moves, second, first)
           }
         }
       }
     }
   } by {
-    repeats_agree(terms, ways[i].point, first, ways[j].point, second)
+    repeats_agree(terms, by_moves, ways[i].point, first, ways[j].point, second)
   }
 }
 
-proof fn changes_are_fair(terms: Terms, ways: [Way], suggestions: [Suggestion]) {
-  require terms.translate(ways, suggestions)
+proof fn changes_are_fair(terms: Terms, by_moves: Bool, ways: [Way], suggestions: [Suggestion]) {
+  require are_translated(terms, by_moves, ways, suggestions)
   claim every suggestion in suggestions {
     are_fair(terms.table, terms.question, suggestion.changes)
   }
@@ -140,20 +101,10 @@ proof fn changes_are_fair(terms: Terms, ways: [Way], suggestions: [Suggestion]) 
   }
 }
 
-pub proof fn way_is_fair(terms: Terms, way: Way, suggestion: Suggestion) {
-  require terms.are_faithful(), way.is_true(terms.axes)
-  require describes(terms.table, terms.axes, suggestion, way)
-  claim are_fair(terms.table, terms.question, suggestion.changes)
-
-  prove every field, domain in terms.table.domains {
-    meaning.field_number(terms.table, domain.name) == field
-  }
-}
-
-proof fn first_is_cheapest(terms: Terms, ways: [Way], suggestions: [Suggestion]) {
+proof fn first_is_cheapest(terms: Terms, by_moves: Bool, ways: [Way], suggestions: [Suggestion]) {
   spec table = terms.table
 
-  require terms.translate(ways, suggestions)
+  require are_translated(terms, by_moves, ways, suggestions)
 
   claim every other: Input {
     if suggestions.size > 0 and would_work(table, terms.question, other) {
@@ -170,63 +121,80 @@ proof fn first_is_cheapest(terms: Terms, ways: [Way], suggestions: [Suggestion])
   }
 }
 
-proof fn nothing_is_missed(terms: Terms, ways: [Way], suggestions: [Suggestion], is_all: Bool) {
+proof fn nothing_is_missed(
+  terms: Terms,
+  by_moves: Bool,
+  ways: [Way],
+  suggestions: [Suggestion],
+  is_all: Bool,
+) {
   spec table = terms.table
   spec question = terms.question
 
-  require terms.translate(ways, suggestions)
-  require not is_all or search.are_all(terms.axes, terms.by_moves, terms.rules, ways)
+  require are_translated(terms, by_moves, ways, suggestions)
+  require not is_all or search.are_all(terms.axes, by_moves, terms.rules, ways)
 
-  claim miss_nothing(table, question, terms.by_moves, suggestions, is_all)
+  claim miss_nothing(table, question, by_moves, suggestions, is_all)
 
   prove every other: Input {
     if would_work(table, question, other) {
-      repeats_one(table, question, terms.by_moves, suggestions, other)
+      repeats_one(table, question, by_moves, suggestions, other)
         or (not is_all and is_no_easier(table, question, suggestions, other))
     }
   } by {
-    other_is_not_missed(terms, ways, suggestions, other)
+    other_is_not_missed(terms, by_moves, ways, suggestions, other)
   }
 }
 
 // An input that works stands for a point that either repeats a way, or is left to find.
-proof fn other_is_not_missed(terms: Terms, ways: [Way], suggestions: [Suggestion], other: Input) {
+proof fn other_is_not_missed(
+  terms: Terms,
+  by_moves: Bool,
+  ways: [Way],
+  suggestions: [Suggestion],
+  other: Input,
+) {
   spec table = terms.table
   spec question = terms.question
   spec axes = terms.axes
 
-  require terms.translate(ways, suggestions), would_work(table, question, other)
+  require are_translated(terms, by_moves, ways, suggestions), would_work(table, question, other)
 
-  claim repeats_one(table, question, terms.by_moves, suggestions, other)
-    or (not search.are_all(axes, terms.by_moves, terms.rules, ways)
+  claim repeats_one(table, question, by_moves, suggestions, other)
+    or (not search.are_all(axes, by_moves, terms.rules, ways)
       and is_no_easier(table, question, suggestions, other))
 
   point = point_of(table, other)
   point_is_faithful(terms, other)
-  changes_reach_points(terms, ways, suggestions)
+  changes_reach_points(terms, by_moves, ways, suggestions)
   prove every at, suggestion in suggestions {
     every reached: Input {
       if lead_to(question.input, suggestion.changes, reached) {
-        is_repeat(table, question, terms.by_moves, other, reached)
-            == repeats(axes, terms.by_moves, point, ways[at].point)
+        is_repeat(table, question, by_moves, other, reached)
+            == repeats(axes, by_moves, point, ways[at].point)
           and is_no_harder(table, question, reached, other)
             == (weight_of(axes, ways[at].point) <= weight_of(axes, point))
       }
     }
   } by {
     comparisons_agree(terms, ways[at].point, reached, point, other)
-    repeats_agree(terms, ways[at].point, reached, point, other)
+    repeats_agree(terms, by_moves, ways[at].point, reached, point, other)
   }
 
-  if is_left(axes, terms.by_moves, ways, point) {
-    search.left_is_no_lighter(axes, terms.by_moves, terms.rules, ways, point)
+  if is_left(axes, by_moves, ways, point) {
+    search.left_is_no_lighter(axes, by_moves, terms.rules, ways, point)
   } else {
-    search.repeat_is_no_lighter(axes, terms.by_moves, terms.rules, ways, point)
+    search.repeat_is_no_lighter(axes, by_moves, terms.rules, ways, point)
   }
 }
 
-proof fn changes_reach_points(terms: Terms, ways: [Way], suggestions: [Suggestion]) {
-  require terms.translate(ways, suggestions)
+proof fn changes_reach_points(
+  terms: Terms,
+  by_moves: Bool,
+  ways: [Way],
+  suggestions: [Suggestion],
+) {
+  require are_translated(terms, by_moves, ways, suggestions)
   claim every at, suggestion in suggestions {
     every reached: Input {
       if lead_to(terms.question.input, suggestion.changes, reached) {
@@ -236,47 +204,6 @@ proof fn changes_reach_points(terms: Terms, ways: [Way], suggestions: [Suggestio
   } by {
     changes_reach_point(terms, ways[at], suggestion, reached)
   }
-}
-
-pub proof fn changes_reach_point(terms: Terms, way: Way, suggestion: Suggestion, reached: Input) {
-  require terms.are_faithful(),
-    way.is_true(terms.axes),
-    describes(terms.table, terms.axes, suggestion, way)
-  require lead_to(terms.question.input, suggestion.changes, reached)
-  claim stands_for(terms.table.domains, way.point, reached)
-}
-
-// What the search says of a point is true of the input that it stands for.
-pub proof fn terms_agree(terms: Terms, point: [Int], input: Input) {
-  spec table = terms.table
-  spec question = terms.question
-
-  require terms.are_faithful(), stands_for(table.domains, point, input)
-
-  claim is_in_reach(terms.axes, point) == is_possible(table, question, input)
-  claim wins(terms.rules, point) == gives(table.rows, input, question.wanted)
-  claim steps_of(terms.axes, point) == steps_to(table, question, input)
-  claim if is_in_reach(terms.axes, point) {
-    price_of(terms.axes, point) == cost_to(table, question, input)
-  }
-
-  prove every field, domain in table.domains {
-    terms.axes[field].steps(point[field]) == field_steps(domain, question, input)
-  }
-
-  prove if is_in_reach(terms.axes, point) {
-    every field, domain in table.domains {
-      terms.axes[field].price(point[field]) == field_cost(domain, question, input)
-    }
-  }
-
-  prove every at, rule in terms.rules {
-    rule.region.holds(point) == table.rows[at].applies_to(input)
-  }
-}
-
-pub spec fn point_of(table: Table, input: Input) -> [Int] {
-  table.domains.map(domain => place_in(domain, input))
 }
 
 proof fn point_is_faithful(terms: Terms, input: Input) {
@@ -312,32 +239,47 @@ proof fn comparisons_agree(
   points.steps_are_few(axes, far_point)
 }
 
-proof fn repeats_agree(terms: Terms, near_point: [Int], near: Input, far_point: [Int], far: Input) {
+proof fn repeats_agree(
+  terms: Terms,
+  by_moves: Bool,
+  near_point: [Int],
+  near: Input,
+  far_point: [Int],
+  far: Input,
+) {
   require terms.are_faithful()
   require stands_for(terms.table.domains, near_point, near),
     stands_for(terms.table.domains, far_point, far)
-  claim is_repeat(terms.table, terms.question, terms.by_moves, far, near)
-    == repeats(terms.axes, terms.by_moves, far_point, near_point)
+  claim is_repeat(terms.table, terms.question, by_moves, far, near)
+    == repeats(terms.axes, by_moves, far_point, near_point)
 }
 
-proof fn ways_are_in_order(terms: Terms, ways: [Way], i: Int, j: Int, first: Input, second: Input) {
+proof fn ways_are_in_order(
+  terms: Terms,
+  by_moves: Bool,
+  ways: [Way],
+  i: Int,
+  j: Int,
+  first: Input,
+  second: Input,
+) {
   require terms.are_faithful(),
-    are_best(terms.axes, terms.by_moves, terms.rules, ways),
+    are_best(terms.axes, by_moves, terms.rules, ways),
     0 <= i < j < ways.size
   require stands_for(terms.table.domains, ways[i].point, first)
   require stands_for(terms.table.domains, ways[j].point, second)
   claim comes_before(terms.table, terms.question, first, second)
 
-  search.best_are_in_order(terms.axes, terms.by_moves, terms.rules, ways, i, j)
+  search.best_are_in_order(terms.axes, by_moves, terms.rules, ways, i, j)
   comparisons_agree(terms, ways[i].point, first, ways[j].point, second)
   comparisons_agree(terms, ways[j].point, second, ways[i].point, first)
 }
 
-proof fn way_is_least(terms: Terms, ways: [Way], at: Int, reached: Input) {
+proof fn way_is_least(terms: Terms, by_moves: Bool, ways: [Way], at: Int, reached: Input) {
   spec table = terms.table
 
   require terms.are_faithful(),
-    are_best(terms.axes, terms.by_moves, terms.rules, ways),
+    are_best(terms.axes, by_moves, terms.rules, ways),
     0 <= at < ways.size
   require stands_for(table.domains, ways[at].point, reached)
 
@@ -351,6 +293,6 @@ proof fn way_is_least(terms: Terms, ways: [Way], at: Int, reached: Input) {
   } by {
     point_is_faithful(terms, other)
     comparisons_agree(terms, point_of(table, other), other, ways[at].point, reached)
-    search.best_is_least(terms.axes, terms.by_moves, terms.rules, ways, at, point_of(table, other))
+    search.best_is_least(terms.axes, by_moves, terms.rules, ways, at, point_of(table, other))
   }
 }

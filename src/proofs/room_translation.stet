@@ -159,25 +159,3 @@ proof fn point_keeps_out(found: Translation, field: Int, value: Value, point: [I
   picks_agree(found)
   prove is_trial(terms.table, terms.question, found.changes, found.rooms, field, value, other)
 }
-
-// Returns the input with each field set to the point's value. Only proofs use this, but a spec
-// function can't edit a Map.
-internal fn input_at(table: Table, input: Input, point: [Int]) -> Input {
-  proved require table.takes(input) and point.size == table.domains.size
-  proved require every at, domain in table.domains { domain.low <= point[at] <= domain.high }
-  claim stands_for(table.domains, point, result)
-  claim never panics
-  claim terminates
-
-  var changed = input
-  for done, domain in table.domains {
-    invariant changed.size == input.size
-      and every other in table.domains { changed.has(other.name) }
-    invariant stands_for(table.domains[..done], point[..done], changed)
-
-    edit value = changed.get(domain.name) else panic("the input has each field")
-    value = domain.value_at(point[done])
-  }
-
-  changed
-}
