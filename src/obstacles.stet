@@ -6,10 +6,17 @@ part proofs/obstacles
 
 import ./axis { Axis, Effort, efforts_compare_by_weight }
 import ./points { is_cheapest_in, is_in_reach, weight_of }
-import ./region { Region }
+import ./region { Region, is_in_any }
 
 // Leaving the region means moving one of the exit fields, which adds at least least_extra.
 pub data Obstacle { region: read Region, exit_fields: List<Size>, least_extra: Effort }
+
+pub data Survey {
+  // This is none at a dead end, which is a region that there's no way out of.
+  obstacles: List<Obstacle>?,
+  // The indexes of the regions that were found to hold the point.
+  met: List<Size>,
+}
 
 // Sizes up a region that holds `point`, which is the cheapest one in `within`. Returns none if no
 // point of `within` that's in reach is outside it.
@@ -54,6 +61,33 @@ internal fn obstacle(axes: [Axis], within: Region, point: [Int], region: Region)
   }
 
   Obstacle { region, exit_fields, least_extra: try least_extra }
+}
+
+// Reads the regions in order, and sizes up each that holds `point`. It stops at a dead end.
+internal fn survey(axes: [Axis], within: Region, point: [Int], regions: [Region]) -> Survey {
+  proved require is_cheapest_in(axes, within, point)
+  proved require every region in regions { region.is_within(axes.size) }
+  claim match result.obstacles {
+    some([]) => not is_in_any(regions, point)
+    some(obstacles) => every found in obstacles {
+      found.region.holds(point)
+        and found.is_sized_up(axes, within, point)
+        and any region in regions { identical(found.region, region) }
+    }
+    none => every other: List<Int> {
+      if is_in_reach(axes, other) and within.holds(other) { is_in_any(regions, other) }
+    }
+  }
+
+  var obstacles = List<Obstacle>(), met = List<Size>()
+  for at, region in regions {
+    if not region.has(point) { continue }
+    met.push(at)
+    obstacles.push(obstacle(axes, within, point, region)
+      else return Survey { obstacles: none, met })
+  }
+
+  Survey { obstacles, met }
 }
 
 // Any order gives the right answer, and this one did well on the tables in bench/. An obstacle with

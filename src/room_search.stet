@@ -11,7 +11,7 @@ part proofs/room_search
 import ./axis { Axis, Cost, Effort }
 import ./bands { join_bands }
 import ./int_set { IntSet }
-import ./obstacles { Obstacle, exit_counts, is_harder, obstacle }
+import ./obstacles { Obstacle, exit_counts, is_harder, survey }
 import ./piece { Allowance, Piece, Split }
 import ./points { is_cheapest_in, is_in_reach }
 import ./region { Region, common_region, holds_by_field, is_in_any, is_in_first }
@@ -341,12 +341,7 @@ fn Widening.approvals_at(
     none => @clears(region, region, approval_count)
   }
 
-  var obstacles = List<Obstacle>()
-  for approval in @approvals[..approval_count] {
-    if approval.has(point) { obstacles.push(try obstacle(@axes, region, point, approval)) }
-  }
-
-  obstacles
+  survey(@axes, region, point, @approvals[..approval_count]).obstacles
 }
 
 // Queues what's left of a doubt once some approved points are taken out of it.

@@ -18,11 +18,11 @@ import ./axis { Axis, Effort }
 import ./bands { join_bands }
 import ./obstacles {
   Obstacle, bound_is_low_enough, exit_counts, extra_after_first, is_bound_for, is_harder,
-  lone_fields, obstacle, whole_bound_is_low_enough,
+  lone_fields, survey, whole_bound_is_low_enough,
 }
 import ./piece { Allowance, Piece, Split }
 import ./points { includes, is_cheapest_in, is_in_reach, repeats, weight_of }
-import ./region { Region, is_in_any, is_in_first }
+import ./region { Region, holds_by_field, is_in_any, is_in_first }
 import ./rule { Rule, is_refused, wins }
 import ./way { Way, cheapest_way }
 
@@ -37,6 +37,13 @@ data Branch {
   // No way that's still to be found in the piece takes less than this.
   floor: Effort,
 }
+
+// A branch, with the region that its piece stands for, and the cheapest way and point in that.
+data Candidate { branch: Branch, region: Region, way: Way, point: List<Int> }
+
+// A region to take out of a branch. In each piece that's left, any way that's still to be found
+// takes `remaining` more than the piece's cheapest point does.
+data Cut { removed: Region, remaining: Effort = Effort {} }
 
 type Search {
   axes: [Axis],
@@ -230,10 +237,18 @@ fn Search.explore(edit self, take branch: Branch, edit met: Set<Size>) {
     }
   }
 
-  region = branch.piece.region()
-  way = cheapest_way(@axes, region) else panic("only a branch that's in reach is queued")
-  point = way.positions(@axes)
-  var obstacles = @obstacles_at(point, branch, region, edit met) else return
+  candidate = @candidate_in(branch)
+  var obstacles = @obstacles_at(candidate, edit met) else return
+  if obstacles.is_empty() {
+    // The point is left to find, and takes no more than the floor, which no other branch is below.
+    prove weight_of(@axes, candidate.point) <= candidate.branch.floor.weight()
+    covered = covered_by(@axes, candidate.way, @by_moves)
+    @covered.push(covered)
+    @ways.push(candidate.way)
+    @split(candidate, Cut { removed: covered })
+    return
+  }
+
   obstacles.sort_with(is_harder)
 
   // The bound is exact for an obstacle whose exits are all lone, so there's nothing to learn from
@@ -241,27 +256,23 @@ fn Search.explore(edit self, take branch: Branch, edit met: Set<Size>) {
   obstacles.sort_by(
     found => found.exit_fields.size > 1 and found.exit_fields.all(field => @lone.has(field))
   )
-  if obstacles.first() is some(hardest) {
-    remaining = extra_after_first(obstacles)
 
-    // The bound can't add up obstacles that share an exit. So split on such a field first, since
-    // all of the later pieces then have that exit closed.
-    removed = hardest.region.ordered_by(exit_counts(obstacles, @axes.size))
-    pieces = region.without(removed)
-    prove every piece in pieces { @takes_more(piece, branch.blocker_count, remaining) } by {
-      piece_is_bounded(self, branch, region, point, obstacles, remaining, piece)
-    }
+  // The bound can't add up obstacles that share an exit. So split on such a field first, since all
+  // of the later pieces then have that exit closed.
+  removed = obstacles[0].region.ordered_by(exit_counts(obstacles, @axes.size))
+  cut = Cut { removed, remaining: extra_after_first(obstacles) }
+  proof first_obstacle_may_be_cut(self, candidate, obstacles, cut)
+  @split(candidate, cut)
+}
 
-    @add_pieces(branch, region, removed, pieces, remaining)
-  } else {
-    // The point is left to find, and takes no more than the floor, which no other branch is below.
-    prove weight_of(@axes, point) <= branch.floor.weight()
-    covered = covered_by(@axes, way, @by_moves)
-    @covered.push(covered)
-    @ways.push(way)
-    pieces = region.without(covered)
-    @add_pieces(branch, region, covered, pieces, Effort {})
-  }
+fn Search.candidate_in(self, take branch: Branch) -> Candidate {
+  proved require branch.is_sound(@axes, @by_moves, @blockers, @ways)
+  claim identical(result.branch, old branch) and @is_candidate(result)
+
+  region = branch.piece.region()
+  way = cheapest_way(@axes, region) else panic("only a branch that's in reach is queued")
+  point = way.positions(@axes)
+  Candidate { branch, region, way, point }
 }
 
 // Takes shortcuts until the next branch is worth a try, or it has none left. Returns how many it
@@ -287,11 +298,8 @@ fn Search.take_shortcuts(edit self, shortcuts: i128, met: Set<Size>) -> i128 {
 fn Search.reuse_refusals(edit self, met: Set<Size>) -> Bool {
   claim @has_same_left(old self)
 
-  branch = copy (@branches.peek() else return false)
-  region = branch.piece.region()
-  way = cheapest_way(@axes, region) else panic("only a branch that's in reach is queued")
-  point = way.positions(@axes)
-  var obstacles = @likely_obstacles_at(point, branch, region, met) else {
+  candidate = @candidate_in(@branches.peek() else return false)
+  var obstacles = @likely_obstacles_at(candidate, met) else {
     _ = @branches.pop(comes_first)
     return true
   }
@@ -300,17 +308,14 @@ fn Search.reuse_refusals(edit self, met: Set<Size>) -> Bool {
   hardest = obstacles.first() else return false
   remaining = extra_after_first(obstacles)
   if hardest.exit_fields.size == 1 {
-    removed = copy hardest.region
-    pieces = region.without(removed)
-    prove every piece in pieces { @takes_more(piece, branch.blocker_count, remaining) } by {
-      piece_is_bounded(self, branch, region, point, obstacles, remaining, piece)
-    }
-
+    cut = Cut { removed: hardest.region, remaining }
+    proof first_obstacle_may_be_cut(self, candidate, obstacles, cut)
     _ = @branches.pop(comes_first)
-    @add_pieces(branch, region, removed, pieces, remaining)
+    @split(candidate, cut)
     return true
   }
 
+  Candidate { branch, region, way, point } = candidate
   floor = way.effort.plus(hardest.least_extra).plus(remaining)
   if floor <= branch.floor { return false }
   prove every other: List<Int> {
@@ -349,139 +354,79 @@ fn Search.skip_near_copy(edit self) -> Bool {
   claim @has_same_left(old self)
 
   if @covered.is_empty() { return false }
-  branch = copy (@branches.peek() else return false)
-  region = branch.piece.region()
-  way = cheapest_way(@axes, region) else panic("only a branch that's in reach is queued")
-  point = way.positions(@axes)
-  at = @covered.find_where(covered => covered.has(point))
-    else @covered.find_where(covered => @is_nearly_in(covered, region, point))
+  candidate = @candidate_in(@branches.peek() else return false)
+  covered = @covered.first_where(covered => covered.has(candidate.point))
+    else @covered.first_where(covered => @is_nearly_in(covered, candidate))
     else return false
-  covered = copy @covered[at]
+  cut = Cut { removed: covered }
   _ = @branches.pop(comes_first)
-  @add_pieces(branch, region, covered, region.without(covered), Effort {})
+  @split(candidate, cut)
   true
 }
 
-// Whether the point could move into the target, and stay in `within`, by moving just lone fields.
-// Those are left until last, so it's probably going to. For different ways, one other field may
-// move too.
-fn Search.is_nearly_in(self, target: Region, within: Region, point: [Int]) -> Bool {
-  proved require target.is_within(@axes.size) and point.size == @axes.size
+// Whether the candidate's point could move into the target, within its branch, by moving just lone
+// fields. Those are left until last, so it's probably going to. For different ways, one other field
+// may move too.
+fn Search.is_nearly_in(self, target: Region, candidate: Candidate) -> Bool {
+  proved require target.is_within(@axes.size) and candidate.point.size == @axes.size
 
-  unmet = target.limits.filter(limit => not limit.values.has(point[limit.field]))
+  unmet = target.limits.filter(limit => not limit.values.has(candidate.point[limit.field]))
   unmet.count(limit => not @lone.has(limit.field)) <= (if @by_moves { 1 } else { 0 })
     and unmet.all(limit => {
-      @axes[limit.field].nearest(within.allowed(limit.field, limit.values)) is not none
+      @axes[limit.field].nearest(candidate.region.allowed(limit.field, limit.values)) is not none
     })
 }
 
-// Returns what's in the way of the branch's cheapest point. Returns none if there's no way out of
-// one of those, so that the whole branch is a dead end.
-fn Search.obstacles_at(
-  self,
-  point: [Int],
-  branch: Branch,
-  within: Region,
-  edit met: Set<Size>,
-) -> List<Obstacle>? {
-  proved require branch.piece.stands_for(within) and is_cheapest_in(@axes, within, point)
-  proved require branch.blocker_count <= @blockers.size
-  claim match result {
-    some([]) => is_left(@axes, @by_moves, @ways, point) and branch.admits(@blockers, point)
-    some(obstacles) => every found in obstacles { @is_in_the_way(found, branch, within, point) }
-    none => every other: List<Int> {
-      not (is_left(@axes, @by_moves, @ways, other) and branch.admits(@blockers, other))
-    }
+// Returns all that's in the way of the candidate's point, or none if its branch is a dead end. The
+// blockers that hold the point are added to `met`.
+fn Search.obstacles_at(self, candidate: Candidate, edit met: Set<Size>) -> List<Obstacle>? {
+  proved require @is_candidate(candidate)
+  claim @is_survey_of(candidate, result)
+  claim if result is some([]) {
+    is_left(@axes, @by_moves, @ways, candidate.point)
+      and candidate.branch.admits(@blockers, candidate.point)
   }
 
-  var obstacles = List<Obstacle>()
-  lists = [@covered[..], @blockers[..branch.blocker_count]]
-  for list_count, avoided in lists {
-    invariant every found in obstacles { @is_in_the_way(found, branch, within, point) }
-    invariant if obstacles.is_empty() {
-      every list in lists[..list_count] {
-        every passed in list { not passed.holds(point) }
-      }
-    }
-
-    for done, region in avoided {
-      invariant if obstacles.is_empty() {
-        every passed in avoided[..done] { not passed.holds(point) }
-      }
-
-      if not region.has(point) { continue }
-      if list_count == 1 { met.add(done) }
-      obstacles.push(try obstacle(@axes, within, point, region))
-    }
-  }
-
+  Candidate { branch, region, point, .. } = candidate
+  var obstacles = try survey(@axes, region, point, @covered).obstacles
+  blocking = survey(@axes, region, point, @blockers[..branch.blocker_count])
+  met.extend(blocking.met)
+  obstacles.append(try blocking.obstacles)
   obstacles
 }
 
-// The same, but this reads just a few of the blockers, so it may miss some.
-fn Search.likely_obstacles_at(
-  self,
-  point: [Int],
-  branch: Branch,
-  within: Region,
-  met: Set<Size>,
-) -> List<Obstacle>? {
-  proved require branch.piece.stands_for(within) and is_cheapest_in(@axes, within, point)
-  proved require branch.blocker_count <= @blockers.size
-  claim match result {
-    some(obstacles) => every found in obstacles { @is_in_the_way(found, branch, within, point) }
-    none => every other: List<Int> {
-      not (is_left(@axes, @by_moves, @ways, other) and branch.admits(@blockers, other))
-    }
-  }
+// Reads just the blockers in `met` and those nearest the branch's rule, so it may miss some.
+fn Search.likely_obstacles_at(self, candidate: Candidate, met: Set<Size>) -> List<Obstacle>? {
+  proved require @is_candidate(candidate)
+  claim @is_survey_of(candidate, result)
 
+  Candidate { branch, region, point, .. } = candidate
   nearby = max(branch.blocker_count - nearby_blockers, 0)
-  likely = met.keys().filter(at => at < nearby)
-    + List.filled_by(branch.blocker_count - nearby, at => Size(nearby + at))
+  stretches = met.keys().filter(at => at < nearby).map(at => @blockers[at..=at])
+    + [@blockers[nearby..branch.blocker_count]]
   var obstacles = List<Obstacle>()
-  for at in likely {
-    region = @blockers[at]
-    if region.has(point) { obstacles.push(try obstacle(@axes, within, point, region)) }
+  for stretch in stretches {
+    obstacles.append(try survey(@axes, region, point, stretch).obstacles)
   }
 
   obstacles
 }
 
-// Queues a split's pieces in place of the branch that they were cut from.
-fn Search.add_pieces(
-  edit self,
-  branch: Branch,
-  whole: Region,
-  take removed: Region,
-  pieces: [Region],
-  remaining: Effort,
-) {
-  proved require branch.piece.stands_for(whole) and whole.is_within(@axes.size)
-  proved require removed.is_within(@axes.size) and pieces.size == removed.limits.size
-  proved require every piece in pieces { piece.is_within(@axes.size) }
-  proved require every index, piece in pieces {
-    every point: List<Int> {
-      piece.holds(point) == (whole.holds(point) and removed.is_first_broken(index, point))
-    }
-  }
-
-  proved require branch.is_sound(@axes, @by_moves, @blockers, @ways) and remaining.weight() >= 0
-  proved require every piece in pieces { @takes_more(piece, branch.blocker_count, remaining) }
-  proved require every point: List<Int> {
-    if is_left(@axes, @by_moves, @ways, point)
-        and not is_in_first(@blockers, branch.blocker_count, point) {
-      pieces.any(piece => piece.holds(point)) == branch.piece.holds(point)
-    }
-  }
-
+// Queues the pieces that a cut leaves of the candidate's branch.
+fn Search.split(edit self, candidate: Candidate, take cut: Cut) {
+  proved require @is_candidate(candidate) and @may_cut(candidate, cut)
   claim @only_queued(old self)
   claim every point: List<Int> {
     if is_left(@axes, @by_moves, @ways, point) {
-      @is_pending(point) == ((old self).is_pending(point) or branch.admits(@blockers, point))
+      @is_pending(point)
+        == ((old self).is_pending(point) or candidate.branch.admits(@blockers, point))
     }
   }
 
-  split = Frozen.of(Split { whole: @allowance.keep(branch.piece, whole), removed })
+  Candidate { branch, region, .. } = candidate
+  Cut { removed, remaining } = take cut
+  pieces = region.without(removed)
+  split = Frozen.of(Split { whole: @allowance.keep(branch.piece, region), removed })
   for done, piece in pieces {
     invariant every point: List<Int> {
       if is_left(@axes, @by_moves, @ways, point) {

@@ -39,16 +39,46 @@ spec fn Search.avoids(self, region: Region, branch: Branch) -> Bool {
   }
 }
 
-spec fn Search.is_in_the_way(
-  self,
-  found: Obstacle,
-  branch: Branch,
-  region: Region,
-  point: [Int],
-) -> Bool {
-  found.region.holds(point)
-    and found.is_sized_up(@axes, region, point)
-    and @avoids(found.region, branch)
+spec fn Search.is_candidate(self, candidate: Candidate) -> Bool {
+  candidate.branch.is_sound(@axes, @by_moves, @blockers, @ways)
+    and candidate.branch.piece.stands_for(candidate.region)
+    and candidate.region.is_within(@axes.size)
+    and candidate.way.is_true(@axes)
+    and candidate.way.point == candidate.point
+    and is_cheapest_in(@axes, candidate.region, candidate.point)
+}
+
+spec fn Search.is_in_the_way(self, found: Obstacle, candidate: Candidate) -> Bool {
+  found.region.holds(candidate.point)
+    and found.is_sized_up(@axes, candidate.region, candidate.point)
+    and @avoids(found.region, candidate.branch)
+}
+
+// Whether nothing is left to find in the branch.
+spec fn Search.is_dead_end(self, branch: Branch) -> Bool {
+  every point: List<Int> {
+    not (is_left(@axes, @by_moves, @ways, point) and branch.admits(@blockers, point))
+  }
+}
+
+// Whether the obstacles are all in the candidate's way, or are none and its branch is a dead end.
+spec fn Search.is_survey_of(self, candidate: Candidate, obstacles: List<Obstacle>?) -> Bool {
+  match obstacles {
+    some(all) => every found in all { @is_in_the_way(found, candidate) }
+    none => @is_dead_end(candidate.branch)
+  }
+}
+
+// Whether the cut loses nothing that's left to find, and its bound holds for each of the pieces.
+spec fn Search.may_cut(self, candidate: Candidate, cut: Cut) -> Bool {
+  cut.removed.is_within(@axes.size)
+    and @avoids(cut.removed, candidate.branch)
+    and cut.remaining.weight() >= 0
+    and every piece: Region {
+      if piece.is_cut_from(candidate.region, cut.removed) {
+        @takes_more(piece, candidate.branch.blocker_count, cut.remaining)
+      }
+    }
 }
 
 // Whether any way that's left in the region takes `remaining` more than its cheapest point does.
@@ -80,39 +110,46 @@ spec fn Search.has_same_left(self, before: Search) -> Bool {
   }
 }
 
-// This is bound_is_low_enough, for all the points of a piece at once.
-proof fn piece_is_bounded(
+// This is bound_is_low_enough, for all the points of all the pieces at once. The cut may have the
+// first obstacle's limits in any order.
+proof fn first_obstacle_may_be_cut(
   search: Search,
-  branch: Branch,
-  region: Region,
-  tried: [Int],
+  candidate: Candidate,
   obstacles: [Obstacle],
-  remaining: Effort,
-  piece: Region,
+  cut: Cut,
 ) {
-  require branch.piece.stands_for(region),
-    is_cheapest_in(search.axes, region, tried),
-    obstacles.size > 0
-  require every found in obstacles { search.is_in_the_way(found, branch, region, tried) }
-  require is_bound_for(obstacles, remaining)
-  require piece.is_cut_from(region, obstacles[0].region)
-  require every point: List<Int> {
-    if is_in_reach(search.axes, point) and piece.holds(point) { region.holds(point) }
+  spec axes = search.axes
+
+  require search.is_candidate(candidate), obstacles.size > 0
+  require every found in obstacles { search.is_in_the_way(found, candidate) }
+  require is_bound_for(obstacles, cut.remaining), cut.remaining.weight() >= 0
+  require cut.removed.is_within(axes.size), search.avoids(cut.removed, candidate.branch)
+  require every field: Int {
+    every position: Int {
+      cut.removed.permits(field, position) == obstacles[0].region.permits(field, position)
+    }
   }
 
-  claim search.takes_more(piece, branch.blocker_count, remaining)
+  claim search.may_cut(candidate, cut)
 
-  prove every point: List<Int> {
-    every cheapest: List<Int> {
-      if is_left(search.axes, search.by_moves, search.ways, point)
-          and piece.holds(point)
-          and not is_in_first(search.blockers, branch.blocker_count, point)
-          and is_cheapest_in(search.axes, piece, cheapest) {
-        weight_of(search.axes, cheapest) + remaining.weight() <= weight_of(search.axes, point)
+  prove every piece: Region {
+    every point: List<Int> {
+      every cheapest: List<Int> {
+        if piece.is_cut_from(candidate.region, cut.removed)
+            and is_left(axes, search.by_moves, search.ways, point)
+            and piece.holds(point)
+            and not is_in_first(search.blockers, candidate.branch.blocker_count, point)
+            and is_cheapest_in(axes, piece, cheapest) {
+          weight_of(axes, cheapest) + cut.remaining.weight() <= weight_of(axes, point)
+        }
       }
     }
   } by {
-    bound_is_low_enough(search.axes, region, tried, obstacles, remaining, piece, cheapest, point)
+    prove every field in 0..axes.size { piece.permits(field, point[field]) }
+    prove candidate.region.holds(point) by { holds_by_field(candidate.region, point) }
+    bound_is_low_enough(
+      axes, candidate.region, candidate.point, obstacles, cut.remaining, piece, cheapest, point,
+    )
   }
 }
 
