@@ -11,8 +11,12 @@
 //
 // For different ways, the ways are told apart by their moves alone. Then the points that are
 // avoided are those that make all of a way's moves, however far they go.
+//
+// Between tries, skips and shortcuts narrow down the next branch, so that near copies and refusals
+// that have been met before don't each take a try. They're in savings.stet, and don't count against
+// the budget.
 
-part proofs/search
+part savings, proofs/search
 
 import ./axis { Axis, Effort }
 import ./bands { join_bands }
@@ -71,22 +75,6 @@ type Search {
     }
   }
 
-// Skipping a near copy isn't a try. But it can leave several branches in place of one, so it has to
-// be limited too: each rule and each try pays for this many skips.
-const skips_per_try = 16
-
-// Nor is a shortcut, which spares one branch what a try has already found out for another. Each
-// wanted rule but the first pays for this many. Each try pays for one for each lone field, up to
-// this many.
-const most_shortcuts = 16
-
-// A shortcut reads the blockers that recent tries have met. They're forgotten before the next try
-// if there are more than this.
-const most_remembered = 64
-
-// It also reads this many from just before its own rule.
-const nearby_blockers = 8
-
 // Finds up to count ways, cheapest first, and tries at most budget points.
 internal fn find_ways(
   axes: [Axis],
@@ -109,6 +97,52 @@ internal fn find_ways(
   claim Search.obstacles_at.calls.size <= max(budget, 0)
   claim if not result.is_complete {
     Search.explore.calls.size == max(budget, 0) and result.ways.size != count
+  }
+
+  var search = Search.new(axes, rules, by_moves)
+  var savings = Savings.new(search, rules.size)
+
+  // The queued branches hold exactly the points that win and are still left to find.
+  for tries in 0..budget {
+    invariant savings.are_within(tries)
+    invariant Search.explore.calls.size == tries and Search.obstacles_at.calls.size <= tries
+    invariant search.axes == axes and search.by_moves == by_moves
+    invariant are_best(axes, by_moves, rules, search.ways)
+    invariant every point: List<Int> {
+      if is_left(axes, by_moves, search.ways, point) {
+        search.is_pending(point) == wins(rules, point)
+      }
+    }
+
+    if search.ways.size == count { break }
+    branch = search.branches.pop(comes_first) else break
+    prove every other in search.branches.items() { branch.floor.weight() <= other.floor.weight() }
+    prove every point: List<Int> {
+      if is_left(axes, by_moves, search.ways, point) {
+        wins(rules, point) == (search.is_pending(point) or branch.admits(search.blockers, point))
+      }
+    }
+
+    prove every point: List<Int> {
+      if is_left(axes, by_moves, search.ways, point) and wins(rules, point) {
+        branch.floor.weight() <= weight_of(axes, point)
+      }
+    }
+
+    search.explore(branch, edit savings.met)
+    if search.ways.size != count { search.save_after_try(edit savings) }
+  }
+
+  is_complete = search.ways.size == count or search.branches.is_empty()
+  Found { ways: search.ways, is_complete }
+}
+
+// Returns a search that has found nothing yet, with the wanted rules queued.
+fn Search.new(axes: [Axis], rules: [Rule], by_moves: Bool) -> Search {
+  proved require every rule in rules { rule.region.is_within(axes.size) }
+  claim result.axes == axes and result.by_moves == by_moves and result.ways.is_empty()
+  claim every point: List<Int> {
+    if is_in_reach(axes, point) { result.is_pending(point) == wins(rules, point) }
   }
 
   // These are the rules since the last one of the other kind.
@@ -143,49 +177,7 @@ internal fn find_ways(
 
   search.add_approvals(approvals)
   search.lone = lone_fields(axes, search.blockers)
-  var skips_left = i128(rules.size) * skips_per_try, met = Set<Size>()
-  var shortcuts_left = i128(max(search.branches.size - 1, 0)) * most_shortcuts
-
-  // The queued branches hold exactly the points that win and are still left to find.
-  for tries in 0..budget {
-    invariant 0 <= skips_left <= (rules.size + tries) * skips_per_try
-    invariant Search.explore.calls.size == tries and Search.obstacles_at.calls.size <= tries
-    invariant search.axes == axes and search.by_moves == by_moves
-    invariant are_best(axes, by_moves, rules, search.ways)
-    invariant every point: List<Int> {
-      if is_left(axes, by_moves, search.ways, point) {
-        search.is_pending(point) == wins(rules, point)
-      }
-    }
-
-    if search.ways.size == count { break }
-    branch = search.branches.pop(comes_first) else break
-    prove every other in search.branches.items() { branch.floor.weight() <= other.floor.weight() }
-    prove every point: List<Int> {
-      if is_left(axes, by_moves, search.ways, point) {
-        wins(rules, point) == (search.is_pending(point) or branch.admits(search.blockers, point))
-      }
-    }
-
-    prove every point: List<Int> {
-      if is_left(axes, by_moves, search.ways, point) and wins(rules, point) {
-        branch.floor.weight() <= weight_of(axes, point)
-      }
-    }
-
-    if met.size > most_remembered { met.clear() }
-    search.explore(branch, edit met)
-    if search.ways.size == count { continue }
-    shortcuts_left += min(search.lone.size, most_shortcuts)
-    shortcuts_left = search.take_shortcuts(shortcuts_left, met)
-    if by_moves {
-      skips_left += skips_per_try
-      skips_left = search.skip_near_copies(skips_left)
-    }
-  }
-
-  is_complete = search.ways.size == count or search.branches.is_empty()
-  Found { ways: search.ways, is_complete }
+  search
 }
 
 // Queues wanted rules that come after all the blockers so far. Their bands are joined, so that
@@ -275,116 +267,15 @@ fn Search.candidate_in(self, take branch: Branch) -> Candidate {
   Candidate { branch, region, way, point }
 }
 
-// Takes shortcuts until the next branch is worth a try, or it has none left. Returns how many it
-// has left. Looking for one in vain counts too, so that a long search soon stops looking.
-fn Search.take_shortcuts(edit self, shortcuts: i128, met: Set<Size>) -> i128 {
-  proved require shortcuts >= 0
-  claim 0 <= result <= shortcuts and @has_same_left(old self)
-
-  var left = shortcuts
-  while left > 0 {
-    decreases left
-
-    left -= 1
-    if not (@skip_near_copy() or @reuse_refusals(met)) { break }
-  }
-
-  left
-}
-
-// Applies a few likely blockers to the next branch, and returns whether that told it anything new.
-// Otherwise each wanted rule would take a try to meet the same refusals. The branch is never split
-// in two, since a full try might find a far better place to split it.
-fn Search.reuse_refusals(edit self, met: Set<Size>) -> Bool {
-  claim @has_same_left(old self)
-
-  candidate = @candidate_in(@branches.peek() else return false)
-  var obstacles = @likely_obstacles_at(candidate, met) else {
-    _ = @branches.pop(comes_first)
-    return true
-  }
-
-  obstacles.sort_with(is_harder)
-  hardest = obstacles.first() else return false
-  remaining = extra_after_first(obstacles)
-  if hardest.exit_fields.size == 1 {
-    cut = Cut { removed: hardest.region, remaining }
-    proof first_obstacle_may_be_cut(self, candidate, obstacles, cut)
-    _ = @branches.pop(comes_first)
-    @split(candidate, cut)
-    return true
-  }
-
-  Candidate { branch, region, way, point } = candidate
-  floor = way.effort.plus(hardest.least_extra).plus(remaining)
-  if floor <= branch.floor { return false }
-  prove every other: List<Int> {
-    if is_left(@axes, @by_moves, @ways, other) and branch.admits(@blockers, other) {
-      floor.weight() <= weight_of(@axes, other)
-    }
-  } by {
-    whole_bound_is_low_enough(@axes, region, point, obstacles, remaining, other)
-  }
-
-  _ = @branches.pop(comes_first)
-  @add_branch(branch.piece, region, branch.blocker_count, floor, Effort {})
-  true
-}
-
-// Skips until the next branch is worth a try, or it has no skips left. Returns how many it has
-// left.
-fn Search.skip_near_copies(edit self, skips: i128) -> i128 {
-  proved require skips >= 0
-  claim 0 <= result <= skips and @has_same_left(old self)
-
-  var left = skips
-  while left > 0 {
-    decreases left
-
-    if not @skip_near_copy() { break }
-    left -= 1
-  }
-
-  left
-}
-
-// Cuts one way's near copies out of the next branch, if its cheapest point is one of them or nearly
-// so, and returns whether it did. Otherwise a staircase of rows would take a try for each.
-fn Search.skip_near_copy(edit self) -> Bool {
-  claim @has_same_left(old self)
-
-  if @covered.is_empty() { return false }
-  candidate = @candidate_in(@branches.peek() else return false)
-  covered = @covered.first_where(covered => covered.has(candidate.point))
-    else @covered.first_where(covered => @is_nearly_in(covered, candidate))
-    else return false
-  cut = Cut { removed: covered }
-  _ = @branches.pop(comes_first)
-  @split(candidate, cut)
-  true
-}
-
-// Whether the candidate's point could move into the target, within its branch, by moving just lone
-// fields. Those are left until last, so it's probably going to. For different ways, one other field
-// may move too.
-fn Search.is_nearly_in(self, target: Region, candidate: Candidate) -> Bool {
-  proved require target.is_within(@axes.size) and candidate.point.size == @axes.size
-
-  unmet = target.limits.filter(limit => not limit.values.has(candidate.point[limit.field]))
-  unmet.count(limit => not @lone.has(limit.field)) <= (if @by_moves { 1 } else { 0 })
-    and unmet.all(limit => {
-      @axes[limit.field].nearest(candidate.region.allowed(limit.field, limit.values)) is not none
-    })
-}
-
 // Returns all that's in the way of the candidate's point, or none if its branch is a dead end. The
 // blockers that hold the point are added to `met`.
 fn Search.obstacles_at(self, candidate: Candidate, edit met: Set<Size>) -> List<Obstacle>? {
   proved require @is_candidate(candidate)
-  claim @is_survey_of(candidate, result)
-  claim if result is some([]) {
-    is_left(@axes, @by_moves, @ways, candidate.point)
+  claim match result {
+    some([]) => is_left(@axes, @by_moves, @ways, candidate.point)
       and candidate.branch.admits(@blockers, candidate.point)
+    some(obstacles) => every found in obstacles { @is_in_the_way(found, candidate) }
+    none => @is_dead_end(candidate.branch)
   }
 
   Candidate { branch, region, point, .. } = candidate
@@ -392,23 +283,6 @@ fn Search.obstacles_at(self, candidate: Candidate, edit met: Set<Size>) -> List<
   blocking = survey(@axes, region, point, @blockers[..branch.blocker_count])
   met.extend(blocking.met)
   obstacles.append(try blocking.obstacles)
-  obstacles
-}
-
-// Reads just the blockers in `met` and those nearest the branch's rule, so it may miss some.
-fn Search.likely_obstacles_at(self, candidate: Candidate, met: Set<Size>) -> List<Obstacle>? {
-  proved require @is_candidate(candidate)
-  claim @is_survey_of(candidate, result)
-
-  Candidate { branch, region, point, .. } = candidate
-  nearby = max(branch.blocker_count - nearby_blockers, 0)
-  stretches = met.keys().filter(at => at < nearby).map(at => @blockers[at..=at])
-    + [@blockers[nearby..branch.blocker_count]]
-  var obstacles = List<Obstacle>()
-  for stretch in stretches {
-    obstacles.append(try survey(@axes, region, point, stretch).obstacles)
-  }
-
   obstacles
 }
 

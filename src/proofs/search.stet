@@ -61,14 +61,6 @@ spec fn Search.is_dead_end(self, branch: Branch) -> Bool {
   }
 }
 
-// Whether the obstacles are all in the candidate's way, or are none and its branch is a dead end.
-spec fn Search.is_survey_of(self, candidate: Candidate, obstacles: List<Obstacle>?) -> Bool {
-  match obstacles {
-    some(all) => every found in all { @is_in_the_way(found, candidate) }
-    none => @is_dead_end(candidate.branch)
-  }
-}
-
 // Whether the cut loses nothing that's left to find, and its bound holds for each of the pieces.
 spec fn Search.may_cut(self, candidate: Candidate, cut: Cut) -> Bool {
   cut.removed.is_within(@axes.size)
@@ -79,6 +71,26 @@ spec fn Search.may_cut(self, candidate: Candidate, cut: Cut) -> Bool {
         @takes_more(piece, candidate.branch.blocker_count, cut.remaining)
       }
     }
+}
+
+spec fn Search.is_true_of(self, candidate: Candidate, finding: Finding) -> Bool {
+  match finding {
+    :dead_end => @is_dead_end(candidate.branch)
+    :cut(cut) => @may_cut(candidate, cut)
+    :higher_floor(floor) => every point: List<Int> {
+      if is_left(@axes, @by_moves, @ways, point) and candidate.branch.admits(@blockers, point) {
+        floor.weight() <= weight_of(@axes, point)
+      }
+    }
+  }
+}
+
+// Whether the credit is no more than the largest table and this many tries could have paid for,
+// which keeps it from overflowing.
+spec fn Credit.is_within(self, tries: Int) -> Bool { 0 <= @left <= ((1 << 56) + tries) * 255 }
+
+spec fn Savings.are_within(self, tries: Int) -> Bool {
+  @skips.is_within(tries) and @shortcuts.is_within(tries)
 }
 
 // Whether any way that's left in the region takes `remaining` more than its cheapest point does.
