@@ -6,7 +6,7 @@
 
 part proofs/rounding
 
-import ./axis { Axis }
+import ./axis { Axis, Effort }
 import ./meaning {
   are_allowed, are_fair, are_units, cost_to, fits, has_no_needless_change, has_no_needless_group,
   is_all_round_if_that_works, is_round_where_it_can_be, multiple_from, round_place, would_work,
@@ -18,10 +18,10 @@ import ./question { Change, Question, Suggestion, lead_to, with_changes }
 import ./rule { Rule, is_winning, wins }
 import ./tables { Input, Table, gives, stands_for }
 import ./terms {
-  Located, Terms, changes_reach_point, input_at, locate, point_of, suggestion_for, terms_agree,
-  way_is_fair,
+  Located, Terms, changes_reach_point, describes, input_at, locate, point_of, suggestion_for,
+  terms_agree, way_is_fair,
 }
-import ./way { way_to }
+import ./way { Way, way_to }
 
 // The unit that a field's numbers are rounded to, by the field's name.
 pub type Units = Map<Text, Int>
@@ -40,27 +40,7 @@ pub fn round_suggestion(
       and are_allowed(table, question, changes)
       and gives(table.rows, with_changes(question.input, changes), question.wanted)
       and are_units(table, units))
-  claim if succeeds { are_fair(table, question, result.changes) }
-  claim if succeeds {
-    every change in result.changes {
-      any given in changes { given.field == change.field }
-    }
-  }
-
-  claim if succeeds {
-    every exact: Input {
-      every shown: Input {
-        if lead_to(question.input, changes, exact)
-            and lead_to(question.input, result.changes, shown) {
-          is_rounding(table, question, units, exact, shown)
-            and table.takes(shown)
-            and result.cost == cost_to(table, question, shown)
-            and (result.changes.size > most_grouped
-              or has_no_needless_group(table, question, shown))
-        }
-      }
-    }
-  }
+  claim if succeeds { is_rounding(table, question, units, changes, result) }
 
   Located { axes, rules, point: exact, input: reached } = locate(table, question, changes)
   check_units(table, units)
@@ -76,26 +56,7 @@ pub fn round_suggestion(
 
   way = way_to(axes, settle(axes, rules, exact, goal))
   suggestion = suggestion_for(table, axes, way)
-  proof {
-    way_is_fair(terms, way, suggestion)
-    prove every given: Input {
-      every shown: Input {
-        if lead_to(question.input, changes, given)
-            and lead_to(question.input, suggestion.changes, shown) {
-          is_rounding(table, question, units, given, shown)
-            and table.takes(shown)
-            and suggestion.cost == cost_to(table, question, shown)
-            and (way.moves.size > most_grouped or has_no_needless_group(table, question, shown))
-        }
-      }
-    } by {
-      changes_reach_point(terms, way, suggestion, shown)
-      terms_agree(terms, way.point, shown)
-      meaning.changed_input_is_taken(table, question, suggestion.changes, shown)
-      settled_is_rounding(terms, units, given, shown, exact, goal, way.point)
-    }
-  }
-
+  proof settled_is_rounding(terms, units, changes, reached, exact, goal, way, suggestion)
   suggestion
 }
 
@@ -217,8 +178,7 @@ fn drop_needless(axes: [Axis], rules: [Rule], edit point: List<Int>) {
 }
 
 // Returns the cheapest point that wins with some of this one's moves dropped, or none if there
-// isn't one or there are too many moves to tell. Of two that tie, it's the one that drops the later
-// field.
+// isn't one or there are too many moves to tell.
 fn without_dearest_group(axes: [Axis], rules: [Rule], point: [Int]) -> List<Int>? {
   proved require every rule in rules { rule.region.is_within(axes.size) }
   proved require is_in_reach(axes, point)
@@ -228,32 +188,22 @@ fn without_dearest_group(axes: [Axis], rules: [Rule], point: [Int]) -> List<Int>
     move_count(axes, point) > most_grouped or needs_every_group(axes, rules, point)
   }
 
-  moves = way_to(axes, point).moves
-  if moves.size > most_grouped { return none }
+  way = way_to(axes, point)
+  if way.moves.size > most_grouped { return none }
+  winning_parts(axes, rules, way, point).min_by(part => rank(axes, way, part))
+}
 
-  var parts: List<List<Int>> = [point]
-  for done, move in moves {
-    invariant every part in parts { has_only_dropped(axes, point, part) }
-    invariant every part: List<Int> {
-      if has_only_dropped(axes, point, part)
-          and every later in moves[done..] { part.get(later.field) == later.to } {
-        parts.has(part)
-      }
-    }
-
-    spec before = parts
-    parts = parts.map(part => without_move(axes, part, move.field)) + parts
-    prove every part: List<Int> {
-      if has_only_dropped(axes, point, part)
-          and every later in moves[done + 1..] { part.get(later.field) == later.to } {
-        parts.has(part)
-      }
-    } by {
-      spec whole = part.with_item_at(move.field, move.to)
-      prove before.has(whole)
-    }
+// Returns each point that wins with one or more of the way's moves dropped.
+fn winning_parts(axes: [Axis], rules: [Rule], way: Way, point: [Int]) -> List<List<Int>> {
+  proved require every rule in rules { rule.region.is_within(axes.size) }
+  proved require way.is_true(axes) and way.point == point
+  claim every part in result {
+    wins(rules, part) and has_only_dropped(axes, point, part) and part != point
   }
 
+  claim if result.is_empty() { needs_every_group(axes, rules, point) }
+
+  parts = parts_of(axes, way)
   var winning = List<List<Int>>()
   for done, part in parts {
     invariant every found in winning {
@@ -266,7 +216,51 @@ fn without_dearest_group(axes: [Axis], rules: [Rule], point: [Int]) -> List<Int>
     if part != point and is_winning(rules, part) { winning.push(part) }
   }
 
-  winning.min_by(part => way_to(axes, part).effort)
+  winning
+}
+
+// Returns each point that makes some of the way's moves, from none of them to all.
+fn parts_of(axes: [Axis], way: Way) -> List<List<Int>> {
+  proved require way.is_true(axes)
+  claim every part in result { has_only_dropped(axes, way.point, part) }
+  claim every part: List<Int> {
+    if has_only_dropped(axes, way.point, part) { result.has(part) }
+  }
+
+  spec point = way.point
+  var parts: List<List<Int>> = [way.positions(axes)]
+  for done, move in way.moves {
+    invariant every part in parts { has_only_dropped(axes, point, part) }
+    invariant every part: List<Int> {
+      if has_only_dropped(axes, point, part)
+          and every later in way.moves[done..] { part.get(later.field) == later.to } {
+        parts.has(part)
+      }
+    }
+
+    spec before = parts
+    parts = parts.map(part => without_move(axes, part, move.field)) + parts
+    prove every part: List<Int> {
+      if has_only_dropped(axes, point, part)
+          and every later in way.moves[done + 1..] { part.get(later.field) == later.to } {
+        parts.has(part)
+      }
+    } by {
+      spec whole = part.with_item_at(move.field, move.to)
+      prove before.has(whole)
+    }
+  }
+
+  parts
+}
+
+// The part with the lowest rank is kept. That's the one that takes the least effort, and of two
+// that tie, the one that drops the last move on which they differ.
+fn rank(axes: [Axis], way: Way, part: [Int]) -> (Effort, List<Bool>) {
+  proved require way.is_true(axes) and is_in_reach(axes, part)
+
+  is_kept = way.moves.map(move => part[move.field] == move.to)
+  (way_to(axes, part).effort, is_kept.reversed())
 }
 
 fn without_move(axes: [Axis], take point: List<Int>, field: Size) -> List<Int> {
@@ -286,16 +280,41 @@ fn move_if_winning(rules: [Rule], field: Size, to: Int, edit point: List<Int>) {
   if from != to and not is_winning(rules, point) { point[field] = from }
 }
 
-// This sums up `rounded`'s claims about the input that its answer leads to.
+// This sums up `rounded`'s claims about its answer. A proof can't suppose that `applied_to`
+// returns, so it's about any inputs that the given changes and the round ones lead to.
 pub spec fn is_rounding(
   table: Table,
   question: Question,
   units: Units,
+  given: [Change],
+  round: Suggestion,
+) -> Bool {
+  are_fair(table, question, round.changes)
+    and (every change in round.changes {
+      any made in given { made.field == change.field }
+    })
+    and every exact: Input {
+      every shown: Input {
+        if lead_to(question.input, given, exact) and lead_to(question.input, round.changes, shown) {
+          are_round_figures(table, question, units, exact, round, shown)
+        }
+      }
+    }
+}
+
+spec fn are_round_figures(
+  table: Table,
+  question: Question,
+  units: Units,
   exact: Input,
+  round: Suggestion,
   shown: Input,
 ) -> Bool {
   would_work(table, question, shown)
+    and table.takes(shown)
+    and round.cost == cost_to(table, question, shown)
     and has_no_needless_change(table, question, shown)
+    and (round.changes.size > most_grouped or has_no_needless_group(table, question, shown))
     and is_round_where_it_can_be(table, question, units, exact, shown)
     and is_all_round_if_that_works(table, question, units, exact, shown)
 }

@@ -166,7 +166,44 @@ proof fn groups_agree(terms: Terms, point: [Int], input: Input) {
 proof fn settled_is_rounding(
   terms: Terms,
   units: Units,
+  changes: [Change],
+  reached: Input,
+  exact: [Int],
+  goal: [Int],
+  way: Way,
+  round: Suggestion,
+) {
+  spec table = terms.table
+  spec question = terms.question
+
+  require terms.are_faithful(), fits(table, question), are_round_places(terms, units, reached, goal)
+  require lead_to(question.input, changes, reached), stands_for(table.domains, exact, reached)
+  require is_in_reach(terms.axes, goal), is_settled(terms.axes, terms.rules, exact, goal, way.point)
+  require way.is_true(terms.axes), way.moves.size == move_count(terms.axes, way.point)
+  require describes(table, terms.axes, round, way)
+
+  claim is_rounding(table, question, units, changes, round)
+
+  way_is_fair(terms, way, round)
+  prove every given: Input {
+    every shown: Input {
+      if lead_to(question.input, changes, given) and lead_to(question.input, round.changes, shown) {
+        are_round_figures(table, question, units, given, round, shown)
+      }
+    }
+  } by {
+    changes_reach_point(terms, way, round, shown)
+    terms_agree(terms, way.point, shown)
+    meaning.changed_input_is_taken(table, question, round.changes, shown)
+    settled_has_round_figures(terms, units, given, round, shown, exact, goal, way.point)
+  }
+}
+
+proof fn settled_has_round_figures(
+  terms: Terms,
+  units: Units,
   given: Input,
+  suggestion: Suggestion,
   shown: Input,
   exact: [Int],
   goal: [Int],
@@ -178,11 +215,11 @@ proof fn settled_is_rounding(
   require terms.are_faithful(), fits(table, question), are_round_places(terms, units, given, goal)
   require stands_for(table.domains, exact, given), stands_for(table.domains, point, shown)
   require is_in_reach(terms.axes, goal), is_in_reach(terms.axes, point)
-  require is_settled(terms.axes, terms.rules, exact, goal, point)
+  require is_settled(terms.axes, terms.rules, exact, goal, point), table.takes(shown)
+  require suggestion.cost == cost_to(table, question, shown),
+    suggestion.changes.size == move_count(terms.axes, point)
 
-  claim is_rounding(table, question, units, given, shown)
-  claim move_count(terms.axes, point) > most_grouped
-    or has_no_needless_group(table, question, shown)
+  claim are_round_figures(table, question, units, given, suggestion, shown)
 
   terms_agree(terms, point, shown)
   needs_agree(terms, point, shown)
