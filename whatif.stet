@@ -57,38 +57,29 @@ pub fn suggest(
   budget: Budget = 100_000,
   different_ways: Bool = false,
 ) -> Answer fails Problem {
+  // --- It answers ---
+  // It only refuses a question that doesn't fit, and says if nothing has to change.
   claim succeeds == meaning.fits(rule_table, asked)
   claim if succeeds {
     (result is :already_wanted) == tables.gives(rule_table.rows, asked.input, asked.wanted)
   }
 
+  // --- Suggestions work ---
+  // Following one leads to an input that the table takes, and that gets the wanted outcome.
   claim if succeeds {
     every suggestion in advice.suggestions_in(result) {
-      promises.works(rule_table, asked, suggestion.changes)
-        and promises.needs_every_change(rule_table, asked, suggestion.changes)
-        and every change in suggestion.changes { promises.is_allowed(rule_table, asked, change) }
+      reached = suggestion.applied_to(asked.input)
+      rule_table.takes(reached) and tables.gives(rule_table.rows, reached, asked.wanted)
     }
   }
 
-  // Each change is a real one that the question allows, and they're in the order of the fields.
+  // --- They're allowed ---
+  // Each change is a real one, they're in the order of the fields, and the question allows the
+  // input that they lead to.
   claim if succeeds {
     every suggestion in advice.suggestions_in(result) {
       meaning.are_fair(rule_table, asked, suggestion.changes)
-    }
-  }
-
-  // Following a suggestion leads to an input that the question allows, and that gets the outcome.
-  claim if succeeds {
-    every suggestion in advice.suggestions_in(result) {
-      meaning.is_possible(rule_table, asked, suggestion.applied_to(asked.input))
-        and tables.gives(rule_table.rows, suggestion.applied_to(asked.input), asked.wanted)
-    }
-  }
-
-  // Nobody who follows a suggestion has their new input refused.
-  claim if succeeds {
-    every suggestion in advice.suggestions_in(result) {
-      rule_table.takes(suggestion.applied_to(asked.input))
+        and meaning.is_possible(rule_table, asked, suggestion.applied_to(asked.input))
     }
   }
 
@@ -116,6 +107,22 @@ pub fn suggest(
     }
   }
 
+  // --- Every change is needed ---
+  // No suggestion works with one of its changes left out.
+  claim if succeeds {
+    every suggestion in advice.suggestions_in(result) {
+      promises.needs_every_change(rule_table, asked, suggestion.changes)
+    }
+  }
+
+  // Nor with several left out, or with any of them made smaller.
+  claim if succeeds {
+    every suggestion in advice.suggestions_in(result) {
+      meaning.is_least(rule_table, asked, suggestion.applied_to(asked.input))
+    }
+  }
+
+  // --- They're distinct, and come cheapest first ---
   // A suggestion's stated cost is what the question charges for following it.
   claim if succeeds {
     every suggestion in advice.suggestions_in(result) {
@@ -123,38 +130,17 @@ pub fn suggest(
     }
   }
 
-  // Nothing works that leaves some of a suggestion's changes out, or makes them smaller.
-  claim if succeeds {
-    every suggestion in advice.suggestions_in(result) {
-      meaning.is_least(rule_table, asked, suggestion.applied_to(asked.input))
-    }
-  }
-
   // They come by cost and then by steps, and none asks for all that another does.
   claim if succeeds {
     every at, later in advice.suggestions_in(result) {
       every earlier in advice.suggestions_in(result)[..at] {
-        meaning.comes_before(
-          rule_table,
-          asked,
-          earlier.applied_to(asked.input),
-          later.applied_to(asked.input),
-        )
-      }
-    }
-  }
-
-  // Any other input that would work either asks for all that some suggestion does, or is no easier
-  // than any of them. That's only left out if there was no room for it, or no budget.
-  claim if succeeds and not different_ways and result is not :already_wanted {
-    found = advice.suggestions_in(result)
-    every other: Input {
-      if meaning.would_work(rule_table, asked, other) and every suggestion in found {
-        not meaning.asks_for_all(rule_table, asked, other, suggestion.applied_to(asked.input))
-      } {
-        (found.size == count or result is :out_of_budget(_)) and every suggestion in found {
-          meaning.is_no_harder(rule_table, asked, suggestion.applied_to(asked.input), other)
-        }
+        earlier.cost <= later.cost
+          and meaning.comes_before(
+            rule_table,
+            asked,
+            earlier.applied_to(asked.input),
+            later.applied_to(asked.input),
+          )
       }
     }
   }
@@ -173,8 +159,24 @@ pub fn suggest(
     }
   }
 
-  // Any other input that would work either makes all the moves of a suggestion that's no harder, or
-  // is no easier than any of them. Again, that's only left out for lack of room or budget.
+  // --- Nothing cheaper is kept back ---
+  // Any other input that would work either asks for all that some suggestion does, or is no easier
+  // than any of them. That's only left out if there was no room for it, or no budget.
+  claim if succeeds and not different_ways and result is not :already_wanted {
+    found = advice.suggestions_in(result)
+    every other: Input {
+      if meaning.would_work(rule_table, asked, other) and every suggestion in found {
+        not meaning.asks_for_all(rule_table, asked, other, suggestion.applied_to(asked.input))
+      } {
+        (found.size == count or result is :out_of_budget(_)) and every suggestion in found {
+          meaning.is_no_harder(rule_table, asked, suggestion.applied_to(asked.input), other)
+        }
+      }
+    }
+  }
+
+  // With different ways, it either makes all the moves of a suggestion that's no harder, or is no
+  // easier than any of them. Again, that's only left out for lack of room or budget.
   claim if succeeds and different_ways and result is not :already_wanted {
     found = advice.suggestions_in(result)
     every other: Input {
@@ -189,7 +191,7 @@ pub fn suggest(
     }
   }
 
-  // Nobody pays more for the first suggestion than they'd have had to for anything else.
+  // So nobody pays more for the first suggestion than they'd have had to for anything else.
   claim if succeeds and advice.suggestions_in(result).first() is some(first) {
     every other: Input {
       if meaning.would_work(rule_table, asked, other) {
@@ -198,21 +200,24 @@ pub fn suggest(
     }
   }
 
-  // Nobody is told that nothing would work when something would.
+  // And nobody is told that nothing would work when something would.
   claim if succeeds and result is :complete([]) {
     every other: Input { not meaning.would_work(rule_table, asked, other) }
   }
 
+  // --- It keeps to its limits ---
+  // It finds no more than `count`, and makes no more tries than the budget.
   claim if succeeds { advice.suggestions_in(result).size <= count }
-  claim if succeeds and result is :out_of_budget(found) { found.size < count }
-  claim if succeeds { promises.is_cheapest_first(advice.suggestions_in(result)) }
-
-  // It makes no more tries than the budget allows, and only gives up when it has made them all.
   claim search.Search.explore.calls.size <= budget
-  claim if succeeds and result is :out_of_budget(_) { search.Search.explore.calls.size == budget }
-  claim terminates
 
+  // It only gives up when it has made them all, and is still short of suggestions.
+  claim if succeeds and result is :out_of_budget(found) {
+    search.Search.explore.calls.size == budget and found.size < count
+  }
+
+  // --- It returns ---
   // The exception is a total cost that overflows, which takes about a billion fields.
+  claim terminates
   claim never panics except [axis.Effort.plus]
 
   answer = advice.answer(rule_table, asked, count, budget, different_ways)
