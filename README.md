@@ -1,8 +1,9 @@
 # whatif
 
-A Stet package that tells someone who's been turned down what would have worked. Give it a first-match rule table, an input, the wanted outcome and what each field costs to change, and it finds the cheapest changes that get that outcome.
+This Stet package tells someone who's been turned down what would have worked. You give it a table of rules, the person's input, the outcome that they want and what each field costs to change. It finds the cheapest changes that get that outcome.
 
-Add it to your program with `stet add PATH/TO/THIS/FOLDER me/whatif`. This example is also in demo/main.stet.
+## A first example
+Create a program with `stet new app tool empty`. In its folder, run `stet add PATH/TO/THIS/FOLDER me/whatif`, put this in src/main.stet, and run it with `stet run`. To try it without a program of your own, run `stet run demo/main.stet` in this folder.
 
 ```stet
 import me/whatif { Cost, Field, Question, Row, Table }
@@ -63,35 +64,33 @@ Change income from 38000 to 50000, debt from 12000 to 9999 (cost 26001)
 Change job from temporary to permanent, home from rent to own (cost 68000)
 ```
 
-## Tables
+## Tables and questions
+The first row whose tests all pass decides an input's outcome. `loans.outcome(input)` returns that outcome, or none if no row matches.
+
 | A field's kind | Its values | A row's tests for it |
 |-|-|-|
-| `:numbers(low, high)` | `:number(n)`, a whole number. Count money in its smallest unit | `:at_least(n)`, `:at_most(n)`, `:between(low, high)`, which include their ends |
-| `:levels(labels)`, lowest first | `:label(text)` | `:one_of(labels)`, `:none_of(labels)` |
-| `:choices(labels)`, in no order | `:label(text)` | The same |
+| `:numbers(low, high)` | `:number(n)` is a whole number, so count money in its smallest unit. | `:at_least(n)`, `:at_most(n)` and `:between(low, high)` include their ends. |
+| `:levels(labels)`, lowest first, or `:choices(labels)`, in no order | `:label(text)` is one of the labels. | `:one_of(labels)` and `:none_of(labels)` each take a list. |
 
-A row matches if all its tests pass. `loans.outcome(input)` returns the outcome of the first row that matches, or none.
+A question gives every field a value and a freedom, which is `:fixed`, `:any_way(cost)`, `:only_up(cost)` or `:only_down(cost)`. Choices can't be one-way. A change costs `once`, plus `per_step` for each unit or level that it moves. Both are `u32`s that default to 0, and going from one choice to another is one step.
 
-## Questions
-Give every field a value and a freedom: `:fixed`, `:any_way(cost)`, `:only_up(cost)` or `:only_down(cost)`. Choices can't be one-way. A change costs `once`, plus `per_step` for each unit or level that it moves. Going from one choice to another is one step. Both are `u32`s that default to 0.
+A table, input or question that doesn't fit together fails with a `Problem` that names the fault, such as a misspelled field. A label for a field of numbers, or a number for a field of labels, is `:wrong_kind`, even if it reads like one of the field's values.
 
-`suggest(loans, question, count: 3, budget: 100_000, different_ways: false)` is shown here with its defaults. The count has to be at least 1, and the budget at least 0. It returns one of these:
+## Suggestions
+`suggest(loans, question, count: 3, budget: 100_000, different_ways: false)` is shown here with its defaults. It panics if the count is below 1 or the budget is negative.
 
-| Answer | Meaning |
+| Its answer | What that means |
 |-|-|
 | `:already_wanted` | The input gets the outcome as it is. |
-| `:complete(suggestions)` | These are the `count` cheapest. If there are fewer, there are no others, and an empty list means that nothing allowed would work. |
+| `:complete(suggestions)` | These are the `count` cheapest. If there are fewer, there are no others, so an empty list means that nothing allowed would work. |
 | `:out_of_budget(suggestions)` | These are still the cheapest, but there may be more, even if the list is empty. |
 
-A suggestion has its `changes`, each with a `field`, `from` and `to`, and its total `cost`. `suggestion.applied_to(input)` returns the changed input. None that `suggest` finds works with a change left out or made smaller, so none asks for all that another does. The values are exact: going further than suggested may run into another row. Its rooms say how far is safe, and `rounded` puts it in round figures.
+A suggestion has a total `cost` and its `changes`, each with a `field`, `from` and `to`. `suggestion.applied_to(input)` returns the changed input. Its values are exact, and going further may run into another row.
 
-A table, input or question that doesn't fit together fails with a `Problem` that names the fault, such as a misspelled field, label or outcome. A label for a field of numbers, or a number for a field of labels, is `:wrong_kind(field, value)`, even if it reads like one of the field's values.
-
-## Different ways
-The cheapest suggestions are often near copies of one another. With `different_ways: true`, each is the cheapest that doesn't make all the moves of any one earlier suggestion. A move is raising a field, lowering it, or switching it to another choice, however far and to whichever choice. So after "lower debt" nothing else lowers debt, but after "raise income and lower debt", "lower debt" alone may follow. A `:complete` answer with fewer than `count` suggestions then means that no different way is left.
+Two suggestions are distinct if neither asks for all that the other does. So "earn 500 more and owe 100 less" and "earn 100 more and owe 500 less" are both offered, as are two choices for one field. To skip such near copies, pass `different_ways: true`. Each suggestion is then the cheapest that doesn't make all the moves of any one earlier suggestion. A move is raising a field, lowering it, or switching it to another choice, however far and to whichever choice.
 
 ## Rooms
-A change's room is the values that would do in place of the suggested one. Any pick from each room, all at once, is allowed and gets the wanted outcome. This goes at the end of the example's `main`:
+A change's room is the values that would do in place of the suggested one. Any pick from each room, all at once, gets the wanted outcome. Add this at the end of the example's `main`:
 
 ```stet
   if whatif.suggest(loans, question, different_ways: true) is :complete(ways) {
@@ -109,21 +108,14 @@ Aim for income: 50000 up to 1000000; debt: 9999 down to 0
 Aim for job: permanent; home: own
 ```
 
-`rooms(loans, question, suggestion, budget: 100_000)` returns a `Room` for each change, in the order of the table's fields. That has a `field` and its `values`:
+`rooms(loans, question, suggestion, budget: 100_000)` returns a `Room` for each change, with its `field` and its `values`. For a number or a level, those are `:up(first, last)` or `:down(first, last)`, which is the unbroken run from the suggested value onward. For a choice, they're `:choices(values)`, which lists every choice that would work, apart from the present one.
 
-| `values` | Meaning | Printed as |
-|-|-|-|
-| `:up(first, last)`, `:down(first, last)` | An unbroken run of numbers or levels, from the suggested value onward. It ends at the field's limit, or just before the first value that wouldn't work. | `income: 55000 up to 500000`, `debt: 16000 down to 0` |
-| `:choices(values)` | Every choice that would work, apart from the present one, in the field's order. | `area: a2, a4 or a5` |
+Rooms are settled in the order of the table's fields, so list first the fields that should get the most room. All of a suggestion's rooms share the budget, which can't be negative. If it runs out, the unfinished rooms hold just their suggested values.
 
-A room of one value prints as `guarantor: yes`. Unchanged fields stay as they are, and cost plays no part. Each room is as large as it can be, with the earlier changes anywhere in their rooms and the later ones at their suggested values. So list first the fields that should get the most room.
-
-The answer is `:complete(rooms)` or `:out_of_budget(rooms)`. If the budget ran out, any pick still works, but the room that was being worked on and those after it hold just their suggested values.
-
-A suggestion may be stale or made by hand, with its changes in any order. It fails with `:change_not_allowed(field)` unless each change goes from the input's value to another that the question allows, with no field twice. It fails with `:outcome_not_reached(outcome)` if it doesn't get the wanted outcome.
+The suggestion may be stale or made by hand, with its changes in any order. The call fails with `:change_not_allowed` unless each change goes from the input's value to another that the question allows, with no field twice. It fails with `:outcome_not_reached` if the changes don't get the wanted outcome.
 
 ## Round figures
-`rounded(loans, question, suggestion, units)` returns the suggestion in round figures, given a unit for whichever fields of numbers you like. This too goes at the end of the example's `main`:
+`rounded(loans, question, suggestion, units)` returns a suggestion in round figures. This too goes at the end of the example's `main`:
 
 ```stet
   units: whatif.Units = Map.of_pairs([("age", 10), ("income", 1_000), ("debt", 500)])
@@ -137,102 +129,73 @@ Change income from 38000 to 50000, debt from 12000 to 9500 (cost 26500)
 Change job from temporary to permanent, home from rent to own (cost 68000)
 ```
 
-A changed number that has a unit goes on to the next multiple of it, in the direction of its move, unless it's one already. Multiples are counted from zero. Nothing else is rounded, and a field that the suggestion leaves alone stays as it is. You can print the result, apply it and ask for its rooms, and its cost is that of the figures that it shows.
+A changed number that has a unit goes on to the next multiple of it, in the direction of its move, unless it's one already. Multiples are counted from zero, and nothing else is rounded.
+- A figure stays exact, with no flag, if its multiple is past the field's limit or would lose the outcome. Figures that don't work when they're all rounded together are rounded one at a time, in the order of the table's fields.
+- A change that isn't needed is left out, the dearest first, even if there are no units. If eight changes or fewer remain, so is the dearest group of them that's only needless together. What's left is then rounded if it can be. A longer result may keep such a group.
+- Each suggestion is rounded alone, so their order of cost may change, and two may become the same. Sort them and drop the repeats if you show them together.
 
-Like any suggestion, it's allowed, gets the wanted outcome and needs each of its changes. That comes before being round:
-- **A figure stays exact if its multiple is past the field's limit, or would lose the outcome.** If the figures don't work when they're all rounded together, they're rounded one at a time, in the order of the table's fields, wherever that works.
-- **A change that isn't needed is left out,** the dearest first. If an income of 44000 is approved whatever the debt, then "income to 43210 and debt to 17284" becomes just "income to 44000". A suggestion that's made by hand loses its needless changes too, even with no units.
-- **So is a group of changes that are only needless together,** if the result has eight changes or fewer. Of several such groups, the dearest goes, and what remains is again as round as it can be. A longer result may keep such a group.
+`rounded` refuses whatever `rooms` does. It also refuses a unit that's below 1 or isn't for one of the table's fields of numbers, even if the suggestion doesn't change that field.
 
-Each suggestion is rounded alone. So a list of them may come out in another order of cost, and two may become the same. Sort it and drop the repeats if you show them together.
+## Budgets and speed
+A budget is how many candidate inputs may be tried. It doesn't count time or memory, so a hard table can take long. If your tables come from people that you don't trust, make your calls inside `tasks.isolated`, with limits on both.
 
-It refuses the questions and suggestions that `rooms` does, with the same problems. It also fails with `:unit_too_small(field, unit)` for a unit below 1, `:unit_for_labels(field)` for one on levels or choices, and `:unknown_field(field)`, whether or not the suggestion changes that field.
+These common ways of writing a table take few tries:
+- Refusing rows that differ in just one field are bands, unless a wanted row stands between them. In any order, they take about as many tries as one row that covers them all. A row that's cut exactly where other rows' bands end may take a few times as many.
+- A refusing row whose fields no other row tests, such as a line of a checklist, adds only a few tries.
+- Near copies that are skipped don't take a try each, even if they have rows of their own and refusals stand before those.
+- A long room doesn't take a try for each of its values.
 
-## The budget
-The budget is how many candidate inputs may be tried. A try's time grows with the size of the table, and memory grows with the tries, so lower it if you need a quick answer whatever the table.
+Some tables are slow, or run out of budget. They include thousands of brackets that are each written as "up to" and not as a range, and grids of tens of thousands of refusals, above all if they're shuffled. Rooms are slow if there's a row for each of 200,000 postcodes, or if hundreds of wanted and refusing bands alternate in a field that comes before another changed one. `rounded` has no budget, and at worst its time grows with the square of the number of changes.
 
-Rows that give outcomes that aren't wanted, and differ in just one field, are bands of one refusal, unless a wanted row stands between them. They take about as many tries as one row that covered them all, in whatever order they come, and so do bands that are each split by another field. Splitting a row almost always leaves the tries just as they were. If it's cut exactly where other rows' bands end, it can occasionally take a few times as many.
+Memory grows with the tries. Each keeps a few dozen bytes for each field, and about a hundred for each test of one row. Long, scattered lists of labels add at most about 1 KB a try on average, for suggestions and for rooms, whichever labels each row lists.
 
-A refusing row whose fields no other row tests, such as a line of a checklist, adds a few tries, wherever it stands.
-
-Skipping a near copy isn't a try, even if it has a row of its own and refusals stand before that. Each row and each try pays for 16 skips, so that the budget still limits the work. Wanted rows that are bands get past a refusal together. Other wanted rows take shortcuts past the refusals that recent tries have met, and past the last eight before their own row. Those aren't tries either. Each such row pays for 16, and each try for up to 16 if some fields are tested by just one refusal.
-
-`rooms` has a budget of its own, which all of a suggestion's rooms share. Its tries depend on the rows that a room meets, and not on how many values the room has.
-
-Some tables are still slow, or run out of budget: thousands of brackets that are each written as "up to" and not as a range, and grids of tens of thousands of refusals, above all if they're shuffled. So are the rooms of a table with a row for each of 200,000 postcodes, and those where hundreds of wanted and refusing bands alternate in a field that comes before another changed one.
-
-`rounded` has no budget. It usually reads the table a few times for each change, and then once for each group of up to eight changes, which is at most 255 times. At worst its time grows with the square of the number of changes: 1,000 changes that can each only be rounded after the next, on 2,000 rows, take 6 s.
-
-These times are from bench/main.stet, at the default budget:
+To run the benchmark, use `stet build bench/main.stet -o tmp/bench && tmp/bench`. It takes a minute or two, and about 200 MB. These are some of its times on one machine, at the default budget. Different ways can take up to about three times as long.
 
 | Table | Answer | Time |
 |-|-|-|
 | 1,000 random rows on 30 fields | Complete | 4 ms |
-| 3,000 such rows | Complete | 0.2 s |
-| 10,000 such rows, whose refusals cover nearly every input | Out of budget | 28 s |
-| 10,000 bands of one field | Complete | 4 ms |
+| 10,000 such rows, whose refusals cover nearly every input | Out of budget | 20 s |
 | A staircase of 200,000 wanted rows | Complete | 0.2 s |
-| 30 rows that each list 2,500 of 5,000 postcodes | Complete | 4 s |
-| A logic puzzle of 800 rows on 200 fields | Out of budget | 5 s |
-| 300 rows of 20 tests each, on 100 fields | Out of budget | 15 s |
+| 30 rows that each list 2,500 of 5,000 postcodes | Complete | 2 s |
+| 300 rows of 20 tests each, on 100 fields | Out of budget | 9 s |
+| 1,000 changes that can each only be rounded after the next | Rounded | 4 s |
 
-Different ways take up to about three times as long on those tables, and the rooms of the ways that are found take under 0.1 s, as do their round figures.
+## What's proved
+`stet prove` proves these for every table and question. The claims are in whatif.stet and src/tables.stet, and the words that they use are defined apart from the code, mostly in src/meaning.stet.
 
-That run needed 200 MB at its peak, for the last table. A try keeps a few dozen bytes for each field, and about a hundred for each test of one row. Long, scattered lists of labels add at most about 1 KB a try on average, however long they are and whichever labels each row has, so the table of postcodes takes 40 MB. The same goes for rooms. They still take time to work through.
-
-The budget counts tries, and not time or memory, so a hard table can take long. If your tables come from people that you don't trust, call `suggest`, `rooms` and `rounded` inside `tasks.isolated` with limits on memory and time.
-
-## What's proved, checked and tested
-The claims are on `suggest`, `rooms` and `rounded` in whatif.stet, and on `Table.new` and `Table.outcome` in src/tables.stet. The words that they use, such as what a change costs, are defined apart from the code, mostly in src/meaning.stet.
-
-**Proved of tables and of `suggest`, for every table and question, with or without different ways:**
-- A table's outcome is that of the first row whose tests all pass, and `:already_wanted` is the answer exactly when that's the wanted one.
-- Applying a suggestion gives an input that the table accepts, and that gets the wanted outcome. It sets the fields that it names, and no others.
-- Fixed fields keep their values, one-way fields move only their way, and each new value is one that its field can have.
+**Suggestions**
+- A table's outcome is that of its first matching row, and `:already_wanted` is the answer exactly when that's the wanted one.
+- Applying a suggestion gets the wanted outcome. Fixed fields keep their values, one-way fields move only their way, and each new value is one that its field can have.
 - A suggestion stops working if any of its changes are left out or made smaller.
-- Its stated cost is its true cost.
-- There are at most `count` suggestions. They come by cost and then by fewest steps.
-- No suggestion repeats an earlier one. To repeat a suggestion is to make all of its changes, at least as far or to the same choices. With different ways, it's to make all of its moves, however far.
-- The first suggestion is as cheap as anything that's allowed and would work.
-- If something cheaper than the last suggestion is allowed and would work, then it's shown, or it repeats a suggestion that costs no more. That holds even if the budget runs out, though there may then be no suggestions at all.
-- If a `:complete` answer has fewer than `count` suggestions, then whatever is allowed and would work repeats one of them. So `:complete([])` means that nothing allowed would work.
-- A table, input or question is refused exactly when it doesn't fit together.
+- There are at most `count` suggestions, at their true costs. They come by cost and then by fewest steps.
+- None repeats an earlier one by asking for all that it does, or with different ways, by making all of its moves.
+- Nothing that's allowed and would work is cheaper than the first suggestion. Whatever is cheaper than the last is shown, or repeats a suggestion that costs no more, even if the budget ran out.
+- If a complete answer has fewer than `count` suggestions, whatever is allowed and would work repeats one of them.
 
-**Proved of rooms, for every table, question and suggestion:**
-- Whatever is picked from each room, all at once, is allowed and gets the wanted outcome, even if the budget ran out.
-- There's a room for each change and no other, in the order of the fields. A run starts at the suggested value and goes the way of the move. Choices are in order, and include the suggested one but not the present one.
-- In a `:complete` answer, no room could be larger, with the earlier changes anywhere in their rooms and the later ones as suggested.
-- The call is refused exactly when the question doesn't fit or doesn't allow the changes, or they don't get the wanted outcome.
+**Rooms**
+- Each change has a room, which holds the suggested value. Any pick from each room, all at once, is allowed and gets the wanted outcome, even if the budget ran out.
+- In a complete answer, no room could be larger, with the earlier changes anywhere in their rooms and the later ones as suggested.
 
-**Proved of round figures, for every table, question, suggestion and set of units:**
-- The result is allowed and gets the wanted outcome. Its changes are in the order of the fields, and it stops working if any one of them is left out.
-- If it has eight changes or fewer, it stops working if any group of them is left out.
-- Its stated cost is what the question charges for the figures that it shows.
-- It changes no field that the given suggestion doesn't.
-- Each figure is either the round one or the exact one. It only stays exact if its multiple is past the field's limit, or if rounding just that figure would lose the outcome.
-- If rounding them all at once, as far as the fields' limits allow, gets the outcome, then those are the figures that are shown. If none of those changes is needless, alone or together with others, none is left out.
-- The call is refused exactly when `rooms` would be, or a unit is below 1 or isn't for one of the table's fields of numbers.
+**Round figures**
+- The result is allowed, gets the wanted outcome and states its true cost. It changes no field that the given suggestion doesn't.
+- It stops working if any one change is left out, or if it has eight or fewer, any group of them.
+- Each figure is the round one or the exact one. It only stays exact if its multiple is past the field's limit, or if rounding just that figure would lose the outcome.
+- If the figures work when they're all rounded, as far as the fields' limits allow, those are the ones shown. Changes are then only left out if some were needless.
 
-**Proved of budgets and panics:**
-- `suggest` and `rooms` make no more tries than their budget, and only say `:out_of_budget` when they've made them all. `suggest` then has fewer than `count` suggestions.
-- `suggest`, `rooms` and `rounded` always end.
-- Those three, `Table.new` and `Table.outcome` don't panic, apart from the cases below.
+**Every call**
+- A call is refused exactly when its table, input, question, suggestion or units don't fit together.
+- `suggest` and `rooms` make no more tries than their budget, and only say `:out_of_budget` once they've made them all.
+- `suggest`, `rooms` and `rounded` always end. They only panic for a count or a budget that's out of range, or a total cost that overflows an `i128`. That would take about a billion fields, though this figure isn't proved. `Table.new` and `Table.outcome` don't panic.
 
-**Where the proofs stop:**
-- `count` has to be at least 1, and a budget at least 0. Anything less panics at your call, and isn't a `Problem`, so check a number that you work out or are given.
-- A total cost that overflows an `i128` panics. That would take about a billion fields, though this figure isn't proved.
-- Nothing is proved about time or memory, or that any particular budget is enough. Reading the table, joining its bands, skipping near copies, taking shortcuts and checking the answer aren't tries, so the proof of the budget doesn't count them.
-- The proofs suppose that memory doesn't run out, and that Stet's own library does what it says.
+The proofs suppose that memory doesn't run out, and that Stet's own library does what it says. As a second defense, `suggest` also checks each answer against the rows as you wrote them. The proofs don't rely on that check, and they show that it always passes.
 
-**Also checked on every call.** The proofs above don't rely on this, and they show that it always passes. Before `suggest` returns, it checks against the rows as you wrote them that each suggestion works, is allowed, needs each of its changes, and is in order of cost. It would panic if one weren't.
+## What's only tested
+`stet test --scripts` runs the tests, and this page's examples in a new program.
+- Nothing is proved about time or memory, or that any particular budget is enough. The tests limit the tries and the memory on awkward tables, including the kinds listed under "Budgets and speed". Times are only measured.
+- Models that try every input are compared with the package on thousands of small tables. They share nothing with the claims, so they also test that the claims mean what this page says.
+- Splitting a refusing row into bands keeps the advice and its rooms.
+- A larger budget only adds to an answer, and the order of a question's fields or of a row's tests doesn't change it. A room that's cut short is either full or just its suggested value.
+- The tests alone check which figure is rounded when two only work apart, and which change or group is left out when either could be. The same goes for which `Problem` is reported, and how answers are printed.
 
-**Only tested:**
-- That the default budget is enough for small tables. 12,000 of them, with up to 15 rows and 1,024 possible inputs, are compared with a model that tries every input. The model shares nothing with the claims, so it also tests that they mean what this page says. So are the different ways of 5,500 more, rooms in 13,000, and round figures in 10,000.
-- That skipping near copies, with or without refusals before them, and crossing long runs take few tries, and that running out of budget leaves each room either full or at its suggested value.
-- Which figure is rounded when two only work apart, and which change or group is left out when either could be.
-- That the search takes few tries on some awkward tables, that a row of a checklist adds just a few, and that its lower bound is high enough to help.
-- That splitting a refusing row into bands keeps the advice and its rooms, and hardly changes the budget that it needs, in a rate card too.
-- How much memory a try keeps, for suggestions and for rooms, on tables with wide rows and with long lists of labels.
-- That a larger budget only adds to an answer, and that neither the order of a question's fields nor that of a row's tests changes it.
-- That a new program can add the package and run this page's examples, without having to prove the search again.
-- Which `Problem` is reported, and how suggestions, rooms and problems are printed.
+## Finding your way in the code
+whatif.stet is the whole interface. In src/, terms.stet turns a question into axes and rules. search.stet and savings.stet find suggestions, the room_ files find rooms, and rounding.stet puts a suggestion in round figures. The lemmas are in src/proofs/. The tests in tests/ are filed by topic, and the models are in tests/model/. NOTES.md has the rules that must always hold.

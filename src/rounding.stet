@@ -26,7 +26,8 @@ import ./way { Way, way_to }
 // The unit that a field's numbers are rounded to, by the field's name.
 pub type Units = Map<Text, Int>
 
-// With up to this many moves, every group of them is tried. Each one more would double the time.
+// With up to this many moves, every group of them is tried, which reads the rules up to 255 times.
+// Each one more would double that.
 const most_grouped = 8
 
 pub fn round_suggestion(
