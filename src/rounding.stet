@@ -207,6 +207,7 @@ fn winning_parts(axes: [Axis], rules: [Rule], way: Way, point: [Int]) -> List<Li
   parts = parts_of(axes, way)
   var winning = List<List<Int>>()
   for done, part in parts {
+    // Only parts that win are kept, and the list is only empty if none so far has won.
     invariant every found in winning {
       wins(rules, found) and has_only_dropped(axes, point, found) and found != point
     }

@@ -205,6 +205,4 @@ proof fn one_more_room(
       }
     }
   }
-
-  prove is_full(axes, rules, target, wider, field)
 }

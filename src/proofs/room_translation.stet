@@ -112,6 +112,8 @@ proof fn rooms_are_largest(found: Translation) {
     }
   } by {
     position = domain.kind.place(value)
+
+    // The value is one that the search for rooms considered, so some losing point kept it out.
     onward_agrees(found, field, value)
     prove every point: List<Int> {
       if room_search.is_trial(terms.axes, found.target, found.sets, field, position, point)

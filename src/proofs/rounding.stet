@@ -242,6 +242,8 @@ proof fn settled_has_round_figures(
   } by {
     // An input with all the round figures is one that the goal stands for.
     terms_agree(terms, goal, round)
+
+    // So it has a needless group just when the goal does.
     groups_agree(terms, goal, round)
   }
 }

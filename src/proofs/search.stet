@@ -157,7 +157,6 @@ proof fn first_obstacle_may_be_cut(
       }
     }
   } by {
-    prove every field in 0..axes.size { piece.permits(field, point[field]) }
     prove candidate.region.holds(point) by { holds_by_field(candidate.region, point) }
     bound_is_low_enough(
       axes, candidate.region, candidate.point, obstacles, cut.remaining, piece, cheapest, point,
