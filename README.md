@@ -169,7 +169,7 @@ To run the benchmark, use `stet build bench/main.stet -o tmp/bench && tmp/bench`
 - A suggestion stops working if any of its changes are left out or made smaller.
 - There are at most `count` suggestions, at their true costs. They come by cost and then by fewest steps.
 - None repeats an earlier one by asking for all that it does, or with different ways, by making all of its moves.
-- Nothing that's allowed and would work is cheaper than the first suggestion. Whatever is cheaper than the last is shown, or repeats a suggestion that costs no more, even if the budget ran out.
+- Nothing that's allowed and would work is cheaper than the first suggestion. Any such input that's cheaper than the last is shown, or repeats a suggestion that costs no more, even if the budget ran out.
 - If a complete answer has fewer than `count` suggestions, whatever is allowed and would work repeats one of them.
 
 **Rooms**
@@ -183,7 +183,7 @@ To run the benchmark, use `stet build bench/main.stet -o tmp/bench && tmp/bench`
 - If the figures work when they're all rounded, as far as the fields' limits allow, those are the ones shown. Changes are then only left out if some were needless.
 
 **Every call**
-- A call is refused exactly when its table, input, question, suggestion or units don't fit together.
+- A call is refused exactly when its table, input, question or units don't fit together, or its suggestion isn't allowed or doesn't get the wanted outcome.
 - `suggest` and `rooms` make no more tries than their budget, and only say `:out_of_budget` once they've made them all.
 - `suggest`, `rooms` and `rounded` always end. They only panic for a count or a budget that's out of range, or a total cost that overflows an `i128`. That would take about a billion fields, though this figure isn't proved. `Table.new` and `Table.outcome` don't panic.
 
