@@ -78,6 +78,8 @@ pub fn IntSet.ends(self) -> (Int, Int)? {
 pub fn IntSet.has(self, number: Int) -> Bool {
   claim result == @holds(number)
 
+  // Most sets are one range, and reading a table's rows mostly comes down to this test.
+  if @spans is [only] { return only.low <= number <= only.high }
   @first_from(number) == number
 }
 

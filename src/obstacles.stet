@@ -4,7 +4,6 @@
 
 part proofs/obstacles
 
-import hint
 import ./axis { Axis, Effort, efforts_compare_by_weight }
 import ./points { is_cheapest_in, is_in_reach, weight_of }
 import ./region { Region, is_in_any }
@@ -33,9 +32,7 @@ internal fn obstacle(axes: [Axis], within: Region, point: [Int], region: Region)
     }
   }
 
-  hint.no_inline()  // Inlined, this slows down the loop in `survey`, which rarely calls it.
   var exit_fields = List<Size>(), least_extra: Effort? = none
-  exit_fields.reserve(region.limits.size)
   for done, limit in region.limits {
     invariant are_distinct(exit_fields) and every field in exit_fields {
       any met in region.limits[..done] { met.field == field }

@@ -1,7 +1,6 @@
 // A rule is a table's row, as it's seen by someone who wants one outcome. The first rule that holds
 // a point decides whether that point wins.
 
-import hint
 import ./region { Region }
 
 pub data Rule { region: Region, is_wanted: Bool }
@@ -10,7 +9,6 @@ internal fn is_winning(rules: [Rule], point: [Int]) -> Bool {
   proved require every rule in rules { rule.region.is_within(point.size) }
   claim result == wins(rules, point)
 
-  hint.no_inline()  // This loop is slower once it's inlined into rounding's own.
   rules.first_where(rule => rule.region.has(point)) is some(first) and first.is_wanted
 }
 

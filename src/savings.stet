@@ -181,7 +181,6 @@ fn Search.likely_blockers(self, branch: Branch, met: Set<Size>) -> List<[Region]
 
   nearby = max(branch.blocker_count - nearby_blockers, 0)
   var stretches = List<[Region]>()
-  stretches.reserve(met.size + 1)
   for at in met {
     if at < nearby { stretches.push(@blockers[at..=at]) }
   }
